@@ -1,0 +1,48 @@
+// The corner rules. In a Penrose tiling, tiles meet around a point in only eight ways, which are
+// called rosettes here. Tiles may meet at a point only as part of one of them.
+import ./lattice { Direction, turned }
+import ./tile { Corner, Shape, Tile, angle }
+
+// One corner of a tile, as it's seen from the point that it touches. It opens clockwise from the
+// direction `start`.
+pub data Wedge { shape: Shape, corner: Corner, start: Direction }
+
+pub fn wedge_of(tile: Tile, corner: Corner) -> Wedge {
+  Wedge { shape: tile.shape, corner, start: tile.side(corner).direction }
+}
+
+// Each lists its corners clockwise, and has de Bruijn's name beside it.
+const the_eight: List<List<(Shape, Corner)>> = [
+  [(:thick, 0), (:thick, 0), (:thick, 0), (:thick, 0), (:thick, 0)],                        // S
+  [(:thick, 0), (:thick, 0), (:thick, 0), (:thin, 0)],                                      // K
+  [(:thick, 0), (:thin, 0), (:thin, 0)],                                                    // Q
+  [(:thick, 1), (:thick, 3), (:thin, 2)],                                                   // D
+  [(:thick, 1), (:thin, 3), (:thick, 2), (:thin, 1), (:thick, 3)],                          // J
+  [(:thick, 2), (:thick, 2), (:thin, 1), (:thin, 3), (:thick, 2), (:thin, 1), (:thin, 3)],  // S3
+  [(:thick, 2), (:thick, 2), (:thick, 2), (:thick, 2), (:thin, 1), (:thin, 3)],             // S4
+  [(:thick, 2), (:thick, 2), (:thick, 2), (:thick, 2), (:thick, 2)],                        // S5
+]
+
+// For each direction, the wedge that starts there, if there is one.
+type Rosette { wedges: [Wedge?; 10] }
+
+fn Rosette.new(corners: [(Shape, Corner)], turn: Direction) -> Rosette {
+  var wedges: [Wedge?; 10] = [none; 10]
+  var start: Direction = turn
+  for (shape, corner) in corners {
+    wedges[start] = Wedge { shape, corner, start }
+    start = turned(start, angle(shape, corner))
+  }
+
+  Rosette { wedges }
+}
+
+fn Rosette.has(self, wedge: Wedge) -> Bool { @wedges[wedge.start] == wedge }
+
+// All eight, each turned in all ten ways.
+const rosettes = List.filled_by(80, k => Rosette(the_eight[k / 10], k % 10))
+
+// Whether one more wedge may join those that are at a point already.
+pub fn can_join(wedge: Wedge, present: [Wedge]) -> Bool {
+  rosettes.any(rosette => rosette.has(wedge) and present.all(other => rosette.has(other)))
+}
