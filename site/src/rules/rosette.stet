@@ -24,7 +24,7 @@ const the_eight: List<List<(Shape, Corner)>> = [
 ]
 
 // For each direction, the wedge that starts there, if there is one.
-type Rosette { wedges: [Wedge?; 10] }
+pub type Rosette { wedges: [Wedge?; 10] }
 
 fn Rosette.new(corners: [(Shape, Corner)], turn: Direction) -> Rosette {
   var wedges: [Wedge?; 10] = [none; 10]
@@ -37,12 +37,7 @@ fn Rosette.new(corners: [(Shape, Corner)], turn: Direction) -> Rosette {
   Rosette { wedges }
 }
 
-fn Rosette.has(self, wedge: Wedge) -> Bool { @wedges[wedge.start] == wedge }
+pub fn Rosette.has(self, wedge: Wedge) -> Bool { @wedges[wedge.start] == wedge }
 
 // All eight, each turned in all ten ways.
-const rosettes = List.filled_by(80, k => Rosette(the_eight[k / 10], k % 10))
-
-// Whether one more wedge may join those that are at a point already.
-pub fn can_join(wedge: Wedge, present: [Wedge]) -> Bool {
-  rosettes.any(rosette => rosette.has(wedge) and present.all(other => rosette.has(other)))
-}
+pub const rosettes: List<Rosette> = List.filled_by(80, k => Rosette(the_eight[k / 10], k % 10))

@@ -1,6 +1,10 @@
 import ./lattice { Point }
 import ./pentagrid
 
+fn can_join(wedge: Wedge, present: [Wedge]) -> Bool {
+  rosettes.any(rosette => rosette.has(wedge) and present.all(other => rosette.has(other)))
+}
+
 test "each rosette goes around exactly once" {
   for corners in the_eight {
     expect corners.sum(((shape, corner)) => Int(angle(shape, corner))) == 10
@@ -27,7 +31,7 @@ test "the rosettes are just the ways that tiles meet in a true Penrose tiling" {
   expect seen.size == 8
 }
 
-// Their marks match all the way around, but no tiling of the plane has them.
+// Two thin tiles can meet like this with matching marks, but no tiling of the plane has that.
 test "the corner rules refuse more than the marks do" {
   first = Wedge { shape: :thin, corner: 2, start: 0 }
   expect not can_join(Wedge { shape: :thin, corner: 2, start: 4 }, [first])

@@ -1,0 +1,197 @@
+// A list of tiles, filed by where they are, so that it's quick to tell whether another one fits.
+import ./index { Index }
+import ./lattice { Axis, Point, high_rise }
+import ./rosette { Rosette, Wedge, rosettes, wedge_of }
+import ./tile { Corner, Tile }
+
+// What it means for a tile to fit: it overlaps none of the others, and at each of its corners, it
+// and all that meet it there are part of one rosette.
+pub spec fn is_local_fit(tiles: [Tile], tile: Tile) -> Bool {
+  (every other in tiles { not tile.overlaps(other) })
+    and every corner in 0..4 { keeps_corner_rules(tiles, tile, corner) }
+}
+
+pub spec fn keeps_corner_rules(tiles: [Tile], tile: Tile, corner: Corner) -> Bool {
+  any rosette in rosettes {
+    rosette.has(wedge_of(tile, corner)) and has_all_at(rosette, tiles, tile.corners[corner])
+  }
+}
+
+pub spec fn has_all_at(rosette: Rosette, tiles: [Tile], point: Point) -> Bool {
+  every tile in tiles {
+    every corner in 0..4 {
+      tile.corners[corner] != point or rosette.has(wedge_of(tile, corner))
+    }
+  }
+}
+
+// A tile's place in the order of laying.
+pub type TileId = u32
+
+// A corner of a tile that's been laid.
+pub data Tip { owner: TileId, wedge: Wedge }
+
+// A square of a coarse grid. No tile is wider than one, so tiles can overlap only if their cells
+// are neighbors.
+data Cell { row: i32, column: i32 }
+const cell_size = 2 * high_rise
+
+fn cell_of(tile: Tile) -> Cell { Cell { row: band(tile, 0), column: band(tile, 2) } }
+
+fn band(tile: Tile, axis: Axis) -> i32 { i32(tile.span(axis).low.floor_div(cell_size)) }
+
+spec fn is_tip_of(tile: Tile, point: Point, wedge: Wedge) -> Bool {
+  tile.corners[wedge.corner] == point and wedge_of(tile, wedge.corner) == wedge
+}
+
+pub type Patch {
+  pub readonly tiles: List<Tile>,
+  tips: Index<Point, Tip>,
+  cells: Index<Cell, TileId>,
+}
+  claim @tiles.size <= TileId.max_value() + 1
+  // Both indexes list exactly the tiles that are there.
+  claim every point: Point {
+    every tip: Tip {
+      @tips.at(point).has(tip)
+        == (tip.owner < @tiles.size and is_tip_of(@tiles[tip.owner], point, tip.wedge))
+    }
+  }
+  claim every cell: Cell {
+    every id: TileId {
+      @cells.at(cell).has(id) == (id < @tiles.size and cell_of(@tiles[id]) == cell)
+    }
+  }
+
+pub fn Patch.new() -> Patch {
+  claim result.tiles.is_empty()
+
+  Patch { tiles: [], tips: Index.new(), cells: Index.new() }
+}
+
+pub fn Patch.push(edit self, tile: Tile) {
+  claim @tiles == old @tiles + [tile]
+
+  owner = TileId(@tiles.size)
+  for corner in 0..4 {
+    @tips.add(tile.corners[corner], Tip { owner, wedge: wedge_of(tile, corner) })
+  }
+
+  @cells.add(cell_of(tile), owner)
+  @tiles.push(tile)
+}
+
+pub fn Patch.pop(edit self) -> Tile? {
+  claim if result is some(tile) {
+    old @tiles == @tiles + [tile]
+  } else {
+    @tiles.is_empty() and (old @tiles).is_empty()
+  }
+
+  tile = try @tiles.pop()
+  owner = TileId(@tiles.size)
+  for corner in 0..4 {
+    @tips.remove(tile.corners[corner], Tip { owner, wedge: wedge_of(tile, corner) })
+  }
+
+  @cells.remove(cell_of(tile), owner)
+  tile
+}
+
+pub fn Patch.tips_at(self, point: Point) -> [Tip] { @tips.at(point) }
+
+pub fn Patch.fits(self, tile: Tile) -> Bool {
+  claim result == is_local_fit(@tiles, tile)
+
+  for corner in 0..4 {
+    if not @allows_corner(tile, corner) { return false }
+  }
+
+  @overlapped_by(tile) is none
+}
+
+fn Patch.allows_corner(self, tile: Tile, corner: Corner) -> Bool {
+  claim result == keeps_corner_rules(@tiles, tile, corner)
+
+  point = tile.corners[corner]
+  prove every rosette in rosettes {
+    has_all_at(rosette, @tiles, point) == @tips.at(point).all(tip => rosette.has(tip.wedge))
+  } by {
+    tips_stand_for_tiles(self, rosette, point)
+  }
+
+  can_join(wedge_of(tile, corner), @tips.at(point))
+}
+
+// Whether some rosette has this wedge and all of these tips.
+pub fn can_join(wedge: Wedge, tips: [Tip]) -> Bool {
+  rosettes.any(rosette => rosette.has(wedge) and tips.all(tip => rosette.has(tip.wedge)))
+}
+
+// One of the tiles that this one would overlap.
+pub fn Patch.overlapped_by(self, tile: Tile) -> TileId? {
+  claim (result is none) == every other in @tiles { not tile.overlaps(other) }
+
+  home = cell_of(tile)
+  prove every other in @tiles {
+    if tile.overlaps(other) { are_neighbors(home, cell_of(other)) }
+  } by {
+    only_neighbors_overlap(tile, other)
+  }
+
+  for row in home.row - 1..home.row + 2 {
+    invariant every other in @tiles { cell_of(other).row >= row or not tile.overlaps(other) }
+
+    for column in home.column - 1..home.column + 2 {
+      invariant every other in @tiles {
+        cell_of(other).row != row or cell_of(other).column >= column or not tile.overlaps(other)
+      }
+
+      if @overlapped_in(Cell { row, column }, tile) is some(id) { return id }
+    }
+  }
+
+  none
+}
+
+fn Patch.overlapped_in(self, cell: Cell, tile: Tile) -> TileId? {
+  claim (result is none)
+    == every other in @tiles { cell_of(other) != cell or not tile.overlaps(other) }
+
+  prove every id, other in @tiles { @cells.at(cell_of(other)).has(TileId(id)) }
+  for id in @cells.at(cell) {
+    if tile.overlaps(@tiles[id]) { return id }
+  }
+
+  none
+}
+
+spec fn are_neighbors(a: Cell, b: Cell) -> Bool {
+  -1 <= a.row - b.row <= 1 and -1 <= a.column - b.column <= 1
+}
+
+proof fn only_neighbors_overlap(a: Tile, b: Tile) {
+  claim if a.overlaps(b) { are_neighbors(cell_of(a), cell_of(b)) }
+
+  fits_in_a_cell(a, 0)
+  fits_in_a_cell(a, 2)
+  fits_in_a_cell(b, 0)
+  fits_in_a_cell(b, 2)
+  prove if a.overlaps(b) { not a.is_parted_from(b, 0) and not a.is_parted_from(b, 2) }
+}
+
+proof fn fits_in_a_cell(tile: Tile, axis: Axis) {
+  claim tile.span(axis).high - tile.span(axis).low <= cell_size by { cases axis }
+}
+
+proof fn tips_stand_for_tiles(patch: Patch, rosette: Rosette, point: Point) {
+  claim has_all_at(rosette, patch.tiles, point)
+    == patch.tips.at(point).all(tip => rosette.has(tip.wedge))
+
+  prove every id, tile in patch.tiles {
+    every corner in 0..4 {
+      patch.tips.at(tile.corners[corner])
+        .has(Tip { owner: TileId(id), wedge: wedge_of(tile, corner) })
+    }
+  }
+}
