@@ -1,7 +1,7 @@
 // The corner rules. In a Penrose tiling, tiles meet around a point in only eight ways, which are
 // called rosettes here. Tiles may meet at a point only as part of one of them.
-import ./lattice { Direction, turned }
-import ./tile { Corner, Shape, Tile, angle }
+import ./lattice { Direction, opposite, turned }
+import ./tile { Corner, Shape, Tile, angle, arrow_on, next, points_clockwise }
 
 // One corner of a tile, as it's seen from the point that it touches. It opens clockwise from the
 // direction `start`.
@@ -25,6 +25,18 @@ const the_eight: List<List<(Shape, Corner)>> = [
 
 // For each direction, the wedge that starts there, if there is one.
 pub type Rosette { wedges: [Wedge?; 10] }
+  where wedges.all(wedge => meets_its_neighbor(wedge, wedges))
+
+// Whether the side where a wedge ends has the same mark as the side where the next one starts. The
+// two tiles go around that side in opposite directions.
+fn meets_its_neighbor(slot: Wedge?, wedges: [Wedge?; 10]) -> Bool {
+  wedge = slot else return true
+  neighbor = wedges[turned(wedge.start, angle(wedge.shape, wedge.corner))] else return false
+  last_side = (wedge.corner + 3) % 4
+  arrow_on(last_side) == arrow_on(neighbor.corner)
+    and points_clockwise(wedge.shape, last_side)
+      != points_clockwise(neighbor.shape, neighbor.corner)
+}
 
 fn Rosette.new(corners: [(Shape, Corner)], turn: Direction) -> Rosette {
   var wedges: [Wedge?; 10] = [none; 10]
@@ -41,3 +53,13 @@ pub fn Rosette.has(self, wedge: Wedge) -> Bool { @wedges[wedge.start] == wedge }
 
 // All eight, each turned in all ten ways.
 pub const rosettes: List<Rosette> = List.filled_by(80, k => Rosette(the_eight[k / 10], k % 10))
+
+pub proof fn neighbors_share_a_mark(rosette: Rosette, a: Tile, i: Corner, b: Tile, j: Corner) {
+  require rosette.has(wedge_of(a, i)) and rosette.has(wedge_of(b, next(j)))
+  require a.side(i).direction == opposite(b.side(j).direction)
+  claim a.mark(i) == b.mark(j)
+
+  before = wedge_of(b, next(j))
+  prove turned(before.start, angle(before.shape, before.corner)) == a.side(i).direction
+  prove meets_its_neighbor(rosette.wedges[before.start], rosette.wedges)
+}

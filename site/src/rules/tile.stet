@@ -30,7 +30,7 @@ pub table arrow_on(side: Corner) -> Arrow {
   1 or 2 => :single
 }
 
-table points_clockwise(shape: Shape, side: Corner) -> Bool {
+pub table points_clockwise(shape: Shape, side: Corner) -> Bool {
   :thick | 2 or 3 => true
   :thin  | 1 or 3 => true
   _      | _      => false

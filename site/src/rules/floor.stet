@@ -1,0 +1,95 @@
+// The tiles that have been laid, and the stock that they came from. Other modules can only change a
+// Floor through these methods, so its claims hold whatever they do.
+import ./lattice { Edge, opposite }
+import ./patch { Patch, is_local_fit }
+import ./stock { Stock, supply }
+import ./tile { Corner, Shape, Tile, next }
+
+part proofs/floor
+
+// Wherever the two tiles have a side with the same two ends, they put the same mark on it.
+pub spec fn marks_match(a: Tile, b: Tile) -> Bool {
+  every i in 0..4 {
+    every j in 0..4 {
+      if a.corners[i] == b.corners[next(j)] and a.corners[next(i)] == b.corners[j] {
+        a.mark(i) == b.mark(j)
+      }
+    }
+  }
+}
+
+// This tile fits on the edge, and no other does, of either shape and in any position.
+pub spec fn is_sole_fit(tiles: [Tile], edge: Edge, tile: Tile) -> Bool {
+  every other: Tile {
+    (other.has_side(edge) and is_local_fit(tiles, other)) == (other == tile)
+  }
+}
+
+pub type Floor { pub readonly patch: Patch, pub readonly stock: Stock }
+  // No two tiles overlap.
+  claim every later, tile in @patch.tiles {
+    every earlier in 0..later { not tile.overlaps(@patch.tiles[earlier]) }
+  }
+  // Every shared edge has matching marks.
+  claim every later, tile in @patch.tiles {
+    every earlier in 0..later { marks_match(tile, @patch.tiles[earlier]) }
+  }
+  // Each tile is either on the floor or in the stock.
+  claim @stock.thick + @patch.tiles.count(tile => tile.shape == :thick) == supply(:thick)
+  claim @stock.thin + @patch.tiles.count(tile => tile.shape == :thin) == supply(:thin)
+
+pub fn Floor.new() -> Floor { Floor { patch: Patch(), stock: Stock {} } }
+
+// Returns false if the tile doesn't fit, or if its shape has run out.
+pub fn Floor.lay(edit self, tile: Tile) -> Bool {
+  claim result == (is_local_fit(old @patch.tiles, tile) and old @stock.left(tile.shape) > 0)
+  claim if result { @patch.tiles == old @patch.tiles + [tile] } else { identical(self, old self) }
+
+  if @stock.left(tile.shape) == 0 or not @patch.fits(tile) { return false }
+  prove every other in @patch.tiles { marks_match(tile, other) } by {
+    a_fit_has_matching_marks(@patch.tiles, tile, other)
+  }
+
+  @stock.take_one(tile.shape)
+  @patch.push(tile)
+  true
+}
+
+// Puts the newest tile back in the stock.
+pub fn Floor.lift(edit self) -> Tile? {
+  claim if result is some(tile) {
+    old @patch.tiles == @patch.tiles + [tile]
+  } else {
+    @patch.tiles.is_empty() and (old @patch.tiles).is_empty()
+  }
+
+  tile = try @patch.pop()
+  @stock.put_back(tile.shape)
+  tile
+}
+
+// The tiles that fit with this edge as a side. The stock isn't asked, so running out of one shape
+// never makes the other look forced.
+pub fn Floor.fits_on(self, edge: Edge) -> List<Tile> {
+  claim every tile: Tile {
+    result.has(tile) == (tile.has_side(edge) and is_local_fit(@patch.tiles, tile))
+  }
+
+  candidates(edge).filter(tile => @patch.fits(tile))
+}
+
+// Every tile that has this edge as a side.
+pub fn candidates(edge: Edge) -> List<Tile> {
+  claim every tile: Tile { result.has(tile) == tile.has_side(edge) }
+
+  tiles = List.filled_by(8, k => Tile.along(edge, if k < 4 { :thick } else { :thin }, k % 4))
+  prove every tile: Tile {
+    every side in 0..4 {
+      if tile.side(side) == edge { tiles.has(tile) }
+    }
+  } by {
+    one_side_fixes_a_tile(tile, tiles[if tile.shape == :thick { side } else { side + 4 }], side)
+  }
+
+  tiles
+}

@@ -1,0 +1,45 @@
+part of floor
+
+import ../patch { has_all_at, keeps_corner_rules }
+import ../rosette { rosettes, wedge_of, neighbors_share_a_mark }
+
+// No code compares the marks of two tiles on the floor. They match because of the corner rules.
+proof fn a_fit_has_matching_marks(tiles: [Tile], tile: Tile, other: Tile) {
+  require is_local_fit(tiles, tile) and tiles.has(other)
+  claim marks_match(tile, other)
+
+  prove every i in 0..4 {
+    every j in 0..4 {
+      if tile.corners[i] == other.corners[next(j)] and tile.corners[next(i)] == other.corners[j] {
+        tile.mark(i) == other.mark(j)
+      }
+    }
+  } by {
+    a_shared_side_has_one_mark(tiles, tile, i, other, j)
+  }
+}
+
+proof fn a_shared_side_has_one_mark(tiles: [Tile], tile: Tile, i: Corner, other: Tile, j: Corner) {
+  require keeps_corner_rules(tiles, tile, i) and tiles.has(other)
+  require tile.corners[i] == other.corners[next(j)] and tile.corners[next(i)] == other.corners[j]
+  claim tile.mark(i) == other.mark(j)
+
+  prove tile.side(i).direction == opposite(other.side(j).direction)
+  prove every rosette in rosettes {
+    if rosette.has(wedge_of(tile, i)) and has_all_at(rosette, tiles, tile.corners[i]) {
+      tile.mark(i) == other.mark(j)
+    }
+  } by {
+    neighbors_share_a_mark(rosette, tile, i, other, j)
+  }
+}
+
+proof fn one_side_fixes_a_tile(a: Tile, b: Tile, side: Corner) {
+  require a.shape == b.shape and a.side(side) == b.side(side)
+  claim a == b
+
+  prove a.turn == b.turn
+  prove a.corners[next(side)] == b.corners[next(side)]
+  prove a.corners[next(next(side))] == b.corners[next(next(side))]
+  prove a.corners[next(next(next(side)))] == b.corners[next(next(next(side)))]
+}
