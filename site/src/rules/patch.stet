@@ -1,8 +1,10 @@
 // A list of tiles, filed by where they are, so that it's quick to tell whether another one fits.
 import ./index { Index }
-import ./lattice { Axis, Point, high_rise }
+import ./lattice { Axis, Edge, Point, high_rise }
 import ./rosette { Rosette, Wedge, rosettes, wedge_of }
 import ./tile { Corner, Tile }
+
+part proofs/patch
 
 // What it means for a tile to fit: it overlaps none of the others, and at each of its corners, it
 // and all that meet it there are part of one rosette.
@@ -100,6 +102,16 @@ pub fn Patch.pop(edit self) -> Tile? {
 
 pub fn Patch.tips_at(self, point: Point) -> [Tip] { @tips.at(point) }
 
+// The tile that has this edge as a side.
+pub fn Patch.owner_of(self, edge: Edge) -> TileId? {
+  @tips.at(edge.from).first_where(tip => tip.wedge.start == edge.direction)?.owner
+}
+
+// The sides that a tile has no neighbor on, as that neighbor would have them.
+pub fn Patch.open_edges_of(self, tile: Tile) -> List<Edge> {
+  List.filled_by(4, side => tile.side(side).reversed()).filter(edge => @owner_of(edge) is none)
+}
+
 pub fn Patch.fits(self, tile: Tile) -> Bool {
   claim result == is_local_fit(@tiles, tile)
 
@@ -164,34 +176,4 @@ fn Patch.overlapped_in(self, cell: Cell, tile: Tile) -> TileId? {
   }
 
   none
-}
-
-spec fn are_neighbors(a: Cell, b: Cell) -> Bool {
-  -1 <= a.row - b.row <= 1 and -1 <= a.column - b.column <= 1
-}
-
-proof fn only_neighbors_overlap(a: Tile, b: Tile) {
-  claim if a.overlaps(b) { are_neighbors(cell_of(a), cell_of(b)) }
-
-  fits_in_a_cell(a, 0)
-  fits_in_a_cell(a, 2)
-  fits_in_a_cell(b, 0)
-  fits_in_a_cell(b, 2)
-  prove if a.overlaps(b) { not a.is_parted_from(b, 0) and not a.is_parted_from(b, 2) }
-}
-
-proof fn fits_in_a_cell(tile: Tile, axis: Axis) {
-  claim tile.span(axis).high - tile.span(axis).low <= cell_size by { cases axis }
-}
-
-proof fn tips_stand_for_tiles(patch: Patch, rosette: Rosette, point: Point) {
-  claim has_all_at(rosette, patch.tiles, point)
-    == patch.tips.at(point).all(tip => rosette.has(tip.wedge))
-
-  prove every id, tile in patch.tiles {
-    every corner in 0..4 {
-      patch.tips.at(tile.corners[corner])
-        .has(Tip { owner: TileId(id), wedge: wedge_of(tile, corner) })
-    }
-  }
 }

@@ -1,0 +1,76 @@
+// A floor that grows. It lays the tiles that are forced, and leaves the rest to a person.
+import ./floor { Floor, is_sole_fit }
+import ./frontier { Frontier }
+import ./lattice { Edge }
+import ./patch { TileId }
+import ./tile { Tile }
+
+// How a tile came to be laid. Choices are numbered from 1.
+pub type Origin = seed | chosen(number: Int) | forced(edge: Edge)
+
+// `origins` has an entry for each tile, and `decisions` lists the tiles that were chosen. No tile
+// fits on a dead edge.
+pub type Growth {
+  pub readonly floor: Floor,
+  pub readonly origins: List<Origin> = [],
+  pub readonly decisions: List<TileId> = [],
+  pub readonly dead_edges: List<Edge> = [],
+  frontier: Frontier,
+}
+
+pub fn Growth.new(seed: [Tile]) -> Growth {
+  var growth = Growth { floor: Floor(), frontier: Frontier() }
+  for tile in seed {
+    if not growth.lay(tile, :seed) { panic("a seed's tiles have to fit together") }
+  }
+
+  growth
+}
+
+pub fn Growth.tiles(self) -> [Tile] { @floor.patch.tiles }
+
+// How many edges have yet to be looked at. Growth has paused when there are none.
+pub fn Growth.backlog(self) -> Int { @frontier.waiting_count() }
+
+// Looks at one edge, and lays its tile if that's forced. Nothing else lays a tile unasked.
+pub fn Growth.step(edit self) {
+  claim @tiles() == old @tiles() or any edge: Edge {
+    any tile: Tile {
+      @tiles() == old @tiles() + [tile] and is_sole_fit(old @tiles(), edge, tile)
+    }
+  }
+
+  edge = @frontier.next() else return
+  if @floor.patch.owner_of(edge) is not none { return }
+  fits = @floor.fits_on(edge)
+  match fits {
+    [] => @dead_edges.push(edge)
+    [only] => _ = @lay(only, :forced(edge))  // If its shape has run out, the edge stays bare.
+    else => @frontier.set_aside(edge, fits)
+  }
+}
+
+// The tiles in stock that fit on some open edge.
+pub fn Growth.choices(self) -> List<Tile> {
+  var found = Set<Tile>()
+  for edge in @frontier.edges() { found.extend(@floor.fits_on(edge)) }
+  found.into_list().filter(tile => @floor.stock.left(tile.shape) > 0)
+}
+
+// Lays a tile that a person has picked. Returns false if the floor refuses it.
+pub fn Growth.choose(edit self, tile: Tile) -> Bool {
+  id = TileId(@tiles().size)
+  if not @lay(tile, :chosen(@decisions.size + 1)) { return false }
+  @decisions.push(id)
+  true
+}
+
+fn Growth.lay(edit self, tile: Tile, origin: Origin) -> Bool {
+  claim @tiles() == if result { old @tiles() + [tile] } else { old @tiles() }
+
+  if not @floor.lay(tile) { return false }
+  @origins.push(origin)
+  @frontier.wake_near(tile)
+  for edge in @floor.patch.open_edges_of(tile) { @frontier.add(edge) }
+  true
+}

@@ -1,0 +1,31 @@
+part of patch
+
+spec fn are_neighbors(a: Cell, b: Cell) -> Bool {
+  -1 <= a.row - b.row <= 1 and -1 <= a.column - b.column <= 1
+}
+
+proof fn only_neighbors_overlap(a: Tile, b: Tile) {
+  claim if a.overlaps(b) { are_neighbors(cell_of(a), cell_of(b)) }
+
+  fits_in_a_cell(a, 0)
+  fits_in_a_cell(a, 2)
+  fits_in_a_cell(b, 0)
+  fits_in_a_cell(b, 2)
+  prove if a.overlaps(b) { not a.is_parted_from(b, 0) and not a.is_parted_from(b, 2) }
+}
+
+proof fn fits_in_a_cell(tile: Tile, axis: Axis) {
+  claim tile.span(axis).high - tile.span(axis).low <= cell_size by { cases axis }
+}
+
+proof fn tips_stand_for_tiles(patch: Patch, rosette: Rosette, point: Point) {
+  claim has_all_at(rosette, patch.tiles, point)
+    == patch.tips.at(point).all(tip => rosette.has(tip.wedge))
+
+  prove every id, tile in patch.tiles {
+    every corner in 0..4 {
+      patch.tips.at(tile.corners[corner])
+        .has(Tip { owner: TileId(id), wedge: wedge_of(tile, corner) })
+    }
+  }
+}
