@@ -1,7 +1,7 @@
 // Exact places on the floor. Every side of a tile is one step in one of ten directions, so any
 // corner can be named by counting steps, and no rule ever has to round.
 
-// A number of tenths of a turn, clockwise from the right.
+// A number of tenths of a turn, clockwise from straight up.
 pub type Direction = Int where 0 <= it < 10
 
 // Opposite directions lie along the same axis.

@@ -1,0 +1,17 @@
+import ./growth { Growth }
+import ./helpers { grow }
+
+// These sizes were worked out by a separate program.
+test "each sound seed pauses at its known size, with no dead edge" {
+  (seed, size) = each((Seed.pinwheel, 300), (Seed.ribbon, 838), (Seed.sun, 10), (Seed.lone, 1))
+  var growth = Growth(seed.tiles())
+  grow(edit growth)
+  expect growth.tiles().size == size
+  expect growth.dead_edges.is_empty()
+}
+
+test "the flaw's tiles fit together, and then force a contradiction" {
+  var growth = Growth(Seed.flaw.tiles())
+  grow(edit growth)
+  expect not growth.dead_edges.is_empty()
+}
