@@ -1,0 +1,47 @@
+import shading { vec2 }
+import test_tabs { open_tab, wait }
+import ./looking {
+  brightness, color_at, draw, is_lapis, is_sky, is_slate, is_white, open_page, plain_spot_of,
+  twin_of,
+}
+
+with test_tabs
+
+test "the seed is drawn on bare slate, and then its forced tiles are" {
+  set_time_limit(120s)
+  (tab, twin) = (open_page(), twin_of(:pinwheel))
+  wait(1500ms)
+  draw(tab)
+  expect is_slate(color_at(tab, twin.camera, vec2(8, 0)))
+
+  wait(10s)
+  draw(tab)
+  for id in 0..300 by 7 {
+    tile = twin.growth.tiles()[id]
+    color = color_at(tab, twin.camera, plain_spot_of(tile))
+    expect if id < 20 {
+      is_white(color)
+    } else if tile.shape == :thick {
+      is_lapis(color)
+    } else {
+      is_sky(color)
+    }
+  }
+
+  expect is_slate(color_at(tab, twin.camera, vec2(18, 0)))
+}
+
+test "the floor is still there after the GPU is lost and found" {
+  set_time_limit(120s)
+  (tab, twin) = (open_page(), twin_of(:pinwheel))
+  wait(11s)
+  tab.lose_gpu(missing_for: 1s)
+  wait(3s)
+  draw(tab)
+  last = twin.growth.tiles().last_where(tile => tile.shape == :thick) else panic("no thick tile")
+  expect is_lapis(color_at(tab, twin.camera, plain_spot_of(last)))
+}
+
+test "a browser without WebGPU is told so" {
+  expect open_tab("/").is_visible("This page needs WebGPU.")
+}

@@ -1,0 +1,63 @@
+// Helpers for tests that open the page and look at its picture.
+import shading { Vec2, vec2 }
+import test_tabs { BrowserTab, TestColor, css, open_blank_tab, wait }
+import ./play/camera { Camera }
+import ./play/helpers { run_for }
+import ./play/places { center_of, place_of }
+import ./play/world { World }
+import ./rules/seeds { Seed }
+import ./rules/tile { Tile }
+
+pub fn open_page() -> BrowserTab {
+  tab = open_blank_tab()
+  tab.add_gpu()
+  tab.resize(800, 600)
+  tab.visit("/")
+  tab.set_frame_rate(10)
+  tab.set_gpu_drawing(false)
+  tab
+}
+
+// A world like the page's at its first pause, which tells a test where to look.
+pub fn twin_of(seed: Seed) -> World {
+  var world = World(seed)
+  world.resize(vec2(800, 600))
+  run_for(edit world, 15)
+  world
+}
+
+// Drawing is slow in a test, so it's off except for these frames.
+pub fn draw(tab: BrowserTab) {
+  tab.set_gpu_drawing(true)
+  wait(200ms)
+  tab.set_gpu_drawing(false)
+}
+
+pub fn color_at(tab: BrowserTab, camera: Camera, place: Vec2) -> TestColor {
+  pixel = camera.pixel_of(place)
+  tab.color_at(css("canvas"), F64(pixel.x), F64(pixel.y))
+}
+
+pub fn brightness(color: TestColor) -> Int { (color.r + color.g + color.b) / 3 }
+
+pub fn is_slate(color: TestColor) -> Bool { 10 < brightness(color) < 50 and color.b > color.r }
+
+pub fn is_white(color: TestColor) -> Bool { min(color.r, color.b) > 170 }
+
+// Each tile is shaded in its own way, so this compares the balance of the channels.
+pub fn is_shade_of(color: TestColor, r: Int, g: Int, b: Int) -> Bool {
+  shade = F64(color.r + color.g + color.b) / F64(r + g + b)
+  0.65 < shade < 1.25
+    and [(color.r, r), (color.g, g), (color.b, b)].all(
+      ((seen, plain)) => (F64(seen) - F64(plain) * shade).abs() < 16.0
+    )
+}
+
+pub fn is_lapis(color: TestColor) -> Bool { is_shade_of(color, 0x1d, 0x4f, 0x9e) }
+
+pub fn is_sky(color: TestColor) -> Bool { is_shade_of(color, 0x62, 0xb4, 0xe0) }
+
+// A place on a tile that no mark crosses.
+pub fn plain_spot_of(tile: Tile) -> Vec2 {
+  center_of(tile).mix(place_of(tile.corners[if tile.shape == :thick { 0 } else { 1 }]), 0.33)
+}

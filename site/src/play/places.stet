@@ -1,0 +1,29 @@
+// Where the exact points are in the picture. A tile's side is one unit long, and y runs down.
+// Nothing that's worked out here goes back into the rules.
+import math { tau }
+import shading { Vec2, vec2 }
+import ../rules/lattice { Direction, Point }
+import ../rules/tile { Tile }
+
+const steps: List<Vec2> = List.filled_by(10, direction => {
+  angle = F64(direction) * tau / 10.0
+  vec2(F32(angle.sin()), F32(-angle.cos()))
+})
+
+pub fn step_of(direction: Direction) -> Vec2 { steps[direction] }
+
+pub fn place_of(point: Point) -> Vec2 {
+  steps[0] * F32(point.a)
+    + steps[1] * F32(point.b)
+    + steps[2] * F32(point.c)
+    + steps[3] * F32(point.d)
+}
+
+pub fn center_of(tile: Tile) -> Vec2 { (place_of(tile.corners[0]) + place_of(tile.corners[2])) / 2 }
+
+// An upright box around some places.
+pub data Extent { low: Vec2 = Vec2.zero(), high: Vec2 = Vec2.zero() }
+
+pub fn Extent.including(self, place: Vec2) -> Extent {
+  Extent { low: @low.min(place), high: @high.max(place) }
+}

@@ -1,0 +1,61 @@
+// The floor as a person meets it: growing at a pace that can be watched, and seen through a camera.
+import shading { Vec2 }
+import ../rules/growth { Growth }
+import ../rules/seeds { Seed }
+import ./camera { Camera }
+import ./places { Extent, center_of }
+
+// The seed's tiles arrive one by one, and are left alone for a moment before growth starts.
+const sowing_seconds = 0.9
+const rest_seconds = 0.7
+
+// This keeps a frame short when the frontier is long.
+const most_steps_a_second = 7000
+
+// When a tile was laid, how many choices had been made, and how far the floor reached with it.
+pub data Arrival { time: F32, era: Int, extent: Extent }
+
+// `arrivals` has an entry for each tile. `steps_due` is what's left over of a step of growth.
+pub type World {
+  pub readonly growth: Growth,
+  pub readonly arrivals: List<Arrival> = [],
+  pub readonly camera: Camera = Camera {},
+  pub readonly time: F32 = 0,
+  rests_until: F32 = 0,
+  steps_due: F32 = 0,
+}
+
+pub fn World.new(seed: Seed) -> World {
+  var world = World { growth: Growth(seed.tiles()), rests_until: sowing_seconds + rest_seconds }
+  count = world.growth.tiles().size
+  for k in 0..count { world.record_arrival(sowing_seconds * F32(k) / F32(count)) }
+  world
+}
+
+pub fn World.resize(edit self, window: Vec2) { @camera.window = window }
+
+pub fn World.step(edit self, seconds: F32) {
+  @time += seconds
+  if @time >= @rests_until { @grow(seconds) }
+  @camera.follow(@extent(), seconds)
+}
+
+// A larger floor grows faster, so that it takes a few seconds to double at any size.
+fn World.grow(edit self, seconds: F32) {
+  steps_a_second = min(50 + @arrivals.size, most_steps_a_second)
+
+  // A single row of tiles is held to a speed that the eye can follow along the edge.
+  @steps_due += F32(min(steps_a_second, @growth.backlog() * 70)) * seconds
+  while @steps_due >= 1 {
+    @steps_due -= 1
+    @growth.step()
+    if @growth.tiles().size > @arrivals.size { @record_arrival(@time) }
+  }
+}
+
+fn World.record_arrival(edit self, time: F32) {
+  extent = @extent().including(center_of(@growth.tiles()[@arrivals.size]))
+  @arrivals.push(Arrival { time, era: @growth.decisions.size, extent })
+}
+
+fn World.extent(self) -> Extent { @arrivals.last()?.extent else Extent {} }

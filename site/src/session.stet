@@ -1,0 +1,44 @@
+// Runs the world: on each frame it steps it and draws it, for as long as there's a GPU.
+import browser
+import gpu
+import graphics
+import shading { vec2 }
+import ./paint/painter { Painter }
+import ./play/world { World }
+
+// A hidden tab gets no frames, so the gap between two is limited.
+const longest_frame_ms = 100.0
+
+pub var has_gpu: Bool? = none
+var world = World(:pinwheel)
+var screen: HTMLCanvasElement? = none
+
+pub fn show_on(canvas: HTMLCanvasElement) { @screen = canvas }
+
+// A browser may take its GPU away, as after a long sleep, and then have none for a while.
+task find_gpu {
+  loop {
+    @has_gpu = await gpu.start()
+    if @has_gpu == true {
+      await gpu.lost()
+      @has_gpu = none
+    }
+
+    await sleep(2s)
+  }
+}
+
+task play {
+  run while @has_gpu == true and @screen is some(canvas)
+
+  var painter = Painter()
+  var last_frame = await Window.next_frame()
+  loop {
+    now = await Window.next_frame()
+    graphics.resize_to_display(canvas)
+    @world.resize(vec2(F32(max(canvas.client_width, 1)), F32(max(canvas.client_height, 1))))
+    @world.step(F32(min(now - last_frame, longest_frame_ms) / 1000.0))
+    painter.draw(@world, canvas)
+    last_frame = now
+  }
+}
