@@ -1,9 +1,12 @@
 import shading { vec2 }
 import test_tabs { open_tab, wait }
 import ./looking {
-  brightness, color_at, draw, is_lapis, is_sky, is_slate, is_white, open_page, plain_spot_of,
-  twin_of,
+  brightness, color_at, draw, click_at, point_at, rightmost_choice, is_lapis, is_sky, is_slate,
+  is_white, open_page, plain_spot_of, twin_of,
 }
+
+import ./play/helpers { run_for }
+import ./play/places { center_of }
 
 with test_tabs
 
@@ -44,4 +47,27 @@ test "the floor is still there after the GPU is lost and found" {
 
 test "a browser without WebGPU is told so" {
   expect open_tab("/").is_visible("This page needs WebGPU.")
+}
+
+test "a choice glows, shows its glaze under the pointer, and is laid by a click" {
+  set_time_limit(120s)
+  tab = open_page()
+  var twin = twin_of(:pinwheel)
+  choice = rightmost_choice(twin)
+  wait(11s)
+  draw(tab)
+  expect brightness(color_at(tab, twin.camera, center_of(choice))) > 150
+  glowing = color_at(tab, twin.camera, plain_spot_of(choice))
+
+  point_at(tab, twin.camera, center_of(choice))
+  draw(tab)
+  expect not is_white(glowing) and is_white(color_at(tab, twin.camera, plain_spot_of(choice)))
+
+  click_at(tab, twin.camera, center_of(choice))
+  point_at(tab, twin.camera, vec2(18, 0))
+  twin.tap(twin.camera.pixel_of(center_of(choice)))
+  run_for(edit twin, 15)
+  wait(15s)
+  draw(tab)
+  expect is_white(color_at(tab, twin.camera, center_of(choice)))
 }

@@ -2,7 +2,7 @@
 import shading { Vec2, vec2 }
 import test_tabs { BrowserTab, TestColor, css, open_blank_tab, wait }
 import ./play/camera { Camera }
-import ./play/helpers { run_for }
+import ./play/helpers { offered, run_for }
 import ./play/places { center_of, place_of }
 import ./play/world { World }
 import ./rules/seeds { Seed }
@@ -60,4 +60,21 @@ pub fn is_sky(color: TestColor) -> Bool { is_shade_of(color, 0x62, 0xb4, 0xe0) }
 // A place on a tile that no mark crosses.
 pub fn plain_spot_of(tile: Tile) -> Vec2 {
   center_of(tile).mix(place_of(tile.corners[if tile.shape == :thick { 0 } else { 1 }]), 0.33)
+}
+
+pub fn point_at(tab: BrowserTab, camera: Camera, place: Vec2) {
+  pixel = camera.pixel_of(place)
+  tab.point_at(css("canvas"), F64(pixel.x), F64(pixel.y))
+}
+
+pub fn click_at(tab: BrowserTab, camera: Camera, place: Vec2) {
+  point_at(tab, camera, place)
+  tab.pointer_down()
+  tab.pointer_up()
+}
+
+// The thick choice that's farthest to the right, where no text covers it.
+pub fn rightmost_choice(world: World) -> Tile {
+  thick = offered(world).filter(tile => tile.shape == :thick)
+  thick.max_by(tile => center_of(tile).x) else panic("nothing is offered")
 }

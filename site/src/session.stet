@@ -2,7 +2,7 @@
 import browser
 import gpu
 import graphics
-import shading { vec2 }
+import shading { Vec2, vec2 }
 import ./paint/painter { Painter }
 import ./play/world { World }
 
@@ -14,6 +14,14 @@ var world = World(:pinwheel)
 var screen: HTMLCanvasElement? = none
 
 pub fn show_on(canvas: HTMLCanvasElement) { @screen = canvas }
+
+pub fn point(event: PointerEvent) { @world.point(pixel_of(event)) }
+
+pub fn leave() { @world.point(none) }
+
+pub fn tap(event: PointerEvent) { @world.tap(pixel_of(event)) }
+
+fn pixel_of(event: PointerEvent) -> Vec2 { vec2(F32(event.x), F32(event.y)) }
 
 // A browser may take its GPU away, as after a long sleep, and then have none for a while.
 task find_gpu {

@@ -3,7 +3,7 @@ import gpu
 import shading { Vec2 }
 import ../play/places { step_of }
 import ../play/world { World }
-import ./ceramic { Ceramic }
+import ./ceramic { Ceramic, flight_seconds }
 import ./glazes { glaze_of }
 
 const batch_size = 512
@@ -26,21 +26,19 @@ pub fn Batches.catch_up(edit self, world: World) {
 }
 
 fn ceramic_of(world: World, id: Int) -> Ceramic {
-  (tile, origin, arrival) = (world.growth.tiles()[id], world.growth.origins[id], world.arrivals[id])
+  (tile, origin) = (world.growth.tiles()[id], world.growth.origins[id])
+  arrival = world.arrivals[id]
+  glaze = glaze_of(tile.shape, origin is not :forced(_), arrival.era)
+  match origin {
+    :seed => Ceramic(tile, id, glaze, arrival.time, Vec2.zero())
 
-  // A forced tile comes from the open side of its edge, and from farther off on a larger floor.
-  distance = 1.5 + F32(id).sqrt() * 0.06
-  approach = if origin is :forced(edge) {
-    step_of(edge.direction).perpendicular() * distance
-  } else {
-    Vec2.zero()
+    // A chosen tile was under the pointer already, so it has no flight to make.
+    :chosen(_) => Ceramic(tile, id, glaze, arrival.time - flight_seconds, Vec2.zero())
+
+    // A forced tile comes from the open side of its edge, and from farther off on a larger floor.
+    :forced(edge) => {
+      approach = step_of(edge.direction).perpendicular() * (1.5 + F32(id).sqrt() * 0.1)
+      Ceramic(tile, id, glaze, arrival.time, approach)
+    }
   }
-
-  Ceramic(
-    tile,
-    id,
-    glaze_of(tile.shape, origin is not :forced(_), arrival.era),
-    arrival.time,
-    approach,
-  )
 }

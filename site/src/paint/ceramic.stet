@@ -1,4 +1,6 @@
 // A tile as the GPU draws it: a glazed diamond that flies in, lands with a flash and cools.
+import gpu
+import graphics { RenderPass }
 import shading {
   Quad, Rgb, Rgba, Vec2, abs, direction, exp, noise, random, rgb, saturate, smoothstep, vec2,
 }
@@ -7,7 +9,7 @@ import ../rules/tile { Tile }
 import ./glazes { Glaze }
 import ./stage { Stage, toward_light }
 
-const flight_seconds = 0.4
+pub const flight_seconds = 0.4
 const grout = rgb(0.004, 0.006, 0.012)
 const flash = rgb(0.06, 0.12, 0.14)
 
@@ -26,6 +28,15 @@ pub data Ceramic {
 pub fn Ceramic.new(tile: Tile, id: Int, glaze: Glaze, laid_at: F32, approach: Vec2) -> Ceramic {
   (across, down) = (step_of(tile.side(0).direction), step_of(tile.side(1).direction))
   Ceramic { center: center_of(tile), across, down, glaze, laid_at, approach, quirk: random(id) }
+}
+
+pub fn draw(edit pass: RenderPass, tiles: gpu.Buffer<Ceramic>, stage: Stage) {
+  pass.draw_quads(
+    tiles,
+    :alpha,
+    tile => tile.quad(stage),
+    (pixel, tile) => tile.color_at(pixel.uv, stage),
+  )
 }
 
 // This goes from 0 to 1 during the flight.

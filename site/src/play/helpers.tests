@@ -1,4 +1,5 @@
 import ../rules/seeds { Seed }
+import ../rules/tile { Tile }
 import ./world { World }
 
 pub fn run_for(edit world: World, seconds: Int) {
@@ -11,3 +12,5 @@ pub fn settled(seed: Seed) -> World {
   run_for(edit world, 15)
   world
 }
+
+pub fn offered(world: World) -> List<Tile> { world.offer?.tiles else [] }

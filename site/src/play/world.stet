@@ -2,6 +2,7 @@
 import shading { Vec2 }
 import ../rules/growth { Growth }
 import ../rules/seeds { Seed }
+import ../rules/tile { Tile }
 import ./camera { Camera }
 import ./places { Extent, center_of }
 
@@ -12,15 +13,24 @@ const rest_seconds = 0.7
 // This keeps a frame short when the frontier is long.
 const most_steps_a_second = 7000
 
+// The pointer aims at the nearest choice within a tile's length, plus this many pixels.
+const reach_pixels = 22
+
 // When a tile was laid, how many choices had been made, and how far the floor reached with it.
 pub data Arrival { time: F32, era: Int, extent: Extent }
 
-// `arrivals` has an entry for each tile. `steps_due` is what's left over of a step of growth.
+// The tiles that a person may pick from, and when they began to glow.
+pub data Offer { tiles: List<Tile>, since: F32 }
+
+// `arrivals` has an entry for each tile. `offer` is none while growth goes on. `pointer` is in the
+// window's pixels, and `steps_due` is what's left over of a step of growth.
 pub type World {
   pub readonly growth: Growth,
   pub readonly arrivals: List<Arrival> = [],
   pub readonly camera: Camera = Camera {},
   pub readonly time: F32 = 0,
+  pub readonly offer: Offer? = none,
+  pointer: Vec2? = none,
   rests_until: F32 = 0,
   steps_due: F32 = 0,
 }
@@ -34,15 +44,47 @@ pub fn World.new(seed: Seed) -> World {
 
 pub fn World.resize(edit self, window: Vec2) { @camera.window = window }
 
+// The pixel is none when the pointer has left the picture.
+pub fn World.point(edit self, pixel: Vec2?) { @pointer = pixel }
+
+// The choice that a click would make.
+pub fn World.aimed_choice(self) -> Tile? { @choice_near(try @pointer) }
+
+fn World.choice_near(self, pixel: Vec2) -> Tile? {
+  place = @camera.place_under(pixel)
+  offer = try @offer
+  nearest = try offer.tiles.min_by(tile => (center_of(tile) - place).length())
+  if (center_of(nearest) - place).length() < 1 + reach_pixels / @camera.scale {
+    nearest
+  } else {
+    none
+  }
+}
+
+pub fn World.tap(edit self, pixel: Vec2) {
+  if @choice_near(pixel) is some(tile) { @choose(tile) }
+}
+
+fn World.choose(edit self, tile: Tile) {
+  if not @growth.choose(tile) { return }
+  @record_arrival(@time)
+  @offer = none
+  @rests_until = @time + rest_seconds / 2
+}
+
 pub fn World.step(edit self, seconds: F32) {
   @time += seconds
   if @time >= @rests_until { @grow(seconds) }
+  if @growth.backlog() == 0 and @offer is none {
+    @offer = Offer { tiles: @growth.choices(), since: @time }
+  }
+
   @camera.follow(@extent(), seconds)
 }
 
 // A larger floor grows faster, so that it takes a few seconds to double at any size.
 fn World.grow(edit self, seconds: F32) {
-  steps_a_second = min(50 + @arrivals.size, most_steps_a_second)
+  steps_a_second = min(90 + @arrivals.size / 2, most_steps_a_second)
 
   // A single row of tiles is held to a speed that the eye can follow along the edge.
   @steps_due += F32(min(steps_a_second, @growth.backlog() * 70)) * seconds

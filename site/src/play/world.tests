@@ -1,5 +1,5 @@
 import shading { vec2 }
-import ./helpers { run_for }
+import ./helpers { offered, run_for, settled }
 
 test "the seed rests, and then its forced tiles come in over some seconds" {
   var world = World(:pinwheel)
@@ -20,4 +20,27 @@ test "the camera comes to show the whole floor, in a window of any shape" {
     pixel = world.camera.pixel_of(center_of(tile))
     expect 0 < pixel.x < window.x and 0 < pixel.y < window.y
   }
+}
+
+test "a tap lays the choice that it's on, and growth goes on from there" {
+  var world = settled(:pinwheel)
+  tile = offered(world)[each(0, 1, 57)]
+  world.tap(world.camera.pixel_of(center_of(tile)))
+  expect world.growth.tiles()[300] == tile and world.offer is none
+
+  run_for(edit world, 20)
+  expect world.arrivals.size > 301 and world.offer is not none
+  expect world.arrivals[299].era == 0 and world.arrivals[300..].all(arrival => arrival.era == 1)
+}
+
+test "a tap lays nothing far from a choice, or while tiles are still coming" {
+  var world = settled(:pinwheel)
+  world.tap(vec2(5, 5))
+  expect world.growth.decisions.is_empty()
+
+  (first, second) = (offered(world)[0], offered(world)[57])
+  world.tap(world.camera.pixel_of(center_of(first)))
+  world.step(0.05)
+  world.tap(world.camera.pixel_of(center_of(second)))
+  expect world.growth.decisions.size == 1
 }
