@@ -1,17 +1,39 @@
-// The page: a canvas that fills the window.
+// The page: a canvas that fills the window, with a panel over one side of it.
 import browser
+import extra/gestures
+import ./panel { Panel }
 import ./session
 
 view Page() {
-  <main>
-    <canvas
-      role="img"
-      aria-label="A Penrose tiling, growing."
-      on.mount={session.show_on(element)}
-      on.pointermove={session.point(event)}
-      on.pointerleave={session.leave()}
-      on.click={session.tap(event)}
-    ></canvas>
-    if session.has_gpu == false { <p>"This page needs WebGPU."</p> }
+  <main class="dark">
+    <Picture/>
+    if session.has_gpu == false {
+      <p class="no-gpu">"This page needs WebGPU."</p>
+    } else {
+      <Panel/>
+    }
   </main>
+}
+
+view Picture() {
+  var pointers = gestures.Pointers.new()
+
+  <canvas
+    role="img"
+    aria-label="A Penrose tiling, growing."
+    class.aiming={session.world.aimed_choice() is not none}
+    on.mount={session.show_on(element)}
+    on.pointerdown={if event.button == 0 { @pointers.press(event) }}
+    on.pointermove={
+      if @pointers.move(event) is some(motion) {
+        session.drag(motion)
+      } else {
+        session.point(event)
+      }
+    }
+    on.pointerup={if @pointers.lift(event) { session.tap(event) }}
+    on.pointercancel={@pointers.cancel(event)}
+    on.pointerleave={session.leave()}
+    on.wheel.prevent={session.drag(gestures.wheel(event, always_zooms: true))}
+  ></canvas>
 }

@@ -1,5 +1,5 @@
 import shading { vec2 }
-import test_tabs { open_tab, wait }
+import test_tabs { css, open_tab, wait }
 import ./looking {
   brightness, color_at, draw, click_at, point_at, rightmost_choice, is_lapis, is_sky, is_slate,
   is_white, open_page, plain_spot_of, twin_of,
@@ -31,7 +31,7 @@ test "the seed is drawn on bare slate, and then its forced tiles are" {
     }
   }
 
-  expect is_slate(color_at(tab, twin.camera, vec2(18, 0)))
+  expect is_slate(color_at(tab, twin.camera, vec2(10, -10)))
 }
 
 test "the floor is still there after the GPU is lost and found" {
@@ -64,10 +64,50 @@ test "a choice glows, shows its glaze under the pointer, and is laid by a click"
   expect not is_white(glowing) and is_white(color_at(tab, twin.camera, plain_spot_of(choice)))
 
   click_at(tab, twin.camera, center_of(choice))
-  point_at(tab, twin.camera, vec2(18, 0))
+  point_at(tab, twin.camera, vec2(10, -10))
   twin.tap(twin.camera.pixel_of(center_of(choice)))
   run_for(edit twin, 15)
   wait(15s)
   draw(tab)
   expect is_white(color_at(tab, twin.camera, center_of(choice)))
+}
+
+test "the panel counts the tiles, and starts over from another seed" {
+  set_time_limit(120s)
+  (tab, twin) = (open_page(), twin_of(:sun))
+  tab.type("Seed", "Sun")
+  expect tab.texts(css("h2")) == ["Growing…"]
+  wait(5s)
+  expect tab.texts(css("h2")) == ["The seed forced 5 tiles."]
+  expect tab.texts(css("dl div"))
+    == ["Laid 10", "Choices 0", "Thick left 17,706", "Thin left 10,941"]
+
+  click_at(tab, twin.camera, center_of(rightmost_choice(twin)))
+  wait(5s)
+  expect tab.texts(css("dl div"))[..2] == ["Laid 12", "Choices 1"]
+  tab.click("Start over")
+  expect tab.texts(css("dl div"))
+    == ["Laid 5", "Choices 0", "Thick left 17,706", "Thin left 10,946"]
+}
+
+test "a drag moves the floor without choosing, and See all brings it back" {
+  set_time_limit(120s)
+  (tab, twin) = (open_page(), twin_of(:sun))
+  (grip, spot) = (center_of(rightmost_choice(twin)), plain_spot_of(twin.growth.tiles()[0]))
+  shift = vec2(-2.5, -2.5)
+  tab.type("Seed", "Sun")
+  wait(5s)
+  point_at(tab, twin.camera, grip)
+  tab.pointer_down()
+  point_at(tab, twin.camera, grip + shift)
+  tab.pointer_up()
+  draw(tab)
+  expect is_white(color_at(tab, twin.camera, spot + shift))
+  expect is_slate(color_at(tab, twin.camera, spot))
+  expect tab.texts(css("dl div"))[1] == "Choices 0"
+
+  tab.click("See all")
+  wait(3s)
+  draw(tab)
+  expect is_white(color_at(tab, twin.camera, spot))
 }

@@ -11,7 +11,7 @@ import ./rules/tile { Tile }
 pub fn open_page() -> BrowserTab {
   tab = open_blank_tab()
   tab.add_gpu()
-  tab.resize(800, 600)
+  tab.resize(900, 600)
   tab.visit("/")
   tab.set_frame_rate(10)
   tab.set_gpu_drawing(false)
@@ -21,7 +21,7 @@ pub fn open_page() -> BrowserTab {
 // A world like the page's at its first pause, which tells a test where to look.
 pub fn twin_of(seed: Seed) -> World {
   var world = World(seed)
-  world.resize(vec2(800, 600))
+  world.camera.window = vec2(900, 600)
   run_for(edit world, 15)
   world
 }

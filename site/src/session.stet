@@ -3,14 +3,20 @@ import browser
 import gpu
 import graphics
 import shading { Vec2, vec2 }
+import extra/gestures { Motion }
 import ./paint/painter { Painter }
+import ./play/report { report_of }
 import ./play/world { World }
+import ./rules/seeds { Seed }
 
 // A hidden tab gets no frames, so the gap between two is limited.
 const longest_frame_ms = 100.0
 
 pub var has_gpu: Bool? = none
-var world = World(:pinwheel)
+pub var seed = Seed.pinwheel
+pub var world = World(:pinwheel)
+pub live report = report_of(@world)
+var worlds_sown = 0
 var screen: HTMLCanvasElement? = none
 
 pub fn show_on(canvas: HTMLCanvasElement) { @screen = canvas }
@@ -20,6 +26,20 @@ pub fn point(event: PointerEvent) { @world.point(pixel_of(event)) }
 pub fn leave() { @world.point(none) }
 
 pub fn tap(event: PointerEvent) { @world.tap(pixel_of(event)) }
+
+pub fn drag(motion: Motion) {
+  to = vec2(F32(motion.x), F32(motion.y))
+  @world.camera.drag(to - vec2(F32(motion.dx), F32(motion.dy)), to, F32(motion.scale))
+  if motion.pointer_count > 0 { leave() }
+}
+
+pub fn see_all() { @world.camera.is_following = true }
+
+pub fn sow(new_seed: Seed) {
+  @seed = new_seed
+  @world = World(new_seed)
+  @worlds_sown += 1
+}
 
 fn pixel_of(event: PointerEvent) -> Vec2 { vec2(F32(event.x), F32(event.y)) }
 
@@ -38,13 +58,14 @@ task find_gpu {
 
 task play {
   run while @has_gpu == true and @screen is some(canvas)
+  restart on @worlds_sown
 
   var painter = Painter()
   var last_frame = await Window.next_frame()
   loop {
     now = await Window.next_frame()
     graphics.resize_to_display(canvas)
-    @world.resize(vec2(F32(max(canvas.client_width, 1)), F32(max(canvas.client_height, 1))))
+    @world.camera.window = vec2(F32(max(canvas.client_width, 1)), F32(max(canvas.client_height, 1)))
     @world.step(F32(min(now - last_frame, longest_frame_ms) / 1000.0))
     painter.draw(@world, canvas)
     last_frame = now

@@ -2,12 +2,26 @@
 import shading { Camera2d, Vec2, exp, vec2 }
 import ./places { Extent }
 
-// There's room around the floor for the next tiles, and above and below it for the page's text.
-const margin_units = 4.5
-const margin_pixels = vec2(16, 130)
+// There's this much room around the floor for the next tiles.
+const margin = 5
 
-// `window` is in CSS pixels, and `scale` is how many of those a tile's side covers.
-pub data Camera { center: Vec2 = Vec2.zero(), scale: F32 = 60, window: Vec2 = vec2(1280, 800) }
+// The panel is at the left of a wide window, and above and below in a narrow one, as in panel.css.
+const wide_window = 640
+const panel_width = 290
+const panel_above = 90
+const panel_below = 170
+
+const least_scale = 1
+const greatest_scale = 300
+
+// `window` is in CSS pixels, and `scale` is how many of those a tile's side covers. The camera
+// follows the growing floor until a person moves it.
+pub data Camera {
+  center: Vec2 = Vec2.zero(),
+  scale: F32 = 60,
+  window: Vec2 = vec2(1280, 800),
+  is_following: Bool = true,
+}
 
 pub fn Camera.view(self) -> Camera2d {
   Camera2d { top_left: @place_under(Vec2.zero()), size: @window / @scale }
@@ -17,10 +31,28 @@ pub fn Camera.place_under(self, pixel: Vec2) -> Vec2 { @center + (pixel - @windo
 
 pub fn Camera.pixel_of(self, place: Vec2) -> Vec2 { (place - @center) * @scale + @window / 2 }
 
+// Brings the place that's under one pixel to another, and magnifies the floor about it.
+pub fn Camera.drag(edit self, from: Vec2, to: Vec2, zoom: F32) {
+  held = @place_under(from)
+  @scale = (@scale * zoom).clamp(least_scale, greatest_scale)
+  @center += held - @place_under(to)
+  @is_following = false
+}
+
 // Eases toward the view that shows all of `extent`.
 pub fn Camera.follow(edit self, extent: Extent, seconds: F32) {
-  room = (@window - margin_pixels).max(@window / 2) / (extent.high - extent.low + margin_units)
+  if not @is_following { return }
+
+  clear = @clear_part()
+  room = clear.size().max(@window / 3) * 0.96 / (extent.size() + margin)
   share = 1 - exp(-2.5 * seconds)
-  @center = @center.mix((extent.low + extent.high) / 2, share)
+  aim = @place_under(clear.middle()).mix(extent.middle(), share)
   @scale *= (min(room.x, room.y) / @scale).pow(share)
+  @center += aim - @place_under(clear.middle())
+}
+
+// The pixels that the panel doesn't cover.
+fn Camera.clear_part(self) -> Extent {
+  if @window.x >= wide_window { return Extent { low: vec2(panel_width, 0), high: @window } }
+  Extent { low: vec2(0, panel_above), high: @window - vec2(0, panel_below) }
 }

@@ -27,3 +27,7 @@ pub data Extent { low: Vec2 = Vec2.zero(), high: Vec2 = Vec2.zero() }
 pub fn Extent.including(self, place: Vec2) -> Extent {
   Extent { low: @low.min(place), high: @high.max(place) }
 }
+
+pub fn Extent.size(self) -> Vec2 { @high - @low }
+
+pub fn Extent.middle(self) -> Vec2 { (@low + @high) / 2 }

@@ -27,7 +27,7 @@ pub data Offer { tiles: List<Tile>, since: F32 }
 pub type World {
   pub readonly growth: Growth,
   pub readonly arrivals: List<Arrival> = [],
-  pub readonly camera: Camera = Camera {},
+  pub camera: Camera = Camera {},
   pub readonly time: F32 = 0,
   pub readonly offer: Offer? = none,
   pointer: Vec2? = none,
@@ -41,8 +41,6 @@ pub fn World.new(seed: Seed) -> World {
   for k in 0..count { world.record_arrival(sowing_seconds * F32(k) / F32(count)) }
   world
 }
-
-pub fn World.resize(edit self, window: Vec2) { @camera.window = window }
 
 // The pixel is none when the pointer has left the picture.
 pub fn World.point(edit self, pixel: Vec2?) { @pointer = pixel }

@@ -14,7 +14,7 @@ test "the seed rests, and then its forced tiles come in over some seconds" {
 test "the camera comes to show the whole floor, in a window of any shape" {
   window = each(vec2(1280, 800), vec2(390, 800), vec2(800, 120))
   var world = World(:ribbon)
-  world.resize(window)
+  world.camera.window = window
   run_for(edit world, 20)
   for tile in world.growth.tiles() {
     pixel = world.camera.pixel_of(center_of(tile))

@@ -1,0 +1,54 @@
+/* play/camera.stet keeps the floor clear of the panel, so it has these sizes too. */
+aside {
+  position: fixed;
+  inset: 0 auto 0 0;
+  width: 290px;
+  padding: 24px;
+  display: flex;
+  flex-direction: column;
+  gap: 24px;
+  overflow-y: auto;
+  background: rgb(10 13 22 / 0.88);
+  border-right: 1px solid rgb(255 255 255 / 0.07);
+}
+
+h1 { margin: 0 0 20px; font-size: 1.75rem; font-weight: 400; line-height: 1.1; color: #f6efe0; }
+h2 { margin: 0 0 6px; font-size: 1.15rem; font-weight: 400; color: #f6efe0; }
+p { margin: 0; }
+p, dt, label span { color: #a3aec4; }
+
+dl { display: grid; grid-template-columns: repeat(6, 1fr); gap: 14px 12px; margin: 0; }
+dl div { display: block; grid-column: span 2; }
+dt, label span { font-size: 0.75rem; font-weight: 400; white-space: nowrap; }
+dd { margin: 0; font-size: 1.1rem; font-variant-numeric: tabular-nums; }
+
+/* The line under a count shows how much of that stock is left. */
+dl .crate {
+  grid-column: span 3;
+  padding-bottom: 6px;
+  background-image: linear-gradient(var(--light), var(--light)), linear-gradient(#273049, #273049);
+  background-position: bottom left;
+  background-repeat: no-repeat;
+}
+
+.thick { --light: #50d8ff; }
+.thin { --light: #ff70cb; }
+
+footer { display: grid; grid-template-columns: 1fr 1fr; gap: 8px; margin-top: auto; }
+footer button { justify-content: start; padding-inline: 8px 0; white-space: nowrap; }
+footer label { gap: 2px; min-width: 0; }
+footer button, footer select { min-width: 0; font-size: 0.8rem; }
+
+@media (width < 640px) {
+  aside { inset: 0; width: auto; padding: 0; gap: 0; border: 0; background: none; pointer-events: none; }
+  aside > * { padding: 10px 14px; background: rgb(10 13 22 / 0.88); pointer-events: auto; }
+  h1 { margin-bottom: 6px; font-size: 1.2rem; }
+  h2 { margin: 0; font-size: 1rem; }
+  p, dd { font-size: 0.85rem; }
+  dl { display: flex; justify-content: space-between; gap: 8px; }
+  .report { margin-top: auto; padding-bottom: 0; }
+  footer { grid-template-columns: repeat(6, 1fr); margin-top: 0; }
+  footer button { justify-content: center; padding: 0; }
+  footer label { grid-column: span 3; }
+  footer span { position: absolute; clip-path: inset(50%); }
+}

@@ -1,0 +1,15 @@
+test "what's dragged stays under the pointer, however far it's zoomed" {
+  zoom: F32 = each(0.0001, 0.5, 1, 3, 1000)
+  var camera = Camera {}
+  held = camera.place_under(vec2(100, 200))
+  camera.drag(vec2(100, 200), vec2(340, 150), zoom)
+  expect (camera.pixel_of(held) - vec2(340, 150)).length() < 0.01
+  expect 1 <= camera.scale <= 300
+}
+
+test "a camera that's been moved stays where it's put" {
+  var camera = Camera {}
+  camera.drag(vec2(0, 0), vec2(60, 0), 1)
+  camera.follow(Extent { high: vec2(90, 90) }, 1)
+  expect (camera.center - vec2(-1, 0)).length() < 0.001 and camera.scale == 60
+}
