@@ -30,6 +30,12 @@ pub type Floor { pub readonly patch: Patch, pub readonly stock: Stock }
   claim every later, tile in @patch.tiles {
     every earlier in 0..later { not tile.overlaps(@patch.tiles[earlier]) }
   }
+  // Two tiles touch only if they have a corner in common.
+  claim every later, tile in @patch.tiles {
+    every earlier in 0..later {
+      if tile.touches(@patch.tiles[earlier]) { tile.shares_a_corner_with(@patch.tiles[earlier]) }
+    }
+  }
   // Every shared edge has matching marks.
   claim every later, tile in @patch.tiles {
     every earlier in 0..later { marks_match(tile, @patch.tiles[earlier]) }

@@ -6,10 +6,10 @@ import ./tile { Corner, Tile }
 
 part proofs/patch
 
-// What it means for a tile to fit: it overlaps none of the others, and at each of its corners, it
-// and all that meet it there are part of one rosette.
+// What it means for a tile to fit: it clashes with none of the others, and at each of its corners,
+// it and all that meet it there are part of one rosette.
 pub spec fn is_local_fit(tiles: [Tile], tile: Tile) -> Bool {
-  (every other in tiles { not tile.overlaps(other) })
+  (every other in tiles { not tile.clashes_with(other) })
     and every corner in 0..4 { keeps_corner_rules(tiles, tile, corner) }
 }
 
@@ -33,7 +33,7 @@ pub type TileId = u32
 // A corner of a tile that's been laid.
 pub data Tip { owner: TileId, wedge: Wedge }
 
-// A square of a coarse grid. No tile is wider than one, so tiles can overlap only if their cells
+// A square of a coarse grid. No tile is wider than one, so tiles can touch only if their cells
 // are neighbors.
 data Cell { row: i32, column: i32 }
 const cell_size = 2 * high_rise
@@ -119,7 +119,7 @@ pub fn Patch.fits(self, tile: Tile) -> Bool {
     if not @allows_corner(tile, corner) { return false }
   }
 
-  @overlapped_by(tile) is none
+  @obstacle_to(tile) is none
 }
 
 fn Patch.allows_corner(self, tile: Tile, corner: Corner) -> Bool {
@@ -140,39 +140,39 @@ pub fn can_join(wedge: Wedge, tips: [Tip]) -> Bool {
   rosettes.any(rosette => rosette.has(wedge) and tips.all(tip => rosette.has(tip.wedge)))
 }
 
-// One of the tiles that this one would overlap.
-pub fn Patch.overlapped_by(self, tile: Tile) -> TileId? {
-  claim (result is none) == every other in @tiles { not tile.overlaps(other) }
+// One of the tiles that this one would clash with.
+pub fn Patch.obstacle_to(self, tile: Tile) -> TileId? {
+  claim (result is none) == every other in @tiles { not tile.clashes_with(other) }
 
   home = cell_of(tile)
   prove every other in @tiles {
-    if tile.overlaps(other) { are_neighbors(home, cell_of(other)) }
+    if tile.clashes_with(other) { are_neighbors(home, cell_of(other)) }
   } by {
-    only_neighbors_overlap(tile, other)
+    only_neighbors_clash(tile, other)
   }
 
   for row in home.row - 1..home.row + 2 {
-    invariant every other in @tiles { cell_of(other).row >= row or not tile.overlaps(other) }
+    invariant every other in @tiles { cell_of(other).row >= row or not tile.clashes_with(other) }
 
     for column in home.column - 1..home.column + 2 {
       invariant every other in @tiles {
-        cell_of(other).row != row or cell_of(other).column >= column or not tile.overlaps(other)
+        cell_of(other).row != row or cell_of(other).column >= column or not tile.clashes_with(other)
       }
 
-      if @overlapped_in(Cell { row, column }, tile) is some(id) { return id }
+      if @obstacle_in(Cell { row, column }, tile) is some(id) { return id }
     }
   }
 
   none
 }
 
-fn Patch.overlapped_in(self, cell: Cell, tile: Tile) -> TileId? {
+fn Patch.obstacle_in(self, cell: Cell, tile: Tile) -> TileId? {
   claim (result is none)
-    == every other in @tiles { cell_of(other) != cell or not tile.overlaps(other) }
+    == every other in @tiles { cell_of(other) != cell or not tile.clashes_with(other) }
 
   prove every id, other in @tiles { @cells.at(cell_of(other)).has(TileId(id)) }
   for id in @cells.at(cell) {
-    if tile.overlaps(@tiles[id]) { return id }
+    if tile.clashes_with(@tiles[id]) { return id }
   }
 
   none

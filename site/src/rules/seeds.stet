@@ -19,7 +19,7 @@ pub fn Seed.tiles(self) -> List<Tile> {
       ribbon(first, 0, [:thick, :thick, :thick, :thin, :thin, :thick, :thick, :thick, :thin])
     :sun => five_arms(0, [])
     :lone => [first]
-    :flaw => five_arms(2, [:thin, :thick, :thick, :thick])
+    :flaw => five_arms(2, [:thin, :thick, :thick, :thin, :thick])
   }
 }
 

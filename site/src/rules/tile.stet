@@ -122,3 +122,28 @@ pub fn Tile.overlaps(self, other: Tile) -> Bool {
 
   true
 }
+
+// Whether such a line can pass between them without touching either.
+pub fn Tile.is_clear_of(self, other: Tile, axis: Axis) -> Bool {
+  (mine, theirs) = (@span(axis), other.span(axis))
+  mine.high < theirs.low or theirs.high < mine.low
+}
+
+pub fn Tile.touches(self, other: Tile) -> Bool {
+  claim result == not any axis in 0..5 { @is_clear_of(other, axis) }
+
+  for axis in 0..5 {
+    if @is_clear_of(other, axis) { return false }
+  }
+
+  true
+}
+
+pub fn Tile.shares_a_corner_with(self, other: Tile) -> Bool {
+  @corners.any(corner => other.corners.has(corner))
+}
+
+// Tiles may touch only corner to corner, so they share either the whole of a side or none of it.
+pub fn Tile.clashes_with(self, other: Tile) -> Bool {
+  @touches(other) and (not @shares_a_corner_with(other) or @overlaps(other))
+}

@@ -4,14 +4,14 @@ spec fn are_neighbors(a: Cell, b: Cell) -> Bool {
   -1 <= a.row - b.row <= 1 and -1 <= a.column - b.column <= 1
 }
 
-proof fn only_neighbors_overlap(a: Tile, b: Tile) {
-  claim if a.overlaps(b) { are_neighbors(cell_of(a), cell_of(b)) }
+proof fn only_neighbors_clash(a: Tile, b: Tile) {
+  claim if a.clashes_with(b) { are_neighbors(cell_of(a), cell_of(b)) }
 
   fits_in_a_cell(a, 0)
   fits_in_a_cell(a, 2)
   fits_in_a_cell(b, 0)
   fits_in_a_cell(b, 2)
-  prove if a.overlaps(b) { not a.is_parted_from(b, 0) and not a.is_parted_from(b, 2) }
+  prove if a.clashes_with(b) { not a.is_clear_of(b, 0) and not a.is_clear_of(b, 2) }
 }
 
 proof fn fits_in_a_cell(tile: Tile, axis: Axis) {
