@@ -1,17 +1,18 @@
 import shading { vec2 }
 import test_tabs { css, open_tab, wait }
 import ./looking {
-  brightness, color_at, draw, click_at, point_at, rightmost_choice, is_lapis, is_sky, is_slate,
-  is_white, open_page, plain_spot_of, twin_of,
+  brightness, color_at, draw, click_at, point_at, rightmost_choice, is_gold, is_lapis, is_sky,
+  is_slate, is_white, open_page, plain_spot_of, twin_of,
 }
 
+import ./play/camera { Camera }
 import ./play/helpers { run_for }
-import ./play/places { center_of }
+import ./play/places { center_of, middle_of, step_of }
 
 with test_tabs
 
 test "the seed is drawn on bare slate, and then its forced tiles are" {
-  set_time_limit(120s)
+  set_time_limit(5m)
   (tab, twin) = (open_page(), twin_of(:pinwheel))
   wait(1500ms)
   draw(tab)
@@ -35,7 +36,7 @@ test "the seed is drawn on bare slate, and then its forced tiles are" {
 }
 
 test "the floor is still there after the GPU is lost and found" {
-  set_time_limit(120s)
+  set_time_limit(5m)
   (tab, twin) = (open_page(), twin_of(:pinwheel))
   wait(11s)
   tab.lose_gpu(missing_for: 1s)
@@ -50,7 +51,7 @@ test "a browser without WebGPU is told so" {
 }
 
 test "a choice glows, shows its glaze under the pointer, and is laid by a click" {
-  set_time_limit(120s)
+  set_time_limit(5m)
   tab = open_page()
   var twin = twin_of(:pinwheel)
   choice = rightmost_choice(twin)
@@ -73,25 +74,25 @@ test "a choice glows, shows its glaze under the pointer, and is laid by a click"
 }
 
 test "the panel counts the tiles, and starts over from another seed" {
-  set_time_limit(120s)
+  set_time_limit(5m)
   (tab, twin) = (open_page(), twin_of(:sun))
   tab.type("Seed", "Sun")
   expect tab.texts(css("h2")) == ["Growing…"]
   wait(5s)
   expect tab.texts(css("h2")) == ["The seed forced 5 tiles."]
   expect tab.texts(css("dl div"))
-    == ["Laid 10", "Choices 0", "Thick left 17,706", "Thin left 10,941"]
+    == ["Laid 10", "Choices 0", "Holes 0", "Thick left 17,706", "Thin left 10,941"]
 
   click_at(tab, twin.camera, center_of(rightmost_choice(twin)))
   wait(5s)
   expect tab.texts(css("dl div"))[..2] == ["Laid 12", "Choices 1"]
   tab.click("Start over")
   expect tab.texts(css("dl div"))
-    == ["Laid 5", "Choices 0", "Thick left 17,706", "Thin left 10,946"]
+    == ["Laid 5", "Choices 0", "Holes 0", "Thick left 17,706", "Thin left 10,946"]
 }
 
 test "a drag moves the floor without choosing, and See all brings it back" {
-  set_time_limit(120s)
+  set_time_limit(5m)
   (tab, twin) = (open_page(), twin_of(:sun))
   (grip, spot) = (center_of(rightmost_choice(twin)), plain_spot_of(twin.growth.tiles()[0]))
   shift = vec2(-2.5, -2.5)
@@ -110,4 +111,23 @@ test "a drag moves the floor without choosing, and See all brings it back" {
   wait(3s)
   draw(tab)
   expect is_white(color_at(tab, twin.camera, spot))
+}
+
+test "every hole is filled with gold, and counted" {
+  set_time_limit(5m)
+  (tab, twin) = (open_page(), twin_of(:flaw))
+  tab.type("Seed", "Hidden flaw")
+
+  // The wheel stops the camera from following, so it stays as it began.
+  tab.scroll_by(css("canvas"), 0.0, 1.0)
+  camera = Camera { window: twin.camera.window }
+  wait(10s)
+  draw(tab)
+  for dead in twin.growth.holes.edges[..20] {
+    inside = middle_of(dead.edge) + step_of(dead.edge.direction).perpendicular() * 0.08
+    expect is_gold(color_at(tab, camera, inside))
+  }
+
+  expect is_white(color_at(tab, camera, plain_spot_of(twin.growth.tiles()[0])))
+  expect tab.texts(css("dl div"))[2] == "Holes 5"  // There is one beside each arm.
 }

@@ -44,6 +44,8 @@ pub fn is_slate(color: TestColor) -> Bool { 10 < brightness(color) < 50 and colo
 
 pub fn is_white(color: TestColor) -> Bool { min(color.r, color.b) > 170 }
 
+pub fn is_gold(color: TestColor) -> Bool { color.r > 180 and color.r > color.g > color.b + 30 }
+
 // Each tile is shaded in its own way, so this compares the balance of the channels.
 pub fn is_shade_of(color: TestColor, r: Int, g: Int, b: Int) -> Bool {
   shade = F64(color.r + color.g + color.b) / F64(r + g + b)

@@ -31,6 +31,7 @@ dl .crate {
   background-repeat: no-repeat;
 }
 
+.gold { color: var(--gold); }
 .thick { --light: #50d8ff; }
 .thin { --light: #ff70cb; }
 

@@ -20,9 +20,12 @@ pub view Panel() {
 }
 
 view Counts() {
+  live holes = session.world.growth.holes.count()
+
   <dl>
     <div><dt>"Laid"</dt><dd>{session.world.arrivals.size.with_commas()}</dd></div>
     <div><dt>"Choices"</dt><dd>{session.world.growth.decisions.size}</dd></div>
+    <div><dt>"Holes"</dt><dd class.gold={@holes > 0}>{@holes.with_commas()}</dd></div>
     <Crate shape={:thick} label="Thick left"/>
     <Crate shape={:thin} label="Thin left"/>
   </dl>

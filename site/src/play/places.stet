@@ -2,7 +2,7 @@
 // Nothing that's worked out here goes back into the rules.
 import math { tau }
 import shading { Vec2, vec2 }
-import ../rules/lattice { Direction, Point }
+import ../rules/lattice { Direction, Edge, Point }
 import ../rules/tile { Tile }
 
 const steps: List<Vec2> = List.filled_by(10, direction => {
@@ -20,6 +20,8 @@ pub fn place_of(point: Point) -> Vec2 {
 }
 
 pub fn center_of(tile: Tile) -> Vec2 { (place_of(tile.corners[0]) + place_of(tile.corners[2])) / 2 }
+
+pub fn middle_of(edge: Edge) -> Vec2 { place_of(edge.from) + steps[edge.direction] / 2 }
 
 // An upright box around some places.
 pub data Extent { low: Vec2 = Vec2.zero(), high: Vec2 = Vec2.zero() }

@@ -22,11 +22,13 @@ pub data Arrival { time: F32, era: Int, extent: Extent }
 // The tiles that a person may pick from, and when they began to glow.
 pub data Offer { tiles: List<Tile>, since: F32 }
 
-// `arrivals` has an entry for each tile. `offer` is none while growth goes on. `pointer` is in the
-// window's pixels, and `steps_due` is what's left over of a step of growth.
+// `arrivals` has an entry for each tile, and `gilded_at` one for each dead edge. `offer` is none
+// while growth goes on. `pointer` is in the window's pixels, and `steps_due` is what's left over of
+// a step of growth.
 pub type World {
   pub readonly growth: Growth,
   pub readonly arrivals: List<Arrival> = [],
+  pub readonly gilded_at: List<F32> = [],
   pub camera: Camera = Camera {},
   pub readonly time: F32 = 0,
   pub readonly offer: Offer? = none,
@@ -90,6 +92,7 @@ fn World.grow(edit self, seconds: F32) {
     @steps_due -= 1
     @growth.step()
     if @growth.tiles().size > @arrivals.size { @record_arrival(@time) }
+    if @growth.holes.edges.size > @gilded_at.size { @gilded_at.push(@time) }
   }
 }
 

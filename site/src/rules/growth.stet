@@ -1,6 +1,7 @@
 // A floor that grows. It lays the tiles that are forced, and leaves the rest to a person.
 import ./floor { Floor, is_sole_fit }
 import ./frontier { Frontier }
+import ./holes { DeadEdge, Holes }
 import ./lattice { Edge }
 import ./patch { TileId }
 import ./tile { Tile }
@@ -8,18 +9,17 @@ import ./tile { Tile }
 // How a tile came to be laid. Choices are numbered from 1.
 pub type Origin = seed | chosen(number: Int) | forced(edge: Edge)
 
-// `origins` has an entry for each tile, and `decisions` lists the tiles that were chosen. No tile
-// fits on a dead edge.
+// `origins` has an entry for each tile, and `decisions` lists the tiles that were chosen.
 pub type Growth {
   pub readonly floor: Floor,
   pub readonly origins: List<Origin> = [],
   pub readonly decisions: List<TileId> = [],
-  pub readonly dead_edges: List<Edge> = [],
+  pub readonly holes: Holes,
   frontier: Frontier,
 }
 
 pub fn Growth.new(seed: [Tile]) -> Growth {
-  var growth = Growth { floor: Floor(), frontier: Frontier() }
+  var growth = Growth { floor: Floor(), holes: Holes(), frontier: Frontier() }
   for tile in seed {
     if not growth.lay(tile, :seed) { panic("a seed's tiles have to fit together") }
   }
@@ -44,7 +44,7 @@ pub fn Growth.step(edit self) {
   if @floor.patch.owner_of(edge) is not none { return }
   fits = @floor.fits_on(edge)
   match fits {
-    [] => @dead_edges.push(edge)
+    [] => @holes.add(DeadEdge { edge, tile_count: @tiles().size })
     [only] => _ = @lay(only, :forced(edge))  // If its shape has run out, the edge stays bare.
     else => @frontier.set_aside(edge, fits)
   }

@@ -34,7 +34,7 @@ test "choices that follow a true Penrose tiling force only its own tiles" {
   }
 
   expect growth.tiles().all(tile => truth.has(tile))
-  expect growth.dead_edges.is_empty()
+  expect growth.holes.edges.is_empty()
   expect growth.decisions.size < 20
 }
 
@@ -50,6 +50,7 @@ test "at a pause, each open edge is either dead or a choice" (seed: u16, by_hand
     choices.extend(fits)
   }
 
-  expect Set.of(growth.dead_edges) == dead and growth.dead_edges.size == dead.size
+  expect Set.of(growth.holes.edges.map(found => found.edge)) == dead
+    and growth.holes.edges.size == dead.size
   expect Set.of(growth.choices()) == choices
 }

@@ -7,11 +7,11 @@ test "each sound seed pauses at its known size, with no dead edge" {
   var growth = Growth(seed.tiles())
   grow(edit growth)
   expect growth.tiles().size == size
-  expect growth.dead_edges.is_empty()
+  expect growth.holes.edges.is_empty()
 }
 
 test "the flaw's tiles fit together, and then force a contradiction" {
   var growth = Growth(Seed.flaw.tiles())
   grow(edit growth)
-  expect not growth.dead_edges.is_empty()
+  expect not growth.holes.edges.is_empty()
 }
