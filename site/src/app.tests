@@ -50,7 +50,7 @@ test "a browser without WebGPU is told so" {
   expect open_tab("/").is_visible("This page needs WebGPU.")
 }
 
-test "a choice glows, shows its glaze under the pointer, and is laid by a click" {
+test "a choice glows, shows its glaze under the pointer, is laid by a click, and can be taken back" {
   set_time_limit(5m)
   tab = open_page()
   var twin = twin_of(:pinwheel)
@@ -71,6 +71,13 @@ test "a choice glows, shows its glaze under the pointer, and is laid by a click"
   wait(15s)
   draw(tab)
   expect is_white(color_at(tab, twin.camera, center_of(choice)))
+
+  tab.click("Take back")
+  expect tab.texts(css("h2")) == ["Taking back…"]
+  wait(5s)
+  draw(tab)
+  expect tab.texts(css("dl div"))[..2] == ["Laid 300", "Choices 0"]
+  expect brightness(color_at(tab, twin_of(:pinwheel).camera, plain_spot_of(choice))) < 150
 }
 
 test "the panel counts the tiles, and starts over from another seed" {

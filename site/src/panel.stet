@@ -45,6 +45,9 @@ view Crate(shape: Shape, label: Str) {
 
 view Controls() {
   <footer>
+    <button disabled={session.world.growth.decisions.is_empty()} on.click={session.take_back()}>
+      <Icon name={icons.undo_2}/><span>"Take back"</span>
+    </button>
     <button disabled={session.world.camera.is_following} on.click={session.see_all()}>
       <Icon name={icons.scan}/><span>"See all"</span>
     </button>

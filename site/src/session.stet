@@ -33,6 +33,8 @@ pub fn drag(motion: Motion) {
   if motion.pointer_count > 0 { leave() }
 }
 
+pub fn take_back() { @world.take_back() }
+
 pub fn see_all() { @world.camera.is_following = true }
 
 pub fn sow(new_seed: Seed) {

@@ -1,5 +1,6 @@
 import ../rules/seeds { Seed }
 import ../rules/tile { Tile }
+import ./places { center_of }
 import ./world { World }
 
 pub fn run_for(edit world: World, seconds: Int) {
@@ -14,3 +15,5 @@ pub fn settled(seed: Seed) -> World {
 }
 
 pub fn offered(world: World) -> List<Tile> { world.offer?.tiles else [] }
+
+pub fn tap_on(edit world: World, tile: Tile) { world.tap(world.camera.pixel_of(center_of(tile))) }

@@ -5,6 +5,10 @@ import ./world { World }
 pub data Report { headline: Text, advice: Text }
 
 pub fn report_of(world: World) -> Report {
+  if world.rewinds_to is not none {
+    return Report { headline: "Taking back…", advice: "These tiles return to the stock." }
+  }
+
   offer = world.offer else return Report {
     headline: "Growing…",
     advice: "Each of these tiles is the only one that fits on its edge.",
@@ -15,7 +19,7 @@ pub fn report_of(world: World) -> Report {
     is_spent = Shape.all.any(shape => stock.left(shape) == 0)
     return Report {
       headline: if is_spent { "The stock has run out." } else { "Nothing more fits." },
-      advice: "Look around, or start from another seed.",
+      advice: "Look around, take back a choice, or start from another seed.",
     }
   }
 

@@ -1,5 +1,4 @@
-import ./helpers { offered, run_for, settled }
-import ./places { center_of }
+import ./helpers { offered, run_for, settled, tap_on }
 
 expect report_of(World(:sun)).headline == "Growing…"
 expect report_of(settled(:lone)).headline == "The seed forced nothing."
@@ -10,7 +9,7 @@ test "a choice is credited with the tiles that came after it" {
   (shape, words) = each((Shape.thick, "1 tile"), (Shape.thin, "39 tiles"))
   var world = settled(:sun)
   tile = offered(world).first_where(tile => tile.shape == shape) else panic("none is offered")
-  world.tap(world.camera.pixel_of(center_of(tile)))
+  tap_on(edit world, tile)
   run_for(edit world, 5)
   expect report_of(world).headline == "Your choice forced {words}."
 }

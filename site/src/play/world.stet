@@ -10,8 +10,9 @@ import ./places { Extent, center_of }
 const sowing_seconds = 0.9
 const rest_seconds = 0.7
 
-// This keeps a frame short when the frontier is long.
+// These keep a frame short on a large floor.
 const most_steps_a_second = 7000
+const most_lifts_a_second = 15_000
 
 // The pointer aims at the nearest choice within a tile's length, plus this many pixels.
 const reach_pixels = 22
@@ -32,6 +33,7 @@ pub type World {
   pub camera: Camera = Camera {},
   pub readonly time: F32 = 0,
   pub readonly offer: Offer? = none,
+  pub readonly rewinds_to: Int? = none,
   pointer: Vec2? = none,
   rests_until: F32 = 0,
   steps_due: F32 = 0,
@@ -72,10 +74,23 @@ fn World.choose(edit self, tile: Tile) {
   @rests_until = @time + rest_seconds / 2
 }
 
+// Takes back the latest choice that isn't being taken back already.
+pub fn World.take_back(edit self) {
+  standing = @rewinds_to else @arrivals.size
+  latest = @growth.decisions.last_where(id => id < standing) else return
+  @rewinds_to = Int(latest)
+  @offer = none
+}
+
 pub fn World.step(edit self, seconds: F32) {
   @time += seconds
-  if @time >= @rests_until { @grow(seconds) }
-  if @growth.backlog() == 0 and @offer is none {
+  if @rewinds_to is some(count) {
+    @rewind_toward(count, seconds)
+  } else if @time >= @rests_until {
+    @grow(seconds)
+  }
+
+  if @growth.backlog() == 0 and @rewinds_to is none and @offer is none {
     @offer = Offer { tiles: @growth.choices(), since: @time }
   }
 
@@ -94,6 +109,16 @@ fn World.grow(edit self, seconds: F32) {
     if @growth.tiles().size > @arrivals.size { @record_arrival(@time) }
     if @growth.holes.edges.size > @gilded_at.size { @gilded_at.push(@time) }
   }
+}
+
+fn World.rewind_toward(edit self, count: Int, seconds: F32) {
+  excess = @arrivals.size - count
+  lifts = F32(min(80 + 3 * excess, most_lifts_a_second)) * seconds
+  kept = @arrivals.size - lifts.to_int_clamped(1, excess)
+  @growth.rewind_to(kept)
+  @arrivals.truncate(kept)
+  @gilded_at.truncate(@growth.holes.edges.size)
+  if kept == count { @rewinds_to = none }
 }
 
 fn World.record_arrival(edit self, time: F32) {

@@ -1,5 +1,5 @@
 import shading { vec2 }
-import ./helpers { offered, run_for, settled }
+import ./helpers { offered, run_for, settled, tap_on }
 
 test "the seed rests, and then its forced tiles come in over some seconds" {
   var world = World(:pinwheel)
@@ -25,7 +25,7 @@ test "the camera comes to show the whole floor, in a window of any shape" {
 test "a tap lays the choice that it's on, and growth goes on from there" {
   var world = settled(:pinwheel)
   tile = offered(world)[each(0, 1, 57)]
-  world.tap(world.camera.pixel_of(center_of(tile)))
+  tap_on(edit world, tile)
   expect world.growth.tiles()[300] == tile and world.offer is none
 
   run_for(edit world, 20)
@@ -39,8 +39,23 @@ test "a tap lays nothing far from a choice, or while tiles are still coming" {
   expect world.growth.decisions.is_empty()
 
   (first, second) = (offered(world)[0], offered(world)[57])
-  world.tap(world.camera.pixel_of(center_of(first)))
+  tap_on(edit world, first)
   world.step(0.05)
-  world.tap(world.camera.pixel_of(center_of(second)))
+  tap_on(edit world, second)
   expect world.growth.decisions.size == 1
+}
+
+test "taking back twice in a row undoes two choices, even while tiles are still coming" {
+  var world = settled(:pinwheel)
+  first_offer = Set.of(offered(world))
+  tap_on(edit world, offered(world)[0])
+  run_for(edit world, 20)
+  tap_on(edit world, offered(world)[0])
+  run_for(edit world, 1)
+  expect world.growth.decisions.size == 2 and world.offer is none
+
+  for _ in 0..3 { world.take_back() }
+  run_for(edit world, 5)
+  expect world.arrivals.size == 300 and world.growth.decisions.is_empty()
+  expect Set.of(offered(world)) == first_offer
 }

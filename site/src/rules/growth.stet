@@ -41,11 +41,12 @@ pub fn Growth.step(edit self) {
   }
 
   edge = @frontier.next() else return
-  if @floor.patch.owner_of(edge) is not none { return }
+  if not @floor.patch.is_open(edge) { return }
   fits = @floor.fits_on(edge)
   match fits {
     [] => @holes.add(DeadEdge { edge, tile_count: @tiles().size })
-    [only] => _ = @lay(only, :forced(edge))  // If its shape has run out, the edge stays bare.
+    // If its shape has run out, the edge stays bare.
+    [only] => if not @lay(only, :forced(edge)) { @frontier.set_aside(edge, fits) }
     else => @frontier.set_aside(edge, fits)
   }
 }
@@ -63,6 +64,22 @@ pub fn Growth.choose(edit self, tile: Tile) -> Bool {
   if not @lay(tile, :chosen(@decisions.size + 1)) { return false }
   @decisions.push(id)
   true
+}
+
+// Lifts the newest tiles until only `count` are left. Every open edge then waits to be looked at
+// again, except those that were already dead on the smaller floor.
+pub fn Growth.rewind_to(edit self, count: Size) {
+  var edges = Set.of(@frontier.edges() + @holes.forget_after(count))
+  while @tiles().size > count and @floor.lift() is some(tile) {
+    for side in 0..4 { edges.add(tile.side(side)) }
+  }
+
+  @origins.truncate(count)
+  @decisions.retain(id => id < count)
+  @frontier = Frontier()
+  for edge in edges {
+    if @floor.patch.is_open(edge) { @frontier.add(edge) }
+  }
 }
 
 fn Growth.lay(edit self, tile: Tile, origin: Origin) -> Bool {

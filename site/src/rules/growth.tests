@@ -1,4 +1,4 @@
-import ./helpers { grow, played }
+import ./helpers { after_choosing, grow, played, wrong_turn }
 import ./lattice { origin }
 import ./pentagrid
 import ./seeds { Seed }
@@ -38,8 +38,8 @@ test "choices that follow a true Penrose tiling force only its own tiles" {
   expect growth.decisions.size < 20
 }
 
-test "at a pause, each open edge is either dead or a choice" (seed: u16, by_hand: HandLaid) {
-  growth = played(seed, by_hand, 120)
+// This looks at every side of every tile, where growth only looks near what has changed.
+fn expect_nothing_overlooked(growth: Growth) {
   if growth.backlog() > 0 { return }
 
   var dead = Set<Edge>(), choices = Set<Tile>()
@@ -53,4 +53,33 @@ test "at a pause, each open edge is either dead or a choice" (seed: u16, by_hand
   expect Set.of(growth.holes.edges.map(found => found.edge)) == dead
     and growth.holes.edges.size == dead.size
   expect Set.of(growth.choices()) == choices
+}
+
+test "at a pause, each open edge is either dead or a choice" (seed: u16, by_hand: HandLaid) {
+  expect_nothing_overlooked(played(seed, by_hand, 120))
+}
+
+test "that's still so after rewinding to any point" (seed: u16, by_hand: HandLaid, keep: u8) {
+  before = played(seed, by_hand, 120)
+  count = 1 + Int(keep) % before.tiles().size
+  var growth = copy before
+  growth.rewind_to(count)
+  expect growth.tiles() == before.tiles()[..count] and growth.origins == before.origins[..count]
+  expect growth.decisions.size == growth.origins.count(laid => laid is :chosen(_))
+  expect growth.holes.edges.all(dead => growth.floor.fits_on(dead.edge).is_empty())
+
+  grow(edit growth, most: 120)
+  expect_nothing_overlooked(growth)
+}
+
+test "a fair-looking choice can leave holes, and taking it back restores the floor" {
+  before = after_choosing(wrong_turn[..3])
+  var growth = after_choosing(wrong_turn)
+  expect before.holes.count() == 0 and growth.holes.count() > 0
+
+  growth.rewind_to(growth.decisions[3])
+  grow(edit growth)
+  expect growth.tiles() == before.tiles() and growth.floor.stock == before.floor.stock
+  expect Set.of(growth.choices()) == Set.of(before.choices())
+  expect growth.holes.count() == 0
 }

@@ -1,6 +1,8 @@
 import random
 import ./growth { Growth }
+import ./lattice { Point }
 import ./seeds { Seed }
+import ./tile { Tile }
 
 // Grows until growth pauses, or the floor has `most` tiles.
 pub fn grow(edit growth: Growth, most: Int = 1000) {
@@ -17,5 +19,26 @@ pub fn played(seed: u16, by_hand: Int, most: Int) -> Growth {
   }
 
   grow(edit growth, most: most)
+  growth
+}
+
+// Four choices from the sun. Each is on offer at its pause, and the last leads to a contradiction
+// some two hundred tiles later.
+pub const wrong_turn: List<Tile> = [
+  Tile(:thin, Point { a: 1, c: 1, d: -1 }, 9),
+  Tile(:thick, Point { a: -1, c: -1 }, 3),
+  Tile(:thin, Point { a: 5, b: -2, c: 2, d: -4 }, 1),
+  Tile(:thin, Point { a: -5, c: -2, d: 3 }, 0),
+]
+
+pub fn after_choosing(choices: [Tile]) -> Growth {
+  var growth = Growth(Seed.sun.tiles())
+  grow(edit growth)
+  for tile in choices {
+    expect growth.choices().has(tile)
+    expect growth.choose(tile)
+    grow(edit growth)
+  }
+
   growth
 }

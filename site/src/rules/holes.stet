@@ -1,24 +1,56 @@
 // Contradictions. A dead edge is an open one that no tile fits, and a hole is a group of those that
 // meet end to end.
+import ./index { Index }
 import ./lattice { Edge, Point }
 
 // `tile_count` is how many tiles had been laid when the edge was found to be dead.
 pub data DeadEdge { edge: Edge, tile_count: Int }
 
-// `edges` are in the order that they were found, and `rims` has the corners of each hole.
-pub type Holes { pub readonly edges: List<DeadEdge> = [], rims: List<Set<Point>> = [] }
+// `edges` are in the order that they were found. Each has a link to a newer edge of its hole, but
+// for the newest, so there are as many holes as there are edges with no link.
+pub type Holes {
+  pub readonly edges: List<DeadEdge> = [],
+  links: List<Int?> = [],
+  ends: Index<Point, Int>,
+}
 
-pub fn Holes.new() -> Holes { Holes {} }
+pub fn Holes.new() -> Holes { Holes { ends: Index.new() } }
 
-pub fn Holes.count(self) -> Int { @rims.size }
+pub fn Holes.count(self) -> Int { @links.count(link => link is none) }
 
 pub fn Holes.add(edit self, dead: DeadEdge) {
-  (from, to) = (dead.edge.from, dead.edge.to())
-  var rim = Set.of([from, to])
-  for k in reverse 0..@rims.size {
-    if @rims[k].has(from) or @rims[k].has(to) { rim.add_all(@rims.swap_remove(k)) }
+  number = @edges.size
+  @edges.push(dead)
+  @links.push(none)
+  for end in [dead.edge.from, dead.edge.to()] {
+    if @ends.at(end).last() is some(neighbor) {
+      newest = @newest_in_hole_of(neighbor)
+      if newest != number { @links[newest] = number }
+    }
+
+    @ends.add(end, number)
+  }
+}
+
+fn Holes.newest_in_hole_of(self, number: Int) -> Int {
+  var newest = number
+  while @links[newest] is some(newer) { newest = newer }
+  newest
+}
+
+// Removes and returns the edges that were found when the floor had more tiles than this.
+pub fn Holes.forget_after(edit self, tile_count: Int) -> List<Edge> {
+  kept = @edges.partition_point(dead => dead.tile_count <= tile_count)
+  forgotten = @edges[kept..].map(dead => dead.edge)
+  for k, edge in forgotten {
+    for end in [edge.from, edge.to()] { @ends.remove(end, kept + k) }
   }
 
-  @rims.push(rim)
-  @edges.push(dead)
+  @edges.truncate(kept)
+  @links.truncate(kept)
+  for edit link in @links {
+    if link is some(newer) and newer >= kept { link = none }
+  }
+
+  forgotten
 }

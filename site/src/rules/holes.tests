@@ -1,6 +1,6 @@
 import ./lattice { origin }
 
-test "two holes become one when a dead edge joins them" {
+test "two holes become one for as long as a dead edge joins them" {
   var holes = Holes()
   first = Edge { from: origin, direction: 0 }
   bridge = Edge { from: first.to(), direction: 1 }
@@ -9,4 +9,6 @@ test "two holes become one when a dead edge joins them" {
   expect holes.count() == 2
   holes.add(DeadEdge { edge: bridge, tile_count: 3 })
   expect holes.count() == 1
+  expect holes.forget_after(2) == [bridge]
+  expect holes.count() == 2
 }

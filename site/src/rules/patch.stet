@@ -107,6 +107,11 @@ pub fn Patch.owner_of(self, edge: Edge) -> TileId? {
   @tips.at(edge.from).first_where(tip => tip.wedge.start == edge.direction)?.owner
 }
 
+// Whether there's a tile on the left of this edge, and none on its right.
+pub fn Patch.is_open(self, edge: Edge) -> Bool {
+  @owner_of(edge) is none and @owner_of(edge.reversed()) is not none
+}
+
 // The sides that a tile has no neighbor on, as that neighbor would have them.
 pub fn Patch.open_edges_of(self, tile: Tile) -> List<Edge> {
   List.filled_by(4, side => tile.side(side).reversed()).filter(edge => @owner_of(edge) is none)
