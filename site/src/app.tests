@@ -138,3 +138,14 @@ test "every hole is filled with gold, and counted" {
   expect is_white(color_at(tab, camera, plain_spot_of(twin.growth.tiles()[0])))
   expect tab.texts(css("dl div"))[2] == "Holes 5"  // There is one beside each arm.
 }
+
+test "growth waits for as long as it's held" {
+  set_time_limit(5m)
+  tab = open_page()
+  tab.click("Hold growth")
+  wait(4s)
+  expect tab.texts(css("h2")) == ["Growth is held."] and tab.texts(css("dl div"))[0] == "Laid 20"
+  tab.click("Hold growth")
+  wait(10s)
+  expect tab.texts(css("h2")) == ["The seed forced 280 tiles."]
+}

@@ -45,6 +45,9 @@ view Crate(shape: Shape, label: Str) {
 
 view Controls() {
   <footer>
+    <button aria-pressed={session.world.is_held} on.click={session.toggle_hold()}>
+      <Icon name={icons.hand}/><span>"Hold growth"</span>
+    </button>
     <button disabled={session.world.growth.decisions.is_empty()} on.click={session.take_back()}>
       <Icon name={icons.undo_2}/><span>"Take back"</span>
     </button>

@@ -35,6 +35,8 @@ pub fn drag(motion: Motion) {
 
 pub fn take_back() { @world.take_back() }
 
+pub fn toggle_hold() { @world.toggle_hold() }
+
 pub fn see_all() { @world.camera.is_following = true }
 
 pub fn sow(new_seed: Seed) {

@@ -23,14 +23,31 @@ pub fn report_of(world: World) -> Report {
     }
   }
 
-  Report { headline: outcome_of(world), advice: "Now it's up to you. Pick any glowing tile." }
+  if world.is_held {
+    return Report {
+      headline: "Growth is held.",
+      advice: "Lay as many glowing tiles as you like, then let go to see whether they agree.",
+    }
+  }
+
+  Report { headline: outcome_of(world), advice: advice_at_pause(world) }
+}
+
+fn advice_at_pause(world: World) -> Text {
+  if world.growth.decisions.size < 2 { return "Now it's up to you. Pick any glowing tile." }
+  "Pick another. Or tempt fate: hold growth, and lay a few tiles far apart."
 }
 
 fn outcome_of(world: World) -> Text {
   origins = world.growth.origins
   last_picked = origins.find_last_where(origin => origin is not :forced(_)) else -1
   forced = origins.size - 1 - last_picked
-  cause = if world.growth.decisions.is_empty() { "The seed" } else { "Your choice" }
+  cause = match origins[..last_picked + 1] {
+    [.., :chosen(_), :chosen(_)] => "Your choices"
+    [.., :chosen(_)] => "Your choice"
+    else => "The seed"
+  }
+
   if forced == 0 { return "{cause} forced nothing." }
   "{cause} forced {forced.with_commas()} {if forced == 1 { "tile" } else { "tiles" }}."
 }

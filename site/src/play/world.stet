@@ -34,6 +34,7 @@ pub type World {
   pub readonly time: F32 = 0,
   pub readonly offer: Offer? = none,
   pub readonly rewinds_to: Int? = none,
+  pub readonly is_held: Bool = false,
   pointer: Vec2? = none,
   rests_until: F32 = 0,
   steps_due: F32 = 0,
@@ -74,6 +75,12 @@ fn World.choose(edit self, tile: Tile) {
   @rests_until = @time + rest_seconds / 2
 }
 
+// While growth is held, every tile that fits is on offer, so a person can lay several in a row.
+pub fn World.toggle_hold(edit self) {
+  @is_held = not @is_held
+  if not @is_held and @growth.backlog() > 0 { @offer = none }
+}
+
 // Takes back the latest choice that isn't being taken back already.
 pub fn World.take_back(edit self) {
   standing = @rewinds_to else @arrivals.size
@@ -86,13 +93,12 @@ pub fn World.step(edit self, seconds: F32) {
   @time += seconds
   if @rewinds_to is some(count) {
     @rewind_toward(count, seconds)
-  } else if @time >= @rests_until {
+  } else if @time >= @rests_until and not @is_held {
     @grow(seconds)
   }
 
-  if @growth.backlog() == 0 and @rewinds_to is none and @offer is none {
-    @offer = Offer { tiles: @growth.choices(), since: @time }
-  }
+  has_paused = (@is_held or @growth.backlog() == 0) and @rewinds_to is none
+  if has_paused and @offer is none { @offer = Offer { tiles: @growth.choices(), since: @time } }
 
   @camera.follow(@extent(), seconds)
 }

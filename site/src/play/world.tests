@@ -59,3 +59,20 @@ test "taking back twice in a row undoes two choices, even while tiles are still 
   expect world.arrivals.size == 300 and world.growth.decisions.is_empty()
   expect Set.of(offered(world)) == first_offer
 }
+
+test "nothing is forced while growth is held, and tiles that were laid far apart can disagree" {
+  var world = settled(:pinwheel)
+  picks = [0, 20, 40, 60, 80].map(k => offered(world)[k])
+  world.toggle_hold()
+  for tile in picks {
+    tap_on(edit world, tile)
+    run_for(edit world, 1)
+  }
+
+  expect world.arrivals.size == 305
+  world.toggle_hold()
+  expect world.offer is none
+  run_for(edit world, 5)
+  expect world.arrivals.size > 305 and world.growth.holes.count() > 0
+  expect world.gilded_at.size == world.growth.holes.edges.size
+}
