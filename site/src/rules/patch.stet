@@ -182,3 +182,14 @@ fn Patch.obstacle_in(self, cell: Cell, tile: Tile) -> TileId? {
 
   none
 }
+
+// The tiles around this one, including all that touch it.
+pub fn Patch.near(self, tile: Tile) -> List<TileId> {
+  home = cell_of(tile)
+  var ids = List<TileId>()
+  for row in home.row - 1..home.row + 2 {
+    for column in home.column - 1..home.column + 2 { ids.extend(@cells.at(Cell { row, column })) }
+  }
+
+  ids
+}

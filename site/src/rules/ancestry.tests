@@ -1,0 +1,51 @@
+import ./floor { Floor }
+import ./helpers { after_choosing, played, wrong_turn }
+
+fn traced(growth: Growth, subject: Subject) -> Ancestry {
+  var ancestry = Ancestry(growth, subject)
+  while not ancestry.is_complete() { ancestry.go_back_a_generation(growth) }
+  ancestry
+}
+
+// Lays just the ancestors on an empty floor, where each that was forced has to be forced again.
+fn replayed(growth: Growth, ancestry: Ancestry) -> Floor {
+  var floor = Floor()
+  for id in ancestry.ancestors.map(ancestor => ancestor.id).sorted() {
+    tile = growth.tiles()[id]
+    if growth.origins[id] is :forced(edge) {
+      expect floor.patch.is_open(edge) and floor.fits_on(edge) == [tile]
+    }
+
+    expect floor.lay(tile)
+  }
+
+  floor
+}
+
+test "what a hole is traced to is enough to make it again" (seed: u16, pick: u8) {
+  growth = played(seed, 16, 120)
+  if growth.holes.count() == 0 { return }
+  dead = growth.holes.edges[Int(pick) % growth.holes.edges.size]
+  floor = replayed(growth, traced(growth, :hole(dead)))
+  expect floor.patch.is_open(dead.edge) and floor.fits_on(dead.edge).is_empty()
+}
+
+test "a wrong turn's hole is traced to it, by a chain of tiles that each came after the last" {
+  growth = after_choosing(wrong_turn)
+  dead = growth.holes.edges[0]
+  ancestry = traced(growth, :hole(dead))
+  expect ancestry.choices(growth).last() == 4
+  expect ancestry.ancestors.size < dead.tile_count * 2 / 3
+  expect replayed(growth, ancestry).fits_on(dead.edge).is_empty()
+
+  culprit = ancestry.ancestors.find_where(ancestor => ancestor.id == 135) else panic("not reached")
+  line = ancestry.line_from(culprit)
+  expect line[0] == 135 and line.size > 3 and line == line.sorted()
+}
+
+test "a tile isn't traced to choices that came after it" {
+  growth = after_choosing(wrong_turn)
+  expect traced(growth, :tile(7)).choices(growth).is_empty()
+  expect traced(growth, :tile(49)).choices(growth) == [1]
+  expect traced(growth, :tile(99)).choices(growth) == [3]
+}
