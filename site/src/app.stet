@@ -7,6 +7,7 @@ import ./session
 view Page() {
   <main class="dark">
     <Picture/>
+    <Pins/>
     if session.has_gpu == false {
       <p class="no-gpu">"This page needs WebGPU."</p>
     } else {
@@ -36,4 +37,21 @@ view Picture() {
     on.pointerleave={session.leave()}
     on.wheel.prevent={session.drag(gestures.wheel(event, always_zooms: true))}
   ></canvas>
+}
+
+// A label at the start of each of an inquiry's threads.
+view Pins() {
+  inquiry = session.world.inquiry else return
+
+  for k, thread in inquiry.threads key k {
+    pixel = session.world.camera.pixel_of(thread.places[0])
+    <span
+      class="pin"
+      class.seed={thread.origin == :seed}
+      style.left="{pixel.x}px"
+      style.top="{pixel.y}px"
+    >
+      if thread.origin is :chosen(number) { "{number}" } else { "Seed" }
+    </span>
+  }
 }

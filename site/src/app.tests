@@ -1,13 +1,15 @@
 import shading { vec2 }
 import test_tabs { css, open_tab, wait }
+import extra/gestures
 import ./looking {
   brightness, color_at, draw, click_at, point_at, rightmost_choice, is_gold, is_lapis, is_sky,
-  is_slate, is_white, open_page, plain_spot_of, twin_of,
+  is_slate, is_white, open_page, plain_spot_of, spot_inside, twin_of,
 }
 
 import ./play/camera { Camera }
-import ./play/helpers { run_for }
-import ./play/places { center_of, middle_of, step_of }
+import ./play/helpers { run_for, tap_on }
+import ./play/places { center_of }
+import ./rules/growing { wrong_turn }
 
 with test_tabs
 
@@ -66,7 +68,7 @@ test "a choice glows, shows its glaze under the pointer, is laid by a click, and
 
   click_at(tab, twin.camera, center_of(choice))
   point_at(tab, twin.camera, vec2(10, -10))
-  twin.tap(twin.camera.pixel_of(center_of(choice)))
+  tap_on(edit twin, choice)
   run_for(edit twin, 15)
   wait(15s)
   draw(tab)
@@ -131,8 +133,7 @@ test "every hole is filled with gold, and counted" {
   wait(10s)
   draw(tab)
   for dead in twin.growth.holes.edges[..20] {
-    inside = middle_of(dead.edge) + step_of(dead.edge.direction).perpendicular() * 0.08
-    expect is_gold(color_at(tab, camera, inside))
+    expect is_gold(color_at(tab, camera, spot_inside(dead.edge)))
   }
 
   expect is_white(color_at(tab, camera, plain_spot_of(twin.growth.tiles()[0])))
@@ -148,4 +149,52 @@ test "growth waits for as long as it's held" {
   tab.click("Hold growth")
   wait(10s)
   expect tab.texts(css("h2")) == ["The seed forced 280 tiles."]
+}
+
+test "a wrong choice's hole is traced by a thread across a dimmed floor, and can be undone" {
+  set_time_limit(5m)
+  tab = open_page()
+  var twin = twin_of(:sun)
+  tab.type("Seed", "Sun")
+  for tile in wrong_turn {
+    wait(5s)
+    click_at(tab, twin.camera, center_of(tile))
+    tap_on(edit twin, tile)
+    if tile != wrong_turn[3] { run_for(edit twin, 5) }
+  }
+
+  // Growth won't pause again, so zoom out by the wheel to a view that stays still.
+  zoom = gestures.wheel(PointerEvent { dy: 200.0 }, always_zooms: true).scale
+  tab.scroll_by(css("canvas"), 0.0, 200.0)
+  twin.camera.drag(twin.camera.window / 2, twin.camera.window / 2, F32(zoom))
+  wait(8s)
+  run_for(edit twin, 8)
+  (hole, bystander) = (spot_inside(twin.growth.holes.edges[0].edge), vec2(0, 6))
+  twin.tap(twin.camera.pixel_of(hole))
+  run_for(edit twin, 3)
+  inquiry = twin.inquiry else panic("the hole was missed")
+  ancestor = inquiry.ancestry.ancestors
+      .map(found => plain_spot_of(twin.growth.tiles()[found.id]))
+      .first_where(
+        spot => inquiry.threads.all(line => line.places.all(place => (place - spot).length() > 1))
+      )
+    else panic("threads cover every ancestor")
+  draw(tab)
+  (undimmed, lit) = (color_at(tab, twin.camera, bystander), color_at(tab, twin.camera, ancestor))
+
+  click_at(tab, twin.camera, hole)
+  wait(3s)
+  draw(tab)
+  thread = inquiry.threads.first_where(found => found.origin == :seed) else panic("no thread")
+  expect is_gold(color_at(tab, twin.camera, thread.places[thread.places.size / 2]))
+  expect brightness(color_at(tab, twin.camera, bystander)) < brightness(undimmed) / 2
+  expect color_at(tab, twin.camera, ancestor) == lit
+  expect tab.texts(css(".pin")).sorted() == ["1", "2", "3", "4", "Seed"]
+  expect tab.texts(css(".report p"))
+    == ["The lit tiles lead back to the seed and choices 1, 2, 3 and 4."]
+
+  tab.click("Undo from choice 4")
+  wait(5s)
+  expect tab.texts(css("dl div"))[..3] == ["Laid 135", "Choices 3", "Holes 0"]
+  expect tab.count(css(".pin")) == 0
 }

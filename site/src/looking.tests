@@ -3,8 +3,9 @@ import shading { Vec2, vec2 }
 import test_tabs { BrowserTab, TestColor, css, open_blank_tab, wait }
 import ./play/camera { Camera }
 import ./play/helpers { offered, run_for }
-import ./play/places { center_of, place_of }
+import ./play/places { center_of, middle_of, place_of, step_of }
 import ./play/world { World }
+import ./rules/lattice { Edge }
 import ./rules/seeds { Seed }
 import ./rules/tile { Tile }
 
@@ -79,4 +80,9 @@ pub fn click_at(tab: BrowserTab, camera: Camera, place: Vec2) {
 pub fn rightmost_choice(world: World) -> Tile {
   thick = offered(world).filter(tile => tile.shape == :thick)
   thick.max_by(tile => center_of(tile).x) else panic("nothing is offered")
+}
+
+// A place just off an open edge, where there's no tile.
+pub fn spot_inside(edge: Edge) -> Vec2 {
+  middle_of(edge) + step_of(edge.direction).perpendicular() * 0.08
 }

@@ -15,6 +15,7 @@ aside {
 h1 { margin: 0 0 20px; font-size: 1.75rem; font-weight: 400; line-height: 1.1; color: #f6efe0; }
 h2 { margin: 0 0 6px; font-size: 1.15rem; font-weight: 400; color: #f6efe0; }
 p { margin: 0; }
+.row { margin-top: 10px; }
 p, dt, label span { color: #a3aec4; }
 
 dl { display: grid; grid-template-columns: repeat(6, 1fr); gap: 14px 12px; margin: 0; }
@@ -37,6 +38,7 @@ dl .crate {
 
 footer { display: grid; grid-template-columns: 1fr 1fr; gap: 8px; margin-top: auto; }
 footer button { justify-content: start; padding-inline: 8px 0; white-space: nowrap; }
+footer button[aria-pressed="true"] { background: #f6efe0; color: var(--slate); }
 footer label { gap: 2px; min-width: 0; }
 footer button, footer select { min-width: 0; font-size: 0.8rem; }
 

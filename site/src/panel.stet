@@ -14,9 +14,21 @@ pub view Panel() {
     <div class="report" role="status">
       <h2>{session.report.headline}</h2>
       <p>{session.report.advice}</p>
+      if session.world.inquiry is not none { <Verdict/> }
     </div>
     <Controls/>
   </aside>
+}
+
+view Verdict() {
+  <div class="row">
+    if session.report.suspect is some(number) {
+      <button class="small primary" on.click={session.take_back_from(number)}>
+        "Undo from choice {number}"
+      </button>
+    }
+    <button class="small" on.click={session.end_inquiry()}>"Done"</button>
+  </div>
 }
 
 view Counts() {

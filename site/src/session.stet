@@ -37,6 +37,10 @@ pub fn take_back() { @world.take_back() }
 
 pub fn toggle_hold() { @world.toggle_hold() }
 
+pub fn take_back_from(number: Int) { @world.take_back_from(number) }
+
+pub fn end_inquiry() { @world.end_inquiry() }
+
 pub fn see_all() { @world.camera.is_following = true }
 
 pub fn sow(new_seed: Seed) {

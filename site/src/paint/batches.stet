@@ -1,24 +1,30 @@
 // The floor's tiles, on the GPU. They're sent in batches, so that a frame sends only the newest.
 import gpu
+import graphics { RenderPass }
 import shading { Vec2 }
 import ../play/places { step_of }
 import ../play/world { World }
 import ./ceramic { Ceramic, flight_seconds }
 import ./glazes { glaze_of }
+import ./stage { Stage }
 
 const batch_size = 512
 
-pub type Batches { pub readonly buffers: List<gpu.Buffer<Ceramic>> = [], tile_count: Int = 0 }
+pub type Batches { buffers: List<gpu.Buffer<Ceramic>> = [], tile_count: Int = 0 }
 
 pub fn Batches.new() -> Batches { Batches {} }
 
-pub fn Batches.catch_up(edit self, world: World) {
-  count = world.arrivals.size
+pub fn Batches.draw(self, edit pass: RenderPass, stage: Stage) {
+  for buffer in @buffers { ceramic.draw(edit pass, buffer, stage) }
+}
+
+// Grows or shrinks to `count` tiles. `id_at` says which of the world's tiles is at each position.
+pub fn Batches.catch_up(edit self, world: World, count: Int, id_at: fn(Int) -> Int) {
   if count == @tile_count { return }
 
   @buffers.truncate(min(count, @tile_count) / batch_size)
   for first in @buffers.size * batch_size..count by batch_size {
-    batch = List.filled_by(min(batch_size, count - first), k => ceramic_of(world, first + k))
+    batch = List.filled_by(min(batch_size, count - first), k => ceramic_of(world, id_at(first + k)))
     @buffers.push(gpu.Buffer.of(batch))
   }
 

@@ -1,3 +1,4 @@
+import ../rules/growing { wrong_turn }
 import ../rules/seeds { Seed }
 import ../rules/tile { Tile }
 import ./places { center_of }
@@ -17,3 +18,14 @@ pub fn settled(seed: Seed) -> World {
 pub fn offered(world: World) -> List<Tile> { world.offer?.tiles else [] }
 
 pub fn tap_on(edit world: World, tile: Tile) { world.tap(world.camera.pixel_of(center_of(tile))) }
+
+// A world in which the fourth choice has led to holes.
+pub fn gone_wrong() -> World {
+  var world = settled(:sun)
+  for tile in wrong_turn {
+    tap_on(edit world, tile)
+    run_for(edit world, 8)
+  }
+
+  world
+}

@@ -1,14 +1,27 @@
 // What the page says about the world, in words.
+import ../rules/growth { Growth }
 import ../rules/tile { Shape }
+import ./inquiry { Inquiry }
 import ./world { World }
 
-pub data Report { headline: Text, advice: Text }
+// `suspect` is the latest of the choices that a hole has been traced to.
+pub data Report { headline: Text, advice: Text, suspect: Int? = none }
 
 pub fn report_of(world: World) -> Report {
+  if world.inquiry is some(inquiry) { return findings_of(inquiry, world.growth) }
   if world.rewinds_to is not none {
     return Report { headline: "Taking back…", advice: "These tiles return to the stock." }
   }
 
+  progress = progress_of(world)
+  if world.growth.holes.edges.is_empty() or world.is_held { return progress }
+  Report {
+    ..progress,
+    advice: "Gold fills the holes where no tile fits. Click one to trace its causes.",
+  }
+}
+
+fn progress_of(world: World) -> Report {
   offer = world.offer else return Report {
     headline: "Growing…",
     advice: "Each of these tiles is the only one that fits on its edge.",
@@ -50,4 +63,34 @@ fn outcome_of(world: World) -> Text {
 
   if forced == 0 { return "{cause} forced nothing." }
   "{cause} forced {forced.with_commas()} {if forced == 1 { "tile" } else { "tiles" }}."
+}
+
+fn findings_of(inquiry: Inquiry, growth: Growth) -> Report {
+  ancestry = inquiry.ancestry
+  choices = ancestry.choices(growth)
+  if ancestry.subject is :tile(id) and growth.origins[id] is not :forced(_) {
+    name = if choices is [number] { "choice {number}" } else { "part of the seed" }
+    return Report { headline: "This is {name}.", advice: "It was laid by hand." }
+  }
+
+  is_hole = ancestry.subject is :hole(_)
+  headline = if is_hole { "No tile fits here." } else { "Only this tile fitted." }
+  if not ancestry.is_complete() { return Report { headline, advice: "Tracing its causes…" } }
+
+  sources = named(inquiry.threads.any(thread => thread.origin == :seed), choices)
+  Report {
+    headline,
+    advice: "The lit tiles lead back to {sources}.",
+    suspect: if is_hole { choices.last() } else { none },
+  }
+}
+
+fn named(has_seed: Bool, choices: [Int]) -> Text {
+  numbers = match choices {
+    [] => return "the seed"
+    [only] => "choice {only}"
+    [.., last] => "choices {choices[..choices.size - 1].map(n => "{n}").join(", ")} and {last}"
+  }
+
+  if has_seed { "the seed and {numbers}" } else { numbers }
 }

@@ -1,4 +1,5 @@
-import ./helpers { offered, run_for, settled, tap_on }
+import ./helpers { gone_wrong, offered, run_for, settled, tap_on }
+import ./places { middle_of }
 
 expect report_of(World(:sun)).headline == "Growing…"
 expect report_of(settled(:lone)).headline == "The seed forced nothing."
@@ -21,4 +22,36 @@ test "a floor that never pauses uses up the stock, and says so" {
   stock = world.growth.floor.stock
   expect world.arrivals.size + stock.thick + stock.thin == 28_657
   expect report_of(world).headline == "The stock has run out."
+}
+
+expect named(true, []) == "the seed"
+expect named(false, [3]) == "choice 3"
+expect named(true, [1, 2, 5]) == "the seed and choices 1, 2 and 5"
+
+test "a tap on a tile says where it came from" {
+  (id, headline, advice) = each(
+    (0, "This is part of the seed.", "It was laid by hand."),
+    (7, "Only this tile fitted.", "The lit tiles lead back to the seed."),
+    (10, "This is choice 1.", "It was laid by hand."),
+  )
+
+  var world = gone_wrong()
+  tap_on(edit world, world.growth.tiles()[id])
+  run_for(edit world, 1)
+  expect report_of(world) == Report { headline, advice }
+}
+
+test "a tap on a hole names a suspect, and taking that back mends the floor" {
+  var world = gone_wrong()
+  expect report_of(world).advice.starts_with("Gold fills the holes")
+  world.tap(world.camera.pixel_of(middle_of(world.growth.holes.edges[0].edge)))
+  expect report_of(world)
+    == Report { headline: "No tile fits here.", advice: "Tracing its causes…" }
+  run_for(edit world, 4)
+  expect report_of(world).suspect == 4
+
+  world.take_back_from(4)
+  run_for(edit world, 5)
+  expect report_of(world).headline == "Your choice forced 35 tiles."
+  expect world.gilded_at.is_empty()
 }

@@ -4,6 +4,8 @@ import ../rules/growth { Growth }
 import ../rules/seeds { Seed }
 import ../rules/tile { Tile }
 import ./camera { Camera }
+import ./inquiry { Inquiry }
+import ./picking { choice_at, subject_at }
 import ./places { Extent, center_of }
 
 // The seed's tiles arrive one by one, and are left alone for a moment before growth starts.
@@ -13,9 +15,6 @@ const rest_seconds = 0.7
 // These keep a frame short on a large floor.
 const most_steps_a_second = 7000
 const most_lifts_a_second = 15_000
-
-// The pointer aims at the nearest choice within a tile's length, plus this many pixels.
-const reach_pixels = 22
 
 // When a tile was laid, how many choices had been made, and how far the floor reached with it.
 pub data Arrival { time: F32, era: Int, extent: Extent }
@@ -33,6 +32,7 @@ pub type World {
   pub camera: Camera = Camera {},
   pub readonly time: F32 = 0,
   pub readonly offer: Offer? = none,
+  pub readonly inquiry: Inquiry? = none,
   pub readonly rewinds_to: Int? = none,
   pub readonly is_held: Bool = false,
   pointer: Vec2? = none,
@@ -51,22 +51,20 @@ pub fn World.new(seed: Seed) -> World {
 pub fn World.point(edit self, pixel: Vec2?) { @pointer = pixel }
 
 // The choice that a click would make.
-pub fn World.aimed_choice(self) -> Tile? { @choice_near(try @pointer) }
+pub fn World.aimed_choice(self) -> Tile? { choice_at(try @pointer, @camera, (try @offer).tiles) }
 
-fn World.choice_near(self, pixel: Vec2) -> Tile? {
-  place = @camera.place_under(pixel)
-  offer = try @offer
-  nearest = try offer.tiles.min_by(tile => (center_of(tile) - place).length())
-  if (center_of(nearest) - place).length() < 1 + reach_pixels / @camera.scale {
-    nearest
-  } else {
-    none
+// A tap makes a choice, or asks how a hole or a tile came about. On bare ground it just ends the
+// last inquiry.
+pub fn World.tap(edit self, pixel: Vec2) {
+  @end_inquiry()
+  if @offer is some(offer) and choice_at(pixel, @camera, offer.tiles) is some(tile) {
+    @choose(tile)
+  } else if subject_at(pixel, @camera, @growth) is some(subject) {
+    @inquiry = Inquiry(@growth, subject, @time)
   }
 }
 
-pub fn World.tap(edit self, pixel: Vec2) {
-  if @choice_near(pixel) is some(tile) { @choose(tile) }
-}
+pub fn World.end_inquiry(edit self) { @inquiry = none }
 
 fn World.choose(edit self, tile: Tile) {
   if not @growth.choose(tile) { return }
@@ -84,9 +82,15 @@ pub fn World.toggle_hold(edit self) {
 // Takes back the latest choice that isn't being taken back already.
 pub fn World.take_back(edit self) {
   standing = @rewinds_to else @arrivals.size
-  latest = @growth.decisions.last_where(id => id < standing) else return
-  @rewinds_to = Int(latest)
+  latest = @growth.decisions.count(id => id < standing)
+  if latest > 0 { @take_back_from(latest) }
+}
+
+// Takes back the choice with this number, and all that came after it.
+pub fn World.take_back_from(edit self, number: Int) {
+  @rewinds_to = Int(@growth.decisions[number - 1])
   @offer = none
+  @end_inquiry()
 }
 
 pub fn World.step(edit self, seconds: F32) {
@@ -100,6 +104,7 @@ pub fn World.step(edit self, seconds: F32) {
   has_paused = (@is_held or @growth.backlog() == 0) and @rewinds_to is none
   if has_paused and @offer is none { @offer = Offer { tiles: @growth.choices(), since: @time } }
 
+  if edit @inquiry is some(inquiry) { inquiry.step(@growth, seconds) }
   @camera.follow(@extent(), seconds)
 }
 

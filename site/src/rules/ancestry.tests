@@ -1,5 +1,5 @@
 import ./floor { Floor }
-import ./helpers { after_choosing, played, wrong_turn }
+import ./growing { after_choosing, played, wrong_turn }
 
 fn traced(growth: Growth, subject: Subject) -> Ancestry {
   var ancestry = Ancestry(growth, subject)

@@ -1,4 +1,4 @@
-import ./helpers { after_choosing, grow, played, wrong_turn }
+import ./growing { after_choosing, grow, played, wrong_turn }
 import ./lattice { origin }
 import ./pentagrid
 import ./seeds { Seed }

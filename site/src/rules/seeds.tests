@@ -1,5 +1,5 @@
 import ./growth { Growth }
-import ./helpers { grow }
+import ./growing { grow }
 
 // These sizes were worked out by a separate program.
 test "each sound seed pauses at its known size, with no dead edge" {
