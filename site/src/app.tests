@@ -2,13 +2,13 @@ import shading { vec2 }
 import test_tabs { css, open_tab, wait }
 import extra/gestures
 import ./looking {
-  brightness, color_at, draw, click_at, point_at, rightmost_choice, is_gold, is_lapis, is_sky,
-  is_slate, is_white, open_page, plain_spot_of, spot_inside, twin_of,
+  brightness, color_at, draw, click_at, point_at, rightmost_choice, is_gold, is_lapis, is_shade_of,
+  is_sky, is_slate, is_white, open_page, plain_spot_of, spot_inside, twin_of,
 }
 
 import ./play/camera { Camera }
 import ./play/helpers { run_for, tap_on }
-import ./play/places { center_of }
+import ./play/places { center_of, step_of }
 import ./rules/growing { wrong_turn }
 
 with test_tabs
@@ -197,4 +197,29 @@ test "a wrong choice's hole is traced by a thread across a dimmed floor, and can
   wait(5s)
   expect tab.texts(css("dl div"))[..3] == ["Laid 135", "Choices 3", "Holes 0"]
   expect tab.count(css(".pin")) == 0
+}
+
+test "both kinds of mark are drawn, in each glaze, and the last shows Ammann's bars" {
+  set_time_limit(5m)
+  (tab, camera) = (open_page(), twin_of(:sun).camera)
+  tab.type("Seed", "Sun")
+  wait(5s)
+
+  // These are on the long diagonal of a tile whose pole is the sun's center.
+  diagonal = step_of(1)
+  (double, plain, bar, single) =
+    (diagonal * 0.27, diagonal * 0.45, diagonal * 0.6545, diagonal * 0.858)
+  draw(tab)
+  expect is_white(color_at(tab, camera, bar))
+  expect color_at(tab, camera, double).r > color_at(tab, camera, double).b + 60
+  expect color_at(tab, camera, single).b > color_at(tab, camera, single).r + 60
+
+  tab.type("Glaze", "Porcelain")
+  draw(tab)
+  expect is_shade_of(color_at(tab, camera, plain), 0x14, 0x80, 0x6e)
+  expect is_white(color_at(tab, camera, single))
+
+  tab.type("Glaze", "Hidden lines")
+  draw(tab)
+  expect brightness(color_at(tab, camera, bar)) > brightness(color_at(tab, camera, plain)) + 60
 }

@@ -1,5 +1,6 @@
 // The words, counts and controls beside the floor.
 import icons { Icon }
+import ./paint/glazes { Look }
 import ./rules/seeds { Seed }
 import ./rules/stock { supply }
 import ./rules/tile { Shape }
@@ -73,6 +74,12 @@ view Controls() {
       <span>"Seed"</span>
       <select value={session.seed} on.change={session.sow(value)}>
         for seed in Seed.all { <option value={seed.name}>{seed.title}</option> }
+      </select>
+    </label>
+    <label>
+      <span>"Glaze"</span>
+      <select value={session.look} on.change={session.set_look(value)}>
+        for look in Look.all { <option value={look.name}>{look.title}</option> }
       </select>
     </label>
   </footer>

@@ -4,6 +4,7 @@ import gpu
 import graphics
 import shading { Vec2, vec2 }
 import extra/gestures { Motion }
+import ./paint/glazes { Look }
 import ./paint/painter { Painter }
 import ./play/report { report_of }
 import ./play/world { World }
@@ -13,6 +14,7 @@ import ./rules/seeds { Seed }
 const longest_frame_ms = 100.0
 
 pub var has_gpu: Bool? = none
+pub var look = Look.by_choice
 pub var seed = Seed.pinwheel
 pub var world = World(:pinwheel)
 pub live report = report_of(@world)
@@ -41,6 +43,8 @@ pub fn take_back_from(number: Int) { @world.take_back_from(number) }
 
 pub fn end_inquiry() { @world.end_inquiry() }
 
+pub fn set_look(new_look: Look) { @look = new_look }
+
 pub fn see_all() { @world.camera.is_following = true }
 
 pub fn sow(new_seed: Seed) {
@@ -66,9 +70,9 @@ task find_gpu {
 
 task play {
   run while @has_gpu == true and @screen is some(canvas)
-  restart on @worlds_sown
+  restart on @worlds_sown, @look
 
-  var painter = Painter()
+  var painter = Painter(@look)
   var last_frame = await Window.next_frame()
   loop {
     now = await Window.next_frame()

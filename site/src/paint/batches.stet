@@ -5,14 +5,14 @@ import shading { Vec2 }
 import ../play/places { step_of }
 import ../play/world { World }
 import ./ceramic { Ceramic, flight_seconds }
-import ./glazes { glaze_of }
+import ./glazes { Look }
 import ./stage { Stage }
 
 const batch_size = 512
 
-pub type Batches { buffers: List<gpu.Buffer<Ceramic>> = [], tile_count: Int = 0 }
+pub type Batches { look: Look, buffers: List<gpu.Buffer<Ceramic>> = [], tile_count: Int = 0 }
 
-pub fn Batches.new() -> Batches { Batches {} }
+pub fn Batches.new(look: Look) -> Batches { Batches { look } }
 
 pub fn Batches.draw(self, edit pass: RenderPass, stage: Stage) {
   for buffer in @buffers { ceramic.draw(edit pass, buffer, stage) }
@@ -24,17 +24,26 @@ pub fn Batches.catch_up(edit self, world: World, count: Int, id_at: fn(Int) -> I
 
   @buffers.truncate(min(count, @tile_count) / batch_size)
   for first in @buffers.size * batch_size..count by batch_size {
-    batch = List.filled_by(min(batch_size, count - first), k => ceramic_of(world, id_at(first + k)))
+    batch = List.filled_by(
+      min(batch_size, count - first),
+      k => ceramic_of(world, id_at(first + k), @look),
+    )
     @buffers.push(gpu.Buffer.of(batch))
   }
 
   @tile_count = count
 }
 
-fn ceramic_of(world: World, id: Int) -> Ceramic {
+fn ceramic_of(world: World, id: Int, look: Look) -> Ceramic {
   (tile, origin) = (world.growth.tiles()[id], world.growth.origins[id])
   arrival = world.arrivals[id]
-  glaze = glaze_of(tile.shape, origin is not :forced(_), arrival.era)
+  era_start = if arrival.era == 0 { 0 } else { Int(world.growth.decisions[arrival.era - 1]) }
+  glaze = if origin is :forced(_) {
+    look.forced_glaze(tile.shape, arrival.era, id - era_start)
+  } else {
+    look.picked_glaze(tile.shape)
+  }
+
   match origin {
     :seed => Ceramic(tile, id, glaze, arrival.time, Vec2.zero())
 

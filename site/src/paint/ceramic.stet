@@ -6,6 +6,7 @@ import shading {
 }
 import ../play/places { center_of, step_of }
 import ../rules/tile { Tile }
+import ./bars
 import ./glazes { Glaze }
 import ./stage { Stage, toward_light }
 
@@ -66,7 +67,13 @@ pub fn Ceramic.color_at(self, uv: Vec2, stage: Stage) -> Rgba {
   glazed = @marked(@body_at(from_pole), from_pole, stage) * @bevel(uv, inset, stage)
   joint = max(stage.line(inset.x, 0.017), stage.line(inset.y, 0.017))
   fired = glazed + (glazed * 2.5 + flash) * @heat(stage)
-  fired.mix(grout, joint).with_alpha(smoothstep(0, 0.6, @progress(stage)))
+  lines = if @glaze.shows_bars {
+    bars.light_at(from_pole, @across, @down, stage)
+  } else {
+    shading.black
+  }
+
+  (fired.mix(grout, joint) + lines).with_alpha(smoothstep(0, 0.6, @progress(stage)))
 }
 
 // Glaze pools unevenly, and tiles that face different ways catch different amounts of light.

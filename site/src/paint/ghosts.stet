@@ -7,7 +7,7 @@ import ../play/places { center_of, step_of }
 import ../play/world { World }
 import ../rules/tile { Shape, Tile }
 import ./ceramic { Ceramic }
-import ./glazes { glaze_of }
+import ./glazes { Look }
 import ./glows { Glow }
 import ./stage { Stage }
 
@@ -69,11 +69,11 @@ pub fn draw_offer(edit pass: RenderPass, world: World, stage: Stage) {
   glows.draw(edit pass, ghosts.flat_map(ghost => [ghost.halo(stage), ghost.bead(stage)]))
 }
 
-pub fn draw_aimed(edit pass: RenderPass, world: World, stage: Stage) {
+pub fn draw_aimed(edit pass: RenderPass, world: World, look: Look, stage: Stage) {
   tile = world.aimed_choice() else return
   halo = Glow { center: center_of(tile), radius: 1.5 + 24 * stage.dot, color: light_of(tile.shape) }
   glows.draw(edit pass, [halo])
   long_ago = stage.time - 10
-  preview = Ceramic(tile, 0, glaze_of(tile.shape, true, 0), long_ago, Vec2.zero())
+  preview = Ceramic(tile, 0, look.picked_glaze(tile.shape), long_ago, Vec2.zero())
   ceramic.draw(edit pass, gpu.Buffer.of([preview]), stage)
 }

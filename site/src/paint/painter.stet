@@ -6,6 +6,7 @@ import shading { Camera2d, black, transparent }
 import ../play/world { World }
 import ./batches { Batches }
 import ./ghosts
+import ./glazes { Look }
 import ./gold { Drop }
 import ./ground { ground_at }
 import ./stage { Stage }
@@ -13,14 +14,20 @@ import ./threads
 
 // `ancestors` are the tiles that have been reached by the inquiry that began at `inquiry_began`.
 pub type Painter {
+  look: Look,
   tiles: Batches,
   ancestors: Batches,
   inquiry_began: F32? = none,
   drops: gpu.Buffer<Drop>,
 }
 
-pub fn Painter.new() -> Painter {
-  Painter { tiles: Batches(), ancestors: Batches(), drops: gpu.Buffer.of(List<Drop>()) }
+pub fn Painter.new(look: Look) -> Painter {
+  Painter {
+    look,
+    tiles: Batches(look),
+    ancestors: Batches(look),
+    drops: gpu.Buffer.of(List<Drop>()),
+  }
 }
 
 pub fn Painter.draw(edit self, world: World, canvas: HTMLCanvasElement) {
@@ -46,7 +53,10 @@ fn Painter.catch_up(edit self, world: World) {
   if @drops.size != world.gilded_at.size { @drops = gpu.Buffer.of(gold.drops_of(world)) }
 
   inquiry = world.inquiry else return
-  if @inquiry_began != inquiry.began { (@ancestors, @inquiry_began) = (Batches(), inquiry.began) }
+  if @inquiry_began != inquiry.began {
+    (@ancestors, @inquiry_began) = (Batches(@look), inquiry.began)
+  }
+
   reached = inquiry.ancestry.ancestors
   @ancestors.catch_up(world, reached.size, k => reached[k].id)
 }
@@ -75,5 +85,5 @@ fn Painter.draw_scene(self, edit pass: RenderPass, world: World, pools: Texture,
     threads.draw(edit pass, inquiry, stage)
   }
 
-  ghosts.draw_aimed(edit pass, world, stage)
+  ghosts.draw_aimed(edit pass, world, @look, stage)
 }
