@@ -223,3 +223,21 @@ test "both kinds of mark are drawn, in each glaze, and the last shows Ammann's b
   draw(tab)
   expect brightness(color_at(tab, camera, bar)) > brightness(color_at(tab, camera, plain)) + 60
 }
+
+test "on a large floor, a loupe beside the pointer magnifies the choice" {
+  set_time_limit(5m)
+  (tab, twin) = (open_page(), twin_of(:ribbon))
+  choice = rightmost_choice(twin)
+
+  // The choice is at the top right, so the loupe hangs below it and against the window's side.
+  middle = vec2(900 - 84, twin.camera.pixel_of(center_of(choice)).y + 110)
+  in_loupe = twin.camera.place_under(middle + (plain_spot_of(choice) - center_of(choice)) * 36)
+  tab.type("Seed", "Ribbon")
+  wait(15s)
+  draw(tab)
+  expect not is_white(color_at(tab, twin.camera, in_loupe))
+
+  point_at(tab, twin.camera, center_of(choice))
+  draw(tab)
+  expect is_white(color_at(tab, twin.camera, in_loupe))
+}

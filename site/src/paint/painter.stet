@@ -3,14 +3,21 @@ import browser
 import gpu
 import graphics { Frame, RenderPass, Texture }
 import shading { Camera2d, black, transparent }
+import ../play/camera { Camera }
 import ../play/world { World }
 import ./batches { Batches }
 import ./ghosts
 import ./glazes { Look }
 import ./gold { Drop }
 import ./ground { ground_at }
+import ./loupe { Loupe, loupe_for }
 import ./stage { Stage }
 import ./threads
+
+const loupe_pixels = 336
+
+// One picture of the world. `pools` has the depth of the gold at each place in it.
+data Shot { view: Camera2d, stage: Stage, pools: Texture }
 
 // `ancestors` are the tiles that have been reached by the inquiry that began at `inquiry_began`.
 pub type Painter {
@@ -33,18 +40,24 @@ pub fn Painter.new(look: Look) -> Painter {
 pub fn Painter.draw(edit self, world: World, canvas: HTMLCanvasElement) {
   @catch_up(world)
   var frame = Frame.new(canvas)
-  view = world.camera.view()
-  stage = Stage {
-    time: world.time,
-    pixel: view.size.y / F32(frame.height),
-    dot: 1 / world.camera.scale,
-  }
+  shot = @set_up(edit frame, world.camera, (frame.width, frame.height), world.time)
+  var close_up: (Loupe, Texture)? = none
+  if loupe_for(world) is some(loupe) { close_up = (loupe, @magnify(edit frame, world, loupe)) }
 
-  pools = @pour_gold(edit frame, view, stage)
   frame.render_to_screen(black, (edit pass) => {
-    pass.camera = view
-    @draw_scene(edit pass, world, pools, stage)
+    @draw_scene(edit pass, world, shot)
+    if close_up is some((loupe, picture)) { loupe.draw(edit pass, picture, shot.stage) }
   })
+}
+
+fn Painter.magnify(self, edit frame: Frame, world: World, loupe: Loupe) -> Texture {
+  shot = @set_up(edit frame, loupe.camera, (loupe_pixels, loupe_pixels), world.time)
+  frame.render_to_texture(
+    loupe_pixels,
+    loupe_pixels,
+    transparent,
+    (edit pass) => @draw_scene(edit pass, world, shot),
+  )
 }
 
 // Sends the GPU whatever has changed since the last frame.
@@ -61,16 +74,23 @@ fn Painter.catch_up(edit self, world: World) {
   @ancestors.catch_up(world, reached.size, k => reached[k].id)
 }
 
-// The gold's depth changes smoothly, so half the frame's size is enough.
-fn Painter.pour_gold(self, edit frame: Frame, view: Camera2d, stage: Stage) -> Texture {
-  (width, height) = if @drops.size == 0 { (1, 1) } else { (frame.width, frame.height) }
-  frame.render_to_texture(width.ceil_div(2), height.ceil_div(2), transparent, (edit pass) => {
+fn Painter.set_up(self, edit frame: Frame, camera: Camera, size: (Int, Int), time: F32) -> Shot {
+  view = camera.view()
+  stage = Stage { time, pixel: view.size.y / F32(size.1), dot: 1 / camera.scale }
+
+  // The gold's depth changes smoothly, so half the picture's size is enough.
+  (width, height) = if @drops.size == 0 { (1, 1) } else { (size.0.ceil_div(2), size.1.ceil_div(2)) }
+  pools = frame.render_to_texture(width, height, transparent, (edit pass) => {
     pass.camera = view
     gold.pour(edit pass, @drops, stage)
   })
+
+  Shot { view, stage, pools }
 }
 
-fn Painter.draw_scene(self, edit pass: RenderPass, world: World, pools: Texture, stage: Stage) {
+fn Painter.draw_scene(self, edit pass: RenderPass, world: World, shot: Shot) {
+  (stage, pools) = (shot.stage, shot.pools)
+  pass.camera = shot.view
   pass.fill(pixel => {
     place = pixel.position_2d()
     gold.gilded(ground_at(place, pixel.uv, stage), pools.sample(pixel.uv), place, stage)

@@ -52,7 +52,7 @@ pub fn Camera.follow(edit self, extent: Extent, seconds: F32) {
 }
 
 // The pixels that the panel doesn't cover.
-fn Camera.clear_part(self) -> Extent {
+pub fn Camera.clear_part(self) -> Extent {
   if @window.x >= wide_window { return Extent { low: vec2(panel_width, 0), high: @window } }
   Extent { low: vec2(0, panel_above), high: @window - vec2(0, panel_below) }
 }
