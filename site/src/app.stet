@@ -1,13 +1,15 @@
 // The page: a canvas that fills the window, with a panel over one side of it.
 import browser
 import extra/gestures
+import ./commands { Help }
 import ./panel { Panel }
 import ./session
 
 view Page() {
-  <main class="dark">
+  <main class="dark" on.keydown={commands.press(event)}>
     <Picture/>
     <Pins/>
+    <Help/>
     if session.has_gpu == false {
       <p class="no-gpu">"This page needs WebGPU."</p>
     } else {

@@ -241,3 +241,22 @@ test "on a large floor, a loupe beside the pointer magnifies the choice" {
   draw(tab)
   expect is_white(color_at(tab, twin.camera, in_loupe))
 }
+
+test "the floor can be played by its keys, which the help lists" {
+  set_time_limit(5m)
+  tab = open_page()
+  tab.press("h")
+  for key in ["n", "l", "r", "r", "z"] {
+    wait(300ms)
+    tab.press(key)
+  }
+
+  wait(300ms)
+  expect tab.texts(css("dl div"))[..2] == ["Laid 22", "Choices 2"]
+  tab.click("Random pick")
+  expect tab.texts(css("dl div"))[..2] == ["Laid 23", "Choices 3"]
+  tab.click("How it works")
+  expect tab.is_visible("Take back a choice")
+  tab.click("Close")
+  expect not tab.is_visible("Take back a choice")
+}

@@ -1,5 +1,6 @@
 // The words, counts and controls beside the floor.
 import icons { Icon }
+import ./commands
 import ./paint/glazes { Look }
 import ./rules/seeds { Seed }
 import ./rules/stock { supply }
@@ -57,19 +58,36 @@ view Crate(shape: Shape, label: Str) {
 }
 
 view Controls() {
+  live has_choices = session.world.offer is some(offer) and not offer.tiles.is_empty()
+  live has_chosen = not session.world.growth.decisions.is_empty()
+
   <footer>
-    <button aria-pressed={session.world.is_held} on.click={session.toggle_hold()}>
-      <Icon name={icons.hand}/><span>"Hold growth"</span>
-    </button>
-    <button disabled={session.world.growth.decisions.is_empty()} on.click={session.take_back()}>
-      <Icon name={icons.undo_2}/><span>"Take back"</span>
-    </button>
-    <button disabled={session.world.camera.is_following} on.click={session.see_all()}>
-      <Icon name={icons.scan}/><span>"See all"</span>
-    </button>
-    <button on.click={session.sow(session.seed)}>
-      <Icon name={icons.sprout}/><span>"Start over"</span>
-    </button>
+    <Tool
+      icon={icons.dices}
+      label="Random pick"
+      disabled={not @has_choices}
+      on.click={session.pick_at_random()}
+    />
+    <Tool
+      icon={icons.hand}
+      label="Hold growth"
+      aria-pressed={session.world.is_held}
+      on.click={session.toggle_hold()}
+    />
+    <Tool
+      icon={icons.undo_2}
+      label="Take back"
+      disabled={not @has_chosen}
+      on.click={session.take_back()}
+    />
+    <Tool icon={icons.sprout} label="Start over" on.click={session.sow(session.seed)}/>
+    <Tool
+      icon={icons.scan}
+      label="See all"
+      disabled={session.world.camera.is_following}
+      on.click={session.see_all()}
+    />
+    <Tool icon={icons.info} label="How it works" on.click={commands.show_help()}/>
     <label>
       <span>"Seed"</span>
       <select value={session.seed} on.change={session.sow(value)}>
@@ -83,4 +101,8 @@ view Controls() {
       </select>
     </label>
   </footer>
+}
+
+view Tool(icon: icons.Drawing, label: Str, ...button) {
+  <button ...><Icon name={icon}/><span>{label}</span></button>
 }

@@ -45,6 +45,19 @@ pub fn end_inquiry() { @world.end_inquiry() }
 
 pub fn set_look(new_look: Look) { @look = new_look }
 
+pub fn trace_first_hole() { @world.trace_first_hole() }
+
+pub fn aim_along(places: Int) { @world.aim_along(places) }
+
+pub fn pick_aimed() {
+  if @world.aimed_choice() is some(tile) { @world.choose(tile) }
+}
+
+pub fn pick_at_random() {
+  tiles = @world.offer?.tiles else []
+  if not tiles.is_empty() { @world.choose(tiles[Random.below(tiles.size)]) }
+}
+
 pub fn see_all() { @world.camera.is_following = true }
 
 pub fn sow(new_seed: Seed) {

@@ -54,20 +54,37 @@ pub fn World.point(edit self, pixel: Vec2?) { @pointer = pixel }
 pub fn World.aimed_choice(self) -> Tile? { choice_at(try @pointer, @camera, (try @offer).tiles) }
 
 // A tap makes a choice, or asks how a hole or a tile came about. On bare ground it just ends the
-// last inquiry.
+// last inquiry. None can begin during a rewind, which would lift the tiles from under it.
 pub fn World.tap(edit self, pixel: Vec2) {
   @end_inquiry()
   if @offer is some(offer) and choice_at(pixel, @camera, offer.tiles) is some(tile) {
     @choose(tile)
-  } else if subject_at(pixel, @camera, @growth) is some(subject) {
+  } else if @rewinds_to is none and subject_at(pixel, @camera, @growth) is some(subject) {
     @inquiry = Inquiry(@growth, subject, @time)
+  }
+}
+
+// Moves the pointer this many choices clockwise around the floor.
+pub fn World.aim_along(edit self, places: Int) {
+  offer = @offer else return
+  if offer.tiles.is_empty() { return }
+  aimed = @aimed_choice()
+  position = offer.tiles.find_where(tile => tile == aimed).map(k => k + places) else 0
+  @pointer = @camera.pixel_of(center_of(offer.tiles[position.floor_mod(offer.tiles.size)]))
+}
+
+// The first hole is the one to ask about, since it may have caused the rest.
+pub fn World.trace_first_hole(edit self) {
+  if @rewinds_to is none and @growth.holes.edges.first() is some(dead) {
+    @inquiry = Inquiry(@growth, :hole(dead), @time)
   }
 }
 
 pub fn World.end_inquiry(edit self) { @inquiry = none }
 
-fn World.choose(edit self, tile: Tile) {
+pub fn World.choose(edit self, tile: Tile) {
   if not @growth.choose(tile) { return }
+  @end_inquiry()
   @record_arrival(@time)
   @offer = none
   @rests_until = @time + rest_seconds / 2
@@ -102,10 +119,20 @@ pub fn World.step(edit self, seconds: F32) {
   }
 
   has_paused = (@is_held or @growth.backlog() == 0) and @rewinds_to is none
-  if has_paused and @offer is none { @offer = Offer { tiles: @growth.choices(), since: @time } }
+  if has_paused and @offer is none { @make_offer() }
 
   if edit @inquiry is some(inquiry) { inquiry.step(@growth, seconds) }
   @camera.follow(@extent(), seconds)
+}
+
+fn World.make_offer(edit self) {
+  middle = @extent().middle()
+  clockwise = @growth.choices().sorted_by(tile => {
+    offset = center_of(tile) - middle
+    offset.y.atan2(offset.x)
+  })
+
+  @offer = Offer { tiles: clockwise, since: @time }
 }
 
 // A larger floor grows faster, so that it takes a few seconds to double at any size.

@@ -1,5 +1,5 @@
 import shading { vec2 }
-import ./helpers { offered, run_for, settled, tap_on }
+import ./helpers { gone_wrong, offered, run_for, settled, tap_on }
 
 test "the seed rests, and then its forced tiles come in over some seconds" {
   var world = World(:pinwheel)
@@ -75,4 +75,60 @@ test "nothing is forced while growth is held, and tiles that were laid far apart
   run_for(edit world, 5)
   expect world.arrivals.size > 305 and world.growth.holes.count() > 0
   expect world.gilded_at.size == world.growth.holes.edges.size
+}
+
+test "aiming along the offer visits every choice once" {
+  var world = settled(:pinwheel), visited = Set<Tile>()
+  for _ in 0..offered(world).size {
+    world.aim_along(-1)
+    visited.add(world.aimed_choice() else panic("nothing is aimed at"))
+  }
+
+  expect visited == Set.of(offered(world))
+}
+
+test "nothing can be traced while it's being taken back" {
+  var world = gone_wrong()
+  world.take_back()
+  tap_on(edit world, world.growth.tiles()[500])
+  world.trace_first_hole()
+  expect world.inquiry is none
+}
+
+type Deed =
+  | pick(u8)
+  | tap(u8, u8)
+  | hold
+  | take_back
+  | trace_hole
+  | aim
+  | wait_a_frame
+  | wait_a_second
+
+fn perform(edit world: World, deed: Deed) {
+  match deed {
+    :pick(k) => if offered(world).get(k % 16) is some(tile) { tap_on(edit world, tile) }
+    :tap(x, y) => world.tap(vec2(F32(x) * 5, F32(y) * 3))
+    :hold => world.toggle_hold()
+    :take_back => world.take_back()
+    :trace_hole => world.trace_first_hole()
+    :aim => world.aim_along(1)
+    :wait_a_frame => world.step(0.016)
+    :wait_a_second => run_for(edit world, 1)
+  }
+}
+
+test "whatever a person does, what's shown agrees with the floor" (seed: Seed, deeds: [Deed; 24]) {
+  set_time_limit(5m)
+  var world = World(seed)
+  run_for(edit world, 2)
+  for deed in deeds {
+    perform(edit world, deed)
+    expect world.arrivals.size == world.growth.tiles().size
+    expect world.gilded_at.size == world.growth.holes.edges.size
+    expect offered(world).all(tile => world.growth.floor.patch.fits(tile))
+    if world.inquiry is some(inquiry) {
+      expect inquiry.ancestry.ancestors.all(ancestor => ancestor.id < world.arrivals.size)
+    }
+  }
 }

@@ -1,0 +1,69 @@
+// What the keys do, and the help that lists them.
+import widgets/dialog
+import widgets/shortcuts { Command }
+import ./session
+
+type Action =
+  | aim_next
+  | aim_previous
+  | pick_aimed
+  | pick_at_random
+  | trace_hole
+  | end_trace
+  | hold
+  | take_back
+  | see_all
+  | help
+
+const commands: List<Command<Action>> = [
+  Command { id: :aim_next, label: "Aim at the next choice", keys: "n" },
+  Command { id: :aim_previous, label: "Aim at the previous choice", keys: "p" },
+  Command { id: :pick_aimed, label: "Lay it", keys: "l" },
+  Command { id: :pick_at_random, label: "Lay one at random", keys: "r" },
+  Command { id: :hold, label: "Hold growth, or let go", keys: "h" },
+  Command { id: :take_back, label: "Take back a choice", keys: "z" },
+  Command { id: :trace_hole, label: "Trace the first hole", keys: "t" },
+  Command { id: :end_trace, label: "End a trace", keys: "escape" },
+  Command { id: :see_all, label: "See the whole floor", keys: "f" },
+  Command { id: :help, label: "Show this", keys: "?" },
+]
+
+var listener = shortcuts.Listener()
+var shows_help = false
+
+pub fn show_help() { @shows_help = true }
+
+pub fn press(event: KeyEvent) {
+  pressed = @listener.press(event, commands) else return
+  match pressed {
+    :aim_next => session.aim_along(1)
+    :aim_previous => session.aim_along(-1)
+    :pick_aimed => session.pick_aimed()
+    :pick_at_random => session.pick_at_random()
+    :hold => session.toggle_hold()
+    :take_back => session.take_back()
+    :trace_hole => session.trace_first_hole()
+    :end_trace => session.end_inquiry()
+    :see_all => session.see_all()
+    :help => show_help()
+  }
+}
+
+pub view Help() {
+  if not @shows_help { return }
+  <dialog.Dialog aria-label="How it works" on.close={@shows_help = false}>
+    <h2 tabindex="-1" autofocus>"How it works"</h2>
+    <p>
+      "These two diamonds can cover a floor forever without repeating, as long as their arcs join up. "
+      "They then meet around a corner in only eight ways. Wherever that leaves just one tile for an "
+      "edge, it flies in by itself. The rest is up to you."
+    </p>
+    <p>
+      "A tile can fit and still be wrong, and it may take thousands more to show it. The hole that's "
+      "left is filled with gold. Click a hole, or any tile, to trace it to the choices behind it. "
+      "Drag to move the floor, and scroll or pinch to zoom."
+    </p>
+    <shortcuts.Sheet commands={commands}/>
+    <footer><button on.click={@shows_help = false}>"Close"</button></footer>
+  </dialog.Dialog>
+}
