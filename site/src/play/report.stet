@@ -1,6 +1,5 @@
 // What the page says about the world, in words.
 import ../rules/growth { Growth }
-import ../rules/tile { Shape }
 import ./inquiry { Inquiry }
 import ./world { World }
 
@@ -27,11 +26,10 @@ fn progress_of(world: World) -> Report {
     advice: "Each of these tiles is the only one that fits on its edge.",
   }
 
-  stock = world.growth.floor.stock
   if offer.tiles.is_empty() {
-    is_spent = Shape.all.any(shape => stock.left(shape) == 0)
+    stock = world.growth.floor.stock
     return Report {
-      headline: if is_spent { "The stock has run out." } else { "Nothing more fits." },
+      headline: ending(stock.thick, stock.thin),
       advice: "Look around, take back a choice, or start from another seed.",
     }
   }
@@ -44,6 +42,13 @@ fn progress_of(world: World) -> Report {
   }
 
   Report { headline: outcome_of(world), advice: advice_at_pause(world) }
+}
+
+table ending(thick_left: Size, thin_left: Size) -> Str {
+  0 | 0 => "The stock has run out."
+  0 | _ => "No thick tiles are left."
+  _ | 0 => "No thin tiles are left."
+  _ | _ => "Nothing more fits."
 }
 
 fn advice_at_pause(world: World) -> Text {

@@ -1,3 +1,4 @@
+import ../rules/tile { Shape }
 import ./helpers { gone_wrong, offered, run_for, settled, tap_on }
 import ./places { middle_of }
 
@@ -54,4 +55,17 @@ test "a tap on a hole names a suspect, and taking that back mends the floor" {
   run_for(edit world, 5)
   expect report_of(world).headline == "Your choice forced 35 tiles."
   expect world.gilded_at.is_empty()
+}
+
+test "a floor that's played to its end stops offering choices once either shape is gone" {
+  set_time_limit(120s)
+  var world = settled(:pinwheel)
+  while offered(world).first() is some(tile) {
+    expect world.growth.floor.stock.thick > 0 and world.growth.floor.stock.thin > 0
+    world.choose(tile)
+    run_for(edit world, 30)
+  }
+
+  expect world.growth.floor.stock.thick == 0 and world.growth.floor.stock.thin > 0
+  expect report_of(world).headline == "No thick tiles are left."
 }

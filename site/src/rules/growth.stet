@@ -51,11 +51,12 @@ pub fn Growth.step(edit self) {
   }
 }
 
-// The tiles in stock that fit on some open edge.
+// The tiles that fit on some open edge, for as long as the stock lasts.
 pub fn Growth.choices(self) -> List<Tile> {
+  if @floor.stock.is_spent() { return [] }
   var found = Set<Tile>()
   for edge in @frontier.edges() { found.extend(@floor.fits_on(edge)) }
-  found.into_list().filter(tile => @floor.stock.left(tile.shape) > 0)
+  found.into_list()
 }
 
 // Lays a tile that a person has picked. Returns false if the floor refuses it.

@@ -22,3 +22,6 @@ pub fn Stock.take_one(edit self, shape: Shape) {
 pub fn Stock.put_back(edit self, shape: Shape) {
   if shape == :thick { @thick += 1 } else { @thin += 1 }
 }
+
+// A tiling needs both shapes, so a floor is finished when either has run out.
+pub fn Stock.is_spent(self) -> Bool { @thick == 0 or @thin == 0 }
