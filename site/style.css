@@ -27,3 +27,5 @@ canvas.aiming { cursor: pointer; }
 
 /* The seed's pin hangs the other way, so that it doesn't cover the first choice's. */
 .pin.seed { translate: -100% 0; border-radius: 12px 0 12px 12px; }
+
+dialog p { color: inherit; }

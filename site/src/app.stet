@@ -23,7 +23,7 @@ view Picture() {
 
   <canvas
     role="img"
-    aria-label="A Penrose tiling, growing."
+    aria-label="A Penrose tiling. Click a glowing tile to lay it, or press the question mark for keys."
     class.aiming={session.world.aimed_choice() is not none}
     on.mount={session.show_on(element)}
     on.pointerdown={if event.button == 0 { @pointers.press(event) }}

@@ -260,3 +260,20 @@ test "the floor can be played by its keys, which the help lists" {
   tab.click("Close")
   expect not tab.is_visible("Take back a choice")
 }
+
+test "on a phone, the controls fit and a finger makes a choice" {
+  set_time_limit(5m)
+  tab = open_page()
+  var twin = twin_of(:pinwheel)
+  twin.camera.window = vec2(360, 700)
+  run_for(edit twin, 5)
+  tab.resize(360, 700)
+  wait(11s)
+  pixel = twin.camera.pixel_of(center_of(rightmost_choice(twin)))
+  tab.finger_down(css("canvas"), F64(pixel.x), F64(pixel.y))
+  tab.finger_up()
+  expect tab.texts(css("dl div"))[..2] == ["Laid 301", "Choices 1"]
+  for box in tab.bounding_boxes(css("button, select, dl div")) {
+    expect box.x >= 0.0 and box.x + box.width <= 360.0 and box.y + box.height <= 700.0
+  }
+}

@@ -2,7 +2,8 @@
 import gpu
 import graphics { RenderPass }
 import shading {
-  Quad, Rgb, Rgba, Vec2, abs, direction, exp, noise, random, rgb, saturate, smoothstep, vec2,
+  Quad, Rgb, Rgba, Vec2, abs, black, direction, exp, noise, random, rgb, saturate, sign, smoothstep,
+  vec2,
 }
 import ../play/places { center_of, step_of }
 import ../rules/tile { Tile }
@@ -67,11 +68,7 @@ pub fn Ceramic.color_at(self, uv: Vec2, stage: Stage) -> Rgba {
   glazed = @marked(@body_at(from_pole), from_pole, stage) * @bevel(uv, inset, stage)
   joint = max(stage.line(inset.x, 0.017), stage.line(inset.y, 0.017))
   fired = glazed + (glazed * 2.5 + flash) * @heat(stage)
-  lines = if @glaze.shows_bars {
-    bars.light_at(from_pole, @across, @down, stage)
-  } else {
-    shading.black
-  }
+  lines = if @glaze.shows_bars { bars.light_at(from_pole, @across, @down, stage) } else { black }
 
   (fired.mix(grout, joint) + lines).with_alpha(smoothstep(0, 0.6, @progress(stage)))
 }
@@ -99,7 +96,7 @@ fn Ceramic.marked(self, body: Rgb, from_pole: Vec2, stage: Stage) -> Rgb {
 
 // The rim slopes away, so it's brighter on the sides that face the light.
 fn Ceramic.bevel(self, uv: Vec2, inset: Vec2, stage: Stage) -> F32 {
-  slope = (uv - 0.5).map(shading.sign) * inset.map(depth => smoothstep(0.085, 0.01, depth))
+  slope = (uv - 0.5).map(sign) * inset.map(depth => smoothstep(0.085, 0.01, depth))
   outward = @across.perpendicular() * slope.y - @down.perpendicular() * slope.x
   1 + 0.55 * outward.dot(toward_light).clamp(-1, 1) * smoothstep(0.15, 0.04, stage.pixel)
 }

@@ -71,7 +71,13 @@ pub fn draw_offer(edit pass: RenderPass, world: World, stage: Stage) {
 
 pub fn draw_aimed(edit pass: RenderPass, world: World, look: Look, stage: Stage) {
   tile = world.aimed_choice() else return
-  halo = Glow { center: center_of(tile), radius: 1.5 + 24 * stage.dot, color: light_of(tile.shape) }
+  strength = 0.25 + 0.75 * smoothstep(0.03, 0.12, stage.dot)
+  halo = Glow {
+    center: center_of(tile),
+    radius: 1.5 + 24 * stage.dot,
+    color: light_of(tile.shape) * strength,
+  }
+
   glows.draw(edit pass, [halo])
   long_ago = stage.time - 10
   preview = Ceramic(tile, 0, look.picked_glaze(tile.shape), long_ago, Vec2.zero())

@@ -13,7 +13,7 @@ const drop_radius = 1.6
 // There's gold wherever the drops add up to this depth. One alone has a depth of 1 at its center.
 const least_depth = 0.8
 
-const bronze = rgb(0.5, 0.22, 0.02)
+const bronze = rgb(0.48, 0.18, 0.01)
 const leaf = rgb(1, 0.62, 0.09)
 const gleam = rgb(1, 0.9, 0.5)
 
@@ -44,15 +44,15 @@ pub fn pour(edit pass: RenderPass, drops: gpu.Buffer<Drop>, stage: Stage) {
 
 // `pool` is what `pour` left at this place.
 pub fn gilded(ground: Rgb, pool: Rgba, place: Vec2, stage: Stage) -> Rgb {
-  cover = smoothstep(least_depth - stage.pixel, least_depth + stage.pixel, pool.r)
+  cover = smoothstep(least_depth, least_depth + 2 * stage.pixel, pool.r)
   if cover <= 0 { return ground }
 
-  beaten = noise(place * 3.1) * 0.6 + noise(place * 9.7) * 0.4
-  rim = smoothstep(least_depth + 0.35, least_depth, pool.r)
-  facing = pool.gb().normalize_or_zero().dot(toward_light) * rim
-  sheen = sin(place.dot(toward_light) * 1.3 + beaten * 3 + stage.time * 1.1)
-  metal = bronze.mix(leaf, saturate(0.5 + 0.3 * beaten + 0.3 * sheen + 0.6 * facing))
-  ground.mix(metal.mix(gleam, smoothstep(0.7, 1.2, sheen + 0.4 * facing)), cover)
+  // The metal is domed toward the middle of a pool, and a sheen sweeps slowly across it.
+  dome = pool.gb().dot(toward_light) / max(pool.r, 0.1)
+  beaten = noise(place * 2.3) * 0.8 + noise(place.rotate(toward_light) * 13) * 0.2
+  sheen = sin(place.dot(toward_light) * 1.7 + dome * 7 + beaten * 1.5 + stage.time * 1.1)
+  metal = bronze.mix(leaf, saturate(0.55 + 0.5 * sheen + dome))
+  ground.mix(metal.mix(gleam, smoothstep(0.65, 1.1, sheen)), cover)
 }
 
 pub fn draw_embers(edit pass: RenderPass, drops: gpu.Buffer<Drop>, stage: Stage) {

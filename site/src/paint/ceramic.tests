@@ -1,0 +1,16 @@
+import ../rules/lattice { origin }
+import ../rules/tile { Corner, Shape }
+import ../play/places { middle_of }
+
+test "each side's arcs cross it by the head of its arrow" (shape: Shape, side: Corner) {
+  tile = Tile(shape, origin, 3)
+  glaze = Glaze { body: black, single_mark: rgb(1, 0, 0), double_mark: rgb(0, 1, 0) }
+  (ceramic, stage) =
+    (Ceramic(tile, 0, glaze, 0, Vec2.zero()), Stage { time: 9, pixel: 0.001, dot: 0.001 })
+  (mark, middle) = (tile.mark(side), middle_of(tile.side(side)))
+  near_head = ceramic.marked(black, middle + step_of(mark.points) * 0.24, stage)
+  near_tail = ceramic.marked(black, middle - step_of(mark.points) * 0.24, stage)
+  expect (near_head.r > 0.9) == (mark.arrow == :single)
+  expect (near_head.g > 0.9) == (mark.arrow == :double)
+  expect near_tail == black
+}
