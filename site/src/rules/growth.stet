@@ -3,7 +3,7 @@ import ./floor { Floor, is_sole_fit }
 import ./frontier { Frontier }
 import ./holes { DeadEdge, Holes }
 import ./lattice { Edge }
-import ./patch { TileId }
+import ./patch { TileId, is_local_fit }
 import ./tile { Tile }
 
 // How a tile came to be laid. Choices are numbered from 1.
@@ -37,6 +37,13 @@ pub fn Growth.step(edit self) {
   claim @tiles() == old @tiles() or any edge: Edge {
     any tile: Tile {
       @tiles() == old @tiles() + [tile] and is_sole_fit(old @tiles(), edge, tile)
+    }
+  }
+
+  // An edge is never gilded while any tile would fit on it.
+  claim every dead in @holes.edges {
+    old @holes.edges.has(dead) or every tile: Tile {
+      not (tile.has_side(dead.edge) and is_local_fit(@tiles(), tile))
     }
   }
 

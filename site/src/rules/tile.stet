@@ -100,13 +100,23 @@ pub fn Tile.mark(self, side: Corner) -> Mark {
 pub data Span { low: Height, high: Height }
 
 pub fn Tile.span(self, axis: Axis) -> Span {
+  claim every corner in @corners { result.low <= corner.height(axis) <= result.high }
+
   (p, q) = (@corners[0].height(axis), @corners[1].height(axis))
   (r, s) = (@corners[2].height(axis), @corners[3].height(axis))
   Span { low: min(min(p, q), min(r, s)), high: max(max(p, q), max(r, s)) }
 }
 
+pub spec fn is_wholly_below(a: Tile, b: Tile, axis: Axis) -> Bool {
+  every p in a.corners {
+    every q in b.corners { p.height(axis) <= q.height(axis) }
+  }
+}
+
 // Whether a line along this axis passes between the two tiles. It may touch them.
 pub fn Tile.is_parted_from(self, other: Tile, axis: Axis) -> Bool {
+  claim result == (is_wholly_below(self, other, axis) or is_wholly_below(other, self, axis))
+
   (mine, theirs) = (@span(axis), other.span(axis))
   mine.high <= theirs.low or theirs.high <= mine.low
 }
