@@ -15,7 +15,7 @@ with test_tabs
 
 test "the seed is drawn on bare slate, and then its forced tiles are" {
   set_time_limit(5m)
-  (tab, twin) = (open_page(), twin_of(:pinwheel))
+  (tab, twin) = (open_page(), twin_of(:flower))
   wait(1500ms)
   draw(tab)
   expect is_slate(color_at(tab, twin.camera, vec2(8, 0)))
@@ -25,7 +25,7 @@ test "the seed is drawn on bare slate, and then its forced tiles are" {
   for id in 0..300 by 7 {
     tile = twin.growth.tiles()[id]
     color = color_at(tab, twin.camera, plain_spot_of(tile))
-    expect if id < 20 {
+    expect if id < 30 {
       is_white(color)
     } else if tile.shape == :thick {
       is_lapis(color)
@@ -39,7 +39,7 @@ test "the seed is drawn on bare slate, and then its forced tiles are" {
 
 test "the floor is still there after the GPU is lost and found" {
   set_time_limit(5m)
-  (tab, twin) = (open_page(), twin_of(:pinwheel))
+  (tab, twin) = (open_page(), twin_of(:flower))
   wait(11s)
   tab.lose_gpu(missing_for: 1s)
   wait(3s)
@@ -55,7 +55,7 @@ test "a browser without WebGPU is told so" {
 test "a choice glows, shows its glaze under the pointer, is laid by a click, and can be taken back" {
   set_time_limit(5m)
   tab = open_page()
-  var twin = twin_of(:pinwheel)
+  var twin = twin_of(:flower)
   choice = rightmost_choice(twin)
   wait(11s)
   draw(tab)
@@ -79,7 +79,7 @@ test "a choice glows, shows its glaze under the pointer, is laid by a click, and
   wait(5s)
   draw(tab)
   expect tab.texts(css("dl div"))[..2] == ["Laid 300", "Choices 0"]
-  expect brightness(color_at(tab, twin_of(:pinwheel).camera, plain_spot_of(choice))) < 150
+  expect brightness(color_at(tab, twin_of(:flower).camera, plain_spot_of(choice))) < 150
 }
 
 test "the panel counts the tiles, and starts over from another seed" {
@@ -130,14 +130,14 @@ test "every hole is filled with gold, and counted" {
   // The wheel stops the camera from following, so it stays as it began.
   tab.scroll_by(css("canvas"), 0.0, 1.0)
   camera = Camera { window: twin.camera.window }
-  wait(10s)
+  wait(8s)
   draw(tab)
   for dead in twin.growth.holes.edges[..20] {
     expect is_gold(color_at(tab, camera, spot_inside(dead.edge)))
   }
 
   expect is_white(color_at(tab, camera, plain_spot_of(twin.growth.tiles()[0])))
-  expect tab.texts(css("dl div"))[2] == "Holes 5"  // There is one beside each arm.
+  expect tab.texts(css("dl div"))[2] == "Holes 5"  // There is one for each petal.
 }
 
 test "growth waits for as long as it's held" {
@@ -145,10 +145,10 @@ test "growth waits for as long as it's held" {
   tab = open_page()
   tab.click("Hold growth")
   wait(4s)
-  expect tab.texts(css("h2")) == ["Growth is held."] and tab.texts(css("dl div"))[0] == "Laid 20"
+  expect tab.texts(css("h2")) == ["Growth is held."] and tab.texts(css("dl div"))[0] == "Laid 30"
   tab.click("Hold growth")
   wait(10s)
-  expect tab.texts(css("h2")) == ["The seed forced 280 tiles."]
+  expect tab.texts(css("h2")) == ["The seed forced 270 tiles."]
 }
 
 test "a wrong choice's hole is traced by a thread across a dimmed floor, and can be undone" {
@@ -252,9 +252,9 @@ test "the floor can be played by its keys, which the help lists" {
   }
 
   wait(300ms)
-  expect tab.texts(css("dl div"))[..2] == ["Laid 22", "Choices 2"]
+  expect tab.texts(css("dl div"))[..2] == ["Laid 32", "Choices 2"]
   tab.click("Random pick")
-  expect tab.texts(css("dl div"))[..2] == ["Laid 23", "Choices 3"]
+  expect tab.texts(css("dl div"))[..2] == ["Laid 33", "Choices 3"]
   tab.click("How it works")
   expect tab.is_visible("Take back a choice")
   tab.click("Close")
@@ -264,7 +264,7 @@ test "the floor can be played by its keys, which the help lists" {
 test "on a phone, the controls fit and a finger makes a choice" {
   set_time_limit(5m)
   tab = open_page()
-  var twin = twin_of(:pinwheel)
+  var twin = twin_of(:flower)
   twin.camera.window = vec2(360, 700)
   run_for(edit twin, 5)
   tab.resize(360, 700)

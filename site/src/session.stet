@@ -15,8 +15,8 @@ const longest_frame_ms = 100.0
 
 pub var has_gpu: Bool? = none
 pub var look = Look.by_choice
-pub var seed = Seed.pinwheel
-pub var world = World(:pinwheel)
+pub var seed = Seed.flower
+pub var world = World(:flower)
 pub live report = report_of(@world)
 var worlds_sown = 0
 var screen: HTMLCanvasElement? = none

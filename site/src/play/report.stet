@@ -23,7 +23,7 @@ pub fn report_of(world: World) -> Report {
 fn progress_of(world: World) -> Report {
   offer = world.offer else return Report {
     headline: "Growing…",
-    advice: "Each of these tiles is the only one that fits on its edge.",
+    advice: "A tile flies in wherever it's the only one that fits.",
   }
 
   if offer.tiles.is_empty() {

@@ -59,7 +59,7 @@ test "a tap on a hole names a suspect, and taking that back mends the floor" {
 
 test "a floor that's played to its end stops offering choices once either shape is gone" {
   set_time_limit(120s)
-  var world = settled(:pinwheel)
+  var world = settled(:ribbon)
   while offered(world).first() is some(tile) {
     expect world.growth.floor.stock.thick > 0 and world.growth.floor.stock.thin > 0
     world.choose(tile)

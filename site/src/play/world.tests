@@ -2,11 +2,11 @@ import shading { vec2 }
 import ./helpers { gone_wrong, offered, run_for, settled, tap_on }
 
 test "the seed rests, and then its forced tiles come in over some seconds" {
-  var world = World(:pinwheel)
+  var world = World(:flower)
   run_for(edit world, 1)
-  expect world.arrivals.size == 20
+  expect world.arrivals.size == 30
   run_for(edit world, 2)
-  expect 20 < world.arrivals.size < 300
+  expect 30 < world.arrivals.size < 300
   run_for(edit world, 7)
   expect world.arrivals.size == 300
 }
@@ -23,7 +23,7 @@ test "the camera comes to show the whole floor, in a window of any shape" {
 }
 
 test "a tap lays the choice that it's on, and growth goes on from there" {
-  var world = settled(:pinwheel)
+  var world = settled(:flower)
   tile = offered(world)[each(0, 1, 57)]
   tap_on(edit world, tile)
   expect world.growth.tiles()[300] == tile and world.offer is none
@@ -34,7 +34,7 @@ test "a tap lays the choice that it's on, and growth goes on from there" {
 }
 
 test "a tap lays nothing far from a choice, or while tiles are still coming" {
-  var world = settled(:pinwheel)
+  var world = settled(:flower)
   world.tap(vec2(5, 5))
   expect world.growth.decisions.is_empty()
 
@@ -46,7 +46,7 @@ test "a tap lays nothing far from a choice, or while tiles are still coming" {
 }
 
 test "taking back twice in a row undoes two choices, even while tiles are still coming" {
-  var world = settled(:pinwheel)
+  var world = settled(:flower)
   first_offer = Set.of(offered(world))
   tap_on(edit world, offered(world)[0])
   run_for(edit world, 20)
@@ -61,7 +61,7 @@ test "taking back twice in a row undoes two choices, even while tiles are still 
 }
 
 test "nothing is forced while growth is held, and tiles that were laid far apart can disagree" {
-  var world = settled(:pinwheel)
+  var world = settled(:flower)
   picks = [0, 20, 40, 60, 80].map(k => offered(world)[k])
   world.toggle_hold()
   for tile in picks {
@@ -78,7 +78,7 @@ test "nothing is forced while growth is held, and tiles that were laid far apart
 }
 
 test "aiming along the offer visits every choice once" {
-  var world = settled(:pinwheel), visited = Set<Tile>()
+  var world = settled(:flower), visited = Set<Tile>()
   for _ in 0..offered(world).size {
     world.aim_along(-1)
     visited.add(world.aimed_choice() else panic("nothing is aimed at"))

@@ -2,9 +2,9 @@
 import ./lattice { Edge, origin }
 import ./tile { Corner, Shape, Tile }
 
-// The flaw is the pinwheel with its arms drawn out wrongly. Its tiles fit, but no tiling has them.
+// The flaw is the flower with its petals drawn out wrongly. Its tiles fit, but no tiling has them.
 pub table Seed | title: Str {
-  pinwheel     | "Pinwheel"
+  flower       | "Flower"
   ribbon       | "Ribbon"
   sun          | "Sun"
   lone         | "One tile"
@@ -14,24 +14,25 @@ pub table Seed | title: Str {
 pub fn Seed.tiles(self) -> List<Tile> {
   first = Tile(:thick, origin, 9)
   match self {
-    :pinwheel => five_arms(2, [:thin, :thick, :thin])
+    :flower => five_petals(2, [:thin, :thick, :thin])
     :ribbon =>
       ribbon(first, 0, [:thick, :thick, :thick, :thin, :thin, :thick, :thick, :thick, :thin])
-    :sun => five_arms(0, [])
+    :sun => five_petals(0, [])
     :lone => [first]
-    :flaw => five_arms(2, [:thin, :thick, :thick, :thin, :thick])
+    :flaw => five_petals(2, [:thin, :thick, :thick, :thin, :thick])
   }
 }
 
-// Five thick tiles that meet at this corner, each with a ribbon that leads away from it.
-fn five_arms(corner: Corner, shapes: [Shape]) -> List<Tile> {
-  var tiles = List<Tile>()
+// Five thick tiles that meet at this corner, each with a ribbon from both of its outer sides. Two
+// ribbons may cross at a tile that they share.
+fn five_petals(corner: Corner, shapes: [Shape]) -> List<Tile> {
+  var tiles = Set<Tile>()
   for direction in 0..10 by 2 {
     first = Tile.along(Edge { from: origin, direction }, :thick, corner)
-    tiles.extend(ribbon(first, tile.next(corner), shapes))
+    for exit in [(corner + 1) % 4, (corner + 2) % 4] { tiles.extend(ribbon(first, exit, shapes)) }
   }
 
-  tiles
+  tiles.into_list()
 }
 
 // A row of tiles, each of which is entered by one side and left by the opposite one.

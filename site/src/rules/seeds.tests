@@ -3,7 +3,7 @@ import ./growing { grow }
 
 // These sizes were worked out by a separate program.
 test "each sound seed pauses at its known size, with no dead edge" {
-  (seed, size) = each((Seed.pinwheel, 300), (Seed.ribbon, 838), (Seed.sun, 10), (Seed.lone, 1))
+  (seed, size) = each((Seed.flower, 300), (Seed.ribbon, 838), (Seed.sun, 10), (Seed.lone, 1))
   var growth = Growth(seed.tiles())
   grow(edit growth)
   expect growth.tiles().size == size
