@@ -60,6 +60,5 @@ pub proof fn neighbors_share_a_mark(rosette: Rosette, a: Tile, i: Corner, b: Til
   claim a.mark(i) == b.mark(j)
 
   before = wedge_of(b, next(j))
-  prove turned(before.start, angle(before.shape, before.corner)) == a.side(i).direction
   prove meets_its_neighbor(rosette.wedges[before.start], rosette.wedges)
 }

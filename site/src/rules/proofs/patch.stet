@@ -7,15 +7,17 @@ spec fn are_neighbors(a: Cell, b: Cell) -> Bool {
 proof fn only_neighbors_clash(a: Tile, b: Tile) {
   claim if a.clashes_with(b) { are_neighbors(cell_of(a), cell_of(b)) }
 
-  fits_in_a_cell(a, 0)
-  fits_in_a_cell(a, 2)
-  fits_in_a_cell(b, 0)
-  fits_in_a_cell(b, 2)
-  prove if a.clashes_with(b) { not a.is_clear_of(b, 0) and not a.is_clear_of(b, 2) }
+  // Neither tile can reach across a whole cell, along either of the grid's axes.
+  prove if a.touches(b) { are_neighbors(cell_of(a), cell_of(b)) } by {
+    fits_in_a_cell(a, 0)
+    fits_in_a_cell(a, 2)
+    fits_in_a_cell(b, 0)
+    fits_in_a_cell(b, 2)
+  }
 }
 
 proof fn fits_in_a_cell(tile: Tile, axis: Axis) {
-  claim tile.span(axis).high - tile.span(axis).low <= cell_size by { cases axis }
+  claim tile.span(axis).high - tile.span(axis).low <= cell_size
 }
 
 proof fn tips_stand_for_tiles(patch: Patch, rosette: Rosette, point: Point) {
