@@ -74,6 +74,12 @@ test "a choice glows, shows its glaze under the pointer, is laid by a click, and
   draw(tab)
   expect is_white(color_at(tab, twin.camera, center_of(choice)))
 
+  // What the choice forced is green, where what the seed forced is blue.
+  for tile in twin.growth.tiles()[301..320].filter(laid => laid.shape == :thin) {
+    color = color_at(tab, twin.camera, plain_spot_of(tile))
+    expect color.g > color.b and color.g > color.r
+  }
+
   tab.click("Take back")
   expect tab.texts(css("h2")) == ["Taking back…"]
   wait(5s)
@@ -190,6 +196,9 @@ test "a wrong choice's hole is traced by a thread across a dimmed floor, and can
   expect brightness(color_at(tab, twin.camera, bystander)) < brightness(undimmed) / 2
   expect color_at(tab, twin.camera, ancestor) == lit
   expect tab.texts(css(".pin")).sorted() == ["1", "2", "3", "4", "Seed"]
+  (pin, pinned) =
+    (tab.bounding_box(css(".pin", text: "4")), twin.camera.pixel_of(center_of(wrong_turn[3])))
+  expect (vec2(F32(pin.x), F32(pin.y + pin.height)) - pinned).length() < 2
   expect tab.texts(css(".report p"))
     == ["The lit tiles lead back to the seed and choices 1, 2, 3 and 4."]
 

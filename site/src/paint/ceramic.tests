@@ -14,3 +14,15 @@ test "each side's arcs cross it by the head of its arrow" (shape: Shape, side: C
   expect (near_head.g > 0.9) == (mark.arrow == :double)
   expect near_tail == black
 }
+
+test "a tile flies in from its approach, and lands squarely in its place" {
+  tile = Tile(:thin, origin, 3)
+  glaze = Glaze { body: black, single_mark: black, double_mark: black }
+  ceramic = Ceramic(tile, 7, glaze, 5, vec2(3, 0))
+  leaving = ceramic.quad(Stage { time: 5, pixel: 0.01, dot: 0.01 })
+  expect leaving.center == center_of(tile) + vec2(3, 0)
+
+  landed = ceramic.quad(Stage { time: 6, pixel: 0.01, dot: 0.01 })
+  expect (landed.center - landed.down - middle_of(tile.side(0))).length() < 0.0001
+  expect (landed.center + landed.across - middle_of(tile.side(1))).length() < 0.0001
+}
