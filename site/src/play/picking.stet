@@ -30,7 +30,7 @@ pub fn subject_at(pixel: Vec2, camera: Camera, growth: Growth) -> Subject? {
   :tile(TileId(try growth.tiles().find_where(tile => covers(tile, place))))
 }
 
-fn covers(tile: Tile, place: Vec2) -> Bool {
+pub fn covers(tile: Tile, place: Vec2) -> Bool {
   for side in 0..4 {
     edge = tile.side(side)
     if step_of(edge.direction).cross(place - place_of(edge.from)) < 0 { return false }

@@ -5,7 +5,7 @@ import ../rules/seeds { Seed }
 import ../rules/tile { Tile }
 import ./camera { Camera }
 import ./inquiry { Inquiry }
-import ./picking { choice_at, subject_at }
+import ./picking { choice_at, covers, subject_at }
 import ./places { Extent, center_of }
 
 // The seed's tiles arrive one by one, and are left alone for a moment before growth starts.
@@ -56,6 +56,19 @@ pub fn World.aimed_choice(self) -> Tile? { choice_at(try @pointer, @camera, (try
 // A tap makes a choice, or asks how a hole or a tile came about. On bare ground it just ends the
 // last inquiry. None can begin during a rewind, which would lift the tiles from under it.
 pub fn World.tap(edit self, pixel: Vec2) {
+  spec place = old @camera.place_under(pixel)
+  spec is_large = old @camera.scale >= 20
+  spec is_on_floor = any tile in old @growth.tiles() { covers(tile, place) }
+  spec is_in_offer = old @offer is some(offer) and any tile in offer.tiles { covers(tile, place) }
+
+  // A tap on a laid tile never changes the floor.
+  claim if is_large and is_on_floor { identical(@growth, old @growth) }
+
+  // A tap inside a glowing tile lays nothing that doesn't cover that spot.
+  claim if is_large and is_in_offer {
+    every tile in @growth.tiles() { old @growth.tiles().has(tile) or covers(tile, place) }
+  }
+
   @end_inquiry()
   if @offer is some(offer) and choice_at(pixel, @camera, offer.tiles) is some(tile) {
     @choose(tile)
