@@ -1,30 +1,18 @@
-// The gold in the holes. Each dead edge pours a drop onto the ground, and drops that are close run
-// together. The tiles are drawn on top, so the gold takes the shape of the hole.
+// The gold in the holes. The tiles are drawn on top, so the gold takes the shape of the hole.
 import gpu
 import graphics { RenderPass }
 import shading { Quad, Rgb, Rgba, Vec2, exp, noise, rgb, rgba, saturate, sin, smoothstep }
-import ../play/places { middle_of, step_of }
+import ../play/drops { Drop, drop_radius, least_depth }
 import ../play/world { World }
 import ./glows { Glow }
 import ./stage { Stage, toward_light }
-
-const drop_radius = 1.6
-
-// There's gold wherever the drops add up to this depth. One alone has a depth of 1 at its center.
-const least_depth = 0.8
 
 const bronze = rgb(0.48, 0.18, 0.01)
 const leaf = rgb(1, 0.62, 0.09)
 const gleam = rgb(1, 0.9, 0.5)
 
-pub data Drop { center: Vec2, poured_at: F32 }
-
 pub fn drops_of(world: World) -> List<Drop> {
-  List.filled_by(world.gilded_at.size, k => {
-    edge = world.growth.holes.edges[k].edge
-    center = middle_of(edge) + step_of(edge.direction).perpendicular() * 0.15
-    Drop { center, poured_at: world.gilded_at[k] }
-  })
+  List.filled_by(world.gilded_at.size, k => Drop(world.growth.holes.edges[k].edge, world.gilded_at[k]))
 }
 
 // Adds up the gold's depth in a texture's red, and which way it slopes in the green and blue.
@@ -35,8 +23,7 @@ pub fn pour(edit pass: RenderPass, drops: gpu.Buffer<Drop>, stage: Stage) {
     drop => Quad.square(drop.center, drop_radius),
     (pixel, drop) => {
       offset = pixel.uv * 2 - 1
-      depth = saturate(1 - offset.length_squared()).powi(3)
-        * smoothstep(0.2, 1.2, stage.time - drop.poured_at)
+      depth = drop.depth_at(pixel.position_2d(), stage.time)
       rgba(depth, offset.x * depth, offset.y * depth, 0)
     },
   )
@@ -59,18 +46,18 @@ pub fn draw_embers(edit pass: RenderPass, drops: gpu.Buffer<Drop>, stage: Stage)
   pass.draw_quads(
     drops,
     :add,
-    drop => drop.ember(stage).quad(),
-    (pixel, drop) => drop.ember(stage).color_at(pixel.uv),
+    drop => ember_of(drop, stage).quad(),
+    (pixel, drop) => ember_of(drop, stage).color_at(pixel.uv),
   )
 }
 
 // A new drop flares, and then goes on glowing, so that a hole can be found on a large floor.
-fn Drop.ember(self, stage: Stage) -> Glow {
-  age = stage.time - @poured_at
+fn ember_of(drop: Drop, stage: Stage) -> Glow {
+  age = stage.time - drop.poured_at
   flare = exp(-1.5 * age) * smoothstep(0, 0.2, age)
   steady = 0.015 + 0.06 * smoothstep(0.04, 0.25, stage.dot)
   Glow {
-    center: @center,
+    center: drop.center,
     radius: 1.2 + (3 + 26 * flare) * stage.dot,
     color: leaf * (steady + 0.3 * flare),
   }

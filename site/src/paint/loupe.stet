@@ -12,7 +12,6 @@ const radius = 84
 const shadow_width = 12
 const gap = 26
 
-const needed_below_scale = 20
 const magnified_scale = 36
 const rim = rgb(0.85, 0.82, 0.72)
 
@@ -21,7 +20,7 @@ pub data Loupe { center: Vec2, camera: Camera }
 
 // It hangs above the choice, or below if there's no room, and stays inside the window.
 pub fn loupe_for(world: World) -> Loupe? {
-  if world.camera.scale >= needed_below_scale { return none }
+  if world.camera.is_close() { return none }
   target = center_of(try world.aimed_choice())
   pixel = world.camera.pixel_of(target)
   y = if pixel.y > 2 * radius + gap { pixel.y - radius - gap } else { pixel.y + radius + gap }

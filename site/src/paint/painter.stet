@@ -4,11 +4,12 @@ import gpu
 import graphics { Frame, RenderPass, Texture }
 import shading { Camera2d, black, transparent }
 import ../play/camera { Camera }
+import ../play/drops { Drop }
 import ../play/world { World }
 import ./batches { Batches }
 import ./ghosts
 import ./glazes { Look }
-import ./gold { Drop }
+import ./gold
 import ./ground { ground_at }
 import ./loupe { Loupe, loupe_for }
 import ./stage { Stage }

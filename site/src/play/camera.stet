@@ -12,6 +12,7 @@ const panel_above = 90
 const panel_below = 170
 
 const least_scale = 1
+const close_scale = 20
 const greatest_scale = 300
 
 // `window` is in CSS pixels, and `scale` is how many of those a tile's side covers. The camera
@@ -30,6 +31,9 @@ pub fn Camera.view(self) -> Camera2d {
 pub fn Camera.place_under(self, pixel: Vec2) -> Vec2 { @center + (pixel - @window / 2) / @scale }
 
 pub fn Camera.pixel_of(self, place: Vec2) -> Vec2 { (place - @center) * @scale + @window / 2 }
+
+// Whether tiles are drawn large enough to be seen and hit without help.
+pub fn Camera.is_close(self) -> Bool { @scale >= close_scale }
 
 // Brings the place that's under one pixel to another, and magnifies the floor about it.
 pub fn Camera.drag(edit self, from: Vec2, to: Vec2, zoom: F32) {
