@@ -87,6 +87,39 @@ test "aiming along the offer visits every choice once" {
   expect visited == Set.of(offered(world))
 }
 
+test "the keys reach and lay every choice, at any zoom" {
+  var world = settled(each(Seed.sun, Seed.lone)), laid = Set<Tile>()
+  world.camera.scale = each(1, 19, 20, 300)
+  for _ in 0..offered(world).size {
+    world.aim_along(1)
+    var trial = copy world
+    trial.choose(trial.aimed_choice() else panic("nothing is aimed at"))
+    laid.add(trial.growth.tiles()[world.arrivals.size])
+  }
+
+  expect laid == Set.of(offered(world))
+}
+
+test "the keys have something to lay while the view settles" {
+  var world = World(:lone)
+  world.toggle_hold()
+  world.step(0.05)
+  for _ in 0..each(1..=8) { world.aim_along(1) }
+  world.step(0.05)
+  expect world.aimed_choice() is not none
+}
+
+test "after laying a tile, the keys go on from beside it" {
+  var world = settled(:flower)
+  world.toggle_hold()
+  for _ in 0..50 { world.aim_along(1) }
+  tile = world.aimed_choice() else panic("nothing is aimed at")
+  world.choose(tile)
+  world.step(0.05)
+  world.aim_along(1)
+  expect world.aimed_choice() is some(next) and (center_of(next) - center_of(tile)).length() < 2
+}
+
 test "nothing can be traced while it's being taken back" {
   var world = gone_wrong()
   world.take_back()
