@@ -14,6 +14,19 @@ Press `?` for the keys. Nothing is saved, so a reload starts over.
     stet prove    # proves the claims
     stet test     # runs the tests, some of them in Chromium
 
+## Clicks
+
+While a tile's side is drawn 20 pixels long or more, a click or tap acts on what it's on:
+
+- On a laid tile, it traces that tile and lays nothing, whether or not growth is held.
+- Inside a glowing tile, it lays that tile. Where several cover the spot, it lays the one of those whose dot is nearest.
+- On gold that no glowing tile covers, it traces that hole and lays nothing.
+- On bare ground, a near miss counts: first of a glowing tile's dot, and then of a hole.
+
+Smaller tiles are hard to hit. So below 20 pixels, a click goes to a dot that's near, or else to a hole that's near, and only then to the tile that it's on. A loupe shows the choice.
+
+At any zoom, the pointer previews a tile just when a click there would lay it, and the keys reach and lay every choice. Nothing can be traced while tiles are being taken back.
+
 ## The rules
 
 A corner is four whole numbers, which count steps in four directions. A tile *fits* if it overlaps no other, touches only those that it shares a corner with, and leaves each of its corners as part of one of the eight ways that Penrose tiles meet.

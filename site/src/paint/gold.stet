@@ -3,17 +3,12 @@ import gpu
 import graphics { RenderPass }
 import shading { Quad, Rgb, Rgba, Vec2, exp, noise, rgb, rgba, saturate, sin, smoothstep }
 import ../play/drops { Drop, drop_radius, least_depth }
-import ../play/world { World }
 import ./glows { Glow }
 import ./stage { Stage, toward_light }
 
 const bronze = rgb(0.48, 0.18, 0.01)
 const leaf = rgb(1, 0.62, 0.09)
 const gleam = rgb(1, 0.9, 0.5)
-
-pub fn drops_of(world: World) -> List<Drop> {
-  List.filled_by(world.gilded_at.size, k => Drop(world.growth.holes.edges[k].edge, world.gilded_at[k]))
-}
 
 // Adds up the gold's depth in a texture's red, and which way it slopes in the green and blue.
 pub fn pour(edit pass: RenderPass, drops: gpu.Buffer<Drop>, stage: Stage) {

@@ -64,7 +64,7 @@ fn Painter.magnify(self, edit frame: Frame, world: World, loupe: Loupe) -> Textu
 // Sends the GPU whatever has changed since the last frame.
 fn Painter.catch_up(edit self, world: World) {
   @tiles.catch_up(world, world.arrivals.size, id => id)
-  if @drops.size != world.gilded_at.size { @drops = gpu.Buffer.of(gold.drops_of(world)) }
+  if @drops.size != world.gilded_at.size { @drops = gpu.Buffer.of(world.drops()) }
 
   inquiry = world.inquiry else return
   if @inquiry_began != inquiry.began {

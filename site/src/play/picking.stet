@@ -1,39 +1,56 @@
-// What a pixel of the window is on, or near enough to count.
+// What a place on the floor is on, or near enough to count.
 import shading { Vec2 }
-import ../rules/ancestry { Subject }
-import ../rules/growth { Growth }
+import ../rules/holes { DeadEdge }
 import ../rules/patch { TileId }
 import ../rules/tile { Tile }
-import ./camera { Camera }
 import ./places { center_of, middle_of, place_of, step_of }
 
 // Things can be missed by this many pixels, so they can still be hit when they're tiny.
 const choice_slack = 16
 const hole_slack = 8
 
-pub fn choice_at(pixel: Vec2, camera: Camera, choices: [Tile]) -> Tile? {
-  place = camera.place_under(pixel)
-  nearest = try choices.min_by(tile => (center_of(tile) - place).length())
-  if (center_of(nearest) - place).length() > 0.7 + choice_slack / camera.scale { return none }
+// A tile reaches this far past its sides, so that rounding leaves no crack between neighbors.
+const seam = 0.0001
+
+pub fn tile_under(place: Vec2, tiles: [Tile]) -> TileId? {
+  TileId(try tiles.find_where(tile => covers(tile, place)))
+}
+
+// Choices overlap, so of those that cover the place, this is the one whose dot is nearest.
+pub fn choice_under(place: Vec2, choices: [Tile]) -> Tile? {
+  nearest_choice(place, choices.filter(tile => covers(tile, place)))
+}
+
+pub fn choice_near(place: Vec2, scale: F32, choices: [Tile]) -> Tile? {
+  nearest = try nearest_choice(place, choices)
+  if (center_of(nearest) - place).length() > 0.7 + choice_slack / scale { return none }
   nearest
 }
 
-// A hole comes before the tiles around it.
-pub fn subject_at(pixel: Vec2, camera: Camera, growth: Growth) -> Subject? {
-  place = camera.place_under(pixel)
-  nearest = growth.holes.edges.min_by(dead => (middle_of(dead.edge) - place).length())
-  if nearest is some(dead)
-      and (middle_of(dead.edge) - place).length() < 0.7 + hole_slack / camera.scale {
-    return :hole(dead)
-  }
+pub fn is_in_reach(place: Vec2, scale: F32, choices: [Tile]) -> Bool {
+  choice_near(place, scale, choices) is not none or choice_under(place, choices) is not none
+}
 
-  :tile(TileId(try growth.tiles().find_where(tile => covers(tile, place))))
+pub fn hole_near(place: Vec2, scale: F32, edges: [DeadEdge]) -> DeadEdge? {
+  nearest = try nearest_hole(place, edges)
+  if (middle_of(nearest.edge) - place).length() >= 0.7 + hole_slack / scale { return none }
+  nearest
+}
+
+fn nearest_choice(place: Vec2, choices: [Tile]) -> Tile? {
+  choices.min_by(tile => (center_of(tile) - place).length())
+}
+
+pub fn nearest_hole(place: Vec2, edges: [DeadEdge]) -> DeadEdge? {
+  edges.min_by(dead => (middle_of(dead.edge) - place).length())
 }
 
 pub fn covers(tile: Tile, place: Vec2) -> Bool {
+  // No tile is two steps long, which rules out most of a floor quickly.
+  if (place_of(tile.corners[0]) - place).length_squared() > 4 { return false }
   for side in 0..4 {
     edge = tile.side(side)
-    if step_of(edge.direction).cross(place - place_of(edge.from)) < 0 { return false }
+    if step_of(edge.direction).cross(place - place_of(edge.from)) < -seam { return false }
   }
 
   true

@@ -6,6 +6,7 @@ import ../rules/lattice { Edge }
 import ../rules/seeds { Seed }
 import ./helpers { offered, run_for, settled }
 import ./world { World }
+import ../rules/ancestry { Subject }
 
 type Outcome = laid(Tile) | traced(Subject) | nothing
 

@@ -1,11 +1,15 @@
 // The floor as a person meets it: growing at a pace that can be watched, and seen through a camera.
 import shading { Vec2 }
+import ../rules/ancestry { Subject }
 import ../rules/growth { Growth }
 import ../rules/seeds { Seed }
 import ../rules/tile { Tile }
 import ./camera { Camera }
+import ./drops { Drop, least_depth }
 import ./inquiry { Inquiry }
-import ./picking { choice_at, covers, subject_at }
+import ./picking {
+  choice_near, choice_under, covers, hole_near, is_in_reach, nearest_hole, tile_under,
+}
 import ./places { Extent, center_of }
 
 // The seed's tiles arrive one by one, and are left alone for a moment before growth starts.
@@ -22,9 +26,14 @@ pub data Arrival { time: F32, era: Int, extent: Extent }
 // The tiles that a person may pick from, and when they began to glow.
 pub data Offer { tiles: List<Tile>, since: F32 }
 
+// The pixel of the window that the pointer is at, or that the keys have aimed at since.
+type Aim = pointer(Vec2) | keys(Vec2)
+
+// What a click would act on.
+type Target = lay(Tile) | trace(Subject)
+
 // `arrivals` has an entry for each tile, and `gilded_at` one for each dead edge. `offer` is none
-// while growth goes on. `pointer` is in the window's pixels, and `steps_due` is what's left over of
-// a step of growth.
+// while growth goes on, and `steps_due` is what's left over of a step of growth.
 pub type World {
   pub readonly growth: Growth,
   pub readonly arrivals: List<Arrival> = [],
@@ -35,7 +44,7 @@ pub type World {
   pub readonly inquiry: Inquiry? = none,
   pub readonly rewinds_to: Int? = none,
   pub readonly is_held: Bool = false,
-  pointer: Vec2? = none,
+  aim: Aim? = none,
   rests_until: F32 = 0,
   steps_due: F32 = 0,
 }
@@ -48,10 +57,45 @@ pub fn World.new(seed: Seed) -> World {
 }
 
 // The pixel is none when the pointer has left the picture.
-pub fn World.point(edit self, pixel: Vec2?) { @pointer = pixel }
+pub fn World.point(edit self, pixel: Vec2?) { @aim = pixel.map(at => :pointer(at)) }
 
-// The choice that a click would make.
-pub fn World.aimed_choice(self) -> Tile? { choice_at(try @pointer, @camera, (try @offer).tiles) }
+// The choice that a click would make, or that the keys would. Their pixel may come to be on a laid
+// tile, as the view moves or once they've laid it, so for them it's always enough to be near.
+pub fn World.aimed_choice(self) -> Tile? {
+  offer = try @offer
+  match try @aim {
+    :pointer(pixel) => {
+      // This runs on every frame, so the floor isn't searched unless it has to be.
+      if not is_in_reach(@camera.place_under(pixel), @camera.scale, offer.tiles) { return none }
+      if @target_at(pixel) is some(:lay(tile)) { tile } else { none }
+    }
+    :keys(pixel) => choice_near(@camera.place_under(pixel), @camera.scale, offer.tiles)
+  }
+}
+
+// Close up, a click acts on what it's on. Bare ground and tiny tiles give way to what's near.
+fn World.target_at(self, pixel: Vec2) -> Target? {
+  place = @camera.place_under(pixel)
+  (tiles, edges) = (@growth.tiles(), @growth.holes.edges[..])
+  choices: [Tile] = if @offer is some(offer) { offer.tiles } else { [] }
+  if @camera.is_close() {
+    if tile_under(place, tiles) is some(id) { return :trace(:tile(id)) }
+    if choice_under(place, choices) is some(tile) { return :lay(tile) }
+    if @is_gold_at(place) { return :trace(:hole(try nearest_hole(place, edges))) }
+  }
+
+  if choice_near(place, @camera.scale, choices) is some(tile) { return :lay(tile) }
+  if hole_near(place, @camera.scale, edges) is some(dead) { return :trace(:hole(dead)) }
+  :trace(:tile(try tile_under(place, tiles)))
+}
+
+fn World.is_gold_at(self, place: Vec2) -> Bool {
+  @drops().sum(drop => drop.depth_at(place, @time)) >= least_depth
+}
+
+pub fn World.drops(self) -> List<Drop> {
+  List.filled_by(@gilded_at.size, k => Drop(@growth.holes.edges[k].edge, @gilded_at[k]))
+}
 
 // A tap makes a choice, or asks how a hole or a tile came about. On bare ground it just ends the
 // last inquiry. None can begin during a rewind, which would lift the tiles from under it.
@@ -70,20 +114,20 @@ pub fn World.tap(edit self, pixel: Vec2) {
   }
 
   @end_inquiry()
-  if @offer is some(offer) and choice_at(pixel, @camera, offer.tiles) is some(tile) {
-    @choose(tile)
-  } else if @rewinds_to is none and subject_at(pixel, @camera, @growth) is some(subject) {
-    @inquiry = Inquiry(@growth, subject, @time)
+  target = @target_at(pixel) else return
+  match target {
+    :lay(tile) => @choose(tile)
+    :trace(subject) => if @rewinds_to is none { @inquiry = Inquiry(@growth, subject, @time) }
   }
 }
 
-// Moves the pointer this many choices clockwise around the floor.
+// Moves the aim this many choices clockwise around the floor.
 pub fn World.aim_along(edit self, places: Int) {
   offer = @offer else return
   if offer.tiles.is_empty() { return }
   aimed = @aimed_choice()
   position = offer.tiles.find_where(tile => tile == aimed).map(k => k + places) else 0
-  @pointer = @camera.pixel_of(center_of(offer.tiles[position.floor_mod(offer.tiles.size)]))
+  @aim = :keys(@camera.pixel_of(center_of(offer.tiles[position.floor_mod(offer.tiles.size)])))
 }
 
 // The first hole is the one to ask about, since it may have caused the rest.
