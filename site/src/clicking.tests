@@ -124,3 +124,14 @@ test "zoomed fully in, a click traces a hole from its gold, and not from the til
 
   expect counts(tab)[0] == laid
 }
+
+test "a choice that the floor was dragged by is previewed again once it's let go" {
+  set_time_limit(5m)
+  tab = open_settled(:sun)
+  tab.point_at(css("canvas"), 766.0, 218.0)
+  tab.pointer_down()
+  tab.point_at(css("canvas"), 700.0, 300.0)
+  expect not is_previewing(tab)
+  tab.pointer_up()
+  expect is_previewing(tab)
+}
