@@ -135,3 +135,35 @@ test "a choice that the floor was dragged by is previewed again once it's let go
   tab.pointer_up()
   expect is_previewing(tab)
 }
+
+// The ways that a choice can come to be under a pointer that then stays still.
+type Approach = hover | drag | wheel | close_help | start_over | take_back
+
+test "however the pointer came to be on a choice, it previews what a click then lays" {
+  set_time_limit(5m)
+  tab = open_settled(:sun)
+  tab.point_at(css("canvas"), 766.0, 218.0)
+  match each(Approach.all) {
+    :hover => {}
+    :drag => {
+      tab.pointer_down()
+      tab.point_at(css("canvas"), 400.0, 600.0)
+      tab.pointer_up()
+    }
+    :wheel => tab.scroll_by(css("canvas"), 0.0, -1.0)
+    :close_help => {
+      tab.click("How it works")
+      box = tab.bounding_box(css("dialog"))
+      tab.point_at(css("dialog"), 766.0 - box.x, 218.0 - box.y)
+      tab.press("escape")
+    }
+    :start_over => tab.press_in("Start over", "enter")
+    :take_back => for key in ["l", "z"] { tab.press(key) }
+  }
+
+  wait(6s)
+  expect is_previewing(tab) and counts(tab)[0] == "Laid 10"
+  tab.pointer_down()
+  tab.pointer_up()
+  expect counts(tab)[3..] == ["Thick left 17,706", "Thin left 10,940"]
+}
