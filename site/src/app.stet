@@ -34,8 +34,12 @@ view Picture() {
         session.point(event)
       }
     }
-    on.pointerup={if @pointers.lift(event) { session.tap(event) }}
+    on.pointerup={
+      session.point(event)  // A drag hides the preview until it ends.
+      if @pointers.lift(event) { session.tap(event) }
+    }
     on.pointercancel={@pointers.cancel(event)}
+    on.pointerenter={session.point(event)}
     on.pointerleave={session.leave()}
     on.wheel.prevent={session.drag(gestures.wheel(event, always_zooms: true))}
   ></canvas>

@@ -167,3 +167,12 @@ test "however the pointer came to be on a choice, it previews what a click then 
   tab.pointer_up()
   expect counts(tab)[3..] == ["Thick left 17,706", "Thin left 10,940"]
 }
+
+test "a finger that drags the floor by a choice leaves no preview behind" {
+  set_time_limit(5m)
+  tab = open_settled(:sun)
+  tab.finger_down(css("canvas"), 766.0, 218.0)
+  tab.finger_move(css("canvas"), 700.0, 300.0)
+  tab.finger_up()
+  expect not is_previewing(tab) and counts(tab)[0] == "Laid 10"
+}

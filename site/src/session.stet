@@ -61,8 +61,10 @@ pub fn pick_at_random() {
 pub fn see_all() { @world.camera.is_following = true }
 
 pub fn sow(new_seed: Seed) {
+  pointer = @world.pointer()
   @seed = new_seed
   @world = World(new_seed)
+  @world.point(pointer)
   @worlds_sown += 1
 }
 

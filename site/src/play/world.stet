@@ -59,6 +59,10 @@ pub fn World.new(seed: Seed) -> World {
 // The pixel is none when the pointer has left the picture.
 pub fn World.point(edit self, pixel: Vec2?) { @aim = pixel.map(at => :pointer(at)) }
 
+pub fn World.pointer(self) -> Vec2? {
+  if @aim is some(:pointer(pixel)) { pixel } else { none }
+}
+
 // The choice that a click would make, or that the keys would. Their pixel may come to be on a laid
 // tile, as the view moves or once they've laid it, so for them it's always enough to be near.
 pub fn World.aimed_choice(self) -> Tile? {
