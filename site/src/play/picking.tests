@@ -136,6 +136,32 @@ test "a flawed floor takes clicks as the model does, on either side of 20 pixels
   check_clicks(edit world, 0, 100)
 }
 
+// Spots like these are too rare for the other tests to be sure of meeting.
+test "gold is traced even where it's nearly on a choice, or too far from an edge for a near miss" {
+  set_time_limit(5m)
+  var world = World(:flaw), by_a_choice = 0, offshore = 0
+  run_for(edit world, 3)
+  world.toggle_hold()
+  run_for(edit world, 2)
+  world.camera.scale = 300
+  for k in 0..200 * 200 {
+    place = vec2(F32(k % 200 - 100), F32(k / 200 - 100)) * 0.07
+    if gilding(world, place) < 1.01 { continue }
+    if (world.growth.tiles() + offered(world)).any(tile => reach(tile, place) < 1.01) { continue }
+    if choice_near(place, 300, offered(world)) is not none {
+      by_a_choice += 1
+    } else if hole_near(place, 300, world.growth.holes.edges) is none {
+      offshore += 1
+    } else {
+      continue
+    }
+
+    check_click(edit world, place)
+  }
+
+  expect by_a_choice > 0 and offshore > 0
+}
+
 type Zoom = Int where 1 <= it <= 300
 
 test "a floor that's laid at random takes clicks as the model does" (

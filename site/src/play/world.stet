@@ -117,6 +117,11 @@ pub fn World.tap(edit self, pixel: Vec2) {
     every tile in @growth.tiles() { old @growth.tiles().has(tile) or covers(tile, place) }
   }
 
+  // At any zoom, a tap where the pointer is lays no tile but the one that's previewed.
+  claim if old @aim is some(:pointer(at)) and identical(at, pixel) {
+    every tile in @growth.tiles() { old @growth.tiles().has(tile) or tile == old @aimed_choice() }
+  }
+
   @end_inquiry()
   target = @target_at(pixel) else return
   match target {
