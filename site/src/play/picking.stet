@@ -21,6 +21,14 @@ pub fn choice_under(place: Vec2, choices: [Tile]) -> Tile? {
   nearest_choice(place, choices.filter(tile => covers(tile, place)))
 }
 
+// Gold belongs to the hole whose edge comes nearest to it.
+pub fn hole_under(place: Vec2, edges: [DeadEdge]) -> DeadEdge? {
+  edges.min_by(dead => {
+    (offset, along) = (place - place_of(dead.edge.from), step_of(dead.edge.direction))
+    (offset - along * offset.dot(along).clamp(0, 1)).length()
+  })
+}
+
 pub fn choice_near(place: Vec2, scale: F32, choices: [Tile]) -> Tile? {
   nearest = try nearest_choice(place, choices)
   if (center_of(nearest) - place).length() > 0.7 + choice_slack / scale { return none }
@@ -32,17 +40,13 @@ pub fn is_in_reach(place: Vec2, scale: F32, choices: [Tile]) -> Bool {
 }
 
 pub fn hole_near(place: Vec2, scale: F32, edges: [DeadEdge]) -> DeadEdge? {
-  nearest = try nearest_hole(place, edges)
+  nearest = try edges.min_by(dead => (middle_of(dead.edge) - place).length())
   if (middle_of(nearest.edge) - place).length() >= 0.7 + hole_slack / scale { return none }
   nearest
 }
 
 fn nearest_choice(place: Vec2, choices: [Tile]) -> Tile? {
   choices.min_by(tile => (center_of(tile) - place).length())
-}
-
-pub fn nearest_hole(place: Vec2, edges: [DeadEdge]) -> DeadEdge? {
-  edges.min_by(dead => (middle_of(dead.edge) - place).length())
 }
 
 pub fn covers(tile: Tile, place: Vec2) -> Bool {

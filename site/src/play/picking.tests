@@ -162,6 +162,16 @@ test "gold is traced even where it's nearly on a choice, or too far from an edge
   expect by_a_choice > 0 and offshore > 0
 }
 
+test "where two holes' gold runs together on a full floor, a click traces the nearer" {
+  set_time_limit(5m)
+  var world = World(:flaw)
+  run_for(edit world, 40)
+  expect world.arrivals.size == 28_657
+  world.camera.scale = 300
+  check_click(edit world, vec2(3.063, -105.454))
+  check_clicks(edit world, 0, 20)
+}
+
 type Zoom = Int where 1 <= it <= 300
 
 test "a floor that's laid at random takes clicks as the model does" (

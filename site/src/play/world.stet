@@ -8,7 +8,7 @@ import ./camera { Camera }
 import ./drops { Drop, least_depth }
 import ./inquiry { Inquiry }
 import ./picking {
-  choice_near, choice_under, covers, hole_near, is_in_reach, nearest_hole, tile_under,
+  choice_near, choice_under, covers, hole_near, hole_under, is_in_reach, tile_under,
 }
 import ./places { Extent, center_of }
 
@@ -85,7 +85,7 @@ fn World.target_at(self, pixel: Vec2) -> Target? {
   if @camera.is_close() {
     if tile_under(place, tiles) is some(id) { return :trace(:tile(id)) }
     if choice_under(place, choices) is some(tile) { return :lay(tile) }
-    if @is_gold_at(place) { return :trace(:hole(try nearest_hole(place, edges))) }
+    if @is_gold_at(place) { return :trace(:hole(try hole_under(place, edges))) }
   }
 
   if choice_near(place, @camera.scale, choices) is some(tile) { return :lay(tile) }
