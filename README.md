@@ -20,7 +20,7 @@ While a tile's side is drawn 20 pixels long or more, a click or tap acts on what
 
 - On a laid tile, it traces that tile and lays nothing, whether or not growth is held.
 - Inside a glowing tile, it lays that tile. Where several cover the spot, it lays the one of those whose dot is nearest.
-- On gold that no glowing tile covers, it traces that hole and lays nothing.
+- On gold that no glowing tile covers, it traces that hole and lays nothing. Gold that two holes share belongs to the nearer.
 - On bare ground, a near miss counts: first of a glowing tile's dot, and then of a hole.
 
 Smaller tiles are hard to hit. So below 20 pixels, a click goes to a dot that's near, or else to a hole that's near, and only then to the tile that it's on. A loupe shows the choice.
@@ -39,6 +39,8 @@ These are proved, of calls that return:
 - A step of growth lays at most one tile, and only if no other tile, of either shape or in any position, fits on its edge. A shape that has run out still counts as a rival.
 - A step marks an edge as part of a hole only if no tile fits on it.
 - The tiles on the floor and in the stock always add up to 17,711 thick and 10,946 thin. The floor accepts a tile just if it fits and is in stock.
+- At 20 pixels or more, a click on a laid tile never changes the floor, and a click inside a glowing tile lays no tile that doesn't cover the spot. Working out which tiles cover a spot is only tested.
+- At any zoom, a click lays no tile but the one that the pointer previews there.
 
 These are only tested:
 
@@ -46,6 +48,7 @@ These are only tested:
 - The eight ways are the right eight. They're compared with a tiling that's made by de Bruijn's pentagrid.
 - While the stock lasts, growth doesn't pause with an edge still forced, and overlooks no hole or choice, even after taking back. Choices end when either shape runs out.
 - The tiles that a hole is traced to are enough to force that hole again on an empty floor. They may include choices that were harmless in themselves.
+- The rest of the rules for clicks, such as that a previewed tile really is laid, and which tile or hole is traced. They're compared with a plain model.
 - The page lays a tile only from the seed, by a step of growth or when you pick one.
 - All that's drawn and said. Page tests look in the picture for tiles, marks, choices, gold, threads and the loupe, and read the panel. They use a software GPU, and the page hasn't been tried on a real one.
 
