@@ -1,5 +1,5 @@
 import ./floor { Floor }
-import ./growing { after_choosing, played, wrong_turn }
+import ./growing { after_choosing, flawed_pauses, paused_with_holes, played, wrong_turn }
 
 fn traced(growth: Growth, subject: Subject) -> Ancestry {
   var ancestry = Ancestry(growth, subject)
@@ -22,12 +22,21 @@ fn replayed(growth: Growth, ancestry: Ancestry) -> Floor {
   floor
 }
 
+fn expect_made_again(growth: Growth, dead: DeadEdge) {
+  floor = replayed(growth, traced(growth, :hole(dead)))
+  expect floor.patch.is_open(dead.edge) and floor.fits_on(dead.edge).is_empty()
+}
+
 test "what a hole is traced to is enough to make it again" (seed: u16, pick: u8) {
   growth = played(seed, 16, 120)
   if growth.holes.count() == 0 { return }
-  dead = growth.holes.edges[Int(pick) % growth.holes.edges.size]
-  floor = replayed(growth, traced(growth, :hole(dead)))
-  expect floor.patch.is_open(dead.edge) and floor.fits_on(dead.edge).is_empty()
+  expect_made_again(growth, growth.holes.edges[Int(pick) % growth.holes.edges.size])
+}
+
+test "that's so of every dead edge on floors that are sure to have some" {
+  set_time_limit(120s)
+  growth = paused_with_holes(each(flawed_pauses))
+  for dead in growth.holes.edges { expect_made_again(growth, dead) }
 }
 
 test "a wrong turn's hole is traced to it, by a chain of tiles that each came after the last" {

@@ -24,7 +24,7 @@ fn touch(a: Span, b: Span) -> Bool { a.low <= b.high and b.low <= a.high }
 // An edge that takes more than one tile, and the box around those.
 data Fork { edge: Edge, bounds: Bounds }
 
-pub type Frontier { waiting: Deque<Edge>, forks: List<Fork> }
+pub type Frontier { pub readonly waiting: Deque<Edge>, forks: List<Fork> }
 
 pub fn Frontier.new() -> Frontier { Frontier { waiting: Deque(), forks: [] } }
 

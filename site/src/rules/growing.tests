@@ -22,6 +22,22 @@ pub fn played(seed: u16, by_hand: Int, most: Int) -> Growth {
   growth
 }
 
+// Most floors with a hole grow until the stock runs out. These few, found by a search, pause. Each
+// is given by its luck and by how many tiles are laid by hand.
+pub const flawed_pauses: List<(u16, Int)> = [(1452, 5), (1404, 7), (1309, 12), (1495, 23), (1272, 25)]
+
+pub fn paused_with_holes(game: (u16, Int)) -> Growth {
+  (luck, by_hand) = game
+  var growth = Growth(Seed.lone.tiles()), rng = random.new(luck)
+  for _ in 0..by_hand {
+    expect growth.choose(rng.choice(growth.choices()) else panic("nothing is offered"))
+  }
+
+  grow(edit growth)
+  expect growth.backlog() == 0 and growth.holes.count() > 0
+  growth
+}
+
 // Four choices from the sun. Each is on offer at its pause, and the last leads to a contradiction
 // some two hundred tiles later.
 pub const wrong_turn: List<Tile> = [

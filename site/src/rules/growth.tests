@@ -1,5 +1,5 @@
-import ./growing { after_choosing, grow, played, wrong_turn }
-import ./lattice { origin }
+import ./growing { after_choosing, flawed_pauses, grow, paused_with_holes, played, wrong_turn }
+import ./lattice { Point, origin }
 import ./pentagrid
 import ./seeds { Seed }
 
@@ -38,38 +38,87 @@ test "choices that follow a true Penrose tiling force only its own tiles" {
   expect growth.decisions.size < 20
 }
 
-// This looks at every side of every tile, where growth only looks near what has changed.
+// This looks at every side of every tile, where growth only looks near what has changed. If growth
+// hasn't paused, an edge that's forced or dead may still be waiting its turn.
 fn expect_nothing_overlooked(growth: Growth) {
-  if growth.backlog() > 0 { return }
-
+  sides = Set.of(growth.tiles().flat_map(tile => List.filled_by(4, side => tile.side(side))))
+  waiting = Set.of(growth.frontier.waiting.map(edge => edge))
+  gilded = Set.of(growth.holes.edges.map(found => found.edge))
   var dead = Set<Edge>(), choices = Set<Tile>()
-  for edge in growth.tiles().flat_map(tile => growth.floor.patch.open_edges_of(tile)) {
+  for edge in sides.map(side => side.reversed()).filter(edge => not sides.has(edge)) {
     fits = growth.floor.fits_on(edge)
-    expect fits.size != 1
+    expect waiting.has(edge) or match fits {
+      [] => gilded.has(edge)
+      [only] => growth.floor.stock.left(only.shape) == 0
+      else => true
+    }
+
     if fits.is_empty() { dead.add(edge) }
-    choices.extend(fits)
+    if not growth.floor.stock.is_spent() { choices.extend(fits) }
   }
 
-  expect Set.of(growth.holes.edges.map(found => found.edge)) == dead
-    and growth.holes.edges.size == dead.size
-  expect Set.of(growth.choices()) == choices
+  expect waiting.size == growth.backlog()
+  expect dead.has_all(gilded) and growth.holes.edges.size == gilded.size
+  expect Set.of(growth.choices()) == choices and growth.choices().size == choices.size
+  expect growth.holes.count() == count_groups(gilded.keys())
 }
 
-test "at a pause, each open edge is either dead or a choice" (seed: u16, by_hand: HandLaid) {
+// How many groups the edges make, if those that share an end are in the same one.
+fn count_groups(edges: [Edge]) -> Int {
+  var groups = List<List<Point>>()
+  for edge in edges {
+    ends = [edge.from, edge.to()]
+    met = groups.filter(group => ends.any(end => group.has(end)))
+    groups.retain(group => not met.has(group))
+    groups.push(met.flat_map(group => group) + ends)
+  }
+
+  groups.size
+}
+
+fn expect_rewinds_to(before: Growth, count: Size, most: Int) {
+  var growth = copy before
+  growth.rewind_to(count)
+  expect growth.tiles() == before.tiles()[..count] and growth.origins == before.origins[..count]
+  expect growth.decisions.size == growth.origins.count(laid => laid is :chosen(_))
+  expect_nothing_overlooked(growth)
+
+  grow(edit growth, most: most)
+  expect_nothing_overlooked(growth)
+}
+
+test "each open edge is dead, a choice or still waiting" (seed: u16, by_hand: HandLaid) {
   expect_nothing_overlooked(played(seed, by_hand, 120))
 }
 
 test "that's still so after rewinding to any point" (seed: u16, by_hand: HandLaid, keep: u8) {
   before = played(seed, by_hand, 120)
-  count = 1 + Int(keep) % before.tiles().size
-  var growth = copy before
-  growth.rewind_to(count)
-  expect growth.tiles() == before.tiles()[..count] and growth.origins == before.origins[..count]
-  expect growth.decisions.size == growth.origins.count(laid => laid is :chosen(_))
-  expect growth.holes.edges.all(dead => growth.floor.fits_on(dead.edge).is_empty())
+  expect_rewinds_to(before, 1 + Int(keep) % before.tiles().size, 120)
+}
 
-  grow(edit growth, most: 120)
+test "a floor that pauses with holes has them all gilded, however far it's rewound" {
+  set_time_limit(120s)
+  growth = paused_with_holes(each(flawed_pauses))
   expect_nothing_overlooked(growth)
+  for count in 1..=growth.tiles().size { expect_rewinds_to(growth, count, 250) }
+}
+
+test "nothing is overlooked on the way to a full floor, or back from one" {
+  set_time_limit(5m)
+  seed = each(Seed.ribbon, Seed.flaw)
+  var growth = Growth(seed.tiles()), largest_pause = 0
+  loop {
+    grow(edit growth, most: 2 * growth.tiles().size)
+    expect_nothing_overlooked(growth)
+    if growth.backlog() > 0 { continue }
+    tile = growth.choices().first() else break
+    largest_pause = growth.tiles().size
+    expect growth.choose(tile)
+  }
+
+  expect growth.floor.stock.is_spent()
+  expect if seed == :flaw { growth.holes.count() > 0 } else { largest_pause > 5000 }
+  expect_rewinds_to(growth, 20_000, 30_000)
 }
 
 test "a fair-looking choice can leave holes, and taking it back restores the floor" {
