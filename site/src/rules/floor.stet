@@ -1,7 +1,7 @@
 // The tiles that have been laid, and the stock that they came from. Other modules can only change a
 // Floor through these methods, so its claims hold whatever they do.
 import ./lattice { Edge, opposite }
-import ./patch { Patch, is_local_fit }
+import ./patch { Patch, is_local_fit, is_open_edge }
 import ./stock { Stock, supply }
 import ./tile { Corner, Shape, Tile, next }
 
@@ -22,6 +22,24 @@ pub spec fn marks_match(a: Tile, b: Tile) -> Bool {
 pub spec fn is_sole_fit(tiles: [Tile], edge: Edge, tile: Tile) -> Bool {
   every other: Tile {
     (other.has_side(edge) and is_local_fit(tiles, other)) == (other == tile)
+  }
+}
+
+pub spec fn is_fit_on(tiles: [Tile], edge: Edge, tile: Tile) -> Bool {
+  tile.has_side(edge) and is_local_fit(tiles, tile)
+}
+
+pub spec fn is_forced(tiles: [Tile], edge: Edge, tile: Tile) -> Bool {
+  is_open_edge(tiles, edge) and is_sole_fit(tiles, edge, tile)
+}
+
+pub spec fn is_dead(tiles: [Tile], edge: Edge) -> Bool {
+  is_open_edge(tiles, edge) and every tile: Tile { not is_fit_on(tiles, edge, tile) }
+}
+
+pub spec fn has_no_repeats(tiles: [Tile]) -> Bool {
+  every later, tile in tiles {
+    every earlier in 0..later { tiles[earlier] != tile }
   }
 }
 
@@ -81,12 +99,24 @@ pub fn Floor.fits_on(self, edge: Edge) -> List<Tile> {
     result.has(tile) == (tile.has_side(edge) and is_local_fit(@patch.tiles, tile))
   }
 
-  candidates(edge).filter(tile => @patch.fits(tile))
+  claim has_no_repeats(result)
+  claim every tile: Tile { is_sole_fit(@patch.tiles, edge, tile) == (result == [tile]) }
+
+  fits = candidates(edge).filter(tile => @patch.fits(tile))
+  prove has_no_repeats(fits)
+  prove if fits.size > 1 {
+    fits[0] != fits[1]
+      and is_fit_on(@patch.tiles, edge, fits[0])
+      and is_fit_on(@patch.tiles, edge, fits[1])
+  }
+
+  fits
 }
 
 // Every tile that has this edge as a side.
 pub fn candidates(edge: Edge) -> List<Tile> {
   claim every tile: Tile { result.has(tile) == tile.has_side(edge) }
+  claim has_no_repeats(result)
 
   tiles = List.filled_by(8, k => Tile.along(edge, if k < 4 { :thick } else { :thin }, k % 4))
   prove every tile: Tile {

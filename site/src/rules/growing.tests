@@ -24,7 +24,9 @@ pub fn played(seed: u16, by_hand: Int, most: Int) -> Growth {
 
 // Most floors with a hole grow until the stock runs out. These few, found by a search, pause. Each
 // is given by its luck and by how many tiles are laid by hand.
-pub const flawed_pauses: List<(u16, Int)> = [(1452, 5), (1404, 7), (1309, 12), (1495, 23), (1272, 25)]
+pub const flawed_pauses: List<(u16, Int)> = [
+  (1452, 5), (1404, 7), (1309, 12), (1495, 23), (1272, 25),
+]
 
 pub fn paused_with_holes(game: (u16, Int)) -> Growth {
   (luck, by_hand) = game

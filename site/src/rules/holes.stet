@@ -13,12 +13,18 @@ pub type Holes {
   links: List<Int?> = [],
   ends: Index<Point, Int>,
 }
+  claim every later, dead in @edges {
+    every earlier in 0..later { @edges[earlier].tile_count <= dead.tile_count }
+  }
 
 pub fn Holes.new() -> Holes { Holes { ends: Index.new() } }
 
 pub fn Holes.count(self) -> Int { @links.count(link => link is none) }
 
 pub fn Holes.add(edit self, dead: DeadEdge) {
+  proved require every earlier in @edges { earlier.tile_count <= dead.tile_count }
+  claim @edges == old @edges + [dead]
+
   number = @edges.size
   @edges.push(dead)
   @links.push(none)
@@ -40,6 +46,10 @@ fn Holes.newest_in_hole_of(self, number: Int) -> Int {
 
 // Removes and returns the edges that were found when the floor had more tiles than this.
 pub fn Holes.forget_after(edit self, tile_count: Int) -> List<Edge> {
+  claim @edges.is_prefix_of(old @edges)
+  claim every k, dead in old @edges { (k < @edges.size) == (dead.tile_count <= tile_count) }
+  claim result == (old @edges)[@edges.size..].map(dead => dead.edge)
+
   kept = @edges.partition_point(dead => dead.tile_count <= tile_count)
   forgotten = @edges[kept..].map(dead => dead.edge)
   for k, edge in forgotten {

@@ -27,6 +27,19 @@ pub spec fn has_all_at(rosette: Rosette, tiles: [Tile], point: Point) -> Bool {
   }
 }
 
+pub spec fn is_covered(tiles: [Tile], edge: Edge) -> Bool {
+  any tile in tiles { tile.has_side(edge) }
+}
+
+pub spec fn is_faced(tiles: [Tile], edge: Edge) -> Bool {
+  any tile in tiles { tile.faces(edge) }
+}
+
+// There's a tile on the left of this edge, and none on its right.
+pub spec fn is_open_edge(tiles: [Tile], edge: Edge) -> Bool {
+  is_faced(tiles, edge) and not is_covered(tiles, edge)
+}
+
 // A tile's place in the order of laying.
 pub type TileId = u32
 
@@ -104,11 +117,16 @@ pub fn Patch.tips_at(self, point: Point) -> [Tip] { @tips.at(point) }
 
 // The tile that has this edge as a side.
 pub fn Patch.owner_of(self, edge: Edge) -> TileId? {
+  claim (result is not none) == is_covered(@tiles, edge)
+  claim if result is some(id) { id < @tiles.size and @tiles[id].has_side(edge) }
+
+  proof each_corner_has_a_tip(self)
   @tips.at(edge.from).first_where(tip => tip.wedge.start == edge.direction)?.owner
 }
 
-// Whether there's a tile on the left of this edge, and none on its right.
 pub fn Patch.is_open(self, edge: Edge) -> Bool {
+  claim result == is_open_edge(@tiles, edge)
+
   @owner_of(edge) is none and @owner_of(edge.reversed()) is not none
 }
 

@@ -88,6 +88,15 @@ pub fn Tile.has_side(self, edge: Edge) -> Bool {
   @side(0) == edge or @side(1) == edge or @side(2) == edge or @side(3) == edge
 }
 
+// A side, as a neighbor on it would have it.
+pub spec fn Tile.outside(self, side: Corner) -> Edge {
+  Edge { from: @corners[next(side)], direction: opposite(@side(side).direction) }
+}
+
+pub spec fn Tile.faces(self, edge: Edge) -> Bool {
+  @outside(0) == edge or @outside(1) == edge or @outside(2) == edge or @outside(3) == edge
+}
+
 pub fn Tile.mark(self, side: Corner) -> Mark {
   direction = heading(@shape, @turn, side)
   Mark {

@@ -24,7 +24,11 @@ proof fn tips_stand_for_tiles(patch: Patch, rosette: Rosette, point: Point) {
   claim has_all_at(rosette, patch.tiles, point)
     == patch.tips.at(point).all(tip => rosette.has(tip.wedge))
 
-  prove every id, tile in patch.tiles {
+  each_corner_has_a_tip(patch)
+}
+
+proof fn each_corner_has_a_tip(patch: Patch) {
+  claim every id, tile in patch.tiles {
     every corner in 0..4 {
       patch.tips.at(tile.corners[corner])
         .has(Tip { owner: TileId(id), wedge: wedge_of(tile, corner) })
