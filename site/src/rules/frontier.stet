@@ -13,6 +13,13 @@ fn Bounds.include(edit self, tile: Tile) {
   @columns = joined(@columns, tile.span(2))
 }
 
+spec fn Bounds.holds(self, tile: Tile) -> Bool {
+  @rows.low <= tile.span(0).low
+    and tile.span(0).high <= @rows.high
+    and @columns.low <= tile.span(2).low
+    and tile.span(2).high <= @columns.high
+}
+
 fn Bounds.touches(self, other: Bounds) -> Bool {
   touch(@rows, other.rows) and touch(@columns, other.columns)
 }
@@ -22,34 +29,84 @@ fn joined(a: Span, b: Span) -> Span { Span { low: min(a.low, b.low), high: max(a
 fn touch(a: Span, b: Span) -> Bool { a.low <= b.high and b.low <= a.high }
 
 // An edge that takes more than one tile, and the box around those.
-data Fork { edge: Edge, bounds: Bounds }
+pub type Fork { pub readonly edge: Edge, bounds: Bounds }
 
-pub type Frontier { pub readonly waiting: Deque<Edge>, forks: List<Fork> }
+pub spec fn Fork.watches(self, tile: Tile) -> Bool { @bounds.holds(tile) }
+
+pub type Frontier { pub readonly waiting: Deque<Edge>, pub readonly forks: List<Fork> }
+
+pub spec fn Frontier.has(self, edge: Edge) -> Bool {
+  @waiting.items().has(edge) or any fork in @forks { fork.edge == edge }
+}
 
 pub fn Frontier.new() -> Frontier { Frontier { waiting: Deque(), forks: [] } }
 
 pub fn Frontier.waiting_count(self) -> Int { @waiting.size }
 
 // The edge that has waited longest to be looked at. That order makes growth spread as a wave.
-pub fn Frontier.next(edit self) -> Edge? { @waiting.pop_front() }
+pub fn Frontier.next(edit self) -> Edge? {
+  claim if result is some(edge) {
+    old @waiting.items() == [edge] + @waiting.items()
+  } else {
+    @waiting.is_empty() and identical(self, old self)
+  }
 
-pub fn Frontier.add(edit self, edge: Edge) { @waiting.push_back(edge) }
+  claim every edge: Edge { (old self).has(edge) == (@has(edge) or edge == result) }
+  claim @forks == old @forks
+
+  @waiting.pop_front()
+}
+
+pub fn Frontier.add_all(edit self, edges: [Edge]) {
+  claim @waiting.items() == old @waiting.items() + edges and @forks == old @forks
+
+  for at, edge in edges {
+    invariant @waiting.items() == old @waiting.items() + edges[..at]
+
+    @waiting.push_back(edge)
+  }
+}
 
 pub fn Frontier.set_aside(edit self, edge: Edge, fits: [Tile]) {
+  claim every other: Edge { @has(other) == ((old self).has(other) or other == edge) }
+  claim every fork in @forks {
+    old @forks.has(fork) or (fork.edge == edge and every tile in fits { fork.watches(tile) })
+  }
+
+  claim identical(@waiting, old @waiting)
+
   var bounds = Bounds.around(fits[0])
-  for tile in fits[1..] { bounds.include(tile) }
+  for k in 1..fits.size {
+    invariant every done in 0..k { bounds.holds(fits[done]) }
+
+    bounds.include(fits[k])
+  }
+
   @forks.push(Fork { edge, bounds })
 }
 
 // Has each fork that this tile may have settled looked at again.
 pub fn Frontier.wake_near(edit self, tile: Tile) {
+  claim every edge: Edge { @has(edge) == (old self).has(edge) }
+  claim every fork in @forks {
+    old @forks.has(fork) and every fit: Tile { not (fork.watches(fit) and fit.touches(tile)) }
+  }
+
   bounds = Bounds.around(tile)
   for k in reverse 0..@forks.size {
+    invariant k <= @forks.size
+    invariant every edge: Edge { @has(edge) == (old self).has(edge) }
+    invariant every at, fork in @forks {
+      old @forks.has(fork) and (at < k or not fork.bounds.touches(bounds))
+    }
+
     if @forks[k].bounds.touches(bounds) { @waiting.push_back(@forks.swap_remove(k).edge) }
   }
 }
 
 // Some of those that are waiting may have been covered since.
 pub fn Frontier.edges(self) -> List<Edge> {
+  claim every edge: Edge { result.has(edge) == @has(edge) }
+
   @forks.map(fork => fork.edge) + @waiting.map(edge => edge)
 }

@@ -1,9 +1,9 @@
 // A floor that grows. It lays the tiles that are forced, and leaves the rest to a person.
-import ./floor { Floor, is_dead, is_fit_on, is_forced }
-import ./frontier { Frontier }
-import ./holes { DeadEdge, Holes }
+import ./floor { Floor, has_no_repeats, is_dead, is_fit_on, is_forced }
+import ./frontier { Fork, Frontier }
+import ./holes { DeadEdge, Holes, is_gilded }
 import ./lattice { Edge }
-import ./patch { TileId, is_local_fit }
+import ./patch { TileId, is_covered, is_faced, is_local_fit, is_open_edge }
 import ./tile { Tile }
 
 part proofs/growth
@@ -22,6 +22,9 @@ pub type Growth {
   claim origins_are_true(@floor.patch.tiles, @origins)
   claim decisions_are_true(@origins, @decisions)
   claim holes_are_true(@floor.patch.tiles, @holes.edges)
+  // Nothing is overlooked, though growth only looks near what has changed.
+  claim tracks_open_edges(@floor.patch.tiles, @frontier, @holes.edges)
+  claim every fork in @frontier.forks { is_unsettled(@floor, fork) }
 
 // The seed comes first, and a tile that's said to be forced was, by the tiles before it.
 pub spec fn origins_are_true(tiles: [Tile], origins: [Origin]) -> Bool {
@@ -57,6 +60,17 @@ pub spec fn holes_are_true(tiles: [Tile], edges: [DeadEdge]) -> Bool {
   }
 }
 
+// At a pause, no tile that's in stock is forced, and the gilded edges are just the dead ones.
+pub proof fn a_pause_overlooks_nothing(growth: Growth, edge: Edge, tile: Tile) {
+  require growth.backlog() == 0
+  claim if is_forced(growth.tiles(), edge, tile) { growth.floor.stock.left(tile.shape) == 0 }
+  claim is_gilded(growth.holes.edges, edge) == is_dead(growth.tiles(), edge)
+
+  if growth.frontier.forks.first_where(found => found.edge == edge) is some(fork) {
+    unfold is_unsettled(growth.floor, fork)
+  }
+}
+
 pub fn Growth.new(seed: [Tile]) -> Growth {
   claim result.tiles() == seed and result.holes.edges.is_empty()
   claim every origin in result.origins { origin == :seed }
@@ -64,6 +78,8 @@ pub fn Growth.new(seed: [Tile]) -> Growth {
   var floor = Floor(), frontier = Frontier()
   for at, tile in seed {
     invariant floor.patch.tiles == seed[..at]
+    invariant tracks_open_edges(floor.patch.tiles, frontier, [])
+    invariant every fork in frontier.forks { is_unsettled(floor, fork) }
 
     if not lay(edit floor, edit frontier, tile) { panic("a seed's tiles have to fit together") }
   }
@@ -99,8 +115,7 @@ pub fn Growth.step(edit self) {
     }
   }
 
-  // No other is, and a step that lays nothing shortens the queue. So growth always comes to a
-  // pause.
+  // No other is, and a step that lays nothing shortens the queue.
   claim if queue.size > 0 {
     if @tiles().size > tiles.size {
       tile = @tiles()[tiles.size]
@@ -125,8 +140,9 @@ pub fn Growth.step(edit self) {
   edge = @frontier.next() else return
   if not @floor.patch.is_open(edge) { return }
   fits = @floor.fits_on(edge)
+  proof fits_unsettle(@floor, edge, fits)
   match fits {
-    [] => @holes.add(DeadEdge { edge, tile_count: @tiles().size })
+    [] => @holes.add(DeadEdge { edge, tile_count: @floor.patch.tiles.size })
     // If its shape has run out, the edge stays bare.
     [only] => if lay(edit @floor, edit @frontier, only) {
       proof laying_keeps_records_true(old self, only, :forced(edge))
@@ -138,11 +154,33 @@ pub fn Growth.step(edit self) {
   }
 }
 
-// The tiles that fit on some open edge, for as long as the stock lasts.
+// The tile fits on some open edge, and neither shape has run out.
+pub spec fn is_choice(floor: Floor, tile: Tile) -> Bool {
+  floor.stock.thick > 0
+    and floor.stock.thin > 0
+    and is_local_fit(floor.patch.tiles, tile)
+    and any side in 0..4 { is_open_edge(floor.patch.tiles, tile.side(side)) }
+}
+
 pub fn Growth.choices(self) -> List<Tile> {
+  claim every tile: Tile { result.has(tile) == is_choice(@floor, tile) }
+  claim has_no_repeats(result)
+
   if @floor.stock.is_spent() { return [] }
   var found = Set<Tile>()
-  for edge in @frontier.edges() { found.extend(@floor.fits_on(edge)) }
+  edges = @frontier.edges()
+  for at, edge in edges {
+    invariant every tile: Tile {
+      found.has(tile) == any done in 0..at { is_fit_on(@tiles(), edges[done], tile) }
+    }
+
+    found.extend(@floor.fits_on(edge))
+  }
+
+  prove every tile: Tile { found.has(tile) == is_choice(@floor, tile) } by {
+    choices_are_on_the_frontier(self, edges, tile)
+  }
+
   found.into_list()
 }
 
@@ -179,8 +217,11 @@ pub fn Growth.rewind_to(edit self, count: Size) {
   var edges = Set.of(@frontier.edges() + @holes.forget_after(count))
   while @floor.patch.tiles.size > count and @floor.lift() is some(tile) {
     invariant @floor.patch.tiles.is_prefix_of(old @tiles()) and @floor.patch.tiles.size >= kept
+    invariant every edge: Edge {
+      if is_open_edge(@floor.patch.tiles, edge) { edges.has(edge) or is_gilded(@holes.edges, edge) }
+    }
 
-    for side in 0..4 { edges.add(tile.side(side)) }
+    edges.extend([tile.side(0), tile.side(1), tile.side(2), tile.side(3)])
   }
 
   @origins.truncate(count)
@@ -188,13 +229,23 @@ pub fn Growth.rewind_to(edit self, count: Size) {
   proof rewinding_keeps_origins_true(old @tiles(), old @origins, kept)
   proof rewinding_keeps_decisions_true(old @origins, old @decisions, count)
   proof rewinding_keeps_holes_true(old @tiles(), @holes.edges, kept)
-  @frontier = Frontier()
-  for edge in edges {
-    if @floor.patch.is_open(edge) { @frontier.add(edge) }
+  @frontier = frontier_among(edges.into_list(), @floor)
+}
+
+fn frontier_among(edges: [Edge], floor: Floor) -> Frontier {
+  claim every edge: Edge {
+    result.has(edge) == (edges.has(edge) and is_open_edge(floor.patch.tiles, edge))
   }
+
+  claim result.forks.is_empty()
+
+  var frontier = Frontier()
+  frontier.add_all(edges.filter(edge => floor.patch.is_open(edge)))
+  frontier
 }
 
 fn lay(edit floor: Floor, edit frontier: Frontier, tile: Tile) -> Bool {
+  proved require every fork in frontier.forks { is_unsettled(floor, fork) }
   claim result
     == (is_local_fit(old floor.patch.tiles, tile) and old floor.stock.left(tile.shape) > 0)
   claim if result {
@@ -203,8 +254,20 @@ fn lay(edit floor: Floor, edit frontier: Frontier, tile: Tile) -> Bool {
     identical(floor, old floor) and identical(frontier, old frontier)
   }
 
+  claim every edge: Edge {
+    frontier.has(edge)
+      == ((old frontier).has(edge)
+        or (result and tile.faces(edge) and not is_covered(floor.patch.tiles, edge)))
+  }
+
+  claim every fork in frontier.forks { is_unsettled(floor, fork) }
+
   if not floor.lay(tile) { return false }
   frontier.wake_near(tile)
-  for edge in floor.patch.open_edges_of(tile) { frontier.add(edge) }
+  prove every fork in frontier.forks { is_unsettled(floor, fork) } by {
+    a_distant_tile_settles_nothing(old floor, floor, fork, tile)
+  }
+
+  frontier.add_all(floor.patch.open_edges_of(tile))
   true
 }

@@ -6,6 +6,10 @@ import ./lattice { Edge, Point }
 // `tile_count` is how many tiles had been laid when the edge was found to be dead.
 pub data DeadEdge { edge: Edge, tile_count: Int }
 
+pub spec fn is_gilded(edges: [DeadEdge], edge: Edge) -> Bool {
+  any dead in edges { dead.edge == edge }
+}
+
 // `edges` are in the order that they were found. Each has a link to a newer edge of its hole, but
 // for the newest, so there are as many holes as there are edges with no link.
 pub type Holes {
@@ -24,6 +28,9 @@ pub fn Holes.count(self) -> Int { @links.count(link => link is none) }
 pub fn Holes.add(edit self, dead: DeadEdge) {
   proved require every earlier in @edges { earlier.tile_count <= dead.tile_count }
   claim @edges == old @edges + [dead]
+  claim every edge: Edge {
+    is_gilded(@edges, edge) == (is_gilded(old @edges, edge) or edge == dead.edge)
+  }
 
   number = @edges.size
   @edges.push(dead)

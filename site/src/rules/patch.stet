@@ -132,6 +132,10 @@ pub fn Patch.is_open(self, edge: Edge) -> Bool {
 
 // The sides that a tile has no neighbor on, as that neighbor would have them.
 pub fn Patch.open_edges_of(self, tile: Tile) -> List<Edge> {
+  claim every edge: Edge {
+    result.has(edge) == (tile.faces(edge) and not is_covered(@tiles, edge))
+  }
+
   List.filled_by(4, side => tile.side(side).reversed()).filter(edge => @owner_of(edge) is none)
 }
 

@@ -1,6 +1,6 @@
 part of floor
 
-import ../patch { has_all_at, keeps_corner_rules }
+import ../patch { has_all_at, is_covered, keeps_corner_rules }
 import ../rosette { rosettes, wedge_of, neighbors_share_a_mark }
 
 // No code compares the marks of two tiles on the floor. They match because of the corner rules.
@@ -42,4 +42,42 @@ proof fn one_side_fixes_a_tile(a: Tile, b: Tile, side: Corner) {
   prove a.corners[next(side)] == b.corners[next(side)]
   prove a.corners[next(next(side))] == b.corners[next(next(side))]
   prove a.corners[next(next(next(side)))] == b.corners[next(next(next(side)))]
+}
+
+pub proof fn a_fit_fitted_earlier(tiles: [Tile], count: Int, tile: Tile) {
+  require 0 <= count <= tiles.size
+  claim if is_local_fit(tiles, tile) { is_local_fit(tiles[..count], tile) }
+}
+
+pub proof fn a_distant_tile_spoils_no_fit(tiles: [Tile], fit: Tile, laid: Tile) {
+  require is_local_fit(tiles, fit) and not fit.touches(laid)
+  claim is_local_fit(tiles + [laid], fit)
+
+  prove every i in 0..4 {
+    every j in 0..4 { fit.corners[i] != laid.corners[j] }
+  }
+}
+
+pub proof fn nothing_fits_on_a_covered_edge(tiles: [Tile], tile: Tile, side: Corner) {
+  require is_local_fit(tiles, tile)
+  claim not is_covered(tiles, tile.side(side))
+
+  prove keeps_corner_rules(tiles, tile, side)
+
+  a_tile_clashes_with_itself(tile)
+  prove every other in tiles {
+    every k in 0..4 { other.side(k) != tile.side(side) }
+  } by {
+    // A rosette has just one wedge that starts in each direction.
+    prove wedge_of(other, k) == wedge_of(tile, side)
+    one_side_fixes_a_tile(tile, other, side)
+  }
+}
+
+proof fn a_tile_clashes_with_itself(tile: Tile) {
+  claim tile.clashes_with(tile)
+
+  prove every axis in 0..5 { tile.span(axis).low < tile.span(axis).high } by {
+    cases axis, tile.shape, tile.turn
+  }
 }

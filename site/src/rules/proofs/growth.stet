@@ -1,5 +1,37 @@
 part of growth
 
+import ../floor {
+  a_distant_tile_spoils_no_fit, a_fit_fitted_earlier, nothing_fits_on_a_covered_edge,
+}
+
+// The frontier has each open edge that isn't gilded, and no edge that's away from the floor.
+spec fn tracks_open_edges(tiles: [Tile], frontier: Frontier, edges: [DeadEdge]) -> Bool {
+  every edge: Edge {
+    if frontier.has(edge) {
+      is_faced(tiles, edge)
+    } else {
+      not is_open_edge(tiles, edge) or is_gilded(edges, edge)
+    }
+  }
+}
+
+// The fork watches two tiles that fit on its edge, or one whose shape has run out.
+spec fn is_unsettled(floor: Floor, fork: Fork) -> Bool {
+  opaque
+
+  any first: Tile {
+    any second: Tile { are_rivals(floor, fork, first, second) }
+  }
+}
+
+spec fn are_rivals(floor: Floor, fork: Fork, first: Tile, second: Tile) -> Bool {
+  fork.watches(first)
+    and is_fit_on(floor.patch.tiles, fork.edge, first)
+    and fork.watches(second)
+    and is_fit_on(floor.patch.tiles, fork.edge, second)
+    and (first != second or floor.stock.left(first.shape) == 0)
+}
+
 proof fn laying_keeps_records_true(growth: Growth, tile: Tile, origin: Origin) {
   require is_local_fit(growth.tiles(), tile)
   require origin is :chosen(_)
@@ -14,11 +46,6 @@ proof fn laying_keeps_records_true(growth: Growth, tile: Tile, origin: Origin) {
   } by {
     a_fit_fitted_earlier(tiles + [tile], tiles.size, other)
   }
-}
-
-proof fn a_fit_fitted_earlier(tiles: [Tile], count: Int, tile: Tile) {
-  require 0 <= count <= tiles.size
-  claim if is_local_fit(tiles, tile) { is_local_fit(tiles[..count], tile) }
 }
 
 proof fn rewinding_keeps_origins_true(tiles: [Tile], origins: [Origin], count: Int) {
@@ -61,5 +88,60 @@ proof fn rewinding_keeps_holes_true(tiles: [Tile], edges: [DeadEdge], count: Int
     every tile: Tile { not is_fit_on(tiles[..count], dead.edge, tile) }
   } by {
     a_fit_fitted_earlier(tiles[..count], dead.tile_count, tile)
+  }
+}
+
+proof fn rivals_unsettle(floor: Floor, fork: Fork, first: Tile, second: Tile) {
+  require are_rivals(floor, fork, first, second)
+  claim is_unsettled(floor, fork)
+
+  unfold is_unsettled(floor, fork)
+}
+
+proof fn fits_unsettle(floor: Floor, edge: Edge, fits: [Tile]) {
+  spec is_left_bare = fits.size > 1 or (fits.size == 1 and floor.stock.left(fits[0].shape) == 0)
+
+  require has_no_repeats(fits) and every tile in fits { is_fit_on(floor.patch.tiles, edge, tile) }
+
+  claim if fits.size > 0 { not is_dead(floor.patch.tiles, edge) }
+  claim every fork: Fork {
+    if is_left_bare and fork.edge == edge and (every tile in fits { fork.watches(tile) }) {
+      is_unsettled(floor, fork)
+    }
+  } by {
+    rivals_unsettle(floor, fork, fits[0], fits[fits.size - 1])
+  }
+}
+
+proof fn a_distant_tile_settles_nothing(before: Floor, after: Floor, fork: Fork, laid: Tile) {
+  require after.patch.tiles == before.patch.tiles + [laid] and is_unsettled(before, fork)
+  require every fit: Tile { not (fork.watches(fit) and fit.touches(laid)) }
+  claim is_unsettled(after, fork)
+
+  unfold is_unsettled(before, fork)
+  prove after.stock.thick <= before.stock.thick and after.stock.thin <= before.stock.thin
+  prove every first: Tile {
+    every second: Tile {
+      if are_rivals(before, fork, first, second) { is_unsettled(after, fork) }
+    }
+  } by {
+    a_distant_tile_spoils_no_fit(before.patch.tiles, first, laid)
+    a_distant_tile_spoils_no_fit(before.patch.tiles, second, laid)
+    rivals_unsettle(after, fork, first, second)
+  }
+}
+
+proof fn choices_are_on_the_frontier(growth: Growth, edges: [Edge], tile: Tile) {
+  require not growth.floor.stock.is_spent()
+  require every edge: Edge { edges.has(edge) == growth.frontier.has(edge) }
+  claim is_choice(growth.floor, tile) == any edge in edges { is_fit_on(growth.tiles(), edge, tile) }
+
+  if is_local_fit(growth.tiles(), tile) {
+    prove every side in 0..4 {
+      is_open_edge(growth.tiles(), tile.side(side)) == edges.has(tile.side(side))
+    } by {
+      nothing_fits_on_a_covered_edge(growth.tiles(), tile, side)
+      prove is_fit_on(growth.tiles(), tile.side(side), tile)
+    }
   }
 }
