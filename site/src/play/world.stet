@@ -1,7 +1,8 @@
 // The floor as a person meets it: growing at a pace that can be watched, and seen through a camera.
 import shading { Vec2 }
 import ../rules/ancestry { Subject }
-import ../rules/growth { Growth }
+import ../rules/growth { Growth, is_choice, the_earliest_come_first }
+import ../rules/patch { TileId }
 import ../rules/seeds { Seed }
 import ../rules/tile { Tile }
 import ./camera { Camera }
@@ -32,8 +33,7 @@ type Aim = pointer(Vec2) | keys(Vec2)
 // What a click would act on.
 type Target = lay(Tile) | trace(Subject)
 
-// `arrivals` has an entry for each tile, and `gilded_at` one for each dead edge. `offer` is none
-// while growth goes on, and `steps_due` is what's left over of a step of growth.
+// `offer` is none while growth goes on, and `steps_due` is what's left over of a step of growth.
 pub type World {
   pub readonly growth: Growth,
   pub readonly arrivals: List<Arrival> = [],
@@ -48,12 +48,39 @@ pub type World {
   rests_until: F32 = 0,
   steps_due: F32 = 0,
 }
+  // Each tile has an arrival, which counts the choices up to it, and each dead edge has a time.
+  claim @arrivals.size == @growth.tiles().size and @gilded_at.size == @growth.holes.edges.size
+  claim eras_are_true(@arrivals, @growth.decisions)
+  // Tiles glow only when growth has stopped, and then they're just the choices.
+  claim if @offer is some(offer) {
+    @rewinds_to is none
+      and (@is_held or @growth.backlog() == 0)
+      and every tile: Tile { offer.tiles.has(tile) == is_choice(@growth.floor, tile) }
+  }
+  // Taking back stops just before a choice, and never lifts a tile from under a trace.
+  claim if @rewinds_to is some(count) {
+    @inquiry is none and 0 <= count < @growth.origins.size and @growth.origins[count] is :chosen(_)
+  }
+  claim every pub method except [tap, choose, step] { identical(@growth, old @growth) }
+
+spec fn eras_are_true(arrivals: [Arrival], decisions: [TileId]) -> Bool {
+  every id, arrival in arrivals {
+    0 <= arrival.era <= decisions.size
+      and every k, chosen in decisions { (k < arrival.era) == (chosen <= id) }
+  }
+}
 
 pub fn World.new(seed: Seed) -> World {
-  var world = World { growth: Growth(seed.tiles()), rests_until: sowing_seconds + rest_seconds }
-  count = world.growth.tiles().size
-  for k in 0..count { world.record_arrival(sowing_seconds * F32(k) / F32(count)) }
-  world
+  growth = Growth(seed.tiles())
+  count = growth.tiles().size
+  var arrivals = List<Arrival>()
+  for k in 0..count {
+    invariant arrivals.size == k and every arrival in arrivals { arrival.era == 0 }
+
+    record_arrival(edit arrivals, growth, sowing_seconds * F32(k) / F32(count))
+  }
+
+  World { growth, arrivals, rests_until: sowing_seconds + rest_seconds }
 }
 
 // The pixel is none when the pointer has left the picture.
@@ -148,11 +175,24 @@ pub fn World.trace_first_hole(edit self) {
 
 pub fn World.end_inquiry(edit self) { @inquiry = none }
 
+pub spec fn World.offers(self, tile: Tile) -> Bool {
+  @offer is some(offer) and offer.tiles.has(tile)
+}
+
+// The floor is as it was `before`, but for this tile, which is the latest choice.
+pub spec fn World.has_chosen(self, tile: Tile, before: Growth) -> Bool {
+  @growth.tiles() == before.tiles() + [tile]
+    and @growth.origins == before.origins + [:chosen(@growth.decisions.size)]
+}
+
 pub fn World.choose(edit self, tile: Tile) {
+  claim if (old self).offers(tile) { @has_chosen(tile, old @growth) }
+  claim @has_chosen(tile, old @growth) or identical(self, old self)
+
   if not @growth.choose(tile) { return }
-  @end_inquiry()
-  @record_arrival(@time)
+  record_arrival(edit @arrivals, @growth, @time)
   @offer = none
+  @end_inquiry()
   @rests_until = @time + rest_seconds / 2
 }
 
@@ -164,19 +204,65 @@ pub fn World.toggle_hold(edit self) {
 
 // Takes back the latest choice that isn't being taken back already.
 pub fn World.take_back(edit self) {
+  spec limit = (old @rewinds_to) else old @arrivals.size
+
+  claim if any id in @growth.decisions { id < limit } {
+    @rewinds_to is some(count)
+      and count < limit
+      and every id in @growth.decisions { id <= count or id >= limit }
+  } else {
+    identical(self, old self)
+  }
+
   standing = @rewinds_to else @arrivals.size
   latest = @growth.decisions.count(id => id < standing)
+  proof the_earliest_come_first(@growth.decisions, standing)
   if latest > 0 { @take_back_from(latest) }
 }
 
 // Takes back the choice with this number, and all that came after it.
 pub fn World.take_back_from(edit self, number: Int) {
+  claim @rewinds_to is some(count) and @growth.origins[count] == :chosen(number)
+
+  @end_inquiry()
   @rewinds_to = Int(@growth.decisions[number - 1])
   @offer = none
-  @end_inquiry()
+}
+
+// Any tiles that have been added were forced.
+pub spec fn has_grown(before: Growth, after: Growth) -> Bool {
+  before.tiles().is_prefix_of(after.tiles())
+    and before.origins.is_prefix_of(after.origins)
+    and every id in before.origins.size..after.origins.size { after.origins[id] is :forced(_) }
+}
+
+// Some of the newest tiles have been lifted, and taking back goes on unless just `count` are left.
+pub spec fn World.has_rewound(self, before: Growth, count: Int) -> Bool {
+  tiles = @growth.tiles()
+  tiles.is_prefix_of(before.tiles())
+    and count <= tiles.size < before.tiles().size
+    and @rewinds_to == if tiles.size == count { none } else { some(count) }
+}
+
+pub spec fn World.has_stopped(self) -> Bool {
+  @rewinds_to is none and (@is_held or @growth.backlog() == 0)
 }
 
 pub fn World.step(edit self, seconds: F32) {
+  // Time never makes a choice. It lifts what's being taken back, or else lays what's forced.
+  claim if old @rewinds_to is some(count) {
+    @has_rewound(old @growth, count)
+  } else if @is_held {
+    identical(@growth, old @growth) and @rewinds_to is none
+  } else {
+    has_grown(old @growth, @growth) and @rewinds_to is none
+  }
+
+  claim @is_held == old @is_held
+
+  // Once growth has stopped, the choices glow.
+  claim if @has_stopped() { @offer is not none }
+
   @time += seconds
   if @rewinds_to is some(count) {
     @rewind_toward(count, seconds)
@@ -188,11 +274,14 @@ pub fn World.step(edit self, seconds: F32) {
   if has_paused and @offer is none { @make_offer() }
 
   if edit @inquiry is some(inquiry) { inquiry.step(@growth, seconds) }
-  @camera.follow(@extent(), seconds)
+  @camera.follow(extent_of(@arrivals), seconds)
 }
 
 fn World.make_offer(edit self) {
-  middle = @extent().middle()
+  proved require @has_stopped()
+  claim identical(self, World { ..old self, offer: @offer }) and @offer is not none
+
+  middle = extent_of(@arrivals).middle()
   clockwise = @growth.choices().sorted_by(tile => {
     offset = center_of(tile) - middle
     offset.y.atan2(offset.x)
@@ -203,31 +292,50 @@ fn World.make_offer(edit self) {
 
 // A larger floor grows faster, so that it takes a few seconds to double at any size.
 fn World.grow(edit self, seconds: F32) {
+  proved require not @is_held and @rewinds_to is none
+  claim has_grown(old @growth, @growth) and not @is_held and @rewinds_to is none
+
   steps_a_second = min(90 + @arrivals.size / 2, most_steps_a_second)
 
   // A single row of tiles is held to a speed that the eye can follow along the edge.
   @steps_due += F32(min(steps_a_second, @growth.backlog() * 70)) * seconds
   while @steps_due >= 1 {
+    invariant has_grown(old @growth, @growth) and not @is_held and @rewinds_to is none
+
     @steps_due -= 1
-    @growth.step()
-    if @growth.tiles().size > @arrivals.size { @record_arrival(@time) }
-    if @growth.holes.edges.size > @gilded_at.size { @gilded_at.push(@time) }
+    @take_a_step()
   }
 }
 
+fn World.take_a_step(edit self) {
+  proved require not @is_held and @rewinds_to is none
+  claim has_grown(old @growth, @growth) and not @is_held and @rewinds_to is none
+
+  @growth.step()
+  if @growth.tiles().size > @arrivals.size { record_arrival(edit @arrivals, @growth, @time) }
+  if @growth.holes.edges.size > @gilded_at.size { @gilded_at.push(@time) }
+}
+
 fn World.rewind_toward(edit self, count: Int, seconds: F32) {
+  proved require @rewinds_to == count
+  claim @has_rewound(old @growth, count) and @is_held == old @is_held
+
   excess = @arrivals.size - count
   lifts = F32(min(80 + 3 * excess, most_lifts_a_second)) * seconds
   kept = @arrivals.size - lifts.to_int_clamped(1, excess)
   @growth.rewind_to(kept)
   @arrivals.truncate(kept)
+  prove every arrival in @arrivals {
+    arrival.era == 0 or (old @growth.decisions)[arrival.era - 1] < kept
+  }
+
   @gilded_at.truncate(@growth.holes.edges.size)
   if kept == count { @rewinds_to = none }
 }
 
-fn World.record_arrival(edit self, time: F32) {
-  extent = @extent().including(center_of(@growth.tiles()[@arrivals.size]))
-  @arrivals.push(Arrival { time, era: @growth.decisions.size, extent })
+fn record_arrival(edit arrivals: List<Arrival>, growth: Growth, time: F32) {
+  extent = extent_of(arrivals).including(center_of(growth.tiles()[arrivals.size]))
+  arrivals.push(Arrival { time, era: growth.decisions.size, extent })
 }
 
-fn World.extent(self) -> Extent { @arrivals.last()?.extent else Extent {} }
+fn extent_of(arrivals: [Arrival]) -> Extent { arrivals.last()?.extent else Extent {} }

@@ -72,7 +72,7 @@ pub proof fn a_pause_overlooks_nothing(growth: Growth, edge: Edge, tile: Tile) {
 }
 
 pub fn Growth.new(seed: [Tile]) -> Growth {
-  claim result.tiles() == seed and result.holes.edges.is_empty()
+  claim result.tiles() == seed and result.decisions.is_empty() and result.holes.edges.is_empty()
   claim every origin in result.origins { origin == :seed }
 
   var floor = Floor(), frontier = Frontier()
@@ -97,13 +97,7 @@ pub fn Growth.step(edit self) {
   spec tiles = old @tiles()
   spec queue = old @frontier.waiting.items()
 
-  claim if queue.is_empty() {
-    @tiles() == tiles
-      and @origins == old @origins
-      and @holes.edges == old @holes.edges
-      and @backlog() == 0
-  }
-
+  claim if queue.is_empty() { identical(self, old self) }
   claim @decisions == old @decisions
 
   // If the edge that has waited longest forces a tile that's in stock, that tile is laid.
@@ -210,7 +204,8 @@ pub fn Growth.rewind_to(edit self, count: Size) {
   spec kept = min(count, old @tiles().size)
 
   claim @tiles() == (old @tiles())[..kept] and @origins == (old @origins)[..kept]
-  claim @decisions == (old @decisions).filter(id => id < count)
+  claim @decisions.is_prefix_of(old @decisions)
+  claim every k, id in old @decisions { (k < @decisions.size) == (id < count) }
   claim @holes.edges.is_prefix_of(old @holes.edges)
   claim every k, dead in old @holes.edges { (k < @holes.edges.size) == (dead.tile_count <= count) }
 
@@ -226,6 +221,7 @@ pub fn Growth.rewind_to(edit self, count: Size) {
 
   @origins.truncate(count)
   @decisions.retain(id => id < count)
+  proof the_earliest_come_first(old @decisions, count)
   proof rewinding_keeps_origins_true(old @tiles(), old @origins, kept)
   proof rewinding_keeps_decisions_true(old @origins, old @decisions, count)
   proof rewinding_keeps_holes_true(old @tiles(), @holes.edges, kept)

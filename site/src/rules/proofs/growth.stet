@@ -62,7 +62,7 @@ proof fn rewinding_keeps_decisions_true(origins: [Origin], decisions: [TileId], 
   the_earliest_come_first(decisions, count)
 }
 
-proof fn the_earliest_come_first(ids: [TileId], count: Size) {
+pub proof fn the_earliest_come_first(ids: [TileId], count: Size) {
   spec kept = ids.filter(id => id < count)
 
   require every k, id in ids {
