@@ -17,6 +17,8 @@ pub type Inquiry {
 }
 
 pub fn Inquiry.new(growth: Growth, subject: Subject, time: F32) -> Inquiry {
+  claim result.ancestry.subject == subject
+
   place = match subject {
     :hole(dead) => middle_of(dead.edge)
     :tile(id) => center_of(growth.tiles()[id])

@@ -13,11 +13,23 @@ const hole_slack = 8
 const seam = 0.0001
 
 pub fn tile_under(place: Vec2, tiles: [Tile]) -> TileId? {
+  claim if result is some(id) {
+    id < tiles.size and covers(tiles[id], place)
+  } else {
+    every tile in tiles { not covers(tile, place) }
+  }
+
   TileId(try tiles.find_where(tile => covers(tile, place)))
 }
 
 // Choices overlap, so of those that cover the place, this is the one whose dot is nearest.
 pub fn choice_under(place: Vec2, choices: [Tile]) -> Tile? {
+  claim if result is some(tile) {
+    choices.has(tile) and covers(tile, place)
+  } else {
+    every tile in choices { not covers(tile, place) }
+  }
+
   nearest_choice(place, choices.filter(tile => covers(tile, place)))
 }
 

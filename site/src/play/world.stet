@@ -128,6 +128,8 @@ pub fn World.drops(self) -> List<Drop> {
   List.filled_by(@gilded_at.size, k => Drop(@growth.holes.edges[k].edge, @gilded_at[k]))
 }
 
+pub spec fn World.subject(self) -> Subject? { @inquiry?.ancestry.subject }
+
 // A tap makes a choice, or asks how a hole or a tile came about. On bare ground it just ends the
 // last inquiry. None can begin during a rewind, which would lift the tiles from under it.
 pub fn World.tap(edit self, pixel: Vec2) {
@@ -139,14 +141,38 @@ pub fn World.tap(edit self, pixel: Vec2) {
   // A tap on a laid tile never changes the floor.
   claim if is_large and is_on_floor { identical(@growth, old @growth) }
 
-  // A tap inside a glowing tile lays nothing that doesn't cover that spot.
-  claim if is_large and is_in_offer {
-    every tile in @growth.tiles() { old @growth.tiles().has(tile) or covers(tile, place) }
+  // It traces a tile that covers that spot.
+  claim if is_large and is_on_floor and old @rewinds_to is none {
+    @subject() is some(:tile(id))
+      and id < @growth.tiles().size
+      and covers(@growth.tiles()[id], place)
   }
 
-  // At any zoom, a tap where the pointer is lays no tile but the one that's previewed.
+  // Failing that, a tap inside a glowing tile lays one that covers that spot.
+  claim if is_large and is_in_offer and not is_on_floor {
+    @growth.tiles().last() is some(tile) and @has_chosen(tile, old @growth) and covers(tile, place)
+  }
+
+  // Failing both, a tap on gold lays nothing, and traces a hole.
+  claim if is_large and not is_on_floor and not is_in_offer and old @is_gold_at(place) {
+    identical(@growth, old @growth)
+      and (old @rewinds_to is not none or @subject() is some(:hole(_)))
+  }
+
+  // At any zoom, a tap lays one glowing tile or none, and a hole that it traces is a real one.
+  claim identical(@growth, old @growth)
+    or (@growth.tiles().last() is some(tile)
+      and (old self).offers(tile)
+      and @has_chosen(tile, old @growth))
+  claim if @subject() is some(:hole(dead)) { @growth.holes.edges.has(dead) }
+
+  // A tap where the pointer is lays just the tile that's previewed.
   claim if old @aim is some(:pointer(at)) and identical(at, pixel) {
-    every tile in @growth.tiles() { old @growth.tiles().has(tile) or tile == old @aimed_choice() }
+    if old @aimed_choice() is some(tile) {
+      @has_chosen(tile, old @growth)
+    } else {
+      identical(@growth, old @growth)
+    }
   }
 
   @end_inquiry()

@@ -20,6 +20,8 @@ pub type Ancestry {
 }
 
 pub fn Ancestry.new(growth: Growth, subject: Subject) -> Ancestry {
+  claim result.subject == subject
+
   var ancestry = Ancestry { subject }
   nearest: List<TileId> = match subject {
     :hole(dead) => causes_at(growth.floor.patch, dead.edge, dead.tile_count)
