@@ -3,14 +3,12 @@ import shading { Vec2 }
 import ../rules/holes { DeadEdge }
 import ../rules/patch { TileId }
 import ../rules/tile { Tile }
+import ./covering { covers }
 import ./places { center_of, middle_of, place_of, step_of }
 
 // Things can be missed by this many pixels, so they can still be hit when they're tiny.
 const choice_slack = 16
 const hole_slack = 8
-
-// A tile reaches this far past its sides, so that rounding leaves no crack between neighbors.
-const seam = 0.0001
 
 pub fn tile_under(place: Vec2, tiles: [Tile]) -> TileId? {
   claim if result is some(id) {
@@ -59,15 +57,4 @@ pub fn hole_near(place: Vec2, scale: F32, edges: [DeadEdge]) -> DeadEdge? {
 
 fn nearest_choice(place: Vec2, choices: [Tile]) -> Tile? {
   choices.min_by(tile => (center_of(tile) - place).length())
-}
-
-pub fn covers(tile: Tile, place: Vec2) -> Bool {
-  // No tile is two steps long, which rules out most of a floor quickly.
-  if (place_of(tile.corners[0]) - place).length_squared() > 4 { return false }
-  for side in 0..4 {
-    edge = tile.side(side)
-    if step_of(edge.direction).cross(place - place_of(edge.from)) < -seam { return false }
-  }
-
-  true
 }

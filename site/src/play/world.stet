@@ -6,11 +6,10 @@ import ../rules/patch { TileId }
 import ../rules/seeds { Seed }
 import ../rules/tile { Tile }
 import ./camera { Camera }
+import ./covering { covers }
 import ./drops { Drop, least_depth }
 import ./inquiry { Inquiry }
-import ./picking {
-  choice_near, choice_under, covers, hole_near, hole_under, is_in_reach, tile_under,
-}
+import ./picking { choice_near, choice_under, hole_near, hole_under, is_in_reach, tile_under }
 import ./places { Extent, center_of }
 
 // The seed's tiles arrive one by one, and are left alone for a moment before growth starts.

@@ -65,7 +65,7 @@ table rise(direction: Direction) -> i32 {
   7 or 8 => -high_rise
 }
 
-const greatest_height = 4 * farthest * high_rise
+pub const greatest_height = 4 * farthest * high_rise
 pub type Height = Int where -greatest_height <= it <= greatest_height
 
 // How far the point is to the right of the line that runs along an axis from the origin.

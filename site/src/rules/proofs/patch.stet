@@ -16,7 +16,7 @@ proof fn only_neighbors_clash(a: Tile, b: Tile) {
   }
 }
 
-proof fn fits_in_a_cell(tile: Tile, axis: Axis) {
+pub proof fn fits_in_a_cell(tile: Tile, axis: Axis) {
   claim tile.span(axis).high - tile.span(axis).low <= cell_size
 }
 
