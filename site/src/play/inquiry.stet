@@ -17,6 +17,7 @@ pub type Inquiry {
 }
 
 pub fn Inquiry.new(growth: Growth, subject: Subject, time: F32) -> Inquiry {
+  proved require if subject is :hole(dead) { growth.holes.edges.has(dead) }
   claim result.ancestry.subject == subject
 
   place = match subject {

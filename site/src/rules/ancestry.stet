@@ -18,13 +18,30 @@ pub type Ancestry {
   seen: Set<TileId> = Set(),
   explained: Int = 0,
 }
+  claim every id: TileId {
+    @seen.has(id) == any ancestor in @ancestors { ancestor.id == id }
+  }
+  // A tile is only ever blamed for one that came after it.
+  claim every position, ancestor in @ancestors {
+    if ancestor.heir is some(heir) { 0 <= heir < position and ancestor.id < @ancestors[heir].id }
+  }
+  // Nothing is blamed that was laid after the subject came about.
+  claim every ancestor in @ancestors { may_lead_to(ancestor.id, @subject) }
+
+spec fn may_lead_to(id: TileId, subject: Subject) -> Bool {
+  match subject {
+    :hole(dead) => id < dead.tile_count
+    :tile(traced) => id <= traced
+  }
+}
 
 pub fn Ancestry.new(growth: Growth, subject: Subject) -> Ancestry {
+  proved require if subject is :hole(dead) { growth.holes.edges.has(dead) }
   claim result.subject == subject
 
   var ancestry = Ancestry { subject }
   nearest: List<TileId> = match subject {
-    :hole(dead) => causes_at(growth.floor.patch, dead.edge, dead.tile_count)
+    :hole(dead) => causes_at(growth.floor, dead.edge, dead.tile_count)
     :tile(id) => [id]
   }
 
@@ -36,24 +53,44 @@ pub fn Ancestry.is_complete(self) -> Bool { @explained == @ancestors.size }
 
 pub fn Ancestry.go_back_a_generation(edit self, growth: Growth) {
   generation_end = @ancestors.size
-  for heir in @explained..generation_end {
-    id = @ancestors[heir].id
-    if growth.origins[id] is :forced(edge) {
-      for cause in causes_at(growth.floor.patch, edge, id) { @meet(cause, heir) }
-    }
-  }
-
+  for heir in @explained..generation_end { @explain(heir, growth) }
   @explained = generation_end
 }
 
+fn Ancestry.explain(edit self, heir: Int, growth: Growth) {
+  id = @ancestors[heir].id
+  :forced(edge) = growth.origins[id] else return
+  for cause in causes_at(growth.floor, edge, id) {
+    invariant heir < @ancestors.size and @ancestors[heir].id == id
+
+    @meet(cause, heir)
+  }
+}
+
 fn Ancestry.meet(edit self, id: TileId, heir: Int?) {
+  proved require may_lead_to(id, @subject)
+  proved require if heir is some(at) { 0 <= at < @ancestors.size and id < @ancestors[at].id }
+
   if @seen.add(id) { @ancestors.push(Ancestor { id, heir }) }
 }
 
 // The numbers of the choices that have been reached, in order.
 pub fn Ancestry.choices(self, growth: Growth) -> List<Int> {
+  claim every number: Int {
+    result.has(number)
+      == any ancestor in @ancestors { growth.origins.get(ancestor.id) == some(:chosen(number)) }
+  }
+
+  claim every k in 1..result.size { result[k - 1] < result[k] }
+
   var numbers = List<Int>()
   for k, id in growth.decisions {
+    invariant every number: Int {
+      numbers.has(number) == (1 <= number <= k and @seen.has(growth.decisions[number - 1]))
+    }
+
+    invariant every at in 1..numbers.size { numbers[at - 1] < numbers[at] }
+
     if @seen.has(id) { numbers.push(k + 1) }
   }
 

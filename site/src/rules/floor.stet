@@ -58,6 +58,12 @@ pub type Floor { pub readonly patch: Patch, pub readonly stock: Stock }
   claim every later, tile in @patch.tiles {
     every earlier in 0..later { marks_match(tile, @patch.tiles[earlier]) }
   }
+  // An edge is a side of one tile at most.
+  claim every later, tile in @patch.tiles {
+    every earlier in 0..later {
+      every side in 0..4 { not @patch.tiles[earlier].has_side(tile.side(side)) }
+    }
+  }
   // Each tile is either on the floor or in the stock.
   claim @stock.thick + @patch.tiles.count(tile => tile.shape == :thick) == supply(:thick)
   claim @stock.thin + @patch.tiles.count(tile => tile.shape == :thin) == supply(:thin)
@@ -72,6 +78,10 @@ pub fn Floor.lay(edit self, tile: Tile) -> Bool {
   if @stock.left(tile.shape) == 0 or not @patch.fits(tile) { return false }
   prove every other in @patch.tiles { marks_match(tile, other) } by {
     a_fit_has_matching_marks(@patch.tiles, tile, other)
+  }
+
+  prove every side in 0..4 { not is_covered(@patch.tiles, tile.side(side)) } by {
+    nothing_fits_on_a_covered_edge(@patch.tiles, tile, side)
   }
 
   @stock.take_one(tile.shape)
