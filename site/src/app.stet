@@ -3,7 +3,12 @@ import browser
 import extra/gestures
 import ./commands { Help }
 import ./panel { Panel }
+import ./rules/growth { Growth }
 import ./session
+
+// A choice is made only by the picture's or the panel's handlers, or by a key.
+claim never uses Growth.choose except [Picture, Panel, commands.press]
+claim never uses Growth.choose except [session.tap, session.pick_aimed, session.pick_at_random]
 
 view Page() {
   <main class="dark" on.keydown={commands.press(event)}>

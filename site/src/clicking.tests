@@ -27,6 +27,9 @@ fn click(tab: BrowserTab, x: F64, y: F64) {
   tab.pointer_up()
 }
 
+// A letter is no shortcut while the list of seeds has the focus, so this moves that to a button.
+fn press(tab: BrowserTab, key: Str) { tab.press_in("Hold growth", key) }
+
 fn headline(tab: BrowserTab) -> Text { tab.texts(css("h2"))[0] }
 
 fn counts(tab: BrowserTab) -> List<Text> { tab.texts(css("dl div")) }
@@ -60,6 +63,16 @@ test "a click or a finger traces the sun's top tile, and the dot beside it lays 
   expect counts(tab)[3..] == ["Thick left 17,706", "Thin left 10,940"]
   wait(5s)
   expect counts(tab)[..2] == ["Laid 50", "Choices 1"]
+}
+
+test "the key L lays the very tile that's previewed" {
+  set_time_limit(5m)
+  tab = open_settled(:sun)
+  tab.point_at(css("canvas"), 766.0, 218.0)
+  press(tab, "l")
+  expect counts(tab)[..2] == ["Laid 11", "Choices 1"]
+  click(tab, 766.0, 218.0)
+  expect headline(tab) == "This is choice 1."
 }
 
 test "a click on the only tile traces it" {
@@ -158,7 +171,11 @@ test "however the pointer came to be on a choice, it previews what a click then 
       tab.press("escape")
     }
     :start_over => tab.press_in("Start over", "enter")
-    :take_back => for key in ["l", "z"] { tab.press(key) }
+    :take_back => {
+      press(tab, "l")
+      expect counts(tab)[0] == "Laid 11"
+      press(tab, "z")
+    }
   }
 
   wait(6s)
