@@ -31,26 +31,51 @@ At any zoom, the pointer previews a tile just when a click there would lay it, a
 
 A corner is four whole numbers, which count steps in four directions. A tile *fits* if it overlaps no other, touches only those that it shares a corner with, and leaves each of its corners as part of one of the eight ways that Penrose tiles meet.
 
-These are proved, of calls that return:
+An edge is *open* if it has a tile on just one side. An open edge *forces* a tile if no other fits on it, of either shape or in any position, and a shape that has run out still counts as a rival. It's *dead* if none fits.
+
+These are proved, of calls that return.
+
+**The floor**
 
 - Each side of a tile is exactly one step long, and the four close up.
 - No two tiles overlap: a line in one of the five directions passes between them. Two tiles touch only if they have a corner in common.
 - Every shared edge has matching marks. This follows from the corner rules, whose table is checked for matching marks when the page is built.
-- A step of growth lays at most one tile, and only if no other tile, of either shape or in any position, fits on its edge. A shape that has run out still counts as a rival.
-- A step marks an edge as part of a hole only if no tile fits on it.
 - The tiles on the floor and in the stock always add up to 17,711 thick and 10,946 thin. The floor accepts a tile just if it fits and is in stock.
-- At 20 pixels or more, a click on a laid tile never changes the floor, and a click inside a glowing tile lays no tile that doesn't cover the spot. Working out which tiles cover a spot is only tested.
-- At any zoom, a click lays no tile but the one that the pointer previews there.
+
+**Growth**
+
+- A step looks at the edge that has waited longest. It lays a tile just if that edge forces one that's in stock, and records that edge as its cause. It marks the edge as part of a hole just if it's dead. A step that lays nothing leaves fewer edges waiting.
+- When growth pauses, no edge forces a tile that's in stock, and the marked edges are just the dead ones. That holds on any floor, even after taking back.
+- The seed comes first. Each later tile is either a choice, or was forced on its recorded edge by the tiles before it. The decisions are just the chosen tiles, numbered in order.
+- Time alone makes no choice, and lays nothing while growth is held.
+
+**Choosing, taking back and tracing**
+
+- Tiles glow only when growth has paused or is held, and always do by the next frame. They're just those that fit on an open edge, or none once either shape has run out.
+- Picking a glowing tile lays it, and nothing else, as the next choice.
+- Take back aims at the latest choice that's still standing. Each frame lifts some of the newest tiles, until just those from before that choice are left, with their causes, decisions and holes.
+- A trace blames a tile only for what came after it, and lists just the choices that it has reached.
+
+**Clicks**
+
+- At 20 pixels or more, a click on a laid tile never changes the floor, and traces a tile that covers the spot. Failing that, a click inside a glowing tile lays one that covers the spot. Failing both, a click on gold lays nothing and traces a hole. Nothing is traced while tiles are being taken back.
+- At any zoom, a click lays a glowing tile or none. It lays the one that the pointer previews there, and none if there's no preview.
+- A tile covers the spots that are among its corners, as those are placed in the picture, and no others. That leaves out a border of 0.002 of a side each way, tiles with a coordinate beyond 500, and spots more than 100,000 sides out.
+
+The compiler checks that only a handler of the picture, the panel or the keys can make a choice, and only by a click, by picking what's aimed at or by a random pick.
+
+These are checked as the page runs: that a seed's tiles fit together, and that no coordinate is beyond 100,000.
 
 These are only tested:
 
 - Whole-number geometry agrees with the real thing. The proofs above compare heights in which two Fibonacci numbers stand for the golden ratio, and a test covers every difference that coordinates can have.
 - The eight ways are the right eight. They're compared with a tiling that's made by de Bruijn's pentagrid.
-- While the stock lasts, growth doesn't pause with an edge still forced, and overlooks no hole or choice, even after taking back. Choices end when either shape runs out.
+- Steps of growth are taken as time passes.
+- Each dead edge is marked only once, and those that meet are counted as one hole. That's tried on floors that pause with holes, and on full ones.
 - The tiles that a hole is traced to are enough to force that hole again on an empty floor. They may include choices that were harmless in themselves.
-- The rest of the rules for clicks, such as that a previewed tile really is laid, and which tile or hole is traced. They're compared with a plain model.
-- The page lays a tile only from the seed, by a step of growth or when you pick one.
-- All that's drawn and said. Page tests look in the picture for tiles, marks, choices, gold, threads and the loupe, and read the panel. They use a software GPU, and the page hasn't been tried on a real one.
+- The rest of the rules for clicks: which spot is under a pixel, where there's gold, which dot or hole is nearest, and what counts as a near miss. All but the first are compared with a plain model.
+- Each button and key does its own job.
+- All that's drawn and said. Page tests look in the picture for tiles, marks, choices, gold, threads and the loupe, and read the panel. They see that it's drawn afresh when a new floor or trace has as many tiles as the last. They use a software GPU, and the page hasn't been tried on a real one.
 
 ## The code
 
@@ -58,6 +83,7 @@ It's in site/src. Start with rules/floor.stet and rules/growth.stet.
 
 - rules/ has the tiling and its proofs, in whole numbers.
 - play/ adds time, the camera and the pointer, and works out what the panel says.
+- Each of those keeps its lemmas in proofs/.
 - paint/ has the shaders.
 - app.stet, panel.stet, commands.stet and session.stet are the page.
 
