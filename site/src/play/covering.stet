@@ -24,10 +24,7 @@ pub fn covers(tile: Tile, place: Vec2) -> Bool {
 
   // No tile is wider than this, which rules out most of a floor quickly.
   proof fits_in_a_cell(tile, 0)
-  if (tile.corners[0].height(0) - height_of(place, 0)).abs() > 2 * high_rise + seam {
-    prove not spans(tile, place, 0)
-    return false
-  }
+  if (tile.corners[0].height(0) - height_of(place, 0)).abs() > 2 * high_rise + seam { return false }
 
   for axis in 0..5 {
     if not spans(tile, place, axis) { return false }

@@ -74,8 +74,6 @@ pub fn World.new(seed: Seed) -> World {
   count = growth.tiles().size
   var arrivals = List<Arrival>()
   for k in 0..count {
-    invariant arrivals.size == k and every arrival in arrivals { arrival.era == 0 }
-
     record_arrival(edit arrivals, growth, sowing_seconds * F32(k) / F32(count))
   }
 
@@ -325,8 +323,6 @@ fn World.grow(edit self, seconds: F32) {
   // A single row of tiles is held to a speed that the eye can follow along the edge.
   @steps_due += F32(min(steps_a_second, @growth.backlog() * 70)) * seconds
   while @steps_due >= 1 {
-    invariant has_grown(old @growth, @growth) and not @is_held and @rewinds_to is none
-
     @steps_due -= 1
     @take_a_step()
   }

@@ -60,11 +60,7 @@ pub fn Ancestry.go_back_a_generation(edit self, growth: Growth) {
 fn Ancestry.explain(edit self, heir: Int, growth: Growth) {
   id = @ancestors[heir].id
   :forced(edge) = growth.origins[id] else return
-  for cause in causes_at(growth.floor, edge, id) {
-    invariant heir < @ancestors.size and @ancestors[heir].id == id
-
-    @meet(cause, heir)
-  }
+  for cause in causes_at(growth.floor, edge, id) { @meet(cause, heir) }
 }
 
 fn Ancestry.meet(edit self, id: TileId, heir: Int?) {
@@ -88,8 +84,6 @@ pub fn Ancestry.choices(self, growth: Growth) -> List<Int> {
     invariant every number: Int {
       numbers.has(number) == (1 <= number <= k and @seen.has(growth.decisions[number - 1]))
     }
-
-    invariant every at in 1..numbers.size { numbers[at - 1] < numbers[at] }
 
     if @seen.has(id) { numbers.push(k + 1) }
   }

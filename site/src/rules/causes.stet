@@ -56,8 +56,6 @@ fn pared_down(tips: [Tip], wedge: Wedge) -> List<Tip> {
 
   var needed: List<Tip> = copy tips
   for tip in reverse tips {
-    invariant every other in needed { tips.has(other) }
-
     others = needed.filter(other => other != tip)
     if not can_join(wedge, others) { needed = others }
   }

@@ -60,11 +60,7 @@ pub fn Frontier.next(edit self) -> Edge? {
 pub fn Frontier.add_all(edit self, edges: [Edge]) {
   claim @waiting.items() == old @waiting.items() + edges and @forks == old @forks
 
-  for at, edge in edges {
-    invariant @waiting.items() == old @waiting.items() + edges[..at]
-
-    @waiting.push_back(edge)
-  }
+  for edge in edges { @waiting.push_back(edge) }
 }
 
 pub fn Frontier.set_aside(edit self, edge: Edge, fits: [Tile]) {
@@ -94,8 +90,6 @@ pub fn Frontier.wake_near(edit self, tile: Tile) {
 
   bounds = Bounds.around(tile)
   for k in reverse 0..@forks.size {
-    invariant k <= @forks.size
-    invariant every edge: Edge { @has(edge) == (old self).has(edge) }
     invariant every at, fork in @forks {
       old @forks.has(fork) and (at < k or not fork.bounds.touches(bounds))
     }

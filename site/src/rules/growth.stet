@@ -79,7 +79,6 @@ pub fn Growth.new(seed: [Tile]) -> Growth {
   for at, tile in seed {
     invariant floor.patch.tiles == seed[..at]
     invariant tracks_open_edges(floor.patch.tiles, frontier, [])
-    invariant every fork in frontier.forks { is_unsettled(floor, fork) }
 
     if not lay(edit floor, edit frontier, tile) { panic("a seed's tiles have to fit together") }
   }

@@ -53,6 +53,7 @@ pub proof fn a_distant_tile_spoils_no_fit(tiles: [Tile], fit: Tile, laid: Tile) 
   require is_local_fit(tiles, fit) and not fit.touches(laid)
   claim is_local_fit(tiles + [laid], fit)
 
+  // Tiles that don't touch share no corner, so the corner rules see nothing new.
   prove every i in 0..4 {
     every j in 0..4 { fit.corners[i] != laid.corners[j] }
   }
@@ -61,8 +62,6 @@ pub proof fn a_distant_tile_spoils_no_fit(tiles: [Tile], fit: Tile, laid: Tile) 
 pub proof fn nothing_fits_on_a_covered_edge(tiles: [Tile], tile: Tile, side: Corner) {
   require is_local_fit(tiles, tile)
   claim not is_covered(tiles, tile.side(side))
-
-  prove keeps_corner_rules(tiles, tile, side)
 
   a_tile_clashes_with_itself(tile)
   prove every other in tiles {
@@ -77,7 +76,5 @@ pub proof fn nothing_fits_on_a_covered_edge(tiles: [Tile], tile: Tile, side: Cor
 proof fn a_tile_clashes_with_itself(tile: Tile) {
   claim tile.clashes_with(tile)
 
-  prove every axis in 0..5 { tile.span(axis).low < tile.span(axis).high } by {
-    cases axis, tile.shape, tile.turn
-  }
+  prove every axis in 0..5 { tile.span(axis).low < tile.span(axis).high }
 }

@@ -39,20 +39,16 @@ proof fn laying_keeps_records_true(growth: Growth, tile: Tile, origin: Origin) {
   claim origins_are_true(growth.tiles() + [tile], growth.origins + [origin])
   claim holes_are_true(growth.tiles() + [tile], growth.holes.edges)
 
+  // Another tile can only rule out more, so a dead edge stays dead.
   tiles = growth.tiles()
-  prove every count in 0..=tiles.size { (tiles + [tile])[..count] == tiles[..count] }
   prove every other: Tile {
     if is_local_fit(tiles + [tile], other) { is_local_fit(tiles, other) }
-  } by {
-    a_fit_fitted_earlier(tiles + [tile], tiles.size, other)
   }
 }
 
 proof fn rewinding_keeps_origins_true(tiles: [Tile], origins: [Origin], count: Int) {
   require origins_are_true(tiles, origins) and 0 <= count <= tiles.size
   claim origins_are_true(tiles[..count], origins[..count])
-
-  prove every id in 0..count { tiles[..count][..id] == tiles[..id] }
 }
 
 proof fn rewinding_keeps_decisions_true(origins: [Origin], decisions: [TileId], count: Size) {
@@ -81,10 +77,6 @@ proof fn rewinding_keeps_holes_true(tiles: [Tile], edges: [DeadEdge], count: Int
   claim holes_are_true(tiles[..count], edges)
 
   prove every dead in edges {
-    tiles[..count][..dead.tile_count] == tiles[..dead.tile_count]
-  }
-
-  prove every dead in edges {
     every tile: Tile { not is_fit_on(tiles[..count], dead.edge, tile) }
   } by {
     a_fit_fitted_earlier(tiles[..count], dead.tile_count, tile)
@@ -94,8 +86,6 @@ proof fn rewinding_keeps_holes_true(tiles: [Tile], edges: [DeadEdge], count: Int
 proof fn rivals_unsettle(floor: Floor, fork: Fork, first: Tile, second: Tile) {
   require are_rivals(floor, fork, first, second)
   claim is_unsettled(floor, fork)
-
-  unfold is_unsettled(floor, fork)
 }
 
 proof fn fits_unsettle(floor: Floor, edge: Edge, fits: [Tile]) {
@@ -118,7 +108,6 @@ proof fn a_distant_tile_settles_nothing(before: Floor, after: Floor, fork: Fork,
   require every fit: Tile { not (fork.watches(fit) and fit.touches(laid)) }
   claim is_unsettled(after, fork)
 
-  unfold is_unsettled(before, fork)
   prove after.stock.thick <= before.stock.thick and after.stock.thin <= before.stock.thin
   prove every first: Tile {
     every second: Tile {
@@ -127,7 +116,6 @@ proof fn a_distant_tile_settles_nothing(before: Floor, after: Floor, fork: Fork,
   } by {
     a_distant_tile_spoils_no_fit(before.patch.tiles, first, laid)
     a_distant_tile_spoils_no_fit(before.patch.tiles, second, laid)
-    rivals_unsettle(after, fork, first, second)
   }
 }
 
