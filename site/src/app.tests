@@ -270,6 +270,26 @@ test "the floor can be played by its keys, which the help lists" {
   expect not tab.is_visible("Take back a choice")
 }
 
+test "keys trace a hole, end the trace, show the whole floor and open the help" {
+  set_time_limit(5m)
+  tab = open_page()
+  tab.type("Seed", "Hidden flaw")
+  wait(8s)
+  tab.click("Hold growth")
+  tab.press("t")
+  expect tab.texts(css("h2")) == ["No tile fits here."]
+  tab.press("escape")
+  wait(200ms)
+  expect tab.texts(css("h2")) == ["Growth is held."]
+
+  tab.scroll_by(css("canvas"), 0.0, 1.0)
+  expect not tab.is_disabled("See all")
+  tab.press("f")
+  expect tab.is_disabled("See all")
+  tab.press("?")
+  expect tab.is_visible("Take back a choice")
+}
+
 test "on a phone, the controls fit and a finger makes a choice" {
   set_time_limit(5m)
   tab = open_page()

@@ -65,11 +65,11 @@ test "a click or a finger traces the sun's top tile, and the dot beside it lays 
   expect counts(tab)[..2] == ["Laid 50", "Choices 1"]
 }
 
-test "the key L lays the very tile that's previewed" {
+test "L lays the very tile that's previewed, and P undoes N" {
   set_time_limit(5m)
   tab = open_settled(:sun)
   tab.point_at(css("canvas"), 766.0, 218.0)
-  press(tab, "l")
+  for key in each("l", "n p l").words() { press(tab, key) }
   expect counts(tab)[..2] == ["Laid 11", "Choices 1"]
   click(tab, 766.0, 218.0)
   expect headline(tab) == "This is choice 1."

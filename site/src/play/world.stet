@@ -263,6 +263,10 @@ pub spec fn has_grown(before: Growth, after: Growth) -> Bool {
 pub spec fn World.has_rewound(self, before: Growth, count: Int) -> Bool {
   tiles = @growth.tiles()
   tiles.is_prefix_of(before.tiles())
+    and @growth.origins.is_prefix_of(before.origins)
+    and (every dead in before.holes.edges {
+      @growth.holes.edges.has(dead) == (dead.tile_count <= tiles.size)
+    })
     and count <= tiles.size < before.tiles().size
     and @rewinds_to == if tiles.size == count { none } else { some(count) }
 }
