@@ -27,9 +27,6 @@ fn click(tab: BrowserTab, x: F64, y: F64) {
   tab.pointer_up()
 }
 
-// A letter is no shortcut while the list of seeds has the focus, so this moves that to a button.
-fn press(tab: BrowserTab, key: Str) { tab.press_in("Hold growth", key) }
-
 fn headline(tab: BrowserTab) -> Text { tab.texts(css("h2"))[0] }
 
 fn counts(tab: BrowserTab) -> List<Text> { tab.texts(css("dl div")) }
@@ -69,7 +66,7 @@ test "L lays the very tile that's previewed, and P undoes N" {
   set_time_limit(5m)
   tab = open_settled(:sun)
   tab.point_at(css("canvas"), 766.0, 218.0)
-  for key in each("l", "n p l").words() { press(tab, key) }
+  for key in each("l", "n p l").words() { tab.press(key) }
   expect counts(tab)[..2] == ["Laid 11", "Choices 1"]
   click(tab, 766.0, 218.0)
   expect headline(tab) == "This is choice 1."
@@ -172,9 +169,9 @@ test "however the pointer came to be on a choice, it previews what a click then 
     }
     :start_over => tab.press_in("Start over", "enter")
     :take_back => {
-      press(tab, "l")
+      tab.press("l")
       expect counts(tab)[0] == "Laid 11"
-      press(tab, "z")
+      tab.press("z")
     }
   }
 

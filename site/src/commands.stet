@@ -34,7 +34,9 @@ var shows_help = false
 pub fn show_help() { @shows_help = true }
 
 pub fn press(event: KeyEvent) {
-  pressed = @listener.press(event, commands) else return
+  // The page has no field to type in. A list counts as one, and would pick the seed or the glaze
+  // that begins with the letter.
+  pressed = @listener.press(KeyEvent { ..event, in_text_field: false }, commands) else return
   match pressed {
     :aim_next => session.aim_along(1)
     :aim_previous => session.aim_along(-1)
