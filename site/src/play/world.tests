@@ -165,3 +165,11 @@ test "whatever a person does, what's shown agrees with the floor" (seed: Seed, d
     }
   }
 }
+
+test "a floor that's been open for two days, at 144 frames a second, still grows after a choice" {
+  var world = settled(:sun)
+  world.step(2 * 24 * 3600)
+  world.choose(offered(world).first_where(tile => tile.shape == :thin) else panic("none is thin"))
+  for _ in 0..10 * 144 { world.step(1.0 / 144) }
+  expect world.arrivals.size == 50
+}
