@@ -1,4 +1,5 @@
 import shading { vec2 }
+import ../rules/growing { wrong_turn }
 import ./helpers { gone_wrong, offered, run_for, settled, tap_on }
 
 test "the seed rests, and then its forced tiles come in over some seconds" {
@@ -172,4 +173,38 @@ test "a floor that's been open for two days, at 144 frames a second, still grows
   world.choose(offered(world).first_where(tile => tile.shape == :thin) else panic("none is thin"))
   for _ in 0..10 * 144 { world.step(1.0 / 144) }
   expect world.arrivals.size == 50
+}
+
+type Days = Int where 0 <= it <= 3650
+type FrameRate = Int where 10 <= it <= 360
+
+// What a person would see at each half second, after the choice that goes wrong.
+fn sights_after(days: Days, rate: FrameRate) -> List<(Int, F32)> {
+  var world = settled(:sun), sights = List<(Int, F32)>()
+  for tile in wrong_turn[..3] {
+    world.choose(tile)
+    run_for(edit world, 4)
+  }
+
+  world.step(F32(days * 24 * 3600))
+  world.choose(wrong_turn[3])
+  for _ in 0..12 {
+    for _ in 0..rate / 2 { world.step(1 / F32(rate)) }
+    gold = world.drops().sum(drop => drop.depth_at(drop.center, world.time))
+    sights.push((world.arrivals.size, gold))
+  }
+
+  sights
+}
+
+test "tiles and gold come at the same pace, however long the floor has been open" (
+  days: Days,
+  rate: FrameRate,
+) {
+  set_time_limit(5m)
+  (fresh, aged) = (sights_after(0, rate), sights_after(days, rate))
+  expect fresh.any(((_, gold)) => gold > 0)
+  for k, (tiles, gold) in fresh {
+    expect aged[k].0 == tiles and (aged[k].1 - gold).abs() < 0.01
+  }
 }
