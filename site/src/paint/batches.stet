@@ -48,7 +48,7 @@ fn ceramic_of(world: World, id: Int, look: Look) -> Ceramic {
     :seed => Ceramic(tile, id, glaze, arrival.time, Vec2.zero())
 
     // A chosen tile was under the pointer already, so it has no flight to make.
-    :chosen(_) => Ceramic(tile, id, glaze, arrival.time - flight_seconds, Vec2.zero())
+    :chosen(_) => Ceramic(tile, id, glaze, arrival.time.plus(-flight_seconds), Vec2.zero())
 
     // A forced tile comes from the open side of its edge, and from farther off on a larger floor.
     :forced(edge) => {

@@ -5,6 +5,7 @@ import shading {
   Quad, Rgb, Rgba, Vec2, abs, black, direction, exp, noise, random, rgb, saturate, sign, smoothstep,
   vec2,
 }
+import ../play/instant { Instant }
 import ../play/places { center_of, step_of }
 import ../rules/tile { Tile }
 import ./bars
@@ -22,12 +23,12 @@ pub data Ceramic {
   across: Vec2,
   down: Vec2,
   glaze: Glaze,
-  laid_at: F32,
+  laid_at: Instant,
   approach: Vec2,
   quirk: F32,
 }
 
-pub fn Ceramic.new(tile: Tile, id: Int, glaze: Glaze, laid_at: F32, approach: Vec2) -> Ceramic {
+pub fn Ceramic.new(tile: Tile, id: Int, glaze: Glaze, laid_at: Instant, approach: Vec2) -> Ceramic {
   (across, down) = (step_of(tile.side(0).direction), step_of(tile.side(1).direction))
   Ceramic { center: center_of(tile), across, down, glaze, laid_at, approach, quirk: random(id) }
 }
@@ -43,12 +44,12 @@ pub fn draw(edit pass: RenderPass, tiles: gpu.Buffer<Ceramic>, stage: Stage) {
 
 // This goes from 0 to 1 during the flight.
 pub fn Ceramic.progress(self, stage: Stage) -> F32 {
-  saturate((stage.time - @laid_at) / flight_seconds)
+  saturate(stage.time.seconds_since(@laid_at) / flight_seconds)
 }
 
 // This peaks at 1 as the tile lands.
 pub fn Ceramic.heat(self, stage: Stage) -> F32 {
-  @progress(stage) * exp(-4 * max(stage.time - @laid_at - flight_seconds, 0))
+  @progress(stage) * exp(-4 * max(stage.time.seconds_since(@laid_at) - flight_seconds, 0))
 }
 
 pub fn Ceramic.quad(self, stage: Stage) -> Quad {

@@ -22,9 +22,9 @@ const azure = rgb(0.004, 0.022, 0.1)
 data Ghost { center: Vec2, across: Vec2, down: Vec2, color: Rgb }
 
 // Slow waves of brightness run around the floor's edge.
-fn Ghost.new(tile: Tile, age: F32) -> Ghost {
+fn Ghost.new(tile: Tile, age: F32, stage: Stage) -> Ghost {
   center = center_of(tile)
-  shimmer = 0.72 + 0.28 * sin(center.y.atan2(center.x) * 5 - age * 2)
+  shimmer = 0.72 + 0.28 * sin(center.y.atan2(center.x) * 5 - stage.time.seconds_past_the_hour() * 2)
   Ghost {
     center,
     across: step_of(tile.side(0).direction),
@@ -59,7 +59,7 @@ fn Ghost.bead(self, stage: Stage) -> Glow {
 // These go under the tiles, so that their light doesn't cloud the glaze.
 pub fn draw_offer(edit pass: RenderPass, world: World, stage: Stage) {
   offer = world.offer else return
-  ghosts = offer.tiles.map(tile => Ghost(tile, stage.time - offer.since))
+  ghosts = offer.tiles.map(tile => Ghost(tile, stage.time.seconds_since(offer.since), stage))
   pass.draw_quads(
     gpu.Buffer.of(ghosts),
     :add,
@@ -79,7 +79,7 @@ pub fn draw_aimed(edit pass: RenderPass, world: World, look: Look, stage: Stage)
   }
 
   glows.draw(edit pass, [halo])
-  long_ago = stage.time - 10
+  long_ago = stage.time.plus(-10)
   preview = Ceramic(tile, 0, look.picked_glaze(tile.shape), long_ago, Vec2.zero())
   ceramic.draw(edit pass, gpu.Buffer.of([preview]), stage)
 }

@@ -32,7 +32,8 @@ pub fn gilded(ground: Rgb, pool: Rgba, place: Vec2, stage: Stage) -> Rgb {
   // The metal is domed toward the middle of a pool, and a sheen sweeps slowly across it.
   dome = pool.gb().dot(toward_light) / max(pool.r, 0.1)
   beaten = noise(place * 2.3) * 0.8 + noise(place.rotate(toward_light) * 13) * 0.2
-  sheen = sin(place.dot(toward_light) * 1.7 + dome * 7 + beaten * 1.5 + stage.time * 1.1)
+  sweep = stage.time.seconds_past_the_hour() * 1.1
+  sheen = sin(place.dot(toward_light) * 1.7 + dome * 7 + beaten * 1.5 + sweep)
   metal = bronze.mix(leaf, saturate(0.55 + 0.5 * sheen + dome))
   ground.mix(metal.mix(gleam, smoothstep(0.65, 1.1, sheen)), cover)
 }
@@ -48,7 +49,7 @@ pub fn draw_embers(edit pass: RenderPass, drops: gpu.Buffer<Drop>, stage: Stage)
 
 // A new drop flares, and then goes on glowing, so that a hole can be found on a large floor.
 fn ember_of(drop: Drop, stage: Stage) -> Glow {
-  age = stage.time - drop.poured_at
+  age = stage.time.seconds_since(drop.poured_at)
   flare = exp(-1.5 * age) * smoothstep(0, 0.2, age)
   steady = 0.015 + 0.06 * smoothstep(0.04, 0.25, stage.dot)
   Glow {

@@ -5,6 +5,7 @@ import graphics { Frame, RenderPass, Texture }
 import shading { Camera2d, black, transparent }
 import ../play/camera { Camera }
 import ../play/drops { Drop }
+import ../play/instant { Instant }
 import ../play/world { World }
 import ./batches { Batches }
 import ./ghosts
@@ -25,7 +26,7 @@ pub type Painter {
   look: Look,
   tiles: Batches,
   ancestors: Batches,
-  inquiry_began: F32? = none,
+  inquiry_began: Instant? = none,
   drops: gpu.Buffer<Drop>,
 }
 
@@ -75,7 +76,13 @@ fn Painter.catch_up(edit self, world: World) {
   @ancestors.catch_up(world, reached.size, k => reached[k].id)
 }
 
-fn Painter.set_up(self, edit frame: Frame, camera: Camera, size: (Int, Int), time: F32) -> Shot {
+fn Painter.set_up(
+  self,
+  edit frame: Frame,
+  camera: Camera,
+  size: (Int, Int),
+  time: Instant,
+) -> Shot {
   view = camera.view()
   stage = Stage { time, pixel: view.size.y / F32(size.1), dot: 1 / camera.scale }
 

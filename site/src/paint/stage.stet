@@ -1,9 +1,10 @@
 // What every shader is told about the frame, and the strokes that they share.
 import shading { Vec2, abs, saturate, vec2 }
+import ../play/instant { Instant }
 
 // `pixel` is the width of one of the picture's pixels, in the floor's units. `dot` is that of a CSS
 // pixel, which is wider on a dense screen.
-pub data Stage { time: F32, pixel: F32, dot: F32 }
+pub data Stage { time: Instant, pixel: F32, dot: F32 }
 
 pub const toward_light: Vec2 = vec2(-0.6, -0.8)
 

@@ -13,7 +13,7 @@ const spark = rgb(1, 0.95, 0.7)
 // The veil has a clear circle around the subject.
 pub fn draw_veil(edit pass: RenderPass, inquiry: Inquiry, stage: Stage) {
   (center, radius) = (inquiry.place, ring_radius(stage))
-  strength = 0.86 * smoothstep(0, 0.3, stage.time - inquiry.began)
+  strength = 0.86 * smoothstep(0, 0.3, stage.time.seconds_since(inquiry.began))
   pass.fill_with_alpha(:alpha, pixel => {
     distance = (pixel.position_2d() - center).length()
     shadow.with_alpha(strength * smoothstep(radius, radius * 1.3, distance))
@@ -71,7 +71,8 @@ fn sew(
     (pixel, stitch) => {
       (offset, span) = (pixel.position_2d() - stitch.from, stitch.to - stitch.from)
       nearest = span * saturate(offset.dot(span) / span.length_squared())
-      phase = fract((stitch.along + nearest.length()) / (70 * stage.dot) - stage.time * 1.2)
+      run = stage.time.seconds_past_the_hour() * 1.2
+      phase = fract((stitch.along + nearest.length()) / (70 * stage.dot) - run)
       color.mix(pulse, phase.powi(4))
         .with_alpha(stage.line((offset - nearest).length(), half_width))
     },

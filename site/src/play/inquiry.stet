@@ -2,6 +2,7 @@
 import shading { Vec2, sqrt }
 import ../rules/ancestry { Ancestry, Subject }
 import ../rules/growth { Growth, Origin }
+import ./instant { Instant }
 import ./places { center_of, middle_of }
 
 // A chain of causes, which runs from the seed or a choice to the subject.
@@ -11,12 +12,12 @@ pub data Thread { origin: Origin, places: List<Vec2> }
 pub type Inquiry {
   pub readonly ancestry: Ancestry,
   pub readonly place: Vec2,
-  pub readonly began: F32,
+  pub readonly began: Instant,
   pub readonly threads: List<Thread> = [],
   generations_due: F32 = 0,
 }
 
-pub fn Inquiry.new(growth: Growth, subject: Subject, time: F32) -> Inquiry {
+pub fn Inquiry.new(growth: Growth, subject: Subject, time: Instant) -> Inquiry {
   proved require if subject is :hole(dead) { growth.holes.edges.has(dead) }
   claim result.ancestry.subject == subject
 

@@ -34,7 +34,7 @@ fn gilding(world: World, place: Vec2) -> F32 {
   var depth: F32 = 0
   for k, dead in world.growth.holes.edges {
     drop = middle_of(dead.edge) + step_of(dead.edge.direction).perpendicular() * 0.15
-    poured = smoothstep(0.2, 1.2, world.time - world.gilded_at[k])
+    poured = smoothstep(0.2, 1.2, world.time.seconds_since(world.gilded_at[k]))
     depth += max(1 - ((place - drop).length() / 1.6).powi(2), 0).powi(3) * poured
   }
 

@@ -9,6 +9,7 @@ import ./camera { Camera }
 import ./covering { covers }
 import ./drops { Drop, least_depth }
 import ./inquiry { Inquiry }
+import ./instant { Instant, beginning }
 import ./picking { choice_near, choice_under, hole_near, hole_under, is_in_reach, tile_under }
 import ./places { Extent, center_of }
 
@@ -21,10 +22,10 @@ const most_steps_a_second = 7000
 const most_lifts_a_second = 15_000
 
 // When a tile was laid, how many choices had been made, and how far the floor reached with it.
-pub data Arrival { time: F32, era: Int, extent: Extent }
+pub data Arrival { time: Instant, era: Int, extent: Extent }
 
 // The tiles that a person may pick from, and when they began to glow.
-pub data Offer { tiles: List<Tile>, since: F32 }
+pub data Offer { tiles: List<Tile>, since: Instant }
 
 // The pixel of the window that the pointer is at, or that the keys have aimed at since.
 type Aim = pointer(Vec2) | keys(Vec2)
@@ -36,15 +37,15 @@ type Target = lay(Tile) | trace(Subject)
 pub type World {
   pub readonly growth: Growth,
   pub readonly arrivals: List<Arrival> = [],
-  pub readonly gilded_at: List<F32> = [],
+  pub readonly gilded_at: List<Instant> = [],
   pub camera: Camera = Camera {},
-  pub readonly time: F32 = 0,
+  pub readonly time: Instant = beginning,
   pub readonly offer: Offer? = none,
   pub readonly inquiry: Inquiry? = none,
   pub readonly rewinds_to: Int? = none,
   pub readonly is_held: Bool = false,
   aim: Aim? = none,
-  rests_until: F32 = 0,
+  rests_until: Instant,
   steps_due: F32 = 0,
 }
   // Each tile has an arrival, which counts the choices up to it, and each dead edge has a time.
@@ -74,10 +75,10 @@ pub fn World.new(seed: Seed) -> World {
   count = growth.tiles().size
   var arrivals = List<Arrival>()
   for k in 0..count {
-    record_arrival(edit arrivals, growth, sowing_seconds * F32(k) / F32(count))
+    record_arrival(edit arrivals, growth, beginning.plus(sowing_seconds * F32(k) / F32(count)))
   }
 
-  World { growth, arrivals, rests_until: sowing_seconds + rest_seconds }
+  World { growth, arrivals, rests_until: beginning.plus(sowing_seconds + rest_seconds) }
 }
 
 // The pixel is none when the pointer has left the picture.
@@ -216,7 +217,7 @@ pub fn World.choose(edit self, tile: Tile) {
   record_arrival(edit @arrivals, @growth, @time)
   @offer = none
   @end_inquiry()
-  @rests_until = @time + rest_seconds / 2
+  @rests_until = @time.plus(rest_seconds / 2)
 }
 
 // While growth is held, every tile that fits is on offer, so a person can lay several in a row.
@@ -290,10 +291,10 @@ pub fn World.step(edit self, seconds: F32) {
   // Once growth has stopped, the choices glow.
   claim if @has_stopped() { @offer is not none }
 
-  @time += seconds
+  @time = @time.plus(seconds)
   if @rewinds_to is some(count) {
     @rewind_toward(count, seconds)
-  } else if @time >= @rests_until and not @is_held {
+  } else if @time.seconds_since(@rests_until) >= 0 and not @is_held {
     @grow(seconds)
   }
 
@@ -358,7 +359,7 @@ fn World.rewind_toward(edit self, count: Int, seconds: F32) {
   if kept == count { @rewinds_to = none }
 }
 
-fn record_arrival(edit arrivals: List<Arrival>, growth: Growth, time: F32) {
+fn record_arrival(edit arrivals: List<Arrival>, growth: Growth, time: Instant) {
   extent = extent_of(arrivals).including(center_of(growth.tiles()[arrivals.size]))
   arrivals.push(Arrival { time, era: growth.decisions.size, extent })
 }
