@@ -110,6 +110,24 @@ test "the keys have something to lay while the view settles" {
   expect world.aimed_choice() is not none
 }
 
+test "a choice that's aimed at as soon as growth pauses is still aimed at once the view settles" {
+  var world = World(:ribbon)
+  while world.offer is none { world.step(0.05) }
+  world.aim_along(1)
+  tile = offered(world)[0]
+  expect world.aimed_choice() == tile
+  run_for(edit world, 2)
+  expect world.aimed_choice() == tile
+}
+
+test "zoomed in on the middle of the floor, the keys bring their choice into the window" {
+  var world = settled(:flower)
+  world.camera.drag(vec2(785, 400), vec2(785, 400), 5)
+  world.aim_along(1)
+  pixel = world.camera.pixel_of(center_of(offered(world)[0]))
+  expect 290 < pixel.x < 1280 and 0 < pixel.y < 800
+}
+
 test "after laying a tile, the keys go on from beside it" {
   var world = settled(:flower)
   world.toggle_hold()
