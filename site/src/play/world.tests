@@ -1,4 +1,4 @@
-import shading { vec2 }
+import shading { exp, vec2 }
 import ../rules/growing { wrong_turn }
 import ./helpers { gone_wrong, offered, run_for, settled, tap_on }
 
@@ -126,6 +126,43 @@ test "zoomed in on the middle of the floor, the keys bring their choice into the
   world.aim_along(1)
   pixel = world.camera.pixel_of(center_of(offered(world)[0]))
   expect 290 < pixel.x < 1280 and 0 < pixel.y < 800
+}
+
+type Glance = next | previous | drag(i8, i8) | zoom(i8) | see_all | turn_the_phone | wait_a_frame
+
+test "however the view moves, each key aims at the next choice, shows it and keeps to it" (
+  seed: Seed,
+  glances: [Glance; 24],
+) {
+  set_time_limit(5m)
+  var world = World(seed), position = 0
+  world.toggle_hold()
+  world.step(0.05)
+  world.aim_along(1)
+  (choices, middle) = (offered(world), vec2(200, 200))
+  for glance in glances {
+    match glance {
+      :next | :previous => {
+        places = if glance == :next { 1 } else { -1 }
+        world.aim_along(places)
+        position = (position + places).floor_mod(choices.size)
+        pixel = world.camera.pixel_of(center_of(choices[position]))
+        clear = world.camera.clear_part()
+        expect clear.low.x < pixel.x < clear.high.x and clear.low.y < pixel.y < clear.high.y
+      }
+      :drag(x, y) => world.camera.drag(middle, middle + vec2(F32(x), F32(y)) * 8, 1)
+      :zoom(notches) => world.camera.drag(middle, middle, exp(F32(notches) / 30))
+      :see_all => world.camera.is_following = true
+      :turn_the_phone => world.camera.window = if world.camera.window.x > 390 {
+        vec2(390, 800)
+      } else {
+        vec2(800, 390)
+      }
+      :wait_a_frame => world.step(0.1)
+    }
+
+    expect world.aimed_choice() == choices[position]
+  }
 }
 
 test "after laying a tile, the keys go on from beside it" {
