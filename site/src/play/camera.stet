@@ -43,6 +43,14 @@ pub fn Camera.drag(edit self, from: Vec2, to: Vec2, zoom: F32) {
   @is_following = false
 }
 
+// Moves just far enough that the place is a tile's side clear of the panel and the window's edges.
+pub fn Camera.bring_into_view(edit self, place: Vec2) {
+  clear = @clear_part()
+  offset = @pixel_of(place) - clear.middle()
+  leeway = (clear.size() / 2 - @scale).max(Vec2.zero())
+  @center += (offset - offset.max(-leeway).min(leeway)) / @scale
+}
+
 // Eases toward the view that shows all of `extent`.
 pub fn Camera.follow(edit self, extent: Extent, seconds: F32) {
   if not @is_following { return }

@@ -27,8 +27,8 @@ pub data Arrival { time: Instant, era: Int, extent: Extent }
 // The tiles that a person may pick from, and when they began to glow.
 pub data Offer { tiles: List<Tile>, since: Instant }
 
-// The pixel of the window that the pointer is at, or that the keys have aimed at since.
-type Aim = pointer(Vec2) | keys(Vec2)
+// The pixel of the window that the pointer is at, or the choice that the keys have aimed at since.
+type Aim = pointer(Vec2) | keys(Tile)
 
 // What a click would act on.
 type Target = lay(Tile) | trace(Subject)
@@ -88,8 +88,8 @@ pub fn World.pointer(self) -> Vec2? {
   if @aim is some(:pointer(pixel)) { pixel } else { none }
 }
 
-// The choice that a click would make, or that the keys would. Their pixel may come to be on a laid
-// tile, as the view moves or once they've laid it, so for them it's always enough to be near.
+// The choice that a click would make, or that the keys would. Once theirs has been laid or ruled
+// out, they go on from one that's near it.
 pub fn World.aimed_choice(self) -> Tile? {
   offer = try @offer
   match try @aim {
@@ -98,7 +98,7 @@ pub fn World.aimed_choice(self) -> Tile? {
       if not is_in_reach(@camera.place_under(pixel), @camera.scale, offer.tiles) { return none }
       if @target_at(pixel) is some(:lay(tile)) { tile } else { none }
     }
-    :keys(pixel) => choice_near(@camera.place_under(pixel), @camera.scale, offer.tiles)
+    :keys(tile) => choice_near(center_of(tile), @camera.scale, offer.tiles)
   }
 }
 
@@ -181,13 +181,15 @@ pub fn World.tap(edit self, pixel: Vec2) {
   }
 }
 
-// Moves the aim this many choices clockwise around the floor.
+// Moves the aim this many choices clockwise around the floor, and brings it into view.
 pub fn World.aim_along(edit self, places: Int) {
   offer = @offer else return
   if offer.tiles.is_empty() { return }
   aimed = @aimed_choice()
   position = offer.tiles.find_where(tile => tile == aimed).map(k => k + places) else 0
-  @aim = :keys(@camera.pixel_of(center_of(offer.tiles[position.floor_mod(offer.tiles.size)])))
+  next = offer.tiles[position.floor_mod(offer.tiles.size)]
+  @aim = :keys(next)
+  @camera.bring_into_view(center_of(next))
 }
 
 // The first hole is the one to ask about, since it may have caused the rest.
