@@ -13,3 +13,11 @@ test "a camera that's been moved stays where it's put" {
   camera.follow(Extent { high: vec2(90, 90) }, 1)
   expect (camera.center - vec2(-1, 0)).length() < 0.001 and camera.scale == 60
 }
+
+test "a drag doesn't resize a full floor that has been fitted to a small window" {
+  var camera = Camera { window: vec2(568, 320) }
+  camera.follow(Extent { high: vec2(200, 200) }, 10)
+  fitted = camera.scale
+  camera.drag(vec2(100, 100), vec2(110, 100), 1)
+  expect camera.scale == fitted
+}
