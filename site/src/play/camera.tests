@@ -21,3 +21,20 @@ test "a drag doesn't resize a full floor that has been fitted to a small window"
   camera.drag(vec2(100, 100), vec2(110, 100), 1)
   expect camera.scale == fitted
 }
+
+type Pixels = Int where 1 <= it <= 8000
+
+test "from any view that the camera comes to, a gesture zooms only the way that it asks" (
+  width: Pixels,
+  height: Pixels,
+  sides_across: u8,
+  notches: i8,
+) {
+  var camera = Camera { window: vec2(F32(width), F32(height)) }
+  camera.follow(Extent { high: vec2(F32(sides_across), F32(sides_across)) }, 10)
+  zoom = exp(F32(notches) / 30)
+  (before, asked) = (camera.scale, camera.scale * zoom)
+  camera.drag(vec2(0, 0), vec2(10, 0), zoom)
+  expect min(before, asked) <= camera.scale <= max(before, asked)
+  if 1 <= asked <= 300 { expect camera.scale == asked }
+}
