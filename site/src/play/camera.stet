@@ -38,7 +38,9 @@ pub fn Camera.is_close(self) -> Bool { @scale >= close_scale }
 // Brings the place that's under one pixel to another, and magnifies the floor about it.
 pub fn Camera.drag(edit self, from: Vec2, to: Vec2, zoom: F32) {
   held = @place_under(from)
-  @scale = (@scale * zoom).clamp(least_scale, greatest_scale)
+
+  // Following may have gone past a limit, in a very small or very large window.
+  @scale = (@scale * zoom).clamp(min(least_scale, @scale), max(greatest_scale, @scale))
   @center += held - @place_under(to)
   @is_following = false
 }
