@@ -8,7 +8,7 @@ A Penrose tiling that grows in the browser, written in Stet and drawn by WebGPU.
 - **Take back** a choice, and all that came after it returns to the stock.
 - **Change the glaze** to see what each choice set off, or Ammann's straight lines through the tiles.
 
-Press `?` for the keys. Nothing is saved, so a reload starts over.
+Press `?` for the keys. Once Tab has reached the picture, the arrows move the floor, `+` and `-` zoom, and Enter traces what's under the crosshair. Nothing is saved, so a reload starts over.
 
     stet run      # serves it at http://127.0.0.1:8080
     stet prove    # proves the claims

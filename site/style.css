@@ -10,7 +10,24 @@
 html, body { margin: 0; height: 100%; overflow: hidden; background: var(--slate); }
 canvas { position: fixed; inset: 0; width: 100%; height: 100%; touch-action: none; cursor: grab; }
 canvas.aiming { cursor: pointer; }
+canvas:focus-visible { outline-offset: -3px; }
 .no-gpu { position: fixed; inset: 45% 1rem auto; text-align: center; }
+
+/* This shows only while the picture is being used by its keys. */
+.crosshair {
+  display: none;
+  position: fixed;
+  translate: -50% -50%;
+  width: 22px;
+  height: 22px;
+  background:
+    linear-gradient(white, white) center / 100% 2px no-repeat,
+    linear-gradient(white, white) center / 2px 100% no-repeat;
+  filter: drop-shadow(0 0 1px black) drop-shadow(0 0 1px black);
+  pointer-events: none;
+}
+
+canvas:focus-visible + .crosshair { display: block; }
 
 .pin {
   position: fixed;

@@ -25,9 +25,11 @@ view Page() {
 
 view Picture() {
   var pointers = gestures.Pointers.new()
+  live crosshair = session.world.camera.crosshair()
 
   <canvas
-    role="img"
+    role="application"
+    tabindex="0"
     aria-label="A Penrose tiling. Click a glowing tile to lay it, or press the question mark for keys."
     class.aiming={session.world.aimed_choice() is not none}
     on.mount={session.show_on(element)}
@@ -47,7 +49,9 @@ view Picture() {
     on.pointerenter={session.point(event)}
     on.pointerleave={session.leave()}
     on.wheel.prevent={session.drag(gestures.wheel(event, always_zooms: true))}
+    on.keydown={if event.key == "Enter" { session.trace_at_crosshair() } else { session.steer(event) }}
   ></canvas>
+  <span class="crosshair" style.left="{@crosshair.x}px" style.top="{@crosshair.y}px"></span>
 }
 
 // A label at the start of each of an inquiry's threads.

@@ -65,6 +65,10 @@ pub view Help() {
       "left is filled with gold. Click a hole, or any tile, to trace it to the choices behind it. "
       "Drag to move the floor, and scroll or pinch to zoom."
     </p>
+    <p>
+      "Or press Tab until a crosshair appears. The arrows then move the floor, + and − zoom, and "
+      "Enter traces what's under the crosshair."
+    </p>
     <shortcuts.Sheet commands={commands}/>
     <footer><button on.click={@shows_help = false}>"Close"</button></footer>
   </dialog.Dialog>

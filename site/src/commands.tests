@@ -39,7 +39,7 @@ fn choices_made(tab: BrowserTab) -> Int {
 
 test "wherever the focus is, each key does its job, and leaves the seed and the glaze alone" {
   set_time_limit(5m)
-  control = each("Seed", "Glaze", "Start over")
+  control = each("Seed", "Glaze", "Start over", css("canvas"))
   tab = open_page()
   tab.type("Seed", "Hidden flaw")
   wait(4s)

@@ -13,6 +13,9 @@ import ./rules/seeds { Seed }
 // A hidden tab gets no frames, so the gap between two is limited.
 const longest_frame_ms = 100.0
 
+// An arrow key moves the floor by a tenth of this many pixels.
+const steering_frame = 400.0
+
 pub var has_gpu: Bool? = none
 pub var look = Look.by_choice
 pub var seed = Seed.flower
@@ -34,6 +37,15 @@ pub fn drag(motion: Motion) {
   @world.camera.drag(to - vec2(F32(motion.dx), F32(motion.dy)), to, F32(motion.scale))
   if motion.pointer_count > 0 { leave() }
 }
+
+pub fn steer(event: KeyEvent) {
+  motion = gestures.key(event, steering_frame, steering_frame) else return
+  event.prevent_default()
+  crosshair = @world.camera.crosshair()
+  drag(Motion { ..motion, x: F64(crosshair.x), y: F64(crosshair.y) })
+}
+
+pub fn trace_at_crosshair() { @world.trace_at(@world.camera.crosshair()) }
 
 pub fn take_back() { @world.take_back() }
 

@@ -85,3 +85,17 @@ test "keys alone can trace every hole, and tiles of each kind, just as a click d
     tab.press("escape")
   }
 }
+
+test "the crosshair shows where Enter traces, and only while the keys are on the picture" {
+  set_time_limit(5m)
+  tab = open_page()
+  wait(300ms)
+  tab.click(css("canvas"))
+  expect not tab.is_visible(css(".crosshair"))
+  tab.press("tab")
+  tab.press("shift+tab")
+  box = tab.bounding_box(css(".crosshair"))
+  expect vec2(F32(box.x + box.width / 2.0), F32(box.y + box.height / 2.0)) == crosshair
+  tab.press("tab")
+  expect not tab.is_visible(css(".crosshair"))
+}

@@ -65,6 +65,9 @@ pub fn Camera.follow(edit self, extent: Extent, seconds: F32) {
   @center += aim - @place_under(clear.middle())
 }
 
+// The pixel that the keys zoom about and trace at.
+pub fn Camera.crosshair(self) -> Vec2 { @clear_part().middle() }
+
 // The pixels that the panel doesn't cover.
 pub fn Camera.clear_part(self) -> Extent {
   if @window.x >= wide_window { return Extent { low: vec2(panel_width, 0), high: @window } }

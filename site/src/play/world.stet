@@ -96,17 +96,16 @@ pub fn World.aimed_choice(self) -> Tile? {
     :pointer(pixel) => {
       // This runs on every frame, so the floor isn't searched unless it has to be.
       if not is_in_reach(@camera.place_under(pixel), @camera.scale, offer.tiles) { return none }
-      if @target_at(pixel) is some(:lay(tile)) { tile } else { none }
+      if @target_at(pixel, offer.tiles) is some(:lay(tile)) { tile } else { none }
     }
     :keys(tile) => choice_near(center_of(tile), @camera.scale, offer.tiles)
   }
 }
 
 // Close up, a click acts on what it's on. Bare ground and tiny tiles give way to what's near.
-fn World.target_at(self, pixel: Vec2) -> Target? {
+fn World.target_at(self, pixel: Vec2, choices: [Tile]) -> Target? {
   place = @camera.place_under(pixel)
   (tiles, edges) = (@growth.tiles(), @growth.holes.edges[..])
-  choices: [Tile] = if @offer is some(offer) { offer.tiles } else { [] }
   if @camera.is_close() {
     if tile_under(place, tiles) is some(id) { return :trace(:tile(id)) }
     if choice_under(place, choices) is some(tile) { return :lay(tile) }
@@ -174,10 +173,18 @@ pub fn World.tap(edit self, pixel: Vec2) {
   }
 
   @end_inquiry()
-  target = @target_at(pixel) else return
+  target = @target_at(pixel, if @offer is some(offer) { offer.tiles } else { [] }) else return
   match target {
     :lay(tile) => @choose(tile)
     :trace(subject) => if @rewinds_to is none { @inquiry = Inquiry(@growth, subject, @time) }
+  }
+}
+
+// Traces what a tap would if no tile were glowing.
+pub fn World.trace_at(edit self, pixel: Vec2) {
+  @end_inquiry()
+  if @rewinds_to is none and @target_at(pixel, []) is some(:trace(subject)) {
+    @inquiry = Inquiry(@growth, subject, @time)
   }
 }
 

@@ -181,6 +181,7 @@ test "nothing can be traced while it's being taken back" {
   world.take_back()
   tap_on(edit world, world.growth.tiles()[500])
   world.trace_first_hole()
+  world.trace_at(world.camera.pixel_of(center_of(world.growth.tiles()[500])))
   expect world.inquiry is none
 }
 
