@@ -16,6 +16,18 @@ test "a choice is credited with the tiles that came after it" {
   expect report_of(world).headline == "Your choice forced {words}."
 }
 
+test "a choice isn't credited with what the seed forces by itself" {
+  var world = World(:flower)
+  world.toggle_hold()
+  world.step(0.05)
+  forced = settled(:flower).growth.tiles()[30]
+  tap_on(edit world, forced)
+  world.toggle_hold()
+  run_for(edit world, 15)
+  expect world.arrivals.size == 300
+  expect report_of(world).headline == "269 tiles came after your choice."
+}
+
 test "a floor that never pauses uses up the stock, and says so" {
   set_time_limit(120s)
   var world = World(:flaw)
