@@ -1,3 +1,5 @@
+import random
+import ../rules/growing { grow }
 import ../rules/tile { Shape }
 import ./helpers { gone_wrong, offered, run_for, settled, tap_on }
 import ./places { middle_of }
@@ -26,6 +28,36 @@ test "a choice isn't credited with what the seed forces by itself" {
   run_for(edit world, 15)
   expect world.arrivals.size == 300
   expect report_of(world).headline == "269 tiles came after your choice."
+}
+
+test "choices are credited if they began at a pause, and never with a tile that was coming anyway" (
+  luck: u16,
+) {
+  set_time_limit(5m)
+  var world = settled(:sun), rng = random.new(luck)
+  for _ in 0..3 {
+    // Growth is held either at a pause, or partway through what the last round set off.
+    run_for(edit world, rng.below(2) * 3)
+    for _ in 0..rng.below(15) { world.step(0.05) }
+    if world.growth.origins.last() is some(:chosen(_)) { return }
+    var unaided = copy world.growth
+    was_paused = unaided.backlog() == 0
+    grow(edit unaided)
+    world.toggle_hold()
+    for _ in 0..=rng.below(2) {
+      world.step(0.05)
+      world.choose(rng.choice(offered(world)) else return)
+    }
+
+    world.toggle_hold()
+    var later = copy world
+    run_for(edit later, 3)
+    if later.offer is none { return }
+    is_credited = report_of(later).headline.starts_with("Your choice")
+    expect is_credited or not was_paused
+    credited = if is_credited { later.growth.tiles()[world.arrivals.size..] } else { [] }
+    expect not credited.any(tile => unaided.tiles().has(tile))
+  }
 }
 
 test "a floor that never pauses uses up the stock, and says so" {
