@@ -6,7 +6,7 @@ A Penrose tiling that grows in the browser, written in Stet and drawn by WebGPU.
 - **Hold growth** to lay several tiles by hand, or to build a seed of your own from One tile. Most single choices are safe, so this is the quick way to a contradiction. The seed Hidden flaw has one ready.
 - **Click a hole, or any tile.** The tiles that led to it stay lit, and a thread runs back to each decision behind it.
 - **Take back** a choice, and all that came after it returns to the stock.
-- **Change the glaze** to see what each choice set off, or Ammann's straight lines through the tiles.
+- **Change the glaze** to see what came after each choice, or Ammann's straight lines through the tiles.
 
 Press `?` for the keys. Once Tab has reached the picture, the arrows move the floor, `+` and `-` zoom, and Enter traces what's under the crosshair. Nothing is saved, so a reload starts over.
 

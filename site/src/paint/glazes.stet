@@ -21,7 +21,7 @@ fn Pair.of(self, shape: Shape) -> Rgb {
 
 data Family { bright: Pair, deep: Pair }
 
-// Each choice starts a new family, so the floor is a map of what each one set off.
+// Each choice starts a new family, so the floor is a map of what came after each one.
 const families: List<Family> = [
   Family { bright: pair(0x1d4f9e, 0x62b4e0), deep: pair(0x141f66, 0x4468c8) },
   Family { bright: pair(0x0c7570, 0x74cfae), deep: pair(0x074254, 0x2f9aa0) },

@@ -56,18 +56,20 @@ fn advice_at_pause(world: World) -> Text {
   "Pick another. Or tempt fate: hold growth, and lay a few tiles far apart."
 }
 
+// What came of the latest choices that were laid in a row, or else of the seed.
 fn outcome_of(world: World) -> Text {
   origins = world.growth.origins
-  last_picked = origins.find_last_where(origin => origin is not :forced(_)) else -1
-  forced = origins.size - 1 - last_picked
-  cause = match origins[..last_picked + 1] {
-    [.., :chosen(_), :chosen(_)] => "Your choices"
-    [.., :chosen(_)] => "Your choice"
-    else => "The seed"
-  }
+  end = (origins.find_last_where(origin => origin is not :forced(_)) else -1) + 1
+  start = (origins[..end].find_last_where(origin => origin is not :chosen(_)) else -1) + 1
+  forced = origins.size - end
+  tiles = "{forced.with_commas()} {if forced == 1 { "tile" } else { "tiles" }}"
+  outcome = if forced == 0 { "forced nothing." } else { "forced {tiles}." }
+  if start == end { return "The seed {outcome}" }
 
-  if forced == 0 { return "{cause} forced nothing." }
-  "{cause} forced {forced.with_commas()} {if forced == 1 { "tile" } else { "tiles" }}."
+  // Unless growth had paused, some of those tiles may have been coming anyway.
+  choices = if end - start == 1 { "choice" } else { "choices" }
+  if forced == 0 or world.arrivals[start].ends_a_pause { return "Your {choices} {outcome}" }
+  "{tiles} came after your {choices}."
 }
 
 fn findings_of(inquiry: Inquiry, growth: Growth) -> Report {

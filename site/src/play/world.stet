@@ -22,7 +22,8 @@ const most_steps_a_second = 7000
 const most_lifts_a_second = 15_000
 
 // When a tile was laid, how many choices had been made, and how far the floor reached with it.
-pub data Arrival { time: Instant, era: Int, extent: Extent }
+// A choice `ends_a_pause` unless it was made while growth was held, with edges still waiting.
+pub data Arrival { time: Instant, era: Int, extent: Extent, ends_a_pause: Bool }
 
 // The tiles that a person may pick from, and when they began to glow.
 pub data Offer { tiles: List<Tile>, since: Instant }
@@ -222,8 +223,9 @@ pub fn World.choose(edit self, tile: Tile) {
   claim if (old self).offers(tile) { @has_chosen(tile, old @growth) }
   claim @has_chosen(tile, old @growth) or identical(self, old self)
 
+  was_paused = @growth.backlog() == 0
   if not @growth.choose(tile) { return }
-  record_arrival(edit @arrivals, @growth, @time)
+  record_arrival(edit @arrivals, @growth, @time, ends_a_pause: was_paused)
   @offer = none
   @end_inquiry()
   @rests_until = @time.plus(rest_seconds / 2)
@@ -368,9 +370,9 @@ fn World.rewind_toward(edit self, count: Int, seconds: F32) {
   if kept == count { @rewinds_to = none }
 }
 
-fn record_arrival(edit arrivals: List<Arrival>, growth: Growth, time: Instant) {
+fn record_arrival(edit arrivals: List<Arrival>, growth: Growth, time: Instant, ends_a_pause: Bool = false) {
   extent = extent_of(arrivals).including(center_of(growth.tiles()[arrivals.size]))
-  arrivals.push(Arrival { time, era: growth.decisions.size, extent })
+  arrivals.push(Arrival { time, era: growth.decisions.size, extent, ends_a_pause })
 }
 
 fn extent_of(arrivals: [Arrival]) -> Extent { arrivals.last()?.extent else Extent {} }
