@@ -52,8 +52,9 @@ These are proved, of calls that return.
 **Choosing, taking back and tracing**
 
 - Tiles glow only when growth has paused or is held, and always do by the next frame. They're just those that fit on an open edge, or none once either shape has run out.
-- Picking a glowing tile lays it, and nothing else, as the next choice.
+- Picking a glowing tile lays it, and nothing else, as the next choice. No other tile can be picked.
 - Take back aims at the latest choice that's still standing. Each frame lifts some of the newest tiles, until just those from before that choice are left, with their causes, decisions and holes.
+- No click on the picture, pick, aim or trace starts or stops taking back, or holds growth or lets it go. Tracing by a key never changes the floor.
 - A trace blames a tile only for what came after it, and lists just the choices that it has reached.
 
 **Clicks**

@@ -49,7 +49,9 @@ view Picture() {
     on.pointerenter={session.point(event)}
     on.pointerleave={session.leave()}
     on.wheel.prevent={session.drag(gestures.wheel(event, always_zooms: true))}
-    on.keydown={if event.key == "Enter" { session.trace_at_crosshair() } else { session.steer(event) }}
+    on.keydown={
+      if event.key == "Enter" { session.trace_at_crosshair() } else { session.steer(event) }
+    }
   ></canvas>
   <span class="crosshair" style.left="{@crosshair.x}px" style.top="{@crosshair.y}px"></span>
 }

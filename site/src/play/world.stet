@@ -63,6 +63,9 @@ pub type World {
     @inquiry is none and 0 <= count < @growth.origins.size and @growth.origins[count] is :chosen(_)
   }
   claim every pub method except [tap, choose, step] { identical(@growth, old @growth) }
+  // Nothing else that a person does can start or stop taking back, or hold growth or let it go.
+  claim every pub method except [take_back, take_back_from, step] { @rewinds_to == old @rewinds_to }
+  claim every pub method except [toggle_hold] { @is_held == old @is_held }
 
 spec fn eras_are_true(arrivals: [Arrival], decisions: [TileId]) -> Bool {
   every id, arrival in arrivals {
@@ -209,9 +212,7 @@ pub fn World.trace_first_hole(edit self) {
 
 pub fn World.end_inquiry(edit self) { @inquiry = none }
 
-pub spec fn World.offers(self, tile: Tile) -> Bool {
-  @offer is some(offer) and offer.tiles.has(tile)
-}
+pub fn World.offers(self, tile: Tile) -> Bool { @offer is some(offer) and offer.tiles.has(tile) }
 
 // The floor is as it was `before`, but for this tile, which is the latest choice.
 pub spec fn World.has_chosen(self, tile: Tile, before: Growth) -> Bool {
@@ -220,11 +221,15 @@ pub spec fn World.has_chosen(self, tile: Tile, before: Growth) -> Bool {
 }
 
 pub fn World.choose(edit self, tile: Tile) {
-  claim if (old self).offers(tile) { @has_chosen(tile, old @growth) }
-  claim @has_chosen(tile, old @growth) or identical(self, old self)
+  claim if (old self).offers(tile) {
+    @has_chosen(tile, old @growth)
+  } else {
+    identical(self, old self)
+  }
 
+  if not @offers(tile) { return }
   was_paused = @growth.backlog() == 0
-  if not @growth.choose(tile) { return }
+  _ = @growth.choose(tile)  // A glowing tile is never refused.
   record_arrival(edit @arrivals, @growth, @time, ends_a_pause: was_paused)
   @offer = none
   @end_inquiry()
@@ -233,6 +238,8 @@ pub fn World.choose(edit self, tile: Tile) {
 
 // While growth is held, every tile that fits is on offer, so a person can lay several in a row.
 pub fn World.toggle_hold(edit self) {
+  claim @is_held != old @is_held
+
   @is_held = not @is_held
   if not @is_held and @growth.backlog() > 0 { @offer = none }
 }
@@ -296,8 +303,6 @@ pub fn World.step(edit self, seconds: F32) {
   } else {
     has_grown(old @growth, @growth) and @rewinds_to is none
   }
-
-  claim @is_held == old @is_held
 
   // Once growth has stopped, the choices glow.
   claim if @has_stopped() { @offer is not none }
@@ -370,7 +375,12 @@ fn World.rewind_toward(edit self, count: Int, seconds: F32) {
   if kept == count { @rewinds_to = none }
 }
 
-fn record_arrival(edit arrivals: List<Arrival>, growth: Growth, time: Instant, ends_a_pause: Bool = false) {
+fn record_arrival(
+  edit arrivals: List<Arrival>,
+  growth: Growth,
+  time: Instant,
+  ends_a_pause: Bool = false,
+) {
   extent = extent_of(arrivals).including(center_of(growth.tiles()[arrivals.size]))
   arrivals.push(Arrival { time, era: growth.decisions.size, extent, ends_a_pause })
 }

@@ -46,6 +46,15 @@ test "a tap lays nothing far from a choice, or while tiles are still coming" {
   expect world.growth.decisions.size == 1
 }
 
+test "a tile that fits can't be chosen while it isn't glowing" {
+  var world = settled(:flower)
+  (first, second) = (offered(world)[0], offered(world)[57])
+  world.choose(first)
+  expect world.growth.floor.patch.fits(second)
+  world.choose(second)
+  expect world.growth.decisions.size == 1
+}
+
 test "taking back twice in a row undoes two choices, even while tiles are still coming" {
   var world = settled(:flower)
   first_offer = Set.of(offered(world))
