@@ -14,6 +14,14 @@ Press `?` for the keys. Once Tab has reached the picture, the arrows move the fl
     stet prove    # proves the claims
     stet test     # runs the tests, some of them in Chromium
 
+## Open questions
+
+The spec doesn't settle these. Each says what the page does today.
+
+- **Should the page ask before it drops a floor, or save it?** A reload, Start over and a change of seed each drop it at once. While the Seed list has the focus, an arrow key, S or O changes the seed.
+- **Should a held key repeat?** They all do. So holding Z takes back one choice after another, with no way to redo them, and holding H flips the hold on and off.
+- **Should Undo from choice N go back until the floor is sound?** It takes back from the latest choice that this one hole was traced to. Earlier choices may disagree too, and then holes stay or come back. That's common when many tiles were laid by hand.
+
 ## Clicks
 
 While a tile's side is drawn 20 pixels long or more, a click or tap acts on what it's on:
@@ -25,7 +33,7 @@ While a tile's side is drawn 20 pixels long or more, a click or tap acts on what
 
 Smaller tiles are hard to hit. So below 20 pixels, a click goes to a dot that's near, or else to a hole that's near, and only then to the tile that it's on. A loupe shows the choice.
 
-At any zoom, the pointer previews a tile just when a click there would lay it, and the keys reach and lay every choice. Nothing can be traced while tiles are being taken back.
+At any zoom, the pointer previews a tile just when a click there would lay it, and the keys reach and lay every choice. They bring the one that they aim at into view, and keep to it however the view moves. Nothing can be traced while tiles are being taken back.
 
 ## The rules
 
@@ -71,11 +79,12 @@ These are only tested:
 
 - Whole-number geometry agrees with the real thing. The proofs above compare heights in which two Fibonacci numbers stand for the golden ratio, and a test covers every difference that coordinates can have.
 - The eight ways are the right eight. They're compared with a tiling that's made by de Bruijn's pentagrid.
-- Steps of growth are taken as time passes.
+- Steps of growth are taken as time passes, at the same pace however long the floor has been open.
 - Each dead edge is marked only once, and those that meet are counted as one hole. That's tried on floors that pause with holes, and on full ones.
 - The tiles that a hole is traced to are enough to force that hole again on an empty floor. They may include choices that were harmless in themselves.
 - The rest of the rules for clicks: which spot is under a pixel, where there's gold, which dot or hole is nearest, and what counts as a near miss. All but the first are compared with a plain model.
-- Each button and key does its own job.
+- Each button and key does its own job, and the shortcuts work whichever kind of control has the focus. Keys alone can trace what a click can.
+- The panel says that choices forced some tiles only if the first of them was made at a pause. Otherwise it says that the tiles came after them.
 - All that's drawn and said. Page tests look in the picture for tiles, marks, choices, gold, threads and the loupe, and read the panel. They see that it's drawn afresh when a new floor or trace has as many tiles as the last. They use a software GPU, and the page hasn't been tried on a real one.
 
 ## The code
