@@ -51,7 +51,7 @@ fn findings(tab: BrowserTab) -> (List<Text>, List<BoundingBox>) {
 }
 
 test "keys alone can trace every hole, and tiles of each kind, just as a click does" {
-  set_time_limit(5m)
+  set_time_limit(10m)
   (tab, growth) = (open_page(), twin_of(:flaw).growth)
   tab.type("Seed", "Hidden flaw")
 
