@@ -1,5 +1,7 @@
 import test_tabs { BrowserTab, css, wait }
-import ./looking { open_page }
+import ./looking { click_at, open_page, open_with_ten_choices, twin_of }
+import ./play/helpers { offered }
+import ./play/places { center_of }
 
 with test_tabs
 
@@ -48,4 +50,56 @@ test "wherever the focus is, each key does its job, and leaves the seed and the 
     expect_its_job(tab, control, command)
     expect tab.value("Seed") == "flaw" and tab.value("Glaze") == "by_choice"
   }
+}
+
+fn keep_down(tab: BrowserTab, key: Str, repeats: Int) {
+  tab.key_down(key)
+  for _ in 0..repeats {
+    wait(100ms)
+    tab.key_repeat(key)
+  }
+
+  tab.key_up(key)
+  wait(300ms)
+}
+
+test "Z, or Enter on Take back, takes back one choice for each press, however long or quick" {
+  set_time_limit(5m)
+  tab = open_with_ten_choices()
+  keep_down(tab, "z", 12)
+  expect choices_made(tab) == 9
+
+  tab.press("z")
+  tab.press("z")
+  wait(300ms)
+  expect choices_made(tab) == 7
+
+  tab.focus("Take back")
+  keep_down(tab, "enter", 12)
+  expect choices_made(tab) == 6
+}
+
+test "R or L lays one tile however long it's kept down, and H lets go once" {
+  set_time_limit(5m)
+  tab = open_with_ten_choices()
+  keep_down(tab, "r", 12)
+  expect choices_made(tab) == 11
+
+  tab.press("n")
+  keep_down(tab, "l", 12)
+  expect choices_made(tab) == 12
+
+  keep_down(tab, "h", 1)
+  expect tab.attribute("Hold growth", "aria-pressed") == "false"
+}
+
+test "N that's kept down through three repeats aims at the fourth glowing tile" {
+  set_time_limit(5m)
+  (tab, twin) = (open_page(), twin_of(:flower))
+  wait(11s)
+  tab.press("h")
+  keep_down(tab, "n", 3)
+  tab.press("l")
+  click_at(tab, twin.camera, center_of(offered(twin)[3]))
+  expect tab.texts(css("h2")) == ["This is choice 1."]
 }

@@ -86,3 +86,21 @@ pub fn rightmost_choice(world: World) -> Tile {
 pub fn spot_inside(edge: Edge) -> Vec2 {
   middle_of(edge) + step_of(edge.direction).perpendicular() * 0.08
 }
+
+// Lays the glowing tile that N comes to at this press, when nothing was aimed at before.
+pub fn lay_by_keys(tab: BrowserTab, presses: Int) {
+  tab.fire_event(css("canvas"), "pointerleave")
+  for _ in 0..presses { tab.press("n") }
+  tab.press("l")
+  wait(200ms)
+}
+
+// One tile with ten more laid by hand, and growth still held. The sixth makes a hole certain.
+pub fn open_with_ten_choices() -> BrowserTab {
+  tab = open_page()
+  tab.type("Seed", "One tile")
+  wait(3s)
+  tab.press("h")
+  for presses in [4, 9, 10, 8, 13, 6, 14, 2, 13, 17] { lay_by_keys(tab, presses) }
+  tab
+}
