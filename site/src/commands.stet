@@ -1,6 +1,7 @@
 // What the keys do, and the help that lists them.
 import widgets/dialog
 import widgets/shortcuts { Command }
+import ./play/world { World }
 import ./session
 
 type Action =
@@ -37,6 +38,14 @@ pub fn press(event: KeyEvent) {
   // The page has no field to type in. A list counts as one, and would pick the seed or the glaze
   // that begins with the letter.
   pressed = @listener.press(KeyEvent { ..event, in_text_field: false }, commands) else return
+  obey(pressed, event)
+}
+
+fn obey(pressed: Action, event: KeyEvent) {
+  // One press makes a choice, takes one back or flips the hold once at most, however long it lasts.
+  claim World.choose.calls.size + World.take_back_from.calls.size + World.toggle_hold.calls.size
+    <= if event.repeat { 0 } else { 1 }
+
   match pressed {
     :aim_next => session.aim_along(1)
     :aim_previous => session.aim_along(-1)

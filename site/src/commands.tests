@@ -1,5 +1,5 @@
 import test_tabs { BrowserTab, css, wait }
-import ./looking { click_at, open_page, open_with_ten_choices, twin_of }
+import ./looking { click_at, lay_by_keys, open_page, open_with_ten_choices, twin_of }
 import ./play/helpers { offered }
 import ./play/places { center_of }
 
@@ -102,4 +102,40 @@ test "N that's kept down through three repeats aims at the fourth glowing tile" 
   tab.press("l")
   click_at(tab, twin.camera, center_of(offered(twin)[3]))
   expect tab.texts(css("h2")) == ["This is choice 1."]
+}
+
+test "once a key has had its effect, keeping it down changes nothing that the panel shows" {
+  set_time_limit(5m)
+  tab = open_page()
+  tab.type("Seed", "Sun")
+  tab.press("h")
+  wait(200ms)
+  for _ in 0..4 { lay_by_keys(tab, 1) }
+
+  // On the list of seeds, a repeat that was left to the browser would sow another.
+  tab.focus(each("Seed", css("canvas")))
+  for command in commands.filter(command => command.id != :help) {
+    if command.id == :hold { tab.press("h") }
+    expect_idle_repeats(tab, command.keys)
+  }
+
+  tab.press("h")
+  for button in ["Hold growth", "Random pick", "Take back", "Start over", "How it works"] {
+    tab.focus(button)
+    expect_idle_repeats(tab, "enter")
+  }
+}
+
+// The key has to leave the floor at rest, so growth is let go just before one that holds it.
+fn expect_idle_repeats(tab: BrowserTab, key: Str) {
+  tab.key_down(key)
+  wait(3s)
+  shown = tab.screen()
+  for _ in 0..3 {
+    tab.key_repeat(key)
+    wait(200ms)
+    expect tab.screen() == shown
+  }
+
+  tab.key_up(key)
 }
