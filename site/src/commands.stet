@@ -35,6 +35,9 @@ var shows_help = false
 pub fn show_help() { @shows_help = true }
 
 pub fn press(event: KeyEvent) {
+  // The browser would click the button that has the focus again at each repeat.
+  if event.repeat and event.key == "Enter" and not event.in_text_field { event.prevent_default() }
+
   // The page has no field to type in. A list counts as one, and would pick the seed or the glaze
   // that begins with the letter.
   pressed = @listener.press(KeyEvent { ..event, in_text_field: false }, commands) else return
@@ -46,6 +49,7 @@ fn obey(pressed: Action, event: KeyEvent) {
   claim World.choose.calls.size + World.take_back_from.calls.size + World.toggle_hold.calls.size
     <= if event.repeat { 0 } else { 1 }
 
+  if event.repeat and pressed is :pick_aimed | :pick_at_random | :hold | :take_back { return }
   match pressed {
     :aim_next => session.aim_along(1)
     :aim_previous => session.aim_along(-1)
