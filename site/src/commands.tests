@@ -139,3 +139,15 @@ fn expect_idle_repeats(tab: BrowserTab, key: Str) {
 
   tab.key_up(key)
 }
+
+test "quick presses each count, on the keys and on Random pick" {
+  set_time_limit(5m)
+  tab = open_page()
+  wait(2s)
+  for key in ["h", "r", "r", "n", "l", "l"] { tab.press(key) }
+  expect choices_made(tab) == 4
+
+  tab.focus("Random pick")
+  for _ in 0..2 { tab.press("enter") }
+  expect choices_made(tab) == 6
+}

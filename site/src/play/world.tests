@@ -87,6 +87,16 @@ test "nothing is forced while growth is held, and tiles that were laid far apart
   expect world.gilded_at.size == world.growth.holes.edges.size
 }
 
+test "growth can be held and two tiles laid, all before the next frame" {
+  var world = World(:flower)
+  world.toggle_hold()
+  for _ in 0..2 {
+    world.choose(offered(world).first() else panic("nothing glows"))
+  }
+
+  expect world.growth.decisions.size == 2
+}
+
 test "aiming along the offer visits every choice once" {
   var world = settled(:flower), visited = Set<Tile>()
   for _ in 0..offered(world).size {
