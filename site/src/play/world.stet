@@ -66,6 +66,12 @@ pub type World {
   // Nothing else that a person does can start or stop taking back, or hold growth or let it go.
   claim every pub method except [take_back, take_back_from, step] { @rewinds_to == old @rewinds_to }
   claim every pub method except [toggle_hold] { @is_held == old @is_held }
+  // Nothing leaves a held floor to wait a frame for its glow, so no press is too quick to count.
+  claim every pub method {
+    if @is_held and @rewinds_to is none and @offer is none {
+      old @is_held and old @rewinds_to is none and old @offer is none
+    }
+  }
 
 spec fn eras_are_true(arrivals: [Arrival], decisions: [TileId]) -> Bool {
   every id, arrival in arrivals {
