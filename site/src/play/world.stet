@@ -240,6 +240,7 @@ pub fn World.choose(edit self, tile: Tile) {
   @offer = none
   @end_inquiry()
   @rests_until = @time.plus(rest_seconds / 2)
+  @offer_if_stopped()
 }
 
 // While growth is held, every tile that fits is on offer, so a person can lay several in a row.
@@ -248,6 +249,7 @@ pub fn World.toggle_hold(edit self) {
 
   @is_held = not @is_held
   if not @is_held and @growth.backlog() > 0 { @offer = none }
+  @offer_if_stopped()
 }
 
 // Takes back the latest choice that isn't being taken back already.
@@ -320,17 +322,17 @@ pub fn World.step(edit self, seconds: F32) {
     @grow(seconds)
   }
 
-  has_paused = (@is_held or @growth.backlog() == 0) and @rewinds_to is none
-  if has_paused and @offer is none { @make_offer() }
-
+  @offer_if_stopped()
   if edit @inquiry is some(inquiry) { inquiry.step(@growth, seconds) }
   @camera.follow(extent_of(@arrivals), seconds)
 }
 
-fn World.make_offer(edit self) {
-  proved require @has_stopped()
-  claim identical(self, World { ..old self, offer: @offer }) and @offer is not none
+fn World.offer_if_stopped(edit self) {
+  claim identical(self, World { ..old self, offer: @offer })
+  claim if @has_stopped() { @offer is not none }
 
+  has_stopped = (@is_held or @growth.backlog() == 0) and @rewinds_to is none
+  if not has_stopped or @offer is not none { return }
   middle = extent_of(@arrivals).middle()
   clockwise = @growth.choices().sorted_by(tile => {
     offset = center_of(tile) - middle
