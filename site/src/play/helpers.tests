@@ -29,3 +29,18 @@ pub fn gone_wrong() -> World {
 
   world
 }
+
+// Lays the tile that's at this place in the offer, counting from 1.
+pub fn lay(edit world: World, place: Int) { world.choose(offered(world)[place - 1]) }
+
+pub fn run_until_pause(edit world: World) {
+  while world.offer is none { world.step(0.05) }
+}
+
+// Holds growth, lays these tiles, lets go, and waits for a hole.
+pub fn lay_by_hand(edit world: World, places: [Int]) {
+  world.toggle_hold()
+  for place in places { lay(edit world, place) }
+  world.toggle_hold()
+  while world.growth.holes.edges.is_empty() { world.step(0.05) }
+}
