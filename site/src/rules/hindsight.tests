@@ -1,0 +1,35 @@
+import ./growing { after_choosing, flawed_pauses, grow, paused_with_holes, wrong_turn }
+import ./seeds { Seed }
+
+fn culprit_of(growth: Growth, steps_at_a_time: Int) -> Culprit? {
+  var hindsight = Hindsight(growth)
+  while hindsight.culprit() is none { hindsight.search(steps_at_a_time) }
+  hindsight.culprit()
+}
+
+test "the wrong turn is found at any pace, and whatever was chosen after it" {
+  var growth = after_choosing(wrong_turn)
+  for _ in 0..each(0, 3) { expect growth.choose(growth.choices()[0]) }
+  expect culprit_of(growth, each(1, 100, 1_000_000)) == some(:choice(4))
+}
+
+test "a flawed seed is the culprit, with choices or without" {
+  var growth = Growth(Seed.flaw.tiles())
+  for _ in 0..each(0, 1, 3) { expect growth.choose(growth.choices()[0]) }
+  grow(edit growth)
+  expect culprit_of(growth, 100) == some(:seed)
+}
+
+test "on a floor that pauses with holes, the culprit is the first choice that grows into one" {
+  game = each(flawed_pauses)
+  growth = paused_with_holes(game)
+  var by_hand = Growth(Seed.lone.tiles())
+  for id in growth.decisions {
+    expect by_hand.choose(growth.tiles()[id])
+    var left_alone = copy by_hand
+    grow(edit left_alone)
+    if left_alone.holes.count() > 0 { break }
+  }
+
+  expect culprit_of(growth, 100) == some(:choice(by_hand.decisions.size))
+}
