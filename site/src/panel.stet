@@ -23,8 +23,9 @@ pub view Panel() {
 }
 
 view Verdict() {
+  if session.report.verdict is some(verdict) { <p class="verdict">{verdict}</p> }
   <div class="row">
-    if session.report.suspect is some(number) {
+    if session.report.fatal_choice is some(number) {
       <button class="small primary" on.click={session.take_back_from(number)}>
         "Undo from choice {number}"
       </button>

@@ -1,13 +1,26 @@
 // What the page says about the world, in words.
 import ../rules/growth { Growth }
+import ../rules/hindsight { Culprit }
 import ./inquiry { Inquiry }
 import ./world { World }
 
-// `suspect` is the latest of the choices that a hole has been traced to.
-pub data Report { headline: Text, advice: Text, suspect: Int? = none }
+// The trace of a hole also has a `verdict` on where the floor went wrong, which may name a choice.
+pub data Report { headline: Text, advice: Text, verdict: Text? = none, fatal_choice: Int? = none }
 
 pub fn report_of(world: World) -> Report {
-  if world.inquiry is some(inquiry) { return findings_of(inquiry, world.growth) }
+  if world.inquiry is some(inquiry) {
+    findings = findings_of(inquiry, world.growth)
+    if inquiry.ancestry.subject is :tile(_) { return findings }
+
+    // The verdict waits for the trace, whose words would move the Undo button as they came.
+    culprit = if inquiry.ancestry.is_complete() { world.hindsight?.culprit() } else { none }
+    return Report {
+      ..findings,
+      verdict: verdict_on(culprit),
+      fatal_choice: if culprit is some(:choice(number)) { number } else { none },
+    }
+  }
+
   if world.rewinds_to is not none {
     return Report { headline: "Taking back…", advice: "These tiles return to the stock." }
   }
@@ -85,10 +98,14 @@ fn findings_of(inquiry: Inquiry, growth: Growth) -> Report {
   if not ancestry.is_complete() { return Report { headline, advice: "Tracing its causes…" } }
 
   sources = named(inquiry.threads.any(thread => thread.origin == :seed), choices)
-  Report {
-    headline,
-    advice: "The lit tiles lead back to {sources}.",
-    suspect: if is_hole { choices.last() } else { none },
+  Report { headline, advice: "The lit tiles lead back to {sources}." }
+}
+
+fn verdict_on(culprit: Culprit?) -> Text {
+  match culprit {
+    none => "Still looking for where the floor went wrong…"
+    some(:seed) => "The seed alone leads to a hole."
+    some(:choice(number)) => "Choice {number} was the first to make a hole certain."
   }
 }
 

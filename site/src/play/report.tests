@@ -86,14 +86,18 @@ test "a tap on a tile says where it came from" {
   expect report_of(world) == Report { headline, advice }
 }
 
-test "a tap on a hole names a suspect, and taking that back mends the floor" {
+test "a tap on a hole names the fatal choice, and taking that back mends the floor" {
   var world = gone_wrong()
   expect report_of(world).advice.starts_with("Gold fills the holes")
   world.tap(world.camera.pixel_of(middle_of(world.growth.holes.edges[0].edge)))
-  expect report_of(world)
-    == Report { headline: "No tile fits here.", advice: "Tracing its causes…" }
+  expect report_of(world) == Report {
+    headline: "No tile fits here.",
+    advice: "Tracing its causes…",
+    verdict: "Still looking for where the floor went wrong…",
+  }
+
   run_for(edit world, 4)
-  expect report_of(world).suspect == 4
+  expect report_of(world).fatal_choice == 4
 
   world.take_back_from(4)
   run_for(edit world, 5)

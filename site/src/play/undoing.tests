@@ -1,8 +1,9 @@
 // Which choice the panel offers to undo from, and what comes of doing so.
 import random
+import shading { Vec2 }
 import ../rules/growth { Growth }
 import ../rules/seeds { Seed }
-import ./helpers { lay, lay_by_hand, offered, run_for, run_until_pause, settled }
+import ./helpers { lay, lay_by_hand, offered, run_for, run_until_pause, settled, tap_on }
 import ./report { Report, report_of }
 import ./world { World }
 
@@ -52,7 +53,8 @@ test "Undo goes back to the first choice that made a hole certain, named by the 
   var world = settled(case.seed)
   lay_by_hand(edit world, case.places)
   report = findings(edit world)
-  expect report.advice.ends_with("{case.sources}.") and report.suspect == case.fatal
+  expect report.advice.ends_with("{case.sources}.") and report.fatal_choice == case.fatal
+  expect report.verdict == "Choice {case.fatal} was the first to make a hole certain."
   expect counts_after_undo(edit world, case.fatal) == (case.laid, case.fatal - 1, 0)
 }
 
@@ -60,7 +62,66 @@ test "a choice isn't offered for undoing if the seed alone leads to a hole" {
   var world = World(:flaw)
   lay_by_hand(edit world, [11])
   report = findings(edit world)
-  expect report.advice.ends_with("choice 1.") and report.suspect is none
+  expect report.advice.ends_with("choice 1.") and report.fatal_choice is none
+  expect report.verdict == "The seed alone leads to a hole."
+}
+
+test "every hole gives the same answer, and a tile gives none" {
+  set_time_limit(5m)
+  var world = settled(:flower)
+  lay_by_hand(edit world, cases[1].places)
+  run_for(edit world, 3)
+  world.toggle_hold()
+  run_for(edit world, 2)
+  expect world.growth.holes.count() > 1
+  world.camera.drag(Vec2.zero(), Vec2.zero(), 5)
+  for drop in world.drops() {
+    var afresh = copy world
+    afresh.trace_at(world.camera.pixel_of(drop.center))
+    run_for(edit afresh, 3)
+    expect report_of(afresh).fatal_choice == 2
+  }
+
+  expect findings(edit world).fatal_choice == 2
+  tap_on(edit world, world.growth.tiles()[400])
+  run_for(edit world, 3)
+  expect report_of(world).headline == "Only this tile fitted."
+  expect report_of(world).verdict is none and report_of(world).fatal_choice is none
+}
+
+test "a floor that's undone and goes wrong in another way gets another answer" {
+  set_time_limit(5m)
+  var world = settled(:flower)
+  for case in cases[1..] {
+    lay_by_hand(edit world, case.places)
+    expect findings(edit world).fatal_choice == case.fatal
+    expect counts_after_undo(edit world, 1) == (300, 0, 0)
+  }
+}
+
+test "on a full floor, the search takes many frames, says so, and changes nothing" {
+  set_time_limit(5m)
+  var world = settled(:lone)
+  for place in [1, 9, 8, 52, 53, 22] {
+    lay(edit world, place)
+    run_until_pause(edit world)
+  }
+
+  full = copy world.growth
+  expect (full.tiles().size, full.holes.count()) == (28_657, 79)
+  world.trace_first_hole()
+  for _ in 0..10 {
+    world.step(0.05)
+    expect world.hindsight is some(hindsight) and hindsight.culprit() is none
+    expect report_of(world).verdict == "Still looking for where the floor went wrong…"
+    expect report_of(world).fatal_choice is none
+  }
+
+  run_for(edit world, 3)
+  expect report_of(world).fatal_choice == 6
+  expect world.growth.tiles() == full.tiles() and world.growth.floor.stock == full.floor.stock
+  expect world.growth.holes.edges == full.holes.edges
+  expect counts_after_undo(edit world, 6) == (165, 5, 0)
 }
 
 // Left to grow with no further choices, the floor has a hole or comes to one.
@@ -104,7 +165,7 @@ test "however a floor was made, Undo leaves no hole to come, and takes back no m
   if world.growth.holes.edges.is_empty() { return }
   if is_held { world.toggle_hold() }
   first = floors.find_where(comes_to_a_hole) else panic("the last has come to one")
-  expect findings(edit world).suspect == if first == 0 { none } else { some(first) }
+  expect findings(edit world).fatal_choice == if first == 0 { none } else { some(first) }
   if first == 0 { return }
 
   world.take_back_from(first)

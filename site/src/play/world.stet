@@ -2,6 +2,7 @@
 import shading { Vec2 }
 import ../rules/ancestry { Subject }
 import ../rules/growth { Growth, is_choice, the_earliest_come_first }
+import ../rules/hindsight { Hindsight }
 import ../rules/patch { TileId }
 import ../rules/seeds { Seed }
 import ../rules/tile { Tile }
@@ -20,6 +21,7 @@ const rest_seconds = 0.7
 // These keep a frame short on a large floor.
 const most_steps_a_second = 7000
 const most_lifts_a_second = 15_000
+const search_steps_a_second = 20_000
 
 // When a tile was laid, how many choices had been made, and how far the floor reached with it.
 // A choice `ends_a_pause` unless it was made while growth was held, with edges still waiting.
@@ -35,6 +37,7 @@ type Aim = pointer(Vec2) | keys(Tile)
 type Target = lay(Tile) | trace(Subject)
 
 // `offer` is none while growth goes on, and `steps_due` is what's left over of a step of growth.
+// `hindsight` outlasts a trace, since only taking back can change where the floor went wrong.
 pub type World {
   pub readonly growth: Growth,
   pub readonly arrivals: List<Arrival> = [],
@@ -43,6 +46,7 @@ pub type World {
   pub readonly time: Instant = beginning,
   pub readonly offer: Offer? = none,
   pub readonly inquiry: Inquiry? = none,
+  pub readonly hindsight: Hindsight? = none,
   pub readonly rewinds_to: Int? = none,
   pub readonly is_held: Bool = false,
   aim: Aim? = none,
@@ -275,6 +279,7 @@ pub fn World.take_back_from(edit self, number: Int) {
   claim @rewinds_to is some(count) and @growth.origins[count] == :chosen(number)
 
   @end_inquiry()
+  @hindsight = none
   @rewinds_to = Int(@growth.decisions[number - 1])
   @offer = none
 }
@@ -324,7 +329,17 @@ pub fn World.step(edit self, seconds: F32) {
 
   @offer_if_stopped()
   if edit @inquiry is some(inquiry) { inquiry.step(@growth, seconds) }
+  if @inquiry?.ancestry.subject is some(:hole(_)) { @look_for_the_culprit(seconds) }
   @camera.follow(extent_of(@arrivals), seconds)
+}
+
+fn World.look_for_the_culprit(edit self, seconds: F32) {
+  claim identical(self, World { ..old self, hindsight: @hindsight })
+
+  if @hindsight is none { @hindsight = Hindsight(@growth) }
+  if edit @hindsight is some(hindsight) {
+    hindsight.search((search_steps_a_second * seconds).to_int_clamped())
+  }
 }
 
 fn World.offer_if_stopped(edit self) {
