@@ -45,4 +45,6 @@ canvas:focus-visible + .crosshair { display: block; }
 /* The seed's pin hangs the other way, so that it doesn't cover the first choice's. */
 .pin.seed { translate: -100% 0; border-radius: 12px 0 12px 12px; }
 
+.pin.fatal { padding: 1px 9px; border-color: white; background: #c4162c; color: white; font-size: 1rem; }
+
 dialog p { color: inherit; }

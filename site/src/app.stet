@@ -1,8 +1,10 @@
 // The page: a canvas that fills the window, with a panel over one side of it.
 import browser
+import shading { Vec2 }
 import extra/gestures
 import ./commands { Help }
 import ./panel { Panel }
+import ./play/places { center_of }
 import ./rules/growth { Growth }
 import ./session
 
@@ -56,19 +58,28 @@ view Picture() {
   <span class="crosshair" style.left="{@crosshair.x}px" style.top="{@crosshair.y}px"></span>
 }
 
-// A label at the start of each of an inquiry's threads.
+// A label at the start of each of an inquiry's threads. The fatal choice has one whether or not a
+// thread reaches it, which comes last so that it's on top.
 view Pins() {
   inquiry = session.world.inquiry else return
+  fatal = session.report.fatal_choice
 
   for k, thread in inquiry.threads key k {
-    pixel = session.world.camera.pixel_of(thread.places[0])
-    <span
-      class="pin"
-      class.seed={thread.origin == :seed}
-      style.left="{pixel.x}px"
-      style.top="{pixel.y}px"
-    >
-      if thread.origin is :chosen(number) { "{number}" } else { "Seed" }
-    </span>
+    if thread.origin is :chosen(number) {
+      if number != fatal { <Pin place={thread.places[0]} label="{number}"/> }
+    } else {
+      <Pin place={thread.places[0]} label="Seed" class="seed"/>
+    }
   }
+
+  if fatal is some(number) {
+    tile = session.world.growth.tiles()[session.world.growth.decisions[number - 1]]
+    <Pin place={center_of(tile)} label="{number}" class="fatal"/>
+  }
+}
+
+view Pin(place: Vec2, label: Str, ...span) {
+  pixel = session.world.camera.pixel_of(place)
+
+  <span class="pin" style.left="{pixel.x}px" style.top="{pixel.y}px" ...>{label}</span>
 }

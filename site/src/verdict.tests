@@ -1,0 +1,74 @@
+// What the page shows of where a floor went wrong.
+import test_tabs { BrowserTab, becomes_true, css, wait }
+import ./looking { lay_by_keys, open_page, open_with_ten_choices }
+
+with test_tabs
+
+fn let_go_and_trace(tab: BrowserTab) {
+  tab.press("h")
+  expect becomes_true(10s, () => tab.count(css("dd.gold")) == 1)
+  tab.press("t")
+  wait(2s)
+}
+
+test "the fatal choice is named and pinned though no thread reaches it, and Undo mends the floor" {
+  set_time_limit(5m)
+  tab = open_with_ten_choices()
+  let_go_and_trace(tab)
+  expect tab.texts(css(".report p")) == [
+    "The lit tiles lead back to choices 3, 7 and 10.",
+    "Choice 6 was the first to make a hole certain.",
+  ]
+  expect tab.texts(css(".pin:not(.fatal)")).sorted() == ["10", "3", "7"]
+  expect tab.texts(css(".pin.fatal")) == ["6"]
+
+  // It's drawn over the others, since it comes last, and it's taller than any of them.
+  expect tab.texts(css(".pin")).last() == "6"
+  height = tab.bounding_box(css(".pin.fatal")).height
+  expect tab.bounding_boxes(css(".pin:not(.fatal)")).all(box => box.height < height)
+
+  tab.click("Undo from choice 6")
+  wait(5s)
+  expect tab.texts(css("dl div"))[..3] == ["Laid 99", "Choices 5", "Holes 0"]
+  expect tab.count(css(".pin")) == 0 and not tab.is_disabled("Random pick")
+}
+
+test "a flawed seed is blamed, with no fatal pin and no Undo" {
+  set_time_limit(5m)
+  tab = open_page()
+  tab.type("Seed", "Hidden flaw")
+  tab.press("h")
+  lay_by_keys(tab, 11)
+  let_go_and_trace(tab)
+  [sources, verdict] = tab.texts(css(".report p")) else panic("there should be two sentences")
+  expect sources.ends_with("choice 1.") and verdict == "The seed alone leads to a hole."
+  expect tab.texts(css(".report button")) == ["Done"] and tab.count(css(".pin.fatal")) == 0
+}
+
+test "on a full floor, the panel is still looking for a while, and the floor can be dragged" {
+  set_time_limit(10m)
+  tab = open_page()
+  tab.type("Seed", "One tile")
+  for presses in [1, 9, 8, 52, 53, 22] {
+    expect becomes_true(10s, () => not tab.is_disabled("Random pick"))
+    lay_by_keys(tab, presses)
+  }
+
+  expect becomes_true(2m, () => tab.is_visible("The stock has run out."))
+  counts = tab.texts(css("dl div"))
+  expect counts[..3] == ["Laid 28,657", "Choices 6", "Holes 79"]
+  tab.press("t")
+  tab.point_at(css("canvas"), 500.0, 300.0)
+  tab.pointer_down()
+  tab.point_at(css("canvas"), 560.0, 300.0)
+  tab.pointer_up()
+  expect not tab.is_disabled("See all") and tab.texts(css("dl div")) == counts
+  expect tab.is_visible("Still looking for where the floor went wrong…")
+  expect tab.texts(css(".report button")) == ["Done"]
+
+  expect becomes_true(10s, () => tab.is_visible("Undo from choice 6"))
+  expect tab.texts(css("dl div")) == counts and tab.texts(css(".pin", text: "6")) == ["6"]
+  tab.click("Undo from choice 6")
+  wait(6s)
+  expect tab.texts(css("dl div"))[..3] == ["Laid 165", "Choices 5", "Holes 0"]
+}
