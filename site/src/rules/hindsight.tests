@@ -1,3 +1,4 @@
+import random
 import ./growing { after_choosing, flawed_pauses, grow, paused_with_holes, wrong_turn }
 import ./seeds { Seed }
 
@@ -32,4 +33,27 @@ test "on a floor that pauses with holes, the culprit is the first choice that gr
   }
 
   expect culprit_of(growth, 100) == some(:choice(by_hand.decisions.size))
+}
+
+// Near the end of the stock, four tiles are laid by hand. With each luck is what comes of leaving
+// the floor after each one. A later choice can use up the stock before an earlier one's hole comes.
+test "growth that runs out without a hole counts as having none, and hides no earlier culprit" {
+  set_time_limit(5m)
+  (luck, has_hole) = each((7, [false, false, false, true]), (11, [false, true, false, true]))
+  var growth = Growth(Seed.ribbon.tiles()), rng = random.new(luck)
+  for _ in 0..5 {
+    grow(edit growth, most: 30_000)
+    expect growth.choose(growth.choices()[0])
+  }
+
+  grow(edit growth, most: 30_000)
+  for k in 0..4 {
+    expect growth.choose(rng.choice(growth.choices()) else panic("nothing is offered"))
+    var left_alone = copy growth
+    grow(edit left_alone, most: 30_000)
+    expect left_alone.floor.stock.is_spent() and (left_alone.holes.count() > 0) == has_hole[k]
+  }
+
+  grow(edit growth, most: 30_000)
+  expect culprit_of(growth, 333) == has_hole.find(true).map(k => Culprit.choice(6 + k))
 }
