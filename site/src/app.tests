@@ -199,8 +199,10 @@ test "a wrong choice's hole is traced by a thread across a dimmed floor, and can
   (pin, pinned) =
     (tab.bounding_box(css(".pin", text: "4")), twin.camera.pixel_of(center_of(wrong_turn[3])))
   expect (vec2(F32(pin.x), F32(pin.y + pin.height)) - pinned).length() < 2
-  expect tab.texts(css(".report p"))
-    == ["The lit tiles lead back to the seed and choices 1, 2, 3 and 4.", "Choice 4 was the first to make a hole certain."]
+  expect tab.texts(css(".report p")) == [
+    "The lit tiles lead back to the seed and choices 1, 2, 3 and 4.",
+    "Choice 4 was the first to make a hole certain.",
+  ]
 
   tab.click("Undo from choice 4")
   wait(5s)

@@ -1,6 +1,6 @@
 // What the page says about the world, in words.
 import ../rules/growth { Growth }
-import ../rules/hindsight { Culprit }
+import ../rules/hindsight { Culprit, is_culprit }
 import ./inquiry { Inquiry }
 import ./world { World }
 
@@ -8,6 +8,8 @@ import ./world { World }
 pub data Report { headline: Text, advice: Text, verdict: Text? = none, fatal_choice: Int? = none }
 
 pub fn report_of(world: World) -> Report {
+  claim if result.fatal_choice is some(number) { number >= 1 and is_culprit(world.growth, number) }
+
   if world.inquiry is some(inquiry) {
     findings = findings_of(inquiry, world.growth)
     if inquiry.ancestry.subject is :tile(_) { return findings }

@@ -2,7 +2,7 @@
 import shading { Vec2 }
 import ../rules/ancestry { Subject }
 import ../rules/growth { Growth, is_choice, the_earliest_come_first }
-import ../rules/hindsight { Hindsight }
+import ../rules/hindsight { Hindsight, has_gone_on_from }
 import ../rules/patch { TileId }
 import ../rules/seeds { Seed }
 import ../rules/tile { Tile }
@@ -65,6 +65,11 @@ pub type World {
   // Taking back stops just before a choice, and never lifts a tile from under a trace.
   claim if @rewinds_to is some(count) {
     @inquiry is none and 0 <= count < @growth.origins.size and @growth.origins[count] is :chosen(_)
+  }
+  // Only a floor with a hole is searched, and no answer outlasts the floor that it's about.
+  claim if @inquiry?.ancestry.subject is some(:hole(_)) { not @growth.holes.edges.is_empty() }
+  claim if @hindsight is some(hindsight) {
+    @rewinds_to is none and has_gone_on_from(@growth, hindsight.original)
   }
   claim every pub method except [tap, choose, step] { identical(@growth, old @growth) }
   // Nothing else that a person does can start or stop taking back, or hold growth or let it go.
@@ -334,6 +339,7 @@ pub fn World.step(edit self, seconds: F32) {
 }
 
 fn World.look_for_the_culprit(edit self, seconds: F32) {
+  proved require @subject() is some(:hole(_))
   claim identical(self, World { ..old self, hindsight: @hindsight })
 
   if @hindsight is none { @hindsight = Hindsight(@growth) }

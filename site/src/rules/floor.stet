@@ -1,7 +1,8 @@
 // The tiles that have been laid, and the stock that they came from. Other modules can only change a
 // Floor through these methods, so its claims hold whatever they do.
-import ./lattice { Edge, opposite }
-import ./patch { Patch, is_local_fit, is_open_edge }
+import ./lattice { Edge, Point, opposite }
+import ./patch { Patch, has_all_at, is_local_fit, is_open_edge }
+import ./rosette { rosettes }
 import ./stock { Stock, supply }
 import ./tile { Corner, Shape, Tile, next }
 
@@ -43,6 +44,15 @@ pub spec fn has_no_repeats(tiles: [Tile]) -> Bool {
   }
 }
 
+// The tiles that meet at any point are part of one rosette.
+spec fn meet_in_rosettes(tiles: [Tile]) -> Bool {
+  opaque
+
+  every point: Point {
+    any rosette in rosettes { has_all_at(rosette, tiles, point) }
+  }
+}
+
 pub type Floor { pub readonly patch: Patch, pub readonly stock: Stock }
   // No two tiles overlap.
   claim every later, tile in @patch.tiles {
@@ -58,6 +68,7 @@ pub type Floor { pub readonly patch: Patch, pub readonly stock: Stock }
   claim every later, tile in @patch.tiles {
     every earlier in 0..later { marks_match(tile, @patch.tiles[earlier]) }
   }
+  claim meet_in_rosettes(@patch.tiles)
   // An edge is a side of one tile at most.
   claim every later, tile in @patch.tiles {
     every earlier in 0..later {
@@ -68,7 +79,10 @@ pub type Floor { pub readonly patch: Patch, pub readonly stock: Stock }
   claim @stock.thick + @patch.tiles.count(tile => tile.shape == :thick) == supply(:thick)
   claim @stock.thin + @patch.tiles.count(tile => tile.shape == :thin) == supply(:thin)
 
-pub fn Floor.new() -> Floor { Floor { patch: Patch(), stock: Stock {} } }
+pub fn Floor.new() -> Floor {
+  proof no_tiles_meet_in_rosettes()
+  Floor { patch: Patch(), stock: Stock {} }
+}
 
 // Returns false if the tile doesn't fit, or if its shape has run out.
 pub fn Floor.lay(edit self, tile: Tile) -> Bool {
@@ -84,6 +98,7 @@ pub fn Floor.lay(edit self, tile: Tile) -> Bool {
     nothing_fits_on_a_covered_edge(@patch.tiles, tile, side)
   }
 
+  proof a_fit_meets_in_rosettes(@patch.tiles, tile)
   @stock.take_one(tile.shape)
   @patch.push(tile)
   true
@@ -98,6 +113,7 @@ pub fn Floor.lift(edit self) -> Tile? {
   }
 
   tile = try @patch.pop()
+  proof fewer_meet_in_rosettes(old @patch.tiles, @patch.tiles)
   @stock.put_back(tile.shape)
   tile
 }

@@ -2,28 +2,114 @@
 // first, and each time leaves the copy to grow. It goes a little at a time, so that a large floor
 // doesn't hold up a frame.
 import ./growth { Growth }
+import ./tile { Tile }
+
+part proofs/hindsight
+
+// The floor began with these tiles, and all the rest were forced, in whatever order.
+pub spec fn has_grown_from(growth: Growth, start: [Tile]) -> Bool {
+  start.is_prefix_of(growth.tiles())
+    and every id in start.size..growth.origins.size { growth.origins[id] is :forced(_) }
+}
+
+pub spec fn leads_to_a_hole(start: [Tile]) -> Bool {
+  opaque
+
+  any growth: Growth {
+    has_grown_from(growth, start) and not growth.holes.edges.is_empty()
+  }
+}
+
+pub spec fn may_run_out_unharmed(start: [Tile]) -> Bool {
+  opaque
+
+  any growth: Growth {
+    has_grown_from(growth, start) and is_at_rest(growth) and growth.floor.stock.is_spent()
+  }
+}
+
+spec fn is_at_rest(growth: Growth) -> Bool {
+  growth.backlog() == 0 and growth.holes.edges.is_empty()
+}
+
+// Growth that runs out of a shape without a hole counts as having none.
+pub spec fn is_sound(start: [Tile]) -> Bool {
+  not leads_to_a_hole(start) or may_run_out_unharmed(start)
+}
+
+// The tiles that are left if just this many choices are kept.
+pub spec fn standing(growth: Growth, kept: Size) -> [Tile] {
+  if kept < growth.decisions.size {
+    growth.tiles()[..growth.decisions[kept]]
+  } else {
+    growth.tiles()
+  }
+}
 
 // The fatal choice is the first after which the floor, left to grow, has a hole or comes to one.
 pub type Culprit = seed | choice(number: Int)
 
+// A hole follows from the floor as it was at some time when it had just this many choices, and
+// from none that undoing this choice or an earlier one would leave. Zero stands for the seed.
+pub spec fn is_culprit(growth: Growth, number: Int) -> Bool {
+  0 <= number <= growth.decisions.size
+    and (every kept in 0..number { is_sound(standing(growth, kept)) })
+    and any count in 0..=standing(growth, number).size {
+      (number == 0 or growth.decisions[number - 1] < count)
+        and leads_to_a_hole(growth.tiles()[..count])
+    }
+}
+
+// Nothing has been taken back since it was the `earlier` floor.
+pub spec fn has_gone_on_from(growth: Growth, earlier: Growth) -> Bool {
+  earlier.tiles().is_prefix_of(growth.tiles()) and earlier.origins.is_prefix_of(growth.origins)
+}
+
 // The `trial` is being taken back to its first `kept` choices, or else is growing from them.
 // `fewest` is the least number of choices that has been seen to lead to a hole.
-pub type Hindsight { trial: Growth, kept: Size, fewest: Size, is_finished: Bool = false }
+pub type Hindsight {
+  pub readonly original: ProofOnly<Growth>,
+  trial: Growth,
+  kept: Size,
+  fewest: Size,
+  is_finished: Bool = false,
+}
+  claim @kept <= @fewest <= @original.decisions.size
+  claim @trial.decisions.is_prefix_of(@original.decisions) and @kept <= @trial.decisions.size
+  claim standing(@original, @kept).is_prefix_of(@trial.tiles())
+  claim if @trial.decisions.size == @kept { has_grown_from(@trial, standing(@original, @kept)) }
+  claim leads_to_a_hole(standing(@original, @fewest))
+  claim every count in 0..@fewest {
+    if @is_finished or count > @kept { is_sound(standing(@original, count)) }
+  }
 
 pub fn Hindsight.new(growth: Growth) -> Hindsight {
   proved require not growth.holes.edges.is_empty()
+  claim identical(result.original, growth)
 
-  Hindsight { trial: growth, kept: growth.decisions.size, fewest: growth.decisions.size }
+  proof a_hole_was_led_to(growth, growth.tiles())
+  count = growth.decisions.size
+  Hindsight { original: proof_only(growth), trial: growth, kept: count, fewest: count }
 }
 
 // This is none until the search has finished.
 pub fn Hindsight.culprit(self) -> Culprit? {
+  claim every growth: Growth {
+    if result is some(culprit) and has_gone_on_from(growth, @original) {
+      is_culprit(growth, if culprit is :choice(number) { number } else { 0 })
+    }
+  } by {
+    a_culprit_stays_one(@original, growth, @fewest)
+  }
+
   if not @is_finished { return none }
   if @fewest == 0 { :seed } else { :choice(@fewest) }
 }
 
 // Goes on for about as long as this many steps of growth take.
 pub fn Hindsight.search(edit self, steps: Int) {
+  claim identical(@original, old @original)
+
   var left = steps
   while left > 0 and not @is_finished {
     if @trial.decisions.size > @kept {
@@ -39,6 +125,8 @@ pub fn Hindsight.search(edit self, steps: Int) {
 
 // Lifts this many tiles at most, and returns how many tiles and open edges it had to handle.
 fn Hindsight.take_back(edit self, most: Int) -> Int {
+  proved require @trial.decisions.size > @kept and most > 0
+
   size = @trial.tiles().size
   lifts = min(most, size - @trial.decisions[@kept])
   @trial.rewind_to(size - lifts)
@@ -48,6 +136,10 @@ fn Hindsight.take_back(edit self, most: Int) -> Int {
 // A pause with no hole clears all the earlier choices too. Running out of a shape doesn't, since
 // with fewer choices the stock might have lasted as far as a hole.
 fn Hindsight.judge_trial(edit self) {
+  proved require @trial.decisions.size == @kept and not @is_finished
+  proved require @trial.backlog() == 0 or not @trial.holes.edges.is_empty()
+
+  proof a_trial_tells(@original, @kept, @trial)
   has_hole = not @trial.holes.edges.is_empty()
   if has_hole { @fewest = @kept }
   if @kept > 0 and (has_hole or @trial.floor.stock.is_spent()) {

@@ -1,7 +1,7 @@
 part of floor
 
-import ../patch { has_all_at, is_covered, keeps_corner_rules }
-import ../rosette { rosettes, wedge_of, neighbors_share_a_mark }
+import ../patch { is_covered, keeps_corner_rules }
+import ../rosette { wedge_of, neighbors_share_a_mark }
 
 // No code compares the marks of two tiles on the floor. They match because of the corner rules.
 proof fn a_fit_has_matching_marks(tiles: [Tile], tile: Tile, other: Tile) {
@@ -77,4 +77,81 @@ proof fn a_tile_clashes_with_itself(tile: Tile) {
   claim tile.clashes_with(tile)
 
   prove every axis in 0..5 { tile.span(axis).low < tile.span(axis).high }
+}
+
+pub spec fn is_within(some_tiles: [Tile], tiles: [Tile]) -> Bool {
+  every tile in some_tiles { tiles.has(tile) }
+}
+
+proof fn no_tiles_meet_in_rosettes() {
+  claim meet_in_rosettes([])
+
+  prove every point: Point { has_all_at(rosettes[0], [], point) }
+}
+
+proof fn a_fit_meets_in_rosettes(tiles: [Tile], tile: Tile) {
+  require meet_in_rosettes(tiles) and is_local_fit(tiles, tile)
+  claim meet_in_rosettes(tiles + [tile])
+
+  unfold meet_in_rosettes(tiles)
+  prove every i in 0..4 {
+    every j in 0..4 { i == j or tile.corners[i] != tile.corners[j] }
+  }
+
+  prove every point: Point {
+    any rosette in rosettes { has_all_at(rosette, tiles + [tile], point) }
+  } by {
+    if tile.corners.find(point) is some(corner) { prove keeps_corner_rules(tiles, tile, corner) }
+  }
+}
+
+proof fn fewer_meet_in_rosettes(tiles: [Tile], fewer: [Tile]) {
+  require meet_in_rosettes(tiles) and is_within(fewer, tiles)
+  claim meet_in_rosettes(fewer)
+
+  unfold meet_in_rosettes(tiles)
+  prove every point: Point {
+    every rosette in rosettes {
+      if has_all_at(rosette, tiles, point) { has_all_at(rosette, fewer, point) }
+    }
+  }
+}
+
+pub proof fn a_fit_fits_among_fewer(tiles: [Tile], fewer: [Tile], tile: Tile) {
+  require is_within(fewer, tiles) and is_local_fit(tiles, tile)
+  claim is_local_fit(fewer, tile)
+
+  prove every point: Point {
+    every rosette in rosettes {
+      if has_all_at(rosette, tiles, point) { has_all_at(rosette, fewer, point) }
+    }
+  }
+}
+
+// A floor's tiles could have been laid in any order.
+pub proof fn a_laid_tile_fits_among_the_others(floor: Floor, others: [Tile], tile: Tile) {
+  spec tiles = floor.patch.tiles
+
+  require is_within(others, tiles) and tiles.has(tile) and not others.has(tile)
+
+  claim is_local_fit(others, tile)
+
+  prove every other in others { not tile.clashes_with(other) } by {
+    clashing_is_mutual(tile, other)
+  }
+
+  unfold meet_in_rosettes(tiles)
+  prove every corner in 0..4 { keeps_corner_rules(others, tile, corner) } by {
+    prove any rosette in rosettes { has_all_at(rosette, tiles, tile.corners[corner]) }
+    prove every rosette in rosettes {
+      if has_all_at(rosette, tiles, tile.corners[corner]) {
+        rosette.has(wedge_of(tile, corner)) and has_all_at(rosette, others, tile.corners[corner])
+      }
+    }
+  }
+}
+
+proof fn clashing_is_mutual(a: Tile, b: Tile) {
+  claim a.overlaps(b) == b.overlaps(a) and a.touches(b) == b.touches(a)
+  claim a.shares_a_corner_with(b) == b.shares_a_corner_with(a)
 }
