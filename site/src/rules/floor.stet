@@ -79,10 +79,7 @@ pub type Floor { pub readonly patch: Patch, pub readonly stock: Stock }
   claim @stock.thick + @patch.tiles.count(tile => tile.shape == :thick) == supply(:thick)
   claim @stock.thin + @patch.tiles.count(tile => tile.shape == :thin) == supply(:thin)
 
-pub fn Floor.new() -> Floor {
-  proof no_tiles_meet_in_rosettes()
-  Floor { patch: Patch(), stock: Stock {} }
-}
+pub fn Floor.new() -> Floor { Floor { patch: Patch(), stock: Stock {} } }
 
 // Returns false if the tile doesn't fit, or if its shape has run out.
 pub fn Floor.lay(edit self, tile: Tile) -> Bool {

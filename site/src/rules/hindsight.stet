@@ -87,7 +87,6 @@ pub fn Hindsight.new(growth: Growth) -> Hindsight {
   proved require not growth.holes.edges.is_empty()
   claim identical(result.original, growth)
 
-  proof a_hole_was_led_to(growth, growth.tiles())
   count = growth.decisions.size
   Hindsight { original: proof_only(growth), trial: growth, kept: count, fewest: count }
 }

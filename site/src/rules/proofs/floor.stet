@@ -83,12 +83,6 @@ pub spec fn is_within(some_tiles: [Tile], tiles: [Tile]) -> Bool {
   every tile in some_tiles { tiles.has(tile) }
 }
 
-proof fn no_tiles_meet_in_rosettes() {
-  claim meet_in_rosettes([])
-
-  prove every point: Point { has_all_at(rosettes[0], [], point) }
-}
-
 proof fn a_fit_meets_in_rosettes(tiles: [Tile], tile: Tile) {
   require meet_in_rosettes(tiles) and is_local_fit(tiles, tile)
   claim meet_in_rosettes(tiles + [tile])
@@ -110,22 +104,11 @@ proof fn fewer_meet_in_rosettes(tiles: [Tile], fewer: [Tile]) {
   claim meet_in_rosettes(fewer)
 
   unfold meet_in_rosettes(tiles)
-  prove every point: Point {
-    every rosette in rosettes {
-      if has_all_at(rosette, tiles, point) { has_all_at(rosette, fewer, point) }
-    }
-  }
 }
 
 pub proof fn a_fit_fits_among_fewer(tiles: [Tile], fewer: [Tile], tile: Tile) {
   require is_within(fewer, tiles) and is_local_fit(tiles, tile)
   claim is_local_fit(fewer, tile)
-
-  prove every point: Point {
-    every rosette in rosettes {
-      if has_all_at(rosette, tiles, point) { has_all_at(rosette, fewer, point) }
-    }
-  }
 }
 
 // A floor's tiles could have been laid in any order.
@@ -143,11 +126,6 @@ pub proof fn a_laid_tile_fits_among_the_others(floor: Floor, others: [Tile], til
   unfold meet_in_rosettes(tiles)
   prove every corner in 0..4 { keeps_corner_rules(others, tile, corner) } by {
     prove any rosette in rosettes { has_all_at(rosette, tiles, tile.corners[corner]) }
-    prove every rosette in rosettes {
-      if has_all_at(rosette, tiles, tile.corners[corner]) {
-        rosette.has(wedge_of(tile, corner)) and has_all_at(rosette, others, tile.corners[corner])
-      }
-    }
   }
 }
 

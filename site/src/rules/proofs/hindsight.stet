@@ -6,14 +6,7 @@ import ../floor {
 }
 import ../growth { a_pause_overlooks_nothing }
 import ../lattice { Edge }
-import ../patch { is_covered, is_open_edge }
-
-proof fn a_hole_was_led_to(growth: Growth, start: [Tile]) {
-  require has_grown_from(growth, start) and not growth.holes.edges.is_empty()
-  claim leads_to_a_hole(start)
-
-  unfold leads_to_a_hole(start)
-}
+import ../patch { is_open_edge }
 
 proof fn a_trial_tells(original: Growth, kept: Size, trial: Growth) {
   spec start = standing(original, kept)
@@ -26,15 +19,9 @@ proof fn a_trial_tells(original: Growth, kept: Size, trial: Growth) {
     every fewer in 0..kept { is_sound(standing(original, fewer)) }
   }
 
-  if not trial.holes.edges.is_empty() { a_hole_was_led_to(trial, start) }
-  if is_at_rest(trial) {
-    if trial.floor.stock.is_spent() {
-      unfold may_run_out_unharmed(start)
-    } else {
-      prove every fewer in 0..=kept { not leads_to_a_hole(standing(original, fewer)) } by {
-        prove standing(original, fewer).is_prefix_of(trial.tiles())
-        no_part_leads_to_a_hole(trial, standing(original, fewer))
-      }
+  if is_at_rest(trial) and not trial.floor.stock.is_spent() {
+    prove every fewer in 0..=kept { not leads_to_a_hole(standing(original, fewer)) } by {
+      no_part_leads_to_a_hole(trial, standing(original, fewer))
     }
   }
 }
@@ -51,8 +38,6 @@ proof fn no_part_leads_to_a_hole(whole: Growth, start: [Tile]) {
     growth_stays_within(whole, start, growth, growth.tiles().size)
     no_edge_is_dead_within(whole, growth.tiles(), growth.holes.edges[0].edge)
   }
-
-  unfold leads_to_a_hole(start)
 }
 
 proof fn growth_stays_within(whole: Growth, start: [Tile], growth: Growth, count: Size) {
@@ -114,10 +99,4 @@ proof fn a_culprit_stays_one(original: Growth, growth: Growth, number: Size) {
   prove every k, id in original.decisions {
     growth.origins[id] == :chosen(k + 1) and k < growth.decisions.size and growth.decisions[k] == id
   }
-
-  prove every kept in 0..number { standing(growth, kept) == standing(original, kept) }
-
-  count = standing(original, number).size
-  prove count <= standing(growth, number).size
-  prove growth.tiles()[..count] == standing(original, number)
 }
