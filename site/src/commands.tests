@@ -151,3 +151,27 @@ test "quick presses each count, on the keys and on Random pick" {
   for _ in 0..2 { tab.press("enter") }
   expect choices_made(tab) == 6
 }
+
+test "P, the arrows, + and - still repeat" {
+  set_time_limit(5m)
+  (tab, twin) = (open_page(), twin_of(:sun))
+  tab.type("Seed", "Sun")
+  wait(5s)
+  tab.press("h")
+  keep_down(tab, "p", 2)
+  tab.press("l")
+  click_at(tab, twin.camera, center_of(offered(twin)[offered(twin).size - 2]))
+  expect tab.texts(css("h2")) == ["This is choice 1."]
+
+  // Two presses one way are undone by a press and a repeat the other way.
+  tab.press_in(css("canvas"), "-")  // This leaves room to zoom in twice.
+  pin = tab.bounding_box(css(".pin"))
+  for (there, back) in [("left", "right"), ("up", "down"), ("-", "="), ("=", "-")] {
+    tab.press(there)
+    tab.press(there)
+    expect not tab.bounding_box(css(".pin")).overlaps(pin)
+    keep_down(tab, back, 1)
+    now = tab.bounding_box(css(".pin"))
+    expect (now.x - pin.x).abs() + (now.y - pin.y).abs() < 1.0
+  }
+}

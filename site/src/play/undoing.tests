@@ -10,7 +10,7 @@ import ./world { World }
 // What the panel says of the first hole, once it has finished.
 fn findings(edit world: World) -> Report {
   world.trace_first_hole()
-  run_for(edit world, 5)
+  while report_of(world).verdict is some(words) and words.starts_with("Still") { world.step(0.05) }
   report_of(world)
 }
 
