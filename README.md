@@ -5,22 +5,38 @@ A Penrose tiling that grows in the browser, written in Stet and drawn by WebGPU.
 - **Click a glowing tile** to lay it. Drag to move the floor, and scroll or pinch to zoom.
 - **Hold growth** to lay several tiles by hand, or to build a seed of your own from One tile. Most single choices are safe, so this is the quick way to a contradiction. The seed Hidden flaw has one ready.
 - **Click a hole, or any tile.** The tiles that led to it stay lit, and a thread runs back to each decision behind it.
+- **Undo from the choice** that first made a hole certain, which the trace of any hole offers.
 - **Take back** a choice, and all that came after it returns to the stock.
 - **Change the glaze** to see what came after each choice, or Ammann's straight lines through the tiles.
 
-Press `?` for the keys. Once Tab has reached the picture, the arrows move the floor, `+` and `-` zoom, and Enter traces what's under the crosshair. Nothing is saved, so a reload starts over.
+Press `?` for the keys. Once Tab has reached the picture, the arrows move the floor, `+` and `-` zoom, and Enter traces what's under the crosshair.
 
     stet run      # serves it at http://127.0.0.1:8080
     stet prove    # proves the claims
     stet test     # runs the tests, some of them in Chromium
 
-## Open questions
+## Undo from a choice
 
-The spec doesn't settle these. Each says what the page does today.
+The *fatal choice* is the first after which the floor, left to grow with no further choices, has a hole or comes to one. It belongs to the floor, so it's the same whichever hole is traced, and it may not be among the choices that the trace names.
 
-- **Should the page ask before it drops a floor, or save it?** A reload, Start over and a change of seed each drop it at once. While the Seed list has the focus, an arrow key, S or O changes the seed.
-- **Should a held key repeat?** They all do. So holding Z takes back one choice after another, with no way to redo them, and holding H flips the hold on and off.
-- **Should Undo from choice N go back until the floor is sound?** It takes back from the latest choice that this one hole was traced to. Earlier choices may disagree too, and then holes stay or come back. That's common when many tiles were laid by hand.
+The trace of a hole names it, gives it a red pin on top of the others, and offers to undo it and all that came after it. That leaves the hold as it was. If the seed alone leads to a hole, the panel says so and offers no Undo. Until both the trace and the search have finished, the panel says that it's still looking.
+
+These must always hold:
+
+- After Undo from choice N, the floor grows to a pause with no hole.
+- Undo never takes back more than it must: with choice N kept, a hole would have come.
+
+## Held keys
+
+Z, R, L and H act once for each press, however long they're held, and so does Enter on a button of the panel. N, P, the arrows, `+` and `-` repeat. Separate presses each count, however quick, though R and L lay nothing while no tile glows.
+
+One press of a key must make or take back one choice at most. Enter on Undo from choice N or on Start over does all that a click there does, once.
+
+## Limits
+
+- Nothing is saved, and the page doesn't ask before it drops a floor. A reload, Start over and a change of seed each drop it at once. While the Seed list has the focus, an arrow key, S or O changes the seed.
+- Growth that runs out of a shape without a hole counts as having none. Which tiles come last then depends on their order, and the search tries one order. So if the floor runs out of a shape after Undo, a hole may still come among its last tiles.
+- The search takes a second or two on a full floor. It takes longer if many tiles were laid by hand after the fatal one, or if several choices each lead to the end of the stock.
 
 ## Clicks
 
@@ -47,6 +63,7 @@ These are proved, of calls that return.
 
 - Each side of a tile is exactly one step long, and the four close up.
 - No two tiles overlap: a line in one of the five directions passes between them. Two tiles touch only if they have a corner in common.
+- The tiles that meet at any point are part of one of the eight ways.
 - Every shared edge has matching marks. This follows from the corner rules, whose table is checked for matching marks when the page is built.
 - The tiles on the floor and in the stock always add up to 17,711 thick and 10,946 thin. The floor accepts a tile just if it fits and is in stock.
 
@@ -59,11 +76,19 @@ These are proved, of calls that return.
 
 **Choosing, taking back and tracing**
 
-- Tiles glow only when growth has paused or is held, and always do by the next frame. They're just those that fit on an open edge, or none once either shape has run out.
+- Tiles glow only when growth has paused or is held, and always do by the next frame. Holding growth, or laying a tile while it's held, never leaves them to wait for one. They're just those that fit on an open edge, or none once either shape has run out.
 - Picking a glowing tile lays it, and nothing else, as the next choice. No other tile can be picked.
 - Take back aims at the latest choice that's still standing. Each frame lifts some of the newest tiles, until just those from before that choice are left, with their causes, decisions and holes.
 - No click on the picture, pick, aim or trace starts or stops taking back, or holds growth or lets it go. Tracing by a key never changes the floor.
 - A trace blames a tile only for what came after it, and lists just the choices that it has reached.
+- A shortcut's press makes one choice, starts one taking back or flips the hold, at most. Its repeats do none of those.
+
+**The fatal choice**
+
+- With the choice that's offered for undoing kept, and no later one, forced tiles alone lead to a hole in at least one order.
+- With that choice or any earlier one undone, forced tiles lead to no hole in any order, unless there's an order in which they run out of a shape without one.
+- The search blames the seed only if forced tiles lead from it to a hole.
+- Looking changes no tile, hole or stock on the floor, and an answer is dropped when anything is taken back.
 
 **Clicks**
 
@@ -82,8 +107,9 @@ These are only tested:
 - Steps of growth are taken as time passes, at the same pace however long the floor has been open.
 - Each dead edge is marked only once, and those that meet are counted as one hole. That's tried on floors that pause with holes, and on full ones.
 - The tiles that a hole is traced to are enough to force that hole again on an empty floor. They may include choices that were harmless in themselves.
+- The search for the fatal choice comes to an end, and the panel's words, button and pin follow its answer. It's compared with floors that were left to grow after each choice.
 - The rest of the rules for clicks: which spot is under a pixel, where there's gold, which dot or hole is nearest, and what counts as a near miss. All but the first are compared with a plain model.
-- Each button and key does its own job, and the shortcuts work whichever kind of control has the focus. Keys alone can trace what a click can.
+- Each button and key does its own job, and the shortcuts work whichever kind of control has the focus. Enter acts once on a button, and the keys that should repeat do. Keys alone can trace what a click can.
 - The panel says that choices forced some tiles only if the first of them was made at a pause. Otherwise it says that the tiles came after them.
 - All that's drawn and said. Page tests look in the picture for tiles, marks, choices, gold, threads and the loupe, and read the panel. They see that it's drawn afresh when a new floor or trace has as many tiles as the last. They use a software GPU, and the page hasn't been tried on a real one.
 
@@ -91,7 +117,7 @@ These are only tested:
 
 It's in site/src. Start with rules/floor.stet and rules/growth.stet.
 
-- rules/ has the tiling and its proofs, in whole numbers.
+- rules/ has the tiling and its proofs, in whole numbers. Its hindsight.stet finds the fatal choice.
 - play/ adds time, the camera and the pointer, and works out what the panel says.
 - Each of those keeps its lemmas in proofs/.
 - paint/ has the shaders.
