@@ -23,6 +23,9 @@ const most_steps_a_second = 7000
 const most_lifts_a_second = 15_000
 const search_steps_a_second = 20_000
 
+// The search doesn't make up for a slow frame, which would only make the next one slower.
+const most_search_steps_a_frame = 500
+
 // When a tile was laid, how many choices had been made, and how far the floor reached with it.
 // A choice `ends_a_pause` unless it was made while growth was held, with edges still waiting.
 pub data Arrival { time: Instant, era: Int, extent: Extent, ends_a_pause: Bool }
@@ -344,7 +347,7 @@ fn World.look_for_the_culprit(edit self, seconds: F32) {
 
   if @hindsight is none { @hindsight = Hindsight(@growth) }
   if edit @hindsight is some(hindsight) {
-    hindsight.search((search_steps_a_second * seconds).to_int_clamped())
+    hindsight.search((search_steps_a_second * seconds).to_int_clamped(0, most_search_steps_a_frame))
   }
 }
 
