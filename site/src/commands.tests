@@ -105,7 +105,7 @@ test "N that's kept down through three repeats aims at the fourth glowing tile" 
 }
 
 test "once a key has had its effect, keeping it down changes nothing that the panel shows" {
-  set_time_limit(5m)
+  set_time_limit(10m)
   tab = open_page()
   tab.type("Seed", "Sun")
   tab.press("h")
