@@ -6,7 +6,8 @@ A Penrose tiling that grows in the browser, written in Stet and drawn by WebGPU.
 - **Hold growth** to lay several tiles by hand, or to build a seed of your own from One tile. Most single choices are safe, so this is the quick way to a contradiction. The seed Hidden flaw has one ready.
 - **Click a hole, or any tile.** The tiles that led to it stay lit, and a thread runs back to each decision behind it.
 - **Undo from the choice** that first made a hole certain, which the trace of any hole offers.
-- **Take back** a choice, and all that came after it returns to the stock.
+- **Take back** a choice, and all that came after it returns to the stock. **Redo** brings it back.
+- **Come back later,** or **copy a link** to show someone. The ten floors before this one are under Earlier floors.
 - **Change the glaze** to see what came after each choice, or Ammann's straight lines through the tiles.
 
 Press `?` for the keys. Once Tab has reached the picture, the arrows move the floor, `+` and `-` zoom, and Enter traces what's under the crosshair.
@@ -14,6 +15,33 @@ Press `?` for the keys. Once Tab has reached the picture, the arrows move the fl
     stet run      # serves it at http://127.0.0.1:8080
     stet prove    # proves the claims
     stet test     # runs the tests, some of them in Chromium
+
+## The same floor
+
+Two floors are *the same* if they have the same tiles in the same order, with the same causes, choice numbers, holes and stock. Taking back leaves no mark: the same seed and choices, each made at the same count of tiles, grow the same floor. So when growth is held, it goes on looking at edges until the next one would lay a tile, and may gild one.
+
+These must always hold:
+
+- A floor that's reopened, shared or redone is the same floor.
+- No link or saved floor, however damaged or forged, lays a tile that wasn't in the seed, forced, or open to choose.
+- While the browser can save, Start over, a change of seed and a link never lose a floor that has a choice, until ten newer ones push it out.
+
+## Keeping
+
+- A reload or a later visit brings back the floor, hold and glaze that were changed last, in any tab. One tab never changes the floor in another. A held floor has just the tiles that it had, and any other grows on to the same pause. Taking back and redoing count as finished. The view, traces and Redo aren't kept.
+- While a floor opens, the panel says so, and no choice can be made or taken back. It reaches its last choice within five seconds, and a reload meanwhile loses nothing.
+- Start over, a change of seed and opening another floor each set the present one aside, if it has a choice. Earlier floors lists the last ten, newest first and none twice. Picking one opens it, with its hold and glaze, and takes it off the list.
+- If the browser won't save, or what it saved can't be read, the panel says so and play goes on.
+
+## Links
+
+- Copy link copies an address that holds the floor, hold and glaze after its `#`, so no server sees them. If copying is refused, the page shows the address. For 100 choices it has 2,000 characters at most.
+- A link opens once, so a reload brings back what has been played since.
+- A link that's cut short or garbled, or has a choice that couldn't have been made, is refused whole, and leaves the floor and the list as they were.
+
+## Redo
+
+Redo, or Y, brings back the earliest choice that's been taken back. First it lifts or lays forced tiles, even while growth is held, until the floor is as it was just before that choice. It ends any trace, and leaves the hold as it was. A new choice, or another floor, leaves nothing to redo.
 
 ## Undo from a choice
 
@@ -28,13 +56,14 @@ These must always hold:
 
 ## Held keys
 
-Z, R, L and H act once for each press, however long they're held, and so does Enter on a button of the panel. N, P, the arrows, `+` and `-` repeat. Separate presses each count, however quick, though R and L lay nothing while no tile glows.
+Z, Y, R, L and H act once for each press, however long they're held, and so does Enter on a button of the panel. N, P, the arrows, `+` and `-` repeat. Separate presses each count, however quick, though R and L lay nothing while no tile glows.
 
-One press of a key must make or take back one choice at most. Enter on Undo from choice N or on Start over does all that a click there does, once.
+One press of a key must make, redo or take back one choice at most. Enter on Undo from choice N or on Start over does all that a click there does, once.
 
 ## Limits
 
-- Nothing is saved, and the page doesn't ask before it drops a floor. A reload, Start over and a change of seed each drop it at once. While the Seed list has the focus, an arrow key, S or O changes the seed.
+- While the Seed list has the focus, an arrow key, S or O changes the seed.
+- With more than ten pins, a trace's labels may hide each other. With ten or fewer, they move apart, and a line joins each to its tile.
 - Growth that runs out of a shape without a hole counts as having none. Which tiles come last then depends on their order, and the search tries one order. So if the floor runs out of a shape after Undo, a hole may still come among its last tiles.
 - The search takes a second or two on a full floor. It takes longer if many tiles were laid by hand after the fatal one, or if several choices each lead to the end of the stock.
 
