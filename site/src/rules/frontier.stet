@@ -33,7 +33,15 @@ pub type Fork { pub readonly edge: Edge, bounds: Bounds }
 
 pub spec fn Fork.watches(self, tile: Tile) -> Bool { @bounds.holds(tile) }
 
-pub type Frontier { pub readonly waiting: Deque<Edge>, pub readonly forks: List<Fork> }
+// What it takes to undo a change. A fork that's woken goes to the back of the queue.
+type Change = added | took(Edge) | set_aside | woke(position: Int, bounds: Bounds)
+
+// The order of the edges decides how a floor grows, so the `journal` can undo each change exactly.
+pub type Frontier {
+  pub readonly waiting: Deque<Edge>,
+  pub readonly forks: List<Fork>,
+  journal: List<Change> = [],
+}
 
 pub spec fn Frontier.has(self, edge: Edge) -> Bool {
   @waiting.items().has(edge) or any fork in @forks { fork.edge == edge }
@@ -54,13 +62,18 @@ pub fn Frontier.next(edit self) -> Edge? {
   claim every edge: Edge { (old self).has(edge) == (@has(edge) or edge == result) }
   claim @forks == old @forks
 
-  @waiting.pop_front()
+  edge = try @waiting.pop_front()
+  @journal.push(:took(edge))
+  edge
 }
 
 pub fn Frontier.add_all(edit self, edges: [Edge]) {
   claim @waiting.items() == old @waiting.items() + edges and @forks == old @forks
 
-  for edge in edges { @waiting.push_back(edge) }
+  for edge in edges {
+    @waiting.push_back(edge)
+    @journal.push(:added)
+  }
 }
 
 pub fn Frontier.set_aside(edit self, edge: Edge, fits: [Tile]) {
@@ -79,6 +92,7 @@ pub fn Frontier.set_aside(edit self, edge: Edge, fits: [Tile]) {
   }
 
   @forks.push(Fork { edge, bounds })
+  @journal.push(:set_aside)
 }
 
 // Has each fork that this tile may have settled looked at again.
@@ -94,7 +108,33 @@ pub fn Frontier.wake_near(edit self, tile: Tile) {
       old @forks.has(fork) and (at < k or not fork.bounds.touches(bounds))
     }
 
-    if @forks[k].bounds.touches(bounds) { @waiting.push_back(@forks.swap_remove(k).edge) }
+    if @forks[k].bounds.touches(bounds) { @wake(k) }
+  }
+}
+
+fn Frontier.wake(edit self, position: Int) {
+  fork = @forks.swap_remove(position)
+  @waiting.push_back(fork.edge)
+  @journal.push(:woke(position, fork.bounds))
+}
+
+// A point in the frontier's history, to go back to.
+pub fn Frontier.mark(self) -> Size { @journal.size }
+
+pub fn Frontier.go_back_to(edit self, mark: Size) {
+  while @journal.size > mark { @undo() }
+}
+
+fn Frontier.undo(edit self) {
+  match @journal.pop() else panic("there's nothing to undo") {
+    :added => @waiting.pop_back()
+    :took(edge) => @waiting.push_front(edge)
+    :set_aside => @forks.pop()
+    :woke(position, bounds) => {
+      edge = @waiting.pop_back() else panic("the woken edge has gone")
+      @forks.push(Fork { edge, bounds })
+      @forks.swap(position, @forks.size - 1)
+    }
   }
 }
 

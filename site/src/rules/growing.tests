@@ -22,6 +22,15 @@ pub fn played(seed: u16, by_hand: Int, most: Int) -> Growth {
   growth
 }
 
+// The same tiles in the same order, with the same causes, choice numbers, holes and stock.
+pub fn are_the_same(a: Growth, b: Growth) -> Bool {
+  a.tiles() == b.tiles()
+    and a.origins == b.origins
+    and a.holes.edges == b.holes.edges
+    and a.holes.count() == b.holes.count()
+    and a.floor.stock == b.floor.stock
+}
+
 // Most floors with a hole grow until the stock runs out. These few, found by a search, pause. Each
 // is given by its luck and by how many tiles are laid by hand.
 pub const flawed_pauses: List<(u16, Int)> = [

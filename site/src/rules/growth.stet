@@ -11,13 +11,15 @@ part proofs/growth
 // How a tile came to be laid. Choices are numbered from 1.
 pub type Origin = seed | chosen(number: Int) | forced(edge: Edge)
 
-// `origins` has an entry for each tile, and `decisions` lists the tiles that were chosen.
+// `origins` has an entry for each tile, and `decisions` lists the tiles that were chosen. `marks`
+// says where the frontier stood just before each tile was laid.
 pub type Growth {
   pub readonly floor: Floor,
   pub readonly origins: List<Origin> = [],
   pub readonly decisions: List<TileId> = [],
   pub readonly holes: Holes,
   frontier: Frontier,
+  marks: List<Size>,
 }
   claim origins_are_true(@floor.patch.tiles, @origins)
   claim decisions_are_true(@origins, @decisions)
@@ -75,15 +77,16 @@ pub fn Growth.new(seed: [Tile]) -> Growth {
   claim result.tiles() == seed and result.decisions.is_empty() and result.holes.edges.is_empty()
   claim every origin in result.origins { origin == :seed }
 
-  var floor = Floor(), frontier = Frontier()
+  var floor = Floor(), frontier = Frontier(), marks = List<Size>()
   for at, tile in seed {
     invariant floor.patch.tiles == seed[..at]
     invariant tracks_open_edges(floor.patch.tiles, frontier, [])
 
+    marks.push(frontier.mark())
     if not lay(edit floor, edit frontier, tile) { panic("a seed's tiles have to fit together") }
   }
 
-  Growth { floor, origins: List.filled(seed.size, :seed), holes: Holes(), frontier }
+  Growth { floor, origins: List.filled(seed.size, :seed), holes: Holes(), frontier, marks }
 }
 
 pub fn Growth.tiles(self) -> [Tile] { @floor.patch.tiles }
@@ -130,6 +133,7 @@ pub fn Growth.step(edit self) {
       }
   }
 
+  mark = @frontier.mark()
   edge = @frontier.next() else return
   if not @floor.patch.is_open(edge) { return }
   fits = @floor.fits_on(edge)
@@ -140,6 +144,7 @@ pub fn Growth.step(edit self) {
     [only] => if lay(edit @floor, edit @frontier, only) {
       proof laying_keeps_records_true(old self, only, :forced(edge))
       @origins.push(:forced(edge))
+      @marks.push(mark)
     } else {
       @frontier.set_aside(edge, fits)
     }
@@ -189,16 +194,17 @@ pub fn Growth.choose(edit self, tile: Tile) -> Bool {
     identical(self, old self)
   }
 
-  id = TileId(@tiles().size)
+  (id, mark) = (TileId(@tiles().size), @frontier.mark())
   if not lay(edit @floor, edit @frontier, tile) { return false }
   proof laying_keeps_records_true(old self, tile, :chosen(@decisions.size + 1))
   @origins.push(:chosen(@decisions.size + 1))
   @decisions.push(id)
+  @marks.push(mark)
   true
 }
 
-// Lifts the newest tiles until only `count` are left. Every open edge then waits to be looked at
-// again, except those that were already dead on the smaller floor.
+// Lifts the newest tiles until only `count` are left. The floor is then just as it was before the
+// next one was laid, down to the order of the edges that are waiting.
 pub fn Growth.rewind_to(edit self, count: Size) {
   spec kept = min(count, old @tiles().size)
 
@@ -208,35 +214,17 @@ pub fn Growth.rewind_to(edit self, count: Size) {
   claim @holes.edges.is_prefix_of(old @holes.edges)
   claim every k, dead in old @holes.edges { (k < @holes.edges.size) == (dead.tile_count <= count) }
 
-  var edges = Set.of(@frontier.edges() + @holes.forget_after(count))
-  while @floor.patch.tiles.size > count and @floor.lift() is some(tile) {
-    invariant @floor.patch.tiles.is_prefix_of(old @tiles()) and @floor.patch.tiles.size >= kept
-    invariant every edge: Edge {
-      if is_open_edge(@floor.patch.tiles, edge) { edges.has(edge) or is_gilded(@holes.edges, edge) }
-    }
-
-    edges.extend([tile.side(0), tile.side(1), tile.side(2), tile.side(3)])
-  }
-
+  if count >= @tiles().size { return }
+  while @floor.patch.tiles.size > count { _ = @floor.lift() }
+  @holes.forget_after(count)
+  @frontier.go_back_to(@marks[count])
+  @marks.truncate(count)
   @origins.truncate(count)
   @decisions.retain(id => id < count)
   proof the_earliest_come_first(old @decisions, count)
   proof rewinding_keeps_origins_true(old @tiles(), old @origins, kept)
   proof rewinding_keeps_decisions_true(old @origins, old @decisions, count)
   proof rewinding_keeps_holes_true(old @tiles(), @holes.edges, kept)
-  @frontier = frontier_among(edges.into_list(), @floor)
-}
-
-fn frontier_among(edges: [Edge], floor: Floor) -> Frontier {
-  claim every edge: Edge {
-    result.has(edge) == (edges.has(edge) and is_open_edge(floor.patch.tiles, edge))
-  }
-
-  claim result.forks.is_empty()
-
-  var frontier = Frontier()
-  frontier.add_all(edges.filter(edge => floor.patch.is_open(edge)))
-  frontier
 }
 
 fn lay(edit floor: Floor, edit frontier: Frontier, tile: Tile) -> Bool {

@@ -1,4 +1,6 @@
-import ./growing { after_choosing, flawed_pauses, grow, paused_with_holes, played, wrong_turn }
+import ./growing {
+  after_choosing, are_the_same, flawed_pauses, grow, paused_with_holes, played, wrong_turn,
+}
 import ./lattice { Point, origin }
 import ./pentagrid
 import ./seeds { Seed }
@@ -131,4 +133,29 @@ test "a fair-looking choice can leave holes, and taking it back restores the flo
   expect growth.tiles() == before.tiles() and growth.floor.stock == before.floor.stock
   expect Set.of(growth.choices()) == Set.of(before.choices())
   expect growth.holes.count() == 0
+}
+
+test "a floor that's rewound, with a detour or without, grows again just as it did" (
+  seed: u16,
+  by_hand: HandLaid,
+  keep: u8,
+  has_detour: Bool,
+) {
+  before = played(seed, by_hand, 120)
+  last_choice = Int(before.decisions.last() else 0)
+  count = last_choice + 1 + Int(keep) % (before.tiles().size - last_choice)
+  var straight = copy before
+  grow(edit straight, most: 200)
+
+  var growth = copy straight
+  growth.rewind_to(count)
+  if has_detour and growth.choices().first() is some(tile) {
+    expect growth.choose(tile)
+    grow(edit growth, most: 200)
+    growth.rewind_to(count)
+  }
+
+  grow(edit growth, most: 200)
+  expect are_the_same(growth, straight)
+  expect growth.frontier.edges() == straight.frontier.edges()
 }

@@ -122,14 +122,14 @@ pub fn Hindsight.search(edit self, steps: Int) {
   }
 }
 
-// Lifts this many tiles at most, and returns how many tiles and open edges it had to handle.
+// Lifts this many tiles at most, and returns how many that was.
 fn Hindsight.take_back(edit self, most: Int) -> Int {
   proved require @trial.decisions.size > @kept and most > 0
 
   size = @trial.tiles().size
   lifts = min(most, size - @trial.decisions[@kept])
   @trial.rewind_to(size - lifts)
-  lifts + @trial.backlog()
+  lifts
 }
 
 // A pause with no hole clears all the earlier choices too. Running out of a shape doesn't, since

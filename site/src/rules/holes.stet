@@ -51,16 +51,14 @@ fn Holes.newest_in_hole_of(self, number: Int) -> Int {
   newest
 }
 
-// Removes and returns the edges that were found when the floor had more tiles than this.
-pub fn Holes.forget_after(edit self, tile_count: Int) -> List<Edge> {
+// Removes the edges that were found when the floor had more tiles than this.
+pub fn Holes.forget_after(edit self, tile_count: Int) {
   claim @edges.is_prefix_of(old @edges)
   claim every k, dead in old @edges { (k < @edges.size) == (dead.tile_count <= tile_count) }
-  claim result == (old @edges)[@edges.size..].map(dead => dead.edge)
 
   kept = @edges.partition_point(dead => dead.tile_count <= tile_count)
-  forgotten = @edges[kept..].map(dead => dead.edge)
-  for k, edge in forgotten {
-    for end in [edge.from, edge.to()] { @ends.remove(end, kept + k) }
+  for k, dead in @edges[kept..] {
+    for end in [dead.edge.from, dead.edge.to()] { @ends.remove(end, kept + k) }
   }
 
   @edges.truncate(kept)
@@ -68,6 +66,4 @@ pub fn Holes.forget_after(edit self, tile_count: Int) -> List<Edge> {
   for edit link in @links {
     if link is some(newer) and newer >= kept { link = none }
   }
-
-  forgotten
 }

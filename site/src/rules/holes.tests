@@ -9,6 +9,7 @@ test "two holes become one for as long as a dead edge joins them" {
   expect holes.count() == 2
   holes.add(DeadEdge { edge: bridge, tile_count: 3 })
   expect holes.count() == 1
-  expect holes.forget_after(2) == [bridge]
+  holes.forget_after(2)
+  expect holes.edges.size == 2 and not holes.edges.any(dead => dead.edge == bridge)
   expect holes.count() == 2
 }
