@@ -37,6 +37,17 @@ pub fn run_until_pause(edit world: World) {
   while world.offer is none { world.step(0.05) }
 }
 
+// Lays each of these at a pause, and waits for the next.
+pub fn played(seed: Seed, places: [Int]) -> World {
+  var world = settled(seed)
+  for place in places {
+    lay(edit world, place)
+    run_until_pause(edit world)
+  }
+
+  world
+}
+
 // Holds growth, lays these tiles, lets go, and waits for a hole.
 pub fn lay_by_hand(edit world: World, places: [Int]) {
   world.toggle_hold()

@@ -357,6 +357,7 @@ fn World.offer_if_stopped(edit self) {
 
   has_stopped = (@is_held or @growth.backlog() == 0) and @rewinds_to is none
   if not has_stopped or @offer is not none { return }
+  @settle()
   middle = extent_of(@arrivals).middle()
   clockwise = @growth.choices().sorted_by(tile => {
     offset = center_of(tile) - middle
@@ -364,6 +365,11 @@ fn World.offer_if_stopped(edit self) {
   })
 
   @offer = Offer { tiles: clockwise, since: @time }
+}
+
+fn World.settle(edit self) {
+  @growth.settle()
+  @gilded_at.grow_by(@growth.holes.edges.size - @gilded_at.size, @time)
 }
 
 // A larger floor grows faster, so that it takes a few seconds to double at any size.

@@ -1,0 +1,62 @@
+// A floor depends on its seed and its choices, and on nothing else that was done to it.
+import random
+import ../rules/growing { are_the_same }
+import ../rules/growth { Growth }
+import ../rules/seeds { Seed }
+import ./helpers { lay, offered, played, run_until_pause }
+import ./world { World }
+
+// The floor that the same choices grow if nothing is ever held or taken back. Before each choice,
+// and at the end, it takes steps until one more would lay a tile.
+pub fn grown_plainly(seed: Seed, like: Growth) -> Growth {
+  var growth = Growth(seed.tiles())
+  for id in like.decisions {
+    grow_to(edit growth, id)
+    expect growth.choose(like.tiles()[id])
+  }
+
+  grow_to(edit growth, like.tiles().size)
+  growth
+}
+
+fn grow_to(edit growth: Growth, count: Int) {
+  while growth.backlog() > 0 and growth.tiles().size < count { growth.step() }
+  while growth.backlog() > 0 {
+    var ahead = copy growth
+    ahead.step()
+    if ahead.tiles().size > count { break }
+    growth = ahead
+  }
+}
+
+test "however a floor was held and taken back, it's the one that its choices grow" (
+  seed: Seed,
+  luck: u16,
+) {
+  set_time_limit(5m)
+  var world = World(seed), rng = random.new(luck)
+  for _ in 0..40 {
+    match rng.below(8) {
+      0 | 1 => world.toggle_hold()
+      2 => world.take_back()
+      3 | 4 | 5 => if rng.choice(offered(world)) is some(tile) { world.choose(tile) }
+      else => for _ in 0..rng.below(12) { world.step(0.03) }
+    }
+  }
+
+  if not world.is_held { world.toggle_hold() }
+  run_until_pause(edit world)
+  expect are_the_same(world.growth, grown_plainly(seed, world.growth))
+}
+
+test "a full floor with holes is the same after its last choice is taken back and laid again" {
+  set_time_limit(5m)
+  var world = played(:lone, [1, 9, 8, 52, 53, 22])
+  noted = copy world.growth
+  expect noted.floor.stock.is_spent() and noted.holes.count() == 79
+  world.take_back()
+  run_until_pause(edit world)
+  lay(edit world, 22)
+  run_until_pause(edit world)
+  expect are_the_same(world.growth, noted)
+}
