@@ -5,12 +5,15 @@ import extra/gestures
 import ./commands { Help }
 import ./panel { Panel }
 import ./play/places { center_of }
+import ./play/world { World }
 import ./rules/growth { Growth }
 import ./session
 
-// A choice is made only by the picture's or the panel's handlers, or by a key.
-claim never uses Growth.choose except [Picture, Panel, commands.press]
-claim never uses Growth.choose except [session.tap, session.pick_aimed, session.pick_at_random]
+// A new choice is made only by the picture's or the panel's handlers, or by a key. Otherwise the
+// floor only replays those that were made before.
+claim never uses Growth.choose except [World.choose, World.replay]
+claim never uses World.choose except [Picture, Panel, commands.press]
+claim never uses World.choose except [session.tap, session.pick_aimed, session.pick_at_random]
 
 view Page() {
   <main class="dark" on.keydown={commands.press(event)}>

@@ -2,6 +2,7 @@ import ../rules/growing { wrong_turn }
 import ../rules/seeds { Seed }
 import ../rules/tile { Tile }
 import ./places { center_of }
+import ./report { Report, report_of }
 import ./world { World }
 
 pub fn run_for(edit world: World, seconds: Int) {
@@ -54,4 +55,11 @@ pub fn lay_by_hand(edit world: World, places: [Int]) {
   for place in places { lay(edit world, place) }
   world.toggle_hold()
   while world.growth.holes.edges.is_empty() { world.step(0.05) }
+}
+
+// What the panel says of the first hole, once it has finished.
+pub fn findings(edit world: World) -> Report {
+  world.trace_first_hole()
+  while report_of(world).verdict is some(words) and words.starts_with("Still") { world.step(0.05) }
+  report_of(world)
 }

@@ -2,7 +2,7 @@
 import ../rules/growth { Growth }
 import ../rules/hindsight { Culprit, is_culprit }
 import ./inquiry { Inquiry }
-import ./world { World }
+import ./world { Purpose, World }
 
 // The trace of a hole also has a `verdict` on where the floor went wrong, which may name a choice.
 pub data Report { headline: Text, advice: Text, verdict: Text? = none, fatal_choice: Int? = none }
@@ -23,15 +23,20 @@ pub fn report_of(world: World) -> Report {
     }
   }
 
-  if world.rewinds_to is not none {
-    return Report { headline: "Taking back…", advice: "These tiles return to the stock." }
-  }
+  if world.errand is some(errand) { return report_on(errand.purpose) }
 
   progress = progress_of(world)
   if world.growth.holes.edges.is_empty() or world.is_held { return progress }
   Report {
     ..progress,
     advice: "Gold fills the holes where no tile fits. Click one to trace its causes.",
+  }
+}
+
+fn report_on(purpose: Purpose) -> Report {
+  match purpose {
+    :taking_back => Report { headline: "Taking back…", advice: "These tiles return to the stock." }
+    :redoing => Report { headline: "Redoing…", advice: "The floor goes back to that choice." }
   }
 }
 

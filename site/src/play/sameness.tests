@@ -3,7 +3,7 @@ import random
 import ../rules/growing { are_the_same }
 import ../rules/growth { Growth }
 import ../rules/seeds { Seed }
-import ./helpers { lay, offered, played, run_until_pause }
+import ./helpers { findings, lay, offered, played, run_until_pause }
 import ./world { World }
 
 // The floor that the same choices grow if nothing is ever held or taken back. Before each choice,
@@ -29,17 +29,18 @@ fn grow_to(edit growth: Growth, count: Int) {
   }
 }
 
-test "however a floor was held and taken back, it's the one that its choices grow" (
+test "however a floor was held, taken back and redone, it's the one that its choices grow" (
   seed: Seed,
   luck: u16,
 ) {
   set_time_limit(5m)
   var world = World(seed), rng = random.new(luck)
   for _ in 0..40 {
-    match rng.below(8) {
+    match rng.below(9) {
       0 | 1 => world.toggle_hold()
       2 => world.take_back()
-      3 | 4 | 5 => if rng.choice(offered(world)) is some(tile) { world.choose(tile) }
+      3 => world.redo()
+      4 | 5 | 6 => if rng.choice(offered(world)) is some(tile) { world.choose(tile) }
       else => for _ in 0..rng.below(12) { world.step(0.03) }
     }
   }
@@ -49,14 +50,21 @@ test "however a floor was held and taken back, it's the one that its choices gro
   expect are_the_same(world.growth, grown_plainly(seed, world.growth))
 }
 
-test "a full floor with holes is the same after its last choice is taken back and laid again" {
+fn expect_the_same_full_floor(edit world: World, noted: Growth) {
+  run_until_pause(edit world)
+  expect are_the_same(world.growth, noted)
+  expect findings(edit world).fatal_choice == 6
+}
+
+test "a full floor with holes is the same after its last choice is taken back, and redone or laid" {
   set_time_limit(5m)
   var world = played(:lone, [1, 9, 8, 52, 53, 22])
   noted = copy world.growth
   expect noted.floor.stock.is_spent() and noted.holes.count() == 79
-  world.take_back()
-  run_until_pause(edit world)
-  lay(edit world, 22)
-  run_until_pause(edit world)
-  expect are_the_same(world.growth, noted)
+  for is_redone in [true, false] {
+    world.take_back()
+    run_until_pause(edit world)
+    if is_redone { world.redo() } else { lay(edit world, 22) }
+    expect_the_same_full_floor(edit world, noted)
+  }
 }

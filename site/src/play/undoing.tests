@@ -3,16 +3,9 @@ import random
 import shading { Vec2 }
 import ../rules/growth { Growth }
 import ../rules/seeds { Seed }
-import ./helpers { lay, lay_by_hand, offered, run_for, run_until_pause, settled, tap_on }
-import ./report { Report, report_of }
+import ./helpers { findings, lay, lay_by_hand, offered, run_for, run_until_pause, settled, tap_on }
+import ./report { report_of }
 import ./world { World }
-
-// What the panel says of the first hole, once it has finished.
-fn findings(edit world: World) -> Report {
-  world.trace_first_hole()
-  while report_of(world).verdict is some(words) and words.starts_with("Still") { world.step(0.05) }
-  report_of(world)
-}
 
 // The panel's counts of tiles, choices and holes, at the pause that follows.
 fn counts_after_undo(edit world: World, number: Int) -> (Int, Int, Int) {
@@ -169,7 +162,7 @@ test "however a floor was made, Undo leaves no hole to come, and takes back no m
   if first == 0 { return }
 
   world.take_back_from(first)
-  while world.rewinds_to is not none { world.step(0.05) }
+  while world.errand is not none { world.step(0.05) }
   expect world.growth.tiles() == floors[first].tiles()[..floors[first].tiles().size - 1]
   expect not comes_to_a_hole(world.growth) and world.is_held == is_held
 }

@@ -1,9 +1,10 @@
 // The floor as a person meets it: growing at a pace that can be watched, and seen through a camera.
 import shading { Vec2 }
 import ../rules/ancestry { Subject }
-import ../rules/growth { Growth, is_choice, the_earliest_come_first }
+import ../rules/growth { Growth, is_choice }
 import ../rules/hindsight { Hindsight, has_gone_on_from }
 import ../rules/patch { TileId }
+import ../rules/recipe { Choice, are_in_order }
 import ../rules/seeds { Seed }
 import ../rules/tile { Tile }
 import ./camera { Camera }
@@ -23,6 +24,10 @@ const most_steps_a_second = 7000
 const most_lifts_a_second = 15_000
 const search_steps_a_second = 20_000
 
+// Tiles that have been laid before come back at a pace that would fill their floor in this time.
+const replay_seconds = 1.5
+const least_replayed_a_second = 400
+
 // The search doesn't make up for a slow frame, which would only make the next one slower.
 const most_search_steps_a_frame = 500
 
@@ -39,10 +44,17 @@ type Aim = pointer(Vec2) | keys(Tile)
 // What a click would act on.
 type Target = lay(Tile) | trace(Subject)
 
+pub type Purpose = taking_back | redoing
+
+// The floor is on its way to having just this many of its choices, and this many tiles.
+pub data Errand { purpose: Purpose, choices: Size, tiles: Int }
+
+// `line` has the choices that are on the floor, and then those that can be brought back.
 // `offer` is none while growth goes on, and `steps_due` is what's left over of a step of growth.
 // `hindsight` outlasts a trace, since only taking back can change where the floor went wrong.
 pub type World {
   pub readonly growth: Growth,
+  pub readonly line: List<Choice> = [],
   pub readonly arrivals: List<Arrival> = [],
   pub readonly gilded_at: List<Instant> = [],
   pub camera: Camera = Camera {},
@@ -50,7 +62,7 @@ pub type World {
   pub readonly offer: Offer? = none,
   pub readonly inquiry: Inquiry? = none,
   pub readonly hindsight: Hindsight? = none,
-  pub readonly rewinds_to: Int? = none,
+  pub readonly errand: Errand? = none,
   pub readonly is_held: Bool = false,
   aim: Aim? = none,
   rests_until: Instant,
@@ -61,27 +73,30 @@ pub type World {
   claim eras_are_true(@arrivals, @growth.decisions)
   // Tiles glow only when growth has stopped, and then they're just the choices.
   claim if @offer is some(offer) {
-    @rewinds_to is none
+    @errand is none
       and (@is_held or @growth.backlog() == 0)
       and every tile: Tile { offer.tiles.has(tile) == is_choice(@growth.floor, tile) }
   }
-  // Taking back stops just before a choice, and never lifts a tile from under a trace.
-  claim if @rewinds_to is some(count) {
-    @inquiry is none and 0 <= count < @growth.origins.size and @growth.origins[count] is :chosen(_)
+  claim are_in_order(@line) and begins_with_the_decisions(@line, @growth)
+  // An errand never lifts a tile from under a trace, and its tiles include just its choices.
+  claim if @errand is some(errand) {
+    @inquiry is none
+      and errand.choices <= @line.size
+      and every k, choice in @line { (k < errand.choices) == (choice.count < errand.tiles) }
   }
   // Only a floor with a hole is searched, and no answer outlasts the floor that it's about.
   claim if @inquiry?.ancestry.subject is some(:hole(_)) { not @growth.holes.edges.is_empty() }
   claim if @hindsight is some(hindsight) {
-    @rewinds_to is none and has_gone_on_from(@growth, hindsight.original)
+    @errand is none and has_gone_on_from(@growth, hindsight.original)
   }
   claim every pub method except [tap, choose, step] { identical(@growth, old @growth) }
-  // Nothing else that a person does can start or stop taking back, or hold growth or let it go.
-  claim every pub method except [take_back, take_back_from, step] { @rewinds_to == old @rewinds_to }
+  // Nothing else that a person does can start or stop an errand, or hold growth or let it go.
+  claim every pub method except [take_back, take_back_from, redo, step] { @errand == old @errand }
   claim every pub method except [toggle_hold] { @is_held == old @is_held }
   // Nothing leaves a held floor to wait a frame for its glow, so no press is too quick to count.
   claim every pub method {
-    if @is_held and @rewinds_to is none and @offer is none {
-      old @is_held and old @rewinds_to is none and old @offer is none
+    if @is_held and @errand is none and @offer is none {
+      old @is_held and old @errand is none and old @offer is none
     }
   }
 
@@ -89,6 +104,12 @@ spec fn eras_are_true(arrivals: [Arrival], decisions: [TileId]) -> Bool {
   every id, arrival in arrivals {
     0 <= arrival.era <= decisions.size
       and every k, chosen in decisions { (k < arrival.era) == (chosen <= id) }
+  }
+}
+
+spec fn begins_with_the_decisions(line: [Choice], growth: Growth) -> Bool {
+  growth.decisions.size <= line.size and every k, id in growth.decisions {
+    line[k].count == id and line[k].tile == growth.tiles()[id]
   }
 }
 
@@ -150,7 +171,7 @@ pub fn World.drops(self) -> List<Drop> {
 pub spec fn World.subject(self) -> Subject? { @inquiry?.ancestry.subject }
 
 // A tap makes a choice, or asks how a hole or a tile came about. On bare ground it just ends the
-// last inquiry. None can begin during a rewind, which would lift the tiles from under it.
+// last inquiry. None can begin during an errand, which may lift the tiles from under it.
 pub fn World.tap(edit self, pixel: Vec2) {
   spec place = old @camera.place_under(pixel)
   spec is_large = old @camera.scale >= 20
@@ -161,7 +182,7 @@ pub fn World.tap(edit self, pixel: Vec2) {
   claim if is_large and is_on_floor { identical(@growth, old @growth) }
 
   // It traces a tile that covers that spot.
-  claim if is_large and is_on_floor and old @rewinds_to is none {
+  claim if is_large and is_on_floor and old @errand is none {
     @subject() is some(:tile(id))
       and id < @growth.tiles().size
       and covers(@growth.tiles()[id], place)
@@ -174,8 +195,7 @@ pub fn World.tap(edit self, pixel: Vec2) {
 
   // Failing both, a tap on gold lays nothing, and traces a hole.
   claim if is_large and not is_on_floor and not is_in_offer and old @is_gold_at(place) {
-    identical(@growth, old @growth)
-      and (old @rewinds_to is not none or @subject() is some(:hole(_)))
+    identical(@growth, old @growth) and (old @errand is not none or @subject() is some(:hole(_)))
   }
 
   // At any zoom, a tap lays one glowing tile or none, and a hole that it traces is a real one.
@@ -198,14 +218,14 @@ pub fn World.tap(edit self, pixel: Vec2) {
   target = @target_at(pixel, if @offer is some(offer) { offer.tiles } else { [] }) else return
   match target {
     :lay(tile) => @choose(tile)
-    :trace(subject) => if @rewinds_to is none { @inquiry = Inquiry(@growth, subject, @time) }
+    :trace(subject) => if @errand is none { @inquiry = Inquiry(@growth, subject, @time) }
   }
 }
 
 // Traces what a tap would if no tile were glowing.
 pub fn World.trace_at(edit self, pixel: Vec2) {
   @end_inquiry()
-  if @rewinds_to is none and @target_at(pixel, []) is some(:trace(subject)) {
+  if @errand is none and @target_at(pixel, []) is some(:trace(subject)) {
     @inquiry = Inquiry(@growth, subject, @time)
   }
 }
@@ -223,7 +243,7 @@ pub fn World.aim_along(edit self, places: Int) {
 
 // The first hole is the one to ask about, since it may have caused the rest.
 pub fn World.trace_first_hole(edit self) {
-  if @rewinds_to is none and @growth.holes.edges.first() is some(dead) {
+  if @errand is none and @growth.holes.edges.first() is some(dead) {
     @inquiry = Inquiry(@growth, :hole(dead), @time)
   }
 }
@@ -246,13 +266,21 @@ pub fn World.choose(edit self, tile: Tile) {
   }
 
   if not @offers(tile) { return }
-  was_paused = @growth.backlog() == 0
-  _ = @growth.choose(tile)  // A glowing tile is never refused.
-  record_arrival(edit @arrivals, @growth, @time, ends_a_pause: was_paused)
   @offer = none
   @end_inquiry()
-  @rests_until = @time.plus(rest_seconds / 2)
+  @line.truncate(@growth.decisions.size)
+  @line.push(Choice { count: @arrivals.size, tile })
+  _ = @lay_next_choice()  // A glowing tile is never refused.
   @offer_if_stopped()
+}
+
+// Returns false if the floor refuses it.
+fn World.lay_next_choice(edit self) -> Bool {
+  was_paused = @growth.backlog() == 0
+  if not @growth.choose(@line[@growth.decisions.size].tile) { return false }
+  record_arrival(edit @arrivals, @growth, @time, ends_a_pause: was_paused)
+  @rests_until = @time.plus(rest_seconds / 2)
+  true
 }
 
 // While growth is held, every tile that fits is on offer, so a person can lay several in a row.
@@ -264,32 +292,35 @@ pub fn World.toggle_hold(edit self) {
   @offer_if_stopped()
 }
 
+// How many choices there will be, once any errand is done.
+pub fn World.standing(self) -> Size { @errand?.choices else @growth.decisions.size }
+
+pub fn World.can_take_back(self) -> Bool { @standing() > 0 }
+
+pub fn World.can_redo(self) -> Bool { @standing() < @line.size }
+
 // Takes back the latest choice that isn't being taken back already.
 pub fn World.take_back(edit self) {
-  spec limit = (old @rewinds_to) else old @arrivals.size
-
-  claim if any id in @growth.decisions { id < limit } {
-    @rewinds_to is some(count)
-      and count < limit
-      and every id in @growth.decisions { id <= count or id >= limit }
-  } else {
-    identical(self, old self)
-  }
-
-  standing = @rewinds_to else @arrivals.size
-  latest = @growth.decisions.count(id => id < standing)
-  proof the_earliest_come_first(@growth.decisions, standing)
-  if latest > 0 { @take_back_from(latest) }
+  if @can_take_back() { @take_back_from(@standing()) }
 }
 
 // Takes back the choice with this number, and all that came after it.
 pub fn World.take_back_from(edit self, number: Int) {
-  claim @rewinds_to is some(count) and @growth.origins[count] == :chosen(number)
+  @set_out(Errand { purpose: :taking_back, choices: number - 1, tiles: @line[number - 1].count })
+}
 
+// Brings back the earliest choice that's been taken back, or is being.
+pub fn World.redo(edit self) {
+  if not @can_redo() { return }
+  next = @standing()
+  @set_out(Errand { purpose: :redoing, choices: next + 1, tiles: @line[next].count + 1 })
+}
+
+fn World.set_out(edit self, errand: Errand) {
   @end_inquiry()
   @hindsight = none
-  @rewinds_to = Int(@growth.decisions[number - 1])
   @offer = none
+  @errand = errand
 }
 
 // Any tiles that have been added were forced.
@@ -299,7 +330,7 @@ pub spec fn has_grown(before: Growth, after: Growth) -> Bool {
     and every id in before.origins.size..after.origins.size { after.origins[id] is :forced(_) }
 }
 
-// Some of the newest tiles have been lifted, and taking back goes on unless just `count` are left.
+// Some of the newest tiles have been lifted, and at least `count` are left.
 pub spec fn World.has_rewound(self, before: Growth, count: Int) -> Bool {
   tiles = @growth.tiles()
   tiles.is_prefix_of(before.tiles())
@@ -308,29 +339,30 @@ pub spec fn World.has_rewound(self, before: Growth, count: Int) -> Bool {
       @growth.holes.edges.has(dead) == (dead.tile_count <= tiles.size)
     })
     and count <= tiles.size < before.tiles().size
-    and @rewinds_to == if tiles.size == count { none } else { some(count) }
 }
 
 pub spec fn World.has_stopped(self) -> Bool {
-  @rewinds_to is none and (@is_held or @growth.backlog() == 0)
+  @errand is none and (@is_held or @growth.backlog() == 0)
 }
 
 pub fn World.step(edit self, seconds: F32) {
-  // Time never makes a choice. It lifts what's being taken back, or else lays what's forced.
-  claim if old @rewinds_to is some(count) {
-    @has_rewound(old @growth, count)
+  // Time never makes a choice. It runs an errand, or else lays what's forced.
+  claim if old @errand is some(errand) {
+    if old @arrivals.size > old @next_stop(errand) {
+      @has_rewound(old @growth, old @next_stop(errand))
+    }
   } else if @is_held {
-    identical(@growth, old @growth) and @rewinds_to is none
+    identical(@growth, old @growth) and @errand is none
   } else {
-    has_grown(old @growth, @growth) and @rewinds_to is none
+    has_grown(old @growth, @growth) and @errand is none
   }
 
   // Once growth has stopped, the choices glow.
   claim if @has_stopped() { @offer is not none }
 
   @time = @time.plus(seconds)
-  if @rewinds_to is some(count) {
-    @rewind_toward(count, seconds)
+  if @errand is some(errand) {
+    @run_errand(errand, seconds)
   } else if @time.seconds_since(@rests_until) >= 0 and not @is_held {
     @grow(seconds)
   }
@@ -355,7 +387,7 @@ fn World.offer_if_stopped(edit self) {
   claim identical(self, World { ..old self, offer: @offer })
   claim if @has_stopped() { @offer is not none }
 
-  has_stopped = (@is_held or @growth.backlog() == 0) and @rewinds_to is none
+  has_stopped = (@is_held or @growth.backlog() == 0) and @errand is none
   if not has_stopped or @offer is not none { return }
   @settle()
   middle = extent_of(@arrivals).middle()
@@ -374,8 +406,8 @@ fn World.settle(edit self) {
 
 // A larger floor grows faster, so that it takes a few seconds to double at any size.
 fn World.grow(edit self, seconds: F32) {
-  proved require not @is_held and @rewinds_to is none
-  claim has_grown(old @growth, @growth) and not @is_held and @rewinds_to is none
+  proved require not @is_held and @errand is none
+  claim has_grown(old @growth, @growth) and not @is_held and @errand is none
 
   steps_a_second = min(90 + @arrivals.size / 2, most_steps_a_second)
 
@@ -388,16 +420,41 @@ fn World.grow(edit self, seconds: F32) {
 }
 
 fn World.take_a_step(edit self) {
-  proved require not @is_held and @rewinds_to is none
-  claim has_grown(old @growth, @growth) and not @is_held and @rewinds_to is none
+  claim has_grown(old @growth, @growth)
 
   @growth.step()
   if @growth.tiles().size > @arrivals.size { record_arrival(edit @arrivals, @growth, @time) }
   if @growth.holes.edges.size > @gilded_at.size { @gilded_at.push(@time) }
 }
 
+// How many tiles the floor has to have for the errand's next choice, or else for its end.
+fn World.next_stop(self, errand: Errand) -> Int {
+  made = @growth.decisions.size
+  if made < errand.choices { @line[made].count } else { errand.tiles }
+}
+
+// One frame never both lifts and lays, since the painter goes by the count of tiles.
+fn World.run_errand(edit self, errand: Errand, seconds: F32) {
+  stop = @next_stop(errand)
+  if @arrivals.size > stop { @rewind_toward(stop, seconds) } else { @replay(errand, seconds) }
+  if @arrivals.size == errand.tiles and @growth.decisions.size == errand.choices { @errand = none }
+}
+
+// Lays forced tiles, and each of the errand's choices at the count that it was made at.
+fn World.replay(edit self, errand: Errand, seconds: F32) {
+  pace = least_replayed_a_second + F32(errand.tiles) / replay_seconds
+  end = min(@arrivals.size + (pace * seconds).to_int_clamped(1, errand.tiles), errand.tiles)
+  while @arrivals.size < end {
+    if @arrivals.size < @next_stop(errand) {
+      @take_a_step()
+    } else {
+      @settle()
+      _ = @lay_next_choice()
+    }
+  }
+}
+
 fn World.rewind_toward(edit self, count: Int, seconds: F32) {
-  proved require @rewinds_to == count
   claim @has_rewound(old @growth, count) and @is_held == old @is_held
 
   excess = @arrivals.size - count
@@ -410,7 +467,6 @@ fn World.rewind_toward(edit self, count: Int, seconds: F32) {
   }
 
   @gilded_at.truncate(@growth.holes.edges.size)
-  if kept == count { @rewinds_to = none }
 }
 
 fn record_arrival(

@@ -209,6 +209,7 @@ type Deed =
   | tap(u8, u8)
   | hold
   | take_back
+  | redo
   | trace_hole
   | aim
   | wait_a_frame
@@ -220,6 +221,7 @@ fn perform(edit world: World, deed: Deed) {
     :tap(x, y) => world.tap(vec2(F32(x) * 5, F32(y) * 3))
     :hold => world.toggle_hold()
     :take_back => world.take_back()
+    :redo => world.redo()
     :trace_hole => world.trace_first_hole()
     :aim => world.aim_along(1)
     :wait_a_frame => world.step(0.016)
