@@ -14,6 +14,7 @@ import ./session
 claim never uses Growth.choose except [World.choose, World.replay]
 claim never uses World.choose except [Picture, Panel, commands.press]
 claim never uses World.choose except [session.tap, session.pick_aimed, session.pick_at_random]
+claim never uses World.redo except [Panel, commands.press]
 
 view Page() {
   <main class="dark" on.keydown={commands.press(event)}>

@@ -13,6 +13,7 @@ type Action =
   | end_trace
   | hold
   | take_back
+  | redo
   | see_all
   | help
 
@@ -23,6 +24,7 @@ const commands: List<Command<Action>> = [
   Command { id: :pick_at_random, label: "Lay one at random", keys: "r" },
   Command { id: :hold, label: "Hold growth, or let go", keys: "h" },
   Command { id: :take_back, label: "Take back a choice", keys: "z" },
+  Command { id: :redo, label: "Redo a choice", keys: "y" },
   Command { id: :trace_hole, label: "Trace the first hole", keys: "t" },
   Command { id: :end_trace, label: "End a trace", keys: "escape" },
   Command { id: :see_all, label: "See the whole floor", keys: "f" },
@@ -45,11 +47,18 @@ pub fn press(event: KeyEvent) {
 }
 
 fn obey(pressed: Action, event: KeyEvent) {
-  // One press makes a choice, takes one back or flips the hold once at most, however long it lasts.
-  claim World.choose.calls.size + World.take_back_from.calls.size + World.toggle_hold.calls.size
+  // One press makes, redoes or takes back a choice, or flips the hold, once at most, however long
+  // it lasts.
+  claim World.choose.calls.size
+      + World.take_back_from.calls.size
+      + World.redo.calls.size
+      + World.toggle_hold.calls.size
     <= if event.repeat { 0 } else { 1 }
 
-  if event.repeat and pressed is :pick_aimed | :pick_at_random | :hold | :take_back { return }
+  if event.repeat and pressed is :pick_aimed | :pick_at_random | :hold | :take_back | :redo {
+    return
+  }
+
   match pressed {
     :aim_next => session.aim_along(1)
     :aim_previous => session.aim_along(-1)
@@ -57,6 +66,7 @@ fn obey(pressed: Action, event: KeyEvent) {
     :pick_at_random => session.pick_at_random()
     :hold => session.toggle_hold()
     :take_back => session.take_back()
+    :redo => session.redo()
     :trace_hole => session.trace_first_hole()
     :end_trace => session.end_inquiry()
     :see_all => session.see_all()

@@ -1,5 +1,7 @@
 import test_tabs { BrowserTab, css, wait }
-import ./looking { click_at, lay_by_keys, open_page, open_with_ten_choices, twin_of }
+import ./looking {
+  at_pause, click_at, lay_by_keys, make_the_sun_floor, open_page, open_with_ten_choices, twin_of,
+}
 import ./play/helpers { offered }
 import ./play/places { center_of }
 
@@ -27,6 +29,7 @@ fn expect_its_job(tab: BrowserTab, control: Str, command: Command<Action>) {
     :aim_next | :aim_previous => tab.count(css("canvas.aiming")) == 1
     :pick_aimed | :pick_at_random => choices_made(tab) == choices + 1
     :take_back => choices_made(tab) == choices - 1
+    :redo => choices_made(tab) == choices + 1
     :hold => headline == "Growing…"
     :trace_hole => headline == "No tile fits here."
     :end_trace => headline == "Growing…"
@@ -120,7 +123,7 @@ test "once a key has had its effect, keeping it down changes nothing that the pa
   }
 
   tab.press("h")
-  for button in ["Hold growth", "Random pick", "Take back", "Start over", "How it works"] {
+  for button in ["Hold growth", "Random pick", "Take back", "Redo", "Start over", "How it works"] {
     tab.focus(button)
     expect_idle_repeats(tab, "enter")
   }
@@ -174,4 +177,25 @@ test "P, the arrows, + and - still repeat" {
     now = tab.bounding_box(css(".pin"))
     expect (now.x - pin.x).abs() + (now.y - pin.y).abs() < 1.0
   }
+}
+
+test "Y redoes one choice for each press, however long or quick, until a new choice is made" {
+  set_time_limit(5m)
+  tab = open_page()
+  make_the_sun_floor(tab)
+  expect tab.is_disabled("Redo")
+  tab.click("Hold growth")
+  for _ in 0..3 { tab.click("Take back") }
+  expect at_pause(tab) == ["10", "0"]
+  keep_down(tab, "y", 12)
+  expect at_pause(tab) == ["11", "1"]
+  tab.press("y")
+  expect at_pause(tab) == ["51", "2"]
+  tab.press("h")
+  expect at_pause(tab) == ["298", "2"]
+
+  for key in ["z", "z", "y"] { tab.press(key) }
+  expect at_pause(tab) == ["50", "1"] and not tab.is_disabled("Redo")
+  lay_by_keys(tab, 1)
+  expect at_pause(tab) == ["69", "2"] and tab.is_disabled("Redo")
 }

@@ -1,6 +1,6 @@
 // Helpers for tests that open the page and look at its picture.
 import shading { Vec2, vec2 }
-import test_tabs { BrowserTab, TestColor, css, open_blank_tab, wait }
+import test_tabs { BrowserTab, TestColor, becomes_true, css, open_blank_tab, wait }
 import ./play/camera { Camera }
 import ./play/helpers { offered, run_for }
 import ./play/places { center_of, middle_of, place_of, step_of }
@@ -103,4 +103,24 @@ pub fn open_with_ten_choices() -> BrowserTab {
   tab.press("h")
   for presses in [4, 9, 10, 8, 13, 6, 14, 2, 13, 17] { lay_by_keys(tab, presses) }
   tab
+}
+
+// The panel's counts of tiles and of choices.
+pub fn counts(tab: BrowserTab) -> List<Text> { tab.texts(css("header dd"))[..2] }
+
+// Waits for tiles to glow, and returns the counts.
+pub fn at_pause(tab: BrowserTab) -> List<Text> {
+  expect becomes_true(20s, () => not tab.is_disabled("Random pick"))
+  counts(tab)
+}
+
+// The Sun with its first, second and third glowing tiles laid, each at a pause.
+pub fn make_the_sun_floor(tab: BrowserTab) {
+  tab.type("Seed", "Sun")
+  for presses in 1..=3 {
+    _ = at_pause(tab)
+    lay_by_keys(tab, presses)
+  }
+
+  expect at_pause(tab) == ["447", "3"]
 }

@@ -60,7 +60,6 @@ view Crate(shape: Shape, label: Str) {
 
 view Controls() {
   live has_choices = session.world.offer is some(offer) and not offer.tiles.is_empty()
-  live has_chosen = not session.world.growth.decisions.is_empty()
 
   <footer>
     <Tool
@@ -78,8 +77,14 @@ view Controls() {
     <Tool
       icon={icons.undo_2}
       label="Take back"
-      disabled={not @has_chosen}
+      disabled={not session.world.can_take_back()}
       on.click={session.take_back()}
+    />
+    <Tool
+      icon={icons.redo_2}
+      label="Redo"
+      disabled={not session.world.can_redo()}
+      on.click={session.redo()}
     />
     <Tool icon={icons.sprout} label="Start over" on.click={session.sow(session.seed)}/>
     <Tool
@@ -88,7 +93,7 @@ view Controls() {
       disabled={session.world.camera.is_following}
       on.click={session.see_all()}
     />
-    <Tool icon={icons.info} label="How it works" on.click={commands.show_help()}/>
+    <Tool icon={icons.info} label="How it works" class="help" on.click={commands.show_help()}/>
     <label>
       <span>"Seed"</span>
       <select value={session.seed} on.change={session.sow(value)}>

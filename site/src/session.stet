@@ -49,6 +49,8 @@ pub fn trace_at_crosshair() { @world.trace_at(@world.camera.crosshair()) }
 
 pub fn take_back() { @world.take_back() }
 
+pub fn redo() { @world.redo() }
+
 pub fn toggle_hold() { @world.toggle_hold() }
 
 pub fn take_back_from(number: Int) { @world.take_back_from(number) }
