@@ -1,4 +1,5 @@
 import ../rules/growing { wrong_turn }
+import ../rules/recipe { Recipe }
 import ../rules/seeds { Seed }
 import ../rules/tile { Tile }
 import ./places { center_of }
@@ -46,6 +47,13 @@ pub fn played(seed: Seed, places: [Int]) -> World {
     run_until_pause(edit world)
   }
 
+  world
+}
+
+// The world that a recipe opens, once it has finished opening or been refused.
+pub fn opened(recipe: Recipe) -> World {
+  var world = World.open(recipe)
+  while world.is_opening() { world.step(0.05) }
   world
 }
 

@@ -37,6 +37,10 @@ fn report_on(purpose: Purpose) -> Report {
   match purpose {
     :taking_back => Report { headline: "Taking back…", advice: "These tiles return to the stock." }
     :redoing => Report { headline: "Redoing…", advice: "The floor goes back to that choice." }
+    :opening => Report {
+      headline: "Opening the floor…",
+      advice: "Its choices are being laid again.",
+    }
   }
 }
 

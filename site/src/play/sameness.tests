@@ -3,7 +3,7 @@ import random
 import ../rules/growing { are_the_same }
 import ../rules/growth { Growth }
 import ../rules/seeds { Seed }
-import ./helpers { findings, lay, offered, played, run_until_pause }
+import ./helpers { findings, lay, offered, opened, played, run_until_pause }
 import ./world { World }
 
 // The floor that the same choices grow if nothing is ever held or taken back. Before each choice,
@@ -29,7 +29,7 @@ fn grow_to(edit growth: Growth, count: Int) {
   }
 }
 
-test "however a floor was held, taken back and redone, it's the one that its choices grow" (
+test "however a floor was held, taken back, redone or reopened, it's the one that its choices grow" (
   seed: Seed,
   luck: u16,
 ) {
@@ -46,8 +46,10 @@ test "however a floor was held, taken back and redone, it's the one that its cho
   }
 
   if not world.is_held { world.toggle_hold() }
+  reopened = opened(world.recipe())
   run_until_pause(edit world)
   expect are_the_same(world.growth, grown_plainly(seed, world.growth))
+  expect are_the_same(world.growth, reopened.growth) and offered(world) == offered(reopened)
 }
 
 fn expect_the_same_full_floor(edit world: World, noted: Growth) {
@@ -56,11 +58,13 @@ fn expect_the_same_full_floor(edit world: World, noted: Growth) {
   expect findings(edit world).fatal_choice == 6
 }
 
-test "a full floor with holes is the same after its last choice is taken back, and redone or laid" {
+test "a full floor with holes is the same when it's reopened, or its last choice is made again" {
   set_time_limit(5m)
   var world = played(:lone, [1, 9, 8, 52, 53, 22])
   noted = copy world.growth
   expect noted.floor.stock.is_spent() and noted.holes.count() == 79
+  var reopened = opened(world.recipe())
+  expect_the_same_full_floor(edit reopened, noted)
   for is_redone in [true, false] {
     world.take_back()
     run_until_pause(edit world)

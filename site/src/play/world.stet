@@ -4,7 +4,7 @@ import ../rules/ancestry { Subject }
 import ../rules/growth { Growth, is_choice }
 import ../rules/hindsight { Hindsight, has_gone_on_from }
 import ../rules/patch { TileId }
-import ../rules/recipe { Choice, are_in_order }
+import ../rules/recipe { Choice, Recipe, are_in_order }
 import ../rules/seeds { Seed }
 import ../rules/tile { Tile }
 import ./camera { Camera }
@@ -44,15 +44,17 @@ type Aim = pointer(Vec2) | keys(Tile)
 // What a click would act on.
 type Target = lay(Tile) | trace(Subject)
 
-pub type Purpose = taking_back | redoing
+pub type Purpose = taking_back | redoing | opening
 
 // The floor is on its way to having just this many of its choices, and this many tiles.
 pub data Errand { purpose: Purpose, choices: Size, tiles: Int }
 
 // `line` has the choices that are on the floor, and then those that can be brought back.
+// A world `is_refused` if the recipe that it was opened from couldn't be followed.
 // `offer` is none while growth goes on, and `steps_due` is what's left over of a step of growth.
 // `hindsight` outlasts a trace, since only taking back can change where the floor went wrong.
 pub type World {
+  pub readonly seed: Seed,
   pub readonly growth: Growth,
   pub readonly line: List<Choice> = [],
   pub readonly arrivals: List<Arrival> = [],
@@ -64,6 +66,7 @@ pub type World {
   pub readonly hindsight: Hindsight? = none,
   pub readonly errand: Errand? = none,
   pub readonly is_held: Bool = false,
+  pub readonly is_refused: Bool = false,
   aim: Aim? = none,
   rests_until: Instant,
   steps_due: F32 = 0,
@@ -121,7 +124,26 @@ pub fn World.new(seed: Seed) -> World {
     record_arrival(edit arrivals, growth, beginning.plus(sowing_seconds * F32(k) / F32(count)))
   }
 
-  World { growth, arrivals, rests_until: beginning.plus(sowing_seconds + rest_seconds) }
+  World { seed, growth, arrivals, rests_until: beginning.plus(sowing_seconds + rest_seconds) }
+}
+
+// Sets out for the count that the floor was held at, or else for its last choice.
+pub fn World.open(recipe: Recipe) -> World {
+  var world = World(recipe.seed)
+  choices = recipe.choices
+  tiles = recipe.held_at else choices.last().map(last => last.count + 1) else world.arrivals.size
+  world.line = choices
+  world.errand = Errand { purpose: :opening, choices: choices.size, tiles }
+  world.is_held = recipe.held_at is not none
+  world
+}
+
+pub fn World.is_opening(self) -> Bool { @errand?.purpose == some(:opening) }
+
+// Any errand counts as done.
+pub fn World.recipe(self) -> Recipe {
+  count = @errand?.tiles else @arrivals.size
+  Recipe(@seed, @line[..@standing()], if @is_held { count } else { none })
 }
 
 // The pixel is none when the pointer has left the picture.
@@ -295,7 +317,7 @@ pub fn World.toggle_hold(edit self) {
 // How many choices there will be, once any errand is done.
 pub fn World.standing(self) -> Size { @errand?.choices else @growth.decisions.size }
 
-pub fn World.can_take_back(self) -> Bool { @standing() > 0 }
+pub fn World.can_take_back(self) -> Bool { @standing() > 0 and not @is_opening() }
 
 pub fn World.can_redo(self) -> Bool { @standing() < @line.size }
 
@@ -306,6 +328,7 @@ pub fn World.take_back(edit self) {
 
 // Takes back the choice with this number, and all that came after it.
 pub fn World.take_back_from(edit self, number: Int) {
+  if @is_opening() { return }
   @set_out(Errand { purpose: :taking_back, choices: number - 1, tiles: @line[number - 1].count })
 }
 
@@ -436,22 +459,32 @@ fn World.next_stop(self, errand: Errand) -> Int {
 // One frame never both lifts and lays, since the painter goes by the count of tiles.
 fn World.run_errand(edit self, errand: Errand, seconds: F32) {
   stop = @next_stop(errand)
-  if @arrivals.size > stop { @rewind_toward(stop, seconds) } else { @replay(errand, seconds) }
+  if @arrivals.size > stop and errand.purpose != :opening {
+    @rewind_toward(stop, seconds)
+  } else if @arrivals.size > stop or not @replay(errand, seconds) {
+    @line.truncate(@growth.decisions.size)
+    (@errand, @is_refused) = (none, true)
+  }
+
   if @arrivals.size == errand.tiles and @growth.decisions.size == errand.choices { @errand = none }
 }
 
-// Lays forced tiles, and each of the errand's choices at the count that it was made at.
-fn World.replay(edit self, errand: Errand, seconds: F32) {
+// Lays forced tiles, and each of the errand's choices at the count that it was made at. Returns
+// false if growth pauses short of that count, or the choice isn't open there.
+fn World.replay(edit self, errand: Errand, seconds: F32) -> Bool {
   pace = least_replayed_a_second + F32(errand.tiles) / replay_seconds
   end = min(@arrivals.size + (pace * seconds).to_int_clamped(1, errand.tiles), errand.tiles)
   while @arrivals.size < end {
     if @arrivals.size < @next_stop(errand) {
+      if @growth.backlog() == 0 { return false }
       @take_a_step()
     } else {
       @settle()
-      _ = @lay_next_choice()
+      if not @lay_next_choice() { return false }
     }
   }
+
+  true
 }
 
 fn World.rewind_toward(edit self, count: Int, seconds: F32) {

@@ -200,9 +200,9 @@ pub fn Growth.choices(self) -> List<Tile> {
   found.into_list()
 }
 
-// Lays a tile that a person has picked. Returns false if the floor refuses it.
+// Lays a tile that a person has picked. Returns false if it isn't one of the choices.
 pub fn Growth.choose(edit self, tile: Tile) -> Bool {
-  claim result == (is_local_fit(old @tiles(), tile) and old @floor.stock.left(tile.shape) > 0)
+  claim result == is_choice(old @floor, tile)
   claim if result {
     @tiles() == old @tiles() + [tile]
       and @origins == old @origins + [:chosen(@decisions.size)]
@@ -212,6 +212,8 @@ pub fn Growth.choose(edit self, tile: Tile) -> Bool {
     identical(self, old self)
   }
 
+  is_beside_the_floor = [0, 1, 2, 3].any(side => @floor.patch.is_open(tile.side(side)))
+  if @floor.stock.is_spent() or not is_beside_the_floor { return false }
   (id, mark) = (TileId(@tiles().size), @frontier.mark())
   if not lay(edit @floor, edit @frontier, tile) { return false }
   proof laying_keeps_records_true(old self, tile, :chosen(@decisions.size + 1))
