@@ -31,3 +31,14 @@ pub fn Recipe.new(seed: Seed, take choices: List<Choice>, held_at: Int?) -> Reci
 
   Recipe { seed, choices, held_at }
 }
+
+pub fn Recipe.checked(seed: Seed, take choices: List<Choice>, held_at: Int?) -> Recipe? {
+  claim (result is not none) == can_follow_one_another(choices, held_at)
+
+  for k in 1..choices.size {
+    if choices[k - 1].count >= choices[k].count { return none }
+  }
+
+  if held_at is some(count) and choices.any(choice => choice.count >= count) { return none }
+  Recipe(seed, choices, held_at)
+}
