@@ -9,11 +9,11 @@ import ./rules/lattice { Edge }
 import ./rules/seeds { Seed }
 import ./rules/tile { Tile }
 
-pub fn open_page() -> BrowserTab {
-  tab = open_blank_tab()
+pub fn open_page(address: Str = "/", browser: Str = "tab") -> BrowserTab {
+  tab = open_blank_tab(browser: browser)
   tab.add_gpu()
   tab.resize(900, 600)
-  tab.visit("/")
+  tab.visit(address)
   tab.set_frame_rate(10)
   tab.set_gpu_drawing(false)
   tab

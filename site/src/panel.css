@@ -17,6 +17,7 @@ h2 { margin: 0 0 6px; font-size: 1.15rem; font-weight: 400; color: #f6efe0; }
 p { margin: 0; }
 .row { margin-top: 10px; }
 p, dt, label span { color: #a3aec4; }
+.notice { margin-top: 6px; color: var(--gold); }
 .verdict { margin-top: 6px; color: #f6efe0; }
 
 dl { display: grid; grid-template-columns: repeat(6, 1fr); gap: 14px 12px; margin: 0; }

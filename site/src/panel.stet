@@ -1,6 +1,7 @@
 // The words, counts and controls beside the floor.
 import icons { Icon }
 import ./commands
+import ./keeping
 import ./paint/glazes { Look }
 import ./rules/seeds { Seed }
 import ./rules/stock { supply }
@@ -17,6 +18,8 @@ pub view Panel() {
       <h2>{session.report.headline}</h2>
       <p>{session.report.advice}</p>
       if session.world.inquiry is not none { <Verdict/> }
+      if session.notice is some(notice) { <p class="notice">{notice.words}</p> }
+      if keeping.has_failed { <p class="notice">"This browser won't save your floors."</p> }
     </div>
     <Controls/>
   </aside>
@@ -86,7 +89,7 @@ view Controls() {
       disabled={not session.world.can_redo()}
       on.click={session.redo()}
     />
-    <Tool icon={icons.sprout} label="Start over" on.click={session.sow(session.seed)}/>
+    <Tool icon={icons.sprout} label="Start over" on.click={session.sow(session.world.seed)}/>
     <Tool
       icon={icons.scan}
       label="See all"
@@ -96,7 +99,7 @@ view Controls() {
     <Tool icon={icons.info} label="How it works" class="help" on.click={commands.show_help()}/>
     <label>
       <span>"Seed"</span>
-      <select value={session.seed} on.change={session.sow(value)}>
+      <select value={session.world.seed} on.change={session.sow(value)}>
         for seed in Seed.all { <option value={seed.name}>{seed.title}</option> }
       </select>
     </label>

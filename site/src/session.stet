@@ -1,9 +1,12 @@
-// Runs the world: on each frame it steps it and draws it, for as long as there's a GPU.
+// Runs the world: on each frame it steps it and draws it, for as long as there's a GPU. It saves each
+// change, and opens other floors.
 import browser
 import gpu
 import graphics
 import shading { Vec2, vec2 }
 import extra/gestures { Motion }
+import ./keep/keepsake { Keepsake }
+import ./keeping
 import ./paint/glazes { Look }
 import ./paint/painter { Painter }
 import ./play/report { report_of }
@@ -16,11 +19,21 @@ const longest_frame_ms = 100.0
 // An arrow key moves the floor by a tenth of this many pixels.
 const steering_frame = 400.0
 
+pub table Notice | words: Str {
+  unreadable | "What this browser had saved couldn't be read."
+}
+
 pub var has_gpu: Bool? = none
-pub var look = Look.by_choice
-pub var seed = Seed.flower
-pub var world = World(:flower)
+pub var look: Look = keeping.shelf.latest?.look else :by_choice
+pub var world = keeping.shelf.latest.map(floor => World.open(floor.recipe)) else World(:flower)
 pub live report = report_of(@world)
+live keepsake = Keepsake { recipe: @world.recipe(), look: @look }
+
+// This tab's floor as it was last saved. Another tab may have saved its own since.
+var saved = @keepsake
+
+// A notice stays until the floor is next changed.
+pub var notice: Notice? = if keeping.is_damaged { :unreadable } else { none }
 var worlds_sown = 0
 var screen: HTMLCanvasElement? = none
 
@@ -74,12 +87,34 @@ pub fn pick_at_random() {
 
 pub fn see_all() { @world.camera.is_following = true }
 
-pub fn sow(new_seed: Seed) {
-  pointer = @world.pointer()
-  @seed = new_seed
-  @world = World(new_seed)
-  @world.point(pointer)
+pub fn sow(seed: Seed) {
+  left = @keepsake
+  show(World(seed), @look)
+  keeping.move_on(left, @keepsake)
+}
+
+// It's for the caller to save this floor.
+fn show(take other: World, glaze: Look) {
+  other.point(@world.pointer())
+  (@world, @look) = (other, glaze)
   @worlds_sown += 1
+  (@saved, @notice) = (@keepsake, none)
+}
+
+task save_each_change {
+  restart on @keepsake
+
+  if @keepsake == @saved or @world.is_refused { return }
+  keeping.keep(@keepsake)
+  (@saved, @notice) = (@keepsake, none)
+}
+
+task drop_a_refused_floor {
+  run while @world.is_refused
+
+  show(World(:flower), @look)
+  keeping.keep(@keepsake)
+  @notice = :unreadable
 }
 
 fn pixel_of(event: PointerEvent) -> Vec2 { vec2(F32(event.x), F32(event.y)) }

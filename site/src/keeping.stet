@@ -1,0 +1,21 @@
+// The shelf in this browser's storage, which all of its tabs share.
+import storage
+import ./keep/keepsake { Keepsake }
+import ./keep/shelf { Shelf, Stored }
+
+live slot = storage.slot("floors", Stored {}, shows_notice: false)
+pub live shelf = Shelf(@slot.value)
+pub live is_damaged = @slot.is_unreadable or @slot.value.is_damaged()
+pub live has_failed = @slot.has_failed
+
+pub fn keep(floor: Keepsake) { change((edit shelf) => shelf.keep(floor)) }
+
+pub fn move_on(from: Keepsake, to: Keepsake) { change((edit shelf) => shelf.move_on(from, to)) }
+
+fn change(make_change: pure fn(edit Shelf)) {
+  @slot.change(stored => {
+    var newest = Shelf(stored)
+    make_change(edit newest)
+    stored = newest.stored()
+  })
+}

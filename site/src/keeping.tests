@@ -1,0 +1,76 @@
+// What outlasts a reload.
+import json
+import test_tabs { BrowserTab, css, wait }
+import ./looking { at_pause, counts, lay_by_keys, make_the_sun_floor, open_page }
+import ./rules/lattice { origin }
+import ./rules/recipe { Choice, Recipe }
+import ./rules/tile { Tile }
+
+with test_tabs
+
+fn notices(tab: BrowserTab) -> List<Text> { tab.texts(css(".notice")) }
+
+test "a reload brings back the floor and its glaze, and taking back counts as finished" {
+  set_time_limit(5m)
+  tab = open_page()
+  make_the_sun_floor(tab)
+  tab.type("Glaze", "Porcelain")
+  tab.reload()
+  expect tab.is_visible("Opening the floor…") and tab.is_disabled("Take back")
+  for key in ["z", "r"] { tab.press(key) }
+  _ = at_pause(tab)
+  expect tab.value("Seed") == "sun" and tab.value("Glaze") == "porcelain"
+  expect tab.texts(css("header dd")) == ["447", "3", "0", "17,430", "10,780"]
+
+  tab.click("Take back")
+  tab.reload()
+  wait(200ms)
+  tab.reload()
+  expect at_pause(tab) == ["298", "2"] and tab.is_disabled("Redo") and notices(tab).is_empty()
+}
+
+test "one tab leaves the floor in another alone, and a reload opens the one that was changed last" {
+  set_time_limit(5m)
+  first = open_page()
+  first.type("Seed", "Sun")
+  first.press("h")
+  lay_by_keys(first, 1)
+  second = open_page()
+  expect at_pause(second) == ["6", "1"]
+  lay_by_keys(second, 1)
+  expect counts(first) == ["6", "1"]
+  first.press("z")
+  expect at_pause(first) == ["5", "0"] and counts(second) == ["7", "2"]
+  second.reload()
+  expect at_pause(second) == ["5", "0"]
+}
+
+test "if the browser won't save, the panel says so and play goes on" {
+  set_time_limit(5m)
+  tab = open_page()
+  tab.set_storage_full(true)
+  tab.press("h")
+  lay_by_keys(tab, 1)
+  expect counts(tab) == ["31", "1"] and notices(tab) == ["This browser won't save your floors."]
+
+  tab.set_storage_full(false)
+  lay_by_keys(tab, 1)
+  expect notices(tab).is_empty()
+  tab.reload()
+  expect at_pause(tab) == ["32", "2"]
+}
+
+test "if what was saved can't be read, the panel says so and play goes on" {
+  set_time_limit(5m)
+  overlapping = Choice { count: 10, tile: Tile(:thin, origin, 0) }
+  forged = Keepsake { recipe: Recipe(:sun, [overlapping], none), look: :bars }.code()
+  tab = open_page()
+  tab.store(:local, "floors", each("\{", json.encode(Stored { latest: each("torn", forged) })))
+  tab.reload()
+  wait(1s)
+  expect notices(tab) == ["What this browser had saved couldn't be read."]
+  tab.press("h")
+  lay_by_keys(tab, 1)
+  tab.reload()
+  expect at_pause(tab) == ["31", "1"] and notices(tab).is_empty()
+}
