@@ -12,6 +12,8 @@ pub fn keep(floor: Keepsake) { change((edit shelf) => shelf.keep(floor)) }
 
 pub fn move_on(from: Keepsake, to: Keepsake) { change((edit shelf) => shelf.move_on(from, to)) }
 
+pub fn go_back(from: Keepsake, to: Keepsake) { change((edit shelf) => shelf.go_back(from, to)) }
+
 fn change(make_change: pure fn(edit Shelf)) {
   @slot.change(stored => {
     var newest = Shelf(stored)

@@ -1,7 +1,7 @@
 // What outlasts a reload.
 import json
 import test_tabs { BrowserTab, css, wait }
-import ./looking { at_pause, counts, lay_by_keys, make_the_sun_floor, open_page }
+import ./looking { at_pause, counts, earlier_floors, lay_by_keys, make_the_sun_floor, open_page }
 import ./rules/lattice { origin }
 import ./rules/recipe { Choice, Recipe }
 import ./rules/tile { Tile }
@@ -73,4 +73,53 @@ test "if what was saved can't be read, the panel says so and play goes on" {
   lay_by_keys(tab, 1)
   tab.reload()
   expect at_pause(tab) == ["31", "1"] and notices(tab).is_empty()
+}
+
+test "a change of seed and Start over set a floor aside, and picking it from the list opens it" {
+  set_time_limit(5m)
+  tab = open_page()
+  make_the_sun_floor(tab)
+  expect earlier_floors(tab).is_empty()
+  tab.type("Seed", "Ribbon")
+  tab.type("Seed", "Flower")
+  _ = at_pause(tab)
+  lay_by_keys(tab, 85)
+  tab.click("Start over")
+  expect earlier_floors(tab) == ["Flower, 1 choice", "Sun, 3 choices"]
+  tab.reload()
+  expect earlier_floors(tab) == ["Flower, 1 choice", "Sun, 3 choices"]
+
+  tab.click("Earlier floors")
+  tab.click("Sun, 3 choices")
+  expect at_pause(tab) == ["447", "3"] and tab.value("Seed") == "sun"
+  expect earlier_floors(tab) == ["Flower, 1 choice"]
+
+  // A floor that's still opening is set aside whole.
+  tab.reload()
+  tab.click("Start over")
+  expect earlier_floors(tab) == ["Sun, 3 choices", "Flower, 1 choice"]
+}
+
+test "keys alone pick an earlier floor, and the list's keys lay nothing" {
+  set_time_limit(5m)
+  tab = open_page()
+  for seed in ["Ribbon", "Sun", "One tile"] {
+    tab.type("Seed", seed)
+    tab.press("h")
+    lay_by_keys(tab, 1)
+  }
+
+  tab.focus("Earlier floors")
+  tab.key_down("enter")
+  for _ in 0..3 { tab.key_repeat("enter") }
+  tab.key_up("enter")
+  expect tab.is_focused("Sun, 1 choice")
+  tab.press("r")
+  expect tab.is_focused("Ribbon, 1 choice") and counts(tab) == ["2", "1"]
+
+  tab.key_down("enter")
+  for _ in 0..3 { tab.key_repeat("enter") }
+  tab.key_up("enter")
+  expect at_pause(tab) == ["11", "1"] and tab.is_visible("Growth is held.")
+  expect earlier_floors(tab) == ["One tile, 1 choice", "Sun, 1 choice"]
 }

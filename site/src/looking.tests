@@ -1,6 +1,6 @@
 // Helpers for tests that open the page and look at its picture.
 import shading { Vec2, vec2 }
-import test_tabs { BrowserTab, TestColor, becomes_true, css, open_blank_tab, wait }
+import test_tabs { BrowserTab, TestColor, becomes_true, css, open_blank_tab, role, wait }
 import ./play/camera { Camera }
 import ./play/helpers { offered, run_for }
 import ./play/places { center_of, middle_of, place_of, step_of }
@@ -123,4 +123,13 @@ pub fn make_the_sun_floor(tab: BrowserTab) {
   }
 
   expect at_pause(tab) == ["447", "3"]
+}
+
+// What Earlier floors lists.
+pub fn earlier_floors(tab: BrowserTab) -> List<Text> {
+  if tab.is_disabled("Earlier floors") { return [] }
+  tab.click("Earlier floors")
+  listed = tab.texts(role(:menuitem))
+  tab.press("escape")
+  listed
 }

@@ -1,5 +1,6 @@
 // The words, counts and controls beside the floor.
 import icons { Icon }
+import widgets/menus
 import ./commands
 import ./keeping
 import ./paint/glazes { Look }
@@ -96,7 +97,8 @@ view Controls() {
       disabled={session.world.camera.is_following}
       on.click={session.see_all()}
     />
-    <Tool icon={icons.info} label="How it works" class="help" on.click={commands.show_help()}/>
+    <EarlierFloors/>
+    <Tool icon={icons.info} label="How it works" on.click={commands.show_help()}/>
     <label>
       <span>"Seed"</span>
       <select value={session.world.seed} on.change={session.sow(value)}>
@@ -110,6 +112,18 @@ view Controls() {
       </select>
     </label>
   </footer>
+}
+
+view EarlierFloors() {
+  <menus.Menu disabled={keeping.shelf.earlier.is_empty()}>
+    view label() { <Icon name={icons.history}/><span>"Earlier floors"</span> }
+    for floor in keeping.shelf.earlier key floor.code() {
+      recipe = floor.recipe
+      <menus.MenuItem on.click={session.open_earlier(floor)}>
+        "{recipe.seed.title}, {recipe.choices.size.with_noun("choice", "choices")}"
+      </menus.MenuItem>
+    }
+  </menus.Menu>
 }
 
 view Tool(icon: icons.Drawing, label: Str, ...button) {

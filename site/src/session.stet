@@ -93,6 +93,11 @@ pub fn sow(seed: Seed) {
   keeping.move_on(left, @keepsake)
 }
 
+pub fn open_earlier(floor: Keepsake) {
+  keeping.go_back(@keepsake, floor)
+  show(World.open(floor.recipe), floor.look)
+}
+
 // It's for the caller to save this floor.
 fn show(take other: World, glaze: Look) {
   other.point(@world.pointer())
