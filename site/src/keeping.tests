@@ -1,14 +1,12 @@
 // What outlasts a reload.
 import json
-import test_tabs { BrowserTab, css, wait }
-import ./looking { at_pause, counts, earlier_floors, lay_by_keys, make_the_sun_floor, open_page }
+import test_tabs { css, wait }
+import ./looking { at_pause, counts, earlier_floors, lay_by_keys, make_the_sun_floor, notices, open_page }
 import ./rules/lattice { origin }
 import ./rules/recipe { Choice, Recipe }
 import ./rules/tile { Tile }
 
 with test_tabs
-
-fn notices(tab: BrowserTab) -> List<Text> { tab.texts(css(".notice")) }
 
 test "a reload brings back the floor and its glaze, and taking back counts as finished" {
   set_time_limit(5m)

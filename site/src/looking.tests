@@ -133,3 +133,5 @@ pub fn earlier_floors(tab: BrowserTab) -> List<Text> {
   tab.press("escape")
   listed
 }
+
+pub fn notices(tab: BrowserTab) -> List<Text> { tab.texts(css(".notice")) }

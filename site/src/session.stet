@@ -3,6 +3,7 @@
 import browser
 import gpu
 import graphics
+import router
 import shading { Vec2, vec2 }
 import extra/gestures { Motion }
 import ./keep/keepsake { Keepsake }
@@ -21,6 +22,7 @@ const steering_frame = 400.0
 
 pub table Notice | words: Str {
   unreadable | "What this browser had saved couldn't be read."
+  bad_link   | "This link doesn't hold a floor."
 }
 
 pub var has_gpu: Bool? = none
@@ -31,6 +33,10 @@ live keepsake = Keepsake { recipe: @world.recipe(), look: @look }
 
 // This tab's floor as it was last saved. Another tab may have saved its own since.
 var saved = @keepsake
+
+// Only growing a link's floor tells whether it's a real one, so the tab's own waits here meanwhile.
+// Nothing is saved until then, and the link stays in the address for a reload to find.
+var own: (World, Look)? = none
 
 // A notice stays until the floor is next changed.
 pub var notice: Notice? = if keeping.is_damaged { :unreadable } else { none }
@@ -88,38 +94,86 @@ pub fn pick_at_random() {
 pub fn see_all() { @world.camera.is_following = true }
 
 pub fn sow(seed: Seed) {
+  accept_any_link()
   left = @keepsake
-  show(World(seed), @look)
+  _ = show(World(seed), @look)
   keeping.move_on(left, @keepsake)
+  @notice = none
 }
 
 pub fn open_earlier(floor: Keepsake) {
+  accept_any_link()
   keeping.go_back(@keepsake, floor)
-  show(World.open(floor.recipe), floor.look)
+  _ = show(World.open(floor.recipe), floor.look)
+  @notice = none
 }
 
-// It's for the caller to save this floor.
-fn show(take other: World, glaze: Look) {
+// Returns what was showing. It's for the caller to save the new floor.
+fn show(take other: World, glaze: Look) -> (World, Look) {
   other.point(@world.pointer())
-  (@world, @look) = (other, glaze)
+  shown = (replace(edit @world, other), replace(edit @look, glaze))
   @worlds_sown += 1
-  (@saved, @notice) = (@keepsake, none)
+  @saved = @keepsake
+  shown
 }
 
 task save_each_change {
   restart on @keepsake
 
-  if @keepsake == @saved or @world.is_refused { return }
+  if @keepsake == @saved or @world.is_refused or @own is not none { return }
   keeping.keep(@keepsake)
   (@saved, @notice) = (@keepsake, none)
+}
+
+task follow_links {
+  restart on router.fragment()
+
+  if router.fragment().is_empty() { return }
+  floor = Keepsake.from_code(router.fragment()) else {
+    refuse_link()
+    return
+  }
+
+  set_own_floor_aside()
+  @own = show(World.open(floor.recipe), floor.look)
+  if @notice != some(:unreadable) { @notice = none }
+}
+
+task accept_a_link_that_has_opened {
+  run while @own is not none and not @world.is_opening() and not @world.is_refused
+
+  accept_any_link()
 }
 
 task drop_a_refused_floor {
   run while @world.is_refused
 
-  show(World(:flower), @look)
-  keeping.keep(@keepsake)
-  @notice = :unreadable
+  if @own.take() is some((former, glaze)) {
+    _ = show(former, glaze)
+    refuse_link()
+  } else {
+    _ = show(World(:flower), @look)
+    keeping.keep(@keepsake)
+    @notice = :unreadable
+  }
+}
+
+// A link that's left while it's still opening counts as opened, so that its floor isn't lost.
+fn accept_any_link() {
+  if @own is none { return }
+  set_own_floor_aside()
+  router.replace("/")
+}
+
+fn set_own_floor_aside() {
+  (former, glaze) = @own.take() else return
+  keeping.move_on(Keepsake { recipe: former.recipe(), look: glaze }, @keepsake)
+  @saved = @keepsake
+}
+
+fn refuse_link() {
+  @notice = :bad_link
+  router.replace("/")
 }
 
 fn pixel_of(event: PointerEvent) -> Vec2 { vec2(F32(event.x), F32(event.y)) }
