@@ -3,11 +3,14 @@ import browser
 import shading { Vec2 }
 import extra/gestures
 import ./commands { Help }
-import ./panel { Panel }
+import ./copying { BrowserCopier, Copier }
+import ./panel { Panel, UncopiedLink }
 import ./play/places { center_of }
 import ./play/world { World }
 import ./rules/growth { Growth }
 import ./session
+
+with Copier = BrowserCopier {}
 
 // A new choice is made only by the picture's or the panel's handlers, or by a key. Otherwise the
 // floor only replays those that were made before.
@@ -21,6 +24,7 @@ view Page() {
     <Picture/>
     <Pins/>
     <Help/>
+    <UncopiedLink/>
     if session.has_gpu == false {
       <p class="no-gpu">"This page needs WebGPU."</p>
     } else {

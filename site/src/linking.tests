@@ -1,5 +1,6 @@
-// Opening a link.
-import test_tabs { wait }
+// Copying a link, and opening one.
+import test_tabs { BrowserTab, becomes_true, css, wait }
+import ./copying { Copier }
 import ./keep/keepsake { Keepsake }
 import ./looking { at_pause, counts, earlier_floors, lay_by_keys, notices, open_page }
 import ./play/helpers { played }
@@ -65,4 +66,55 @@ test "a reload or Start over while a link opens loses neither floor" {
     expect counts(tab) == ["5", "0"]
     expect earlier_floors(tab) == ["Sun, 3 choices", "Flower, 1 choice"]
   }
+}
+
+fn copied_link(tab: BrowserTab) -> Text {
+  tab.press_in("Copy link", "enter")
+  expect notices(tab) == ["The link is copied."]
+  link = tab.copied() else panic("nothing was copied")
+  expect link.starts_with("http")
+  "/#{link.cut('#').1 else panic("it holds no floor")}"
+}
+
+test "a floor that's held as it grows comes back held, and its link grows alike in another browser" {
+  set_time_limit(10m)
+  tab = open_page()
+  _ = at_pause(tab)
+  lay_by_keys(tab, 85)
+  expect becomes_true(10s, () => counts(tab)[0].to_int() is some(laid) and laid > 400)
+  tab.press("h")
+  held = counts(tab)
+  tab.reload()
+  expect at_pause(tab) == held and tab.is_visible("Growth is held.")
+
+  lay_by_keys(tab, 1)
+  (held_link, held_counts) = (copied_link(tab), counts(tab))
+  tab.press("h")
+  link = copied_link(tab)
+  _ = at_pause(tab)
+  panel = tab.texts(css("header dd, .report h2"))
+  tab.close()
+  other = open_page(address: link, browser: "other")
+  _ = at_pause(other)
+  expect other.texts(css("header dd, .report h2")) == panel
+  other.visit(held_link)
+  expect at_pause(other) == held_counts and other.is_visible("Growth is held.")
+}
+
+type RefusingCopier {}
+
+RefusingCopier is Copier {
+  fn put(self, _text: Str) -> Copier.put { :refused }
+}
+
+test "if copying is refused, the page shows the address" with Copier = RefusingCopier {} {
+  set_time_limit(5m)
+  tab = open_page()
+  tab.click("Copy link")
+  wait(200ms)
+  expect tab.is_focused(css("textarea"))
+  code = Keepsake { recipe: Recipe(:flower, [], none), look: :by_choice }.code()
+  expect tab.value(css("textarea")).ends_with("/#{code}")
+  tab.press("escape")
+  expect tab.count(css("textarea")) == 0
 }

@@ -41,6 +41,8 @@ dl .crate {
 footer { display: grid; grid-template-columns: 1fr 1fr; gap: 8px; margin-top: auto; }
 footer button { justify-content: start; padding-inline: 8px 0; white-space: nowrap; }
 footer button[aria-pressed="true"] { background: #f6efe0; color: var(--slate); }
+footer .help { grid-column: span 2; }
+textarea { max-height: 40vh; word-break: break-all; }
 footer label { gap: 2px; min-width: 0; }
 footer button, footer select { min-width: 0; font-size: 0.8rem; }
 
@@ -54,6 +56,6 @@ footer button, footer select { min-width: 0; font-size: 0.8rem; }
   .report { margin-top: auto; padding-bottom: 0; }
   footer { grid-template-columns: repeat(14, 1fr); gap: 8px 6px; margin-top: 0; }
   footer button { grid-column: span 2; justify-content: center; padding: 0; }
-  footer label { grid-column: span 6; }
+  footer label { grid-column: span 5; }
   footer span { position: absolute; clip-path: inset(50%); }
 }

@@ -1,5 +1,7 @@
 // The words, counts and controls beside the floor.
+import browser
 import icons { Icon }
+import widgets/dialog
 import widgets/menus
 import ./commands
 import ./keeping
@@ -97,8 +99,9 @@ view Controls() {
       disabled={session.world.camera.is_following}
       on.click={session.see_all()}
     />
+    <Tool icon={icons.link} label="Copy link" on.click={session.copy_link()}/>
     <EarlierFloors/>
-    <Tool icon={icons.info} label="How it works" on.click={commands.show_help()}/>
+    <Tool icon={icons.info} label="How it works" class="help" on.click={commands.show_help()}/>
     <label>
       <span>"Seed"</span>
       <select value={session.world.seed} on.change={session.sow(value)}>
@@ -124,6 +127,20 @@ view EarlierFloors() {
       </menus.MenuItem>
     }
   </menus.Menu>
+}
+
+// This stands in for the clipboard, in a browser that refuses to copy.
+pub view UncopiedLink() {
+  link = session.uncopied_link else return
+
+  <dialog.Dialog aria-label="Link to this floor" on.close={session.hide_link()}>
+    <h2>"Link to this floor"</h2>
+    <label>
+      "This browser wouldn't copy it, so here's the address."
+      <textarea readonly autofocus value={link} on.mount={element.select()}></textarea>
+    </label>
+    <footer><button on.click={session.hide_link()}>"Close"</button></footer>
+  </dialog.Dialog>
 }
 
 view Tool(icon: icons.Drawing, label: Str, ...button) {

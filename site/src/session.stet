@@ -6,6 +6,7 @@ import graphics
 import router
 import shading { Vec2, vec2 }
 import extra/gestures { Motion }
+import ./copying { Copier }
 import ./keep/keepsake { Keepsake }
 import ./keeping
 import ./paint/glazes { Look }
@@ -23,6 +24,7 @@ const steering_frame = 400.0
 pub table Notice | words: Str {
   unreadable | "What this browser had saved couldn't be read."
   bad_link   | "This link doesn't hold a floor."
+  copied     | "The link is copied."
 }
 
 pub var has_gpu: Bool? = none
@@ -40,6 +42,7 @@ var own: (World, Look)? = none
 
 // A notice stays until the floor is next changed.
 pub var notice: Notice? = if keeping.is_damaged { :unreadable } else { none }
+pub var uncopied_link: Text? = none
 var worlds_sown = 0
 var screen: HTMLCanvasElement? = none
 
@@ -107,6 +110,15 @@ pub fn open_earlier(floor: Keepsake) {
   _ = show(World.open(floor.recipe), floor.look)
   @notice = none
 }
+
+pub action copy_link() {
+  skip if running
+
+  link = "{window.origin}/#{@keepsake.code()}"
+  if await Copier.put(link) is :copied { @notice = :copied } else { @uncopied_link = link }
+}
+
+pub fn hide_link() { @uncopied_link = none }
 
 // Returns what was showing. It's for the caller to save the new floor.
 fn show(take other: World, glaze: Look) -> (World, Look) {
