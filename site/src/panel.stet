@@ -118,7 +118,7 @@ view Controls() {
 }
 
 view EarlierFloors() {
-  <menus.Menu disabled={keeping.shelf.earlier.is_empty()}>
+  <menus.Menu class="earlier" disabled={keeping.shelf.earlier.is_empty()}>
     view label() { <Icon name={icons.history}/><span>"Earlier floors"</span> }
     for floor in keeping.shelf.earlier key floor.code() {
       recipe = floor.recipe
