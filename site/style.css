@@ -5,6 +5,7 @@
   --font-heading: "Iowan Old Style", "Palatino Linotype", Palatino, Georgia, serif;
   --slate: #0d111b;
   --gold: #f2c45a;
+  --red: #c4162c;
 }
 
 html, body { margin: 0; height: 100%; overflow: hidden; background: var(--slate); }
@@ -29,22 +30,30 @@ canvas:focus-visible { outline-offset: -3px; }
 
 canvas:focus-visible + .crosshair { display: block; }
 
+/* play/pins.stet gives each pin its place and its size. */
 .pin {
   position: fixed;
-  translate: 0 -100%;
-  padding: 0 7px;
+  display: grid;
+  place-content: center;
+  box-sizing: border-box;
   border: 2px solid var(--slate);
   border-radius: 12px 12px 12px 0;
   background: var(--gold);
   color: var(--slate);
-  font-size: 0.8rem;
+  font-size: 13px;
   font-weight: 700;
   pointer-events: none;
 }
 
-/* The seed's pin hangs the other way, so that it doesn't cover the first choice's. */
-.pin.seed { translate: -100% 0; border-radius: 12px 0 12px 12px; }
+.pin.seed { border-radius: 12px 0 12px 12px; }
+.pin.moved { border-radius: 12px; }
+.pin.fatal { border-color: white; background: var(--red); color: white; font-size: 16px; }
 
-.pin.fatal { padding: 1px 9px; border-color: white; background: #c4162c; color: white; font-size: 1rem; }
+/* The lines are white, so that they aren't taken for threads. */
+.leaders { position: fixed; inset: 0; width: 100%; height: 100%; pointer-events: none; }
+.leaders g { filter: drop-shadow(0 0 1px black); }
+.leaders line { stroke: white; stroke-width: 1.5px; }
+.leaders circle { fill: var(--slate); stroke: white; stroke-width: 1.5px; }
+.leaders .fatal circle { fill: var(--red); }
 
 dialog p { color: inherit; }

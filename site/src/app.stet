@@ -1,11 +1,10 @@
 // The page: a canvas that fills the window, with a panel over one side of it.
 import browser
-import shading { Vec2 }
 import extra/gestures
 import ./commands { Help }
 import ./copying { BrowserCopier, Copier }
 import ./panel { Panel, UncopiedLink }
-import ./play/places { center_of }
+import ./play/pins { pins_of }
 import ./play/world { World }
 import ./rules/growth { Growth }
 import ./session
@@ -66,28 +65,29 @@ view Picture() {
   <span class="crosshair" style.left="{@crosshair.x}px" style.top="{@crosshair.y}px"></span>
 }
 
-// A label at the start of each of an inquiry's threads. The fatal choice has one whether or not a
-// thread reaches it, which comes last so that it's on top.
+// A line joins each label to a dot on its tile.
 view Pins() {
-  inquiry = session.world.inquiry else return
-  fatal = session.report.fatal_choice
+  live pins = pins_of(session.world, session.report.fatal_choice)
 
-  for k, thread in inquiry.threads key k {
-    if thread.origin is :chosen(number) {
-      if number != fatal { <Pin place={thread.places[0]} label="{number}"/> }
-    } else {
-      <Pin place={thread.places[0]} label="Seed" class="seed"/>
+  <svg class="leaders" aria-hidden="true">
+    for k, pin in @pins key k {
+      end = pin.box.middle()
+      <g class={pin.kind.name}>
+        <line x1="{pin.dot.x}" y1="{pin.dot.y}" x2="{end.x}" y2="{end.y}"/>
+        <circle cx="{pin.dot.x}" cy="{pin.dot.y}" r="3"/>
+      </g>
     }
+  </svg>
+  for k, pin in @pins key k {
+    <span
+      class="pin {pin.kind.name}"
+      class.moved={pin.is_moved}
+      style.left="{pin.box.low.x}px"
+      style.top="{pin.box.low.y}px"
+      style.width="{pin.box.size().x}px"
+      style.height="{pin.box.size().y}px"
+    >
+      {pin.label}
+    </span>
   }
-
-  if fatal is some(number) {
-    tile = session.world.growth.tiles()[session.world.growth.decisions[number - 1]]
-    <Pin place={center_of(tile)} label="{number}" class="fatal"/>
-  }
-}
-
-view Pin(place: Vec2, label: Str, ...span) {
-  pixel = session.world.camera.pixel_of(place)
-
-  <span class="pin" style.left="{pixel.x}px" style.top="{pixel.y}px" ...>{label}</span>
 }

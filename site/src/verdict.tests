@@ -1,6 +1,6 @@
 // What the page shows of where a floor went wrong.
-import test_tabs { BrowserTab, becomes_true, css, wait }
-import ./looking { lay_by_keys, open_page, open_with_ten_choices }
+import test_tabs { BoundingBox, BrowserTab, becomes_true, css, wait }
+import ./looking { at_pause, counts, lay_by_keys, open_page, open_with_ten_choices }
 
 with test_tabs
 
@@ -72,3 +72,33 @@ test "on a full floor, the panel is still looking for a while, and the floor can
   wait(6s)
   expect tab.texts(css("dl div"))[..3] == ["Laid 165", "Choices 5", "Holes 0"]
 }
+
+test "with a large floor all in view, no pin covers another, and each has a line to its own dot" {
+  set_time_limit(10m)
+  tab = open_page()
+  _ = at_pause(tab)
+  tab.press("h")
+  for presses in [85, 103, 95, 16, 20] { lay_by_keys(tab, presses) }
+  tab.press("h")
+  expect becomes_true(
+    2m,
+    () => counts(tab)[0].replace(",", "").to_int() is some(laid) and laid > 25_000,
+  )
+  tab.press("t")
+  expect becomes_true(10s, () => tab.is_visible("Undo from choice 2"))
+  for (width, height) in [(1100, 700), (390, 750)] {
+    tab.resize(width, height)
+    wait(3s)
+    expect tab.texts(css(".pin")).sorted() == ["2", "4", "5", "Seed"]
+    (pins, lines) = (tab.bounding_boxes(css(".pin")), tab.bounding_boxes(css(".leaders line")))
+    dots = tab.bounding_boxes(css(".leaders circle"))
+    for k, pin in pins {
+      expect not pins[..k].any(other => other.overlaps(pin))
+      expect not tab.bounding_boxes(css("aside > *")).any(part => part.overlaps(pin))
+      expect (lines[k].width - (middle_of(pin).0 - middle_of(dots[k]).0).abs()).abs() < 1.0
+      expect (lines[k].height - (middle_of(pin).1 - middle_of(dots[k]).1).abs()).abs() < 1.0
+    }
+  }
+}
+
+fn middle_of(box: BoundingBox) -> (F64, F64) { (box.x + box.width / 2.0, box.y + box.height / 2.0) }

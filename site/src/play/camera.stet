@@ -10,6 +10,7 @@ const wide_window = 640
 const panel_width = 290
 const panel_above = 90
 const panel_below = 170
+const trace_below = 300
 
 const least_scale = 1
 const close_scale = 20
@@ -72,4 +73,11 @@ pub fn Camera.crosshair(self) -> Vec2 { @clear_part().middle() }
 pub fn Camera.clear_part(self) -> Extent {
   if @window.x >= wide_window { return Extent { low: vec2(panel_width, 0), high: @window } }
   Extent { low: vec2(0, panel_above), high: @window - vec2(0, panel_below) }
+}
+
+// The same, when a trace's findings have made the panel taller.
+pub fn Camera.clear_of_a_trace(self) -> Extent {
+  clear = @clear_part()
+  if @window.x >= wide_window { return clear }
+  Extent { ..clear, high: vec2(@window.x, max(@window.y - trace_below, clear.middle().y)) }
 }
