@@ -1,9 +1,9 @@
 import shading { vec2 }
-import test_tabs { css, open_tab, wait }
+import test_tabs { css, open_tab, role, wait }
 import extra/gestures
 import ./looking {
   brightness, color_at, draw, click_at, point_at, rightmost_choice, is_gold, is_lapis, is_shade_of,
-  is_sky, is_slate, is_white, open_page, plain_spot_of, spot_inside, twin_of,
+  is_sky, is_slate, is_white, lay_by_keys, open_page, plain_spot_of, spot_inside, twin_of,
 }
 
 import ./play/camera { Camera }
@@ -306,5 +306,41 @@ test "on a phone, the controls fit and a finger makes a choice" {
   expect tab.texts(css("dl div"))[..2] == ["Laid 301", "Choices 1"]
   for box in tab.bounding_boxes(css("button, select, dl div")) {
     expect box.x >= 0.0 and box.x + box.width <= 360.0 and box.y + box.height <= 700.0
+  }
+}
+
+test "the help explains the glows and how floors are kept, shared and redone" {
+  set_time_limit(5m)
+  tab = open_page()
+  tab.press("?")
+  for words in [
+    "blue glows are thick tiles, and pink ones thin",
+    "Redo",
+    "Earlier floors",
+    "Copy link",
+  ] {
+    expect tab.has_text(css("dialog"), words)
+  }
+}
+
+test "on a phone, ten earlier floors fit in the window" {
+  set_time_limit(5m)
+  tab = open_page()
+  tab.resize(360, 700)
+  tab.type("Seed", "Hidden flaw")
+  for place in 1..=11 {
+    tab.press("h")
+    lay_by_keys(tab, place)
+    tab.click("Start over")
+  }
+
+  tab.click("Earlier floors")
+  boxes = tab.bounding_boxes(role(:menuitem))
+  expect boxes.size == 10
+  for box in boxes {
+    expect box.x >= 0.0
+      and box.x + box.width <= 360.0
+      and box.y >= 0.0
+      and box.y + box.height <= 700.0
   }
 }

@@ -81,7 +81,8 @@ pub view Help() {
     <p>
       "These two diamonds can cover a floor forever without repeating, as long as their arcs join up. "
       "They then meet around a corner in only eight ways. Wherever that leaves just one tile for an "
-      "edge, it flies in by itself. The rest is up to you."
+      "edge, it flies in by itself. The rest is up to you: blue glows are thick tiles, and pink ones "
+      "thin."
     </p>
     <p>
       "A tile can fit and still be wrong, and it may take thousands more to show it. The hole that's "
@@ -91,6 +92,12 @@ pub view Help() {
     <p>
       "Or press Tab until a crosshair appears. The arrows then move the floor, + and − zoom, and "
       "Enter traces what's under the crosshair."
+    </p>
+    <p>
+      "Redo brings back a choice that you took back, until you make a new one. This browser keeps "
+      "your floor, hold and glaze for your next visit. Start over, another seed or a link sets the "
+      "floor aside, and Earlier floors lists the last ten. Copy link copies an address that opens "
+      "this floor in any browser."
     </p>
     <shortcuts.Sheet commands={commands}/>
     <footer><button on.click={@shows_help = false}>"Close"</button></footer>
