@@ -57,3 +57,4 @@ canvas:focus-visible + .crosshair { display: block; }
 .leaders .fatal circle { fill: var(--red); }
 
 dialog p { color: inherit; }
+dialog textarea { max-height: 40vh; word-break: break-all; }

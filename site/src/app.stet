@@ -2,8 +2,8 @@
 import browser
 import extra/gestures
 import ./commands { Help }
-import ./copying { BrowserCopier, Copier }
-import ./panel { Panel, UncopiedLink }
+import ./copying { BrowserCopier, Copier, UncopiedLink }
+import ./panel { Panel }
 import ./play/pins { pins_of }
 import ./play/world { World }
 import ./rules/growth { Growth }

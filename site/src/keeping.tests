@@ -1,7 +1,9 @@
 // What outlasts a reload.
 import json
 import test_tabs { css, wait }
-import ./looking { at_pause, counts, earlier_floors, lay_by_keys, make_the_sun_floor, notices, open_page }
+import ./looking {
+  at_pause, counts, earlier_floors, lay_by_keys, make_the_sun_floor, notices, open_page,
+}
 import ./rules/lattice { origin }
 import ./rules/recipe { Choice, Recipe }
 import ./rules/tile { Tile }

@@ -110,8 +110,11 @@ RefusingCopier is Copier {
 test "if copying is refused, the page shows the address" with Copier = RefusingCopier {} {
   set_time_limit(5m)
   tab = open_page()
+  tab.resize(360, 700)
   tab.click("Copy link")
   wait(200ms)
+  box = tab.bounding_box(css("textarea"))
+  expect box.x >= 0.0 and box.x + box.width <= 360.0
   expect tab.is_focused(css("textarea"))
   code = Keepsake { recipe: Recipe(:flower, [], none), look: :by_choice }.code()
   expect tab.value(css("textarea")).ends_with("/#{code}")

@@ -42,7 +42,6 @@ footer { display: grid; grid-template-columns: 1fr 1fr; gap: 8px; margin-top: au
 footer button { justify-content: start; padding-inline: 8px 0; white-space: nowrap; }
 footer button[aria-pressed="true"] { background: #f6efe0; color: var(--slate); }
 footer .help { grid-column: span 2; }
-textarea { max-height: 40vh; word-break: break-all; }
 footer label { gap: 2px; min-width: 0; }
 footer button, footer select { min-width: 0; font-size: 0.8rem; }
 

@@ -1,7 +1,5 @@
 // The words, counts and controls beside the floor.
-import browser
 import icons { Icon }
-import widgets/dialog
 import widgets/menus
 import ./commands
 import ./keeping
@@ -127,20 +125,6 @@ view EarlierFloors() {
       </menus.MenuItem>
     }
   </menus.Menu>
-}
-
-// This stands in for the clipboard, in a browser that refuses to copy.
-pub view UncopiedLink() {
-  link = session.uncopied_link else return
-
-  <dialog.Dialog aria-label="Link to this floor" on.close={session.hide_link()}>
-    <h2>"Link to this floor"</h2>
-    <label>
-      "This browser wouldn't copy it, so here's the address."
-      <textarea readonly autofocus value={link} on.mount={element.select()}></textarea>
-    </label>
-    <footer><button on.click={session.hide_link()}>"Close"</button></footer>
-  </dialog.Dialog>
 }
 
 view Tool(icon: icons.Drawing, label: Str, ...button) {

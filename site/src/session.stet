@@ -1,5 +1,5 @@
-// Runs the world: on each frame it steps it and draws it, for as long as there's a GPU. It saves each
-// change, and opens other floors.
+// Runs the world: on each frame it steps it and draws it, for as long as there's a GPU. It saves
+// each change, and opens other floors.
 import browser
 import gpu
 import graphics
@@ -22,9 +22,9 @@ const longest_frame_ms = 100.0
 const steering_frame = 400.0
 
 pub table Notice | words: Str {
-  unreadable | "What this browser had saved couldn't be read."
-  bad_link   | "This link doesn't hold a floor."
-  copied     | "The link is copied."
+  unreadable     | "What this browser had saved couldn't be read."
+  bad_link       | "This link doesn't hold a floor."
+  copied         | "The link is copied."
 }
 
 pub var has_gpu: Bool? = none

@@ -35,11 +35,17 @@ pub fn Extent.size(self) -> Vec2 { @high - @low }
 pub fn Extent.middle(self) -> Vec2 { (@low + @high) / 2 }
 
 pub fn Extent.holds(self, other: Extent) -> Bool {
-  @low.x <= other.low.x and other.high.x <= @high.x and @low.y <= other.low.y and other.high.y <= @high.y
+  @low.x <= other.low.x
+    and other.high.x <= @high.x
+    and @low.y <= other.low.y
+    and other.high.y <= @high.y
 }
 
 pub fn Extent.overlaps(self, other: Extent) -> Bool {
-  @low.x < other.high.x and other.low.x < @high.x and @low.y < other.high.y and other.low.y < @high.y
+  @low.x < other.high.x
+    and other.low.x < @high.x
+    and @low.y < other.high.y
+    and other.low.y < @high.y
 }
 
 pub fn Extent.widened(self, by: F32) -> Extent { Extent { low: @low - by, high: @high + by } }
