@@ -51,7 +51,6 @@ canvas:focus-visible + .crosshair { display: block; }
 
 /* The lines are white, so that they aren't taken for threads. */
 .leaders { position: fixed; inset: 0; width: 100%; height: 100%; pointer-events: none; }
-.leaders g { filter: drop-shadow(0 0 1px black); }
 .leaders line { stroke: white; stroke-width: 1.5px; }
 .leaders circle { fill: var(--slate); stroke: white; stroke-width: 1.5px; }
 .leaders .fatal circle { fill: var(--red); }

@@ -69,6 +69,7 @@ view Picture() {
 view Pins() {
   live pins = pins_of(session.world, session.report.fatal_choice)
 
+  if @pins.is_empty() { return }
   <svg class="leaders" aria-hidden="true">
     for k, pin in @pins key k {
       end = pin.box.middle()
