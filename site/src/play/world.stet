@@ -27,6 +27,7 @@ const search_steps_a_second = 20_000
 // Tiles that have been laid before come back at a pace that would fill their floor in this time.
 const replay_seconds = 1.5
 const least_replayed_a_second = 400
+const most_replayed_a_frame = 1000
 
 // The search doesn't make up for a slow frame, which would only make the next one slower.
 const most_search_steps_a_frame = 500
@@ -473,7 +474,10 @@ fn World.run_errand(edit self, errand: Errand, seconds: F32) {
 // false if growth pauses short of that count, or the choice isn't open there.
 fn World.replay(edit self, errand: Errand, seconds: F32) -> Bool {
   pace = least_replayed_a_second + F32(errand.tiles) / replay_seconds
-  end = min(@arrivals.size + (pace * seconds).to_int_clamped(1, errand.tiles), errand.tiles)
+  end = min(
+    @arrivals.size + (pace * seconds).to_int_clamped(1, most_replayed_a_frame),
+    errand.tiles,
+  )
   while @arrivals.size < end {
     if @arrivals.size < @next_stop(errand) {
       if @growth.backlog() == 0 { return false }

@@ -68,13 +68,26 @@ table rise(direction: Direction) -> i32 {
 pub const greatest_height = 4 * farthest * high_rise
 pub type Height = Int where -greatest_height <= it <= greatest_height
 
-// How far the point is to the right of the line that runs along an axis from the origin.
+// How far the point is to the right of the line that runs along an axis from the origin. Growth
+// spends most of its time here, so each axis has its sum written out.
 pub fn Point.height(self, axis: Axis) -> Height {
+  claim result == summed_rises(self, axis)
+
+  match axis {
+    0 => @b * low_rise + (@c + @d) * high_rise
+    1 => (@c - @a) * low_rise + @d * high_rise
+    2 => (@d - @b) * low_rise - @a * high_rise
+    3 => -@c * low_rise - (@a + @b) * high_rise
+    4 => -(@a + @d) * low_rise - (@b + @c) * high_rise
+  }
+}
+
+spec fn summed_rises(point: Point, axis: Axis) -> Int {
   back = if axis == 0 { 0 } else { 10 - axis }
-  @a * rise(back)
-    + @b * rise(turned(back, 1))
-    + @c * rise(turned(back, 2))
-    + @d * rise(turned(back, 3))
+  point.a * rise(back)
+    + point.b * rise(turned(back, 1))
+    + point.c * rise(turned(back, 2))
+    + point.d * rise(turned(back, 3))
 }
 
 // One step on the floor. A tile lies to the right of each of its sides.
