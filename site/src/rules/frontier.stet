@@ -36,11 +36,42 @@ pub spec fn Fork.watches(self, tile: Tile) -> Bool { @bounds.holds(tile) }
 // What it takes to undo a change. A fork that's woken goes to the back of the queue.
 type Change = added | took(Edge) | set_aside | woke(position: Int, bounds: Bounds)
 
+pub spec data Arrangement { waiting: List<Edge> = [], forks: List<Fork> = [] }
+
+spec fn leads_back(change: Change, after: Arrangement, before: Arrangement) -> Bool {
+  (waiting, forks) = (after.waiting, after.forks)
+  match change {
+    :added =>
+      waiting.size > 0 and before.waiting == waiting[..waiting.size - 1] and before.forks == forks
+    :took(edge) => before.waiting == [edge] + waiting and before.forks == forks
+    :set_aside =>
+      forks.size > 0 and before.waiting == waiting and before.forks == forks[..forks.size - 1]
+    :woke(position, bounds) => waiting.size > 0
+      and before.waiting == waiting[..waiting.size - 1]
+      and before.forks.size == forks.size + 1
+      and 0 <= position <= forks.size
+      and before.forks[position] == Fork { edge: waiting[waiting.size - 1], bounds }
+      and every k, fork in forks {
+        fork == before.forks[if k == position { forks.size } else { k }]
+      }
+  }
+}
+
 // The order of the edges decides how a floor grows, so the `journal` can undo each change exactly.
+// `history` has each arrangement that there has been, up to the present one.
 pub type Frontier {
   pub readonly waiting: Deque<Edge>,
   pub readonly forks: List<Fork>,
   journal: List<Change> = [],
+  pub readonly history: ProofOnly<List<Arrangement>> = proof_only([Arrangement {}]),
+}
+  claim @history.size == @journal.size + 1
+  claim @history[@journal.size] == arranged(@waiting, @forks)
+  claim every k, change in @journal { leads_back(change, @history[k + 1], @history[k]) }
+  claim every method except [go_back_to, undo] { (old @history).is_prefix_of(@history) }
+
+pub spec fn arranged(waiting: Deque<Edge>, forks: [Fork]) -> Arrangement {
+  Arrangement { waiting: waiting.items(), forks }
 }
 
 pub spec fn Frontier.has(self, edge: Edge) -> Bool {
@@ -64,16 +95,22 @@ pub fn Frontier.next(edit self) -> Edge? {
 
   edge = try @waiting.pop_front()
   @journal.push(:took(edge))
+  @history = proof_only(@history + [arranged(@waiting, @forks)])
   edge
 }
 
 pub fn Frontier.add_all(edit self, edges: [Edge]) {
   claim @waiting.items() == old @waiting.items() + edges and @forks == old @forks
 
-  for edge in edges {
-    @waiting.push_back(edge)
-    @journal.push(:added)
-  }
+  for edge in edges { @add(edge) }
+}
+
+fn Frontier.add(edit self, edge: Edge) {
+  claim @waiting.items() == old @waiting.items() + [edge] and @forks == old @forks
+
+  @waiting.push_back(edge)
+  @journal.push(:added)
+  @history = proof_only(@history + [arranged(@waiting, @forks)])
 }
 
 pub fn Frontier.set_aside(edit self, edge: Edge, fits: [Tile]) {
@@ -93,6 +130,7 @@ pub fn Frontier.set_aside(edit self, edge: Edge, fits: [Tile]) {
 
   @forks.push(Fork { edge, bounds })
   @journal.push(:set_aside)
+  @history = proof_only(@history + [arranged(@waiting, @forks)])
 }
 
 // Has each fork that this tile may have settled looked at again.
@@ -116,16 +154,22 @@ fn Frontier.wake(edit self, position: Int) {
   fork = @forks.swap_remove(position)
   @waiting.push_back(fork.edge)
   @journal.push(:woke(position, fork.bounds))
+  @history = proof_only(@history + [arranged(@waiting, @forks)])
 }
 
 // A point in the frontier's history, to go back to.
 pub fn Frontier.mark(self) -> Size { @journal.size }
 
 pub fn Frontier.go_back_to(edit self, mark: Size) {
+  proved require mark <= @mark()
+  claim @history == (old @history)[..mark + 1]
+
   while @journal.size > mark { @undo() }
 }
 
 fn Frontier.undo(edit self) {
+  claim @history == (old @history)[..old @journal.size]
+
   match @journal.pop() else panic("there's nothing to undo") {
     :added => @waiting.pop_back()
     :took(edge) => @waiting.push_front(edge)
@@ -136,6 +180,8 @@ fn Frontier.undo(edit self) {
       @forks.swap(position, @forks.size - 1)
     }
   }
+
+  @history = proof_only(@history[..@history.size - 1])
 }
 
 // Some of those that are waiting may have been covered since.

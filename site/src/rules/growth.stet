@@ -1,6 +1,6 @@
 // A floor that grows. It lays the tiles that are forced, and leaves the rest to a person.
 import ./floor { Floor, has_no_repeats, is_dead, is_fit_on, is_forced }
-import ./frontier { Fork, Frontier }
+import ./frontier { Arrangement, Fork, Frontier, arranged }
 import ./holes { DeadEdge, Holes, is_gilded }
 import ./lattice { Edge }
 import ./patch { TileId, is_covered, is_faced, is_local_fit, is_open_edge }
@@ -12,7 +12,8 @@ part proofs/growth
 pub type Origin = seed | chosen(number: Int) | forced(edge: Edge)
 
 // `origins` has an entry for each tile, and `decisions` lists the tiles that were chosen. `marks`
-// says where the frontier stood just before each tile was laid.
+// says where the frontier stood just before each tile was laid, and `moments` has all that was
+// so then.
 pub type Growth {
   pub readonly floor: Floor,
   pub readonly origins: List<Origin> = [],
@@ -20,6 +21,7 @@ pub type Growth {
   pub readonly holes: Holes,
   frontier: Frontier,
   marks: List<Size>,
+  moments: ProofOnly<List<Moment>>,
 }
   claim origins_are_true(@floor.patch.tiles, @origins)
   claim decisions_are_true(@origins, @decisions)
@@ -27,6 +29,7 @@ pub type Growth {
   // Nothing is overlooked, though growth only looks near what has changed.
   claim tracks_open_edges(@floor.patch.tiles, @frontier, @holes.edges)
   claim every fork in @frontier.forks { is_unsettled(@floor, fork) }
+  claim moments_are_true(@moments, @marks, @floor.patch.tiles, @frontier.history, @holes.edges)
 
 // The seed comes first, and a tile that's said to be forced was, by the tiles before it.
 pub spec fn origins_are_true(tiles: [Tile], origins: [Origin]) -> Bool {
@@ -62,6 +65,29 @@ pub spec fn holes_are_true(tiles: [Tile], edges: [DeadEdge]) -> Bool {
   }
 }
 
+// If a tile has been laid since it was `before`, that moment is remembered.
+spec fn Growth.remembers(self, before: Growth) -> Bool {
+  @moments
+    == if @tiles().size > before.tiles().size {
+      before.moments + [before.moment()]
+    } else {
+      before.moments
+    }
+}
+
+spec fn Growth.moment(self) -> Moment {
+  Moment { floor: @floor, frontier: @frontier, dead_edges: @holes.edges }
+}
+
+// It has the same tiles, stock and holes, and the same edges in the same order.
+spec fn Growth.is_as_at(self, moment: Moment) -> Bool {
+  @tiles() == moment.floor.patch.tiles
+    and @floor.stock == moment.floor.stock
+    and @holes.edges == moment.dead_edges
+    and arranged(@frontier.waiting, @frontier.forks)
+      == arranged(moment.frontier.waiting, moment.frontier.forks)
+}
+
 // At a pause, no tile that's in stock is forced, and the gilded edges are just the dead ones.
 pub proof fn a_pause_overlooks_nothing(growth: Growth, edge: Edge, tile: Tile) {
   require growth.backlog() == 0
@@ -78,15 +104,20 @@ pub fn Growth.new(seed: [Tile]) -> Growth {
   claim every origin in result.origins { origin == :seed }
 
   var floor = Floor(), frontier = Frontier(), marks = List<Size>()
+  var moments: ProofOnly<List<Moment>> = proof_only([])
   for at, tile in seed {
     invariant floor.patch.tiles == seed[..at]
     invariant tracks_open_edges(floor.patch.tiles, frontier, [])
+    invariant moments_are_true(moments, marks, floor.patch.tiles, frontier.history, [])
 
     marks.push(frontier.mark())
+    spec moment = Moment { floor, frontier, dead_edges: [] }
     if not lay(edit floor, edit frontier, tile) { panic("a seed's tiles have to fit together") }
+    proof laying_adds_a_moment(moments, marks[..at], moment, tile, frontier.history)
+    moments = proof_only(moments + [moment])
   }
 
-  Growth { floor, origins: List.filled(seed.size, :seed), holes: Holes(), frontier, marks }
+  Growth { floor, origins: List.filled(seed.size, :seed), holes: Holes(), frontier, marks, moments }
 }
 
 pub fn Growth.tiles(self) -> [Tile] { @floor.patch.tiles }
@@ -100,7 +131,7 @@ pub fn Growth.step(edit self) {
   spec queue = old @frontier.waiting.items()
 
   claim if queue.is_empty() { identical(self, old self) }
-  claim @decisions == old @decisions
+  claim @decisions == old @decisions and @remembers(old self)
 
   // If the edge that has waited longest forces a tile that's in stock, that tile is laid.
   claim if queue.size > 0 {
@@ -143,8 +174,10 @@ pub fn Growth.step(edit self) {
     // If its shape has run out, the edge stays bare.
     [only] => if lay(edit @floor, edit @frontier, only) {
       proof laying_keeps_records_true(old self, only, :forced(edge))
+      proof laying_adds_a_moment(@moments, @marks, (old self).moment(), only, @frontier.history)
       @origins.push(:forced(edge))
       @marks.push(mark)
+      @moments = proof_only(@moments + [(old self).moment()])
     } else {
       @frontier.set_aside(edge, fits)
     }
@@ -154,6 +187,13 @@ pub fn Growth.step(edit self) {
 
 // No edge is waiting, or the next step would lay a tile.
 pub fn Growth.is_settled(self) -> Bool {
+  spec queue = @frontier.waiting.items()
+
+  claim result
+    == (queue.is_empty() or any tile: Tile {
+      is_forced(@tiles(), queue[0], tile) and @floor.stock.left(tile.shape) > 0
+    })
+
   edge = @frontier.waiting.first() else return true
   @floor.patch.is_open(edge)
     and @floor.fits_on(edge) is [only]
@@ -164,7 +204,7 @@ pub fn Growth.is_settled(self) -> Bool {
 // stopped at some count of tiles is then the same, whichever step it was stopped at.
 pub fn Growth.settle(edit self) {
   claim @is_settled() and @tiles() == old @tiles() and @origins == old @origins
-  claim @decisions == old @decisions and old @holes.edges.is_prefix_of(@holes.edges)
+  claim @decisions == old @decisions and (old @holes.edges).is_prefix_of(@holes.edges)
   claim if old @is_settled() { identical(self, old self) }
 
   while not @is_settled() { @step() }
@@ -208,6 +248,7 @@ pub fn Growth.choose(edit self, tile: Tile) -> Bool {
       and @origins == old @origins + [:chosen(@decisions.size)]
       and @decisions == old @decisions + [TileId(old @tiles().size)]
       and identical(@holes, old @holes)
+      and @remembers(old self)
   } else {
     identical(self, old self)
   }
@@ -217,9 +258,11 @@ pub fn Growth.choose(edit self, tile: Tile) -> Bool {
   (id, mark) = (TileId(@tiles().size), @frontier.mark())
   if not lay(edit @floor, edit @frontier, tile) { return false }
   proof laying_keeps_records_true(old self, tile, :chosen(@decisions.size + 1))
+  proof laying_adds_a_moment(@moments, @marks, (old self).moment(), tile, @frontier.history)
   @origins.push(:chosen(@decisions.size + 1))
   @decisions.push(id)
   @marks.push(mark)
+  @moments = proof_only(@moments + [(old self).moment()])
   true
 }
 
@@ -234,17 +277,28 @@ pub fn Growth.rewind_to(edit self, count: Size) {
   claim @holes.edges.is_prefix_of(old @holes.edges)
   claim every k, dead in old @holes.edges { (k < @holes.edges.size) == (dead.tile_count <= count) }
 
+  // Taking back leaves no mark.
+  claim @moments == (old @moments)[..kept]
+  claim if kept < old @tiles().size { @is_as_at((old @moments)[kept]) }
+
   if count >= @tiles().size { return }
-  while @floor.patch.tiles.size > count { _ = @floor.lift() }
+  while @floor.patch.tiles.size > count {
+    invariant @floor.patch.tiles.is_prefix_of(old @tiles()) and @floor.patch.tiles.size >= kept
+
+    _ = @floor.lift()
+  }
+
   @holes.forget_after(count)
   @frontier.go_back_to(@marks[count])
   @marks.truncate(count)
+  @moments = proof_only(@moments[..count])
   @origins.truncate(count)
   @decisions.retain(id => id < count)
   proof the_earliest_come_first(old @decisions, count)
   proof rewinding_keeps_origins_true(old @tiles(), old @origins, kept)
   proof rewinding_keeps_decisions_true(old @origins, old @decisions, count)
   proof rewinding_keeps_holes_true(old @tiles(), @holes.edges, kept)
+  proof rewinding_finds_the_moment(old self, count, @floor, @frontier, @holes.edges)
 }
 
 fn lay(edit floor: Floor, edit frontier: Frontier, tile: Tile) -> Bool {
@@ -264,6 +318,7 @@ fn lay(edit floor: Floor, edit frontier: Frontier, tile: Tile) -> Bool {
   }
 
   claim every fork in frontier.forks { is_unsettled(floor, fork) }
+  claim (old frontier.history).is_prefix_of(frontier.history)
 
   if not floor.lay(tile) { return false }
   frontier.wake_near(tile)

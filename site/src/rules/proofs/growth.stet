@@ -133,3 +133,84 @@ proof fn choices_are_on_the_frontier(growth: Growth, edges: [Edge], tile: Tile) 
     }
   }
 }
+
+// A floor as it once was, of which Growth's claims about the frontier were true.
+spec type Moment { floor: Floor, frontier: Frontier, dead_edges: List<DeadEdge> }
+  claim tracks_open_edges(@floor.patch.tiles, @frontier, @dead_edges)
+  claim every fork in @frontier.forks { is_unsettled(@floor, fork) }
+
+// Each moment is the floor, the frontier and the holes, as far as they went before that tile.
+spec fn moments_are_true(
+  moments: [Moment],
+  marks: [Size],
+  tiles: [Tile],
+  history: [Arrangement],
+  edges: [DeadEdge],
+) -> Bool {
+  moments.size == tiles.size and marks.size == tiles.size and every id, moment in moments {
+    moment.floor.patch.tiles == tiles[..id]
+      and moment.frontier.history.is_prefix_of(history)
+      and moment.frontier.mark() == marks[id]
+      and (every earlier in 0..id { marks[earlier] <= marks[id] })
+      and moment.dead_edges.is_prefix_of(edges)
+      and every k, dead in edges { (k < moment.dead_edges.size) == (dead.tile_count <= id) }
+  }
+}
+
+proof fn laying_adds_a_moment(
+  moments: [Moment],
+  marks: [Size],
+  moment: Moment,
+  tile: Tile,
+  history: [Arrangement],
+) {
+  spec tiles = moment.floor.patch.tiles
+
+  require moments_are_true(moments, marks, tiles, moment.frontier.history, moment.dead_edges)
+  require moment.frontier.history.is_prefix_of(history)
+  require every dead in moment.dead_edges { dead.tile_count <= tiles.size }
+
+  claim moments_are_true(
+    moments + [moment],
+    marks + [moment.frontier.mark()],
+    tiles + [tile],
+    history,
+    moment.dead_edges,
+  )
+
+  prove every id, earlier in moments {
+    earlier.frontier.history.is_prefix_of(history) and marks[id] <= moment.frontier.mark()
+  }
+}
+
+proof fn rewinding_finds_the_moment(
+  before: Growth,
+  count: Size,
+  floor: Floor,
+  frontier: Frontier,
+  edges: [DeadEdge],
+) {
+  spec moment = before.moments[count]
+
+  require count < before.tiles().size and floor.patch.tiles == before.tiles()[..count]
+  require frontier.history == before.frontier.history[..before.marks[count] + 1]
+  require edges.is_prefix_of(before.holes.edges)
+  require every k, dead in before.holes.edges { (k < edges.size) == (dead.tile_count <= count) }
+
+  claim floor.stock == moment.floor.stock and edges == moment.dead_edges
+  claim arranged(frontier.waiting, frontier.forks)
+    == arranged(moment.frontier.waiting, moment.frontier.forks)
+  claim tracks_open_edges(floor.patch.tiles, frontier, edges)
+  claim every fork in frontier.forks { is_unsettled(floor, fork) } by {
+    unfold is_unsettled(moment.floor, fork)
+    unfold is_unsettled(floor, fork)
+  }
+
+  claim moments_are_true(
+    before.moments[..count],
+    before.marks[..count],
+    floor.patch.tiles,
+    frontier.history,
+    edges,
+  )
+}
