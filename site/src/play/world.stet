@@ -79,21 +79,22 @@ pub type World {
   claim if @offer is some(offer) {
     @errand is none
       and (@is_held or @growth.backlog() == 0)
+      and @growth.is_settled()
       and every tile: Tile { offer.tiles.has(tile) == is_choice(@growth.floor, tile) }
   }
   claim are_in_order(@line) and begins_with_the_decisions(@line, @growth)
   // An errand never lifts a tile from under a trace, and its tiles include just its choices.
-  claim if @errand is some(errand) {
-    @inquiry is none
-      and errand.choices <= @line.size
-      and every k, choice in @line { (k < errand.choices) == (choice.count < errand.tiles) }
-  }
+  claim if @errand is some(errand) { @inquiry is none and is_in_line(errand, @line) }
   // Only a floor with a hole is searched, and no answer outlasts the floor that it's about.
   claim if @inquiry?.ancestry.subject is some(:hole(_)) { not @growth.holes.edges.is_empty() }
   claim if @hindsight is some(hindsight) {
     @errand is none and has_gone_on_from(@growth, hindsight.original)
   }
-  claim every pub method except [tap, choose, step] { identical(@growth, old @growth) }
+  claim every pub method except [tap, choose, toggle_hold, step] { identical(@growth, old @growth) }
+  claim every pub method except [tap, choose, step] {
+    @line == old @line and @is_refused == old @is_refused
+  }
+  claim every pub method { @seed == old @seed }
   // Nothing else that a person does can start or stop an errand, or hold growth or let it go.
   claim every pub method except [take_back, take_back_from, redo, step] { @errand == old @errand }
   claim every pub method except [toggle_hold] { @is_held == old @is_held }
@@ -117,6 +118,12 @@ spec fn begins_with_the_decisions(line: [Choice], growth: Growth) -> Bool {
   }
 }
 
+spec fn is_in_line(errand: Errand, line: [Choice]) -> Bool {
+  errand.choices <= line.size
+    and (errand.purpose != :opening or errand.choices == line.size)
+    and every k, choice in line { (k < errand.choices) == (choice.count < errand.tiles) }
+}
+
 pub fn World.new(seed: Seed) -> World {
   growth = Growth(seed.tiles())
   count = growth.tiles().size
@@ -130,6 +137,9 @@ pub fn World.new(seed: Seed) -> World {
 
 // Sets out for the count that the floor was held at, or else for its last choice.
 pub fn World.open(recipe: Recipe) -> World {
+  claim result.is_opening() and not result.is_refused and result.recipe() == recipe
+  claim every origin in result.growth.origins { origin == :seed }
+
   var world = World(recipe.seed)
   choices = recipe.choices
   tiles = recipe.held_at else choices.last().map(last => last.count + 1) else world.arrivals.size
@@ -283,7 +293,7 @@ pub spec fn World.has_chosen(self, tile: Tile, before: Growth) -> Bool {
 
 pub fn World.choose(edit self, tile: Tile) {
   claim if (old self).offers(tile) {
-    @has_chosen(tile, old @growth)
+    @has_chosen(tile, old @growth) and not @can_redo()
   } else {
     identical(self, old self)
   }
@@ -299,6 +309,25 @@ pub fn World.choose(edit self, tile: Tile) {
 
 // Returns false if the floor refuses it.
 fn World.lay_next_choice(edit self) -> Bool {
+  spec next = (old @line)[old @growth.decisions.size]
+
+  proved require @offer is none and @growth.is_settled()
+  proved require @line.get(@growth.decisions.size)?.count == @arrivals.size
+
+  claim result == is_choice(old @growth.floor, next.tile)
+  claim if result {
+    @has_chosen(next.tile, old @growth) and @growth.decisions.size == old @growth.decisions.size + 1
+  } else {
+    identical(self, old self)
+  }
+
+  claim identical(self, World {
+    ..old self,
+    growth: @growth,
+    arrivals: @arrivals,
+    rests_until: @rests_until,
+  })
+
   was_paused = @growth.backlog() == 0
   if not @growth.choose(@line[@growth.decisions.size].tile) { return false }
   record_arrival(edit @arrivals, @growth, @time, ends_a_pause: was_paused)
@@ -306,9 +335,15 @@ fn World.lay_next_choice(edit self) -> Bool {
   true
 }
 
+spec fn World.has_the_tiles_of(self, before: Growth) -> Bool {
+  @growth.tiles() == before.tiles()
+    and @growth.origins == before.origins
+    and @growth.decisions == before.decisions
+}
+
 // While growth is held, every tile that fits is on offer, so a person can lay several in a row.
 pub fn World.toggle_hold(edit self) {
-  claim @is_held != old @is_held
+  claim @is_held != old @is_held and @has_the_tiles_of(old @growth)
 
   @is_held = not @is_held
   if not @is_held and @growth.backlog() > 0 { @offer = none }
@@ -324,23 +359,54 @@ pub fn World.can_redo(self) -> Bool { @standing() < @line.size }
 
 // Takes back the latest choice that isn't being taken back already.
 pub fn World.take_back(edit self) {
+  spec kept = old @standing() - 1
+
+  claim if kept >= 0 and not old @is_opening() {
+    @is_bound_for(kept, @line[kept].count)
+  } else {
+    identical(self, old self)
+  }
+
   if @can_take_back() { @take_back_from(@standing()) }
 }
 
 // Takes back the choice with this number, and all that came after it.
 pub fn World.take_back_from(edit self, number: Int) {
+  claim if old @is_opening() {
+    identical(self, old self)
+  } else {
+    @is_bound_for(number - 1, @line[number - 1].count)
+  }
+
   if @is_opening() { return }
   @set_out(Errand { purpose: :taking_back, choices: number - 1, tiles: @line[number - 1].count })
 }
 
 // Brings back the earliest choice that's been taken back, or is being.
 pub fn World.redo(edit self) {
+  spec next = old @standing()
+
+  claim if next < @line.size and not old @is_opening() {
+    @is_bound_for(next + 1, @line[next].count + 1)
+  } else {
+    identical(self, old self)
+  }
+
   if not @can_redo() { return }
   next = @standing()
   @set_out(Errand { purpose: :redoing, choices: next + 1, tiles: @line[next].count + 1 })
 }
 
+spec fn World.is_bound_for(self, choices: Int, tiles: Int) -> Bool {
+  @errand is some(errand)
+    and errand.choices == choices
+    and errand.tiles == tiles
+    and errand.purpose != :opening
+}
+
 fn World.set_out(edit self, errand: Errand) {
+  proved require is_in_line(errand, @line)
+
   @end_inquiry()
   @hindsight = none
   @offer = none
@@ -365,6 +431,35 @@ pub spec fn World.has_rewound(self, before: Growth, count: Int) -> Bool {
     and count <= tiles.size < before.tiles().size
 }
 
+// Any tiles that have been added were forced, or are among the errand's choices.
+spec fn World.has_replayed(self, before: Growth, errand: Errand) -> Bool {
+  before.tiles().is_prefix_of(@growth.tiles())
+    and before.origins.is_prefix_of(@growth.origins)
+    and every id in before.origins.size..@growth.origins.size {
+      id < errand.tiles and match @growth.origins[id] {
+        :seed => false
+        :chosen(number) => number <= errand.choices
+        :forced(_) => true
+      }
+    }
+}
+
+// A frame lifts tiles or lays them. The errand goes on unless it's done, or has been refused.
+spec fn World.has_furthered(self, errand: Errand, before: World) -> Bool {
+  stop = before.next_stop(errand)
+  is_done = @arrivals.size == errand.tiles and @growth.decisions.size == errand.choices
+  if before.arrivals.size > stop and errand.purpose != :opening {
+    @has_rewound(before.growth, stop) and @errand == if is_done { none } else { some(errand) }
+  } else {
+    @has_replayed(before.growth, errand)
+      and if @errand is some(left) {
+        left == errand and not is_done
+      } else {
+        is_done or @is_refused
+      }
+  }
+}
+
 pub spec fn World.has_stopped(self) -> Bool {
   @errand is none and (@is_held or @growth.backlog() == 0)
 }
@@ -372,14 +467,17 @@ pub spec fn World.has_stopped(self) -> Bool {
 pub fn World.step(edit self, seconds: F32) {
   // Time never makes a choice. It runs an errand, or else lays what's forced.
   claim if old @errand is some(errand) {
-    if old @arrivals.size > old @next_stop(errand) {
-      @has_rewound(old @growth, old @next_stop(errand))
-    }
+    @has_furthered(errand, old self)
   } else if @is_held {
-    identical(@growth, old @growth) and @errand is none
+    @has_the_tiles_of(old @growth)
+      and @errand is none
+      and (old @offer is none or identical(@growth, old @growth))
   } else {
     has_grown(old @growth, @growth) and @errand is none
   }
+
+  // So what's saved stays as it is, and an errand that ends has the floor that was saved.
+  claim @is_refused or (@line == old @line and @recipe() == old @recipe())
 
   // Once growth has stopped, the choices glow.
   claim if @has_stopped() { @offer is not none }
@@ -408,7 +506,10 @@ fn World.look_for_the_culprit(edit self, seconds: F32) {
 }
 
 fn World.offer_if_stopped(edit self) {
-  claim identical(self, World { ..old self, offer: @offer })
+  claim identical(self, World { ..old self, offer: @offer, growth: @growth, gilded_at: @gilded_at })
+  claim @has_the_tiles_of(old @growth)
+    and (old @growth.holes.edges).is_prefix_of(@growth.holes.edges)
+  claim if old @offer is not none or not old @has_stopped() { identical(self, old self) }
   claim if @has_stopped() { @offer is not none }
 
   has_stopped = (@is_held or @growth.backlog() == 0) and @errand is none
@@ -424,6 +525,12 @@ fn World.offer_if_stopped(edit self) {
 }
 
 fn World.settle(edit self) {
+  proved require @offer is none
+  claim identical(self, World { ..old self, growth: @growth, gilded_at: @gilded_at })
+  claim @has_the_tiles_of(old @growth)
+    and (old @growth.holes.edges).is_prefix_of(@growth.holes.edges)
+  claim @growth.is_settled() and (old @growth.backlog() > 0 or @growth.backlog() == 0)
+
   @growth.settle()
   @gilded_at.grow_by(@growth.holes.edges.size - @gilded_at.size, @time)
 }
@@ -431,7 +538,14 @@ fn World.settle(edit self) {
 // A larger floor grows faster, so that it takes a few seconds to double at any size.
 fn World.grow(edit self, seconds: F32) {
   proved require not @is_held and @errand is none
-  claim has_grown(old @growth, @growth) and not @is_held and @errand is none
+  claim has_grown(old @growth, @growth) and @growth.decisions == old @growth.decisions
+  claim identical(self, World {
+    ..old self,
+    growth: @growth,
+    arrivals: @arrivals,
+    gilded_at: @gilded_at,
+    steps_due: @steps_due,
+  })
 
   steps_a_second = min(90 + @arrivals.size / 2, most_steps_a_second)
 
@@ -444,7 +558,15 @@ fn World.grow(edit self, seconds: F32) {
 }
 
 fn World.take_a_step(edit self) {
-  claim has_grown(old @growth, @growth)
+  proved require not @is_held or @errand is not none
+  claim has_grown(old @growth, @growth) and @growth.decisions == old @growth.decisions
+  claim @arrivals.size <= old @arrivals.size + 1
+  claim identical(self, World {
+    ..old self,
+    growth: @growth,
+    arrivals: @arrivals,
+    gilded_at: @gilded_at,
+  })
 
   @growth.step()
   if @growth.tiles().size > @arrivals.size { record_arrival(edit @arrivals, @growth, @time) }
@@ -459,6 +581,10 @@ fn World.next_stop(self, errand: Errand) -> Int {
 
 // One frame never both lifts and lays, since the painter goes by the count of tiles.
 fn World.run_errand(edit self, errand: Errand, seconds: F32) {
+  proved require @errand == errand
+  claim @has_furthered(errand, old self) and @is_held == old @is_held and @seed == old @seed
+  claim @is_refused or (@line == old @line and @recipe() == old @recipe())
+
   stop = @next_stop(errand)
   if @arrivals.size > stop and errand.purpose != :opening {
     @rewind_toward(stop, seconds)
@@ -473,12 +599,24 @@ fn World.run_errand(edit self, errand: Errand, seconds: F32) {
 // Lays forced tiles, and each of the errand's choices at the count that it was made at. Returns
 // false if growth pauses short of that count, or the choice isn't open there.
 fn World.replay(edit self, errand: Errand, seconds: F32) -> Bool {
+  proved require @errand == errand and @arrivals.size <= @next_stop(errand)
+  claim @has_replayed(old @growth, errand)
+  claim identical(self, World {
+    ..old self,
+    growth: @growth,
+    arrivals: @arrivals,
+    gilded_at: @gilded_at,
+    rests_until: @rests_until,
+  })
+
   pace = least_replayed_a_second + F32(errand.tiles) / replay_seconds
   end = min(
     @arrivals.size + (pace * seconds).to_int_clamped(1, most_replayed_a_frame),
     errand.tiles,
   )
   while @arrivals.size < end {
+    invariant @arrivals.size <= @next_stop(errand)
+
     if @arrivals.size < @next_stop(errand) {
       if @growth.backlog() == 0 { return false }
       @take_a_step()
@@ -492,7 +630,14 @@ fn World.replay(edit self, errand: Errand, seconds: F32) -> Bool {
 }
 
 fn World.rewind_toward(edit self, count: Int, seconds: F32) {
-  claim @has_rewound(old @growth, count) and @is_held == old @is_held
+  proved require @errand is not none and count < @arrivals.size
+  claim @has_rewound(old @growth, count)
+  claim identical(self, World {
+    ..old self,
+    growth: @growth,
+    arrivals: @arrivals,
+    gilded_at: @gilded_at,
+  })
 
   excess = @arrivals.size - count
   lifts = F32(min(80 + 3 * excess, most_lifts_a_second)) * seconds
