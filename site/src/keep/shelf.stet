@@ -47,10 +47,35 @@ pub fn Shelf.stored(self) -> Stored {
 }
 
 // Saves a change to the floor that's being played.
-pub fn Shelf.keep(edit self, floor: Keepsake) { @latest = floor }
+pub fn Shelf.keep(edit self, floor: Keepsake) {
+  claim @latest == floor and @earlier == old @earlier
+
+  @latest = floor
+}
+
+// The floor is the latest, or is on the list.
+spec fn Shelf.has(self, floor: Keepsake) -> Bool {
+  (@latest is some(latest) and are_one_floor(latest, floor))
+    or any listed in @earlier { are_one_floor(listed, floor) }
+}
+
+// No floor that has a choice has been lost, unless ten newer ones are listed.
+spec fn Shelf.has_lost_nothing(self, before: Shelf, left: Keepsake) -> Bool {
+  (not has_a_choice(left) or @has(left))
+    and (if before.latest is some(latest) { not has_a_choice(latest) or @has(latest) })
+    and every k, floor in before.earlier {
+      @has(floor)
+        or (@earlier.size == 10 and every listed in @earlier {
+          listed == left or listed == before.latest or before.earlier[..k].has(listed)
+        })
+    }
+}
 
 // Leaves one floor for another. The latest floor is set aside too, since it may be another tab's.
 pub fn Shelf.move_on(edit self, from: Keepsake, to: Keepsake) {
+  claim @latest == to and @has_lost_nothing(old self, from)
+  claim every listed in @earlier { old @earlier.has(listed) or not are_one_floor(listed, to) }
+
   if @latest is some(other) and not are_one_floor(other, to) { @set_aside(other) }
   if not are_one_floor(from, to) { @set_aside(from) }
   @latest = to
@@ -58,14 +83,31 @@ pub fn Shelf.move_on(edit self, from: Keepsake, to: Keepsake) {
 
 // The floor comes off the list first, so that a full list has room for the one that's left.
 pub fn Shelf.go_back(edit self, from: Keepsake, to: Keepsake) {
+  claim @latest == to and @has_lost_nothing(old self, from)
+  claim every listed in @earlier { not are_one_floor(listed, to) }
+
   @take_off(to)
   @move_on(from, to)
 }
 
+// It takes the place of its own entry, or else of the oldest on a full list.
 fn Shelf.set_aside(edit self, floor: Keepsake) {
+  spec gone = old @earlier.find_where(other => are_one_floor(other, floor)) else 9
+
+  claim @latest == old @latest
+  claim @earlier
+    == if not has_a_choice(floor) {
+      old @earlier
+    } else if gone < old @earlier.size {
+      [floor] + old @earlier.without(gone)
+    } else {
+      [floor] + old @earlier
+    }
+
   if not has_a_choice(floor) { return }
-  others = @earlier.filter(other => not are_one_floor(other, floor))
-  @earlier = [floor] + others[..min(others.size, most_earlier - 1)]
+  position = @earlier.find_where(other => are_one_floor(other, floor)) else most_earlier - 1
+  if position < @earlier.size { _ = @earlier.remove(position) }
+  @earlier.insert(0, floor)
 }
 
 fn Shelf.take_off(edit self, floor: Keepsake) {
