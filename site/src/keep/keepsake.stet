@@ -14,6 +14,7 @@ import ../paint/glazes { Look }
 import ../rules/lattice { Point }
 import ../rules/recipe { Choice, Recipe }
 import ../rules/seeds { Seed }
+import ../rules/stock { supply }
 import ../rules/tile { Shape, Tile }
 
 const version = 1
@@ -22,6 +23,12 @@ const choice_size = 11
 const checksum_size = 4
 
 pub data Keepsake { recipe: Recipe, look: Look }
+
+// Any floor has a tile, and makes its choices before the stock runs out.
+fn is_in_range(recipe: Recipe) -> Bool {
+  recipe.held_at != 0
+    and recipe.choices.all(choice => choice.count < supply(:thick) + supply(:thin))
+}
 
 // All but the checksum.
 spec fn spells(bytes: [u8], keepsake: Keepsake) -> Bool {
@@ -45,7 +52,7 @@ spec fn begins_to_spell(bytes: [u8], keepsake: Keepsake) -> Bool {
 
 pub fn Keepsake.code(self) -> Text {
   claim result.size <= 15 + 15 * @recipe.choices.size
-  claim if @recipe.held_at != 0 { Keepsake.from_code(result) == self }
+  claim if is_in_range(@recipe) { Keepsake.from_code(result) == self }
 
   var bytes = @bytes()
   spec body = bytes
@@ -84,7 +91,7 @@ fn Keepsake.bytes(self) -> List<u8> {
 
 fn Keepsake.from_bytes(bytes: [u8]) -> Keepsake? {
   claim every keepsake: Keepsake {
-    if spells(bytes, keepsake) and keepsake.recipe.held_at != 0 { result == keepsake }
+    if spells(bytes, keepsake) and is_in_range(keepsake.recipe) { result == keepsake }
   }
 
   (tiles, count) = (Int(try bytes.be16(3)), Int(try bytes.be16(5)))
@@ -101,6 +108,7 @@ fn Keepsake.from_bytes(bytes: [u8]) -> Keepsake? {
 
   held_at = if tiles == 0 { none } else { some(tiles) }
   recipe = try Recipe.checked(try Seed.all.get(bytes[1]), choices, held_at)
+  if not is_in_range(recipe) { return none }
   Keepsake { recipe, look: try Look.all.get(bytes[2]) }
 }
 

@@ -87,3 +87,10 @@ test "a forged code lays only what was in the seed, forced, or glowing" (edits: 
 }
 
 test "any text can be given as a code" (text: Text) { expect Keepsake.from_code(text) is none }
+
+// Holding such a floor as it opened gave it a count that no code could hold.
+test "a code is refused if it has a choice beyond the end of the stock" {
+  choice = Choice { ..sun_floor().recipe.choices[0], count: each(28_657, 65_535) }
+  expect Keepsake.from_code(Keepsake { recipe: Recipe(:sun, [choice], none), look: :bars }.code())
+    is none
+}
