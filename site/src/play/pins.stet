@@ -6,8 +6,9 @@ import ./camera { Camera }
 import ./places { Extent, center_of }
 import ./world { World }
 
-// Any more would bury the floor in lines, so they're left at their tiles.
-const most_spread = 10
+// That's ten choices, the seed and the fatal choice. Any more would bury the floor in lines, so
+// they're left at their tiles.
+const most_spread = 12
 
 // Labels keep this far from one another, and from the dots on the tiles.
 const gap = 4
