@@ -1,5 +1,6 @@
 // A floor depends on its seed and its choices, and on nothing else that was done to it.
 import random
+import ../keep/keepsake { Keepsake }
 import ../rules/growing { are_the_same }
 import ../rules/growth { Growth }
 import ../rules/seeds { Seed }
@@ -63,7 +64,8 @@ test "a full floor with holes is the same when it's reopened, or its last choice
   var world = played(:lone, [1, 9, 8, 52, 53, 22])
   noted = copy world.growth
   expect noted.floor.stock.is_spent() and noted.holes.count() == 79
-  var reopened = opened(world.recipe())
+  code = Keepsake { recipe: world.recipe(), look: :bars }.code()
+  var reopened = opened(Keepsake.from_code(code)?.recipe else panic("the code was refused"))
   expect_the_same_full_floor(edit reopened, noted)
   for is_redone in [true, false] {
     world.take_back()
