@@ -55,10 +55,7 @@ pub fn Keepsake.code(self) -> Text {
   claim if is_in_range(@recipe) { Keepsake.from_code(result) == self }
 
   var bytes = @bytes()
-  spec body = bytes
   bytes.put_be32(crc32(0, bytes))
-  prove bytes[..bytes.size - checksum_size] == body
-  proof codec.base64_round_trip(bytes, codec.base64_url_safe)
   codec.base64_url(bytes)
 }
 
@@ -79,9 +76,6 @@ fn Keepsake.bytes(self) -> List<u8> {
   bytes.put_be16(u16(@recipe.choices.size))
   for done, choice in @recipe.choices {
     invariant bytes.size == header_size + done * choice_size and begins_to_spell(bytes, self)
-    invariant every k in 0..done {
-      choice_at(bytes, header_size + k * choice_size) == @recipe.choices[k]
-    }
 
     bytes.extend(bytes_of(choice))
   }

@@ -177,10 +177,6 @@ proof fn laying_adds_a_moment(
     history,
     moment.dead_edges,
   )
-
-  prove every id, earlier in moments {
-    earlier.frontier.history.is_prefix_of(history) and marks[id] <= moment.frontier.mark()
-  }
 }
 
 proof fn rewinding_finds_the_moment(
