@@ -16,6 +16,11 @@ Press `?` for the keys. Once Tab has reached the picture, the arrows move the fl
     stet prove    # proves the claims
     stet test     # runs the tests, some of them in Chromium
 
+## Open questions
+
+- With two tabs open, ordinary play in one replaces the floor that the other saved, which is lost if that tab is then closed or reloaded. Start over, a change of seed, a link and Earlier floors do set it aside. Should play do so too? Going back and forth between tabs would then fill the list.
+- Earlier floors takes two floors with the same seed and choices to be one, and keeps the newer hold and glaze. Should each be listed?
+
 ## The same floor
 
 Two floors are *the same* if they have the same tiles in the same order, with the same causes, choice numbers, holes and stock. Taking back leaves no mark: the same seed and choices, each made at the same count of tiles, grow the same floor. So when growth is held, it goes on looking at edges until the next one would lay a tile, and may gild one.
@@ -31,12 +36,13 @@ These must always hold:
 - A reload or a later visit brings back the floor, hold and glaze that were changed last, in any tab. One tab never changes the floor in another. A held floor has just the tiles that it had, and any other grows on to the same pause. Taking back and redoing count as finished. The view, traces and Redo aren't kept.
 - While a floor opens, the panel says so, and no choice can be made or taken back. It reaches its last choice within five seconds, and a reload meanwhile loses nothing.
 - Start over, a change of seed and opening another floor each set the present one aside, if it has a choice. Earlier floors lists the last ten, newest first and none twice. Picking one opens it, with its hold and glaze, and takes it off the list.
-- If the browser won't save, or what it saved can't be read, the panel says so and play goes on.
+- Each of those also sets aside a floor that another tab saved last. Opening the floor that's already open sets nothing aside.
+- If the browser won't save, or what it saved can't be read, the panel says so and play goes on. A floor that can't be read gives way to a new Flower.
 
 ## Links
 
 - Copy link copies an address that holds the floor, hold and glaze after its `#`, so no server sees them. If copying is refused, the page shows the address. For 100 choices it has 2,000 characters at most.
-- A link opens once, so a reload brings back what has been played since.
+- A link opens once, so a reload brings back what has been played since. It stays in the address until its floor has opened. If that floor is left sooner, it's set aside too.
 - A link that's cut short or garbled, or has a choice that couldn't have been made, is refused whole, and leaves the floor and the list as they were.
 
 ## Redo
@@ -63,7 +69,8 @@ One press of a key must make, redo or take back one choice at most. Enter on Und
 ## Limits
 
 - While the Seed list has the focus, an arrow key, S or O changes the seed.
-- With more than ten pins, a trace's labels may hide each other. With ten or fewer, they move apart, and a line joins each to its tile.
+- Up to twelve of a trace's pins move apart, and a line joins each to its tile. Any more stay at their tiles, and may hide each other.
+- A full floor opens in two or three seconds, in Chromium with drawing switched off. A frame lays 1,000 tiles at most, so below six frames a second it takes more than five.
 - Growth that runs out of a shape without a hole counts as having none. Which tiles come last then depends on their order, and the search tries one order. So if the floor runs out of a shape after Undo, a hole may still come among its last tiles.
 - The search takes a second or two on a full floor. It takes longer if many tiles were laid by hand after the fatal one, or if several choices each lead to the end of the stock.
 
@@ -78,7 +85,7 @@ While a tile's side is drawn 20 pixels long or more, a click or tap acts on what
 
 Smaller tiles are hard to hit. So below 20 pixels, a click goes to a dot that's near, or else to a hole that's near, and only then to the tile that it's on. A loupe shows the choice.
 
-At any zoom, the pointer previews a tile just when a click there would lay it, and the keys reach and lay every choice. They bring the one that they aim at into view, and keep to it however the view moves. Nothing can be traced while tiles are being taken back.
+At any zoom, the pointer previews a tile just when a click there would lay it, and the keys reach and lay every choice. They bring the one that they aim at into view, and keep to it however the view moves. Nothing can be traced while a choice is being taken back or redone, or a floor is opening.
 
 ## The rules
 
@@ -101,16 +108,26 @@ These are proved, of calls that return.
 - A step looks at the edge that has waited longest. It lays a tile just if that edge forces one that's in stock, and records that edge as its cause. It marks the edge as part of a hole just if it's dead. A step that lays nothing leaves fewer edges waiting.
 - When growth pauses, no edge forces a tile that's in stock, and the marked edges are just the dead ones. That holds on any floor, even after taking back.
 - The seed comes first. Each later tile is either a choice, or was forced on its recorded edge by the tiles before it. The decisions are just the chosen tiles, numbered in order.
-- Time alone makes no choice, and lays nothing while growth is held.
+- Time alone makes no new choice. It lays nothing while growth is held, unless a choice is being redone or a floor is opening.
 
 **Choosing, taking back and tracing**
 
-- Tiles glow only when growth has paused or is held, and always do by the next frame. Holding growth, or laying a tile while it's held, never leaves them to wait for one. They're just those that fit on an open edge, or none once either shape has run out.
-- Picking a glowing tile lays it, and nothing else, as the next choice. No other tile can be picked.
-- Take back aims at the latest choice that's still standing. Each frame lifts some of the newest tiles, until just those from before that choice are left, with their causes, decisions and holes.
-- No click on the picture, pick, aim or trace starts or stops taking back, or holds growth or lets it go. Tracing by a key never changes the floor.
+- Tiles glow only when growth has paused or is held, and nothing is being taken back, redone or opened. Then they always do by the next frame. Holding growth, or laying a tile while it's held, never leaves them to wait for one. They're just those that fit on an open edge, or none once either shape has run out.
+- Picking a glowing tile lays it, and nothing else, as the next choice, and leaves nothing to redo. No other tile can be picked.
+- Take back aims for the count of tiles just before the latest choice that's still standing. Redo ends any trace, and aims for the count just after the earliest that isn't. Each counts the presses that are still being carried out, and neither changes the hold.
+- On the way, each frame lifts some of the newest tiles, or else lays only forced tiles and the choices that are wanted, each at its own count. That goes on until the floor has just those tiles and choices, or one can't be laid.
+- Lifting tiles leaves the floor just as it was before the first of them was laid: its tiles, causes, decisions, holes and stock, and the order of the edges that are waiting.
+- Whenever tiles glow, no edge is waiting or the next step would lay a tile.
+- No click on the picture, pick, aim or trace starts or stops taking back, redoing or opening, or holds growth or lets it go. Tracing by a key never changes the floor.
 - A trace blames a tile only for what came after it, and lists just the choices that it has reached.
-- A shortcut's press makes one choice, starts one taking back or flips the hold, at most. Its repeats do none of those.
+- A shortcut's press makes one choice, starts one taking back or one redo, or flips the hold, at most. Its repeats do none of those.
+
+**Keeping and links**
+
+- A choice is laid just if it fits on an open edge and neither shape has run out, wherever it came from. Every other tile that an opening floor lays is forced.
+- While a floor opens, no choice can be made, taken back or redone, and no tile is lifted. What would be saved stays as it was from frame to frame, unless the floor is refused.
+- A link's code reads back as the same seed, choices, hold and glaze. It has at most 15 characters for each choice, and 15 more.
+- Earlier floors has ten at most, each with a choice, and none twice. Moving on to another floor loses neither the one that's left nor the one that was saved last, if it has a choice, and drops a listed floor only when ten newer ones are listed. Storing that list, and giving it the right floors, is only tested.
 
 **The fatal choice**
 
@@ -121,18 +138,21 @@ These are proved, of calls that return.
 
 **Clicks**
 
-- At 20 pixels or more, a click on a laid tile never changes the floor, and traces a tile that covers the spot. Failing that, a click inside a glowing tile lays one that covers the spot. Failing both, a click on gold lays nothing and traces a hole. Nothing is traced while tiles are being taken back.
+- At 20 pixels or more, a click on a laid tile never changes the floor, and traces a tile that covers the spot. Failing that, a click inside a glowing tile lays one that covers the spot. Failing both, a click on gold lays nothing and traces a hole. Nothing is traced during taking back, redoing or opening.
 - At any zoom, a click lays a glowing tile or none. It lays the one that the pointer previews there, and none if there's no preview.
 - A tile covers the spots that are among its corners, as those are placed in the picture, and no others. That leaves out a border of 0.002 of a side each way, tiles with a coordinate beyond 500, and spots more than 100,000 sides out.
 
-The compiler checks that only a handler of the picture, the panel or the keys can make a choice, and only by a click, by picking what's aimed at or by a random pick.
+The compiler checks that only a handler of the picture, the panel or the keys can make a new choice, and only by a click, by picking what's aimed at or by a random pick. Only the panel and the keys can redo one.
 
-These are checked as the page runs: that a seed's tiles fit together, and that no coordinate is beyond 100,000.
+These are checked as the page runs: that a seed's tiles fit together, that no coordinate is beyond 100,000, and that a floor's numbers fit in its code.
 
 These are only tested:
 
 - Whole-number geometry agrees with the real thing. The proofs above compare heights in which two Fibonacci numbers stand for the golden ratio, and a test covers every difference that coordinates can have.
 - The eight ways are the right eight. They're compared with a tiling that's made by de Bruijn's pentagrid.
+- A floor that's reopened, shared or redone grows into the same floor, and a real one is never refused. Random games are compared with floors that were grown from their choices alone.
+- A code that's cut short or garbled is refused. When the page saves, what it does with a link, its tabs and its notices are tested in Chromium.
+- No pin covers another or its dot, and none in the window is under the panel.
 - Steps of growth are taken as time passes, at the same pace however long the floor has been open.
 - Each dead edge is marked only once, and those that meet are counted as one hole. That's tried on floors that pause with holes, and on full ones.
 - The tiles that a hole is traced to are enough to force that hole again on an empty floor. They may include choices that were harmless in themselves.
@@ -149,7 +169,8 @@ It's in site/src. Start with rules/floor.stet and rules/growth.stet.
 - rules/ has the tiling and its proofs, in whole numbers. Its hindsight.stet finds the fatal choice.
 - play/ adds time, the camera and the pointer, and works out what the panel says.
 - Each of those keeps its lemmas in proofs/.
+- keep/ has the code that a link holds, and the list of earlier floors.
 - paint/ has the shaders.
-- app.stet, panel.stet, commands.stet and session.stet are the page.
+- app.stet, panel.stet, commands.stet, session.stet, keeping.stet and copying.stet are the page.
 
-The page uses Stet's look, icons, dialog, shortcuts and gestures. It leaves out extra/zoomable, which is for a picture that has edges, and tooltips, since the buttons show their names wherever there's room.
+The page uses Stet's look, icons, dialog, menus, shortcuts and gestures. It leaves out extra/zoomable, which is for a picture that has edges, and tooltips, since the buttons show their names wherever there's room. It also leaves out extra/undo, which keeps a whole copy for each step, toasts, since notices belong in the panel, and widgets/floating, which doesn't keep several labels apart.
