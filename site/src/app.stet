@@ -4,7 +4,7 @@ import extra/gestures
 import ./commands { Help }
 import ./copying { BrowserCopier, Copier, UncopiedLink }
 import ./panel { Panel }
-import ./play/pins { pins_of }
+import ./play/pins { pins_of, spread }
 import ./play/world { World }
 import ./rules/growth { Growth }
 import ./session
@@ -67,7 +67,10 @@ view Picture() {
 
 // A line joins each label to a dot on its tile.
 view Pins() {
-  live pins = pins_of(session.world, session.report.fatal_choice)
+  // The world changes on every frame, so these spare working the places out again.
+  live at_their_tiles = pins_of(session.world, session.report.fatal_choice)
+  live camera = session.world.camera
+  live pins = spread(@at_their_tiles, @camera)
 
   if @pins.is_empty() { return }
   <svg class="leaders" aria-hidden="true">

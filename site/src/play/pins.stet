@@ -55,10 +55,10 @@ pub fn pins_of(world: World, fatal: Int?) -> List<Pin> {
     pins.push(Pin("{number}", :fatal, world.camera.pixel_of(center_of(tile))))
   }
 
-  spread(pins, world.camera)
+  pins
 }
 
-fn spread(take pins: List<Pin>, camera: Camera) -> List<Pin> {
+pub fn spread(take pins: List<Pin>, camera: Camera) -> List<Pin> {
   if pins.size > most_spread { return pins }
   var best = copy pins, least = Int.max_value()
   for berth in berths {
