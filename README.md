@@ -4,6 +4,7 @@ A Penrose tiling that grows in the browser, written in Stet and drawn by WebGPU.
 
 - **Click a glowing tile** to lay it. Drag to move the floor, and scroll or pinch to zoom.
 - **Hold growth** to lay several tiles by hand, or to build a seed of your own from One tile. Most single choices are safe, so this is the quick way to a contradiction. The seed Hidden flaw has one ready.
+- **Stop at first hole** holds growth as soon as a hole appears, and traces it.
 - **Click a hole, or any tile.** The tiles that led to it stay lit, and a thread runs back to each decision behind it.
 - **Undo from the choice** that first made a hole certain, which the trace of any hole offers.
 - **Take back** a choice, and all that came after it returns to the stock. **Redo** brings it back.
@@ -18,8 +19,7 @@ Press `?` for the keys. Once Tab has reached the picture, the arrows move the fl
 
 ## Open questions
 
-- With two tabs open, ordinary play in one replaces the floor that the other saved, which is lost if that tab is then closed or reloaded. Start over, a change of seed, a link and Earlier floors do set it aside. Should play do so too? Going back and forth between tabs would then fill the list.
-- Earlier floors takes two floors with the same seed and choices to be one, and keeps the newer hold and glaze. Should each be listed?
+- A link or an earlier floor doesn't say whether it had met its first hole. Stopping one that had would bring back another floor than the one that was left, so Stop at first hole lets them all grow on to the same pause. Should a link say so? It would then change as the floor grows.
 
 ## The same floor
 
@@ -60,6 +60,23 @@ These must always hold:
 - After Undo from choice N, the floor grows to a pause with no hole.
 - Undo never takes back more than it must: with choice N kept, a hole would have come.
 
+## Stop at first hole
+
+The switch is off at first. This browser remembers it, its tabs share it, and a link doesn't hold it. While it's on:
+
+- Running into a floor's first hole holds growth, as Hold growth would at that very tile, and traces that hole in place of any other trace. If growth is held already, or it's holding growth that gilds the edge, the hole is traced all the same.
+- The hold is an ordinary one. Later holes don't stop the floor, until taking back has left it with none.
+- A hole that comes back on the way to a choice, as that's redone or a floor opens, isn't run into, so it holds and traces nothing. One that follows a redone choice is.
+- A reload doesn't stop a floor again at a hole that it had. If the switch was on and it had none yet, it still stops at its first.
+- A floor from a link or from Earlier floors isn't stopped until its tiles have glowed, or a choice has been taken back.
+
+Flipping the switch never holds growth or lets it go, and starts or ends no trace. Turning it on doesn't stop a floor that has a hole already.
+
+These must always hold:
+
+- When growth stops for a hole, not one tile has been laid since that hole appeared, at any frame rate.
+- A floor with no hole is never stopped.
+
 ## Held keys
 
 Z, Y, R, L and H act once for each press, however long they're held, and so does Enter on a button of the panel. N, P, the arrows, `+` and `-` repeat. Separate presses each count, however quick, though R and L lay nothing while no tile glows.
@@ -68,6 +85,8 @@ One press of a key must make, redo or take back one choice at most. Enter on Und
 
 ## Limits
 
+- With two tabs open, ordinary play in one replaces the floor that the other saved, which is lost if that tab is then closed or reloaded. Start over, a change of seed, a link and Earlier floors do set it aside.
+- Earlier floors lists floors with the same seed and choices once, with the newer hold and glaze.
 - While the Seed list has the focus, an arrow key, S or O changes the seed.
 - Up to twelve of a trace's pins move apart, and a line joins each to its tile. Any more stay at their tiles, and may hide each other.
 - A full floor opens in two or three seconds, in Chromium with drawing switched off. A frame lays 1,000 tiles at most, so below six frames a second it takes more than five.
