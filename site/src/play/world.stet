@@ -54,6 +54,8 @@ pub data Errand { purpose: Purpose, choices: Size, tiles: Int }
 // A world `is_refused` if the recipe that it was opened from couldn't be followed.
 // `offer` is none while growth goes on, and `steps_due` is what's left over of a step of growth.
 // `hindsight` outlasts a trace, since only taking back can change where the floor went wrong.
+// A floor that was opened `is_regrowing` until its tiles glow, since it may have had its holes
+// before.
 pub type World {
   pub readonly seed: Seed,
   pub readonly growth: Growth,
@@ -68,6 +70,8 @@ pub type World {
   pub readonly errand: Errand? = none,
   pub readonly is_held: Bool = false,
   pub readonly is_refused: Bool = false,
+  pub stops_at_first_hole: Bool = false,
+  is_regrowing: Bool = false,
   aim: Aim? = none,
   rests_until: Instant,
   steps_due: F32 = 0,
@@ -97,7 +101,7 @@ pub type World {
   claim every pub method { @seed == old @seed }
   // Nothing else that a person does can start or stop an errand, or hold growth or let it go.
   claim every pub method except [take_back, take_back_from, redo, step] { @errand == old @errand }
-  claim every pub method except [toggle_hold] { @is_held == old @is_held }
+  claim every pub method except [toggle_hold, step] { @is_held == old @is_held }
   // Nothing leaves a held floor to wait a frame for its glow, so no press is too quick to count.
   claim every pub method {
     if @is_held and @errand is none and @offer is none {
@@ -146,6 +150,7 @@ pub fn World.open(recipe: Recipe) -> World {
   world.line = choices
   world.errand = Errand { purpose: :opening, choices: choices.size, tiles }
   world.is_held = recipe.held_at is not none
+  world.is_regrowing = true
   world
 }
 
@@ -281,6 +286,11 @@ pub fn World.trace_first_hole(edit self) {
   }
 }
 
+// Running into a hole now would hold growth, and trace it.
+pub fn World.awaits_a_hole(self) -> Bool {
+  @stops_at_first_hole and not @is_regrowing and @growth.holes.edges.is_empty()
+}
+
 pub fn World.end_inquiry(edit self) { @inquiry = none }
 
 pub fn World.offers(self, tile: Tile) -> Bool { @offer is some(offer) and offer.tiles.has(tile) }
@@ -411,6 +421,7 @@ fn World.set_out(edit self, errand: Errand) {
   @hindsight = none
   @offer = none
   @errand = errand
+  @is_regrowing = false
 }
 
 // Any tiles that have been added were forced.
@@ -468,7 +479,7 @@ pub fn World.step(edit self, seconds: F32) {
   // Time never makes a choice. It runs an errand, or else lays what's forced.
   claim if old @errand is some(errand) {
     @has_furthered(errand, old self)
-  } else if @is_held {
+  } else if old @is_held {
     @has_the_tiles_of(old @growth)
       and @errand is none
       and (old @offer is none or identical(@growth, old @growth))
@@ -476,8 +487,18 @@ pub fn World.step(edit self, seconds: F32) {
     has_grown(old @growth, @growth) and @errand is none
   }
 
-  // So what's saved stays as it is, and an errand that ends has the floor that was saved.
-  claim @is_refused or (@line == old @line and @recipe() == old @recipe())
+  // It never lets go. It holds growth only if asked to, at a hole that no tile has been laid since.
+  claim if @is_held != old @is_held {
+    @is_held
+      and old @stops_at_first_hole
+      and old @errand is none
+      and old @growth.holes.edges.is_empty()
+      and @growth.holes.edges.first()?.tile_count == @growth.tiles().size
+  }
+
+  // Otherwise what's saved stays as it is, and an errand that ends has the floor that was saved.
+  claim @is_refused
+    or (@line == old @line and (@is_held != old @is_held or @recipe() == old @recipe()))
 
   // Once growth has stopped, the choices glow.
   claim if @has_stopped() { @offer is not none }
@@ -506,7 +527,15 @@ fn World.look_for_the_culprit(edit self, seconds: F32) {
 }
 
 fn World.offer_if_stopped(edit self) {
-  claim identical(self, World { ..old self, offer: @offer, growth: @growth, gilded_at: @gilded_at })
+  claim identical(self, World {
+    ..old self,
+    offer: @offer,
+    growth: @growth,
+    gilded_at: @gilded_at,
+    inquiry: @inquiry,
+    is_regrowing: @is_regrowing,
+  })
+
   claim @has_the_tiles_of(old @growth)
     and (old @growth.holes.edges).is_prefix_of(@growth.holes.edges)
   claim if old @offer is not none or not old @has_stopped() { identical(self, old self) }
@@ -514,7 +543,13 @@ fn World.offer_if_stopped(edit self) {
 
   has_stopped = (@is_held or @growth.backlog() == 0) and @errand is none
   if not has_stopped or @offer is not none { return }
+
+  // Settling may gild the first edge, but only while growth is held.
+  was_awaiting = @awaits_a_hole()
   @settle()
+  if was_awaiting { @trace_first_hole() }
+  @is_regrowing = false
+
   middle = extent_of(@arrivals).middle()
   clockwise = @growth.choices().sorted_by(tile => {
     offset = center_of(tile) - middle
@@ -545,15 +580,24 @@ fn World.grow(edit self, seconds: F32) {
     arrivals: @arrivals,
     gilded_at: @gilded_at,
     steps_due: @steps_due,
+    is_held: @is_held,
+    inquiry: @inquiry,
   })
 
   steps_a_second = min(90 + @arrivals.size / 2, most_steps_a_second)
 
   // A single row of tiles is held to a speed that the eye can follow along the edge.
   @steps_due += F32(min(steps_a_second, @growth.backlog() * 70)) * seconds
+  was_awaiting = @awaits_a_hole()
   while @steps_due >= 1 {
     @steps_due -= 1
     @take_a_step()
+    if was_awaiting and not @growth.holes.edges.is_empty() {
+      // The rest of this frame's steps are dropped, or they'd come in a rush on letting go.
+      (@is_held, @steps_due) = (true, 0)
+      @trace_first_hole()
+      return
+    }
   }
 }
 

@@ -1,0 +1,232 @@
+// Stop at first hole, on the world without the page.
+import random
+import ../rules/growing { are_the_same }
+import ../rules/seeds { Seed }
+import ./helpers { findings, lay, offered, opened, played, run_for, run_until_pause, settled }
+import ./places { center_of }
+import ./report { report_of }
+import ./sameness { grown_plainly }
+import ./world { World }
+
+fn switched_on(take world: World) -> World {
+  world.stops_at_first_hole = true
+  world
+}
+
+// The tiles that are laid, the choices and the holes.
+fn counts(world: World) -> (Int, Int, Int) {
+  (world.arrivals.size, world.growth.decisions.size, world.growth.holes.count())
+}
+
+fn traces_the_first_hole(world: World) -> Bool {
+  world.inquiry?.ancestry.subject is some(:hole(dead)) and dead == world.growth.holes.edges[0]
+}
+
+fn expect_a_stop(edit world: World, at: (Int, Int, Int)) {
+  run_until_pause(edit world)
+  expect counts(world) == at and world.is_held and traces_the_first_hole(world)
+}
+
+fn expect_no_stop(edit world: World, until: Int) {
+  while world.arrivals.size < until {
+    world.step(0.05)
+    expect not world.is_held and world.inquiry is none
+  }
+}
+
+// One tile, just after the sixth choice, which leads to a hole at 422 tiles.
+fn doomed() -> World {
+  var world = switched_on(played(:lone, [1, 9, 8, 52, 53]))
+  lay(edit world, 22)
+  world
+}
+
+test "Hidden flaw stops at 55 tiles and is blamed, and then grows to the end without stopping" {
+  set_time_limit(5m)
+  var world = switched_on(World(:flaw))
+  expect_a_stop(edit world, (55, 0, 1))
+  run_for(edit world, 5)
+  expect counts(world) == (55, 0, 1)
+  expect (world.growth.floor.stock.thick, world.growth.floor.stock.thin) == (17_672, 10_930)
+  expect report_of(world).verdict == "The seed alone leads to a hole."
+
+  world.toggle_hold()
+  run_until_pause(edit world)
+  expect counts(world) == (28_657, 0, 183) and not world.is_held
+}
+
+test "growth stops at the same tile at any frame rate, in place of another trace" {
+  var world = doomed()
+  world.trace_at(world.camera.pixel_of(center_of(world.growth.tiles()[0])))
+  expect world.inquiry is not none
+  rate: F32 = each(1, 10, 60, 144)
+  while world.offer is none { world.step(1 / rate) }
+  expect_a_stop(edit world, (422, 6, 1))
+  expect are_the_same(world.growth, grown_plainly(:lone, world.growth))
+}
+
+test "after an Undo that leaves no hole, the same choice stops it again, laid anew or redone" {
+  var world = doomed()
+  expect_a_stop(edit world, (422, 6, 1))
+  run_for(edit world, 5)
+  expect report_of(world).advice
+    == "The lit tiles lead back to the seed and choices 1, 2, 3, 4 and 6."
+  world.take_back_from(6)
+  run_until_pause(edit world)
+  expect counts(world) == (165, 5, 0) and world.is_held
+
+  world.toggle_hold()
+  if each(true, false) { lay(edit world, 22) } else { world.redo() }
+  expect_a_stop(edit world, (422, 6, 1))
+}
+
+test "tiles that were laid while held stop it once it's let go, and it ends as it always did" {
+  set_time_limit(5m)
+  var world = switched_on(settled(:flower))
+  world.toggle_hold()
+  for place in [85, 103, 95, 16, 20] { lay(edit world, place) }
+  world.toggle_hold()
+  expect_a_stop(edit world, (316, 5, 1))
+  expect findings(edit world).fatal_choice == 2
+
+  world.stops_at_first_hole = false
+  world.step(0.05)
+  expect_a_stop(edit world, (316, 5, 1))
+  world.toggle_hold()
+  run_until_pause(edit world)
+  expect counts(world) == (28_620, 5, 166)
+}
+
+test "a hole that's made while growth is held is traced, and the next tile by hand ends that" {
+  var world = switched_on(settled(:lone))
+  world.toggle_hold()
+  for place in [7, 3, 2] { lay(edit world, place) }
+  expect counts(world) == (4, 3, 1) and world.is_held and traces_the_first_hole(world)
+  run_for(edit world, 2)
+  expect report_of(world).fatal_choice == 3
+
+  // Redoing the choice runs into it again.
+  world.take_back()
+  run_until_pause(edit world)
+  expect counts(world) == (3, 2, 0) and world.inquiry is none
+  world.redo()
+  expect_a_stop(edit world, (4, 3, 1))
+  lay(edit world, 1)
+  expect world.is_held and world.inquiry is none
+}
+
+test "holding growth just before the first hole is gilded doesn't hide it" {
+  var world = switched_on(World(:flaw))
+  while world.arrivals.size < 55 { world.step(0.001) }
+  expect counts(world) == (55, 0, 0)
+  world.toggle_hold()
+  expect_a_stop(edit world, (55, 0, 1))
+}
+
+test "a floor with no hole is never stopped" {
+  var world = switched_on(settled(:sun))
+  for (place, count) in [(1, 50), (2, 298), (3, 447)] {
+    lay(edit world, place)
+    expect_no_stop(edit world, count)
+    run_for(edit world, 2)
+    expect counts(world) == (count, place, 0) and not world.is_held and world.inquiry is none
+  }
+}
+
+test "turning it on doesn't stop a floor that has a hole" {
+  set_time_limit(5m)
+  var world = World(:flaw)
+  expect_no_stop(edit world, 501)
+  world.stops_at_first_hole = true
+  expect_no_stop(edit world, 28_657)
+  run_until_pause(edit world)
+  expect counts(world) == (28_657, 0, 183) and not world.is_held and world.inquiry is none
+}
+
+test "a choice that was made after the first hole is reopened without a stop" {
+  var world = World(:flaw)
+  expect_no_stop(edit world, 200)
+  world.toggle_hold()
+  lay(edit world, 1)
+  noted = copy world.growth
+  var reopened = switched_on(World.open(world.recipe()))
+  run_until_pause(edit reopened)
+  expect are_the_same(reopened.growth, noted) and reopened.inquiry is none
+}
+
+test "Redo goes through the first hole without a stop, on its way to a later choice" {
+  var world = doomed()
+  expect_a_stop(edit world, (422, 6, 1))
+  world.toggle_hold()
+  while world.arrivals.size < 600 { world.step(0.05) }
+  world.toggle_hold()
+  lay(edit world, 1)
+  later = copy world.growth
+  world.toggle_hold()
+  world.take_back_from(6)
+  run_until_pause(edit world)
+  for _ in 0..2 { world.redo() }
+  expect_no_stop(edit world, later.tiles().size + 50)
+  expect world.growth.tiles()[..later.tiles().size] == later.tiles()
+}
+
+test "a floor that was let go past its first hole reopens past it, until that's taken back" {
+  var world = doomed()
+  expect_a_stop(edit world, (422, 6, 1))
+  var held = switched_on(World.open(world.recipe()))
+  run_for(edit held, 5)
+  expect are_the_same(held.growth, world.growth) and held.is_held and held.inquiry is none
+
+  world.toggle_hold()
+  var reopened = switched_on(World.open(world.recipe()))
+  expect_no_stop(edit reopened, 600)
+  reopened.take_back()
+  reopened.redo()
+  expect_a_stop(edit reopened, (422, 6, 1))
+}
+
+test "a floor that reopens with no hole stops at the one that a new choice leads to" {
+  var world = switched_on(opened(played(:lone, [1, 9, 8, 52, 53]).recipe()))
+  run_until_pause(edit world)
+  lay(edit world, 22)
+  expect_a_stop(edit world, (422, 6, 1))
+}
+
+test "whatever a person does, it stops at just the first holes, and the floor is the same" (
+  seed: Seed,
+  luck: u16,
+) {
+  set_time_limit(5m)
+  var world = switched_on(World(seed)), rng = random.new(luck)
+  for _ in 0..200 {
+    had_a_hole = world.growth.holes.count() > 0
+    var was_held = world.is_held, was_on_an_errand = world.errand is not none
+    match rng.below(24) {
+      0 | 1 => {
+        world.toggle_hold()
+        was_held = not was_held
+      }
+      2 => world.take_back()
+      3 => world.redo()
+      4 => world.stops_at_first_hole = rng.below(4) > 0
+      5..=12 => if rng.choice(offered(world)) is some(tile) { world.choose(tile) }
+      else => world.step(F32(rng.below(100)) / 1000)
+    }
+
+    is_new = not had_a_hole and world.growth.holes.count() > 0
+    if is_new and world.stops_at_first_hole and not was_on_an_errand {
+      expect world.is_held and traces_the_first_hole(world)
+      expect world.growth.holes.edges[0].tile_count == world.arrivals.size
+    } else {
+      // An errand that ends on a held floor may leave a hole to run into, in the same frame.
+      may_trace = is_new and world.stops_at_first_hole and was_held and world.errand is none
+      expect world.is_held == was_held and (world.inquiry is none or may_trace)
+    }
+
+    world.end_inquiry()
+  }
+
+  if not world.is_held { world.toggle_hold() }
+  run_until_pause(edit world)
+  expect are_the_same(world.growth, grown_plainly(seed, world.growth))
+}
