@@ -94,6 +94,11 @@ pub view Help() {
       "Enter traces what's under the crosshair."
     </p>
     <p>
+      "The first hole is easy to miss. Turn on Stop at first hole, and growth is held as soon as it "
+      "appears, and the hole is traced. Press Hold growth to let go. Later holes don't stop the floor, "
+      "unless you've taken back enough to leave none. This browser remembers the switch."
+    </p>
+    <p>
       "Redo brings back a choice that you took back, until you make a new one. This browser keeps "
       "your floor, hold and glaze for your next visit. Start over, another seed or a link sets the "
       "floor aside, and Earlier floors lists the last ten. Copy link copies an address that opens "

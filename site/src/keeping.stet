@@ -1,4 +1,4 @@
-// The shelf in this browser's storage, which all of its tabs share.
+// The shelf and the switch in this browser's storage, which all of its tabs share.
 import storage
 import ./keep/keepsake { Keepsake }
 import ./keep/shelf { Shelf, Stored }
@@ -7,6 +7,9 @@ live slot = storage.slot("floors", Stored {}, shows_notice: false)
 pub live shelf = Shelf(@slot.value)
 pub live is_damaged = @slot.is_unreadable or @slot.value.is_damaged()
 pub live has_failed = @slot.has_failed
+pub live stops_at_first_hole = @slot.value.stops_at_first_hole
+
+pub fn set_stopping(is_on: Bool) { @slot.change(stored => stored.stops_at_first_hole = is_on) }
 
 pub fn keep(floor: Keepsake) { change((edit shelf) => shelf.keep(floor)) }
 
@@ -18,6 +21,6 @@ fn change(make_change: pure fn(edit Shelf)) {
   @slot.change(stored => {
     var newest = Shelf(stored)
     make_change(edit newest)
-    stored = newest.stored()
+    stored = Stored { ..newest.stored(), stops_at_first_hole: stored.stops_at_first_hole }
   })
 }

@@ -41,8 +41,8 @@ dl .crate {
 footer { display: grid; grid-template-columns: 1fr 1fr; gap: 8px; margin-top: auto; }
 footer button { justify-content: start; padding-inline: 8px 0; white-space: nowrap; }
 footer button[aria-pressed="true"] { background: #f6efe0; color: var(--slate); }
-footer .help { grid-column: span 2; }
 footer label { gap: 2px; min-width: 0; }
+footer .stop { align-items: center; gap: 8px; font-size: 0.8rem; line-height: 1.15; }
 footer button, footer select { min-width: 0; font-size: 0.8rem; }
 
 @media (width < 640px) {
@@ -56,5 +56,6 @@ footer button, footer select { min-width: 0; font-size: 0.8rem; }
   footer { grid-template-columns: repeat(14, 1fr); gap: 8px 6px; margin-top: 0; }
   footer button { grid-column: span 2; justify-content: center; padding: 0; }
   footer label { grid-column: span 5; }
+  footer .stop { grid-area: 1 / 1 / auto / -1; justify-self: start; min-height: 24px; }
   footer span { position: absolute; clip-path: inset(50%); }
 }

@@ -99,7 +99,16 @@ view Controls() {
     />
     <Tool icon={icons.link} label="Copy link" on.click={session.copy_link()}/>
     <EarlierFloors/>
-    <Tool icon={icons.info} label="How it works" class="help" on.click={commands.show_help()}/>
+    <Tool icon={icons.info} label="How it works" on.click={commands.show_help()}/>
+    <label class="stop">
+      <input
+        type="checkbox"
+        role="switch"
+        checked={keeping.stops_at_first_hole}
+        on.change={keeping.set_stopping(checked)}
+      />
+      "Stop at first hole"
+    </label>
     <label>
       <span>"Seed"</span>
       <select value={session.world.seed} on.change={session.sow(value)}>

@@ -137,6 +137,12 @@ task save_each_change {
   (@saved, @notice) = (@keepsake, none)
 }
 
+task follow_the_switch {
+  restart on keeping.stops_at_first_hole, @worlds_sown
+
+  @world.stops_at_first_hole = keeping.stops_at_first_hole
+}
+
 task follow_links {
   restart on router.fragment()
 

@@ -5,7 +5,13 @@ import ./keepsake { Keepsake }
 const most_earlier = 10
 
 // The shelf as it's stored. Each floor is a code, so damage to one doesn't spoil the others.
-pub data Stored { latest: Text? = none, earlier: List<Text> = [] }
+// The switch is kept beside them.
+pub data Stored {
+  latest: Text? = none,
+  earlier: List<Text> = [],
+  stops_at_first_hole: Bool = false,
+}
+
 Stored is Json
 
 pub fn Stored.is_damaged(self) -> Bool {

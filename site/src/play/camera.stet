@@ -9,8 +9,8 @@ const margin = 5
 const wide_window = 640
 const panel_width = 290
 const panel_above = 90
-const panel_below = 170
-const trace_below = 300
+const panel_below = 202
+const trace_below = 332
 
 const least_scale = 1
 const close_scale = 20

@@ -1,0 +1,204 @@
+// The switch Stop at first hole.
+import test_tabs { BrowserTab, becomes_true, css, wait }
+import ./keep/keepsake { Keepsake }
+import ./looking { at_pause, counts, earlier_floors, lay_by_keys, notices, open_page }
+import ./play/helpers { played }
+
+with test_tabs
+
+const switch = "Stop at first hole"
+
+fn open_switched_on(seed: Str) -> BrowserTab {
+  tab = open_page()
+  tab.click(switch)
+  tab.type("Seed", seed)
+  tab
+}
+
+fn is_held(tab: BrowserTab) -> Bool { tab.attribute("Hold growth", "aria-pressed") == "true" }
+
+fn is_traced(tab: BrowserTab) -> Bool { tab.is_visible("No tile fits here.") }
+
+// The tiles that are laid, the choices and the holes.
+fn figures(tab: BrowserTab) -> List<Text> { tab.texts(css("header dd"))[..3] }
+
+fn expect_a_stop(tab: BrowserTab, at: List<Text>) {
+  _ = at_pause(tab)
+  expect figures(tab) == at and is_held(tab) and is_traced(tab)
+}
+
+fn wait_until_past(tab: BrowserTab, count: Int) {
+  expect becomes_true(
+    20s,
+    () => counts(tab)[0].replace(",", "").to_int() is some(laid) and laid > count,
+  )
+}
+
+test "the switch outlasts a reload, stops Hidden flaw at its first hole, and doesn't stop it again" {
+  set_time_limit(10m)
+  tab = open_page()
+  expect not tab.is_checked(switch)
+  tab.click(switch)
+  tab.reload()
+  expect tab.is_checked(switch)
+  tab.type("Seed", "Hidden flaw")
+  expect_a_stop(tab, ["55", "0", "1"])
+  expect becomes_true(10s, () => tab.is_visible("The seed alone leads to a hole."))
+  expect tab.texts(css("header dd")) == ["55", "0", "1", "17,672", "10,930"]
+
+  tab.click("Hold growth")
+  expect becomes_true(2m, () => counts(tab)[0] == "28,657")
+  wait(2s)
+  expect figures(tab) == ["28,657", "0", "183"] and not is_held(tab)
+
+  tab.click("Start over")
+  expect_a_stop(tab, ["55", "0", "1"])
+}
+
+test "a fatal choice stops at the same tile at either frame rate, and again after it's undone" {
+  set_time_limit(10m)
+  tab = open_switched_on("One tile")
+  for presses in [1, 9, 8, 52, 53] {
+    _ = at_pause(tab)
+    lay_by_keys(tab, presses)
+  }
+
+  _ = at_pause(tab)
+  tab.set_frame_rate(each(10, 60))
+  lay_by_keys(tab, 22)
+  expect_a_stop(tab, ["422", "6", "1"])
+  expect becomes_true(10s, () => tab.is_visible("Undo from choice 6"))
+  expect tab.is_visible("The lit tiles lead back to the seed and choices 1, 2, 3, 4 and 6.")
+  tab.click("Undo from choice 6")
+  _ = at_pause(tab)
+  expect figures(tab) == ["165", "5", "0"] and is_held(tab) and not is_traced(tab)
+
+  tab.click("Hold growth")
+  lay_by_keys(tab, 22)
+  expect_a_stop(tab, ["422", "6", "1"])
+}
+
+test "flipping the switch leaves the hold and the trace as they are" {
+  set_time_limit(10m)
+  tab = open_switched_on("Flower")
+  _ = at_pause(tab)
+  tab.press("h")
+  for presses in [85, 103, 95, 16, 20] { lay_by_keys(tab, presses) }
+  tab.press("h")
+  expect_a_stop(tab, ["316", "5", "1"])
+  expect becomes_true(10s, () => tab.is_visible("Undo from choice 2"))
+  tab.click(switch)
+  wait(1s)
+  expect not tab.is_checked(switch) and tab.is_visible("Undo from choice 2")
+  expect_a_stop(tab, ["316", "5", "1"])
+
+  tab.click("Done")
+  tab.click(switch)
+  wait(1s)
+  expect is_held(tab) and not is_traced(tab)
+}
+
+test "a hole that's made while growth is held is traced" {
+  set_time_limit(5m)
+  tab = open_switched_on("One tile")
+  _ = at_pause(tab)
+  tab.press("h")
+  for presses in [7, 3, 2] { lay_by_keys(tab, presses) }
+  expect_a_stop(tab, ["4", "3", "1"])
+  expect becomes_true(10s, () => tab.is_visible("Undo from choice 3"))
+}
+
+test "turning it on stops a growing floor only if that has no hole yet" {
+  set_time_limit(5m)
+  tab = open_page()
+  tab.type("Seed", "Hidden flaw")
+  tab.click(switch)
+  expect_a_stop(tab, ["55", "0", "1"])
+
+  tab.click(switch)
+  tab.click("Start over")
+  wait_until_past(tab, 500)
+  tab.click(switch)
+  wait_until_past(tab, 1500)
+  expect not is_held(tab) and not is_traced(tab)
+}
+
+test "a reload keeps the hold but not the trace, and doesn't stop a floor that was let go" {
+  set_time_limit(5m)
+  tab = open_switched_on("Hidden flaw")
+  expect_a_stop(tab, ["55", "0", "1"])
+  tab.reload()
+  _ = at_pause(tab)
+  expect figures(tab) == ["55", "0", "1"] and is_held(tab) and not is_traced(tab)
+
+  tab.press("h")
+  tab.reload()
+  wait_until_past(tab, 200)
+  expect tab.is_checked(switch) and not is_held(tab) and not is_traced(tab)
+}
+
+test "floors that were saved before there was a switch open with it off, and outlast a flip" {
+  set_time_limit(5m)
+  [latest, earlier] = [[1], [1, 2]].map(places => {
+    Keepsake { recipe: played(:sun, places).recipe(), look: :bars }.code()
+  }) else panic("there should be two")
+
+  tab = open_page()
+  tab.store(:local, "floors", "\{\"latest\":\"{latest}\",\"earlier\":[\"{earlier}\"]}")
+  tab.reload()
+  expect not tab.is_checked(switch)
+  tab.click(switch)
+  tab.reload()
+  expect at_pause(tab) == ["50", "1"] and earlier_floors(tab) == ["Sun, 2 choices"]
+  expect tab.is_checked(switch) and notices(tab).is_empty()
+}
+
+test "tabs share the switch, and flipping it in one doesn't save that tab's floor" {
+  set_time_limit(5m)
+  (first, second) = (open_page(), open_page())
+  second.type("Seed", "Sun")
+  first.click(switch)
+  expect becomes_true(2s, () => second.is_checked(switch))
+  first.reload()
+  expect first.value("Seed") == "sun"
+}
+
+test "if the browser won't save, the panel says so and the switch still works" {
+  set_time_limit(5m)
+  tab = open_page()
+  tab.set_storage_full(true)
+  tab.click(switch)
+  expect notices(tab) == ["This browser won't save your floors."]
+  tab.type("Seed", "Hidden flaw")
+  expect_a_stop(tab, ["55", "0", "1"])
+}
+
+test "keys alone flip the switch, the shortcuts work on it, and the help explains it" {
+  set_time_limit(5m)
+  tab = open_page()
+  tab.focus("How it works")
+  tab.press("tab")
+  expect tab.is_focused(switch)
+  for is_on in [true, false] {
+    tab.press("space")
+    expect tab.is_checked(switch) == is_on and not is_held(tab)
+  }
+
+  tab.press("h")
+  expect is_held(tab) and not tab.is_checked(switch)
+  tab.press("?")
+  expect tab.has_text(css("dialog"), "Turn on Stop at first hole")
+}
+
+test "on a phone, the switch and its words fit, clear of the other controls" {
+  set_time_limit(5m)
+  tab = open_page()
+  width = each(320, 390)
+  tab.resize(width, 640)
+  box = tab.bounding_box(css(".stop", text: switch))
+  expect box.x >= 0.0 and box.x + box.width <= F64(width) and box.y + box.height <= 640.0
+  expect box.width > 100.0 and box.height >= 24.0
+  expect not tab.bounding_boxes(css("button, select, .report")).any(other => other.overlaps(box))
+  tab.tap(css(".stop"))
+  expect tab.is_checked(switch)
+}
