@@ -11,6 +11,16 @@ pub live stops_at_first_hole = @slot.value.stops_at_first_hole
 
 pub fn set_stopping(is_on: Bool) { @slot.change(stored => stored.stops_at_first_hole = is_on) }
 
+// A code doesn't say whether its floor has met a hole yet, so this does, for a reload.
+pub fn is_awaiting_a_hole(floor: Keepsake) -> Bool { @slot.value.awaiting_a_hole == floor.code() }
+
+pub fn set_awaiting_a_hole(floor: Keepsake?) {
+  code = floor.map(awaiting => awaiting.code())
+  if code != @slot.value.awaiting_a_hole {
+    @slot.change(stored => stored.awaiting_a_hole = copy code)
+  }
+}
+
 pub fn keep(floor: Keepsake) { change((edit shelf) => shelf.keep(floor)) }
 
 pub fn move_on(from: Keepsake, to: Keepsake) { change((edit shelf) => shelf.move_on(from, to)) }
@@ -21,6 +31,7 @@ fn change(make_change: pure fn(edit Shelf)) {
   @slot.change(stored => {
     var newest = Shelf(stored)
     make_change(edit newest)
-    stored = Stored { ..newest.stored(), stops_at_first_hole: stored.stops_at_first_hole }
+    floors = newest.stored()
+    stored = Stored { ..stored, latest: floors.latest, earlier: floors.earlier }
   })
 }

@@ -29,7 +29,7 @@ pub table Notice | words: Str {
 
 pub var has_gpu: Bool? = none
 pub var look: Look = keeping.shelf.latest?.look else :by_choice
-pub var world = keeping.shelf.latest.map(floor => World.open(floor.recipe)) else World(:flower)
+pub var world = first_world()
 pub live report = report_of(@world)
 live keepsake = Keepsake { recipe: @world.recipe(), look: @look }
 
@@ -45,6 +45,11 @@ pub var notice: Notice? = if keeping.is_damaged { :unreadable } else { none }
 pub var uncopied_link: Text? = none
 var worlds_sown = 0
 var screen: HTMLCanvasElement? = none
+
+fn first_world() -> World {
+  floor = keeping.shelf.latest else return World(:flower)
+  World.open(floor.recipe, had_no_hole: keeping.is_awaiting_a_hole(floor))
+}
 
 pub fn show_on(canvas: HTMLCanvasElement) { @screen = canvas }
 
@@ -141,6 +146,12 @@ task follow_the_switch {
   restart on keeping.stops_at_first_hole, @worlds_sown
 
   @world.stops_at_first_hole = keeping.stops_at_first_hole
+}
+
+task save_whether_a_hole_is_awaited {
+  restart on @saved, @world.awaits_a_hole()
+
+  keeping.set_awaiting_a_hole(if @world.awaits_a_hole() { @saved } else { none })
 }
 
 task follow_links {

@@ -3,6 +3,7 @@ import test_tabs { BrowserTab, becomes_true, css, wait }
 import ./keep/keepsake { Keepsake }
 import ./looking { at_pause, counts, earlier_floors, lay_by_keys, notices, open_page }
 import ./play/helpers { played }
+import ./rules/recipe { Recipe }
 
 with test_tabs
 
@@ -133,6 +134,34 @@ test "a reload keeps the hold but not the trace, and doesn't stop a floor that w
 
   tab.press("h")
   tab.reload()
+  wait_until_past(tab, 200)
+  expect tab.is_checked(switch) and not is_held(tab) and not is_traced(tab)
+}
+
+test "a reload before the first hole still stops at it, unless that came with the switch off" {
+  set_time_limit(5m)
+  tab = open_switched_on("Hidden flaw")
+  for _ in 0..2 {
+    wait(500ms)
+    expect figures(tab) == ["50", "0", "0"]
+    tab.reload()
+  }
+
+  expect_a_stop(tab, ["55", "0", "1"])
+
+  tab.click("Start over")
+  tab.click(switch)
+  wait_until_past(tab, 100)
+  tab.click(switch)
+  tab.reload()
+  wait_until_past(tab, 200)
+  expect not is_held(tab) and not is_traced(tab)
+}
+
+test "a link's floor grows on past its first hole, as it did for whoever sent it" {
+  set_time_limit(5m)
+  tab = open_switched_on("Sun")
+  tab.visit("/#{Keepsake { recipe: Recipe(:flaw, [], none), look: :bars }.code()}")
   wait_until_past(tab, 200)
   expect tab.is_checked(switch) and not is_held(tab) and not is_traced(tab)
 }

@@ -5,11 +5,12 @@ import ./keepsake { Keepsake }
 const most_earlier = 10
 
 // The shelf as it's stored. Each floor is a code, so damage to one doesn't spoil the others.
-// The switch is kept beside them.
+// The switch is kept beside them, with the code of a floor that it has yet to stop.
 pub data Stored {
   latest: Text? = none,
   earlier: List<Text> = [],
   stops_at_first_hole: Bool = false,
+  awaiting_a_hole: Text? = none,
 }
 
 Stored is Json

@@ -54,8 +54,7 @@ pub data Errand { purpose: Purpose, choices: Size, tiles: Int }
 // A world `is_refused` if the recipe that it was opened from couldn't be followed.
 // `offer` is none while growth goes on, and `steps_due` is what's left over of a step of growth.
 // `hindsight` outlasts a trace, since only taking back can change where the floor went wrong.
-// A floor that was opened `is_regrowing` until its tiles glow, since it may have had its holes
-// before.
+// An opened floor that may have had holes `is_regrowing` until its tiles glow, and isn't stopped.
 pub type World {
   pub readonly seed: Seed,
   pub readonly growth: Growth,
@@ -140,7 +139,7 @@ pub fn World.new(seed: Seed) -> World {
 }
 
 // Sets out for the count that the floor was held at, or else for its last choice.
-pub fn World.open(recipe: Recipe) -> World {
+pub fn World.open(recipe: Recipe, had_no_hole: Bool = false) -> World {
   claim result.is_opening() and not result.is_refused and result.recipe() == recipe
   claim every origin in result.growth.origins { origin == :seed }
 
@@ -150,7 +149,7 @@ pub fn World.open(recipe: Recipe) -> World {
   world.line = choices
   world.errand = Errand { purpose: :opening, choices: choices.size, tiles }
   world.is_held = recipe.held_at is not none
-  world.is_regrowing = true
+  world.is_regrowing = not had_no_hole
   world
 }
 
