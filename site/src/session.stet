@@ -145,7 +145,7 @@ task save_each_change {
 task follow_the_switch {
   restart on keeping.stops_at_first_hole, @worlds_sown
 
-  @world.stops_at_first_hole = keeping.stops_at_first_hole
+  @world.set_stopping(keeping.stops_at_first_hole)
 }
 
 task save_whether_a_hole_is_awaited {

@@ -32,6 +32,8 @@ pub fn Inquiry.new(growth: Growth, subject: Subject, time: Instant) -> Inquiry {
 }
 
 pub fn Inquiry.step(edit self, growth: Growth, seconds: F32) {
+  claim @ancestry.subject == old @ancestry.subject
+
   known = @ancestry.ancestors.size
   @generations_due += min(12 + 3 * sqrt(F32(known)), 120) * seconds
   while @generations_due >= 1 {

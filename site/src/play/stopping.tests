@@ -9,7 +9,7 @@ import ./sameness { grown_plainly }
 import ./world { World }
 
 fn switched_on(take world: World) -> World {
-  world.stops_at_first_hole = true
+  world.set_stopping(true)
   world
 }
 
@@ -89,7 +89,7 @@ test "tiles that were laid while held stop it once it's let go, and it ends as i
   expect_a_stop(edit world, (316, 5, 1))
   expect findings(edit world).fatal_choice == 2
 
-  world.stops_at_first_hole = false
+  world.set_stopping(false)
   world.step(0.05)
   expect_a_stop(edit world, (316, 5, 1))
   world.toggle_hold()
@@ -137,7 +137,7 @@ test "turning it on doesn't stop a floor that has a hole" {
   set_time_limit(5m)
   var world = World(:flaw)
   expect_no_stop(edit world, 501)
-  world.stops_at_first_hole = true
+  world.set_stopping(true)
   expect_no_stop(edit world, 28_657)
   run_until_pause(edit world)
   expect counts(world) == (28_657, 0, 183) and not world.is_held and world.inquiry is none
@@ -208,7 +208,7 @@ test "whatever a person does, it stops at just the first holes, and the floor is
       }
       2 => world.take_back()
       3 => world.redo()
-      4 => world.stops_at_first_hole = rng.below(4) > 0
+      4 => world.set_stopping(rng.below(4) > 0)
       5..=12 => if rng.choice(offered(world)) is some(tile) { world.choose(tile) }
       else => world.step(F32(rng.below(100)) / 1000)
     }

@@ -69,7 +69,7 @@ pub type World {
   pub readonly errand: Errand? = none,
   pub readonly is_held: Bool = false,
   pub readonly is_refused: Bool = false,
-  pub stops_at_first_hole: Bool = false,
+  pub readonly stops_at_first_hole: Bool = false,
   is_regrowing: Bool = false,
   aim: Aim? = none,
   rests_until: Instant,
@@ -101,6 +101,16 @@ pub type World {
   // Nothing else that a person does can start or stop an errand, or hold growth or let it go.
   claim every pub method except [take_back, take_back_from, redo, step] { @errand == old @errand }
   claim every pub method except [toggle_hold, step] { @is_held == old @is_held }
+  // Whatever runs into a hole that's awaited leaves growth held at that tile, and the hole traced.
+  claim every pub method {
+    if old @stops_at_first_hole
+        and not old @is_regrowing
+        and old @errand is none
+        and old @growth.holes.edges.is_empty() {
+      @growth.holes.edges.is_empty() or (@is_held and traces_a_fresh_hole(@inquiry, @growth))
+    }
+  }
+  claim every pub method except [set_stopping] { @stops_at_first_hole == old @stops_at_first_hole }
   // Nothing leaves a held floor to wait a frame for its glow, so no press is too quick to count.
   claim every pub method {
     if @is_held and @errand is none and @offer is none {
@@ -285,9 +295,26 @@ pub fn World.trace_first_hole(edit self) {
   }
 }
 
+pub fn World.set_stopping(edit self, is_on: Bool) {
+  claim identical(self, World { ..old self, stops_at_first_hole: is_on })
+
+  @stops_at_first_hole = is_on
+}
+
 // Running into a hole now would hold growth, and trace it.
 pub fn World.awaits_a_hole(self) -> Bool {
   @stops_at_first_hole and not @is_regrowing and @growth.holes.edges.is_empty()
+}
+
+spec fn World.is_stopped_at_the_first_hole(self) -> Bool {
+  @is_held and traces_a_fresh_hole(@inquiry, @growth)
+}
+
+// It's the floor's first, and not one tile has been laid since it appeared.
+spec fn traces_a_fresh_hole(inquiry: Inquiry?, growth: Growth) -> Bool {
+  growth.holes.edges.first() is some(dead)
+    and dead.tile_count == growth.tiles().size
+    and inquiry?.ancestry.subject == some(:hole(dead))
 }
 
 pub fn World.end_inquiry(edit self) { @inquiry = none }
@@ -490,12 +517,21 @@ pub fn World.step(edit self, seconds: F32) {
   claim if @is_held != old @is_held {
     @is_held
       and old @stops_at_first_hole
+      and not old @is_regrowing
       and old @errand is none
       and old @growth.holes.edges.is_empty()
       and @growth.holes.edges.first()?.tile_count == @growth.tiles().size
   }
 
-  // Otherwise what's saved stays as it is, and an errand that ends has the floor that was saved.
+  // It starts or ends no other trace. An errand may lift every hole in the frame that it ends in.
+  claim if @subject() != old @subject() {
+    @stops_at_first_hole
+      and @is_stopped_at_the_first_hole()
+      and (old @errand is not none or old @growth.holes.edges.is_empty())
+  }
+
+  // Short of that, what's saved stays as it is, and an errand that ends has the floor that was
+  // saved.
   claim @is_refused
     or (@line == old @line and (@is_held != old @is_held or @recipe() == old @recipe()))
 
@@ -539,6 +575,11 @@ fn World.offer_if_stopped(edit self) {
     and (old @growth.holes.edges).is_prefix_of(@growth.holes.edges)
   claim if old @offer is not none or not old @has_stopped() { identical(self, old self) }
   claim if @has_stopped() { @offer is not none }
+  claim if old @awaits_a_hole() and not @growth.holes.edges.is_empty() {
+    @is_stopped_at_the_first_hole()
+  } else {
+    identical(@inquiry, old @inquiry)
+  }
 
   has_stopped = (@is_held or @growth.backlog() == 0) and @errand is none
   if not has_stopped or @offer is not none { return }
@@ -563,7 +604,10 @@ fn World.settle(edit self) {
   claim identical(self, World { ..old self, growth: @growth, gilded_at: @gilded_at })
   claim @has_the_tiles_of(old @growth)
     and (old @growth.holes.edges).is_prefix_of(@growth.holes.edges)
-  claim @growth.is_settled() and (old @growth.backlog() > 0 or @growth.backlog() == 0)
+  claim @growth.is_settled() and (old @growth.backlog() > 0 or identical(@growth, old @growth))
+  claim every dead in @growth.holes.edges[old @gilded_at.size..] {
+    dead.tile_count == @arrivals.size
+  }
 
   @growth.settle()
   @gilded_at.grow_by(@growth.holes.edges.size - @gilded_at.size, @time)
@@ -582,6 +626,12 @@ fn World.grow(edit self, seconds: F32) {
     is_held: @is_held,
     inquiry: @inquiry,
   })
+
+  claim if old @awaits_a_hole() and not @growth.holes.edges.is_empty() {
+    @is_stopped_at_the_first_hole()
+  } else {
+    not @is_held and identical(@inquiry, old @inquiry)
+  }
 
   steps_a_second = min(90 + @arrivals.size / 2, most_steps_a_second)
 
@@ -604,6 +654,11 @@ fn World.take_a_step(edit self) {
   proved require not @is_held or @errand is not none
   claim has_grown(old @growth, @growth) and @growth.decisions == old @growth.decisions
   claim @arrivals.size <= old @arrivals.size + 1
+  claim (old @growth.holes.edges).is_prefix_of(@growth.holes.edges)
+  claim every dead in @growth.holes.edges[old @gilded_at.size..] {
+    dead.tile_count == @arrivals.size
+  }
+
   claim identical(self, World {
     ..old self,
     growth: @growth,

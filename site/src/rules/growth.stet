@@ -205,6 +205,7 @@ pub fn Growth.is_settled(self) -> Bool {
 pub fn Growth.settle(edit self) {
   claim @is_settled() and @tiles() == old @tiles() and @origins == old @origins
   claim @decisions == old @decisions and (old @holes.edges).is_prefix_of(@holes.edges)
+  claim every dead in @holes.edges[old @holes.edges.size..] { dead.tile_count == @tiles().size }
   claim if old @is_settled() { identical(self, old self) }
 
   while not @is_settled() { @step() }
