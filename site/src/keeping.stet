@@ -9,10 +9,10 @@ pub live is_damaged = @slot.is_unreadable or @slot.value.is_damaged()
 pub live has_failed = @slot.has_failed
 pub live stops_at_first_hole = @slot.value.stops_at_first_hole
 
-pub fn set_stopping(is_on: Bool) { @slot.change(stored => stored.stops_at_first_hole = is_on) }
+// A code doesn't say whether its floor has met a hole yet, so that's kept beside it for a reload.
+pub live latest_awaits_a_hole = @slot.value.awaiting_a_hole == @slot.value.latest
 
-// A code doesn't say whether its floor has met a hole yet, so this does, for a reload.
-pub fn is_awaiting_a_hole(floor: Keepsake) -> Bool { @slot.value.awaiting_a_hole == floor.code() }
+pub fn set_stopping(is_on: Bool) { @slot.change(stored => stored.stops_at_first_hole = is_on) }
 
 pub fn set_awaiting_a_hole(floor: Keepsake?) {
   code = floor.map(awaiting => awaiting.code())

@@ -48,7 +48,7 @@ var screen: HTMLCanvasElement? = none
 
 fn first_world() -> World {
   floor = keeping.shelf.latest else return World(:flower)
-  World.open(floor.recipe, had_no_hole: keeping.is_awaiting_a_hole(floor))
+  World.open(floor.recipe, had_no_hole: keeping.latest_awaits_a_hole)
 }
 
 pub fn show_on(canvas: HTMLCanvasElement) { @screen = canvas }
