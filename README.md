@@ -33,7 +33,7 @@ These must always hold:
 
 ## Keeping
 
-- A reload or a later visit brings back the floor, hold and glaze that were changed last, in any tab. One tab never changes the floor in another. A held floor has just the tiles that it had, and any other grows on to the same pause. Taking back and redoing count as finished. The view, traces and Redo aren't kept.
+- A reload or a later visit brings back the floor, hold and glaze that were changed last, in any tab. One tab never changes the floor in another. A held floor has just the tiles that it had, and any other grows on to the same pause, unless it has yet to be stopped at its first hole. Taking back and redoing count as finished. The view, traces and Redo aren't kept.
 - While a floor opens, the panel says so, and no choice can be made or taken back. It reaches its last choice within five seconds, and a reload meanwhile loses nothing.
 - Start over, a change of seed and opening another floor each set the present one aside, if it has a choice. Earlier floors lists the last ten, newest first and none twice. Picking one opens it, with its hold and glaze, and takes it off the list.
 - Each of those also sets aside a floor that another tab saved last. Opening the floor that's already open sets nothing aside.
@@ -141,6 +141,13 @@ These are proved, of calls that return.
 - A trace blames a tile only for what came after it, and lists just the choices that it has reached.
 - A shortcut's press makes one choice, starts one taking back or one redo, or flips the hold, at most. Its repeats do none of those.
 
+**Stopping at the first hole**
+
+- With the switch on and no hole on the floor, a frame, a choice or a hold that gilds an edge leaves growth held and the first hole traced, with no tile laid since it appeared. That's so for a frame of any length. It leaves out taking back, redoing and opening, and an opened floor that's still growing back. When that ends is only tested.
+- A frame never lets go. It holds growth only with the switch on, on a floor that had no hole and now has one, with no tile laid since, and never while taking back, redoing or opening.
+- A frame starts or ends no trace, but for that of a first hole with no tile laid since, while the switch is on and growth is held.
+- Giving the floor the switch's setting changes nothing else about it. Storing the switch, and passing it on to each floor, is only tested.
+
 **Keeping and links**
 
 - A choice is laid just if it fits on an open edge and neither shape has run out, wherever it came from. Every other tile that an opening floor lays is forced.
@@ -171,6 +178,7 @@ These are only tested:
 - The eight ways are the right eight. They're compared with a tiling that's made by de Bruijn's pentagrid.
 - A floor that's reopened, shared or redone grows into the same floor, and a real one is never refused. Random games are compared with floors that were grown from their choices alone.
 - A code that's cut short or garbled is refused. When the page saves, what it does with a link, its tabs and its notices are tested in Chromium.
+- A floor that's stopped at its first hole is the one that its choices grow, and goes on to the same end. Random games are compared with plain growth. Which reloads and links stop, the switch's keys and its place on a phone are tested in Chromium.
 - No pin covers another or its dot, and none in the window is under the panel.
 - Steps of growth are taken as time passes, at the same pace however long the floor has been open.
 - Each dead edge is marked only once, and those that meet are counted as one hole. That's tried on floors that pause with holes, and on full ones.
@@ -192,4 +200,4 @@ It's in site/src. Start with rules/floor.stet and rules/growth.stet.
 - paint/ has the shaders.
 - app.stet, panel.stet, commands.stet, session.stet, keeping.stet and copying.stet are the page.
 
-The page uses Stet's look, icons, dialog, menus, shortcuts and gestures. It leaves out extra/zoomable, which is for a picture that has edges, and tooltips, since the buttons show their names wherever there's room. It also leaves out extra/undo, which keeps a whole copy for each step, toasts, since notices belong in the panel, and widgets/floating, which doesn't keep several labels apart.
+The page uses Stet's look, icons, dialog, menus, shortcuts and gestures, and the browser's own switch. It leaves out extra/zoomable, which is for a picture that has edges, and tooltips, since the buttons show their names wherever there's room. It also leaves out extra/undo, which keeps a whole copy for each step, toasts, since notices belong in the panel, and widgets/floating, which doesn't keep several labels apart.
