@@ -110,9 +110,9 @@ At any zoom, the pointer previews a tile just when a click there would lay it, a
 
 A corner is four whole numbers, which count steps in four directions. A tile *fits* if it overlaps no other, touches only those that it shares a corner with, and leaves each of its corners as part of one of the eight ways that Penrose tiles meet.
 
-An edge is *open* if it has a tile on just one side. An open edge *forces* a tile if no other fits on it, of either shape or in any position, and a shape that has run out still counts as a rival. It's *dead* if none fits.
+An edge is *open* if it has a tile on just one side. An open edge *forces* a tile if no other fits on it, of either shape or in any position, and a shape that has run out still counts as a rival. It's *dead* if none fits. Growth looks at the open edges in turn, and *gilds* a dead one when it gets to it, which may be dozens of tiles after it died. That's when a hole appears.
 
-These are proved, of calls that return.
+The rules under the next seven headings are proved, except where they say otherwise. The proofs don't rule out a crash, or work that never ends.
 
 **The floor**
 
@@ -124,41 +124,46 @@ These are proved, of calls that return.
 
 **Growth**
 
-- A step looks at the edge that has waited longest. It lays a tile just if that edge forces one that's in stock, and records that edge as its cause. It marks the edge as part of a hole just if it's dead. A step that lays nothing leaves fewer edges waiting.
-- When growth pauses, no edge forces a tile that's in stock, and the marked edges are just the dead ones. That holds on any floor, even after taking back.
+- A step looks at the edge that has waited longest. It lays a tile just if that edge forces one that's in stock, and records that edge as its cause. It gilds the edge just if it's dead. A step that lays nothing leaves fewer edges waiting.
+- When growth pauses, no edge forces a tile that's in stock, and the gilded edges are just the dead ones. That holds on any floor, even after taking back.
 - The seed comes first. Each later tile is either a choice, or was forced on its recorded edge by the tiles before it. The decisions are just the chosen tiles, numbered in order.
 - Time alone makes no new choice. It lays nothing while growth is held, unless a choice is being redone or a floor is opening.
 
 **Choosing, taking back and tracing**
 
-- Tiles glow only when growth has paused or is held, and nothing is being taken back, redone or opened. Then they always do by the next frame. Holding growth, or laying a tile while it's held, never leaves them to wait for one. They're just those that fit on an open edge, or none once either shape has run out.
+- The glowing tiles are just those that fit on an open edge, or none once either shape has run out.
+- They glow only when growth has paused or is held, and nothing is being taken back, redone or opened. Then they always glow by the next frame, and at once if you hold growth or lay a tile while it's held.
 - Picking a glowing tile lays it, and nothing else, as the next choice, and leaves nothing to redo. No other tile can be picked.
-- Take back aims for the count of tiles just before the latest choice that's still standing. Redo ends any trace, and aims for the count just after the earliest that isn't. Each counts the presses that are still being carried out, and neither changes the hold.
-- On the way, each frame lifts some of the newest tiles, or else lays only forced tiles and the choices that are wanted, each at its own count. That goes on until the floor has just those tiles and choices, or one can't be laid.
+- Take back heads for the floor just before the latest choice. Redo ends any trace, and heads for the floor just after the earliest choice that's been taken back. Each allows for earlier presses that haven't finished, and neither changes the hold.
+- On the way, a frame either lifts some of the newest tiles, or lays only forced tiles and the choices that are coming back, each at the count that it was made at. This ends only when the floor has the right number of tiles and choices, or is refused as one that couldn't have been made. That it does end, and never refuses a real floor, is only tested.
 - Lifting tiles leaves the floor just as it was before the first of them was laid: its tiles, causes, decisions, holes and stock, and the order of the edges that are waiting.
-- Whenever tiles glow, no edge is waiting or the next step would lay a tile.
+- Whenever tiles glow, growth has gone as far as it can without laying another tile.
 - No click on the picture, pick, aim or trace starts or stops taking back, redoing or opening, or holds growth or lets it go. Tracing by a key never changes the floor.
 - A trace blames a tile only for what came after it, and lists just the choices that it has reached.
 - A shortcut's press makes one choice, starts one taking back or one redo, or flips the hold, at most. Its repeats do none of those.
 
 **Stopping at the first hole**
 
-- With the switch on and no hole on the floor, a frame, a choice or a hold that gilds an edge leaves growth held and the first hole traced, with no tile laid since it appeared. That's so for a frame of any length. It leaves out taking back, redoing and opening, and an opened floor that's still growing back. When that ends is only tested.
-- A frame never lets go. It holds growth only with the switch on, on a floor that had no hole and now has one, with no tile laid since, and never while taking back, redoing or opening.
-- A frame starts or ends no trace, but for that of a first hole with no tile laid since, while the switch is on and growth is held.
-- Giving the floor the switch's setting changes nothing else about it. Storing the switch, and passing it on to each floor, is only tested.
+- With the switch on, when a floor's first hole appears, growth is held and that hole is traced before another tile is laid, at any frame rate. This leaves out a hole that comes during taking back, redoing or opening, or while a floor is growing back after a reload, a link or Earlier floors.
+- Growth never lets go by itself. It holds itself only for a first hole that has just appeared, with the switch on, and never during taking back, redoing or opening.
+- No trace starts or ends by itself, except that with the switch on, a first hole that has just appeared is traced in place of any other trace.
+- Setting the switch changes nothing else about the floor.
+
+Storing the switch, passing it on to each floor, and deciding which floors count as growing back are only tested. REVIEWS.md has three cases in which a reload loses a stop that should have come.
 
 **Keeping and links**
 
 - A choice is laid just if it fits on an open edge and neither shape has run out, wherever it came from. Every other tile that an opening floor lays is forced.
 - While a floor opens, no choice can be made, taken back or redone, and no tile is lifted. What would be saved stays as it was from frame to frame, unless the floor is refused.
-- A link's code reads back as the same seed, choices, hold and glaze. It has at most 15 characters for each choice, and 15 more.
-- Earlier floors has ten at most, each with a choice, and none twice. Moving on to another floor loses neither the one that's left nor the one that was saved last, if it has a choice, and drops a listed floor only when ten newer ones are listed. Storing that list, and giving it the right floors, is only tested.
+- A link's code reads back as the same seed, choices, hold and glaze, if its counts of tiles are in the range that the page accepts. That this range takes in every real floor is only tested.
+- A code has at most 15 characters for each choice, and 15 more.
+- Earlier floors has ten at most, each with a choice, and none twice.
+- Moving on to another floor keeps both the one that's left and the one that was saved last, if they have a choice. A listed floor is dropped only when ten newer ones are listed. Telling one floor from another, giving the list the right floors and storing it are only tested.
 
 **The fatal choice**
 
-- With the choice that's offered for undoing kept, and no later one, forced tiles alone lead to a hole in at least one order.
-- With that choice or any earlier one undone, forced tiles lead to no hole in any order, unless there's an order in which they run out of a shape without one.
+- If you keep the choice that Undo names, and no later one, forced tiles alone lead to a hole when they're laid in some order.
+- If you undo that choice or an earlier one, forced tiles lead to no hole in any order. The exception is a floor that can run out of a shape without a hole, where only that one order is known to be safe.
 - The search blames the seed only if forced tiles lead from it to a hole.
 - Looking changes no tile, hole or stock on the floor, and an answer is dropped when anything is taken back.
 
@@ -179,9 +184,9 @@ These are only tested:
 - A floor that's reopened, shared or redone grows into the same floor, and a real one is never refused. Random games are compared with floors that were grown from their choices alone.
 - A code that's cut short or garbled is refused. When the page saves, what it does with a link, its tabs and its notices are tested in Chromium.
 - A floor that's stopped at its first hole is the one that its choices grow, and goes on to the same end. Random games are compared with plain growth. Which reloads and links stop, the switch's keys and its place on a phone are tested in Chromium.
-- No pin covers another or its dot, and none in the window is under the panel.
+- With ten pins or fewer, no pin covers another or its dot, and none in the window is under the panel. That's tried at 1,100 by 700 and 390 by 750. In a much shorter window, the panel can cover them.
 - Steps of growth are taken as time passes, at the same pace however long the floor has been open.
-- Each dead edge is marked only once, and those that meet are counted as one hole. That's tried on floors that pause with holes, and on full ones.
+- Each dead edge is gilded only once, and those that meet are counted as one hole. That's tried on floors that pause with holes, and on full ones.
 - The tiles that a hole is traced to are enough to force that hole again on an empty floor. They may include choices that were harmless in themselves.
 - The search for the fatal choice comes to an end, and the panel's words, button and pin follow its answer. It's compared with floors that were left to grow after each choice.
 - The rest of the rules for clicks: which spot is under a pixel, where there's gold, which dot or hole is nearest, and what counts as a near miss. All but the first are compared with a plain model.
