@@ -47,3 +47,50 @@ README.md names each of these, so none is counted as a bug.
 - Outside the browser: Undo on 25 floors, 24 of which then ran out of a shape. No hole came, though README.md allows one. Tiles with coordinates up to 14,000 still cover their own middles.
 
 The page wasn't tried on a real GPU or phone.
+
+## 2027-01-08, second review, of ef9cdba
+
+The code is as it was for the review above, so its four bugs stand. This one used the built site in plain Chromium, in real time, with drawing off but for screenshots. It looked at the mouse, touch screens, the browser's history and the tiles that reach the GPU. "Lay 4" is as in TICKET.md, and each case starts with nothing saved.
+
+### Bugs
+
+**5. In a laptop's window, a second click on Take back starts over, and a choice is lost.**
+
+- Input: a window of 1,366 by 657, with the switch on. Flower: hold at the pause, lay 85, 103, 95, 16 and 20, and let go. At the stop, click the middle of Take back twice without moving the mouse. It's the same 0.4 or 2 seconds apart.
+- Right answer: held at Laid 303, Choices 3, with both choices there to redo, as it is at 1,366 by 768. Clicking twice is how two choices are taken back.
+- What it did: after the first click the buttons moved up, and the second click was on Start over. A new Flower grew, with Choices 0 and Redo disabled. Earlier floors had "Flower, 4 choices", so choice 5 can't be brought back.
+- Start over comes under that spot at heights of 630 to 660, and of 710 to 740 on a touch screen 1,024 wide.
+- At 1,280 by 600, from the same stop, a double click on Done also lets growth go, so the floor races on past its first hole. A second click on "Undo from choice 2", 0.7 seconds after the first, is on Random pick. It lays a tile, and the four undone choices can no longer be redone.
+
+**6. Bug 4 happens on ordinary phones too, if they have a touch screen.**
+
+- Input: bug 4's floor, in a window of 390 by 664 with a touch screen, where the panel is taller than with a mouse.
+- Right answer: the hole that growth stopped for can be seen. The ticket says that the switch "fits a phone".
+- What it did: the panel began 395 pixels down, with the hole and the dots of choices 3 and 4 behind "No tile fits here." Those dots were behind it at 360 by 640 and 375 by 553 too. They were clear at 390 by 750, and at 390 by 664 with a mouse.
+
+**7. With two tabs, Earlier floors takes the older floor for the newer.**
+
+- Input: Sun: lay 1, 2 and 3. Open a second tab, hold growth there, pick the glaze Hidden lines, and close it. In the first tab, press Start over, and pick "Sun, 3 choices" from Earlier floors.
+- Right answer: held, in Hidden lines. README.md says that such floors are listed once, "with the newer hold and glaze".
+- What it did: it opened in By choice and not held. The newer hold and glaze were gone.
+- The order is wrong too. Flower: hold at the pause and lay 1. Open a link to a Sun floor in a background tab, lay two more tiles in the first, and then show the second. The list, which is "newest first", has "Flower, 1 choice" above "Flower, 3 choices".
+
+**8. After a reload, holding and letting go makes a floor stop again at a hole that it had.**
+
+- Input: turn the switch on, and pick Hidden flaw. At the stop, press Done and let go. Once Laid has passed 500, reload, press H at Laid 50, and press H again.
+- Right answer: it grows on, as it does if H isn't pressed. README.md says "A reload doesn't stop a floor again at a hole that it had", and nothing was taken back.
+- What it did: it was held and traced at Laid 55, Holes 1. Nothing is lost.
+
+### Gaps for the owner to decide
+
+- **More keys change the seed than README.md's limit names.** While the Seed list has the focus, so do Home, End and Shift+R, where R alone lays a tile. The floor is set aside, but what could be redone is lost.
+- **A letter's shortcut needs a Latin layout.** The R key, sent as a Russian layout sends it, laid nothing. No button aims at a glowing tile, as N and P do.
+
+### Tried, with nothing found
+
+- The tiles that were sent to the GPU for two full floors, Hidden flaw and a Ribbon of random picks, checked by separate floating-point geometry. None overlapped, the marks matched on all 111,211 shared edges, and the counts of each shape agreed with the panel's stock.
+- Leaving the site and coming Back, with and without the browser's page cache, and after another tab had changed the seed, glaze and switch. Back and Forward while a link opened. Quitting the browser and starting it again at a stop. No floor was lost.
+- The right and middle buttons, a drag that ends on the panel, and Caps Lock.
+- Six traces of tiles on full floors, each done within two seconds, and five traces on a phone's floor with 120 random choices and 38 holes.
+
+The page still hasn't been tried on a real GPU or phone, or in another browser.
