@@ -1,17 +1,21 @@
 // Helpers for tests that open the page and look at its picture.
 import shading { Vec2, vec2 }
 import test_tabs { BrowserTab, TestColor, becomes_true, css, open_blank_tab, role, wait }
+import ./keep/keepsake { Keepsake }
 import ./play/camera { Camera }
-import ./play/helpers { offered, run_for }
+import ./play/helpers { lay, offered, run_for, settled }
 import ./play/places { center_of, middle_of, place_of, step_of }
 import ./play/world { World }
 import ./rules/lattice { Edge }
 import ./rules/seeds { Seed }
 import ./rules/tile { Tile }
 
-pub fn open_page(address: Str = "/", browser: Str = "tab") -> BrowserTab {
+pub const switch = "Stop at first hole"
+
+pub fn open_page(address: Str = "/", browser: Str = "tab", has_touch: Bool = false) -> BrowserTab {
   tab = open_blank_tab(browser: browser)
   tab.add_gpu()
+  if has_touch { tab.add_touch_screen() }
   tab.resize(900, 600)
   tab.visit(address)
   tab.set_frame_rate(10)
@@ -135,3 +139,37 @@ pub fn earlier_floors(tab: BrowserTab) -> List<Text> {
 }
 
 pub fn notices(tab: BrowserTab) -> List<Text> { tab.texts(css(".notice")) }
+
+pub fn is_held(tab: BrowserTab) -> Bool { tab.attribute("Hold growth", "aria-pressed") == "true" }
+
+pub fn is_traced(tab: BrowserTab) -> Bool { tab.is_visible("No tile fits here.") }
+
+// The tiles that are laid, the choices and the holes.
+pub fn figures(tab: BrowserTab) -> List<Text> { tab.texts(css("header dd"))[..3] }
+
+pub fn expect_a_stop(tab: BrowserTab, at: List<Text>) {
+  _ = at_pause(tab)
+  expect figures(tab) == at and is_held(tab) and is_traced(tab)
+}
+
+// A held Flower with these tiles laid by hand at its first pause. A link spares pressing the keys.
+pub fn open_held_flower(places: [Int], has_touch: Bool = false) -> BrowserTab {
+  var world = settled(:flower)
+  world.toggle_hold()
+  for place in places { lay(edit world, place) }
+  code = Keepsake { recipe: world.recipe(), look: :by_choice }.code()
+  tab = open_page(address: "/#{code}", has_touch: has_touch)
+  _ = at_pause(tab)
+  tab
+}
+
+// Growth is held at the Flower's first hole, and the trace offers Undo from choice 2.
+pub fn open_at_the_stop(width: Int, height: Int) -> BrowserTab {
+  tab = open_held_flower([85, 103, 95, 16, 20])
+  tab.resize(width, height)
+  tab.click(switch)
+  tab.press("h")
+  expect_a_stop(tab, ["316", "5", "1"])
+  expect becomes_true(10s, () => tab.is_visible("Undo from choice 2"))
+  tab
+}

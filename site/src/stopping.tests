@@ -1,31 +1,20 @@
 // The switch Stop at first hole.
 import test_tabs { BrowserTab, becomes_true, css, wait }
 import ./keep/keepsake { Keepsake }
-import ./looking { at_pause, counts, earlier_floors, lay_by_keys, notices, open_page }
+import ./looking {
+  at_pause, counts, earlier_floors, expect_a_stop, figures, is_held, is_traced, lay_by_keys, notices,
+  open_page, switch,
+}
 import ./play/helpers { played }
 import ./rules/recipe { Recipe }
 
 with test_tabs
-
-const switch = "Stop at first hole"
 
 fn open_switched_on(seed: Str) -> BrowserTab {
   tab = open_page()
   tab.click(switch)
   tab.type("Seed", seed)
   tab
-}
-
-fn is_held(tab: BrowserTab) -> Bool { tab.attribute("Hold growth", "aria-pressed") == "true" }
-
-fn is_traced(tab: BrowserTab) -> Bool { tab.is_visible("No tile fits here.") }
-
-// The tiles that are laid, the choices and the holes.
-fn figures(tab: BrowserTab) -> List<Text> { tab.texts(css("header dd"))[..3] }
-
-fn expect_a_stop(tab: BrowserTab, at: List<Text>) {
-  _ = at_pause(tab)
-  expect figures(tab) == at and is_held(tab) and is_traced(tab)
 }
 
 fn wait_until_past(tab: BrowserTab, count: Int) {
