@@ -12,6 +12,12 @@ import ./rules/tile { Tile }
 
 pub const switch = "Stop at first hole"
 
+// Phones both ways up, a tablet, laptops, and each side of where the panel changes its shape.
+pub const windows: List<(Int, Int)> = [
+  (320, 568), (568, 320), (390, 664), (844, 390), (600, 600), (639, 568), (640, 900), (1024, 720),
+  (1280, 600), (1366, 657), (1920, 1080),
+]
+
 pub fn open_page(address: Str = "/", browser: Str = "tab", has_touch: Bool = false) -> BrowserTab {
   tab = open_blank_tab(browser: browser)
   tab.add_gpu()

@@ -1,6 +1,9 @@
 // Where the controls are, and what a second click lands on.
-import test_tabs { BrowserTab, wait }
-import ./looking { at_pause, earlier_floors, figures, is_held, is_traced, open_at_the_stop }
+import test_tabs { BoundingBox, BrowserTab, becomes_true, css, role, wait }
+import ./looking {
+  at_pause, earlier_floors, figures, is_held, is_traced, lay_by_keys, notices, open_at_the_stop,
+  open_held_flower, open_page, switch, windows,
+}
 
 with test_tabs
 
@@ -35,4 +38,112 @@ test "a double click on Done only ends the trace" {
   tab = open_at_the_stop(1280, each(630, 600))
   click_twice(tab, "Done", 200ms)
   expect figures(tab) == ["316", "5", "1"] and is_held(tab) and not is_traced(tab)
+}
+
+fn controls() -> List<Text> {
+  [
+    css("button", showing: "Undo from"), "Done", "Random pick", "Hold growth", "Take back", "Redo",
+    "Start over", "See all", "Copy link", "Earlier floors", "How it works", css(".stop"),
+    css("label", showing: "Seed"), css("label", showing: "Glaze"),
+  ]
+}
+
+// Where each control has been seen, in each window.
+type Places = Map<(Int, Int), Map<Text, BoundingBox>>
+
+fn expect_the_same_places(tab: BrowserTab, edit places: Places) {
+  shown = controls().filter(control => tab.count(control) > 0)
+  expect shown.size == tab.count(css("aside button, aside label"))
+  for (width, height) in windows {
+    tab.resize(width, height)
+    edit seen = places.get_or_insert((width, height), Map())
+    for control in shown {
+      box = tab.bounding_box(control)
+      expect seen.get_or_insert(control, box) == box
+      expect seen.all((other, place) => other == control or not place.overlaps(box))
+    }
+  }
+}
+
+test "in any window, each control has a place of its own, whatever the panel says" {
+  set_time_limit(10m)
+  tab = open_held_flower([85, 103, 95, 16, 20], has_touch: each(false, true))
+  var places: Places = Map()
+  expect_the_same_places(tab, edit places)
+
+  tab.press("h")
+  expect becomes_true(10s, () => tab.count(css("dd.gold")) == 1)
+  for key in ["h", "t"] { tab.press(key) }
+  expect tab.is_visible("Still looking for where the floor went wrong…")
+  expect_the_same_places(tab, edit places)
+
+  tab.set_storage_full(true)
+  tab.press("h")
+  tab.visit("/#torn")
+  expect becomes_true(10s, () => tab.is_visible("Undo from choice 2"))
+  expect notices(tab).size == 2
+  expect_the_same_places(tab, edit places)
+
+  tab.press("z")
+  expect tab.is_visible("Taking back…")
+  expect_the_same_places(tab, edit places)
+}
+
+// Pointing at something scrolls it into view, and fails if anything else is in the way.
+test "in the tightest windows, every control and the panel's first and last words can be reached" {
+  set_time_limit(10m)
+  tab = open_held_flower([85, 103, 95, 16, 20], has_touch: true)
+  tab.click(switch)
+  tab.set_storage_full(true)
+  tab.press("h")
+  expect becomes_true(10s, () => tab.is_visible("Undo from choice 2"))
+  for (width, height) in [(320, 568), (568, 320), (1280, 600)] {
+    tab.resize(width, height)
+    for target in controls() + [css("h1"), css(".thin"), css("h2"), css(".notice")] {
+      tab.hover(target)
+    }
+
+    expect not tab.overflows_horizontally(css("aside, aside > *"))
+  }
+}
+
+// Clicks where the pointer is, until whatever it was on has long gone.
+fn expect_idle_clicks(tab: BrowserTab) {
+  shown = tab.screen()
+  for _ in 0..2 {
+    tab.pointer_down()
+    tab.pointer_up()
+    wait(2s)
+    expect tab.screen() == shown
+  }
+}
+
+fn click_and_stay(tab: BrowserTab, target: Str) {
+  tab.hover(target)
+  tab.pointer_down()
+  tab.pointer_up()
+}
+
+test "a list or a dialog that comes or goes under the pointer doesn't pass on a second click" {
+  set_time_limit(10m)
+  tab = open_page()
+  (width, height) = each((1280, 630), (320, 568))
+  tab.resize(width, height)
+  for seed in ["Sun", "Ribbon", "One tile"] {
+    tab.press("h")
+    lay_by_keys(tab, 1)
+    tab.type("Seed", seed)
+  }
+
+  for floor in ["Flower, 1 choice", "Sun, 1 choice", "Ribbon, 1 choice"] {
+    tab.click("Earlier floors")
+    click_and_stay(tab, role(:menuitem, floor))
+    _ = at_pause(tab)
+    expect_idle_clicks(tab)
+  }
+
+  for button in ["How it works", "Close"] {
+    click_and_stay(tab, button)
+    expect_idle_clicks(tab)
+  }
 }
