@@ -77,6 +77,16 @@ These must always hold:
 - When growth stops for a hole, not one tile has been laid since that hole appeared, at any frame rate.
 - A floor with no hole is never stopped.
 
+## The panel
+
+In any window, each control keeps its place whatever the panel says, until you scroll or resize. None takes the place of another, even one that has gone. Words that don't fit scroll, and in a short window so does the whole panel.
+
+Earlier floors and the dialogs lie over other controls. When one opens or closes under the pointer, further clicks there do nothing until you move the mouse, scroll or press a key. For a finger, that lasts a second.
+
+This must always hold:
+
+- A second click, with the pointer unmoved, never lands on a different control.
+
 ## Held keys
 
 Z, Y, R, L and H act once for each press, however long they're held, and so does Enter on a button of the panel. N, P, the arrows, `+` and `-` repeat. Separate presses each count, however quick, though R and L lay nothing while no tile glows.
@@ -88,6 +98,7 @@ One press of a key must make, redo or take back one choice at most. Enter on Und
 - With two tabs open, ordinary play in one replaces the floor that the other saved, which is lost if that tab is then closed or reloaded. Start over, a change of seed, a link and Earlier floors do set it aside.
 - Earlier floors lists floors with the same seed and choices once, with the newer hold and glaze.
 - While the Seed list has the focus, an arrow key, S or O changes the seed.
+- The Seed and Glaze lists are the browser's own, and the page doesn't hear a click in one. So a second click there may land on what the list was covering.
 - Up to twelve of a trace's pins move apart, and a line joins each to its tile. Any more stay at their tiles, and may hide each other.
 - A full floor opens in two or three seconds, in Chromium with drawing switched off. A frame lays 1,000 tiles at most, so below six frames a second it takes more than five.
 - Growth that runs out of a shape without a hole counts as having none. Which tiles come last then depends on their order, and the search tries one order. So if the floor runs out of a shape after Undo, a hole may still come among its last tiles.
@@ -191,6 +202,7 @@ These are only tested:
 - The search for the fatal choice comes to an end, and the panel's words, button and pin follow its answer. It's compared with floors that were left to grow after each choice.
 - The rest of the rules for clicks: which spot is under a pixel, where there's gold, which dot or hole is nearest, and what counts as a near miss. All but the first are compared with a plain model.
 - Each button and key does its own job, and the shortcuts work whichever kind of control has the focus. Enter acts once on a button, and the keys that should repeat do. Keys alone can trace what a click can.
+- Each control keeps a place of its own, in eleven windows from 320 by 568 up, with touch and with a mouse. A second click does nothing after Undo, Done, a pick from Earlier floors or a dialog.
 - The panel says that choices forced some tiles only if the first of them was made at a pause. Otherwise it says that the tiles came after them.
 - All that's drawn and said. Page tests look in the picture for tiles, marks, choices, gold, threads and the loupe, and read the panel. They see that it's drawn afresh when a new floor or trace has as many tiles as the last. They use a software GPU, and the page hasn't been tried on a real one.
 
@@ -203,6 +215,6 @@ It's in site/src. Start with rules/floor.stet and rules/growth.stet.
 - Each of those keeps its lemmas in proofs/.
 - keep/ has the code that a link holds, and the list of earlier floors.
 - paint/ has the shaders.
-- app.stet, panel.stet, commands.stet, session.stet, keeping.stet and copying.stet are the page.
+- app.stet, panel.stet, commands.stet, session.stet, keeping.stet, copying.stet and second_click.stet are the page.
 
 The page uses Stet's look, icons, dialog, menus, shortcuts and gestures, and the browser's own switch. It leaves out extra/zoomable, which is for a picture that has edges, and tooltips, since the buttons show their names wherever there's room. It also leaves out extra/undo, which keeps a whole copy for each step, toasts, since notices belong in the panel, and widgets/floating, which doesn't keep several labels apart.

@@ -7,6 +7,7 @@ import ./panel { Panel }
 import ./play/pins { pins_of, spread }
 import ./play/world { World }
 import ./rules/growth { Growth }
+import ./second_click
 import ./session
 
 with Copier = BrowserCopier {}
@@ -19,7 +20,7 @@ claim never uses World.choose except [session.tap, session.pick_aimed, session.p
 claim never uses World.redo except [Panel, commands.press]
 
 view Page() {
-  <main class="dark" on.keydown={commands.press(event)}>
+  <main class="dark" on.mount={second_click.listen()} on.keydown={commands.press(event)}>
     <Picture/>
     <Pins/>
     <Help/>

@@ -15,10 +15,17 @@ aside {
 h1 { margin: 0 0 20px; font-size: 1.75rem; font-weight: 400; line-height: 1.1; color: #f6efe0; }
 h2 { margin: 0 0 6px; font-size: 1.15rem; font-weight: 400; color: #f6efe0; }
 p { margin: 0; }
-.row { margin-top: 10px; }
 p, dt, label span { color: #a3aec4; }
 .notice { margin-top: 6px; color: var(--gold); }
 .verdict { margin-top: 6px; color: #f6efe0; }
+
+/* The window alone sets the report's height, so no control moves. Words that don't fit scroll. */
+.report { flex: 1 0 8rem; min-height: 0; max-height: 14rem; display: flex; flex-direction: column; }
+.words { flex: 1; overflow-y: auto; }
+
+/* Each of these has its own column, which stays empty while it's away. */
+.answers { display: grid; grid-template-columns: minmax(0, 11rem) auto; gap: 8px; margin-top: 6px; }
+.answers .done { grid-column: 2; justify-self: end; }
 
 dl { display: grid; grid-template-columns: repeat(6, 1fr); gap: 14px 12px; margin: 0; }
 dl div { display: block; grid-column: span 2; }
@@ -45,6 +52,14 @@ footer label { gap: 2px; min-width: 0; }
 footer .stop { align-items: center; gap: 8px; font-size: 0.8rem; line-height: 1.15; }
 footer button, footer select { min-width: 0; font-size: 0.8rem; }
 
+/* This spares a laptop's window from scrolling. */
+@media (height < 760px) {
+  aside { padding-block: 12px; gap: 12px; }
+  h1 { margin-bottom: 8px; font-size: 1.35rem; }
+  p { font-size: 0.875rem; }
+  dl { row-gap: 4px; }
+}
+
 @media (width < 640px) {
   aside { inset: 0; width: auto; padding: 0; gap: 0; border: 0; background: none; pointer-events: none; }
   aside > * { padding: 10px 14px; background: rgb(10 13 22 / 0.88); pointer-events: auto; }
@@ -52,7 +67,7 @@ footer button, footer select { min-width: 0; font-size: 0.8rem; }
   h2 { margin: 0; font-size: 1rem; }
   p, dd { font-size: 0.85rem; }
   dl { display: flex; justify-content: space-between; gap: 8px; }
-  .report { margin-top: auto; padding-bottom: 0; }
+  .report { flex: 0 1 8.25rem; min-height: 5rem; margin-top: auto; padding-bottom: 0; }
   footer { grid-template-columns: repeat(14, 1fr); gap: 8px 6px; margin-top: 0; }
   footer button { grid-column: span 2; justify-content: center; padding: 0; }
   footer label { grid-column: span 5; }

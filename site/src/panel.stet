@@ -16,25 +16,27 @@ pub view Panel() {
       <Counts/>
     </header>
     <div class="report" role="status">
-      <h2>{session.report.headline}</h2>
-      <p>{session.report.advice}</p>
-      if session.world.inquiry is not none { <Verdict/> }
-      if session.notice is some(notice) { <p class="notice">{notice.words}</p> }
-      if keeping.has_failed { <p class="notice">"This browser won't save your floors."</p> }
+      <div class="words">
+        <h2>{session.report.headline}</h2>
+        <p>{session.report.advice}</p>
+        if session.report.verdict is some(verdict) { <p class="verdict">{verdict}</p> }
+        if session.notice is some(notice) { <p class="notice">{notice.words}</p> }
+        if keeping.has_failed { <p class="notice">"This browser won't save your floors."</p> }
+      </div>
+      if session.world.inquiry is not none { <Answers/> }
     </div>
     <Controls/>
   </aside>
 }
 
-view Verdict() {
-  if session.report.verdict is some(verdict) { <p class="verdict">{verdict}</p> }
-  <div class="row">
+view Answers() {
+  <div class="answers">
     if session.report.fatal_choice is some(number) {
       <button class="small primary" on.click={session.take_back_from(number)}>
         "Undo from choice {number}"
       </button>
     }
-    <button class="small" on.click={session.end_inquiry()}>"Done"</button>
+    <button class="small done" on.click={session.end_inquiry()}>"Done"</button>
   </div>
 }
 

@@ -7,12 +7,16 @@ import ./looking {
 
 with test_tabs
 
+fn click_in_place(tab: BrowserTab) {
+  tab.pointer_down()
+  tab.pointer_up()
+}
+
 // The pointer goes to the target's middle, and stays there.
 fn click_twice(tab: BrowserTab, target: Str, gap: Duration) {
   tab.hover(target)
   for _ in 0..2 {
-    tab.pointer_down()
-    tab.pointer_up()
+    click_in_place(tab)
     wait(gap)
   }
 }
@@ -111,8 +115,7 @@ test "in the tightest windows, every control and the panel's first and last word
 fn expect_idle_clicks(tab: BrowserTab) {
   shown = tab.screen()
   for _ in 0..2 {
-    tab.pointer_down()
-    tab.pointer_up()
+    click_in_place(tab)
     wait(2s)
     expect tab.screen() == shown
   }
@@ -120,8 +123,7 @@ fn expect_idle_clicks(tab: BrowserTab) {
 
 fn click_and_stay(tab: BrowserTab, target: Str) {
   tab.hover(target)
-  tab.pointer_down()
-  tab.pointer_up()
+  click_in_place(tab)
 }
 
 test "a list or a dialog that comes or goes under the pointer doesn't pass on a second click" {
@@ -146,4 +148,40 @@ test "a list or a dialog that comes or goes under the pointer doesn't pass on a 
     click_and_stay(tab, button)
     expect_idle_clicks(tab)
   }
+}
+
+// Opens the help, and returns a spot on Hold growth, measured from the dialog that's in front of
+// it.
+fn open_help_over_the_hold(tab: BrowserTab) -> (F64, F64) {
+  hold = tab.bounding_box("Hold growth")
+  tab.press("?")
+  help = tab.bounding_box(css("dialog"))
+  (hold.x + 5.0 - help.x, hold.y + 5.0 - help.y)
+}
+
+test "a finger's second tap is dropped too, but not one that comes later" {
+  set_time_limit(5m)
+  tab = open_page(has_touch: true)
+  (x, y) = open_help_over_the_hold(tab)
+  tab.finger_down(css("dialog"), x, y)
+  tab.finger_up()
+  for (pause, holds) in [(700ms, false), (1s, true)] {
+    wait(pause)
+    tab.finger_down("Hold growth", 10.0, 10.0)
+    tab.finger_up()
+    expect is_held(tab) == holds
+  }
+}
+
+test "a click counts again once the mouse has moved, or a key has been pressed" {
+  set_time_limit(5m)
+  tab = open_page()
+  (x, y) = open_help_over_the_hold(tab)
+  tab.point_at(css("dialog"), x, y)
+  click_in_place(tab)
+  click_in_place(tab)
+  expect tab.count(css("dialog")) == 0 and not is_held(tab)
+  if each(true, false) { tab.point_at("Hold growth", 12.0, 5.0) } else { tab.press("f") }
+  click_in_place(tab)
+  expect is_held(tab)
 }

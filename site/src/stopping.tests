@@ -2,8 +2,8 @@
 import test_tabs { BrowserTab, becomes_true, css, wait }
 import ./keep/keepsake { Keepsake }
 import ./looking {
-  at_pause, counts, earlier_floors, expect_a_stop, figures, is_held, is_traced, lay_by_keys, notices,
-  open_page, switch,
+  at_pause, counts, earlier_floors, expect_a_stop, figures, is_held, is_traced, lay_by_keys,
+  notices, open_page, switch,
 }
 import ./play/helpers { played }
 import ./rules/recipe { Recipe }

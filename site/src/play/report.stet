@@ -14,7 +14,7 @@ pub fn report_of(world: World) -> Report {
     findings = findings_of(inquiry, world.growth)
     if inquiry.ancestry.subject is :tile(_) { return findings }
 
-    // The verdict waits for the trace, whose words would move the Undo button as they came.
+    // The verdict waits for the trace, so that the findings come all at once.
     culprit = if inquiry.ancestry.is_complete() { world.hindsight?.culprit() } else { none }
     return Report {
       ..findings,
