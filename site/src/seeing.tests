@@ -1,7 +1,8 @@
 // What the panel leaves in sight.
 import shading { Vec2, vec2 }
 import test_tabs { BoundingBox, BrowserTab, becomes_true, css, wait }
-import ./looking { expect_a_stop, open_held_flower, switch }
+import ./looking { expect_a_stop, open_held_flower, switch, windows }
+import ./play/camera { Camera }
 import ./play/helpers { lay_by_hand, run_for, settled }
 import ./play/places { center_of, middle_of }
 
@@ -49,5 +50,23 @@ test "on a phone, the hole that growth stops for is in sight, with its pins and 
     hole = box_around(twin.camera.pixel_of(middle_of(twin.growth.holes.edges[0].edge)), 8.0)
     expect_in_sight(tab, [hole] + tab.bounding_boxes(css(".pin, .leaders circle")))
     expect not tab.bounding_boxes(css(".pin")).any(pin => pin.overlaps(hole))
+  }
+}
+
+test "in any window, the panel keeps out of the part that the camera counts on" {
+  set_time_limit(10m)
+  tab = open_held_flower([85, 103, 95, 16, 20], has_touch: each(true, false))
+  tab.click(switch)
+  tab.set_storage_full(true)
+  tab.press("h")
+  expect becomes_true(10s, () => tab.is_visible("Undo from choice 2"))
+  for (width, height) in windows {
+    tab.resize(width, height)
+    clear = Camera { window: vec2(F32(width), F32(height)) }.clear_of_a_trace()
+    (low, size) = (clear.low, clear.size())
+    expect min(size.x, size.y) >= 190
+    expect_in_sight(tab, [
+      BoundingBox { x: F64(low.x), y: F64(low.y), width: F64(size.x), height: F64(size.y) },
+    ])
   }
 }
