@@ -83,9 +83,14 @@ In any window, each control keeps its place whatever the panel says, until you s
 
 Earlier floors and the dialogs lie over other controls. When one opens or closes under the pointer, further clicks there do nothing until you move the mouse, scroll or press a key. For a finger, that lasts a second.
 
-This must always hold:
+The panel is above and below the floor in an upright window under 640 pixels wide, and otherwise at its left. Its size never depends on what it says.
+
+While the view follows the floor, a traced hole, its pins and their dots are clear of the panel within three seconds. That goes for any window from 320 by 568 up, upright or sideways, with touch or a mouse. No pin covers the hole, and nor does the loupe. A view that you've moved stays put, and See all brings them clear.
+
+These must always hold:
 
 - A second click, with the pointer unmoved, never lands on a different control.
+- When growth stops for a hole and you haven't moved the view, you can see that hole.
 
 ## Held keys
 
@@ -99,7 +104,7 @@ One press of a key must make, redo or take back one choice at most. Enter on Und
 - Earlier floors lists floors with the same seed and choices once, with the newer hold and glaze.
 - While the Seed list has the focus, an arrow key, S or O changes the seed.
 - The Seed and Glaze lists are the browser's own, and the page doesn't hear a click in one. So a second click there may land on what the list was covering.
-- Up to twelve of a trace's pins move apart, and a line joins each to its tile. Any more stay at their tiles, and may hide each other.
+- Up to twelve of a trace's pins move apart, and a line joins each to its tile. Any more move only to clear the panel or the hole, and may hide each other.
 - A full floor opens in two or three seconds, in Chromium with drawing switched off. A frame lays 1,000 tiles at most, so below six frames a second it takes more than five.
 - Growth that runs out of a shape without a hole counts as having none. Which tiles come last then depends on their order, and the search tries one order. So if the floor runs out of a shape after Undo, a hole may still come among its last tiles.
 - The search takes a second or two on a full floor. It takes longer if many tiles were laid by hand after the fatal one, or if several choices each lead to the end of the stock.
@@ -195,14 +200,15 @@ These are only tested:
 - A floor that's reopened, shared or redone grows into the same floor, and a real one is never refused. Random games are compared with floors that were grown from their choices alone.
 - A code that's cut short or garbled is refused. When the page saves, what it does with a link, its tabs and its notices are tested in Chromium.
 - A floor that's stopped at its first hole is the one that its choices grow, and goes on to the same end. Random games are compared with plain growth. Which reloads and links stop, the switch's keys and its place on a phone are tested in Chromium.
-- With ten pins or fewer, no pin covers another or its dot, and none in the window is under the panel. That's tried at 1,100 by 700 and 390 by 750. In a much shorter window, the panel can cover them.
+- With ten pins or fewer, no pin covers another or its dot, and none in the window is under the panel. That's tried at 1,100 by 700 and 390 by 750.
+- Each control keeps a place of its own, in eleven windows from 320 by 568 up, with touch and with a mouse. A second click does nothing after Undo, Done, a pick from Earlier floors or a dialog.
+- A traced hole, its pins and their dots come into the part of the window that the camera counts on, for random floors and windows. Chromium shows that the panel keeps out of that part, in those eleven windows.
 - Steps of growth are taken as time passes, at the same pace however long the floor has been open.
 - Each dead edge is gilded only once, and those that meet are counted as one hole. That's tried on floors that pause with holes, and on full ones.
 - The tiles that a hole is traced to are enough to force that hole again on an empty floor. They may include choices that were harmless in themselves.
 - The search for the fatal choice comes to an end, and the panel's words, button and pin follow its answer. It's compared with floors that were left to grow after each choice.
 - The rest of the rules for clicks: which spot is under a pixel, where there's gold, which dot or hole is nearest, and what counts as a near miss. All but the first are compared with a plain model.
 - Each button and key does its own job, and the shortcuts work whichever kind of control has the focus. Enter acts once on a button, and the keys that should repeat do. Keys alone can trace what a click can.
-- Each control keeps a place of its own, in eleven windows from 320 by 568 up, with touch and with a mouse. A second click does nothing after Undo, Done, a pick from Earlier floors or a dialog.
 - The panel says that choices forced some tiles only if the first of them was made at a pause. Otherwise it says that the tiles came after them.
 - All that's drawn and said. Page tests look in the picture for tiles, marks, choices, gold, threads and the loupe, and read the panel. They see that it's drawn afresh when a new floor or trace has as many tiles as the last. They use a software GPU, and the page hasn't been tried on a real one.
 

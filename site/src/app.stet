@@ -71,7 +71,8 @@ view Pins() {
   // The world changes on every frame, so these spare working the places out again.
   live at_their_tiles = pins_of(session.world, session.report.fatal_choice)
   live camera = session.world.camera
-  live pins = spread(@at_their_tiles, @camera)
+  live hole = session.world.traced_hole()
+  live pins = spread(@at_their_tiles, @camera, hole: @hole)
 
   if @pins.is_empty() { return }
   <svg class="leaders" aria-hidden="true">

@@ -60,17 +60,35 @@ footer button, footer select { min-width: 0; font-size: 0.8rem; }
   dl { row-gap: 4px; }
 }
 
-@media (width < 640px) {
-  aside { inset: 0; width: auto; padding: 0; gap: 0; border: 0; background: none; pointer-events: none; }
-  aside > * { padding: 10px 14px; background: rgb(10 13 22 / 0.88); pointer-events: auto; }
-  h1 { margin-bottom: 6px; font-size: 1.2rem; }
+/* A phone, either way up. */
+@media (width < 640px), (height < 480px) {
+  aside { padding: 0; gap: 0; }
+  aside > * { padding: 10px 14px; }
+  h1 { margin-bottom: 4px; font-size: 1.2rem; }
   h2 { margin: 0; font-size: 1rem; }
-  p, dd { font-size: 0.85rem; }
+  p, dd { font-size: 0.85rem; line-height: 1.35; }
   dl { display: flex; justify-content: space-between; gap: 8px; }
-  .report { flex: 0 1 8.25rem; min-height: 5rem; margin-top: auto; padding-bottom: 0; }
-  footer { grid-template-columns: repeat(14, 1fr); gap: 8px 6px; margin-top: 0; }
+  .report { flex-basis: 9.25rem; padding-block: 4px 0; }
+  .verdict, .notice { margin-top: 2px; }
+  footer { grid-template-columns: repeat(14, 1fr); gap: 8px 6px; }
   footer button { grid-column: span 2; justify-content: center; padding: 0; }
   footer label { grid-column: span 5; }
   footer .stop { grid-area: 1 / 1 / auto / -1; justify-self: start; min-height: 24px; }
   footer span { position: absolute; clip-path: inset(50%); }
+}
+
+/* Upright, the panel has 90 pixels above the floor and 280 below, whatever it says. */
+@media (width < 640px) and (orientation: portrait) {
+  aside { inset: 0; width: auto; border: 0; background: none; pointer-events: none; }
+  aside > * { background: rgb(10 13 22 / 0.88); pointer-events: auto; }
+  header { flex: 0 0 90px; margin-bottom: max(100dvh - 90px - 280px, 0px); overflow-y: auto; }
+  .report { flex-basis: 5rem; padding-top: 8px; }
+}
+
+/* This fits a small phone sideways, with a trace's findings. */
+@media (height < 380px) {
+  aside > * { padding-block: 4px 0; }
+  .report { flex-basis: 8.25rem; }
+  footer { row-gap: 4px; padding-bottom: 4px; }
+  footer button, footer select { min-height: 0; height: 36px; padding-block: 0; }
 }

@@ -39,7 +39,8 @@ fn press(event: browser.PointerEvent) {
   if @is_dropping {
     drop_if_stray(event)
   } else {
-    @first = control.map(words => Press { control: words, pixel: pixel_of(event), time: event.time_stamp })
+    @first =
+      control.map(words => Press { control: words, pixel: pixel_of(event), time: event.time_stamp })
   }
 }
 

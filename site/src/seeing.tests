@@ -62,7 +62,7 @@ test "in any window, the panel keeps out of the part that the camera counts on" 
   expect becomes_true(10s, () => tab.is_visible("Undo from choice 2"))
   for (width, height) in windows {
     tab.resize(width, height)
-    clear = Camera { window: vec2(F32(width), F32(height)) }.clear_of_a_trace()
+    clear = Camera { window: vec2(F32(width), F32(height)) }.clear_part()
     (low, size) = (clear.low, clear.size())
     expect min(size.x, size.y) >= 190
     expect_in_sight(tab, [

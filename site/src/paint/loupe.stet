@@ -18,15 +18,21 @@ const rim = rgb(0.85, 0.82, 0.72)
 // `center` is the place that the loupe hangs over, and `camera` is what it shows.
 pub data Loupe { center: Vec2, camera: Camera }
 
-// It hangs above the choice, or below if there's no room, and stays inside the window.
+// It hangs above the choice, or below if there's no room, and stays inside the window. It changes
+// sides if it would hide a traced hole.
 pub fn loupe_for(world: World) -> Loupe? {
   if world.camera.is_close() { return none }
   target = center_of(try world.aimed_choice())
   pixel = world.camera.pixel_of(target)
-  y = if pixel.y > 2 * radius + gap { pixel.y - radius - gap } else { pixel.y + radius + gap }
   x = max(min(pixel.x, world.camera.window.x - radius), world.camera.clear_part().low.x + radius)
+  var drop: F32 = if pixel.y > 2 * radius + gap { -radius - gap } else { radius + gap }
+  if world.traced_hole() is some(hole)
+      and (hole - vec2(x, pixel.y + drop)).length() < radius + gap {
+    drop = -drop
+  }
+
   Loupe {
-    center: world.camera.place_under(vec2(x, y)),
+    center: world.camera.place_under(vec2(x, pixel.y + drop)),
     camera: Camera { center: target, scale: magnified_scale, window: vec2(2 * radius, 2 * radius) },
   }
 }

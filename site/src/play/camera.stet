@@ -5,12 +5,12 @@ import ./places { Extent }
 // There's this much room around the floor for the next tiles.
 const margin = 5
 
-// The panel is at the left of a wide window, and above and below in a narrow one, as in panel.css.
+// The panel is above and below in a narrow, upright window, and otherwise at the left. These sizes
+// are as in panel.css, and don't depend on what it says.
 const wide_window = 640
 const panel_width = 290
 const panel_above = 90
-const panel_below = 202
-const trace_below = 332
+const panel_below = 280
 
 const least_scale = 1
 const close_scale = 20
@@ -71,13 +71,9 @@ pub fn Camera.crosshair(self) -> Vec2 { @clear_part().middle() }
 
 // The pixels that the panel doesn't cover.
 pub fn Camera.clear_part(self) -> Extent {
-  if @window.x >= wide_window { return Extent { low: vec2(panel_width, 0), high: @window } }
-  Extent { low: vec2(0, panel_above), high: @window - vec2(0, panel_below) }
-}
+  if @window.x >= wide_window or @window.x > @window.y {
+    return Extent { low: vec2(panel_width, 0), high: @window }
+  }
 
-// The same, when a trace's findings have made the panel taller.
-pub fn Camera.clear_of_a_trace(self) -> Extent {
-  clear = @clear_part()
-  if @window.x >= wide_window { return clear }
-  Extent { ..clear, high: vec2(@window.x, max(@window.y - trace_below, clear.middle().y)) }
+  Extent { low: vec2(0, panel_above), high: @window - vec2(0, panel_below) }
 }

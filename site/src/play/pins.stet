@@ -7,11 +7,14 @@ import ./places { Extent, center_of }
 import ./world { World }
 
 // That's ten choices, the seed and the fatal choice. Any more would bury the floor in lines, so
-// they're left at their tiles.
+// they only move to keep clear of the panel and the hole.
 const most_spread = 12
 
 // Labels keep this far from one another, and from the dots on the tiles.
 const gap = 4
+
+// They keep this far from the middle of a traced hole.
+const hole_gap = 12
 
 // Labels that stand close to a crowd of dots block the way out for other lines. So wider berths are
 // tried, until one works.
@@ -58,11 +61,19 @@ pub fn pins_of(world: World, fatal: Int?) -> List<Pin> {
   pins
 }
 
-pub fn spread(take pins: List<Pin>, camera: Camera) -> List<Pin> {
-  if pins.size > most_spread { return pins }
+pub fn spread(take pins: List<Pin>, camera: Camera, hole: Vec2? = none) -> List<Pin> {
+  if pins.size > most_spread {
+    room = camera.clear_part()
+    for edit pin in pins {
+      if room.holds(spot(pin.dot)) { pin = best_place(pin, room, moved => moved.hiding(hole)) }
+    }
+
+    return pins
+  }
+
   var best = copy pins, least = Int.max_value()
   for berth in berths {
-    placed = place_all(pins, camera, berth)
+    placed = place_all(pins, camera, hole, berth)
     var trouble = 0
     for k, pin in placed { trouble += pin.trouble(placed[k + 1..]) }
     if trouble < least { (best, least) = (placed, trouble) }
@@ -73,12 +84,12 @@ pub fn spread(take pins: List<Pin>, camera: Camera) -> List<Pin> {
 }
 
 // The last has the first pick of a place. A pin that's out of the window stays there.
-fn place_all(take pins: List<Pin>, camera: Camera, berth: F32) -> List<Pin> {
+fn place_all(take pins: List<Pin>, camera: Camera, hole: Vec2?, berth: F32) -> List<Pin> {
   (window, dots) = (Extent { high: camera.window }, pins.map(pin => pin.dot))
   for k in reverse 0..pins.size {
     if not pins[k].box.overlaps(window) { continue }
-    pins[k] = best_place(pins[k], camera.clear_of_a_trace(), pin => {
-      pin.trouble(pins[k + 1..]) + pin.crowding(dots, berth)
+    pins[k] = best_place(pins[k], camera.clear_part(), pin => {
+      pin.hiding(hole) + pin.trouble(pins[k + 1..]) + pin.crowding(dots, berth)
     })
   }
 
@@ -101,6 +112,11 @@ fn best_place(pin: Pin, room: Extent, cost_of: fn(Pin) -> Int) -> Pin {
   }
 
   best
+}
+
+// The cost of hiding the hole, which is what the trace is there to show.
+fn Pin.hiding(self, hole: Vec2?) -> Int {
+  if hole is some(pixel) and @box.overlaps(spot(pixel, hole_gap)) { 10_000_000 } else { 0 }
 }
 
 // The cost of hiding other labels, or of tangling with their lines.

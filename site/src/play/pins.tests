@@ -29,9 +29,23 @@ test "ten labels are clear of each other, the dots and the panel, however close 
 
   pins = spread(ten_pins(dots), camera)
   for k, pin in pins {
-    expect pin.dot == dots[k] and camera.clear_of_a_trace().holds(spot(pin.box.middle(), 11))
+    expect pin.dot == dots[k] and camera.clear_part().holds(spot(pin.box.middle(), 11))
     for other in pins[..k] { expect not pin.box.overlaps(other.box) }
     for dot in dots { expect not pin.box.overlaps(spot(dot)) }
+  }
+}
+
+test "however many labels there are, none is under the panel or hides the hole" (
+  offsets: List<(i8, i8)>,
+  hole: (i8, i8),
+) {
+  camera = Camera { window: each(vec2(320, 568), vec2(568, 320)) }
+  clear = camera.clear_part()
+  pixels =
+    ([hole] + offsets).map(((x, y)) => clear.middle() + vec2(F32(x), F32(y)) / 260 * clear.size())
+  pins = pixels.flat_map(dot => [Pin("Seed", :seed, dot), Pin("100", :fatal, dot)])
+  for pin in spread(pins, camera, hole: pixels[0]) {
+    expect clear.widened(0.01).holds(pin.box) and not pin.box.overlaps(spot(pixels[0], 8))
   }
 }
 

@@ -41,9 +41,13 @@ fn square(middle: Vec2, radius: F32) -> Extent {
 
 fn expect_the_hole_in_sight(world: World) {
   (camera, inquiry) = (world.camera, world.inquiry else panic("nothing is traced"))
-  (clear, hole) = (camera.clear_of_a_trace(), square(camera.pixel_of(inquiry.place), 4))
+  (clear, hole) = (camera.clear_part(), square(camera.pixel_of(inquiry.place), 4))
   expect clear.holds(hole)
-  for pin in spread(pins_of(world, report_of(world).fatal_choice), camera) {
+  for pin in spread(
+    pins_of(world, report_of(world).fatal_choice),
+    camera,
+    hole: world.traced_hole(),
+  ) {
     expect clear.widened(0.01).holds(pin.box) and clear.holds(square(pin.dot, 4))
     expect not pin.box.overlaps(hole)
   }

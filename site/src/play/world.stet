@@ -317,6 +317,12 @@ spec fn traces_a_fresh_hole(inquiry: Inquiry?, growth: Growth) -> Bool {
     and inquiry?.ancestry.subject == some(:hole(dead))
 }
 
+// The pixel that a traced hole is at.
+pub fn World.traced_hole(self) -> Vec2? {
+  inquiry = try @inquiry
+  if inquiry.ancestry.subject is :hole(_) { @camera.pixel_of(inquiry.place) } else { none }
+}
+
 pub fn World.end_inquiry(edit self) { @inquiry = none }
 
 pub fn World.offers(self, tile: Tile) -> Bool { @offer is some(offer) and offer.tiles.has(tile) }
