@@ -3,7 +3,7 @@ import test_tabs { BrowserTab, becomes_true, css, wait }
 import ./keep/keepsake { Keepsake }
 import ./looking {
   at_pause, counts, earlier_floors, expect_a_stop, figures, is_held, is_traced, lay_by_keys,
-  notices, open_page, switch,
+  notices, open_at_the_stop, open_page, switch,
 }
 import ./play/helpers { played }
 import ./rules/recipe { Recipe }
@@ -145,6 +145,65 @@ test "a reload before the first hole still stops at it, unless that came with th
   tab.reload()
   wait_until_past(tab, 200)
   expect not is_held(tab) and not is_traced(tab)
+}
+
+test "a reload during taking back still stops at the first hole of the floor that's left" {
+  set_time_limit(10m)
+  tab = open_at_the_stop(900, 600)
+  tab.click("Done")
+  tab.press("h")
+  wait_until_past(tab, 3000)
+  tab.press("z")
+  wait(500ms)
+  expect tab.is_visible("Taking back…")
+  tab.reload()
+  expect_a_stop(tab, ["333", "4", "1"])
+}
+
+test "turning it on after a reload stops a floor that has never had a hole" {
+  set_time_limit(10m)
+  tab = open_page()
+  tab.type("Seed", "One tile")
+  for presses in [1, 9, 8, 52, 53, 22] {
+    _ = at_pause(tab)
+    lay_by_keys(tab, presses)
+  }
+
+  tab.reload()
+  wait(1s)
+  expect figures(tab)[1..] == ["6", "0"]
+  tab.click(switch)
+  expect_a_stop(tab, ["422", "6", "1"])
+}
+
+test "turning it on after a reload doesn't stop a floor that had a hole, even if that's been held" {
+  set_time_limit(5m)
+  tab = open_page()
+  tab.type("Seed", "Hidden flaw")
+  wait_until_past(tab, 500)
+  tab.reload()
+  wait(500ms)
+  expect figures(tab) == ["50", "0", "0"]
+  tab.click(switch)
+  for _ in 0..each(0, 2) { tab.press("h") }
+  wait_until_past(tab, 200)
+  expect not is_held(tab) and not is_traced(tab)
+}
+
+test "another tab doesn't make a reload lose the stop, whichever floor it has" {
+  set_time_limit(5m)
+  other = open_page()
+  if each(false, true) { other.type("Seed", "Hidden flaw") }
+  tab = open_page()
+  tab.type("Seed", "Hidden flaw")
+  tab.hide()
+  wait_until_past(other, 100)
+  tab.show()
+  tab.click(switch)
+  wait(500ms)
+  expect figures(tab) == ["50", "0", "0"]
+  tab.reload()
+  expect_a_stop(tab, ["55", "0", "1"])
 }
 
 test "a link's floor grows on past its first hole, as it did for whoever sent it" {
