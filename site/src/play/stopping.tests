@@ -230,3 +230,83 @@ test "whatever a person does, it stops at just the first holes, and the floor is
   run_until_pause(edit world)
   expect are_the_same(world.growth, grown_plainly(seed, world.growth))
 }
+
+// As the page opens it, which is before the switch is set.
+fn reloaded(world: World) -> World {
+  World.open(world.recipe(), had_no_hole: world.awaits_a_hole())
+}
+
+// The count that it stops at, up to `most`, if the switch is turned on and any hold is let go.
+// Meanwhile it may be reloaded again, and held for a moment.
+fn where_it_stops(
+  take world: World,
+  most: Int,
+  reloads_at: Int? = none,
+  blinks_at: Int? = none,
+) -> Int? {
+  world.end_inquiry()
+  var frame = 0
+  while world.errand is not none or (world.arrivals.size <= most and world.growth.backlog() > 0) {
+    if frame == reloads_at { world = reloaded(world) }
+    world.set_stopping(true)
+    if frame == blinks_at and not world.is_held {
+      world.toggle_hold()
+      world.toggle_hold()
+    }
+
+    if world.inquiry is none {
+      if world.is_held and world.errand is none { world.toggle_hold() }
+      world.step(0.1)
+    }
+
+    if world.inquiry is not none {
+      return if world.arrivals.size <= most { world.arrivals.size } else { none }
+    }
+
+    frame += 1
+  }
+
+  none
+}
+
+test "a reload at any moment never changes whether a floor stops for its first hole, or where" (
+  seed: Seed,
+  luck: u16,
+) {
+  set_time_limit(5m)
+  var world = World(seed), rng = random.new(luck), is_from_a_link = false
+  for turn in 1..=60 {
+    match rng.below(20) {
+      0 | 1 | 2 => world.toggle_hold()
+      3 | 4 => world.take_back()
+      5 => world.redo()
+      6 => world.set_stopping(rng.below(2) == 0)
+      7 => if rng.below(4) == 0 { (world, is_from_a_link) = (World.open(world.recipe()), true) }
+      8..=13 => if rng.choice(offered(world)) is some(tile) { world.choose(tile) }
+      else => for _ in 0..rng.below(12) { world.step(0.1) }
+    }
+
+    if turn % 12 > 0 { continue }
+
+    // A link's floor can be stopped once it has been held, so there the moment of that matters.
+    blinks_at = if is_from_a_link { none } else { some(rng.below(20)) }
+    most = world.arrivals.size + 100
+    expect where_it_stops(reloaded(world), most, reloads_at: rng.below(20), blinks_at: blinks_at)
+      == where_it_stops(world, most)
+  }
+}
+
+test "a hole that Redo and Take back would pass together isn't stopped at after a reload either" {
+  var world = doomed()
+  expect_a_stop(edit world, (422, 6, 1))
+  world.toggle_hold()
+  while world.arrivals.size < 600 { world.step(0.05) }
+  world.toggle_hold()
+  lay(edit world, 1)
+  world.take_back_from(6)
+  run_until_pause(edit world)
+  world.toggle_hold()
+  for _ in 0..2 { world.redo() }
+  world.take_back()
+  expect where_it_stops(world, 700) is none and where_it_stops(reloaded(world), 700) is none
+}
