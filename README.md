@@ -67,7 +67,8 @@ The switch is off at first. This browser remembers it, its tabs share it, and a 
 - Running into a floor's first hole holds growth, as Hold growth would at that very tile, and traces that hole in place of any other trace. If growth is held already, or it's holding growth that gilds the edge, the hole is traced all the same.
 - The hold is an ordinary one. Later holes don't stop the floor, until taking back has left it with none.
 - A hole that comes back on the way to a choice, as that's redone or a floor opens, isn't run into, so it holds and traces nothing. One that follows a redone choice is.
-- A reload doesn't stop a floor again at a hole that it had. If the switch was on and it had none yet, it still stops at its first.
+- After a reload or on a later visit, a floor that had yet to meet a hole stops at its first, if the switch is on by then. One that had met a hole, and hasn't had it taken back, isn't stopped again, even if you hold it on the way. A tile that you lay before that hole is back makes a new floor, which is.
+- If two tabs have the same floor, a reload goes by how far that tab had grown it.
 - A floor from a link or from Earlier floors isn't stopped until its tiles have glowed, or a choice has been taken back.
 
 Flipping the switch never holds growth or lets it go, and starts or ends no trace. Turning it on doesn't stop a floor that has a hole already.
@@ -76,6 +77,7 @@ These must always hold:
 
 - When growth stops for a hole, not one tile has been laid since that hole appeared, at any frame rate.
 - A floor with no hole is never stopped.
+- A reload never changes whether, or where, a floor stops for its first hole.
 
 ## The panel
 
@@ -160,12 +162,13 @@ The rules under the next seven headings are proved, except where they say otherw
 
 **Stopping at the first hole**
 
-- With the switch on, when a floor's first hole appears, growth is held and that hole is traced before another tile is laid, at any frame rate. This leaves out a hole that comes during taking back, redoing or opening, or while a floor is growing back after a reload, a link or Earlier floors.
+- With the switch on, when a floor's first hole appears, growth is held and that hole is traced before another tile is laid, at any frame rate. This leaves out a hole that comes during taking back, redoing or opening, one within the count of tiles that a reloaded floor is told it had reached, and any hole before a floor from a link or Earlier floors has glowed.
 - Growth never lets go by itself. It holds itself only for a first hole that has just appeared, with the switch on, and never during taking back, redoing or opening.
 - No trace starts or ends by itself, except that with the switch on, a first hole that has just appeared is traced in place of any other trace.
+- A hole within that count never holds growth or starts a trace as time passes. Time never changes the count, and making, taking back or redoing a choice clears it.
 - Setting the switch changes nothing else about the floor.
 
-Storing the switch, passing it on to each floor, and deciding which floors count as growing back are only tested. REVIEWS.md has three cases in which a reload loses a stop that should have come.
+Working out that count, storing it and the switch, and passing them on to each floor are only tested. So that a reload never changes a stop is tested, and not proved.
 
 **Keeping and links**
 
@@ -199,7 +202,7 @@ These are only tested:
 - The eight ways are the right eight. They're compared with a tiling that's made by de Bruijn's pentagrid.
 - A floor that's reopened, shared or redone grows into the same floor, and a real one is never refused. Random games are compared with floors that were grown from their choices alone.
 - A code that's cut short or garbled is refused. When the page saves, what it does with a link, its tabs and its notices are tested in Chromium.
-- A floor that's stopped at its first hole is the one that its choices grow, and goes on to the same end. Random games are compared with plain growth. Which reloads and links stop, the switch's keys and its place on a phone are tested in Chromium.
+- A floor that's stopped at its first hole is the one that its choices grow, and goes on to the same end. Random games are compared with plain growth, and with themselves after a reload at any moment. Which reloads and links stop, the switch's keys and its place on a phone are tested in Chromium.
 - With ten pins or fewer, no pin covers another or its dot, and none in the window is under the panel. That's tried at 1,100 by 700 and 390 by 750.
 - Each control keeps a place of its own, in eleven windows from 320 by 568 up, with touch and with a mouse. A second click does nothing after Undo, Done, a pick from Earlier floors or a dialog.
 - A traced hole, its pins and their dots come into the part of the window that the camera counts on, for random floors and windows. Chromium shows that the panel keeps out of that part, in those eleven windows.

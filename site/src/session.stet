@@ -48,7 +48,7 @@ var screen: HTMLCanvasElement? = none
 
 fn first_world() -> World {
   floor = keeping.shelf.latest else return World(:flower)
-  World.open(floor.recipe, had_no_hole: keeping.latest_awaits_a_hole)
+  World.open(floor.recipe, past: keeping.past_of_the_latest())
 }
 
 pub fn show_on(canvas: HTMLCanvasElement) { @screen = canvas }
@@ -148,10 +148,11 @@ task follow_the_switch {
   @world.set_stopping(keeping.stops_at_first_hole)
 }
 
-task save_whether_a_hole_is_awaited {
-  restart on @saved, @world.awaits_a_hole()
+task save_the_past {
+  run while @own is none
+  restart on @saved, @world.past_for_a_reload(), @worlds_sown
 
-  keeping.set_awaiting_a_hole(if @world.awaits_a_hole() { @saved } else { none })
+  keeping.set_past(@saved, @world.past_for_a_reload())
 }
 
 task follow_links {

@@ -210,8 +210,40 @@ test "a link's floor grows on past its first hole, as it did for whoever sent it
   set_time_limit(5m)
   tab = open_switched_on("Sun")
   tab.visit("/#{Keepsake { recipe: Recipe(:flaw, [], none), look: :bars }.code()}")
+  if each(false, true) {
+    wait(500ms)
+    tab.reload()
+  }
+
   wait_until_past(tab, 200)
   expect tab.is_checked(switch) and not is_held(tab) and not is_traced(tab)
+}
+
+test "a later visit, in a new tab, stops just a floor that had yet to meet a hole" {
+  set_time_limit(5m)
+  tab = open_page()
+  tab.type("Seed", "Hidden flaw")
+  had_a_hole = each(false, true)
+  if had_a_hole { wait_until_past(tab, 100) }
+  tab.close()
+  later = open_page()
+  later.click(switch)
+  if had_a_hole { wait_until_past(later, 200) } else { expect_a_stop(later, ["55", "0", "1"]) }
+}
+
+test "a floor that an older page saved still stops, if that page was waiting for its first hole" {
+  set_time_limit(5m)
+  code = Keepsake { recipe: Recipe(:flaw, [], none), look: :bars }.code()
+  was_waiting = each(true, false)
+  awaiting = if was_waiting { "\"{code}\"" } else { "null" }
+  tab = open_page()
+  tab.store(
+    :local,
+    "floors",
+    "\{\"latest\":\"{code}\",\"stops_at_first_hole\":true,\"awaiting_a_hole\":{awaiting}}",
+  )
+  tab.reload()
+  if was_waiting { expect_a_stop(tab, ["55", "0", "1"]) } else { wait_until_past(tab, 200) }
 }
 
 test "floors that were saved before there was a switch open with it off, and outlast a flip" {

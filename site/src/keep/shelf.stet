@@ -5,7 +5,7 @@ import ./keepsake { Keepsake }
 const most_earlier = 10
 
 // The shelf as it's stored. Each floor is a code, so damage to one doesn't spoil the others.
-// The switch is kept beside them, with the code of a floor that it has yet to stop.
+// The switch is kept beside them. Older pages left the code of a floor that it had yet to stop.
 pub data Stored {
   latest: Text? = none,
   earlier: List<Text> = [],

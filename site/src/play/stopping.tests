@@ -232,9 +232,7 @@ test "whatever a person does, it stops at just the first holes, and the floor is
 }
 
 // As the page opens it, which is before the switch is set.
-fn reloaded(world: World) -> World {
-  World.open(world.recipe(), had_no_hole: world.awaits_a_hole())
-}
+fn reloaded(world: World) -> World { World.open(world.recipe(), past: world.past_for_a_reload()) }
 
 // The count that it stops at, up to `most`, if the switch is turned on and any hold is let go.
 // Meanwhile it may be reloaded again, and held for a moment.
@@ -309,4 +307,15 @@ test "a hole that Redo and Take back would pass together isn't stopped at after 
   for _ in 0..2 { world.redo() }
   world.take_back()
   expect where_it_stops(world, 700) is none and where_it_stops(reloaded(world), 700) is none
+}
+
+test "a tile that's laid before a reloaded floor's hole is back makes a new floor, which stops" {
+  var world = World(:flaw)
+  expect_no_stop(edit world, 500)
+  world = reloaded(world)
+  world.toggle_hold()
+  run_until_pause(edit world)
+  expect where_it_stops(world, 500) is none
+  lay(edit world, 11)
+  expect where_it_stops(world, 500) is not none
 }

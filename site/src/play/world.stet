@@ -12,6 +12,7 @@ import ./covering { covers }
 import ./drops { Drop, least_depth }
 import ./inquiry { Inquiry }
 import ./instant { Instant, beginning }
+import ./past { Past, no_past }
 import ./picking { choice_near, choice_under, hole_near, hole_under, is_in_reach, tile_under }
 import ./places { Extent, center_of }
 
@@ -54,7 +55,7 @@ pub data Errand { purpose: Purpose, choices: Size, tiles: Int }
 // A world `is_refused` if the recipe that it was opened from couldn't be followed.
 // `offer` is none while growth goes on, and `steps_due` is what's left over of a step of growth.
 // `hindsight` outlasts a trace, since only taking back can change where the floor went wrong.
-// An opened floor that may have had holes `is_regrowing` until its tiles glow, and isn't stopped.
+// `past` ends when a choice is made or taken back, and one that's unknown ends when tiles glow.
 pub type World {
   pub readonly seed: Seed,
   pub readonly growth: Growth,
@@ -70,7 +71,7 @@ pub type World {
   pub readonly is_held: Bool = false,
   pub readonly is_refused: Bool = false,
   pub readonly stops_at_first_hole: Bool = false,
-  is_regrowing: Bool = false,
+  past: Past = no_past,
   aim: Aim? = none,
   rests_until: Instant,
   steps_due: F32 = 0,
@@ -104,10 +105,10 @@ pub type World {
   // Whatever runs into a hole that's awaited leaves growth held at that tile, and the hole traced.
   claim every pub method {
     if old @stops_at_first_hole
-        and not old @is_regrowing
         and old @errand is none
-        and old @growth.holes.edges.is_empty() {
-      @growth.holes.edges.is_empty() or (@is_held and traces_a_fresh_hole(@inquiry, @growth))
+        and old @growth.holes.edges.is_empty()
+        and has_a_new_hole(@growth, old @past) {
+      @is_held and traces_a_fresh_hole(@inquiry, @growth)
     }
   }
   claim every pub method except [set_stopping] { @stops_at_first_hole == old @stops_at_first_hole }
@@ -149,9 +150,10 @@ pub fn World.new(seed: Seed) -> World {
 }
 
 // Sets out for the count that the floor was held at, or else for its last choice.
-pub fn World.open(recipe: Recipe, had_no_hole: Bool = false) -> World {
+pub fn World.open(recipe: Recipe, past: Past = :unknown) -> World {
   claim result.is_opening() and not result.is_refused and result.recipe() == recipe
   claim every origin in result.growth.origins { origin == :seed }
+  claim result.past == past and result.past_for_a_reload() == past
 
   var world = World(recipe.seed)
   choices = recipe.choices
@@ -159,7 +161,7 @@ pub fn World.open(recipe: Recipe, had_no_hole: Bool = false) -> World {
   world.line = choices
   world.errand = Errand { purpose: :opening, choices: choices.size, tiles }
   world.is_held = recipe.held_at is not none
-  world.is_regrowing = not had_no_hole
+  world.past = past
   world
 }
 
@@ -169,6 +171,15 @@ pub fn World.is_opening(self) -> Bool { @errand?.purpose == some(:opening) }
 pub fn World.recipe(self) -> Recipe {
   count = @errand?.tiles else @arrivals.size
   Recipe(@seed, @line[..@standing()], if @is_held { count } else { none })
+}
+
+// As in the recipe, any errand counts as done, so a hole that it will lift hasn't been met, and one
+// that it will pass has.
+pub fn World.past_for_a_reload(self) -> Past {
+  first = @growth.holes.edges.first()?.tile_count
+  errand = @errand else return if first is some(count) { :reached(count) } else { @past }
+  if first is some(count) and count <= @next_stop(errand) { return :reached(count) }
+  if errand.purpose == :opening { @past } else { :reached(errand.tiles - 1) }
 }
 
 // The pixel is none when the pointer has left the picture.
@@ -302,8 +313,13 @@ pub fn World.set_stopping(edit self, is_on: Bool) {
 }
 
 // Running into a hole now would hold growth, and trace it.
-pub fn World.awaits_a_hole(self) -> Bool {
-  @stops_at_first_hole and not @is_regrowing and @growth.holes.edges.is_empty()
+fn World.awaits_a_hole(self) -> Bool {
+  @stops_at_first_hole and @growth.holes.edges.is_empty() and not @past.includes(@arrivals.size)
+}
+
+// Its first hole isn't one that it had before it was opened.
+spec fn has_a_new_hole(growth: Growth, past: Past) -> Bool {
+  growth.holes.edges.first() is some(dead) and not past.includes(dead.tile_count)
 }
 
 spec fn World.is_stopped_at_the_first_hole(self) -> Bool {
@@ -335,13 +351,14 @@ pub spec fn World.has_chosen(self, tile: Tile, before: Growth) -> Bool {
 
 pub fn World.choose(edit self, tile: Tile) {
   claim if (old self).offers(tile) {
-    @has_chosen(tile, old @growth) and not @can_redo()
+    @has_chosen(tile, old @growth) and not @can_redo() and @past == no_past
   } else {
     identical(self, old self)
   }
 
   if not @offers(tile) { return }
   @offer = none
+  @past = no_past
   @end_inquiry()
   @line.truncate(@growth.decisions.size)
   @line.push(Choice { count: @arrivals.size, tile })
@@ -444,6 +461,7 @@ spec fn World.is_bound_for(self, choices: Int, tiles: Int) -> Bool {
     and errand.choices == choices
     and errand.tiles == tiles
     and errand.purpose != :opening
+    and @past == no_past
 }
 
 fn World.set_out(edit self, errand: Errand) {
@@ -453,7 +471,7 @@ fn World.set_out(edit self, errand: Errand) {
   @hindsight = none
   @offer = none
   @errand = errand
-  @is_regrowing = false
+  @past = no_past
 }
 
 // Any tiles that have been added were forced.
@@ -523,7 +541,7 @@ pub fn World.step(edit self, seconds: F32) {
   claim if @is_held != old @is_held {
     @is_held
       and old @stops_at_first_hole
-      and not old @is_regrowing
+      and has_a_new_hole(@growth, old @past)
       and old @errand is none
       and old @growth.holes.edges.is_empty()
       and @growth.holes.edges.first()?.tile_count == @growth.tiles().size
@@ -533,6 +551,7 @@ pub fn World.step(edit self, seconds: F32) {
   claim if @subject() != old @subject() {
     @stops_at_first_hole
       and @is_stopped_at_the_first_hole()
+      and has_a_new_hole(@growth, old @past)
       and (old @errand is not none or old @growth.holes.edges.is_empty())
   }
 
@@ -540,6 +559,9 @@ pub fn World.step(edit self, seconds: F32) {
   // saved.
   claim @is_refused
     or (@line == old @line and (@is_held != old @is_held or @recipe() == old @recipe()))
+
+  // It never forgets how far a reloaded floor had come.
+  claim @past == old @past or (old @past == :unknown and @offer is not none)
 
   // Once growth has stopped, the choices glow.
   claim if @has_stopped() { @offer is not none }
@@ -574,13 +596,18 @@ fn World.offer_if_stopped(edit self) {
     growth: @growth,
     gilded_at: @gilded_at,
     inquiry: @inquiry,
-    is_regrowing: @is_regrowing,
+    past: @past,
   })
 
   claim @has_the_tiles_of(old @growth)
     and (old @growth.holes.edges).is_prefix_of(@growth.holes.edges)
   claim if old @offer is not none or not old @has_stopped() { identical(self, old self) }
   claim if @has_stopped() { @offer is not none }
+  claim @past == old @past or (old @past == :unknown and @past == no_past and @offer is not none)
+  claim every dead in @growth.holes.edges[old @gilded_at.size..] {
+    dead.tile_count == @arrivals.size
+  }
+
   claim if old @awaits_a_hole() and not @growth.holes.edges.is_empty() {
     @is_stopped_at_the_first_hole()
   } else {
@@ -594,7 +621,7 @@ fn World.offer_if_stopped(edit self) {
   was_awaiting = @awaits_a_hole()
   @settle()
   if was_awaiting { @trace_first_hole() }
-  @is_regrowing = false
+  if @past == :unknown { @past = no_past }
 
   middle = extent_of(@arrivals).middle()
   clockwise = @growth.choices().sorted_by(tile => {
@@ -633,7 +660,9 @@ fn World.grow(edit self, seconds: F32) {
     inquiry: @inquiry,
   })
 
-  claim if old @awaits_a_hole() and not @growth.holes.edges.is_empty() {
+  claim if @stops_at_first_hole
+      and old @growth.holes.edges.is_empty()
+      and has_a_new_hole(@growth, @past) {
     @is_stopped_at_the_first_hole()
   } else {
     not @is_held and identical(@inquiry, old @inquiry)
@@ -643,9 +672,9 @@ fn World.grow(edit self, seconds: F32) {
 
   // A single row of tiles is held to a speed that the eye can follow along the edge.
   @steps_due += F32(min(steps_a_second, @growth.backlog() * 70)) * seconds
-  was_awaiting = @awaits_a_hole()
   while @steps_due >= 1 {
     @steps_due -= 1
+    was_awaiting = @awaits_a_hole()
     @take_a_step()
     if was_awaiting and not @growth.holes.edges.is_empty() {
       // The rest of this frame's steps are dropped, or they'd come in a rush on letting go.
@@ -662,7 +691,7 @@ fn World.take_a_step(edit self) {
   claim @arrivals.size <= old @arrivals.size + 1
   claim (old @growth.holes.edges).is_prefix_of(@growth.holes.edges)
   claim every dead in @growth.holes.edges[old @gilded_at.size..] {
-    dead.tile_count == @arrivals.size
+    dead.tile_count == @arrivals.size == old @arrivals.size
   }
 
   claim identical(self, World {
