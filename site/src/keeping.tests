@@ -2,8 +2,9 @@
 import json
 import test_tabs { css, wait }
 import ./looking {
-  at_pause, counts, earlier_floors, lay_by_keys, make_the_sun_floor, notices, open_page,
+  at_pause, counts, earlier_floors, lay_by_keys, is_held, make_the_sun_floor, notices, open_page,
 }
+import ./play/helpers { played }
 import ./rules/lattice { origin }
 import ./rules/recipe { Choice, Recipe }
 import ./rules/tile { Tile }
@@ -98,6 +99,53 @@ test "a change of seed and Start over set a floor aside, and picking it from the
   tab.reload()
   tab.click("Start over")
   expect earlier_floors(tab) == ["Sun, 3 choices", "Flower, 1 choice"]
+}
+
+test "a floor that two tabs have is listed with the hold and glaze that were changed last" {
+  set_time_limit(5m)
+  first = open_page()
+  make_the_sun_floor(first)
+  second = open_page()
+  _ = at_pause(second)
+  second.press("h")
+  second.type("Glaze", "Hidden lines")
+  second.close()
+  first.click("Start over")
+  first.click("Earlier floors")
+  first.click("Sun, 3 choices")
+  expect at_pause(first) == ["447", "3"] and is_held(first) and first.value("Glaze") == "bars"
+}
+
+test "a link that opens late lists the floor that was played meanwhile above its own older one" {
+  set_time_limit(5m)
+  code = Keepsake { recipe: played(:sun, [1, 2, 3]).recipe(), look: :bars }.code()
+  first = open_page()
+  _ = at_pause(first)
+  first.press("h")
+  lay_by_keys(first, 1)
+  second = open_page(address: "/#{code}")
+  second.hide()
+  for _ in 0..2 { lay_by_keys(first, 1) }
+  second.show()
+  expect at_pause(second) == ["447", "3"]
+  expect earlier_floors(second) == ["Flower, 3 choices", "Flower, 1 choice"]
+}
+
+test "a change that couldn't be saved is still newer than the floor that was" {
+  set_time_limit(5m)
+  tab = open_page()
+  tab.press("h")
+  lay_by_keys(tab, 1)
+  tab.set_storage_full(true)
+  tab.type("Glaze", "Porcelain")
+  if each(false, true) { lay_by_keys(tab, 1) }
+  made = counts(tab)
+  tab.set_storage_full(false)
+  tab.click("Start over")
+  newest = earlier_floors(tab)[0]
+  tab.click("Earlier floors")
+  tab.click(newest)
+  expect at_pause(tab) == made and tab.value("Glaze") == "porcelain"
 }
 
 test "keys alone pick an earlier floor, and the list's keys lay nothing" {
