@@ -78,9 +78,27 @@ spec fn Shelf.has_lost_nothing(self, before: Shelf, left: Keepsake) -> Bool {
     }
 }
 
+// The floors that were set aside head the list, each with its own hold and glaze. Every change is
+// saved as it's made, so no floor that's left was changed after the latest.
+spec fn Shelf.lists_the_newer_first(self, before: Shelf, left: Keepsake, to: Keepsake) -> Bool {
+  if before.latest is some(newer) and is_set_aside_for(newer, to) {
+    @earlier.get(0) == newer
+      and if is_set_aside_for(left, to) and not are_one_floor(left, newer) {
+        @earlier.get(1) == left
+      }
+  } else {
+    if is_set_aside_for(left, to) { @earlier.get(0) == left }
+  }
+}
+
+spec fn is_set_aside_for(floor: Keepsake, to: Keepsake) -> Bool {
+  has_a_choice(floor) and not are_one_floor(floor, to)
+}
+
 // Leaves one floor for another. The latest floor is set aside too, since it may be another tab's.
 pub fn Shelf.move_on(edit self, from: Keepsake, to: Keepsake) {
   claim @latest == to and @has_lost_nothing(old self, from)
+  claim @lists_the_newer_first(old self, from, to)
   claim every listed in @earlier { old @earlier.has(listed) or not are_one_floor(listed, to) }
 
   if @latest is some(other) and not are_one_floor(other, to) { @set_aside(other) }
@@ -91,6 +109,7 @@ pub fn Shelf.move_on(edit self, from: Keepsake, to: Keepsake) {
 // The floor comes off the list first, so that a full list has room for the one that's left.
 pub fn Shelf.go_back(edit self, from: Keepsake, to: Keepsake) {
   claim @latest == to and @has_lost_nothing(old self, from)
+  claim @lists_the_newer_first(old self, from, to)
   claim every listed in @earlier { not are_one_floor(listed, to) }
 
   @take_off(to)
