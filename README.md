@@ -36,7 +36,7 @@ These must always hold:
 - A reload or a later visit brings back the floor, hold and glaze that were changed last, in any tab. One tab never changes the floor in another. A held floor has just the tiles that it had, and any other grows on to the same pause, unless it has yet to be stopped at its first hole. Taking back and redoing count as finished. The view, traces and Redo aren't kept.
 - While a floor opens, the panel says so, and no choice can be made or taken back. It reaches its last choice within five seconds, and a reload meanwhile loses nothing.
 - Start over, a change of seed and opening another floor each set the present one aside, if it has a choice. Earlier floors lists the last ten, newest first and none twice. Picking one opens it, with its hold and glaze, and takes it off the list.
-- Each of those also sets aside a floor that another tab saved last. Opening the floor that's already open sets nothing aside.
+- Each of those also sets aside a floor that another tab saved last. Of two floors that are set aside together, the one that was changed last is the newer. Otherwise it's the one that was set aside last. Opening the floor that's already open sets nothing aside.
 - If the browser won't save, or what it saved can't be read, the panel says so and play goes on. A floor that can't be read gives way to a new Flower.
 
 ## Links
@@ -177,7 +177,7 @@ Working out that count, storing it and the switch, and passing them on to each f
 - A link's code reads back as the same seed, choices, hold and glaze, if its counts of tiles are in the range that the page accepts. That this range takes in every real floor is only tested.
 - A code has at most 15 characters for each choice, and 15 more.
 - Earlier floors has ten at most, each with a choice, and none twice.
-- Moving on to another floor keeps both the one that's left and the one that was saved last, if they have a choice. A listed floor is dropped only when ten newer ones are listed. Telling one floor from another, giving the list the right floors and storing it are only tested.
+- Moving on to another floor keeps both the one that's left and the one that was saved last, if they have a choice. The one that was saved last is listed first, with its hold and glaze, and the other comes next unless it's the same floor. A listed floor is dropped only when ten newer ones are listed. That the floor saved last is the one changed last, telling one floor from another, giving the list the right floors and storing it are only tested.
 
 **The fatal choice**
 

@@ -101,8 +101,8 @@ pub fn Shelf.move_on(edit self, from: Keepsake, to: Keepsake) {
   claim @lists_the_newer_first(old self, from, to)
   claim every listed in @earlier { old @earlier.has(listed) or not are_one_floor(listed, to) }
 
-  if @latest is some(other) and not are_one_floor(other, to) { @set_aside(other) }
   if not are_one_floor(from, to) { @set_aside(from) }
+  if @latest is some(other) and not are_one_floor(other, to) { @set_aside(other) }
   @latest = to
 }
 

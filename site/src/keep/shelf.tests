@@ -48,7 +48,7 @@ test "starting over in one tab doesn't lose the floor that another saved" {
   var shelf = Shelf(Stored {})
   shelf.keep(floor(2))
   shelf.move_on(floor(1), floor(0))
-  expect shelf.latest == floor(0) and listed(shelf) == [1, 2]
+  expect shelf.latest == floor(0) and listed(shelf) == [2, 1]
 }
 
 test "opening the floor that's already open sets nothing aside" {
