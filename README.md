@@ -17,10 +17,6 @@ Press `?` for the keys. Once Tab has reached the picture, the arrows move the fl
     stet prove    # proves the claims
     stet test     # runs the tests, some of them in Chromium
 
-## Open questions
-
-- A link or an earlier floor doesn't say whether it had met its first hole. Stopping one that had would bring back another floor than the one that was left, so Stop at first hole lets them all grow on to the same pause. Should a link say so? It would then change as the floor grows.
-
 ## The same floor
 
 Two floors are *the same* if they have the same tiles in the same order, with the same causes, choice numbers, holes and stock. Taking back leaves no mark: the same seed and choices, each made at the same count of tiles, grow the same floor. So when growth is held, it goes on looking at edges until the next one would lay a tile, and may gild one.
@@ -102,14 +98,16 @@ One press of a key must make, redo or take back one choice at most. Enter on Und
 
 ## Limits
 
-- With two tabs open, ordinary play in one replaces the floor that the other saved, which is lost if that tab is then closed or reloaded. Start over, a change of seed, a link and Earlier floors do set it aside.
+- With two tabs open, ordinary play in one replaces the floor that the other saved, which is lost if that tab is then closed or reloaded. Start over, a change of seed, a link and Earlier floors do set it aside. A stop at the first hole counts as play.
+- A link doesn't say whether its floor had met a hole, and nor does Earlier floors. So a floor from either grows on to the same pause, even with Stop at first hole on.
 - Earlier floors lists floors with the same seed and choices once, with the newer hold and glaze.
-- While the Seed list has the focus, an arrow key, S or O changes the seed.
+- While the Seed list has the focus, an arrow key, Home, End, S, O or a capital letter can change the seed.
+- The letters' shortcuts need a Latin keyboard layout.
 - The Seed and Glaze lists are the browser's own, and the page doesn't hear a click in one. So a second click there may land on what the list was covering.
 - Up to twelve of a trace's pins move apart, and a line joins each to its tile. Any more move only to clear the panel or the hole, and may hide each other.
 - A full floor opens in two or three seconds, in Chromium with drawing switched off. A frame lays 1,000 tiles at most, so below six frames a second it takes more than five.
 - Growth that runs out of a shape without a hole counts as having none. Which tiles come last then depends on their order, and the search tries one order. So if the floor runs out of a shape after Undo, a hole may still come among its last tiles.
-- The search takes a second or two on a full floor. It takes longer if many tiles were laid by hand after the fatal one, or if several choices each lead to the end of the stock.
+- The search takes a second or two on a full floor. It takes longer if several choices each lead to the end of the stock, and can take minutes after dozens of tiles laid by hand on a large floor.
 
 ## Clicks
 
