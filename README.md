@@ -166,7 +166,7 @@ The rules under the next seven headings are proved, except where they say otherw
 - A hole within that count never holds growth or starts a trace as time passes. Time never changes the count, and making, taking back or redoing a choice clears it.
 - Setting the switch changes nothing else about the floor.
 
-Working out that count, storing it and the switch, and passing them on to each floor are only tested. So that a reload never changes a stop is tested, and not proved.
+That a reload never changes a stop is only tested. It rests on working out that count, comparing a hole with it, storing it and the switch, and passing them on to each floor. It's also only tested that a link's floor can be stopped once it has glowed.
 
 **Keeping and links**
 
@@ -175,7 +175,7 @@ Working out that count, storing it and the switch, and passing them on to each f
 - A link's code reads back as the same seed, choices, hold and glaze, if its counts of tiles are in the range that the page accepts. That this range takes in every real floor is only tested.
 - A code has at most 15 characters for each choice, and 15 more.
 - Earlier floors has ten at most, each with a choice, and none twice.
-- Moving on to another floor keeps both the one that's left and the one that was saved last, if they have a choice. The one that was saved last is listed first, with its hold and glaze, and the other comes next unless it's the same floor. A listed floor is dropped only when ten newer ones are listed. That the floor saved last is the one changed last, telling one floor from another, giving the list the right floors and storing it are only tested.
+- Moving on to another floor keeps both the one that's left and the one that was saved last, if they have a choice. The one that was saved last is listed first, with its hold and glaze, and the other comes next unless it's the same floor. A listed floor is dropped only when ten newer ones are listed. Saving each change as it's made, telling one floor from another, giving the list the right floors and storing it are only tested.
 
 **The fatal choice**
 
