@@ -150,8 +150,7 @@ test "a list or a dialog that comes or goes under the pointer doesn't pass on a 
   }
 }
 
-// Opens the help, and returns a spot on Hold growth, measured from the dialog that's in front of
-// it.
+// Opens the help, and returns a spot on Hold growth, measured from the dialog in front of it.
 fn open_help_over_the_hold(tab: BrowserTab) -> (F64, F64) {
   hold = tab.bounding_box("Hold growth")
   tab.press("?")

@@ -11,10 +11,10 @@ const mouse_slack = 3
 
 // A finger comes down less exactly, and has no place between taps, so it only counts for a while.
 const finger_slack = 16
-const finger_ms = 1000.0
+const finger_time = 1s
 
 // A control is known by its words, so one that has gone and come back is the same.
-data Press { control: Text, pixel: Vec2, time: F64 }
+data Press { control: Text, pixel: Vec2, time: MonotonicTime }
 
 var first: Press? = none
 var is_dropping = false
@@ -39,8 +39,11 @@ fn press(event: browser.PointerEvent) {
   if @is_dropping {
     drop_if_stray(event)
   } else {
-    @first =
-      control.map(words => Press { control: words, pixel: pixel_of(event), time: event.time_stamp })
+    @first = control.map(words => Press {
+      control: words,
+      pixel: pixel_of(event),
+      time: Clock.monotonic(),
+    })
   }
 }
 
@@ -54,7 +57,7 @@ fn is_unmoved(event: browser.PointerEvent) -> Bool {
   before = @first else return false
   distance = (pixel_of(event) - before.pixel).length()
   if event.pointer_type == "mouse" { return distance <= mouse_slack }
-  distance <= finger_slack and event.time_stamp - before.time <= finger_ms
+  distance <= finger_slack and Clock.monotonic() - before.time <= finger_time
 }
 
 fn pixel_of(event: browser.PointerEvent) -> Vec2 { vec2(F32(event.client_x), F32(event.client_y)) }
