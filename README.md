@@ -43,7 +43,7 @@ These must always hold:
 
 ## Redo
 
-Redo, or Y, brings back the earliest choice that's been taken back. First it lifts or lays forced tiles, even while growth is held, until the floor is as it was just before that choice. It ends any trace, and leaves the hold as it was. A new choice, or another floor, leaves nothing to redo.
+Redo, or Y, brings back the earliest choice that's been taken back. First it lifts or lays forced tiles, even while growth is held, until the floor is as it was just before that choice. It ends any trace, and leaves the hold as it was. But with Stop at first hole on, a first hole that follows the redone choice holds growth and starts a trace. A new choice, or another floor, leaves nothing to redo.
 
 ## Undo from a choice
 
@@ -87,7 +87,7 @@ While the view follows the floor, a traced hole, its pins and their dots are cle
 
 These must always hold:
 
-- A second click, with the pointer unmoved, never lands on a different control.
+- A second click, with the pointer unmoved, never lands on a different control. The exception is a click in the Seed or Glaze list, since those are the browser's own.
 - When growth stops for a hole and you haven't moved the view, you can see that hole.
 
 ## Held keys
@@ -104,6 +104,7 @@ One press of a key must make, redo or take back one choice at most. Enter on Und
 - While the Seed list has the focus, an arrow key, Home, End, S, O or a capital letter can change the seed.
 - The letters' shortcuts need a Latin keyboard layout.
 - The Seed and Glaze lists are the browser's own, and the page doesn't hear a click in one. So a second click there may land on what the list was covering.
+- In a narrow, upright window, the loupe can be partly behind the counts. That's been seen at 320 by 568 and 390 by 664, after aiming by keys.
 - Up to twelve of a trace's pins move apart, and a line joins each to its tile. Any more move only to clear the panel or the hole, and may hide each other.
 - A full floor opens in two or three seconds, in Chromium with drawing switched off. A frame lays 1,000 tiles at most, so below six frames a second it takes more than five.
 - Growth that runs out of a shape without a hole counts as having none. Which tiles come last then depends on their order, and the search tries one order. So if the floor runs out of a shape after Undo, a hole may still come among its last tiles.
