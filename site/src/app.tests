@@ -2,13 +2,13 @@ import shading { vec2 }
 import test_tabs { css, open_tab, role, wait }
 import extra/gestures
 import ./looking {
-  brightness, color_at, draw, click_at, point_at, rightmost_choice, is_gold, is_lapis, is_shade_of,
-  is_sky, is_slate, is_white, lay_by_keys, open_page, plain_spot_of, spot_inside, twin_of,
+  brightness, click_at, color_at, draw, is_gold, is_lapis, is_shade_of, is_sky, is_slate, is_white,
+  plain_spot_of, point_at, rightmost_choice, spot_inside, twin_of,
 }
-
 import ./play/camera { Camera }
 import ./play/helpers { run_for, tap_on }
 import ./play/places { center_of, step_of }
+import ./playing { lay_by_keys, open_page }
 import ./rules/growing { wrong_turn }
 
 with test_tabs

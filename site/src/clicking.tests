@@ -1,9 +1,10 @@
 // What a click does on the page, in a window of 1280 by 800.
 import shading { Vec2 }
 import test_tabs { BrowserTab, css, wait }
-import ./looking { click_at, open_page, spot_inside, twin_of }
+import ./looking { click_at, spot_inside, twin_of }
 import ./play/camera { Camera }
 import ./play/places { center_of }
+import ./playing { open_page }
 import ./rules/seeds { Seed }
 
 with test_tabs

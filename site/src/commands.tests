@@ -1,9 +1,9 @@
 import test_tabs { BrowserTab, css, wait }
-import ./looking {
-  at_pause, click_at, lay_by_keys, make_the_sun_floor, open_page, open_with_ten_choices, twin_of,
-}
+import ./looking { click_at, twin_of }
 import ./play/helpers { offered }
 import ./play/places { center_of }
+import ./playing { lay_by_keys, make_the_sun_floor, open_page, open_with_ten_choices }
+import ./reading { at_pause }
 
 with test_tabs
 

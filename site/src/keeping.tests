@@ -1,10 +1,9 @@
 // What outlasts a reload.
 import json
 import test_tabs { css, wait }
-import ./looking {
-  at_pause, counts, earlier_floors, lay_by_keys, is_held, make_the_sun_floor, notices, open_page,
-}
 import ./play/helpers { played }
+import ./playing { lay_by_keys, make_the_sun_floor, open_page }
+import ./reading { at_pause, counts, earlier_floors, is_held, notices }
 import ./rules/lattice { origin }
 import ./rules/recipe { Choice, Recipe }
 import ./rules/tile { Tile }

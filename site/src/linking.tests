@@ -2,8 +2,9 @@
 import test_tabs { BrowserTab, becomes_true, css, wait }
 import ./copying { Copier }
 import ./keep/keepsake { Keepsake }
-import ./looking { at_pause, counts, earlier_floors, lay_by_keys, notices, open_page }
 import ./play/helpers { played }
+import ./playing { lay_by_keys, open_page }
+import ./reading { at_pause, counts, earlier_floors, notices }
 import ./rules/recipe { Choice, Recipe }
 
 with test_tabs

@@ -1,9 +1,7 @@
 // Where the controls are, and what a second click lands on.
 import test_tabs { BoundingBox, BrowserTab, becomes_true, css, role, wait }
-import ./looking {
-  at_pause, earlier_floors, figures, is_held, is_traced, lay_by_keys, notices, open_at_the_stop,
-  open_held_flower, open_page, switch, windows,
-}
+import ./playing { lay_by_keys, open_at_the_stop, open_held_flower, open_page, switch, windows }
+import ./reading { at_pause, earlier_floors, figures, is_held, is_traced, notices }
 
 with test_tabs
 

@@ -1,13 +1,12 @@
 // The painter sends tiles to the GPU only when their number changes. In each of these tests, the
 // tiles change and their number ends up the same.
 import test_tabs { BrowserTab, css, wait }
-import ./looking {
-  brightness, click_at, color_at, draw, is_white, open_page, plain_spot_of, twin_of,
-}
+import ./looking { brightness, click_at, color_at, draw, is_white, plain_spot_of, twin_of }
 import ./play/covering { covers }
 import ./play/helpers { offered, run_for, tap_on }
 import ./play/places { center_of }
 import ./play/world { World }
+import ./playing { open_page }
 import ./rules/tile { Tile }
 
 with test_tabs

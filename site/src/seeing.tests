@@ -1,10 +1,11 @@
 // What the panel leaves in sight.
 import shading { Vec2, vec2 }
 import test_tabs { BoundingBox, BrowserTab, becomes_true, css, wait }
-import ./looking { expect_a_stop, open_held_flower, switch, windows }
 import ./play/camera { Camera }
 import ./play/helpers { lay_by_hand, run_for, settled }
 import ./play/places { center_of, middle_of }
+import ./playing { open_held_flower, switch, windows }
+import ./reading { expect_a_stop }
 
 with test_tabs
 

@@ -1,11 +1,12 @@
 // What the keys do while the picture has the focus.
 import shading { Vec2, vec2 }
 import test_tabs { BoundingBox, BrowserTab, css, wait }
-import ./looking { click_at, open_page, twin_of }
+import ./looking { click_at, twin_of }
 import ./play/camera { Camera }
 import ./play/drops { Drop }
 import ./play/instant { beginning }
 import ./play/places { center_of }
+import ./playing { open_page }
 import ./rules/holes { Holes }
 
 with test_tabs

@@ -1,11 +1,11 @@
 // The switch Stop at first hole.
 import test_tabs { BrowserTab, becomes_true, css, wait }
 import ./keep/keepsake { Keepsake }
-import ./looking {
-  at_pause, counts, earlier_floors, expect_a_stop, figures, is_held, is_traced, lay_by_keys,
-  notices, open_at_the_stop, open_page, switch,
-}
 import ./play/helpers { played }
+import ./playing { lay_by_keys, open_at_the_stop, open_page, switch }
+import ./reading {
+  at_pause, counts, earlier_floors, expect_a_stop, figures, is_held, is_traced, notices,
+}
 import ./rules/recipe { Recipe }
 
 with test_tabs

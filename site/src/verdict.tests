@@ -1,6 +1,7 @@
 // What the page shows of where a floor went wrong.
 import test_tabs { BoundingBox, BrowserTab, becomes_true, css, wait }
-import ./looking { at_pause, counts, lay_by_keys, open_page, open_with_ten_choices }
+import ./playing { lay_by_keys, open_page, open_with_ten_choices }
+import ./reading { at_pause, counts }
 
 with test_tabs
 
