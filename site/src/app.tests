@@ -6,9 +6,10 @@ import ./looking {
   plain_spot_of, point_at, rightmost_choice, spot_inside, twin_of,
 }
 import ./play/camera { Camera }
-import ./play/helpers { run_for, tap_on }
+import ./play/helpers { Counts, run_for, tap_on }
 import ./play/places { center_of, step_of }
 import ./playing { lay_by_keys, open_page }
+import ./reading { counts, stock }
 import ./rules/growing { wrong_turn }
 
 with test_tabs
@@ -84,7 +85,7 @@ test "a choice glows, shows its glaze under the pointer, is laid by a click, and
   expect tab.texts(css("h2")) == ["Taking back…"]
   wait(5s)
   draw(tab)
-  expect tab.texts(css("dl div"))[..2] == ["Laid 300", "Choices 0"]
+  expect counts(tab) == Counts(300, 0, 0)
   expect brightness(color_at(tab, twin_of(:flower).camera, plain_spot_of(choice))) < 150
 }
 
@@ -95,15 +96,13 @@ test "the panel counts the tiles, and starts over from another seed" {
   expect tab.texts(css("h2")) == ["Growing…"]
   wait(5s)
   expect tab.texts(css("h2")) == ["The seed forced 5 tiles."]
-  expect tab.texts(css("dl div"))
-    == ["Laid 10", "Choices 0", "Holes 0", "Thick left 17,706", "Thin left 10,941"]
+  expect counts(tab) == Counts(10, 0, 0) and stock(tab) == (17_706, 10_941)
 
   click_at(tab, twin.camera, center_of(rightmost_choice(twin)))
   wait(5s)
-  expect tab.texts(css("dl div"))[..2] == ["Laid 12", "Choices 1"]
+  expect counts(tab) == Counts(12, 1, 0)
   tab.click("Start over")
-  expect tab.texts(css("dl div"))
-    == ["Laid 5", "Choices 0", "Holes 0", "Thick left 17,706", "Thin left 10,946"]
+  expect counts(tab) == Counts(5, 0, 0) and stock(tab) == (17_706, 10_946)
 }
 
 test "a drag moves the floor without choosing, and See all brings it back" {
@@ -120,7 +119,7 @@ test "a drag moves the floor without choosing, and See all brings it back" {
   draw(tab)
   expect is_white(color_at(tab, twin.camera, spot + shift))
   expect is_slate(color_at(tab, twin.camera, spot))
-  expect tab.texts(css("dl div"))[1] == "Choices 0"
+  expect counts(tab).choices == 0
 
   tab.click("See all")
   wait(3s)
@@ -143,7 +142,7 @@ test "every hole is filled with gold, and counted" {
   }
 
   expect is_white(color_at(tab, camera, plain_spot_of(twin.growth.tiles()[0])))
-  expect tab.texts(css("dl div"))[2] == "Holes 5"  // There is one for each petal.
+  expect counts(tab).holes == 5  // There is one for each petal.
 }
 
 test "growth waits for as long as it's held" {
@@ -151,7 +150,7 @@ test "growth waits for as long as it's held" {
   tab = open_page()
   tab.click("Hold growth")
   wait(4s)
-  expect tab.texts(css("h2")) == ["Growth is held."] and tab.texts(css("dl div"))[0] == "Laid 30"
+  expect tab.texts(css("h2")) == ["Growth is held."] and counts(tab).laid == 30
   tab.click("Hold growth")
   wait(10s)
   expect tab.texts(css("h2")) == ["The seed forced 270 tiles."]
@@ -206,7 +205,7 @@ test "a wrong choice's hole is traced by a thread across a dimmed floor, and can
 
   tab.click("Undo from choice 4")
   wait(5s)
-  expect tab.texts(css("dl div"))[..3] == ["Laid 135", "Choices 3", "Holes 0"]
+  expect counts(tab) == Counts(135, 3, 0)
   expect tab.count(css(".pin")) == 0
 }
 
@@ -263,9 +262,9 @@ test "the floor can be played by its keys, which the help lists" {
   }
 
   wait(300ms)
-  expect tab.texts(css("dl div"))[..2] == ["Laid 32", "Choices 2"]
+  expect counts(tab) == Counts(32, 2, 0)
   tab.click("Random pick")
-  expect tab.texts(css("dl div"))[..2] == ["Laid 33", "Choices 3"]
+  expect counts(tab) == Counts(33, 3, 0)
   tab.click("How it works")
   expect tab.is_visible("Take back a choice")
   tab.click("Close")
@@ -303,7 +302,7 @@ test "on a phone, the controls fit and a finger makes a choice" {
   pixel = twin.camera.pixel_of(center_of(rightmost_choice(twin)))
   tab.finger_down(css("canvas"), F64(pixel.x), F64(pixel.y))
   tab.finger_up()
-  expect tab.texts(css("dl div"))[..2] == ["Laid 301", "Choices 1"]
+  expect counts(tab) == Counts(301, 1, 0)
   for box in tab.bounding_boxes(css("button, select, dl div")) {
     expect box.x >= 0.0 and box.x + box.width <= 360.0 and box.y + box.height <= 700.0
   }

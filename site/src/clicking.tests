@@ -3,8 +3,10 @@ import shading { Vec2 }
 import test_tabs { BrowserTab, css, wait }
 import ./looking { click_at, spot_inside, twin_of }
 import ./play/camera { Camera }
+import ./play/helpers { Counts }
 import ./play/places { center_of }
 import ./playing { open_page }
+import ./reading { counts, stock }
 import ./rules/seeds { Seed }
 
 with test_tabs
@@ -30,8 +32,6 @@ fn click(tab: BrowserTab, x: F64, y: F64) {
 
 fn headline(tab: BrowserTab) -> Text { tab.texts(css("h2"))[0] }
 
-fn counts(tab: BrowserTab) -> List<Text> { tab.texts(css("dl div")) }
-
 fn is_previewing(tab: BrowserTab) -> Bool { tab.count(css("canvas.aiming")) == 1 }
 
 test "a laid tile at the rim previews no choice, and a click traces it" {
@@ -41,7 +41,7 @@ test "a laid tile at the rim previews no choice, and a click traces it" {
   expect not is_previewing(tab)
   click(tab, 898.0, 166.0)
   expect headline(tab) == "Only this tile fitted."
-  expect counts(tab)[..2] == ["Laid 300", "Choices 0"]
+  expect counts(tab) == Counts(300, 0, 0)
 }
 
 test "a click or a finger traces the sun's top tile, and the dot beside it lays a thin one" {
@@ -53,14 +53,14 @@ test "a click or a finger traces the sun's top tile, and the dot beside it lays 
   tab.finger_down(css("canvas"), 785.0, 277.0)
   tab.finger_up()
   expect headline(tab) == "Only this tile fitted."
-  expect counts(tab)[..2] == ["Laid 10", "Choices 0"]
+  expect counts(tab) == Counts(10, 0, 0)
 
   tab.point_at(css("canvas"), 766.0, 218.0)
   expect is_previewing(tab)
   click(tab, 766.0, 218.0)
-  expect counts(tab)[3..] == ["Thick left 17,706", "Thin left 10,940"]
+  expect stock(tab) == (17_706, 10_940)
   wait(5s)
-  expect counts(tab)[..2] == ["Laid 50", "Choices 1"]
+  expect counts(tab) == Counts(50, 1, 0)
 }
 
 test "L lays the very tile that's previewed, and P undoes N" {
@@ -68,7 +68,7 @@ test "L lays the very tile that's previewed, and P undoes N" {
   tab = open_settled(:sun)
   tab.point_at(css("canvas"), 766.0, 218.0)
   for key in each("l", "n p l").words() { tab.press(key) }
-  expect counts(tab)[..2] == ["Laid 11", "Choices 1"]
+  expect counts(tab) == Counts(11, 1, 0)
   click(tab, 766.0, 218.0)
   expect headline(tab) == "This is choice 1."
 }
@@ -78,7 +78,7 @@ test "a click on the only tile traces it" {
   tab = open_settled(:lone)
   click(tab, 785.0, 347.0)
   expect headline(tab) == "This is part of the seed."
-  expect counts(tab)[..2] == ["Laid 1", "Choices 0"]
+  expect counts(tab) == Counts(1, 0, 0)
 }
 
 test "a click inside a glowing thick tile lays it, though a thin one's dot is nearer" {
@@ -86,7 +86,7 @@ test "a click inside a glowing thick tile lays it, though a thin one's dot is ne
   tab = open_settled(:lone)
   tab.click("Hold growth")
   click(tab, 620.0, 296.0)
-  expect counts(tab)[3..] == ["Thick left 17,709", "Thin left 10,946"]
+  expect stock(tab) == (17_709, 10_946)
 }
 
 // Turns the wheel until the floor can get no larger, and returns the view that's left. The camera
@@ -117,7 +117,7 @@ test "zoomed fully in, a click traces a hole from its gold, and not from the til
   wait(8s)
   tab.click("Hold growth")
   wait(2s)
-  laid = counts(tab)[0]
+  laid = counts(tab).laid
   for dead in growth.holes.edges[..6] {
     bring_to_middle(tab, edit camera, spot_inside(dead.edge))
     click_at(tab, camera, spot_inside(dead.edge))
@@ -133,7 +133,7 @@ test "zoomed fully in, a click traces a hole from its gold, and not from the til
       }
   }
 
-  expect counts(tab)[0] == laid
+  expect counts(tab).laid == laid
 }
 
 test "a choice that the floor was dragged by is previewed again once it's let go" {
@@ -171,16 +171,16 @@ test "however the pointer came to be on a choice, it previews what a click then 
     :start_over => tab.press_in("Start over", "enter")
     :take_back => {
       tab.press("l")
-      expect counts(tab)[0] == "Laid 11"
+      expect counts(tab).laid == 11
       tab.press("z")
     }
   }
 
   wait(6s)
-  expect is_previewing(tab) and counts(tab)[0] == "Laid 10"
+  expect is_previewing(tab) and counts(tab).laid == 10
   tab.pointer_down()
   tab.pointer_up()
-  expect counts(tab)[3..] == ["Thick left 17,706", "Thin left 10,940"]
+  expect stock(tab) == (17_706, 10_940)
 }
 
 test "a finger that drags the floor by a choice leaves no preview behind" {
@@ -189,5 +189,5 @@ test "a finger that drags the floor by a choice leaves no preview behind" {
   tab.finger_down(css("canvas"), 766.0, 218.0)
   tab.finger_move(css("canvas"), 700.0, 300.0)
   tab.finger_up()
-  expect not is_previewing(tab) and counts(tab)[0] == "Laid 10"
+  expect not is_previewing(tab) and counts(tab).laid == 10
 }

@@ -1,9 +1,9 @@
 import test_tabs { BrowserTab, css, wait }
 import ./looking { click_at, twin_of }
-import ./play/helpers { offered }
+import ./play/helpers { Counts, offered }
 import ./play/places { center_of }
 import ./playing { lay_by_keys, make_the_sun_floor, open_page, open_with_ten_choices }
-import ./reading { at_pause }
+import ./reading { at_pause, counts }
 
 with test_tabs
 
@@ -14,32 +14,28 @@ test "R on the list of seeds lays a tile, and doesn't start over from the Ribbon
   wait(5s)
   tab.press_in("Seed", "r")
   expect tab.value("Seed") == "sun"
-  expect tab.texts(css("dl div"))[..2] == ["Laid 11", "Choices 1"]
+  expect counts(tab) == Counts(11, 1, 0)
 }
 
 // Presses one of the help's keys on a control, and expects what the help says of it.
 fn expect_its_job(tab: BrowserTab, control: Str, command: Command<Action>) {
   wait(300ms)
-  choices = choices_made(tab)
+  choices = counts(tab).choices
   if command.id == :see_all { tab.scroll_by(css("canvas"), 0.0, 1.0) }
   tab.press_in(control, command.keys)
   wait(300ms)
   headline = tab.texts(css(".report h2"))[0]
   expect match command.id {
     :aim_next | :aim_previous => tab.count(css("canvas.aiming")) == 1
-    :pick_aimed | :pick_at_random => choices_made(tab) == choices + 1
-    :take_back => choices_made(tab) == choices - 1
-    :redo => choices_made(tab) == choices + 1
+    :pick_aimed | :pick_at_random => counts(tab).choices == choices + 1
+    :take_back => counts(tab).choices == choices - 1
+    :redo => counts(tab).choices == choices + 1
     :hold => headline == "Growing…"
     :trace_hole => headline == "No tile fits here."
     :end_trace => headline == "Growing…"
     :see_all => tab.is_disabled("See all")
     :help => tab.is_visible("Take back a choice")
   }
-}
-
-fn choices_made(tab: BrowserTab) -> Int {
-  tab.texts(css("header dd"))[1].to_int() else panic("none")
 }
 
 test "wherever the focus is, each key does its job, and leaves the seed and the glaze alone" {
@@ -70,27 +66,27 @@ test "Z, or Enter on Take back, takes back one choice for each press, however lo
   set_time_limit(5m)
   tab = open_with_ten_choices()
   keep_down(tab, "z", 12)
-  expect choices_made(tab) == 9
+  expect counts(tab).choices == 9
 
   tab.press("z")
   tab.press("z")
   wait(300ms)
-  expect choices_made(tab) == 7
+  expect counts(tab).choices == 7
 
   tab.focus("Take back")
   keep_down(tab, "enter", 12)
-  expect choices_made(tab) == 6
+  expect counts(tab).choices == 6
 }
 
 test "R or L lays one tile however long it's kept down, and H lets go once" {
   set_time_limit(5m)
   tab = open_with_ten_choices()
   keep_down(tab, "r", 12)
-  expect choices_made(tab) == 11
+  expect counts(tab).choices == 11
 
   tab.press("n")
   keep_down(tab, "l", 12)
-  expect choices_made(tab) == 12
+  expect counts(tab).choices == 12
 
   keep_down(tab, "h", 1)
   expect tab.attribute("Hold growth", "aria-pressed") == "false"
@@ -148,11 +144,11 @@ test "quick presses each count, on the keys and on Random pick" {
   tab = open_page()
   wait(2s)
   for key in ["h", "r", "r", "n", "l", "l"] { tab.press(key) }
-  expect choices_made(tab) == 4
+  expect counts(tab).choices == 4
 
   tab.focus("Random pick")
   for _ in 0..2 { tab.press("enter") }
-  expect choices_made(tab) == 6
+  expect counts(tab).choices == 6
 }
 
 test "P, the arrows, + and - still repeat" {
@@ -186,16 +182,16 @@ test "Y redoes one choice for each press, however long or quick, until a new cho
   expect tab.is_disabled("Redo")
   tab.click("Hold growth")
   for _ in 0..3 { tab.click("Take back") }
-  expect at_pause(tab) == ["10", "0"]
+  expect at_pause(tab) == Counts(10, 0, 0)
   keep_down(tab, "y", 12)
-  expect at_pause(tab) == ["11", "1"]
+  expect at_pause(tab) == Counts(11, 1, 0)
   tab.press("y")
-  expect at_pause(tab) == ["51", "2"]
+  expect at_pause(tab) == Counts(51, 2, 0)
   tab.press("h")
-  expect at_pause(tab) == ["298", "2"]
+  expect at_pause(tab) == Counts(298, 2, 0)
 
   for key in ["z", "z", "y"] { tab.press(key) }
-  expect at_pause(tab) == ["50", "1"] and not tab.is_disabled("Redo")
+  expect at_pause(tab) == Counts(50, 1, 0) and not tab.is_disabled("Redo")
   lay_by_keys(tab, 1)
-  expect at_pause(tab) == ["69", "2"] and tab.is_disabled("Redo")
+  expect at_pause(tab) == Counts(69, 2, 0) and tab.is_disabled("Redo")
 }

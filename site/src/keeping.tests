@@ -1,9 +1,9 @@
 // What outlasts a reload.
 import json
 import test_tabs { css, wait }
-import ./play/helpers { played }
+import ./play/helpers { Counts, played }
 import ./playing { lay_by_keys, make_the_sun_floor, open_page }
-import ./reading { at_pause, counts, earlier_floors, is_held, notices }
+import ./reading { at_pause, counts, earlier_floors, is_held, notices, stock }
 import ./rules/lattice { origin }
 import ./rules/recipe { Choice, Recipe }
 import ./rules/tile { Tile }
@@ -18,15 +18,15 @@ test "a reload brings back the floor and its glaze, and taking back counts as fi
   tab.reload()
   expect tab.is_visible("Opening the floor…") and tab.is_disabled("Take back")
   for key in ["z", "r"] { tab.press(key) }
-  _ = at_pause(tab)
+  at_pause(tab)
   expect tab.value("Seed") == "sun" and tab.value("Glaze") == "porcelain"
-  expect tab.texts(css("header dd")) == ["447", "3", "0", "17,430", "10,780"]
+  expect counts(tab) == Counts(447, 3, 0) and stock(tab) == (17_430, 10_780)
 
   tab.click("Take back")
   tab.reload()
   wait(200ms)
   tab.reload()
-  expect at_pause(tab) == ["298", "2"] and tab.is_disabled("Redo") and notices(tab).is_empty()
+  expect at_pause(tab) == Counts(298, 2, 0) and tab.is_disabled("Redo") and notices(tab).is_empty()
 }
 
 test "one tab leaves the floor in another alone, and a reload opens the one that was changed last" {
@@ -36,13 +36,13 @@ test "one tab leaves the floor in another alone, and a reload opens the one that
   first.press("h")
   lay_by_keys(first, 1)
   second = open_page()
-  expect at_pause(second) == ["6", "1"]
+  expect at_pause(second) == Counts(6, 1, 0)
   lay_by_keys(second, 1)
-  expect counts(first) == ["6", "1"]
+  expect counts(first) == Counts(6, 1, 0)
   first.press("z")
-  expect at_pause(first) == ["5", "0"] and counts(second) == ["7", "2"]
+  expect at_pause(first) == Counts(5, 0, 0) and counts(second) == Counts(7, 2, 0)
   second.reload()
-  expect at_pause(second) == ["5", "0"]
+  expect at_pause(second) == Counts(5, 0, 0)
 }
 
 test "if the browser won't save, the panel says so and play goes on" {
@@ -51,13 +51,14 @@ test "if the browser won't save, the panel says so and play goes on" {
   tab.set_storage_full(true)
   tab.press("h")
   lay_by_keys(tab, 1)
-  expect counts(tab) == ["31", "1"] and notices(tab) == ["This browser won't save your floors."]
+  expect counts(tab) == Counts(31, 1, 0)
+    and notices(tab) == ["This browser won't save your floors."]
 
   tab.set_storage_full(false)
   lay_by_keys(tab, 1)
   expect notices(tab).is_empty()
   tab.reload()
-  expect at_pause(tab) == ["32", "2"]
+  expect at_pause(tab) == Counts(32, 2, 0)
 }
 
 test "if what was saved can't be read, the panel says so and play goes on" {
@@ -72,7 +73,7 @@ test "if what was saved can't be read, the panel says so and play goes on" {
   tab.press("h")
   lay_by_keys(tab, 1)
   tab.reload()
-  expect at_pause(tab) == ["31", "1"] and notices(tab).is_empty()
+  expect at_pause(tab) == Counts(31, 1, 0) and notices(tab).is_empty()
 }
 
 test "a change of seed and Start over set a floor aside, and picking it from the list opens it" {
@@ -82,7 +83,7 @@ test "a change of seed and Start over set a floor aside, and picking it from the
   expect earlier_floors(tab).is_empty()
   tab.type("Seed", "Ribbon")
   tab.type("Seed", "Flower")
-  _ = at_pause(tab)
+  at_pause(tab)
   lay_by_keys(tab, 85)
   tab.click("Start over")
   expect earlier_floors(tab) == ["Flower, 1 choice", "Sun, 3 choices"]
@@ -91,7 +92,7 @@ test "a change of seed and Start over set a floor aside, and picking it from the
 
   tab.click("Earlier floors")
   tab.click("Sun, 3 choices")
-  expect at_pause(tab) == ["447", "3"] and tab.value("Seed") == "sun"
+  expect at_pause(tab) == Counts(447, 3, 0) and tab.value("Seed") == "sun"
   expect earlier_floors(tab) == ["Flower, 1 choice"]
 
   // A floor that's still opening is set aside whole.
@@ -105,28 +106,28 @@ test "a floor that two tabs have is listed with the hold and glaze that were cha
   first = open_page()
   make_the_sun_floor(first)
   second = open_page()
-  _ = at_pause(second)
+  at_pause(second)
   second.press("h")
   second.type("Glaze", "Hidden lines")
   second.close()
   first.click("Start over")
   first.click("Earlier floors")
   first.click("Sun, 3 choices")
-  expect at_pause(first) == ["447", "3"] and is_held(first) and first.value("Glaze") == "bars"
+  expect at_pause(first) == Counts(447, 3, 0) and is_held(first) and first.value("Glaze") == "bars"
 }
 
 test "a link that opens late lists the floor that was played meanwhile above its own older one" {
   set_time_limit(5m)
   code = Keepsake { recipe: played(:sun, [1, 2, 3]).recipe(), look: :bars }.code()
   first = open_page()
-  _ = at_pause(first)
+  at_pause(first)
   first.press("h")
   lay_by_keys(first, 1)
   second = open_page(address: "/#{code}")
   second.hide()
   for _ in 0..2 { lay_by_keys(first, 1) }
   second.show()
-  expect at_pause(second) == ["447", "3"]
+  expect at_pause(second) == Counts(447, 3, 0)
   expect earlier_floors(second) == ["Flower, 3 choices", "Flower, 1 choice"]
 }
 
@@ -162,11 +163,11 @@ test "keys alone pick an earlier floor, and the list's keys lay nothing" {
   tab.key_up("enter")
   expect tab.is_focused("Sun, 1 choice")
   tab.press("r")
-  expect tab.is_focused("Ribbon, 1 choice") and counts(tab) == ["2", "1"]
+  expect tab.is_focused("Ribbon, 1 choice") and counts(tab) == Counts(2, 1, 0)
 
   tab.key_down("enter")
   for _ in 0..3 { tab.key_repeat("enter") }
   tab.key_up("enter")
-  expect at_pause(tab) == ["11", "1"] and tab.is_visible("Growth is held.")
+  expect at_pause(tab) == Counts(11, 1, 0) and tab.is_visible("Growth is held.")
   expect earlier_floors(tab) == ["One tile, 1 choice", "Sun, 1 choice"]
 }

@@ -1,10 +1,10 @@
 // Copying a link, and opening one.
-import test_tabs { BrowserTab, becomes_true, css, wait }
+import test_tabs { BrowserTab, css, wait }
 import ./copying { Copier }
 import ./keep/keepsake { Keepsake }
-import ./play/helpers { played }
+import ./play/helpers { Counts, played }
 import ./playing { lay_by_keys, open_page }
-import ./reading { at_pause, counts, earlier_floors, notices }
+import ./reading { at_pause, counts, earlier_floors, notices, stock, wait_until_past }
 import ./rules/recipe { Choice, Recipe }
 
 with test_tabs
@@ -19,24 +19,24 @@ test "a bad link changes nothing, and a whole one sets my floor aside and opens 
   link = link_to(sun_floor())
   overlapping = link_to(Recipe(:sun, [first, Choice { ..second, tile: first.tile }, third], none))
   tab = open_page()
-  _ = at_pause(tab)
+  at_pause(tab)
   lay_by_keys(tab, 85)
-  expect at_pause(tab) == ["1,240", "1"]
+  expect at_pause(tab) == Counts(1240, 1, 0)
   stored = tab.stored(:local, "floors")
   for bad in [link[..link.size - 1], overlapping, "/#%zz"] {
     tab.visit(bad)
     wait(1s)
     expect notices(tab) == ["This link doesn't hold a floor."] and tab.address() == "/"
-    expect at_pause(tab) == ["1,240", "1"] and tab.value("Glaze") == "by_choice"
+    expect at_pause(tab) == Counts(1240, 1, 0) and tab.value("Glaze") == "by_choice"
     expect earlier_floors(tab).is_empty() and tab.stored(:local, "floors") == stored
   }
 
   tab.visit(link)
-  expect at_pause(tab) == ["447", "3"] and tab.value("Glaze") == "porcelain"
+  expect at_pause(tab) == Counts(447, 3, 0) and tab.value("Glaze") == "porcelain"
   expect earlier_floors(tab) == ["Flower, 1 choice"] and notices(tab).is_empty()
   tab.click("Take back")
   tab.reload()
-  expect at_pause(tab) == ["298", "2"] and earlier_floors(tab) == ["Flower, 1 choice"]
+  expect at_pause(tab) == Counts(298, 2, 0) and earlier_floors(tab) == ["Flower, 1 choice"]
 }
 
 test "a new tab with a forged link opens my own floor, and says why" {
@@ -46,7 +46,7 @@ test "a new tab with a forged link opens my own floor, and says why" {
   lay_by_keys(mine, 1)
   mine.close()
   tab = open_page(address: link_to(Recipe(:sun, sun_floor().choices, 448)))
-  expect at_pause(tab) == ["31", "1"] and notices(tab) == ["This link doesn't hold a floor."]
+  expect at_pause(tab) == Counts(31, 1, 0) and notices(tab) == ["This link doesn't hold a floor."]
   expect earlier_floors(tab).is_empty()
 }
 
@@ -60,11 +60,11 @@ test "a reload or Start over while a link opens loses neither floor" {
   expect tab.is_visible("Opening the floor…")
   if each(true, false) {
     tab.reload()
-    expect at_pause(tab) == ["447", "3"] and earlier_floors(tab) == ["Flower, 1 choice"]
+    expect at_pause(tab) == Counts(447, 3, 0) and earlier_floors(tab) == ["Flower, 1 choice"]
   } else {
     tab.click("Start over")
     tab.reload()
-    expect counts(tab) == ["5", "0"]
+    expect counts(tab) == Counts(5, 0, 0)
     expect earlier_floors(tab) == ["Sun, 3 choices", "Flower, 1 choice"]
   }
 }
@@ -80,9 +80,9 @@ fn copied_link(tab: BrowserTab) -> Text {
 test "a floor that's held as it grows comes back held, and its link grows alike in another browser" {
   set_time_limit(10m)
   tab = open_page()
-  _ = at_pause(tab)
+  at_pause(tab)
   lay_by_keys(tab, 85)
-  expect becomes_true(10s, () => counts(tab)[0].to_int() is some(laid) and laid > 400)
+  wait_until_past(tab, 400, limit: 10s)
   tab.press("h")
   held = counts(tab)
   tab.reload()
@@ -92,12 +92,10 @@ test "a floor that's held as it grows comes back held, and its link grows alike 
   (held_link, held_counts) = (copied_link(tab), counts(tab))
   tab.press("h")
   link = copied_link(tab)
-  _ = at_pause(tab)
-  panel = tab.texts(css("header dd, .report h2"))
+  panel = (at_pause(tab), stock(tab), tab.texts(css(".report h2")))
   tab.close()
   other = open_page(address: link, browser: "other")
-  _ = at_pause(other)
-  expect other.texts(css("header dd, .report h2")) == panel
+  expect (at_pause(other), stock(other), other.texts(css(".report h2"))) == panel
   other.visit(held_link)
   expect at_pause(other) == held_counts and other.is_visible("Growth is held.")
 }

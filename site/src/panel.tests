@@ -1,7 +1,8 @@
 // Where the controls are, and what a second click lands on.
 import test_tabs { BoundingBox, BrowserTab, becomes_true, css, role, wait }
+import ./play/helpers { Counts }
 import ./playing { lay_by_keys, open_at_the_stop, open_held_flower, open_page, switch, windows }
-import ./reading { at_pause, earlier_floors, figures, is_held, is_traced, notices }
+import ./reading { at_pause, counts, earlier_floors, is_held, is_traced, notices }
 
 with test_tabs
 
@@ -23,23 +24,23 @@ test "in a laptop's window, two clicks on Take back at a hole take back two choi
   set_time_limit(5m)
   tab = open_at_the_stop(1366, 657)
   click_twice(tab, "Take back", 400ms)
-  expect at_pause(tab) == ["303", "3"] and is_held(tab) and earlier_floors(tab).is_empty()
+  expect at_pause(tab) == Counts(303, 3, 0) and is_held(tab) and earlier_floors(tab).is_empty()
   for _ in 0..2 { tab.click("Redo") }
-  expect at_pause(tab) == ["305", "5"]
+  expect at_pause(tab) == Counts(305, 5, 0)
 }
 
 test "a double click on Undo only undoes" {
   set_time_limit(5m)
   tab = open_at_the_stop(1280, each(630, 600))
   click_twice(tab, "Undo from choice 2", 200ms)
-  expect at_pause(tab) == ["301", "1"] and is_held(tab) and not tab.is_disabled("Redo")
+  expect at_pause(tab) == Counts(301, 1, 0) and is_held(tab) and not tab.is_disabled("Redo")
 }
 
 test "a double click on Done only ends the trace" {
   set_time_limit(5m)
   tab = open_at_the_stop(1280, each(630, 600))
   click_twice(tab, "Done", 200ms)
-  expect figures(tab) == ["316", "5", "1"] and is_held(tab) and not is_traced(tab)
+  expect counts(tab) == Counts(316, 5, 1) and is_held(tab) and not is_traced(tab)
 }
 
 fn controls() -> List<Text> {
@@ -138,7 +139,7 @@ test "a list or a dialog that comes or goes under the pointer doesn't pass on a 
   for floor in ["Flower, 1 choice", "Sun, 1 choice", "Ribbon, 1 choice"] {
     tab.click("Earlier floors")
     click_and_stay(tab, role(:menuitem, floor))
-    _ = at_pause(tab)
+    at_pause(tab)
     expect_idle_clicks(tab)
   }
 

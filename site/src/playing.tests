@@ -1,7 +1,7 @@
 // Helpers for tests that open the page and play on it.
 import test_tabs { BrowserTab, becomes_true, css, open_blank_tab, wait }
 import ./keep/keepsake { Keepsake }
-import ./play/helpers { lay, settled }
+import ./play/helpers { Counts, lay, settled }
 import ./reading { at_pause, expect_a_stop }
 
 pub const switch = "Stop at first hole"
@@ -45,11 +45,11 @@ pub fn open_with_ten_choices() -> BrowserTab {
 pub fn make_the_sun_floor(tab: BrowserTab) {
   tab.type("Seed", "Sun")
   for presses in 1..=3 {
-    _ = at_pause(tab)
+    at_pause(tab)
     lay_by_keys(tab, presses)
   }
 
-  expect at_pause(tab) == ["447", "3"]
+  expect at_pause(tab) == Counts(447, 3, 0)
 }
 
 // A held Flower with these tiles laid by hand at its first pause. A link spares pressing the keys.
@@ -59,7 +59,7 @@ pub fn open_held_flower(places: [Int], has_touch: Bool = false) -> BrowserTab {
   for place in places { lay(edit world, place) }
   code = Keepsake { recipe: world.recipe(), look: :by_choice }.code()
   tab = open_page(address: "/#{code}", has_touch: has_touch)
-  _ = at_pause(tab)
+  at_pause(tab)
   tab
 }
 
@@ -69,7 +69,7 @@ pub fn open_at_the_stop(width: Int, height: Int) -> BrowserTab {
   tab.resize(width, height)
   tab.click(switch)
   tab.press("h")
-  expect_a_stop(tab, ["316", "5", "1"])
+  expect_a_stop(tab, Counts(316, 5, 1))
   expect becomes_true(10s, () => tab.is_visible("Undo from choice 2"))
   tab
 }

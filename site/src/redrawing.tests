@@ -7,6 +7,7 @@ import ./play/helpers { offered, run_for, tap_on }
 import ./play/places { center_of }
 import ./play/world { World }
 import ./playing { open_page }
+import ./reading { counts }
 import ./rules/tile { Tile }
 
 with test_tabs
@@ -14,7 +15,7 @@ with test_tabs
 // The twin's tiles were all laid by hand, so they're white.
 fn expect_drawn_afresh(tab: BrowserTab, twin: World, before: [Tile]) {
   tiles = twin.growth.tiles()
-  expect tiles.size == before.size and tab.texts(css("dl div"))[0] == "Laid {before.size}"
+  expect tiles.size == before.size and counts(tab).laid == before.size
   draw(tab)
   for tile in tiles {
     expect is_white(color_at(tab, twin.camera, plain_spot_of(tile)))
@@ -31,7 +32,7 @@ test "a new seed is drawn, though it has as many tiles as the floor that it repl
   tab.type("Seed", "Sun")
   wait(5s)
   draw(tab)
-  expect tab.texts(css("dl div"))[0] == "Laid 10"
+  expect counts(tab).laid == 10
 
   var twin = World(:ribbon)
   twin.camera.window = twin_of(:sun).camera.window

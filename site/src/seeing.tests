@@ -2,7 +2,7 @@
 import shading { Vec2, vec2 }
 import test_tabs { BoundingBox, BrowserTab, becomes_true, css, wait }
 import ./play/camera { Camera }
-import ./play/helpers { lay_by_hand, run_for, settled }
+import ./play/helpers { Counts, lay_by_hand, run_for, settled }
 import ./play/places { center_of, middle_of }
 import ./playing { open_held_flower, switch, windows }
 import ./reading { expect_a_stop }
@@ -36,7 +36,7 @@ test "on a phone, the hole that growth stops for is in sight, with its pins and 
   tab.resize(390, 664)
   tab.click(switch)
   tab.press("h")
-  expect_a_stop(tab, ["335", "5", "1"])
+  expect_a_stop(tab, Counts(335, 5, 1))
   expect becomes_true(10s, () => tab.is_visible("Undo from choice 4"))
   for (width, height) in [(390, 664), (320, 568), (568, 320)] {
     tab.resize(width, height)

@@ -1,10 +1,11 @@
 // The switch Stop at first hole.
 import test_tabs { BrowserTab, becomes_true, css, wait }
 import ./keep/keepsake { Keepsake }
-import ./play/helpers { played }
+import ./play/helpers { Counts, played }
 import ./playing { lay_by_keys, open_at_the_stop, open_page, switch }
 import ./reading {
-  at_pause, counts, earlier_floors, expect_a_stop, figures, is_held, is_traced, notices,
+  at_pause, counts, earlier_floors, expect_a_stop, is_held, is_traced, notices, stock,
+  wait_until_past,
 }
 import ./rules/recipe { Recipe }
 
@@ -17,13 +18,6 @@ fn open_switched_on(seed: Str) -> BrowserTab {
   tab
 }
 
-fn wait_until_past(tab: BrowserTab, count: Int) {
-  expect becomes_true(
-    20s,
-    () => counts(tab)[0].replace(",", "").to_int() is some(laid) and laid > count,
-  )
-}
-
 test "the switch outlasts a reload, stops Hidden flaw at its first hole, and doesn't stop it again" {
   set_time_limit(10m)
   tab = open_page()
@@ -32,55 +26,55 @@ test "the switch outlasts a reload, stops Hidden flaw at its first hole, and doe
   tab.reload()
   expect tab.is_checked(switch)
   tab.type("Seed", "Hidden flaw")
-  expect_a_stop(tab, ["55", "0", "1"])
+  expect_a_stop(tab, Counts(55, 0, 1))
   expect becomes_true(10s, () => tab.is_visible("The seed alone leads to a hole."))
-  expect tab.texts(css("header dd")) == ["55", "0", "1", "17,672", "10,930"]
+  expect counts(tab) == Counts(55, 0, 1) and stock(tab) == (17_672, 10_930)
 
   tab.click("Hold growth")
-  expect becomes_true(2m, () => counts(tab)[0] == "28,657")
+  expect becomes_true(2m, () => counts(tab).laid == 28_657)
   wait(2s)
-  expect figures(tab) == ["28,657", "0", "183"] and not is_held(tab)
+  expect counts(tab) == Counts(28_657, 0, 183) and not is_held(tab)
 
   tab.click("Start over")
-  expect_a_stop(tab, ["55", "0", "1"])
+  expect_a_stop(tab, Counts(55, 0, 1))
 }
 
 test "a fatal choice stops at the same tile at either frame rate, and again after it's undone" {
   set_time_limit(10m)
   tab = open_switched_on("One tile")
   for presses in [1, 9, 8, 52, 53] {
-    _ = at_pause(tab)
+    at_pause(tab)
     lay_by_keys(tab, presses)
   }
 
-  _ = at_pause(tab)
+  at_pause(tab)
   tab.set_frame_rate(each(10, 60))
   lay_by_keys(tab, 22)
-  expect_a_stop(tab, ["422", "6", "1"])
+  expect_a_stop(tab, Counts(422, 6, 1))
   expect becomes_true(10s, () => tab.is_visible("Undo from choice 6"))
   expect tab.is_visible("The lit tiles lead back to the seed and choices 1, 2, 3, 4 and 6.")
   tab.click("Undo from choice 6")
-  _ = at_pause(tab)
-  expect figures(tab) == ["165", "5", "0"] and is_held(tab) and not is_traced(tab)
+  at_pause(tab)
+  expect counts(tab) == Counts(165, 5, 0) and is_held(tab) and not is_traced(tab)
 
   tab.click("Hold growth")
   lay_by_keys(tab, 22)
-  expect_a_stop(tab, ["422", "6", "1"])
+  expect_a_stop(tab, Counts(422, 6, 1))
 }
 
 test "flipping the switch leaves the hold and the trace as they are" {
   set_time_limit(10m)
   tab = open_switched_on("Flower")
-  _ = at_pause(tab)
+  at_pause(tab)
   tab.press("h")
   for presses in [85, 103, 95, 16, 20] { lay_by_keys(tab, presses) }
   tab.press("h")
-  expect_a_stop(tab, ["316", "5", "1"])
+  expect_a_stop(tab, Counts(316, 5, 1))
   expect becomes_true(10s, () => tab.is_visible("Undo from choice 2"))
   tab.click(switch)
   wait(1s)
   expect not tab.is_checked(switch) and tab.is_visible("Undo from choice 2")
-  expect_a_stop(tab, ["316", "5", "1"])
+  expect_a_stop(tab, Counts(316, 5, 1))
 
   tab.click("Done")
   tab.click(switch)
@@ -91,10 +85,10 @@ test "flipping the switch leaves the hold and the trace as they are" {
 test "a hole that's made while growth is held is traced" {
   set_time_limit(5m)
   tab = open_switched_on("One tile")
-  _ = at_pause(tab)
+  at_pause(tab)
   tab.press("h")
   for presses in [7, 3, 2] { lay_by_keys(tab, presses) }
-  expect_a_stop(tab, ["4", "3", "1"])
+  expect_a_stop(tab, Counts(4, 3, 1))
   expect becomes_true(10s, () => tab.is_visible("Undo from choice 3"))
 }
 
@@ -103,7 +97,7 @@ test "turning it on stops a growing floor only if that has no hole yet" {
   tab = open_page()
   tab.type("Seed", "Hidden flaw")
   tab.click(switch)
-  expect_a_stop(tab, ["55", "0", "1"])
+  expect_a_stop(tab, Counts(55, 0, 1))
 
   tab.click(switch)
   tab.click("Start over")
@@ -116,10 +110,10 @@ test "turning it on stops a growing floor only if that has no hole yet" {
 test "a reload keeps the hold but not the trace, and doesn't stop a floor that was let go" {
   set_time_limit(5m)
   tab = open_switched_on("Hidden flaw")
-  expect_a_stop(tab, ["55", "0", "1"])
+  expect_a_stop(tab, Counts(55, 0, 1))
   tab.reload()
-  _ = at_pause(tab)
-  expect figures(tab) == ["55", "0", "1"] and is_held(tab) and not is_traced(tab)
+  at_pause(tab)
+  expect counts(tab) == Counts(55, 0, 1) and is_held(tab) and not is_traced(tab)
 
   tab.press("h")
   tab.reload()
@@ -132,11 +126,11 @@ test "a reload before the first hole still stops at it, unless that came with th
   tab = open_switched_on("Hidden flaw")
   for _ in 0..2 {
     wait(500ms)
-    expect figures(tab) == ["50", "0", "0"]
+    expect counts(tab) == Counts(50, 0, 0)
     tab.reload()
   }
 
-  expect_a_stop(tab, ["55", "0", "1"])
+  expect_a_stop(tab, Counts(55, 0, 1))
 
   tab.click("Start over")
   tab.click(switch)
@@ -157,7 +151,7 @@ test "a reload during taking back still stops at the first hole of the floor tha
   wait(500ms)
   expect tab.is_visible("Taking back…")
   tab.reload()
-  expect_a_stop(tab, ["333", "4", "1"])
+  expect_a_stop(tab, Counts(333, 4, 1))
 }
 
 test "turning it on after a reload stops a floor that has never had a hole" {
@@ -165,15 +159,15 @@ test "turning it on after a reload stops a floor that has never had a hole" {
   tab = open_page()
   tab.type("Seed", "One tile")
   for presses in [1, 9, 8, 52, 53, 22] {
-    _ = at_pause(tab)
+    at_pause(tab)
     lay_by_keys(tab, presses)
   }
 
   tab.reload()
   wait(1s)
-  expect figures(tab)[1..] == ["6", "0"]
+  expect counts(tab) is Counts { choices: 6, holes: 0, .. }
   tab.click(switch)
-  expect_a_stop(tab, ["422", "6", "1"])
+  expect_a_stop(tab, Counts(422, 6, 1))
 }
 
 test "turning it on after a reload doesn't stop a floor that had a hole, even if that's been held" {
@@ -183,7 +177,7 @@ test "turning it on after a reload doesn't stop a floor that had a hole, even if
   wait_until_past(tab, 500)
   tab.reload()
   wait(500ms)
-  expect figures(tab) == ["50", "0", "0"]
+  expect counts(tab) == Counts(50, 0, 0)
   tab.click(switch)
   for _ in 0..each(0, 2) { tab.press("h") }
   wait_until_past(tab, 200)
@@ -201,9 +195,9 @@ test "another tab doesn't make a reload lose the stop, whichever floor it has" {
   tab.show()
   tab.click(switch)
   wait(500ms)
-  expect figures(tab) == ["50", "0", "0"]
+  expect counts(tab) == Counts(50, 0, 0)
   tab.reload()
-  expect_a_stop(tab, ["55", "0", "1"])
+  expect_a_stop(tab, Counts(55, 0, 1))
 }
 
 test "a link's floor grows on past its first hole, as it did for whoever sent it" {
@@ -228,7 +222,7 @@ test "a later visit, in a new tab, stops just a floor that had yet to meet a hol
   tab.close()
   later = open_page()
   later.click(switch)
-  if had_a_hole { wait_until_past(later, 200) } else { expect_a_stop(later, ["55", "0", "1"]) }
+  if had_a_hole { wait_until_past(later, 200) } else { expect_a_stop(later, Counts(55, 0, 1)) }
 }
 
 test "a floor that an older page saved still stops, if that page was waiting for its first hole" {
@@ -243,7 +237,7 @@ test "a floor that an older page saved still stops, if that page was waiting for
     "\{\"latest\":\"{code}\",\"stops_at_first_hole\":true,\"awaiting_a_hole\":{awaiting}}",
   )
   tab.reload()
-  if was_waiting { expect_a_stop(tab, ["55", "0", "1"]) } else { wait_until_past(tab, 200) }
+  if was_waiting { expect_a_stop(tab, Counts(55, 0, 1)) } else { wait_until_past(tab, 200) }
 }
 
 test "floors that were saved before there was a switch open with it off, and outlast a flip" {
@@ -258,7 +252,7 @@ test "floors that were saved before there was a switch open with it off, and out
   expect not tab.is_checked(switch)
   tab.click(switch)
   tab.reload()
-  expect at_pause(tab) == ["50", "1"] and earlier_floors(tab) == ["Sun, 2 choices"]
+  expect at_pause(tab) == Counts(50, 1, 0) and earlier_floors(tab) == ["Sun, 2 choices"]
   expect tab.is_checked(switch) and notices(tab).is_empty()
 }
 
@@ -279,7 +273,7 @@ test "if the browser won't save, the panel says so and the switch still works" {
   tab.click(switch)
   expect notices(tab) == ["This browser won't save your floors."]
   tab.type("Seed", "Hidden flaw")
-  expect_a_stop(tab, ["55", "0", "1"])
+  expect_a_stop(tab, Counts(55, 0, 1))
 }
 
 test "keys alone flip the switch, the shortcuts work on it, and the help explains it" {

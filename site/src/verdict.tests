@@ -1,7 +1,8 @@
 // What the page shows of where a floor went wrong.
 import test_tabs { BoundingBox, BrowserTab, becomes_true, css, wait }
+import ./play/helpers { Counts }
 import ./playing { lay_by_keys, open_page, open_with_ten_choices }
-import ./reading { at_pause, counts }
+import ./reading { at_pause, counts, stock, wait_until_past }
 
 with test_tabs
 
@@ -30,7 +31,7 @@ test "the fatal choice is named and pinned though no thread reaches it, and Undo
 
   tab.click("Undo from choice 6")
   wait(5s)
-  expect tab.texts(css("dl div"))[..3] == ["Laid 99", "Choices 5", "Holes 0"]
+  expect counts(tab) == Counts(99, 5, 0)
   expect tab.count(css(".pin")) == 0 and not tab.is_disabled("Random pick")
 }
 
@@ -56,35 +57,32 @@ test "on a full floor, the panel is still looking for a while, and the floor can
   }
 
   expect becomes_true(2m, () => tab.is_visible("The stock has run out."))
-  counts = tab.texts(css("dl div"))
-  expect counts[..3] == ["Laid 28,657", "Choices 6", "Holes 79"]
+  full = (counts(tab), stock(tab))
+  expect counts(tab) == Counts(28_657, 6, 79)
   tab.press("t")
   tab.point_at(css("canvas"), 500.0, 300.0)
   tab.pointer_down()
   tab.point_at(css("canvas"), 560.0, 300.0)
   tab.pointer_up()
-  expect not tab.is_disabled("See all") and tab.texts(css("dl div")) == counts
+  expect not tab.is_disabled("See all") and (counts(tab), stock(tab)) == full
   expect tab.is_visible("Still looking for where the floor went wrong…")
   expect tab.texts(css(".report button")) == ["Done"]
 
   expect becomes_true(10s, () => tab.is_visible("Undo from choice 6"))
-  expect tab.texts(css("dl div")) == counts and tab.texts(css(".pin", text: "6")) == ["6"]
+  expect (counts(tab), stock(tab)) == full and tab.texts(css(".pin", text: "6")) == ["6"]
   tab.click("Undo from choice 6")
   wait(6s)
-  expect tab.texts(css("dl div"))[..3] == ["Laid 165", "Choices 5", "Holes 0"]
+  expect counts(tab) == Counts(165, 5, 0)
 }
 
 test "with a large floor all in view, no pin covers another, and each has a line to its own dot" {
   set_time_limit(10m)
   tab = open_page()
-  _ = at_pause(tab)
+  at_pause(tab)
   tab.press("h")
   for presses in [85, 103, 95, 16, 20] { lay_by_keys(tab, presses) }
   tab.press("h")
-  expect becomes_true(
-    2m,
-    () => counts(tab)[0].replace(",", "").to_int() is some(laid) and laid > 25_000,
-  )
+  wait_until_past(tab, 25_000, limit: 2m)
   tab.press("t")
   expect becomes_true(10s, () => tab.is_visible("Undo from choice 2"))
   for (width, height) in [(1100, 700), (390, 750)] {

@@ -6,6 +6,15 @@ import ./places { center_of }
 import ./report { Report, report_of }
 import ./world { World }
 
+// The first three numbers on the panel.
+pub data Counts { laid: Int, choices: Int, holes: Int }
+
+pub fn Counts.new(laid: Int, choices: Int, holes: Int) -> Counts { Counts { laid, choices, holes } }
+
+pub fn counts_of(world: World) -> Counts {
+  Counts(world.arrivals.size, world.growth.decisions.size, world.growth.holes.count())
+}
+
 pub fn run_for(edit world: World, seconds: Int) {
   for _ in 0..seconds * 20 { world.step(0.05) }
 }
@@ -35,8 +44,9 @@ pub fn gone_wrong() -> World {
 // Lays the tile that's at this place in the offer, counting from 1.
 pub fn lay(edit world: World, place: Int) { world.choose(offered(world)[place - 1]) }
 
-pub fn run_until_pause(edit world: World) {
+pub fn run_until_pause(edit world: World) -> ignorable Counts {
   while world.offer is none { world.step(0.05) }
+  counts_of(world)
 }
 
 // Lays each of these at a pause, and waits for the next.

@@ -1,13 +1,8 @@
 import ../rules/growing { are_the_same }
-import ./helpers { findings, lay, played, run_until_pause, settled }
+import ./helpers { Counts, findings, lay, played, run_until_pause, settled }
 import ./places { center_of }
 import ./report { report_of }
 import ./world { World }
-
-fn counts_at_pause(edit world: World) -> (Int, Int) {
-  run_until_pause(edit world)
-  (world.arrivals.size, world.growth.decisions.size)
-}
 
 test "Redo lifts the tiles that grew after Undo, and the floor ends as it did before" {
   set_time_limit(5m)
@@ -19,14 +14,14 @@ test "Redo lifts the tiles that grew after Undo, and the floor ends as it did be
   noted = copy world.growth
   expect findings(edit world).fatal_choice == 6
   world.take_back_from(6)
-  expect counts_at_pause(edit world) == (99, 5)
+  expect run_until_pause(edit world) == Counts(99, 5, 0)
 
   world.toggle_hold()
   world.redo()
   expect report_of(world).headline == "Redoing…"
-  expect counts_at_pause(edit world) == (7, 6) and world.growth.holes.count() == 0
+  expect run_until_pause(edit world) == Counts(7, 6, 0)
   for _ in 0..4 { world.redo() }
-  expect counts_at_pause(edit world) == (11, 10) and world.is_held and not world.can_redo()
+  expect run_until_pause(edit world) == Counts(11, 10, 0) and world.is_held and not world.can_redo()
 
   world.toggle_hold()
   run_until_pause(edit world)
@@ -37,18 +32,18 @@ test "Redo lays forced tiles while growth is held, ends a trace, and is forgotte
   var world = played(:sun, [1, 2, 3])
   world.toggle_hold()
   for _ in 0..3 { world.take_back() }
-  expect counts_at_pause(edit world) == (10, 0)
+  expect run_until_pause(edit world) == Counts(10, 0, 0)
   world.trace_at(world.camera.pixel_of(center_of(world.growth.tiles()[0])))
   expect world.inquiry is not none
   world.redo()
-  expect world.inquiry is none and counts_at_pause(edit world) == (11, 1)
+  expect world.inquiry is none and run_until_pause(edit world) == Counts(11, 1, 0)
   world.redo()
-  expect counts_at_pause(edit world) == (51, 2) and world.can_redo()
+  expect run_until_pause(edit world) == Counts(51, 2, 0) and world.can_redo()
 
   lay(edit world, 1)
   expect not world.can_redo()
   world.redo()
-  expect counts_at_pause(edit world) == (52, 3)
+  expect run_until_pause(edit world) == Counts(52, 3, 0)
 }
 
 // Each press is of Redo if it's true, and else of Take back. Its number is the frames that follow.

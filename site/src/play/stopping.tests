@@ -2,7 +2,9 @@
 import random
 import ../rules/growing { are_the_same }
 import ../rules/seeds { Seed }
-import ./helpers { findings, lay, offered, opened, played, run_for, run_until_pause, settled }
+import ./helpers {
+  Counts, counts_of, findings, lay, offered, opened, played, run_for, run_until_pause, settled,
+}
 import ./places { center_of }
 import ./report { report_of }
 import ./sameness { grown_plainly }
@@ -13,18 +15,12 @@ fn switched_on(take world: World) -> World {
   world
 }
 
-// The tiles that are laid, the choices and the holes.
-fn counts(world: World) -> (Int, Int, Int) {
-  (world.arrivals.size, world.growth.decisions.size, world.growth.holes.count())
-}
-
 fn traces_the_first_hole(world: World) -> Bool {
   world.inquiry?.ancestry.subject is some(:hole(dead)) and dead == world.growth.holes.edges[0]
 }
 
-fn expect_a_stop(edit world: World, at: (Int, Int, Int)) {
-  run_until_pause(edit world)
-  expect counts(world) == at and world.is_held and traces_the_first_hole(world)
+fn expect_a_stop(edit world: World, at: Counts) {
+  expect run_until_pause(edit world) == at and world.is_held and traces_the_first_hole(world)
 }
 
 fn expect_no_stop(edit world: World, until: Int) {
@@ -44,15 +40,14 @@ fn doomed() -> World {
 test "Hidden flaw stops at 55 tiles and is blamed, and then grows to the end without stopping" {
   set_time_limit(5m)
   var world = switched_on(World(:flaw))
-  expect_a_stop(edit world, (55, 0, 1))
+  expect_a_stop(edit world, Counts(55, 0, 1))
   run_for(edit world, 5)
-  expect counts(world) == (55, 0, 1)
+  expect counts_of(world) == Counts(55, 0, 1)
   expect (world.growth.floor.stock.thick, world.growth.floor.stock.thin) == (17_672, 10_930)
   expect report_of(world).verdict == "The seed alone leads to a hole."
 
   world.toggle_hold()
-  run_until_pause(edit world)
-  expect counts(world) == (28_657, 0, 183) and not world.is_held
+  expect run_until_pause(edit world) == Counts(28_657, 0, 183) and not world.is_held
 }
 
 test "growth stops at the same tile at any frame rate, in place of another trace" {
@@ -61,23 +56,22 @@ test "growth stops at the same tile at any frame rate, in place of another trace
   expect world.inquiry is not none
   rate: F32 = each(1, 10, 60, 144)
   while world.offer is none { world.step(1 / rate) }
-  expect_a_stop(edit world, (422, 6, 1))
+  expect_a_stop(edit world, Counts(422, 6, 1))
   expect are_the_same(world.growth, grown_plainly(:lone, world.growth))
 }
 
 test "after an Undo that leaves no hole, the same choice stops it again, laid anew or redone" {
   var world = doomed()
-  expect_a_stop(edit world, (422, 6, 1))
+  expect_a_stop(edit world, Counts(422, 6, 1))
   run_for(edit world, 5)
   expect report_of(world).advice
     == "The lit tiles lead back to the seed and choices 1, 2, 3, 4 and 6."
   world.take_back_from(6)
-  run_until_pause(edit world)
-  expect counts(world) == (165, 5, 0) and world.is_held
+  expect run_until_pause(edit world) == Counts(165, 5, 0) and world.is_held
 
   world.toggle_hold()
   if each(true, false) { lay(edit world, 22) } else { world.redo() }
-  expect_a_stop(edit world, (422, 6, 1))
+  expect_a_stop(edit world, Counts(422, 6, 1))
 }
 
 test "tiles that were laid while held stop it once it's let go, and it ends as it always did" {
@@ -86,31 +80,29 @@ test "tiles that were laid while held stop it once it's let go, and it ends as i
   world.toggle_hold()
   for place in [85, 103, 95, 16, 20] { lay(edit world, place) }
   world.toggle_hold()
-  expect_a_stop(edit world, (316, 5, 1))
+  expect_a_stop(edit world, Counts(316, 5, 1))
   expect findings(edit world).fatal_choice == 2
 
   world.set_stopping(false)
   world.step(0.05)
-  expect_a_stop(edit world, (316, 5, 1))
+  expect_a_stop(edit world, Counts(316, 5, 1))
   world.toggle_hold()
-  run_until_pause(edit world)
-  expect counts(world) == (28_620, 5, 166)
+  expect run_until_pause(edit world) == Counts(28_620, 5, 166)
 }
 
 test "a hole that's made while growth is held is traced, and the next tile by hand ends that" {
   var world = switched_on(settled(:lone))
   world.toggle_hold()
   for place in [7, 3, 2] { lay(edit world, place) }
-  expect counts(world) == (4, 3, 1) and world.is_held and traces_the_first_hole(world)
+  expect counts_of(world) == Counts(4, 3, 1) and world.is_held and traces_the_first_hole(world)
   run_for(edit world, 2)
   expect report_of(world).fatal_choice == 3
 
   // Redoing the choice runs into it again.
   world.take_back()
-  run_until_pause(edit world)
-  expect counts(world) == (3, 2, 0) and world.inquiry is none
+  expect run_until_pause(edit world) == Counts(3, 2, 0) and world.inquiry is none
   world.redo()
-  expect_a_stop(edit world, (4, 3, 1))
+  expect_a_stop(edit world, Counts(4, 3, 1))
   lay(edit world, 1)
   expect world.is_held and world.inquiry is none
 }
@@ -118,9 +110,9 @@ test "a hole that's made while growth is held is traced, and the next tile by ha
 test "holding growth just before the first hole is gilded doesn't hide it" {
   var world = switched_on(World(:flaw))
   while world.arrivals.size < 55 { world.step(0.001) }
-  expect counts(world) == (55, 0, 0)
+  expect counts_of(world) == Counts(55, 0, 0)
   world.toggle_hold()
-  expect_a_stop(edit world, (55, 0, 1))
+  expect_a_stop(edit world, Counts(55, 0, 1))
 }
 
 test "a floor with no hole is never stopped" {
@@ -129,7 +121,9 @@ test "a floor with no hole is never stopped" {
     lay(edit world, place)
     expect_no_stop(edit world, count)
     run_for(edit world, 2)
-    expect counts(world) == (count, place, 0) and not world.is_held and world.inquiry is none
+    expect counts_of(world) == Counts(count, place, 0)
+      and not world.is_held
+      and world.inquiry is none
   }
 }
 
@@ -139,8 +133,9 @@ test "turning it on doesn't stop a floor that has a hole" {
   expect_no_stop(edit world, 501)
   world.set_stopping(true)
   expect_no_stop(edit world, 28_657)
-  run_until_pause(edit world)
-  expect counts(world) == (28_657, 0, 183) and not world.is_held and world.inquiry is none
+  expect run_until_pause(edit world) == Counts(28_657, 0, 183)
+    and not world.is_held
+    and world.inquiry is none
 }
 
 test "a choice that was made after the first hole is reopened without a stop" {
@@ -156,7 +151,7 @@ test "a choice that was made after the first hole is reopened without a stop" {
 
 test "Redo goes through the first hole without a stop, on its way to a later choice" {
   var world = doomed()
-  expect_a_stop(edit world, (422, 6, 1))
+  expect_a_stop(edit world, Counts(422, 6, 1))
   world.toggle_hold()
   while world.arrivals.size < 600 { world.step(0.05) }
   world.toggle_hold()
@@ -172,7 +167,7 @@ test "Redo goes through the first hole without a stop, on its way to a later cho
 
 test "a floor that was let go past its first hole reopens past it, until that's taken back" {
   var world = doomed()
-  expect_a_stop(edit world, (422, 6, 1))
+  expect_a_stop(edit world, Counts(422, 6, 1))
   var held = switched_on(World.open(world.recipe()))
   run_for(edit held, 5)
   expect are_the_same(held.growth, world.growth) and held.is_held and held.inquiry is none
@@ -182,14 +177,14 @@ test "a floor that was let go past its first hole reopens past it, until that's 
   expect_no_stop(edit reopened, 600)
   reopened.take_back()
   reopened.redo()
-  expect_a_stop(edit reopened, (422, 6, 1))
+  expect_a_stop(edit reopened, Counts(422, 6, 1))
 }
 
 test "a floor that reopens with no hole stops at the one that a new choice leads to" {
   var world = switched_on(opened(played(:lone, [1, 9, 8, 52, 53]).recipe()))
   run_until_pause(edit world)
   lay(edit world, 22)
-  expect_a_stop(edit world, (422, 6, 1))
+  expect_a_stop(edit world, Counts(422, 6, 1))
 }
 
 test "whatever a person does, it stops at just the first holes, and the floor is the same" (
@@ -296,7 +291,7 @@ test "a reload at any moment never changes whether a floor stops for its first h
 
 test "a hole that Redo and Take back would pass together isn't stopped at after a reload either" {
   var world = doomed()
-  expect_a_stop(edit world, (422, 6, 1))
+  expect_a_stop(edit world, Counts(422, 6, 1))
   world.toggle_hold()
   while world.arrivals.size < 600 { world.step(0.05) }
   world.toggle_hold()

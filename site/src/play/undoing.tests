@@ -3,16 +3,11 @@ import random
 import shading { Vec2 }
 import ../rules/growth { Growth }
 import ../rules/seeds { Seed }
-import ./helpers { findings, lay, lay_by_hand, offered, run_for, run_until_pause, settled, tap_on }
+import ./helpers {
+  Counts, findings, lay, lay_by_hand, offered, run_for, run_until_pause, settled, tap_on,
+}
 import ./report { report_of }
 import ./world { World }
-
-// The panel's counts of tiles, choices and holes, at the pause that follows.
-fn counts_after_undo(edit world: World, number: Int) -> (Int, Int, Int) {
-  world.take_back_from(number)
-  run_until_pause(edit world)
-  (world.arrivals.size, world.growth.decisions.size, world.growth.holes.count())
-}
 
 data Case { seed: Seed, places: List<Int>, sources: Text, fatal: Int, laid: Int }
 
@@ -48,7 +43,8 @@ test "Undo goes back to the first choice that made a hole certain, named by the 
   report = findings(edit world)
   expect report.advice.ends_with("{case.sources}.") and report.fatal_choice == case.fatal
   expect report.verdict == "Choice {case.fatal} was the first to make a hole certain."
-  expect counts_after_undo(edit world, case.fatal) == (case.laid, case.fatal - 1, 0)
+  world.take_back_from(case.fatal)
+  expect run_until_pause(edit world) == Counts(case.laid, case.fatal - 1, 0)
 }
 
 test "a choice isn't offered for undoing if the seed alone leads to a hole" {
@@ -88,7 +84,8 @@ test "a floor that's undone and goes wrong in another way gets another answer" {
   for case in cases[1..] {
     lay_by_hand(edit world, case.places)
     expect findings(edit world).fatal_choice == case.fatal
-    expect counts_after_undo(edit world, 1) == (300, 0, 0)
+    world.take_back_from(1)
+    expect run_until_pause(edit world) == Counts(300, 0, 0)
   }
 }
 
@@ -114,7 +111,8 @@ test "on a full floor, the search takes many frames, says so, and changes nothin
   expect report_of(world).fatal_choice == 6
   expect world.growth.tiles() == full.tiles() and world.growth.floor.stock == full.floor.stock
   expect world.growth.holes.edges == full.holes.edges
-  expect counts_after_undo(edit world, 6) == (165, 5, 0)
+  world.take_back_from(6)
+  expect run_until_pause(edit world) == Counts(165, 5, 0)
 }
 
 // Left to grow with no further choices, the floor has a hole or comes to one.
