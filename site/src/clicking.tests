@@ -5,7 +5,7 @@ import ./looking { click_at, spot_inside, twin_of }
 import ./play/camera { Camera }
 import ./play/helpers { Counts }
 import ./play/places { center_of }
-import ./playing { open_page }
+import ./playing { click_in_place, open_page }
 import ./reading { counts, stock }
 import ./rules/seeds { Seed }
 
@@ -26,8 +26,7 @@ fn open_settled(seed: Seed) -> BrowserTab {
 
 fn click(tab: BrowserTab, x: F64, y: F64) {
   tab.point_at(css("canvas"), x, y)
-  tab.pointer_down()
-  tab.pointer_up()
+  click_in_place(tab)
 }
 
 fn headline(tab: BrowserTab) -> Text { tab.texts(css("h2"))[0] }
@@ -178,8 +177,7 @@ test "however the pointer came to be on a choice, it previews what a click then 
 
   wait(6s)
   expect is_previewing(tab) and counts(tab).laid == 10
-  tab.pointer_down()
-  tab.pointer_up()
+  click_in_place(tab)
   expect stock(tab) == (17_706, 10_940)
 }
 

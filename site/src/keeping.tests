@@ -1,8 +1,8 @@
 // What outlasts a reload.
 import json
 import test_tabs { css, wait }
-import ./play/helpers { Counts, played }
-import ./playing { lay_by_keys, make_the_sun_floor, open_page }
+import ./play/helpers { Counts, code_of, played }
+import ./playing { lay_by_keys, link_to, make_the_sun_floor, open_page }
 import ./reading { at_pause, counts, earlier_floors, is_held, notices, stock }
 import ./rules/lattice { origin }
 import ./rules/recipe { Choice, Recipe }
@@ -64,7 +64,7 @@ test "if the browser won't save, the panel says so and play goes on" {
 test "if what was saved can't be read, the panel says so and play goes on" {
   set_time_limit(5m)
   overlapping = Choice { count: 10, tile: Tile(:thin, origin, 0) }
-  forged = Keepsake { recipe: Recipe(:sun, [overlapping], none), look: :bars }.code()
+  forged = code_of(Recipe(:sun, [overlapping], none))
   tab = open_page()
   tab.store(:local, "floors", each("\{", json.encode(Stored { latest: each("torn", forged) })))
   tab.reload()
@@ -118,12 +118,12 @@ test "a floor that two tabs have is listed with the hold and glaze that were cha
 
 test "a link that opens late lists the floor that was played meanwhile above its own older one" {
   set_time_limit(5m)
-  code = Keepsake { recipe: played(:sun, [1, 2, 3]).recipe(), look: :bars }.code()
+  link = link_to(played(:sun, [1, 2, 3]).recipe(), look: :bars)
   first = open_page()
   at_pause(first)
   first.press("h")
   lay_by_keys(first, 1)
-  second = open_page(address: "/#{code}")
+  second = open_page(address: link)
   second.hide()
   for _ in 0..2 { lay_by_keys(first, 1) }
   second.show()

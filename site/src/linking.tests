@@ -1,15 +1,12 @@
 // Copying a link, and opening one.
 import test_tabs { BrowserTab, css, wait }
 import ./copying { Copier }
-import ./keep/keepsake { Keepsake }
 import ./play/helpers { Counts, played }
-import ./playing { lay_by_keys, open_page }
+import ./playing { lay_by_keys, link_to, open_page }
 import ./reading { at_pause, counts, earlier_floors, notices, stock, wait_until_past }
 import ./rules/recipe { Choice, Recipe }
 
 with test_tabs
-
-fn link_to(recipe: Recipe) -> Text { "/#{Keepsake { recipe, look: :porcelain }.code()}" }
 
 fn sun_floor() -> Recipe { played(:sun, [1, 2, 3]).recipe() }
 
@@ -115,8 +112,7 @@ test "if copying is refused, the page shows the address" with Copier = RefusingC
   box = tab.bounding_box(css("textarea"))
   expect box.x >= 0.0 and box.x + box.width <= 360.0
   expect tab.is_focused(css("textarea"))
-  code = Keepsake { recipe: Recipe(:flower, [], none), look: :by_choice }.code()
-  expect tab.value(css("textarea")).ends_with("/#{code}")
+  expect tab.value(css("textarea")).ends_with(link_to(Recipe(:flower, [], none), look: :by_choice))
   tab.press("escape")
   expect tab.count(css("textarea")) == 0
 }

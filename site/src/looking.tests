@@ -5,6 +5,7 @@ import ./play/camera { Camera }
 import ./play/helpers { offered, run_for }
 import ./play/places { center_of, middle_of, place_of, step_of }
 import ./play/world { World }
+import ./playing { click_in_place }
 import ./rules/lattice { Edge }
 import ./rules/seeds { Seed }
 import ./rules/tile { Tile }
@@ -62,8 +63,7 @@ pub fn point_at(tab: BrowserTab, camera: Camera, place: Vec2) {
 
 pub fn click_at(tab: BrowserTab, camera: Camera, place: Vec2) {
   point_at(tab, camera, place)
-  tab.pointer_down()
-  tab.pointer_up()
+  click_in_place(tab)
 }
 
 // The thick choice that's farthest to the right, where no text covers it.

@@ -1,15 +1,12 @@
 // Where the controls are, and what a second click lands on.
 import test_tabs { BoundingBox, BrowserTab, becomes_true, css, role, wait }
 import ./play/helpers { Counts }
-import ./playing { lay_by_keys, open_at_the_stop, open_held_flower, open_page, switch, windows }
+import ./playing {
+  click_in_place, lay_by_keys, open_at_the_stop, open_held_flower, open_page, switch, windows,
+}
 import ./reading { at_pause, counts, earlier_floors, is_held, is_traced, notices }
 
 with test_tabs
-
-fn click_in_place(tab: BrowserTab) {
-  tab.pointer_down()
-  tab.pointer_up()
-}
 
 // The pointer goes to the target's middle, and stays there.
 fn click_twice(tab: BrowserTab, target: Str, gap: Duration) {

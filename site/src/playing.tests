@@ -1,8 +1,9 @@
 // Helpers for tests that open the page and play on it.
 import test_tabs { BrowserTab, becomes_true, css, open_blank_tab, wait }
-import ./keep/keepsake { Keepsake }
-import ./play/helpers { Counts, lay, settled }
+import ./paint/glazes { Look }
+import ./play/helpers { Counts, code_of, lay, settled }
 import ./reading { at_pause, expect_a_stop }
+import ./rules/recipe { Recipe }
 
 pub const switch = "Stop at first hole"
 
@@ -21,6 +22,16 @@ pub fn open_page(address: Str = "/", browser: Str = "tab", has_touch: Bool = fal
   tab.set_frame_rate(10)
   tab.set_gpu_drawing(false)
   tab
+}
+
+pub fn link_to(recipe: Recipe, look: Look = :porcelain) -> Text {
+  "/#{code_of(recipe, look: look)}"
+}
+
+// Clicks without moving the pointer.
+pub fn click_in_place(tab: BrowserTab) {
+  tab.pointer_down()
+  tab.pointer_up()
 }
 
 // Lays the glowing tile that N comes to at this press, when nothing was aimed at before.
@@ -57,8 +68,7 @@ pub fn open_held_flower(places: [Int], has_touch: Bool = false) -> BrowserTab {
   var world = settled(:flower)
   world.toggle_hold()
   for place in places { lay(edit world, place) }
-  code = Keepsake { recipe: world.recipe(), look: :by_choice }.code()
-  tab = open_page(address: "/#{code}", has_touch: has_touch)
+  tab = open_page(address: link_to(world.recipe(), look: :by_choice), has_touch: has_touch)
   at_pause(tab)
   tab
 }

@@ -1,8 +1,7 @@
 // The switch Stop at first hole.
 import test_tabs { BrowserTab, becomes_true, css, wait }
-import ./keep/keepsake { Keepsake }
-import ./play/helpers { Counts, played }
-import ./playing { lay_by_keys, open_at_the_stop, open_page, switch }
+import ./play/helpers { Counts, code_of, played }
+import ./playing { lay_by_keys, link_to, open_at_the_stop, open_page, switch }
 import ./reading {
   at_pause, counts, earlier_floors, expect_a_stop, is_held, is_traced, notices, stock,
   wait_until_past,
@@ -203,7 +202,7 @@ test "another tab doesn't make a reload lose the stop, whichever floor it has" {
 test "a link's floor grows on past its first hole, as it did for whoever sent it" {
   set_time_limit(5m)
   tab = open_switched_on("Sun")
-  tab.visit("/#{Keepsake { recipe: Recipe(:flaw, [], none), look: :bars }.code()}")
+  tab.visit(link_to(Recipe(:flaw, [], none), look: :bars))
   if each(false, true) {
     wait(500ms)
     tab.reload()
@@ -227,7 +226,7 @@ test "a later visit, in a new tab, stops just a floor that had yet to meet a hol
 
 test "a floor that an older page saved still stops, if that page was waiting for its first hole" {
   set_time_limit(5m)
-  code = Keepsake { recipe: Recipe(:flaw, [], none), look: :bars }.code()
+  code = code_of(Recipe(:flaw, [], none))
   was_waiting = each(true, false)
   awaiting = if was_waiting { "\"{code}\"" } else { "null" }
   tab = open_page()
@@ -242,10 +241,7 @@ test "a floor that an older page saved still stops, if that page was waiting for
 
 test "floors that were saved before there was a switch open with it off, and outlast a flip" {
   set_time_limit(5m)
-  [latest, earlier] = [[1], [1, 2]].map(places => {
-    Keepsake { recipe: played(:sun, places).recipe(), look: :bars }.code()
-  }) else panic("there should be two")
-
+  (latest, earlier) = (code_of(played(:sun, [1]).recipe()), code_of(played(:sun, [1, 2]).recipe()))
   tab = open_page()
   tab.store(:local, "floors", "\{\"latest\":\"{latest}\",\"earlier\":[\"{earlier}\"]}")
   tab.reload()

@@ -1,3 +1,5 @@
+import ../keep/keepsake { Keepsake }
+import ../paint/glazes { Look }
 import ../rules/growing { wrong_turn }
 import ../rules/recipe { Recipe }
 import ../rules/seeds { Seed }
@@ -59,6 +61,8 @@ pub fn played(seed: Seed, places: [Int]) -> World {
 
   world
 }
+
+pub fn code_of(recipe: Recipe, look: Look = :bars) -> Text { Keepsake { recipe, look }.code() }
 
 // The world that a recipe opens, once it has finished opening or been refused.
 pub fn opened(recipe: Recipe) -> World {

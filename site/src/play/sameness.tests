@@ -4,7 +4,7 @@ import ../keep/keepsake { Keepsake }
 import ../rules/growing { are_the_same }
 import ../rules/growth { Growth }
 import ../rules/seeds { Seed }
-import ./helpers { findings, lay, offered, opened, played, run_until_pause }
+import ./helpers { code_of, findings, lay, offered, opened, played, run_until_pause }
 import ./world { World }
 
 // The floor that the same choices grow if nothing is ever held or taken back. Before each choice,
@@ -64,7 +64,7 @@ test "a full floor with holes is the same when it's reopened, or its last choice
   var world = played(:lone, [1, 9, 8, 52, 53, 22])
   noted = copy world.growth
   expect noted.floor.stock.is_spent() and noted.holes.count() == 79
-  code = Keepsake { recipe: world.recipe(), look: :bars }.code()
+  code = code_of(world.recipe())
   var reopened = opened(Keepsake.from_code(code)?.recipe else panic("the code was refused"))
   expect_the_same_full_floor(edit reopened, noted)
   for is_redone in [true, false] {
