@@ -1,6 +1,6 @@
 // Where the controls are, and what a second click lands on.
 import test_tabs { BoundingBox, BrowserTab, becomes_true, css, role, wait }
-import ./play/helpers { Counts }
+import ./play/helpers { Counts, doomed_flower }
 import ./playing {
   click_in_place, lay_by_keys, open_at_the_stop, open_held_flower, open_page, switch, windows,
 }
@@ -67,7 +67,7 @@ fn expect_the_same_places(tab: BrowserTab, edit places: Places) {
 
 test "in any window, each control has a place of its own, whatever the panel says" {
   set_time_limit(10m)
-  tab = open_held_flower([85, 103, 95, 16, 20], has_touch: each(false, true))
+  tab = open_held_flower(doomed_flower, has_touch: each(false, true))
   var places: Places = Map()
   expect_the_same_places(tab, edit places)
 
@@ -92,7 +92,7 @@ test "in any window, each control has a place of its own, whatever the panel say
 // Pointing at something scrolls it into view, and fails if anything else is in the way.
 test "in the tightest windows, every control and the panel's first and last words can be reached" {
   set_time_limit(10m)
-  tab = open_held_flower([85, 103, 95, 16, 20], has_touch: true)
+  tab = open_held_flower(doomed_flower, has_touch: true)
   tab.click(switch)
   tab.set_storage_full(true)
   tab.press("h")

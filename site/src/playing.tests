@@ -1,7 +1,7 @@
 // Helpers for tests that open the page and play on it.
 import test_tabs { BrowserTab, becomes_true, css, open_blank_tab, wait }
 import ./paint/glazes { Look }
-import ./play/helpers { Counts, code_of, lay, settled }
+import ./play/helpers { Counts, code_of, doomed_flower, lay, settled, ten_by_hand }
 import ./reading { at_pause, expect_a_stop }
 import ./rules/recipe { Recipe }
 
@@ -42,24 +42,27 @@ pub fn lay_by_keys(tab: BrowserTab, presses: Int) {
   wait(200ms)
 }
 
-// One tile with ten more laid by hand, and growth still held. The sixth makes a hole certain.
+pub fn lay_at_pauses(tab: BrowserTab, places: [Int]) {
+  for place in places {
+    at_pause(tab)
+    lay_by_keys(tab, place)
+  }
+}
+
+// One tile with ten more laid by hand, and growth still held.
 pub fn open_with_ten_choices() -> BrowserTab {
   tab = open_page()
   tab.type("Seed", "One tile")
   wait(3s)
   tab.press("h")
-  for presses in [4, 9, 10, 8, 13, 6, 14, 2, 13, 17] { lay_by_keys(tab, presses) }
+  for presses in ten_by_hand { lay_by_keys(tab, presses) }
   tab
 }
 
 // The Sun with its first, second and third glowing tiles laid, each at a pause.
 pub fn make_the_sun_floor(tab: BrowserTab) {
   tab.type("Seed", "Sun")
-  for presses in 1..=3 {
-    at_pause(tab)
-    lay_by_keys(tab, presses)
-  }
-
+  lay_at_pauses(tab, [1, 2, 3])
   expect at_pause(tab) == Counts(447, 3, 0)
 }
 
@@ -75,7 +78,7 @@ pub fn open_held_flower(places: [Int], has_touch: Bool = false) -> BrowserTab {
 
 // Growth is held at the Flower's first hole, and the trace offers Undo from choice 2.
 pub fn open_at_the_stop(width: Int, height: Int) -> BrowserTab {
-  tab = open_held_flower([85, 103, 95, 16, 20])
+  tab = open_held_flower(doomed_flower)
   tab.resize(width, height)
   tab.click(switch)
   tab.press("h")

@@ -2,7 +2,7 @@
 import shading { Vec2, vec2 }
 import test_tabs { BoundingBox, BrowserTab, becomes_true, css, wait }
 import ./play/camera { Camera }
-import ./play/helpers { Counts, lay_by_hand, run_for, settled }
+import ./play/helpers { Counts, doomed_flower, lay_by_hand, run_for, settled }
 import ./play/places { center_of, middle_of }
 import ./playing { open_held_flower, switch, windows }
 import ./reading { expect_a_stop }
@@ -56,7 +56,7 @@ test "on a phone, the hole that growth stops for is in sight, with its pins and 
 
 test "in any window, the panel keeps out of the part that the camera counts on" {
   set_time_limit(10m)
-  tab = open_held_flower([85, 103, 95, 16, 20], has_touch: each(true, false))
+  tab = open_held_flower(doomed_flower, has_touch: each(true, false))
   tab.click(switch)
   tab.set_storage_full(true)
   tab.press("h")

@@ -46,7 +46,7 @@ fn zoom(tab: BrowserTab, edit camera: Camera, key: Str, times: Int) {
 }
 
 // What the panel says, and where the pins are.
-fn findings(tab: BrowserTab) -> (List<Text>, List<BoundingBox>) {
+fn words_and_pins(tab: BrowserTab) -> (List<Text>, List<BoundingBox>) {
   wait(500ms)
   (tab.texts(css(".report")), tab.bounding_boxes(css(".pin")))
 }
@@ -78,10 +78,10 @@ test "keys alone can trace every hole, and tiles of each kind, just as a click d
     zoom(tab, edit camera, "=", 3)
     steer_to(tab, edit camera, spot)
     tab.press("enter")
-    by_keys = findings(tab)
+    by_keys = words_and_pins(tab)
     tab.press("escape")
     click_at(tab, camera, camera.place_under(crosshair))
-    expect findings(tab) == by_keys
+    expect words_and_pins(tab) == by_keys
     expect (tab.texts(css("h2")) == ["No tile fits here."]) == not spots[..4].has(spot)
     tab.press("escape")
   }

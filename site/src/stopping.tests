@@ -1,7 +1,7 @@
 // The switch Stop at first hole.
 import test_tabs { BrowserTab, becomes_true, css, wait }
-import ./play/helpers { Counts, code_of, played }
-import ./playing { lay_by_keys, link_to, open_at_the_stop, open_page, switch }
+import ./play/helpers { Counts, code_of, doomed_flower, doomed_one_tile, played }
+import ./playing { lay_at_pauses, lay_by_keys, link_to, open_at_the_stop, open_page, switch }
 import ./reading {
   at_pause, counts, earlier_floors, expect_a_stop, is_held, is_traced, notices, stock,
   wait_until_past,
@@ -41,14 +41,10 @@ test "the switch outlasts a reload, stops Hidden flaw at its first hole, and doe
 test "a fatal choice stops at the same tile at either frame rate, and again after it's undone" {
   set_time_limit(10m)
   tab = open_switched_on("One tile")
-  for presses in [1, 9, 8, 52, 53] {
-    at_pause(tab)
-    lay_by_keys(tab, presses)
-  }
-
+  lay_at_pauses(tab, doomed_one_tile[..5])
   at_pause(tab)
   tab.set_frame_rate(each(10, 60))
-  lay_by_keys(tab, 22)
+  lay_by_keys(tab, doomed_one_tile[5])
   expect_a_stop(tab, Counts(422, 6, 1))
   expect becomes_true(10s, () => tab.is_visible("Undo from choice 6"))
   expect tab.is_visible("The lit tiles lead back to the seed and choices 1, 2, 3, 4 and 6.")
@@ -57,7 +53,7 @@ test "a fatal choice stops at the same tile at either frame rate, and again afte
   expect counts(tab) == Counts(165, 5, 0) and is_held(tab) and not is_traced(tab)
 
   tab.click("Hold growth")
-  lay_by_keys(tab, 22)
+  lay_by_keys(tab, doomed_one_tile[5])
   expect_a_stop(tab, Counts(422, 6, 1))
 }
 
@@ -66,7 +62,7 @@ test "flipping the switch leaves the hold and the trace as they are" {
   tab = open_switched_on("Flower")
   at_pause(tab)
   tab.press("h")
-  for presses in [85, 103, 95, 16, 20] { lay_by_keys(tab, presses) }
+  for presses in doomed_flower { lay_by_keys(tab, presses) }
   tab.press("h")
   expect_a_stop(tab, Counts(316, 5, 1))
   expect becomes_true(10s, () => tab.is_visible("Undo from choice 2"))
@@ -157,11 +153,7 @@ test "turning it on after a reload stops a floor that has never had a hole" {
   set_time_limit(10m)
   tab = open_page()
   tab.type("Seed", "One tile")
-  for presses in [1, 9, 8, 52, 53, 22] {
-    at_pause(tab)
-    lay_by_keys(tab, presses)
-  }
-
+  lay_at_pauses(tab, doomed_one_tile)
   tab.reload()
   wait(1s)
   expect counts(tab) is Counts { choices: 6, holes: 0, .. }

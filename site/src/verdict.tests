@@ -1,6 +1,6 @@
 // What the page shows of where a floor went wrong.
 import test_tabs { BoundingBox, BrowserTab, becomes_true, css, wait }
-import ./play/helpers { Counts }
+import ./play/helpers { Counts, doomed_flower, doomed_one_tile }
 import ./playing { lay_by_keys, open_page, open_with_ten_choices }
 import ./reading { at_pause, counts, stock, wait_until_past }
 
@@ -51,7 +51,7 @@ test "on a full floor, the panel is still looking for a while, and the floor can
   set_time_limit(10m)
   tab = open_page()
   tab.type("Seed", "One tile")
-  for presses in [1, 9, 8, 52, 53, 22] {
+  for presses in doomed_one_tile {
     expect becomes_true(10s, () => not tab.is_disabled("Random pick"))
     lay_by_keys(tab, presses)
   }
@@ -80,7 +80,7 @@ test "with a large floor all in view, no pin covers another, and each has a line
   tab = open_page()
   at_pause(tab)
   tab.press("h")
-  for presses in [85, 103, 95, 16, 20] { lay_by_keys(tab, presses) }
+  for presses in doomed_flower { lay_by_keys(tab, presses) }
   tab.press("h")
   wait_until_past(tab, 25_000, limit: 2m)
   tab.press("t")

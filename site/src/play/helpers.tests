@@ -8,6 +8,19 @@ import ./places { center_of }
 import ./report { Report, report_of }
 import ./world { World }
 
+// Each of these games lists the places of its tiles among those that glow, counting from 1.
+
+// These are laid by hand at the Flower's first pause. The second is fatal, and the first hole comes
+// at 316 tiles.
+pub const doomed_flower: List<Int> = [85, 103, 95, 16, 20]
+
+// Each of these is laid at a pause, from One tile. The last is fatal, and the first hole comes at
+// 422 tiles.
+pub const doomed_one_tile: List<Int> = [1, 9, 8, 52, 53, 22]
+
+// These are laid by hand beside One tile. The sixth is fatal, though the trace doesn't reach it.
+pub const ten_by_hand: List<Int> = [4, 9, 10, 8, 13, 6, 14, 2, 13, 17]
+
 // The first three numbers on the panel.
 pub data Counts { laid: Int, choices: Int, holes: Int }
 

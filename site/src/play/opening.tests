@@ -5,7 +5,7 @@ import ../rules/lattice { Point }
 import ../rules/recipe { Choice, Recipe }
 import ../rules/seeds { Seed }
 import ../rules/tile { Tile }
-import ./helpers { offered, opened, played, run_until_pause, tap_on }
+import ./helpers { doomed_one_tile, offered, opened, played, run_until_pause, tap_on }
 import ./report { report_of }
 import ./world { World }
 
@@ -38,7 +38,7 @@ test "a floor that's being taken back is kept as it will be" {
 
 test "a full floor opens within two seconds, over many frames" {
   set_time_limit(5m)
-  var full = played(:lone, [1, 9, 8, 52, 53, 22])
+  var full = played(:lone, doomed_one_tile)
   full.toggle_hold()
   var world = World.open(full.recipe()), frames = 0
   while world.is_opening() {

@@ -1,5 +1,5 @@
 import ../rules/growing { are_the_same }
-import ./helpers { Counts, findings, lay, played, run_until_pause, settled }
+import ./helpers { Counts, findings, lay, played, run_until_pause, settled, ten_by_hand }
 import ./places { center_of }
 import ./report { report_of }
 import ./world { World }
@@ -8,7 +8,7 @@ test "Redo lifts the tiles that grew after Undo, and the floor ends as it did be
   set_time_limit(5m)
   var world = settled(:lone)
   world.toggle_hold()
-  for place in [4, 9, 10, 8, 13, 6, 14, 2, 13, 17] { lay(edit world, place) }
+  for place in ten_by_hand { lay(edit world, place) }
   world.toggle_hold()
   run_until_pause(edit world)
   noted = copy world.growth

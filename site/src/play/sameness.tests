@@ -4,7 +4,9 @@ import ../keep/keepsake { Keepsake }
 import ../rules/growing { are_the_same }
 import ../rules/growth { Growth }
 import ../rules/seeds { Seed }
-import ./helpers { code_of, findings, lay, offered, opened, played, run_until_pause }
+import ./helpers {
+  code_of, doomed_one_tile, findings, lay, offered, opened, played, run_until_pause,
+}
 import ./world { World }
 
 // The floor that the same choices grow if nothing is ever held or taken back. Before each choice,
@@ -61,7 +63,7 @@ fn expect_the_same_full_floor(edit world: World, noted: Growth) {
 
 test "a full floor with holes is the same when it's reopened, or its last choice is made again" {
   set_time_limit(5m)
-  var world = played(:lone, [1, 9, 8, 52, 53, 22])
+  var world = played(:lone, doomed_one_tile)
   noted = copy world.growth
   expect noted.floor.stock.is_spent() and noted.holes.count() == 79
   code = code_of(world.recipe())
@@ -70,7 +72,7 @@ test "a full floor with holes is the same when it's reopened, or its last choice
   for is_redone in [true, false] {
     world.take_back()
     run_until_pause(edit world)
-    if is_redone { world.redo() } else { lay(edit world, 22) }
+    if is_redone { world.redo() } else { lay(edit world, doomed_one_tile[5]) }
     expect_the_same_full_floor(edit world, noted)
   }
 }

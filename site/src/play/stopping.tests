@@ -3,7 +3,8 @@ import random
 import ../rules/growing { are_the_same }
 import ../rules/seeds { Seed }
 import ./helpers {
-  Counts, counts_of, findings, lay, offered, opened, played, run_for, run_until_pause, settled,
+  Counts, counts_of, doomed_flower, doomed_one_tile, findings, lay, offered, opened, played,
+  run_for, run_until_pause, settled,
 }
 import ./places { center_of }
 import ./report { report_of }
@@ -32,8 +33,8 @@ fn expect_no_stop(edit world: World, until: Int) {
 
 // One tile, just after the sixth choice, which leads to a hole at 422 tiles.
 fn doomed() -> World {
-  var world = switched_on(played(:lone, [1, 9, 8, 52, 53]))
-  lay(edit world, 22)
+  var world = switched_on(played(:lone, doomed_one_tile[..5]))
+  lay(edit world, doomed_one_tile[5])
   world
 }
 
@@ -70,7 +71,7 @@ test "after an Undo that leaves no hole, the same choice stops it again, laid an
   expect run_until_pause(edit world) == Counts(165, 5, 0) and world.is_held
 
   world.toggle_hold()
-  if each(true, false) { lay(edit world, 22) } else { world.redo() }
+  if each(true, false) { lay(edit world, doomed_one_tile[5]) } else { world.redo() }
   expect_a_stop(edit world, Counts(422, 6, 1))
 }
 
@@ -78,7 +79,7 @@ test "tiles that were laid while held stop it once it's let go, and it ends as i
   set_time_limit(5m)
   var world = switched_on(settled(:flower))
   world.toggle_hold()
-  for place in [85, 103, 95, 16, 20] { lay(edit world, place) }
+  for place in doomed_flower { lay(edit world, place) }
   world.toggle_hold()
   expect_a_stop(edit world, Counts(316, 5, 1))
   expect findings(edit world).fatal_choice == 2
@@ -181,9 +182,9 @@ test "a floor that was let go past its first hole reopens past it, until that's 
 }
 
 test "a floor that reopens with no hole stops at the one that a new choice leads to" {
-  var world = switched_on(opened(played(:lone, [1, 9, 8, 52, 53]).recipe()))
+  var world = switched_on(opened(played(:lone, doomed_one_tile[..5]).recipe()))
   run_until_pause(edit world)
-  lay(edit world, 22)
+  lay(edit world, doomed_one_tile[5])
   expect_a_stop(edit world, Counts(422, 6, 1))
 }
 

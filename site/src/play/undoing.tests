@@ -4,7 +4,8 @@ import shading { Vec2 }
 import ../rules/growth { Growth }
 import ../rules/seeds { Seed }
 import ./helpers {
-  Counts, findings, lay, lay_by_hand, offered, run_for, run_until_pause, settled, tap_on,
+  Counts, doomed_flower, doomed_one_tile, findings, lay, lay_by_hand, offered, run_for,
+  run_until_pause, settled, tap_on, ten_by_hand,
 }
 import ./report { report_of }
 import ./world { World }
@@ -12,20 +13,8 @@ import ./world { World }
 data Case { seed: Seed, places: List<Int>, sources: Text, fatal: Int, laid: Int }
 
 const cases: List<Case> = [
-  Case {
-    seed: :lone,
-    places: [4, 9, 10, 8, 13, 6, 14, 2, 13, 17],
-    sources: "choices 3, 7 and 10",
-    fatal: 6,
-    laid: 99,
-  },
-  Case {
-    seed: :flower,
-    places: [85, 103, 95, 16, 20],
-    sources: "choices 4 and 5",
-    fatal: 2,
-    laid: 1240,
-  },
+  Case { seed: :lone, places: ten_by_hand, sources: "choices 3, 7 and 10", fatal: 6, laid: 99 },
+  Case { seed: :flower, places: doomed_flower, sources: "choices 4 and 5", fatal: 2, laid: 1240 },
   Case {
     seed: :flower,
     places: [99, 33, 31, 12, 42],
@@ -58,7 +47,7 @@ test "a choice isn't offered for undoing if the seed alone leads to a hole" {
 test "every hole gives the same answer, and a tile gives none" {
   set_time_limit(5m)
   var world = settled(:flower)
-  lay_by_hand(edit world, cases[1].places)
+  lay_by_hand(edit world, doomed_flower)
   run_for(edit world, 3)
   world.toggle_hold()
   run_for(edit world, 2)
@@ -92,7 +81,7 @@ test "a floor that's undone and goes wrong in another way gets another answer" {
 test "on a full floor, the search takes many frames, says so, and changes nothing" {
   set_time_limit(5m)
   var world = settled(:lone)
-  for place in [1, 9, 8, 52, 53, 22] {
+  for place in doomed_one_tile {
     lay(edit world, place)
     run_until_pause(edit world)
   }

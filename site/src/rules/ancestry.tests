@@ -1,5 +1,5 @@
 import ./floor { Floor }
-import ./growing { after_choosing, flawed_pauses, paused_with_holes, played, wrong_turn }
+import ./growing { after_choosing, flawed_pauses, grown_at_random, paused_with_holes, wrong_turn }
 
 fn traced(growth: Growth, subject: Subject) -> Ancestry {
   var ancestry = Ancestry(growth, subject)
@@ -27,8 +27,8 @@ fn expect_made_again(growth: Growth, dead: DeadEdge) {
   expect floor.patch.is_open(dead.edge) and floor.fits_on(dead.edge).is_empty()
 }
 
-test "what a hole is traced to is enough to make it again" (seed: u16, pick: u8) {
-  growth = played(seed, 16, 120)
+test "what a hole is traced to is enough to make it again" (luck: u16, pick: u8) {
+  growth = grown_at_random(luck, 16, 120)
   if growth.holes.count() == 0 { return }
   expect_made_again(growth, growth.holes.edges[Int(pick) % growth.holes.edges.size])
 }

@@ -1,5 +1,5 @@
 import ./growing {
-  after_choosing, are_the_same, flawed_pauses, grow, paused_with_holes, played, wrong_turn,
+  after_choosing, are_the_same, flawed_pauses, grow, grown_at_random, paused_with_holes, wrong_turn,
 }
 import ./lattice { Point, origin }
 import ./pentagrid
@@ -89,12 +89,12 @@ fn expect_rewinds_to(before: Growth, count: Size, most: Int) {
   expect_nothing_overlooked(growth)
 }
 
-test "each open edge is dead, a choice or still waiting" (seed: u16, by_hand: HandLaid) {
-  expect_nothing_overlooked(played(seed, by_hand, 120))
+test "each open edge is dead, a choice or still waiting" (luck: u16, by_hand: HandLaid) {
+  expect_nothing_overlooked(grown_at_random(luck, by_hand, 120))
 }
 
-test "that's still so after rewinding to any point" (seed: u16, by_hand: HandLaid, keep: u8) {
-  before = played(seed, by_hand, 120)
+test "that's still so after rewinding to any point" (luck: u16, by_hand: HandLaid, keep: u8) {
+  before = grown_at_random(luck, by_hand, 120)
   expect_rewinds_to(before, 1 + Int(keep) % before.tiles().size, 120)
 }
 
@@ -136,12 +136,12 @@ test "a fair-looking choice can leave holes, and taking it back restores the flo
 }
 
 test "a floor that's rewound, with a detour or without, grows again just as it did" (
-  seed: u16,
+  luck: u16,
   by_hand: HandLaid,
   keep: u8,
   has_detour: Bool,
 ) {
-  before = played(seed, by_hand, 120)
+  before = grown_at_random(luck, by_hand, 120)
   last_choice = Int(before.decisions.last() else 0)
   count = last_choice + 1 + Int(keep) % (before.tiles().size - last_choice)
   var straight = copy before
