@@ -1,14 +1,14 @@
 import shading { vec2 }
-import test_tabs { css, open_tab, role, wait }
+import test_tabs { becomes_true, css, open_tab, role, wait }
 import extra/gestures
 import ./looking {
   brightness, click_at, color_at, draw, is_gold, is_lapis, is_shade_of, is_sky, is_slate, is_white,
   plain_spot_of, point_at, rightmost_choice, spot_inside, twin_of,
 }
 import ./play/camera { Camera }
-import ./play/helpers { Counts, run_for, tap_on }
+import ./play/helpers { Counts, doomed_flower, run_for, tap_on }
 import ./play/places { center_of, step_of }
-import ./playing { lay_by_keys, open_page }
+import ./playing { lay_by_keys, open_held_flower, open_page }
 import ./reading { counts, stock }
 import ./rules/growing { wrong_turn }
 
@@ -143,6 +143,14 @@ test "every hole is filled with gold, and counted" {
 
   expect is_white(color_at(tab, camera, plain_spot_of(twin.growth.tiles()[0])))
   expect counts(tab).holes == 5  // There is one for each petal.
+}
+
+test "a floor that runs out of one shape ends, and the panel says which" {
+  set_time_limit(10m)
+  tab = open_held_flower(doomed_flower)
+  tab.press("h")
+  expect becomes_true(2m, () => tab.is_visible("No thin tiles are left."))
+  expect counts(tab) == Counts(28_620, 5, 166) and stock(tab) == (37, 0)
 }
 
 test "growth waits for as long as it's held" {

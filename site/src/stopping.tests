@@ -57,6 +57,34 @@ test "a fatal choice stops at the same tile at either frame rate, and again afte
   expect_a_stop(tab, Counts(422, 6, 1))
 }
 
+test "redoing all that Undo took back leaves growth held, and it stops again once it's let go" {
+  set_time_limit(10m)
+  tab = open_at_the_stop(900, 600)
+  tab.click("Undo from choice 2")
+  for _ in 0..4 { tab.press("y") }
+  expect at_pause(tab) == Counts(305, 5, 0) and is_held(tab) and not is_traced(tab)
+  expect tab.is_disabled("Redo")
+  tab.press("h")
+  expect_a_stop(tab, Counts(316, 5, 1))
+  expect becomes_true(10s, () => tab.is_visible("Undo from choice 2"))
+}
+
+test "an earlier floor grows past its first hole, and stops there once its last choice is redone" {
+  set_time_limit(10m)
+  tab = open_switched_on("One tile")
+  lay_at_pauses(tab, doomed_one_tile)
+  expect counts(tab).holes == 0
+  tab.click("Start over")
+  tab.click("Earlier floors")
+  tab.click("One tile, 6 choices")
+  wait_until_past(tab, 600)
+  expect not is_held(tab) and not is_traced(tab)
+  tab.click("Take back")
+  expect at_pause(tab) == Counts(165, 5, 0)
+  tab.click("Redo")
+  expect_a_stop(tab, Counts(422, 6, 1))
+}
+
 test "flipping the switch leaves the hold and the trace as they are" {
   set_time_limit(10m)
   tab = open_switched_on("Flower")
@@ -214,6 +242,20 @@ test "a later visit, in a new tab, stops just a floor that had yet to meet a hol
   later = open_page()
   later.click(switch)
   if had_a_hole { wait_until_past(later, 200) } else { expect_a_stop(later, Counts(55, 0, 1)) }
+}
+
+test "a later visit goes by the tab that started over last, though that tab's floor looks no different" {
+  set_time_limit(5m)
+  tab = open_switched_on("Hidden flaw")
+  tab.hide()
+  other = open_page()
+  expect_a_stop(other, Counts(55, 0, 1))
+  other.press("h")
+  other.close()
+  tab.show()
+  tab.click("Start over")
+  tab.close()
+  expect_a_stop(open_page(), Counts(55, 0, 1))
 }
 
 test "a floor that an older page saved still stops, if that page was waiting for its first hole" {
