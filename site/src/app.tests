@@ -185,11 +185,11 @@ test "a wrong choice's hole is traced by a thread across a dimmed floor, and can
   (hole, bystander) = (spot_inside(twin.growth.holes.edges[0].edge), vec2(0, 6))
   twin.tap(twin.camera.pixel_of(hole))
   run_for(edit twin, 3)
-  inquiry = twin.inquiry else panic("the hole was missed")
-  ancestor = inquiry.ancestry.ancestors
+  trace = twin.trace else panic("the hole was missed")
+  ancestor = trace.ancestry.ancestors
       .map(found => plain_spot_of(twin.growth.tiles()[found.id]))
       .first_where(
-        spot => inquiry.threads.all(line => line.places.all(place => (place - spot).length() > 1))
+        spot => trace.threads.all(line => line.places.all(place => (place - spot).length() > 1))
       )
     else panic("threads cover every ancestor")
   draw(tab)
@@ -198,7 +198,7 @@ test "a wrong choice's hole is traced by a thread across a dimmed floor, and can
   click_at(tab, twin.camera, hole)
   wait(3s)
   draw(tab)
-  thread = inquiry.threads.first_where(found => found.origin == :seed) else panic("no thread")
+  thread = trace.threads.first_where(found => found.origin == :seed) else panic("no thread")
   expect is_gold(color_at(tab, twin.camera, thread.places[thread.places.size / 2]))
   expect brightness(color_at(tab, twin.camera, bystander)) < brightness(undimmed) / 2
   expect color_at(tab, twin.camera, ancestor) == lit

@@ -68,7 +68,7 @@ fn obey(pressed: Action, event: KeyEvent) {
     :take_back => session.take_back()
     :redo => session.redo()
     :trace_hole => session.trace_first_hole()
-    :end_trace => session.end_inquiry()
+    :end_trace => session.end_trace()
     :see_all => session.see_all()
     :help => show_help()
   }

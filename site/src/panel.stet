@@ -23,7 +23,7 @@ pub view Panel() {
         if session.notice is some(notice) { <p class="notice">{notice.words}</p> }
         if keeping.has_failed { <p class="notice">"This browser won't save your floors."</p> }
       </div>
-      if session.world.inquiry is not none { <Answers/> }
+      if session.world.trace is not none { <Answers/> }
     </div>
     <Controls/>
   </aside>
@@ -36,7 +36,7 @@ view Answers() {
         "Undo from choice {number}"
       </button>
     }
-    <button class="small done" on.click={session.end_inquiry()}>"Done"</button>
+    <button class="small done" on.click={session.end_trace()}>"Done"</button>
   </div>
 }
 

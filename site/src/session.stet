@@ -82,7 +82,7 @@ pub fn toggle_hold() { @world.toggle_hold() }
 
 pub fn take_back_from(number: Int) { @world.take_back_from(number) }
 
-pub fn end_inquiry() { @world.end_inquiry() }
+pub fn end_trace() { @world.end_trace() }
 
 pub fn set_look(new_look: Look) { @look = new_look }
 

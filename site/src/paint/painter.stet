@@ -21,12 +21,12 @@ const loupe_pixels = 336
 // One picture of the world. `pools` has the depth of the gold at each place in it.
 data Shot { view: Camera2d, stage: Stage, pools: Texture }
 
-// `ancestors` are the tiles that have been reached by the inquiry that began at `inquiry_began`.
+// `ancestors` are the tiles that have been reached by the trace that began at `trace_began`.
 pub type Painter {
   look: Look,
   tiles: Batches,
   ancestors: Batches,
-  inquiry_began: Instant? = none,
+  trace_began: Instant? = none,
   drops: gpu.Buffer<Drop>,
 }
 
@@ -67,12 +67,10 @@ fn Painter.catch_up(edit self, world: World) {
   @tiles.catch_up(world, world.arrivals.size, id => id)
   if @drops.size != world.gilded_at.size { @drops = gpu.Buffer.of(world.drops()) }
 
-  inquiry = world.inquiry else return
-  if @inquiry_began != inquiry.began {
-    (@ancestors, @inquiry_began) = (Batches(@look), inquiry.began)
-  }
+  trace = world.trace else return
+  if @trace_began != trace.began { (@ancestors, @trace_began) = (Batches(@look), trace.began) }
 
-  reached = inquiry.ancestry.ancestors
+  reached = trace.ancestry.ancestors
   @ancestors.catch_up(world, reached.size, k => reached[k].id)
 }
 
@@ -107,10 +105,10 @@ fn Painter.draw_scene(self, edit pass: RenderPass, world: World, shot: Shot) {
   ghosts.draw_offer(edit pass, world, stage)
   @tiles.draw(edit pass, stage)
   gold.draw_embers(edit pass, @drops, stage)
-  if world.inquiry is some(inquiry) {
-    threads.draw_veil(edit pass, inquiry, stage)
+  if world.trace is some(trace) {
+    threads.draw_veil(edit pass, trace, stage)
     @ancestors.draw(edit pass, stage)
-    threads.draw(edit pass, inquiry, stage)
+    threads.draw(edit pass, trace, stage)
   }
 
   ghosts.draw_aimed(edit pass, world, @look, stage)

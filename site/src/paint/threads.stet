@@ -1,9 +1,9 @@
-// How an inquiry looks. A veil dims the floor, and threads of gold run from each decision to the
+// How a trace looks. A veil dims the floor, and threads of gold run from each decision to the
 // subject.
 import gpu
 import graphics { RenderPass }
 import shading { Quad, Rgb, Vec2, fract, rgb, saturate, smoothstep }
-import ../play/inquiry { Inquiry, Thread }
+import ../play/trace { Trace, Thread }
 import ./stage { Stage }
 
 const shadow = rgb(0.003, 0.004, 0.009)
@@ -11,9 +11,9 @@ const filament = rgb(1, 0.55, 0.06)
 const spark = rgb(1, 0.95, 0.7)
 
 // The veil has a clear circle around the subject.
-pub fn draw_veil(edit pass: RenderPass, inquiry: Inquiry, stage: Stage) {
-  (center, radius) = (inquiry.place, ring_radius(stage))
-  strength = 0.86 * smoothstep(0, 0.3, stage.time.seconds_since(inquiry.began))
+pub fn draw_veil(edit pass: RenderPass, trace: Trace, stage: Stage) {
+  (center, radius) = (trace.place, ring_radius(stage))
+  strength = 0.86 * smoothstep(0, 0.3, stage.time.seconds_since(trace.began))
   pass.fill_with_alpha(:alpha, pixel => {
     distance = (pixel.position_2d() - center).length()
     shadow.with_alpha(strength * smoothstep(radius, radius * 1.3, distance))
@@ -37,8 +37,8 @@ fn stitches_of(thread: Thread) -> List<Stitch> {
   stitches
 }
 
-pub fn draw(edit pass: RenderPass, inquiry: Inquiry, stage: Stage) {
-  stitches = gpu.Buffer.of(inquiry.threads.flat_map(stitches_of))
+pub fn draw(edit pass: RenderPass, trace: Trace, stage: Stage) {
+  stitches = gpu.Buffer.of(trace.threads.flat_map(stitches_of))
   half_width = 0.025 + 1.1 * stage.dot
 
   // A dark outline keeps a thread clear of the pale tiles under it.
@@ -46,7 +46,7 @@ pub fn draw(edit pass: RenderPass, inquiry: Inquiry, stage: Stage) {
   sew(edit pass, stitches, half_width, filament, spark, stage)
   radius = ring_radius(stage)
   pass.draw_quads(
-    gpu.Buffer.of([inquiry.place]),
+    gpu.Buffer.of([trace.place]),
     :alpha,
     center => Quad.square(center, radius * 1.3),
     (pixel, center) => spark.with_alpha(

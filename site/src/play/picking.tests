@@ -13,9 +13,9 @@ type Outcome = laid(Tile) | traced(Subject) | nothing
 fn outcome_of_tap(take world: World, pixel: Vec2) -> Outcome {
   count = world.arrivals.size
   world.tap(pixel)
-  match (world.growth.tiles()[count..], world.inquiry) {
+  match (world.growth.tiles()[count..], world.trace) {
     ([], none) => :nothing
-    ([], some(inquiry)) => :traced(inquiry.ancestry.subject)
+    ([], some(trace)) => :traced(trace.ancestry.subject)
     ([tile], none) => :laid(tile)
     else => panic("a tap did more than one thing")
   }

@@ -39,12 +39,12 @@ fn Pin.new(label: Str, kind: Kind, dot: Vec2) -> Pin {
   Pin { label, kind, dot, box: Extent { low, high: low + size } }
 }
 
-// There's a pin at the start of each of an inquiry's threads. The fatal choice has one whether or
+// There's a pin at the start of each of a trace's threads. The fatal choice has one whether or
 // not a thread reaches it, which comes last so that it's on top.
 pub fn pins_of(world: World, fatal: Int?) -> List<Pin> {
-  inquiry = world.inquiry else return []
+  trace = world.trace else return []
   var pins = List<Pin>()
-  for thread in inquiry.threads {
+  for thread in trace.threads {
     dot = world.camera.pixel_of(thread.places[0])
     if thread.origin is :chosen(number) {
       if number != fatal { pins.push(Pin("{number}", :choice, dot)) }

@@ -34,9 +34,9 @@ test "Redo lays forced tiles while growth is held, ends a trace, and is forgotte
   for _ in 0..3 { world.take_back() }
   expect run_until_pause(edit world) == Counts(10, 0, 0)
   world.trace_at(world.camera.pixel_of(center_of(world.growth.tiles()[0])))
-  expect world.inquiry is not none
+  expect world.trace is not none
   world.redo()
-  expect world.inquiry is none and run_until_pause(edit world) == Counts(11, 1, 0)
+  expect world.trace is none and run_until_pause(edit world) == Counts(11, 1, 0)
   world.redo()
   expect run_until_pause(edit world) == Counts(51, 2, 0) and world.can_redo()
 

@@ -1,7 +1,7 @@
 // What the page says about the world, in words.
 import ../rules/growth { Growth }
 import ../rules/hindsight { Culprit, is_culprit }
-import ./inquiry { Inquiry }
+import ./trace { Trace }
 import ./world { Purpose, World }
 
 // The trace of a hole also has a `verdict` on where the floor went wrong, which may name a choice.
@@ -10,12 +10,12 @@ pub data Report { headline: Text, advice: Text, verdict: Text? = none, fatal_cho
 pub fn report_of(world: World) -> Report {
   claim if result.fatal_choice is some(number) { number >= 1 and is_culprit(world.growth, number) }
 
-  if world.inquiry is some(inquiry) {
-    findings = findings_of(inquiry, world.growth)
-    if inquiry.ancestry.subject is :tile(_) { return findings }
+  if world.trace is some(trace) {
+    findings = findings_of(trace, world.growth)
+    if trace.ancestry.subject is :tile(_) { return findings }
 
     // The verdict waits for the trace, so that the findings come all at once.
-    culprit = if inquiry.ancestry.is_complete() { world.hindsight?.culprit() } else { none }
+    culprit = if trace.ancestry.is_complete() { world.hindsight?.culprit() } else { none }
     return Report {
       ..findings,
       verdict: verdict_on(culprit),
@@ -96,8 +96,8 @@ fn outcome_of(world: World) -> Text {
   "{tiles} came after your {choices}."
 }
 
-fn findings_of(inquiry: Inquiry, growth: Growth) -> Report {
-  ancestry = inquiry.ancestry
+fn findings_of(trace: Trace, growth: Growth) -> Report {
+  ancestry = trace.ancestry
   choices = ancestry.choices(growth)
   if ancestry.subject is :tile(id) and growth.origins[id] is not :forced(_) {
     name = if choices is [number] { "choice {number}" } else { "part of the seed" }
@@ -108,7 +108,7 @@ fn findings_of(inquiry: Inquiry, growth: Growth) -> Report {
   headline = if is_hole { "No tile fits here." } else { "Only this tile fitted." }
   if not ancestry.is_complete() { return Report { headline, advice: "Tracing its causes…" } }
 
-  sources = named(inquiry.threads.any(thread => thread.origin == :seed), choices)
+  sources = named(trace.threads.any(thread => thread.origin == :seed), choices)
   Report { headline, advice: "The lit tiles lead back to {sources}." }
 }
 

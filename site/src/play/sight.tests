@@ -24,11 +24,11 @@ fn stopped(seed: Seed, luck: u16, window: Window) -> World {
   world.camera.window = window.size()
   world.set_stopping(true)
   frames = rng.below(3) * 6
-  while world.inquiry is none {
+  while world.trace is none {
     world.toggle_hold()
     world.step(0.05)
-    if world.inquiry is none and rng.choice(offered(world)) is some(tile) { world.choose(tile) }
-    if world.inquiry is none { world.toggle_hold() }
+    if world.trace is none and rng.choice(offered(world)) is some(tile) { world.choose(tile) }
+    if world.trace is none { world.toggle_hold() }
     for _ in 0..frames { world.step(0.05) }
   }
 
@@ -40,8 +40,8 @@ fn square(middle: Vec2, radius: F32) -> Extent {
 }
 
 fn expect_the_hole_in_sight(world: World) {
-  (camera, inquiry) = (world.camera, world.inquiry else panic("nothing is traced"))
-  (clear, hole) = (camera.clear_part(), square(camera.pixel_of(inquiry.place), 4))
+  (camera, trace) = (world.camera, world.trace else panic("nothing is traced"))
+  (clear, hole) = (camera.clear_part(), square(camera.pixel_of(trace.place), 4))
   expect clear.holds(hole)
   for pin in spread(
     pins_of(world, report_of(world).fatal_choice),
@@ -68,7 +68,7 @@ test "three seconds after a stop, nothing hides the hole, its pins or their dots
   expect_the_hole_in_sight(world)
 
   // Aiming at a small tile brings up the loupe.
-  hole = world.inquiry?.place else panic("nothing is traced")
+  hole = world.trace?.place else panic("nothing is traced")
   for tile in offered(world).sorted_by(tile => (center_of(tile) - hole).length())[..8] {
     world.point(world.camera.pixel_of(center_of(tile)))
     expect_the_hole_in_sight(world)

@@ -17,7 +17,7 @@ fn switched_on(take world: World) -> World {
 }
 
 fn traces_the_first_hole(world: World) -> Bool {
-  world.inquiry?.ancestry.subject is some(:hole(dead)) and dead == world.growth.holes.edges[0]
+  world.trace?.ancestry.subject is some(:hole(dead)) and dead == world.growth.holes.edges[0]
 }
 
 fn expect_a_stop(edit world: World, at: Counts) {
@@ -27,7 +27,7 @@ fn expect_a_stop(edit world: World, at: Counts) {
 fn expect_no_stop(edit world: World, until: Int) {
   while world.arrivals.size < until {
     world.step(0.05)
-    expect not world.is_held and world.inquiry is none
+    expect not world.is_held and world.trace is none
   }
 }
 
@@ -54,7 +54,7 @@ test "Hidden flaw stops at 55 tiles and is blamed, and then grows to the end wit
 test "growth stops at the same tile at any frame rate, in place of another trace" {
   var world = doomed()
   world.trace_at(world.camera.pixel_of(center_of(world.growth.tiles()[0])))
-  expect world.inquiry is not none
+  expect world.trace is not none
   rate: F32 = each(1, 10, 60, 144)
   while world.offer is none { world.step(1 / rate) }
   expect_a_stop(edit world, Counts(422, 6, 1))
@@ -101,11 +101,11 @@ test "a hole that's made while growth is held is traced, and the next tile by ha
 
   // Redoing the choice runs into it again.
   world.take_back()
-  expect run_until_pause(edit world) == Counts(3, 2, 0) and world.inquiry is none
+  expect run_until_pause(edit world) == Counts(3, 2, 0) and world.trace is none
   world.redo()
   expect_a_stop(edit world, Counts(4, 3, 1))
   lay(edit world, 1)
-  expect world.is_held and world.inquiry is none
+  expect world.is_held and world.trace is none
 }
 
 test "holding growth just before the first hole is gilded doesn't hide it" {
@@ -122,9 +122,7 @@ test "a floor with no hole is never stopped" {
     lay(edit world, place)
     expect_no_stop(edit world, count)
     run_for(edit world, 2)
-    expect counts_of(world) == Counts(count, place, 0)
-      and not world.is_held
-      and world.inquiry is none
+    expect counts_of(world) == Counts(count, place, 0) and not world.is_held and world.trace is none
   }
 }
 
@@ -136,7 +134,7 @@ test "turning it on doesn't stop a floor that has a hole" {
   expect_no_stop(edit world, 28_657)
   expect run_until_pause(edit world) == Counts(28_657, 0, 183)
     and not world.is_held
-    and world.inquiry is none
+    and world.trace is none
 }
 
 test "a choice that was made after the first hole is reopened without a stop" {
@@ -147,7 +145,7 @@ test "a choice that was made after the first hole is reopened without a stop" {
   noted = copy world.growth
   var reopened = switched_on(World.open(world.recipe()))
   run_until_pause(edit reopened)
-  expect are_the_same(reopened.growth, noted) and reopened.inquiry is none
+  expect are_the_same(reopened.growth, noted) and reopened.trace is none
 }
 
 test "Redo goes through the first hole without a stop, on its way to a later choice" {
@@ -171,7 +169,7 @@ test "a floor that was let go past its first hole reopens past it, until that's 
   expect_a_stop(edit world, Counts(422, 6, 1))
   var held = switched_on(World.open(world.recipe()))
   run_for(edit held, 5)
-  expect are_the_same(held.growth, world.growth) and held.is_held and held.inquiry is none
+  expect are_the_same(held.growth, world.growth) and held.is_held and held.trace is none
 
   world.toggle_hold()
   var reopened = switched_on(World.open(world.recipe()))
@@ -216,10 +214,10 @@ test "whatever a person does, it stops at just the first holes, and the floor is
     } else {
       // An errand that ends on a held floor may leave a hole to run into, in the same frame.
       may_trace = is_new and world.stops_at_first_hole and was_held and world.errand is none
-      expect world.is_held == was_held and (world.inquiry is none or may_trace)
+      expect world.is_held == was_held and (world.trace is none or may_trace)
     }
 
-    world.end_inquiry()
+    world.end_trace()
   }
 
   if not world.is_held { world.toggle_hold() }
@@ -238,7 +236,7 @@ fn where_it_stops(
   reloads_at: Int? = none,
   blinks_at: Int? = none,
 ) -> Int? {
-  world.end_inquiry()
+  world.end_trace()
   var frame = 0
   while world.errand is not none or (world.arrivals.size <= most and world.growth.backlog() > 0) {
     if frame == reloads_at { world = reloaded(world) }
@@ -248,12 +246,12 @@ fn where_it_stops(
       world.toggle_hold()
     }
 
-    if world.inquiry is none {
+    if world.trace is none {
       if world.is_held and world.errand is none { world.toggle_hold() }
       world.step(0.1)
     }
 
-    if world.inquiry is not none {
+    if world.trace is not none {
       return if world.arrivals.size <= most { world.arrivals.size } else { none }
     }
 

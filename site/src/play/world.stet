@@ -10,7 +10,7 @@ import ../rules/tile { Tile }
 import ./camera { Camera }
 import ./covering { covers }
 import ./drops { Drop, least_depth }
-import ./inquiry { Inquiry }
+import ./trace { Trace }
 import ./instant { Instant, beginning }
 import ./past { Past, no_past }
 import ./picking { choice_near, choice_under, hole_near, hole_under, is_in_reach, tile_under }
@@ -65,7 +65,7 @@ pub type World {
   pub camera: Camera = Camera {},
   pub readonly time: Instant = beginning,
   pub readonly offer: Offer? = none,
-  pub readonly inquiry: Inquiry? = none,
+  pub readonly trace: Trace? = none,
   pub readonly hindsight: Hindsight? = none,
   pub readonly errand: Errand? = none,
   pub readonly is_held: Bool = false,
@@ -88,9 +88,9 @@ pub type World {
   }
   claim are_in_order(@line) and begins_with_the_decisions(@line, @growth)
   // An errand never lifts a tile from under a trace, and its tiles include just its choices.
-  claim if @errand is some(errand) { @inquiry is none and is_in_line(errand, @line) }
+  claim if @errand is some(errand) { @trace is none and is_in_line(errand, @line) }
   // Only a floor with a hole is searched, and no answer outlasts the floor that it's about.
-  claim if @inquiry?.ancestry.subject is some(:hole(_)) { not @growth.holes.edges.is_empty() }
+  claim if @trace?.ancestry.subject is some(:hole(_)) { not @growth.holes.edges.is_empty() }
   claim if @hindsight is some(hindsight) {
     @errand is none and has_gone_on_from(@growth, hindsight.original)
   }
@@ -108,7 +108,7 @@ pub type World {
         and old @errand is none
         and old @growth.holes.edges.is_empty()
         and has_a_new_hole(@growth, old @past) {
-      @is_held and traces_a_fresh_hole(@inquiry, @growth)
+      @is_held and traces_a_fresh_hole(@trace, @growth)
     }
   }
   claim every pub method except [set_stopping] { @stops_at_first_hole == old @stops_at_first_hole }
@@ -226,10 +226,10 @@ pub fn World.drops(self) -> List<Drop> {
   List.filled_by(@gilded_at.size, k => Drop(@growth.holes.edges[k].edge, @gilded_at[k]))
 }
 
-pub spec fn World.subject(self) -> Subject? { @inquiry?.ancestry.subject }
+pub spec fn World.subject(self) -> Subject? { @trace?.ancestry.subject }
 
 // A tap makes a choice, or asks how a hole or a tile came about. On bare ground it just ends the
-// last inquiry. None can begin during an errand, which may lift the tiles from under it.
+// last trace. None can begin during an errand, which may lift the tiles from under it.
 pub fn World.tap(edit self, pixel: Vec2) {
   spec place = old @camera.place_under(pixel)
   spec is_large = old @camera.scale >= 20
@@ -272,19 +272,19 @@ pub fn World.tap(edit self, pixel: Vec2) {
     }
   }
 
-  @end_inquiry()
+  @end_trace()
   target = @target_at(pixel, if @offer is some(offer) { offer.tiles } else { [] }) else return
   match target {
     :lay(tile) => @choose(tile)
-    :trace(subject) => if @errand is none { @inquiry = Inquiry(@growth, subject, @time) }
+    :trace(subject) => if @errand is none { @trace = Trace(@growth, subject, @time) }
   }
 }
 
 // Traces what a tap would if no tile were glowing.
 pub fn World.trace_at(edit self, pixel: Vec2) {
-  @end_inquiry()
+  @end_trace()
   if @errand is none and @target_at(pixel, []) is some(:trace(subject)) {
-    @inquiry = Inquiry(@growth, subject, @time)
+    @trace = Trace(@growth, subject, @time)
   }
 }
 
@@ -302,7 +302,7 @@ pub fn World.aim_along(edit self, places: Int) {
 // The first hole is the one to ask about, since it may have caused the rest.
 pub fn World.trace_first_hole(edit self) {
   if @errand is none and @growth.holes.edges.first() is some(dead) {
-    @inquiry = Inquiry(@growth, :hole(dead), @time)
+    @trace = Trace(@growth, :hole(dead), @time)
   }
 }
 
@@ -323,23 +323,23 @@ spec fn has_a_new_hole(growth: Growth, past: Past) -> Bool {
 }
 
 spec fn World.is_stopped_at_the_first_hole(self) -> Bool {
-  @is_held and traces_a_fresh_hole(@inquiry, @growth)
+  @is_held and traces_a_fresh_hole(@trace, @growth)
 }
 
 // It's the floor's first, and not one tile has been laid since it appeared.
-spec fn traces_a_fresh_hole(inquiry: Inquiry?, growth: Growth) -> Bool {
+spec fn traces_a_fresh_hole(trace: Trace?, growth: Growth) -> Bool {
   growth.holes.edges.first() is some(dead)
     and dead.tile_count == growth.tiles().size
-    and inquiry?.ancestry.subject == some(:hole(dead))
+    and trace?.ancestry.subject == some(:hole(dead))
 }
 
 // The pixel that a traced hole is at.
 pub fn World.traced_hole(self) -> Vec2? {
-  inquiry = try @inquiry
-  if inquiry.ancestry.subject is :hole(_) { @camera.pixel_of(inquiry.place) } else { none }
+  trace = try @trace
+  if trace.ancestry.subject is :hole(_) { @camera.pixel_of(trace.place) } else { none }
 }
 
-pub fn World.end_inquiry(edit self) { @inquiry = none }
+pub fn World.end_trace(edit self) { @trace = none }
 
 pub fn World.offers(self, tile: Tile) -> Bool { @offer is some(offer) and offer.tiles.has(tile) }
 
@@ -359,7 +359,7 @@ pub fn World.choose(edit self, tile: Tile) {
   if not @offers(tile) { return }
   @offer = none
   @past = no_past
-  @end_inquiry()
+  @end_trace()
   @line.truncate(@growth.decisions.size)
   @line.push(Choice { count: @arrivals.size, tile })
   _ = @lay_next_choice()  // A glowing tile is never refused.
@@ -467,7 +467,7 @@ spec fn World.is_bound_for(self, choices: Int, tiles: Int) -> Bool {
 fn World.set_out(edit self, errand: Errand) {
   proved require is_in_line(errand, @line)
 
-  @end_inquiry()
+  @end_trace()
   @hindsight = none
   @offer = none
   @errand = errand
@@ -574,8 +574,8 @@ pub fn World.step(edit self, seconds: F32) {
   }
 
   @offer_if_stopped()
-  if edit @inquiry is some(inquiry) { inquiry.step(@growth, seconds) }
-  if @inquiry?.ancestry.subject is some(:hole(_)) { @look_for_the_culprit(seconds) }
+  if edit @trace is some(trace) { trace.step(@growth, seconds) }
+  if @trace?.ancestry.subject is some(:hole(_)) { @look_for_the_culprit(seconds) }
   @camera.follow(extent_of(@arrivals), seconds)
 }
 
@@ -595,7 +595,7 @@ fn World.offer_if_stopped(edit self) {
     offer: @offer,
     growth: @growth,
     gilded_at: @gilded_at,
-    inquiry: @inquiry,
+    trace: @trace,
     past: @past,
   })
 
@@ -611,7 +611,7 @@ fn World.offer_if_stopped(edit self) {
   claim if old @awaits_a_hole() and not @growth.holes.edges.is_empty() {
     @is_stopped_at_the_first_hole()
   } else {
-    identical(@inquiry, old @inquiry)
+    identical(@trace, old @trace)
   }
 
   has_stopped = (@is_held or @growth.backlog() == 0) and @errand is none
@@ -657,7 +657,7 @@ fn World.grow(edit self, seconds: F32) {
     gilded_at: @gilded_at,
     steps_due: @steps_due,
     is_held: @is_held,
-    inquiry: @inquiry,
+    trace: @trace,
   })
 
   claim if @stops_at_first_hole
@@ -665,7 +665,7 @@ fn World.grow(edit self, seconds: F32) {
       and has_a_new_hole(@growth, @past) {
     @is_stopped_at_the_first_hole()
   } else {
-    not @is_held and identical(@inquiry, old @inquiry)
+    not @is_held and identical(@trace, old @trace)
   }
 
   steps_a_second = min(90 + @arrivals.size / 2, most_steps_a_second)

@@ -201,7 +201,7 @@ test "nothing can be traced while it's being taken back" {
   tap_on(edit world, world.growth.tiles()[500])
   world.trace_first_hole()
   world.trace_at(world.camera.pixel_of(center_of(world.growth.tiles()[500])))
-  expect world.inquiry is none
+  expect world.trace is none
 }
 
 type Deed =
@@ -238,8 +238,8 @@ test "whatever a person does, what's shown agrees with the floor" (seed: Seed, d
     expect world.arrivals.size == world.growth.tiles().size
     expect world.gilded_at.size == world.growth.holes.edges.size
     expect offered(world).all(tile => world.growth.floor.patch.fits(tile))
-    if world.inquiry is some(inquiry) {
-      expect inquiry.ancestry.ancestors.all(ancestor => ancestor.id < world.arrivals.size)
+    if world.trace is some(trace) {
+      expect trace.ancestry.ancestors.all(ancestor => ancestor.id < world.arrivals.size)
     }
   }
 }

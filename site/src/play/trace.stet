@@ -9,7 +9,7 @@ import ./places { center_of, middle_of }
 pub data Thread { origin: Origin, places: List<Vec2> }
 
 // `place` is where the subject is.
-pub type Inquiry {
+pub type Trace {
   pub readonly ancestry: Ancestry,
   pub readonly place: Vec2,
   pub readonly began: Instant,
@@ -17,7 +17,7 @@ pub type Inquiry {
   generations_due: F32 = 0,
 }
 
-pub fn Inquiry.new(growth: Growth, subject: Subject, time: Instant) -> Inquiry {
+pub fn Trace.new(growth: Growth, subject: Subject, time: Instant) -> Trace {
   proved require if subject is :hole(dead) { growth.holes.edges.has(dead) }
   claim result.ancestry.subject == subject
 
@@ -26,12 +26,12 @@ pub fn Inquiry.new(growth: Growth, subject: Subject, time: Instant) -> Inquiry {
     :tile(id) => center_of(growth.tiles()[id])
   }
 
-  var inquiry = Inquiry { ancestry: Ancestry(growth, subject), place, began: time }
-  inquiry.add_threads(growth, 0)
-  inquiry
+  var trace = Trace { ancestry: Ancestry(growth, subject), place, began: time }
+  trace.add_threads(growth, 0)
+  trace
 }
 
-pub fn Inquiry.step(edit self, growth: Growth, seconds: F32) {
+pub fn Trace.step(edit self, growth: Growth, seconds: F32) {
   claim @ancestry.subject == old @ancestry.subject
 
   known = @ancestry.ancestors.size
@@ -45,7 +45,7 @@ pub fn Inquiry.step(edit self, growth: Growth, seconds: F32) {
 }
 
 // Each choice gets a thread, and the whole seed gets one.
-fn Inquiry.add_threads(edit self, growth: Growth, first_position: Int) {
+fn Trace.add_threads(edit self, growth: Growth, first_position: Int) {
   for position in first_position..@ancestry.ancestors.size {
     origin = growth.origins[@ancestry.ancestors[position].id]
     if origin is :forced(_) or @threads.any(thread => thread.origin == origin) { continue }
