@@ -218,7 +218,7 @@ These are only tested:
 
 It's in site/src. Start with rules/floor.stet and rules/growth.stet.
 
-- rules/ has the tiling and its proofs, in whole numbers. Its hindsight.stet finds the fatal choice.
+- rules/ has the tiling and its proofs, in whole numbers. Its search.stet finds the fatal choice.
 - play/ adds time, the camera and the pointer, and works out what the panel says.
 - Each of those keeps its lemmas in proofs/.
 - keep/ has the code that a link holds, and the list of earlier floors.

@@ -1,6 +1,6 @@
 // What the page says about the world, in words.
 import ../rules/growth { Growth }
-import ../rules/hindsight { Culprit, is_culprit }
+import ../rules/search { FatalChoice, is_fatal_choice }
 import ./trace { Trace }
 import ./world { Purpose, World }
 
@@ -8,18 +8,20 @@ import ./world { Purpose, World }
 pub data Report { headline: Text, advice: Text, verdict: Text? = none, fatal_choice: Int? = none }
 
 pub fn report_of(world: World) -> Report {
-  claim if result.fatal_choice is some(number) { number >= 1 and is_culprit(world.growth, number) }
+  claim if result.fatal_choice is some(number) {
+    number >= 1 and is_fatal_choice(world.growth, number)
+  }
 
   if world.trace is some(trace) {
     findings = findings_of(trace, world.growth)
     if trace.ancestry.subject is :tile(_) { return findings }
 
     // The verdict waits for the trace, so that the findings come all at once.
-    culprit = if trace.ancestry.is_complete() { world.hindsight?.culprit() } else { none }
+    fatal = if trace.ancestry.is_complete() { world.search?.fatal_choice() } else { none }
     return Report {
       ..findings,
-      verdict: verdict_on(culprit),
-      fatal_choice: if culprit is some(:choice(number)) { number } else { none },
+      verdict: verdict_on(fatal),
+      fatal_choice: if fatal is some(:choice(number)) { number } else { none },
     }
   }
 
@@ -112,8 +114,8 @@ fn findings_of(trace: Trace, growth: Growth) -> Report {
   Report { headline, advice: "The lit tiles lead back to {sources}." }
 }
 
-fn verdict_on(culprit: Culprit?) -> Text {
-  match culprit {
+fn verdict_on(fatal: FatalChoice?) -> Text {
+  match fatal {
     none => "Still looking for where the floor went wrong…"
     some(:seed) => "The seed alone leads to a hole."
     some(:choice(number)) => "Choice {number} was the first to make a hole certain."

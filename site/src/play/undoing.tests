@@ -91,7 +91,7 @@ test "on a full floor, the search takes many frames, says so, and changes nothin
   world.trace_first_hole()
   for _ in 0..10 {
     world.step(0.05)
-    expect world.hindsight is some(hindsight) and hindsight.culprit() is none
+    expect world.search is some(search) and search.fatal_choice() is none
     expect report_of(world).verdict == "Still looking for where the floor went wrong…"
     expect report_of(world).fatal_choice is none
   }

@@ -2,7 +2,7 @@
 import shading { Vec2 }
 import ../rules/ancestry { Subject }
 import ../rules/growth { Growth, is_choice }
-import ../rules/hindsight { Hindsight, has_gone_on_from }
+import ../rules/search { Search, has_gone_on_from }
 import ../rules/patch { TileId }
 import ../rules/recipe { Choice, Recipe, are_in_order }
 import ../rules/seeds { Seed }
@@ -54,7 +54,7 @@ pub data Errand { purpose: Purpose, choices: Size, tiles: Int }
 // `line` has the choices that are on the floor, and then those that can be brought back.
 // A world `is_refused` if the recipe that it was opened from couldn't be followed.
 // `offer` is none while growth goes on, and `steps_due` is what's left over of a step of growth.
-// `hindsight` outlasts a trace, since only taking back can change where the floor went wrong.
+// `search` outlasts a trace, since only taking back can change where the floor went wrong.
 // `past` ends when a choice is made or taken back, and one that's unknown ends when tiles glow.
 pub type World {
   pub readonly seed: Seed,
@@ -66,7 +66,7 @@ pub type World {
   pub readonly time: Instant = beginning,
   pub readonly offer: Offer? = none,
   pub readonly trace: Trace? = none,
-  pub readonly hindsight: Hindsight? = none,
+  pub readonly search: Search? = none,
   pub readonly errand: Errand? = none,
   pub readonly is_held: Bool = false,
   pub readonly is_refused: Bool = false,
@@ -91,8 +91,8 @@ pub type World {
   claim if @errand is some(errand) { @trace is none and is_in_line(errand, @line) }
   // Only a floor with a hole is searched, and no answer outlasts the floor that it's about.
   claim if @trace?.ancestry.subject is some(:hole(_)) { not @growth.holes.edges.is_empty() }
-  claim if @hindsight is some(hindsight) {
-    @errand is none and has_gone_on_from(@growth, hindsight.original)
+  claim if @search is some(search) {
+    @errand is none and has_gone_on_from(@growth, search.original)
   }
   claim every pub method except [tap, choose, toggle_hold, step] { identical(@growth, old @growth) }
   claim every pub method except [tap, choose, step] {
@@ -170,7 +170,7 @@ pub fn World.is_opening(self) -> Bool { @errand?.purpose == some(:opening) }
 // Any errand counts as done.
 pub fn World.recipe(self) -> Recipe {
   count = @errand?.tiles else @arrivals.size
-  Recipe(@seed, @line[..@standing()], if @is_held { count } else { none })
+  Recipe(@seed, @line[..@planned_choice_count()], if @is_held { count } else { none })
 }
 
 // As in the recipe, any errand counts as done, so a hole that it will lift hasn't been met, and one
@@ -410,15 +410,15 @@ pub fn World.toggle_hold(edit self) {
 }
 
 // How many choices there will be, once any errand is done.
-pub fn World.standing(self) -> Size { @errand?.choices else @growth.decisions.size }
+pub fn World.planned_choice_count(self) -> Size { @errand?.choices else @growth.decisions.size }
 
-pub fn World.can_take_back(self) -> Bool { @standing() > 0 and not @is_opening() }
+pub fn World.can_take_back(self) -> Bool { @planned_choice_count() > 0 and not @is_opening() }
 
-pub fn World.can_redo(self) -> Bool { @standing() < @line.size }
+pub fn World.can_redo(self) -> Bool { @planned_choice_count() < @line.size }
 
 // Takes back the latest choice that isn't being taken back already.
 pub fn World.take_back(edit self) {
-  spec kept = old @standing() - 1
+  spec kept = old @planned_choice_count() - 1
 
   claim if kept >= 0 and not old @is_opening() {
     @is_bound_for(kept, @line[kept].count)
@@ -426,7 +426,7 @@ pub fn World.take_back(edit self) {
     identical(self, old self)
   }
 
-  if @can_take_back() { @take_back_from(@standing()) }
+  if @can_take_back() { @take_back_from(@planned_choice_count()) }
 }
 
 // Takes back the choice with this number, and all that came after it.
@@ -443,7 +443,7 @@ pub fn World.take_back_from(edit self, number: Int) {
 
 // Brings back the earliest choice that's been taken back, or is being.
 pub fn World.redo(edit self) {
-  spec next = old @standing()
+  spec next = old @planned_choice_count()
 
   claim if next < @line.size and not old @is_opening() {
     @is_bound_for(next + 1, @line[next].count + 1)
@@ -452,7 +452,7 @@ pub fn World.redo(edit self) {
   }
 
   if not @can_redo() { return }
-  next = @standing()
+  next = @planned_choice_count()
   @set_out(Errand { purpose: :redoing, choices: next + 1, tiles: @line[next].count + 1 })
 }
 
@@ -468,7 +468,7 @@ fn World.set_out(edit self, errand: Errand) {
   proved require is_in_line(errand, @line)
 
   @end_trace()
-  @hindsight = none
+  @search = none
   @offer = none
   @errand = errand
   @past = no_past
@@ -575,17 +575,17 @@ pub fn World.step(edit self, seconds: F32) {
 
   @offer_if_stopped()
   if edit @trace is some(trace) { trace.step(@growth, seconds) }
-  if @trace?.ancestry.subject is some(:hole(_)) { @look_for_the_culprit(seconds) }
+  if @trace?.ancestry.subject is some(:hole(_)) { @search_for_the_fatal_choice(seconds) }
   @camera.follow(extent_of(@arrivals), seconds)
 }
 
-fn World.look_for_the_culprit(edit self, seconds: F32) {
+fn World.search_for_the_fatal_choice(edit self, seconds: F32) {
   proved require @subject() is some(:hole(_))
-  claim identical(self, World { ..old self, hindsight: @hindsight })
+  claim identical(self, World { ..old self, search: @search })
 
-  if @hindsight is none { @hindsight = Hindsight(@growth) }
-  if edit @hindsight is some(hindsight) {
-    hindsight.search((search_steps_a_second * seconds).to_int_clamped(0, most_search_steps_a_frame))
+  if @search is none { @search = Search(@growth) }
+  if edit @search is some(search) {
+    search.advance((search_steps_a_second * seconds).to_int_clamped(0, most_search_steps_a_frame))
   }
 }
 

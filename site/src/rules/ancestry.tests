@@ -47,8 +47,8 @@ test "a wrong turn's hole is traced to it, by a chain of tiles that each came af
   expect ancestry.ancestors.size < dead.tile_count * 2 / 3
   expect replayed(growth, ancestry).fits_on(dead.edge).is_empty()
 
-  culprit = ancestry.ancestors.find_where(ancestor => ancestor.id == 135) else panic("not reached")
-  line = ancestry.line_from(culprit)
+  fatal = ancestry.ancestors.find_where(ancestor => ancestor.id == 135) else panic("not reached")
+  line = ancestry.line_from(fatal)
   expect line[0] == 135 and line.size > 3 and line == line.sorted()
 }
 

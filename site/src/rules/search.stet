@@ -4,7 +4,7 @@
 import ./growth { Growth }
 import ./tile { Tile }
 
-part proofs/hindsight
+part proofs/search
 
 // The floor began with these tiles, and all the rest were forced, in whatever order.
 pub spec fn has_grown_from(growth: Growth, start: [Tile]) -> Bool {
@@ -38,7 +38,7 @@ pub spec fn is_sound(start: [Tile]) -> Bool {
 }
 
 // The tiles that are left if just this many choices are kept.
-pub spec fn standing(growth: Growth, kept: Size) -> [Tile] {
+pub spec fn tiles_kept(growth: Growth, kept: Size) -> [Tile] {
   if kept < growth.decisions.size {
     growth.tiles()[..growth.decisions[kept]]
   } else {
@@ -47,14 +47,15 @@ pub spec fn standing(growth: Growth, kept: Size) -> [Tile] {
 }
 
 // The fatal choice is the first after which the floor, left to grow, has a hole or comes to one.
-pub type Culprit = seed | choice(number: Int)
+// The seed takes its place if that alone leads to a hole.
+pub type FatalChoice = seed | choice(number: Int)
 
 // A hole follows from the floor as it was at some time when it had just this many choices, and
 // from none that undoing this choice or an earlier one would leave. Zero stands for the seed.
-pub spec fn is_culprit(growth: Growth, number: Int) -> Bool {
+pub spec fn is_fatal_choice(growth: Growth, number: Int) -> Bool {
   0 <= number <= growth.decisions.size
-    and (every kept in 0..number { is_sound(standing(growth, kept)) })
-    and any count in 0..=standing(growth, number).size {
+    and (every kept in 0..number { is_sound(tiles_kept(growth, kept)) })
+    and any count in 0..=tiles_kept(growth, number).size {
       (number == 0 or growth.decisions[number - 1] < count)
         and leads_to_a_hole(growth.tiles()[..count])
     }
@@ -67,7 +68,7 @@ pub spec fn has_gone_on_from(growth: Growth, earlier: Growth) -> Bool {
 
 // The `trial` is being taken back to its first `kept` choices, or else is growing from them.
 // `fewest` is the least number of choices that has been seen to lead to a hole.
-pub type Hindsight {
+pub type Search {
   pub readonly original: ProofOnly<Growth>,
   trial: Growth,
   kept: Size,
@@ -76,29 +77,29 @@ pub type Hindsight {
 }
   claim @kept <= @fewest <= @original.decisions.size
   claim @trial.decisions.is_prefix_of(@original.decisions) and @kept <= @trial.decisions.size
-  claim standing(@original, @kept).is_prefix_of(@trial.tiles())
-  claim if @trial.decisions.size == @kept { has_grown_from(@trial, standing(@original, @kept)) }
-  claim leads_to_a_hole(standing(@original, @fewest))
+  claim tiles_kept(@original, @kept).is_prefix_of(@trial.tiles())
+  claim if @trial.decisions.size == @kept { has_grown_from(@trial, tiles_kept(@original, @kept)) }
+  claim leads_to_a_hole(tiles_kept(@original, @fewest))
   claim every count in 0..@fewest {
-    if @is_finished or count > @kept { is_sound(standing(@original, count)) }
+    if @is_finished or count > @kept { is_sound(tiles_kept(@original, count)) }
   }
 
-pub fn Hindsight.new(growth: Growth) -> Hindsight {
+pub fn Search.new(growth: Growth) -> Search {
   proved require not growth.holes.edges.is_empty()
   claim identical(result.original, growth)
 
   count = growth.decisions.size
-  Hindsight { original: proof_only(growth), trial: growth, kept: count, fewest: count }
+  Search { original: proof_only(growth), trial: growth, kept: count, fewest: count }
 }
 
 // This is none until the search has finished.
-pub fn Hindsight.culprit(self) -> Culprit? {
+pub fn Search.fatal_choice(self) -> FatalChoice? {
   claim every growth: Growth {
-    if result is some(culprit) and has_gone_on_from(growth, @original) {
-      is_culprit(growth, if culprit is :choice(number) { number } else { 0 })
+    if result is some(fatal) and has_gone_on_from(growth, @original) {
+      is_fatal_choice(growth, if fatal is :choice(number) { number } else { 0 })
     }
   } by {
-    a_culprit_stays_one(@original, growth, @fewest)
+    a_fatal_choice_stays_fatal(@original, growth, @fewest)
   }
 
   if not @is_finished { return none }
@@ -106,7 +107,7 @@ pub fn Hindsight.culprit(self) -> Culprit? {
 }
 
 // Goes on for about as long as this many steps of growth take.
-pub fn Hindsight.search(edit self, steps: Int) {
+pub fn Search.advance(edit self, steps: Int) {
   claim identical(@original, old @original)
 
   var left = steps
@@ -123,7 +124,7 @@ pub fn Hindsight.search(edit self, steps: Int) {
 }
 
 // Lifts this many tiles at most, and returns how many that was.
-fn Hindsight.take_back(edit self, most: Int) -> Int {
+fn Search.take_back(edit self, most: Int) -> Int {
   proved require @trial.decisions.size > @kept and most > 0
 
   size = @trial.tiles().size
@@ -134,7 +135,7 @@ fn Hindsight.take_back(edit self, most: Int) -> Int {
 
 // A pause with no hole clears all the earlier choices too. Running out of a shape doesn't, since
 // with fewer choices the stock might have lasted as far as a hole.
-fn Hindsight.judge_trial(edit self) {
+fn Search.judge_trial(edit self) {
   proved require @trial.decisions.size == @kept and not @is_finished
   proved require @trial.backlog() == 0 or not @trial.holes.edges.is_empty()
 

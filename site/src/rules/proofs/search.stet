@@ -1,4 +1,4 @@
-part of hindsight
+part of search
 
 import ../floor {
   a_fit_fits_among_fewer, a_laid_tile_fits_among_the_others, is_dead, is_fit_on, is_forced,
@@ -9,19 +9,19 @@ import ../lattice { Edge }
 import ../patch { is_open_edge }
 
 proof fn a_trial_tells(original: Growth, kept: Size, trial: Growth) {
-  spec start = standing(original, kept)
+  spec start = tiles_kept(original, kept)
 
   require kept <= original.decisions.size and has_grown_from(trial, start)
 
   claim if not trial.holes.edges.is_empty() { leads_to_a_hole(start) }
   claim if is_at_rest(trial) { is_sound(start) }
   claim if is_at_rest(trial) and not trial.floor.stock.is_spent() {
-    every fewer in 0..kept { is_sound(standing(original, fewer)) }
+    every fewer in 0..kept { is_sound(tiles_kept(original, fewer)) }
   }
 
   if is_at_rest(trial) and not trial.floor.stock.is_spent() {
-    prove every fewer in 0..=kept { not leads_to_a_hole(standing(original, fewer)) } by {
-      no_part_leads_to_a_hole(trial, standing(original, fewer))
+    prove every fewer in 0..=kept { not leads_to_a_hole(tiles_kept(original, fewer)) } by {
+      no_part_leads_to_a_hole(trial, tiles_kept(original, fewer))
     }
   }
 }
@@ -90,11 +90,11 @@ proof fn fits_carry_over(whole: Growth, tiles: [Tile], edge: Edge) {
   }
 }
 
-proof fn a_culprit_stays_one(original: Growth, growth: Growth, number: Size) {
+proof fn a_fatal_choice_stays_fatal(original: Growth, growth: Growth, number: Size) {
   require has_gone_on_from(growth, original) and number <= original.decisions.size
-  require leads_to_a_hole(standing(original, number))
-  require every kept in 0..number { is_sound(standing(original, kept)) }
-  claim is_culprit(growth, number)
+  require leads_to_a_hole(tiles_kept(original, number))
+  require every kept in 0..number { is_sound(tiles_kept(original, kept)) }
+  claim is_fatal_choice(growth, number)
 
   prove every k, id in original.decisions {
     growth.origins[id] == :chosen(k + 1) and k < growth.decisions.size and growth.decisions[k] == id
