@@ -118,7 +118,7 @@ test "a floor that two tabs have is listed with the hold and glaze that were cha
 
 test "a link that opens late lists the floor that was played meanwhile above its own older one" {
   set_time_limit(5m)
-  link = link_to(played(:sun, [1, 2, 3]).recipe(), look: :bars)
+  link = link_to(played(:sun, [1, 2, 3]).recipe(), glaze: :bars)
   first = open_page()
   at_pause(first)
   first.press("h")

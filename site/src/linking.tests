@@ -205,7 +205,7 @@ test "if copying is refused, the page shows the address" with Copier = RefusingC
   box = tab.bounding_box(css("textarea"))
   expect box.x >= 0.0 and box.x + box.width <= 360.0
   expect tab.is_focused(css("textarea"))
-  expect tab.value(css("textarea")).ends_with(link_to(Recipe(:flower, [], none), look: :by_choice))
+  expect tab.value(css("textarea")).ends_with(link_to(Recipe(:flower, [], none), glaze: :by_choice))
   tab.press("escape")
   expect tab.count(css("textarea")) == 0
 }

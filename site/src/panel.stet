@@ -3,7 +3,7 @@ import icons { Icon }
 import widgets/menus
 import ./commands
 import ./keeping
-import ./paint/glazes { Look }
+import ./paint/glazes { Glaze }
 import ./rules/seeds { Seed }
 import ./rules/stock { supply }
 import ./rules/tile { Shape }
@@ -119,8 +119,8 @@ view Controls() {
     </label>
     <label>
       <span>"Glaze"</span>
-      <select value={session.look} on.change={session.set_look(value)}>
-        for look in Look.all { <option value={look.name}>{look.title}</option> }
+      <select value={session.glaze} on.change={session.set_glaze(value)}>
+        for glaze in Glaze.all { <option value={glaze.name}>{glaze.title}</option> }
       </select>
     </label>
   </footer>

@@ -1,6 +1,6 @@
 // Helpers for tests that open the page and play on it.
 import test_tabs { BrowserTab, becomes_true, css, open_blank_tab, wait }
-import ./paint/glazes { Look }
+import ./paint/glazes { Glaze }
 import ./play/helpers { Counts, code_of, doomed_flower, lay, settled, ten_by_hand }
 import ./reading { at_pause, expect_a_stop }
 import ./rules/recipe { Recipe }
@@ -24,8 +24,8 @@ pub fn open_page(address: Str = "/", browser: Str = "tab", has_touch: Bool = fal
   tab
 }
 
-pub fn link_to(recipe: Recipe, look: Look = :porcelain) -> Text {
-  "/#{code_of(recipe, look: look)}"
+pub fn link_to(recipe: Recipe, glaze: Glaze = :porcelain) -> Text {
+  "/#{code_of(recipe, glaze: glaze)}"
 }
 
 // Clicks without moving the pointer.
@@ -71,7 +71,7 @@ pub fn open_held_flower(places: [Int], has_touch: Bool = false) -> BrowserTab {
   var world = settled(:flower)
   world.toggle_hold()
   for place in places { lay(edit world, place) }
-  tab = open_page(address: link_to(world.recipe(), look: :by_choice), has_touch: has_touch)
+  tab = open_page(address: link_to(world.recipe(), glaze: :by_choice), has_touch: has_touch)
   at_pause(tab)
   tab
 }

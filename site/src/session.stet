@@ -9,7 +9,7 @@ import extra/gestures { Motion }
 import ./copying { Copier }
 import ./keep/keepsake { Keepsake }
 import ./keeping
-import ./paint/glazes { Look }
+import ./paint/glazes { Glaze }
 import ./paint/painter { Painter }
 import ./play/report { report_of }
 import ./play/world { World }
@@ -28,17 +28,17 @@ pub table Notice | words: Str {
 }
 
 pub var has_gpu: Bool? = none
-pub var look: Look = keeping.shelf.latest?.look else :by_choice
+pub var glaze: Glaze = keeping.shelf.latest?.glaze else :by_choice
 pub var world = first_world()
 pub live report = report_of(@world)
-live keepsake = Keepsake { recipe: @world.recipe(), look: @look }
+live keepsake = Keepsake { recipe: @world.recipe(), glaze: @glaze }
 
 // This tab's floor as it was last saved. Another tab may have saved its own since.
 var saved = @keepsake
 
 // Only growing a link's floor tells whether it's a real one, so the tab's own waits here meanwhile.
 // Nothing is saved until then, and the link stays in the address for a reload to find.
-var own: (World, Look)? = none
+var own: (World, Glaze)? = none
 
 // A notice stays until the floor is next changed.
 pub var notice: Notice? = if keeping.is_damaged { :unreadable } else { none }
@@ -84,7 +84,7 @@ pub fn take_back_from(number: Int) { @world.take_back_from(number) }
 
 pub fn end_trace() { @world.end_trace() }
 
-pub fn set_look(new_look: Look) { @look = new_look }
+pub fn set_glaze(new_glaze: Glaze) { @glaze = new_glaze }
 
 pub fn trace_first_hole() { @world.trace_first_hole() }
 
@@ -104,7 +104,7 @@ pub fn see_all() { @world.camera.is_following = true }
 pub fn sow(seed: Seed) {
   accept_any_link()
   left = @keepsake
-  _ = show(World(seed), @look)
+  _ = show(World(seed), @glaze)
   keeping.move_on(left, @keepsake)
   @notice = none
 }
@@ -112,7 +112,7 @@ pub fn sow(seed: Seed) {
 pub fn open_earlier(floor: Keepsake) {
   accept_any_link()
   keeping.go_back(@keepsake, floor)
-  _ = show(World.open(floor.recipe), floor.look)
+  _ = show(World.open(floor.recipe), floor.glaze)
   @notice = none
 }
 
@@ -126,9 +126,9 @@ pub action copy_link() {
 pub fn hide_link() { @uncopied_link = none }
 
 // Returns what was showing. It's for the caller to save the new floor.
-fn show(take other: World, glaze: Look) -> (World, Look) {
+fn show(take other: World, new_glaze: Glaze) -> (World, Glaze) {
   other.point(@world.pointer())
-  shown = (replace(edit @world, other), replace(edit @look, glaze))
+  shown = (replace(edit @world, other), replace(edit @glaze, new_glaze))
   @worlds_sown += 1
   @saved = @keepsake
   shown
@@ -165,7 +165,7 @@ task follow_links {
   }
 
   set_own_floor_aside()
-  @own = show(World.open(floor.recipe), floor.look)
+  @own = show(World.open(floor.recipe), floor.glaze)
   if @notice != some(:unreadable) { @notice = none }
 }
 
@@ -178,11 +178,11 @@ task accept_a_link_that_has_opened {
 task drop_a_refused_floor {
   run while @world.is_refused
 
-  if @own.take() is some((former, glaze)) {
-    _ = show(former, glaze)
+  if @own.take() is some((former, former_glaze)) {
+    _ = show(former, former_glaze)
     refuse_link()
   } else {
-    _ = show(World(:flower), @look)
+    _ = show(World(:flower), @glaze)
     keeping.keep(@keepsake)
     @notice = :unreadable
   }
@@ -196,8 +196,8 @@ fn accept_any_link() {
 }
 
 fn set_own_floor_aside() {
-  (former, glaze) = @own.take() else return
-  keeping.move_on(Keepsake { recipe: former.recipe(), look: glaze }, @keepsake)
+  (former, former_glaze) = @own.take() else return
+  keeping.move_on(Keepsake { recipe: former.recipe(), glaze: former_glaze }, @keepsake)
   @saved = @keepsake
 }
 
@@ -223,9 +223,9 @@ task find_gpu {
 
 task play {
   run while @has_gpu == true and @screen is some(canvas)
-  restart on @worlds_sown, @look
+  restart on @worlds_sown, @glaze
 
-  var painter = Painter(@look)
+  var painter = Painter(@glaze)
   var last_frame = await Window.next_frame()
   loop {
     now = await Window.next_frame()

@@ -222,7 +222,7 @@ test "another tab doesn't make a reload lose the stop, whichever floor it has" {
 test "a link's floor grows on past its first hole, as it did for whoever sent it" {
   set_time_limit(5m)
   tab = open_switched_on("Sun")
-  tab.visit(link_to(Recipe(:flaw, [], none), look: :bars))
+  tab.visit(link_to(Recipe(:flaw, [], none), glaze: :bars))
   if each(false, true) {
     wait(500ms)
     tab.reload()

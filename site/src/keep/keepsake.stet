@@ -10,7 +10,7 @@
 //     CRC-32 of all that                        4 bytes
 import codec
 import crc { crc32 }
-import ../paint/glazes { Look }
+import ../paint/glazes { Glaze }
 import ../rules/lattice { Point }
 import ../rules/recipe { Choice, Recipe }
 import ../rules/seeds { Seed }
@@ -22,7 +22,7 @@ const header_size = 7
 const choice_size = 11
 const checksum_size = 4
 
-pub data Keepsake { recipe: Recipe, look: Look }
+pub data Keepsake { recipe: Recipe, glaze: Glaze }
 
 // Any floor has a tile, and makes its choices before the stock runs out.
 fn is_in_range(recipe: Recipe) -> Bool {
@@ -45,7 +45,7 @@ spec fn begins_to_spell(bytes: [u8], keepsake: Keepsake) -> Bool {
   bytes.size >= header_size
     and bytes[0] == version
     and bytes[1] == Int(recipe.seed)
-    and bytes[2] == Int(keepsake.look)
+    and bytes[2] == Int(keepsake.glaze)
     and 256 * bytes[3] + bytes[4] == (recipe.held_at else 0)
     and 256 * bytes[5] + bytes[6] == recipe.choices.size
 }
@@ -71,7 +71,7 @@ pub fn Keepsake.from_code(code: Str) -> Keepsake? {
 fn Keepsake.bytes(self) -> List<u8> {
   claim spells(result, self)
 
-  var bytes: List<u8> = [version, u8(Int(@recipe.seed)), u8(Int(@look))]
+  var bytes: List<u8> = [version, u8(Int(@recipe.seed)), u8(Int(@glaze))]
   bytes.put_be16(u16(@recipe.held_at else 0))
   bytes.put_be16(u16(@recipe.choices.size))
   for done, choice in @recipe.choices {
@@ -103,7 +103,7 @@ fn Keepsake.from_bytes(bytes: [u8]) -> Keepsake? {
   held_at = if tiles == 0 { none } else { some(tiles) }
   recipe = try Recipe.checked(try Seed.all.get(bytes[1]), choices, held_at)
   if not is_in_range(recipe) { return none }
-  Keepsake { recipe, look: try Look.all.get(bytes[2]) }
+  Keepsake { recipe, glaze: try Glaze.all.get(bytes[2]) }
 }
 
 fn bytes_of(choice: Choice) -> List<u8> {

@@ -4,7 +4,7 @@ import ../play/world { World }
 import ../rules/growth { Growth }
 
 fn sun_floor() -> Keepsake {
-  Keepsake { recipe: played(:sun, [1, 2, 3]).recipe(), look: :porcelain }
+  Keepsake { recipe: played(:sun, [1, 2, 3]).recipe(), glaze: :porcelain }
 }
 
 // A held floor with this many tiles laid at random.
@@ -17,14 +17,14 @@ fn laid_by_hand(seed: Seed, luck: u16, count: Int) -> Recipe {
 
 test "a code reads back as the floor, hold and glaze that it was made from" (
   seed: Seed,
-  look: Look,
+  glaze: Glaze,
   luck: u16,
   is_held: Bool,
 ) {
   held = laid_by_hand(seed, luck, luck % 6)
   keepsake = Keepsake {
     recipe: if is_held { held } else { Recipe(seed, held.choices, none) },
-    look,
+    glaze,
   }
 
   expect Keepsake.from_code(keepsake.code()) == keepsake
@@ -33,12 +33,12 @@ test "a code reads back as the floor, hold and glaze that it was made from" (
 test "links that have been given out keep their meaning" {
   expect sun_floor().code() == "AQIBAAAAAwAKDwAB__8AAP__ADIQAAH__v____0BKgYAAf_6__3_-rw3Sco"
   expect Seed.all.map(seed => seed.name).join(" ").starts_with("flower ribbon sun lone flaw")
-  expect Look.all.map(look => look.name).join(" ").starts_with("by_choice porcelain bars")
+  expect Glaze.all.map(glaze => glaze.name).join(" ").starts_with("by_choice porcelain bars")
 }
 
 test "a code for 100 choices leaves 500 characters of a link for the page's address" {
   recipe = laid_by_hand(:flower, 1, 100)
-  expect recipe.choices.size == 100 and Keepsake { recipe, look: :bars }.code().size <= 1500
+  expect recipe.choices.size == 100 and Keepsake { recipe, glaze: :bars }.code().size <= 1500
 }
 
 test "a code is refused if it's cut anywhere, added to, or has any one character changed" {
@@ -69,7 +69,7 @@ fn forged(code: Str, edits: [(u8, u8)]) -> Text {
 
 test "a forged code lays only what was in the seed, forced, or glowing" (edits: [(u8, u8); 2]) {
   set_time_limit(2m)
-  code = Keepsake { recipe: laid_by_hand(:sun, 3, 3), look: :bars }.code()
+  code = Keepsake { recipe: laid_by_hand(:sun, 3, 3), glaze: :bars }.code()
   keepsake = Keepsake.from_code(forged(code, edits[..each(1, 2)])) else return
   world = opened(keepsake.recipe)
   var growth = Growth(keepsake.recipe.seed.tiles())
@@ -91,6 +91,6 @@ test "any text can be given as a code" (text: Text) { expect Keepsake.from_code(
 // Holding such a floor as it opened gave it a count that no code could hold.
 test "a code is refused if it has a choice beyond the end of the stock" {
   choice = Choice { ..sun_floor().recipe.choices[0], count: each(28_657, 65_535) }
-  expect Keepsake.from_code(Keepsake { recipe: Recipe(:sun, [choice], none), look: :bars }.code())
+  expect Keepsake.from_code(Keepsake { recipe: Recipe(:sun, [choice], none), glaze: :bars }.code())
     is none
 }

@@ -5,7 +5,7 @@ import ../rules/tile { Tile }
 // Each number is a different floor, and only floor 0 has no choice.
 fn floor(number: Int) -> Keepsake {
   choice = Choice { count: number, tile: Tile(:thin, origin, 0) }
-  Keepsake { recipe: Recipe(:sun, if number == 0 { [] } else { [choice] }, none), look: :bars }
+  Keepsake { recipe: Recipe(:sun, if number == 0 { [] } else { [choice] }, none), glaze: :bars }
 }
 
 fn listed(shelf: Shelf) -> List<Int> { shelf.earlier.map(kept => kept.recipe.choices[0].count) }
@@ -32,7 +32,7 @@ test "the last ten floors that have a choice are listed, newest first and none t
 
 test "a floor that's set aside again with another hold and glaze is listed once, with those" {
   var shelf = after_leaving([1, 2])
-  again = Keepsake { recipe: Recipe(:sun, floor(1).recipe.choices, 9), look: :porcelain }
+  again = Keepsake { recipe: Recipe(:sun, floor(1).recipe.choices, 9), glaze: :porcelain }
   shelf.move_on(again, floor(0))
   expect shelf.earlier == [again, floor(2)]
 }

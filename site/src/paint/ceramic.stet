@@ -9,7 +9,7 @@ import ../play/instant { Instant }
 import ../play/places { center_of, step_of }
 import ../rules/tile { Tile }
 import ./bars
-import ./glazes { Glaze }
+import ./glazes { TileColors }
 import ./stage { Stage, toward_light }
 
 pub const flight_seconds = 0.4
@@ -22,15 +22,21 @@ pub data Ceramic {
   center: Vec2,
   across: Vec2,
   down: Vec2,
-  glaze: Glaze,
+  colors: TileColors,
   laid_at: Instant,
   approach: Vec2,
   quirk: F32,
 }
 
-pub fn Ceramic.new(tile: Tile, id: Int, glaze: Glaze, laid_at: Instant, approach: Vec2) -> Ceramic {
+pub fn Ceramic.new(
+  tile: Tile,
+  id: Int,
+  colors: TileColors,
+  laid_at: Instant,
+  approach: Vec2,
+) -> Ceramic {
   (across, down) = (step_of(tile.side(0).direction), step_of(tile.side(1).direction))
-  Ceramic { center: center_of(tile), across, down, glaze, laid_at, approach, quirk: random(id) }
+  Ceramic { center: center_of(tile), across, down, colors, laid_at, approach, quirk: random(id) }
 }
 
 pub fn draw(edit pass: RenderPass, tiles: gpu.Buffer<Ceramic>, stage: Stage) {
@@ -69,7 +75,7 @@ pub fn Ceramic.color_at(self, uv: Vec2, stage: Stage) -> Rgba {
   glazed = @marked(@body_at(from_pole), from_pole, stage) * @bevel(uv, inset, stage)
   joint = max(stage.line(inset.x, 0.017), stage.line(inset.y, 0.017))
   fired = glazed + (glazed * 2.5 + flash) * @heat(stage)
-  lines = if @glaze.shows_bars { bars.light_at(from_pole, @across, @down, stage) } else { black }
+  lines = if @colors.shows_bars { bars.light_at(from_pole, @across, @down, stage) } else { black }
 
   (fired.mix(grout, joint) + lines).with_alpha(smoothstep(0, 0.6, @progress(stage)))
 }
@@ -78,7 +84,7 @@ pub fn Ceramic.color_at(self, uv: Vec2, stage: Stage) -> Rgba {
 fn Ceramic.body_at(self, from_pole: Vec2) -> Rgb {
   facing = (@across + @down).normalize_or_zero().dot(toward_light)
   mottle = noise(from_pole * 3 + @quirk * 90) * 0.7 + noise(from_pole * 11 + @quirk * 50) * 0.3
-  @glaze.body * (0.66 + 0.2 * facing + 0.24 * @quirk + 0.3 * mottle)
+  @colors.body * (0.66 + 0.2 * facing + 0.24 * @quirk + 0.3 * mottle)
 }
 
 // Each arrow is drawn as an arc that crosses its side near its head: two arcs for a double arrow,
@@ -92,7 +98,7 @@ fn Ceramic.marked(self, body: Rgb, from_pole: Vec2, stage: Stage) -> Rgb {
 
   // From far away, marks at full strength would wash out the glaze.
   strength = 0.95 - 0.65 * smoothstep(0.03, 0.16, stage.pixel)
-  body.mix(@glaze.single_mark, single * strength).mix(@glaze.double_mark, double * strength)
+  body.mix(@colors.single_mark, single * strength).mix(@colors.double_mark, double * strength)
 }
 
 // The rim slopes away, so it's brighter on the sides that face the light.

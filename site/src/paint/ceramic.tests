@@ -5,9 +5,9 @@ import ../play/places { middle_of }
 
 test "each side's arcs cross it by the head of its arrow" (shape: Shape, side: Corner) {
   tile = Tile(shape, origin, 3)
-  glaze = Glaze { body: black, single_mark: rgb(1, 0, 0), double_mark: rgb(0, 1, 0) }
+  colors = TileColors { body: black, single_mark: rgb(1, 0, 0), double_mark: rgb(0, 1, 0) }
   (ceramic, stage) = (
-    Ceramic(tile, 0, glaze, beginning, Vec2.zero()),
+    Ceramic(tile, 0, colors, beginning, Vec2.zero()),
     Stage { time: beginning.plus(9), pixel: 0.001, dot: 0.001 },
   )
   (mark, middle) = (tile.mark(side), middle_of(tile.side(side)))
@@ -20,8 +20,8 @@ test "each side's arcs cross it by the head of its arrow" (shape: Shape, side: C
 
 test "a tile flies in from its approach, and lands squarely in its place" {
   tile = Tile(:thin, origin, 3)
-  glaze = Glaze { body: black, single_mark: black, double_mark: black }
-  ceramic = Ceramic(tile, 7, glaze, beginning.plus(5), vec2(3, 0))
+  colors = TileColors { body: black, single_mark: black, double_mark: black }
+  ceramic = Ceramic(tile, 7, colors, beginning.plus(5), vec2(3, 0))
   leaving = ceramic.quad(Stage { time: beginning.plus(5), pixel: 0.01, dot: 0.01 })
   expect leaving.center == center_of(tile) + vec2(3, 0)
 

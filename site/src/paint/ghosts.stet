@@ -7,7 +7,7 @@ import ../play/places { center_of, step_of }
 import ../play/world { World }
 import ../rules/tile { Shape, Tile }
 import ./ceramic { Ceramic }
-import ./glazes { Look }
+import ./glazes { Glaze }
 import ./glows { Glow }
 import ./stage { Stage }
 
@@ -69,7 +69,7 @@ pub fn draw_offer(edit pass: RenderPass, world: World, stage: Stage) {
   glows.draw(edit pass, ghosts.flat_map(ghost => [ghost.halo(stage), ghost.bead(stage)]))
 }
 
-pub fn draw_aimed(edit pass: RenderPass, world: World, look: Look, stage: Stage) {
+pub fn draw_aimed(edit pass: RenderPass, world: World, glaze: Glaze, stage: Stage) {
   tile = world.aimed_choice() else return
   strength = 0.25 + 0.75 * smoothstep(0.03, 0.12, stage.dot)
   halo = Glow {
@@ -80,6 +80,6 @@ pub fn draw_aimed(edit pass: RenderPass, world: World, look: Look, stage: Stage)
 
   glows.draw(edit pass, [halo])
   long_ago = stage.time.plus(-10)
-  preview = Ceramic(tile, 0, look.picked_glaze(tile.shape), long_ago, Vec2.zero())
+  preview = Ceramic(tile, 0, glaze.picked_colors(tile.shape), long_ago, Vec2.zero())
   ceramic.draw(edit pass, gpu.Buffer.of([preview]), stage)
 }

@@ -2,14 +2,14 @@
 import shading { Rgb, cos, sqrt, srgb }
 import ../rules/tile { Shape }
 
-pub table Look | title: Str {
-  by_choice    | "By choice"
-  porcelain    | "Porcelain"
-  bars         | "Hidden lines"
+pub table Glaze | title: Str {
+  by_choice     | "By choice"
+  porcelain     | "Porcelain"
+  bars          | "Hidden lines"
 }
 
 // The color of a tile, and of its two kinds of mark.
-pub data Glaze { body: Rgb, single_mark: Rgb, double_mark: Rgb, shows_bars: Bool = false }
+pub data TileColors { body: Rgb, single_mark: Rgb, double_mark: Rgb, shows_bars: Bool = false }
 
 data Pair { thick: Rgb, thin: Rgb }
 
@@ -38,14 +38,14 @@ const cobalt = srgb(0x1b3f94)
 const brick = srgb(0xc8503c)
 
 // For a tile that was laid by hand.
-pub fn Look.picked_glaze(self, shape: Shape) -> Glaze {
+pub fn Glaze.picked_colors(self, shape: Shape) -> TileColors {
   match self {
-    :by_choice => Glaze {
+    :by_choice => TileColors {
       body: pair(0xd9d6cf, 0xf7f4ee).of(shape),
       single_mark: cobalt,
       double_mark: brick,
     }
-    :porcelain => Glaze {
+    :porcelain => TileColors {
       body: pair(0x14806e, 0x58bca0).of(shape),
       single_mark: ivory,
       double_mark: coral,
@@ -56,18 +56,18 @@ pub fn Look.picked_glaze(self, shape: Shape) -> Glaze {
 
 // For a tile that was forced, `rank` tiles after the choice that began its era. A long run of them
 // is banded like an agate, which shows where its front has been.
-pub fn Look.forced_glaze(self, shape: Shape, era: Int, rank: Int) -> Glaze {
+pub fn Glaze.forced_colors(self, shape: Shape, era: Int, rank: Int) -> TileColors {
   match self {
     :by_choice => {
       family = families[era % families.size]
       depth = 0.5 - 0.5 * cos(max(sqrt(F32(rank)) - 17, 0) * 0.19)
-      Glaze {
+      TileColors {
         body: family.bright.of(shape).mix(family.deep.of(shape), depth),
         single_mark: ivory,
         double_mark: coral,
       }
     }
-    :porcelain => Glaze {
+    :porcelain => TileColors {
       body: pair(0xe6edf8, 0x3f6cc4).of(shape),
       single_mark: cobalt,
       double_mark: cobalt,
@@ -76,6 +76,6 @@ pub fn Look.forced_glaze(self, shape: Shape, era: Int, rank: Int) -> Glaze {
   }
 }
 
-fn under_bars(body: Rgb) -> Glaze {
-  Glaze { body, single_mark: body * 2, double_mark: body * 2, shows_bars: true }
+fn under_bars(body: Rgb) -> TileColors {
+  TileColors { body, single_mark: body * 2, double_mark: body * 2, shows_bars: true }
 }

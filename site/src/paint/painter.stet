@@ -9,7 +9,7 @@ import ../play/instant { Instant }
 import ../play/world { World }
 import ./batches { Batches }
 import ./ghosts
-import ./glazes { Look }
+import ./glazes { Glaze }
 import ./gold
 import ./ground { ground_at }
 import ./loupe { Loupe, loupe_for }
@@ -23,18 +23,18 @@ data Shot { view: Camera2d, stage: Stage, pools: Texture }
 
 // `ancestors` are the tiles that have been reached by the trace that began at `trace_began`.
 pub type Painter {
-  look: Look,
+  glaze: Glaze,
   tiles: Batches,
   ancestors: Batches,
   trace_began: Instant? = none,
   drops: gpu.Buffer<Drop>,
 }
 
-pub fn Painter.new(look: Look) -> Painter {
+pub fn Painter.new(glaze: Glaze) -> Painter {
   Painter {
-    look,
-    tiles: Batches(look),
-    ancestors: Batches(look),
+    glaze,
+    tiles: Batches(glaze),
+    ancestors: Batches(glaze),
     drops: gpu.Buffer.of(List<Drop>()),
   }
 }
@@ -68,7 +68,7 @@ fn Painter.catch_up(edit self, world: World) {
   if @drops.size != world.gilded_at.size { @drops = gpu.Buffer.of(world.drops()) }
 
   trace = world.trace else return
-  if @trace_began != trace.began { (@ancestors, @trace_began) = (Batches(@look), trace.began) }
+  if @trace_began != trace.began { (@ancestors, @trace_began) = (Batches(@glaze), trace.began) }
 
   reached = trace.ancestry.ancestors
   @ancestors.catch_up(world, reached.size, k => reached[k].id)
@@ -111,5 +111,5 @@ fn Painter.draw_scene(self, edit pass: RenderPass, world: World, shot: Shot) {
     threads.draw(edit pass, trace, stage)
   }
 
-  ghosts.draw_aimed(edit pass, world, @look, stage)
+  ghosts.draw_aimed(edit pass, world, @glaze, stage)
 }

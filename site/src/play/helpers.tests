@@ -1,5 +1,5 @@
 import ../keep/keepsake { Keepsake }
-import ../paint/glazes { Look }
+import ../paint/glazes { Glaze }
 import ../rules/growing { wrong_turn }
 import ../rules/recipe { Recipe }
 import ../rules/seeds { Seed }
@@ -75,7 +75,7 @@ pub fn played(seed: Seed, places: [Int]) -> World {
   world
 }
 
-pub fn code_of(recipe: Recipe, look: Look = :bars) -> Text { Keepsake { recipe, look }.code() }
+pub fn code_of(recipe: Recipe, glaze: Glaze = :bars) -> Text { Keepsake { recipe, glaze }.code() }
 
 // The world that a recipe opens, once it has finished opening or been refused.
 pub fn opened(recipe: Recipe) -> World {
