@@ -29,7 +29,9 @@ pub fn past_of_the_latest() -> Past {
   if @slot.value.awaiting_a_hole == @slot.value.latest { no_past } else { :unknown }
 }
 
-pub fn set_stopping(is_on: Bool) { @slot.change(stored => stored.stops_at_first_hole = is_on) }
+pub fn set_stops_at_first_hole(is_on: Bool) {
+  @slot.change(stored => stored.stops_at_first_hole = is_on)
+}
 
 pub fn set_past(floor: Keepsake, past: Past) {
   bookmark = Bookmark { code: floor.code(), past }

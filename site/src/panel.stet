@@ -107,7 +107,7 @@ view Controls() {
         type="checkbox"
         role="switch"
         checked={keeping.stops_at_first_hole}
-        on.change={keeping.set_stopping(checked)}
+        on.change={keeping.set_stops_at_first_hole(checked)}
       />
       "Stop at first hole"
     </label>

@@ -30,7 +30,7 @@ test "on a phone, the hole that growth stops for is in sight, with its pins and 
   set_time_limit(10m)
   places = [28, 98, 87, 76, 3]
   var twin = settled(:flower)
-  twin.set_stopping(true)
+  twin.set_stops_at_first_hole(true)
   lay_by_hand(edit twin, places)
   tab = open_held_flower(places, has_touch: each(true, false))
   tab.resize(390, 664)

@@ -145,7 +145,7 @@ task save_each_change {
 task follow_the_switch {
   restart on keeping.stops_at_first_hole, @worlds_sown
 
-  @world.set_stopping(keeping.stops_at_first_hole)
+  @world.set_stops_at_first_hole(keeping.stops_at_first_hole)
 }
 
 task save_the_past {

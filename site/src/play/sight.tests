@@ -22,7 +22,7 @@ fn Window.size(self) -> Vec2 {
 fn stopped(seed: Seed, luck: u16, window: Window) -> World {
   var world = World(seed), rng = random.new(luck)
   world.camera.window = window.size()
-  world.set_stopping(true)
+  world.set_stops_at_first_hole(true)
   frames = rng.below(3) * 6
   while world.trace is none {
     world.toggle_hold()

@@ -12,7 +12,7 @@ import ./sameness { grown_plainly }
 import ./world { World }
 
 fn switched_on(take world: World) -> World {
-  world.set_stopping(true)
+  world.set_stops_at_first_hole(true)
   world
 }
 
@@ -84,7 +84,7 @@ test "tiles that were laid while held stop it once it's let go, and it ends as i
   expect_a_stop(edit world, Counts(316, 5, 1))
   expect findings(edit world).fatal_choice == 2
 
-  world.set_stopping(false)
+  world.set_stops_at_first_hole(false)
   world.step(0.05)
   expect_a_stop(edit world, Counts(316, 5, 1))
   world.toggle_hold()
@@ -130,7 +130,7 @@ test "turning it on doesn't stop a floor that has a hole" {
   set_time_limit(5m)
   var world = World(:flaw)
   expect_no_stop(edit world, 501)
-  world.set_stopping(true)
+  world.set_stops_at_first_hole(true)
   expect_no_stop(edit world, 28_657)
   expect run_until_pause(edit world) == Counts(28_657, 0, 183)
     and not world.is_held
@@ -202,7 +202,7 @@ test "whatever a person does, it stops at just the first holes, and the floor is
       }
       2 => world.take_back()
       3 => world.redo()
-      4 => world.set_stopping(rng.below(4) > 0)
+      4 => world.set_stops_at_first_hole(rng.below(4) > 0)
       5..=12 => if rng.choice(offered(world)) is some(tile) { world.choose(tile) }
       else => world.step(F32(rng.below(100)) / 1000)
     }
@@ -240,7 +240,7 @@ fn where_it_stops(
   var frame = 0
   while world.errand is not none or (world.arrivals.size <= most and world.growth.backlog() > 0) {
     if frame == reloads_at { world = reloaded(world) }
-    world.set_stopping(true)
+    world.set_stops_at_first_hole(true)
     if frame == blinks_at and not world.is_held {
       world.toggle_hold()
       world.toggle_hold()
@@ -272,7 +272,7 @@ test "a reload at any moment never changes whether a floor stops for its first h
       0 | 1 | 2 => world.toggle_hold()
       3 | 4 => world.take_back()
       5 => world.redo()
-      6 => world.set_stopping(rng.below(2) == 0)
+      6 => world.set_stops_at_first_hole(rng.below(2) == 0)
       7 => if rng.below(4) == 0 { (world, is_from_a_link) = (World.open(world.recipe()), true) }
       8..=13 => if rng.choice(offered(world)) is some(tile) { world.choose(tile) }
       else => for _ in 0..rng.below(12) { world.step(0.1) }

@@ -54,7 +54,7 @@ pub type World {
   // Each tile has an arrival, which counts the choices up to it, and each dead edge has a time.
   claim @arrivals.size == @growth.tiles().size and @gilded_at.size == @growth.holes.edges.size
   claim eras_are_true(@arrivals, @growth.decisions)
-  // Tiles glow only when growth has stopped, and then they're just the choices.
+  // Tiles glow only when growth has paused or is held, and then they're just the choices.
   claim if @offer is some(offer) {
     @errand is none
       and (@is_held or @growth.backlog() == 0)
@@ -74,7 +74,7 @@ pub type World {
     @line == old @line and @is_refused == old @is_refused
   }
   claim every pub method { @seed == old @seed }
-  // Nothing else that a person does can start or stop an errand, or hold growth or let it go.
+  // Nothing else that a person does can start or end an errand, or hold growth or let it go.
   claim every pub method except [take_back, take_back_from, redo, step] { @errand == old @errand }
   claim every pub method except [toggle_hold, step] { @is_held == old @is_held }
   // Whatever runs into a hole that's awaited leaves growth held at that tile, and the hole traced.
@@ -86,7 +86,9 @@ pub type World {
       @is_held and traces_a_fresh_hole(@trace, @growth)
     }
   }
-  claim every pub method except [set_stopping] { @stops_at_first_hole == old @stops_at_first_hole }
+  claim every pub method except [set_stops_at_first_hole] {
+    @stops_at_first_hole == old @stops_at_first_hole
+  }
   // Nothing leaves a held floor to wait a frame for its glow, so no press is too quick to count.
   claim every pub method {
     if @is_held and @errand is none and @offer is none {
@@ -160,8 +162,8 @@ pub fn World.step(edit self, seconds: F32) {
   // It never forgets how far a reloaded floor had come.
   claim @past == old @past or (old @past == :unknown and @offer is not none)
 
-  // Once growth has stopped, the choices glow.
-  claim if @has_stopped() { @offer is not none }
+  // Once growth has paused or is held, the choices glow.
+  claim if @is_time_to_choose() { @offer is not none }
 
   @time = @time.plus(seconds)
   if @errand is some(errand) {
@@ -170,7 +172,7 @@ pub fn World.step(edit self, seconds: F32) {
     @grow(seconds)
   }
 
-  @offer_if_stopped()
+  @get_ready_for_a_choice()
   if edit @trace is some(trace) { trace.step(@growth, seconds) }
   if @trace?.ancestry.subject is some(:hole(_)) { @search_for_the_fatal_choice(seconds) }
   @camera.follow(extent_of(@arrivals), seconds)

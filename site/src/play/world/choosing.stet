@@ -26,7 +26,7 @@ pub fn World.choose(edit self, tile: Tile) {
   @line.truncate(@growth.decisions.size)
   @line.push(Choice { count: @arrivals.size, tile })
   _ = @lay_next_choice()  // A glowing tile is never refused.
-  @offer_if_stopped()
+  @get_ready_for_a_choice()
 }
 
 // Returns false if the floor refuses it.
@@ -63,14 +63,15 @@ pub fn World.toggle_hold(edit self) {
 
   @is_held = not @is_held
   if not @is_held and @growth.backlog() > 0 { @offer = none }
-  @offer_if_stopped()
+  @get_ready_for_a_choice()
 }
 
-pub spec fn World.has_stopped(self) -> Bool {
+// Growth has paused or is held, and no errand is under way.
+pub spec fn World.is_time_to_choose(self) -> Bool {
   @errand is none and (@is_held or @growth.backlog() == 0)
 }
 
-fn World.offer_if_stopped(edit self) {
+fn World.get_ready_for_a_choice(edit self) {
   claim identical(self, World {
     ..old self,
     offer: @offer,
@@ -82,8 +83,8 @@ fn World.offer_if_stopped(edit self) {
 
   claim @has_the_tiles_of(old @growth)
     and (old @growth.holes.edges).is_prefix_of(@growth.holes.edges)
-  claim if old @offer is not none or not old @has_stopped() { identical(self, old self) }
-  claim if @has_stopped() { @offer is not none }
+  claim if old @offer is not none or not old @is_time_to_choose() { identical(self, old self) }
+  claim if @is_time_to_choose() { @offer is not none }
   claim @past == old @past or (old @past == :unknown and @past == no_past and @offer is not none)
   claim every dead in @growth.holes.edges[old @gilded_at.size..] {
     dead.tile_count == @arrivals.size
@@ -95,8 +96,8 @@ fn World.offer_if_stopped(edit self) {
     identical(@trace, old @trace)
   }
 
-  has_stopped = (@is_held or @growth.backlog() == 0) and @errand is none
-  if not has_stopped or @offer is not none { return }
+  is_time_to_choose = (@is_held or @growth.backlog() == 0) and @errand is none
+  if not is_time_to_choose or @offer is not none { return }
 
   // Settling may gild the first edge, but only while growth is held.
   was_awaiting = @awaits_a_hole()

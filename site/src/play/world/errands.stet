@@ -111,7 +111,7 @@ fn World.set_out(edit self, errand: Errand) {
 }
 
 // How many tiles the floor has to have for the errand's next choice, or else for its end.
-fn World.next_stop(self, errand: Errand) -> Int {
+fn World.tiles_to_reach(self, errand: Errand) -> Int {
   made = @growth.decisions.size
   if made < errand.choices { @line[made].count } else { errand.tiles }
 }
@@ -122,10 +122,10 @@ fn World.run_errand(edit self, errand: Errand, seconds: F32) {
   claim @has_furthered(errand, old self) and @is_held == old @is_held and @seed == old @seed
   claim @is_refused or (@line == old @line and @recipe() == old @recipe())
 
-  stop = @next_stop(errand)
-  if @arrivals.size > stop and errand.purpose != :opening {
-    @rewind_toward(stop, seconds)
-  } else if @arrivals.size > stop or not @replay(errand, seconds) {
+  goal = @tiles_to_reach(errand)
+  if @arrivals.size > goal and errand.purpose != :opening {
+    @rewind_toward(goal, seconds)
+  } else if @arrivals.size > goal or not @replay(errand, seconds) {
     @line.truncate(@growth.decisions.size)
     (@errand, @is_refused) = (none, true)
   }
@@ -136,7 +136,7 @@ fn World.run_errand(edit self, errand: Errand, seconds: F32) {
 // Lays forced tiles, and each of the errand's choices at the count that it was made at. Returns
 // false if growth pauses short of that count, or the choice isn't open there.
 fn World.replay(edit self, errand: Errand, seconds: F32) -> Bool {
-  proved require @errand == errand and @arrivals.size <= @next_stop(errand)
+  proved require @errand == errand and @arrivals.size <= @tiles_to_reach(errand)
   claim @has_replayed(old @growth, errand)
   claim identical(self, World {
     ..old self,
@@ -152,9 +152,9 @@ fn World.replay(edit self, errand: Errand, seconds: F32) -> Bool {
     errand.tiles,
   )
   while @arrivals.size < end {
-    invariant @arrivals.size <= @next_stop(errand)
+    invariant @arrivals.size <= @tiles_to_reach(errand)
 
-    if @arrivals.size < @next_stop(errand) {
+    if @arrivals.size < @tiles_to_reach(errand) {
       if @growth.backlog() == 0 { return false }
       @take_a_step()
     } else {
@@ -190,10 +190,10 @@ fn World.rewind_toward(edit self, count: Int, seconds: F32) {
 
 // A frame lifts tiles or lays them. The errand goes on unless it's done, or has been refused.
 spec fn World.has_furthered(self, errand: Errand, before: World) -> Bool {
-  stop = before.next_stop(errand)
+  goal = before.tiles_to_reach(errand)
   is_done = @arrivals.size == errand.tiles and @growth.decisions.size == errand.choices
-  if before.arrivals.size > stop and errand.purpose != :opening {
-    @has_rewound(before.growth, stop) and @errand == if is_done { none } else { some(errand) }
+  if before.arrivals.size > goal and errand.purpose != :opening {
+    @has_rewound(before.growth, goal) and @errand == if is_done { none } else { some(errand) }
   } else {
     @has_replayed(before.growth, errand)
       and if @errand is some(left) {

@@ -1,7 +1,7 @@
 // Stop at first hole.
 part of world
 
-pub fn World.set_stopping(edit self, is_on: Bool) {
+pub fn World.set_stops_at_first_hole(edit self, is_on: Bool) {
   claim identical(self, World { ..old self, stops_at_first_hole: is_on })
 
   @stops_at_first_hole = is_on
@@ -17,7 +17,7 @@ fn World.awaits_a_hole(self) -> Bool {
 pub fn World.past_for_a_reload(self) -> Past {
   first = @growth.holes.edges.first()?.tile_count
   errand = @errand else return if first is some(count) { :reached(count) } else { @past }
-  if first is some(count) and count <= @next_stop(errand) { return :reached(count) }
+  if first is some(count) and count <= @tiles_to_reach(errand) { return :reached(count) }
   if errand.purpose == :opening { @past } else { :reached(errand.tiles - 1) }
 }
 
