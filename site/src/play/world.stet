@@ -1,4 +1,6 @@
 // The floor as a person meets it: growing at a pace that can be watched, and seen through a camera.
+// This file has its state, the rules that always hold of it, and a frame. Each of its jobs has a
+// file in world/.
 import shading { Vec2 }
 import ../rules/ancestry { Subject }
 import ../rules/growth { Growth, is_choice }
@@ -26,30 +28,33 @@ const rest_seconds = 0.7
 // A choice `ends_a_pause` unless it was made while growth was held, with edges still waiting.
 pub data Arrival { time: Instant, era: Int, extent: Extent, ends_a_pause: Bool }
 
-// `line` has the choices that are on the floor, and then those that can be brought back.
-// A world `is_refused` if the recipe that it was opened from couldn't be followed.
-// `offer` is none while growth goes on, and `steps_due` is what's left over of a step of growth.
-// `search` outlasts a trace, since only taking back can change where the floor went wrong.
-// `past` ends when a choice is made or taken back, and one that's unknown ends when tiles glow.
+// The fields that all its jobs share come first, and then those of each job.
 pub type World {
   pub readonly seed: Seed,
   pub readonly growth: Growth,
-  pub readonly line: List<Choice> = [],
+  pub readonly time: Instant = beginning,
   pub readonly arrivals: List<Arrival> = [],
   pub readonly gilded_at: List<Instant> = [],
-  pub camera: Camera = Camera {},
-  pub readonly time: Instant = beginning,
-  pub readonly offer: Offer? = none,
-  pub readonly trace: Trace? = none,
-  pub readonly search: Search? = none,
-  pub readonly errand: Errand? = none,
   pub readonly is_held: Bool = false,
+  pub camera: Camera = Camera {},
+  // Aiming.
+  aim: Aim? = none,
+  // Choosing. `offer` has the glowing tiles, and is none while growth goes on. `line` has the
+  // choices that are on the floor, and then those that can be redone.
+  pub readonly offer: Offer? = none,
+  pub readonly line: List<Choice> = [],
+  // Errands. A world `is_refused` if the recipe that it was opened from couldn't be followed.
+  pub readonly errand: Errand? = none,
   pub readonly is_refused: Bool = false,
+  // The stop at a first hole.
   pub readonly stops_at_first_hole: Bool = false,
   past: Past = no_past,
-  aim: Aim? = none,
+  // Pacing. `steps_due` is what's left over of a step of growth.
   rests_until: Instant,
   steps_due: F32 = 0,
+  // Tracing. `search` outlasts a trace, since only taking back can change the fatal choice.
+  pub readonly trace: Trace? = none,
+  pub readonly search: Search? = none,
 }
   // Each tile has an arrival, which counts the choices up to it, and each dead edge has a time.
   claim @arrivals.size == @growth.tiles().size and @gilded_at.size == @growth.holes.edges.size
@@ -77,7 +82,7 @@ pub type World {
   // Nothing else that a person does can start or end an errand, or hold growth or let it go.
   claim every pub method except [take_back, take_back_from, redo, step] { @errand == old @errand }
   claim every pub method except [toggle_hold, step] { @is_held == old @is_held }
-  // Whatever runs into a hole that's awaited leaves growth held at that tile, and the hole traced.
+  // Whatever runs into a first hole leaves growth held at that tile, and the hole traced.
   claim every pub method {
     if old @stops_at_first_hole
         and old @errand is none
@@ -136,31 +141,15 @@ pub fn World.step(edit self, seconds: F32) {
     has_grown(old @growth, @growth) and @errand is none
   }
 
-  // It never lets go. It holds growth only if asked to, at a hole that no tile has been laid since.
-  claim if @is_held != old @is_held {
-    @is_held
-      and old @stops_at_first_hole
-      and has_a_new_hole(@growth, old @past)
-      and old @errand is none
-      and old @growth.holes.edges.is_empty()
-      and @growth.holes.edges.first()?.tile_count == @growth.tiles().size
-  }
-
-  // It starts or ends no other trace. An errand may lift every hole in the frame that it ends in.
-  claim if @subject() != old @subject() {
-    @stops_at_first_hole
-      and @is_stopped_at_the_first_hole()
-      and has_a_new_hole(@growth, old @past)
-      and (old @errand is not none or old @growth.holes.edges.is_empty())
-  }
+  // Only a stop at the first hole changes the hold or what's traced.
+  claim @holds_only_to_stop(old self)
+  claim @traces_only_to_stop(old self)
+  claim @keeps_its_past(old self)
 
   // Short of that, what's saved stays as it is, and an errand that ends has the floor that was
   // saved.
   claim @is_refused
     or (@line == old @line and (@is_held != old @is_held or @recipe() == old @recipe()))
-
-  // It never forgets how far a reloaded floor had come.
-  claim @past == old @past or (old @past == :unknown and @offer is not none)
 
   // Once growth has paused or is held, the choices glow.
   claim if @is_time_to_choose() { @offer is not none }
@@ -173,8 +162,7 @@ pub fn World.step(edit self, seconds: F32) {
   }
 
   @get_ready_for_a_choice()
-  if edit @trace is some(trace) { trace.step(@growth, seconds) }
-  if @trace?.ancestry.subject is some(:hole(_)) { @search_for_the_fatal_choice(seconds) }
+  @go_on_tracing(seconds)
   @camera.follow(extent_of(@arrivals), seconds)
 }
 

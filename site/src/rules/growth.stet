@@ -200,17 +200,6 @@ pub fn Growth.is_settled(self) -> Bool {
     and @floor.stock.left(only.shape) > 0
 }
 
-// Takes all the steps that lay nothing, up to the next one that would. A floor that has been
-// stopped at some count of tiles is then the same, whichever step it was stopped at.
-pub fn Growth.settle(edit self) {
-  claim @is_settled() and @tiles() == old @tiles() and @origins == old @origins
-  claim @decisions == old @decisions and (old @holes.edges).is_prefix_of(@holes.edges)
-  claim every dead in @holes.edges[old @holes.edges.size..] { dead.tile_count == @tiles().size }
-  claim if old @is_settled() { identical(self, old self) }
-
-  while not @is_settled() { @step() }
-}
-
 // The tile fits on some open edge, and neither shape has run out.
 pub spec fn is_choice(floor: Floor, tile: Tile) -> Bool {
   floor.stock.thick > 0

@@ -21,7 +21,7 @@ pub fn World.choose(edit self, tile: Tile) {
 
   if not @offers(tile) { return }
   @offer = none
-  @past = no_past
+  @forget_the_past()
   @end_trace()
   @line.truncate(@growth.decisions.size)
   @line.push(Choice { count: @arrivals.size, tile })
@@ -71,6 +71,8 @@ pub spec fn World.is_time_to_choose(self) -> Bool {
   @errand is none and (@is_held or @growth.backlog() == 0)
 }
 
+// Makes the choices glow, if it's time to. Growth settles first, so that the floor is the same
+// whichever step it was held at.
 fn World.get_ready_for_a_choice(edit self) {
   claim identical(self, World {
     ..old self,
@@ -81,35 +83,23 @@ fn World.get_ready_for_a_choice(edit self) {
     past: @past,
   })
 
-  claim @has_the_tiles_of(old @growth)
-    and (old @growth.holes.edges).is_prefix_of(@growth.holes.edges)
+  claim @has_only_gilded(old self)
   claim if old @offer is not none or not old @is_time_to_choose() { identical(self, old self) }
   claim if @is_time_to_choose() { @offer is not none }
-  claim @past == old @past or (old @past == :unknown and @past == no_past and @offer is not none)
-  claim every dead in @growth.holes.edges[old @gilded_at.size..] {
-    dead.tile_count == @arrivals.size
-  }
+  claim @keeps_its_past(old self)
+  claim @stops_just_for_a_hole(old self)
 
-  claim if old @awaits_a_hole() and not @growth.holes.edges.is_empty() {
-    @is_stopped_at_the_first_hole()
-  } else {
-    identical(@trace, old @trace)
-  }
-
-  is_time_to_choose = (@is_held or @growth.backlog() == 0) and @errand is none
-  if not is_time_to_choose or @offer is not none { return }
-
-  // Settling may gild the first edge, but only while growth is held.
-  was_awaiting = @awaits_a_hole()
+  is_time = (@is_held or @growth.backlog() == 0) and @errand is none
+  if not is_time or @offer is not none { return }
   @settle()
-  if was_awaiting { @trace_first_hole() }
-  if @past == :unknown { @past = no_past }
+  @end_an_unknown_past()
+  @offer = Offer { tiles: @choices_clockwise(), since: @time }
+}
 
+fn World.choices_clockwise(self) -> List<Tile> {
   middle = extent_of(@arrivals).middle()
-  clockwise = @growth.choices().sorted_by(tile => {
+  @growth.choices().sorted_by(tile => {
     offset = center_of(tile) - middle
     offset.y.atan2(offset.x)
   })
-
-  @offer = Offer { tiles: clockwise, since: @time }
 }

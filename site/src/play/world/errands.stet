@@ -107,7 +107,7 @@ fn World.set_out(edit self, errand: Errand) {
   @search = none
   @offer = none
   @errand = errand
-  @past = no_past
+  @forget_the_past()
 }
 
 // How many tiles the floor has to have for the errand's next choice, or else for its end.

@@ -18,13 +18,7 @@ fn World.grow(edit self, seconds: F32) {
     trace: @trace,
   })
 
-  claim if @stops_at_first_hole
-      and old @growth.holes.edges.is_empty()
-      and has_a_new_hole(@growth, @past) {
-    @is_stopped_at_the_first_hole()
-  } else {
-    not @is_held and identical(@trace, old @trace)
-  }
+  claim @stops_just_for_a_hole(old self)
 
   steps_a_second = min(90 + @arrivals.size / 2, most_steps_a_second)
 
@@ -32,21 +26,41 @@ fn World.grow(edit self, seconds: F32) {
   @steps_due += F32(min(steps_a_second, @growth.backlog() * 70)) * seconds
   while @steps_due >= 1 {
     @steps_due -= 1
-    was_awaiting = @awaits_a_hole()
     @take_a_step()
-    if was_awaiting and not @growth.holes.edges.is_empty() {
+    if @is_held {
       // The rest of this frame's steps are dropped, or they'd come in a rush on letting go.
-      (@is_held, @steps_due) = (true, 0)
-      @trace_first_hole()
+      @steps_due = 0
       return
     }
   }
 }
 
+// Takes all the steps that lay nothing, up to the next one that would. A floor that has been held
+// at some count of tiles is then the same, whichever step it was held at.
+fn World.settle(edit self) {
+  proved require @offer is none
+  claim identical(self, World {
+    ..old self,
+    growth: @growth,
+    gilded_at: @gilded_at,
+    is_held: @is_held,
+    trace: @trace,
+  })
+
+  claim @has_only_gilded(old self)
+  claim @growth.is_settled()
+  claim if old @growth.is_settled() { identical(self, old self) }
+  claim @stops_just_for_a_hole(old self)
+
+  while not @growth.is_settled() { @take_a_step() }
+}
+
+// Every step of growth is taken here, so this is the only place where a hole can appear.
 fn World.take_a_step(edit self) {
-  proved require not @is_held or @errand is not none
+  proved require @offer is none or @growth.backlog() == 0
   claim has_grown(old @growth, @growth) and @growth.decisions == old @growth.decisions
   claim @arrivals.size <= old @arrivals.size + 1
+  claim if not old @growth.is_settled() { @has_only_gilded(old self) }
   claim (old @growth.holes.edges).is_prefix_of(@growth.holes.edges)
   claim every dead in @growth.holes.edges[old @gilded_at.size..] {
     dead.tile_count == @arrivals.size == old @arrivals.size
@@ -57,25 +71,18 @@ fn World.take_a_step(edit self) {
     growth: @growth,
     arrivals: @arrivals,
     gilded_at: @gilded_at,
+    is_held: @is_held,
+    trace: @trace,
   })
+
+  claim @stops_just_for_a_hole(old self)
 
   @growth.step()
   if @growth.tiles().size > @arrivals.size { record_arrival(edit @arrivals, @growth, @time) }
-  if @growth.holes.edges.size > @gilded_at.size { @gilded_at.push(@time) }
-}
-
-fn World.settle(edit self) {
-  proved require @offer is none
-  claim identical(self, World { ..old self, growth: @growth, gilded_at: @gilded_at })
-  claim @has_the_tiles_of(old @growth)
-    and (old @growth.holes.edges).is_prefix_of(@growth.holes.edges)
-  claim @growth.is_settled() and (old @growth.backlog() > 0 or identical(@growth, old @growth))
-  claim every dead in @growth.holes.edges[old @gilded_at.size..] {
-    dead.tile_count == @arrivals.size
+  if @growth.holes.edges.size > @gilded_at.size {
+    @gilded_at.push(@time)
+    if @gilded_at.size == 1 { @meet_the_first_hole() }
   }
-
-  @growth.settle()
-  @gilded_at.grow_by(@growth.holes.edges.size - @gilded_at.size, @time)
 }
 
 // Any tiles that have been added were forced.
@@ -89,4 +96,14 @@ spec fn World.has_the_tiles_of(self, before: Growth) -> Bool {
   @growth.tiles() == before.tiles()
     and @growth.origins == before.origins
     and @growth.decisions == before.decisions
+}
+
+// No tile has been laid, though more edges may have been gilded.
+spec fn World.has_only_gilded(self, before: World) -> Bool {
+  @has_the_tiles_of(before.growth)
+    and identical(@arrivals, before.arrivals)
+    and before.growth.holes.edges.is_prefix_of(@growth.holes.edges)
+    and every dead in @growth.holes.edges[before.gilded_at.size..] {
+      dead.tile_count == @arrivals.size
+    }
 }

@@ -22,6 +22,14 @@ pub fn World.traced_hole(self) -> Vec2? {
   if trace.ancestry.subject is :hole(_) { @camera.pixel_of(trace.place) } else { none }
 }
 
+fn World.go_on_tracing(edit self, seconds: F32) {
+  claim identical(self, World { ..old self, trace: @trace, search: @search })
+  claim @subject() == old @subject()
+
+  if edit @trace is some(trace) { trace.step(@growth, seconds) }
+  if @trace?.ancestry.subject is some(:hole(_)) { @search_for_the_fatal_choice(seconds) }
+}
+
 fn World.search_for_the_fatal_choice(edit self, seconds: F32) {
   proved require @subject() is some(:hole(_))
   claim identical(self, World { ..old self, search: @search })
