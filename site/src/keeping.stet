@@ -1,32 +1,21 @@
-// The shelf and the switch in this browser's storage, which all of its tabs share.
-import json { Json }
+// Reads and writes this browser's storage. keep/stored.stet says what's in it.
 import storage
 import ./keep/keepsake { Keepsake }
-import ./keep/shelf { Shelf, Stored }
-import ./play/past { Past, no_past }
-
-// A code doesn't say whether its floor has met a hole yet, so that's kept beside it for a reload.
-data Bookmark { code: Text = "", past: Past = :unknown }
-
-Bookmark is Json
+import ./keep/shelf { Shelf }
+import ./keep/stored { Bookmark, Stored }
+import ./play/past { Past }
 
 live slot = storage.slot("floors", Stored {}, shows_notice: false)
-pub live shelf = Shelf(@slot.value)
+live own_bookmark = storage.slot("own bookmark", Bookmark {}, area: :session, shows_notice: false)
+live shared_bookmark = storage.slot("bookmark", Bookmark {}, shows_notice: false)
+
+pub live shelf = @slot.value.shelf()
 pub live is_damaged = @slot.is_unreadable or @slot.value.is_damaged()
 pub live has_failed = @slot.has_failed
 pub live stops_at_first_hole = @slot.value.stops_at_first_hole
 
-// Two tabs may have grown one floor to different counts, so each has a bookmark of its own. The
-// shared one is for a tab that didn't have the latest floor.
-live own_bookmark = storage.slot("own bookmark", Bookmark {}, area: :session, shows_notice: false)
-live shared_bookmark = storage.slot("bookmark", Bookmark {}, shows_notice: false)
-
 pub fn past_of_the_latest() -> Past {
-  for bookmark in [@own_bookmark.value, @shared_bookmark.value] {
-    if bookmark.code == @slot.value.latest { return bookmark.past }
-  }
-
-  if @slot.value.awaiting_a_hole == @slot.value.latest { no_past } else { :unknown }
+  @slot.value.past_of_the_latest(@own_bookmark.value, @shared_bookmark.value)
 }
 
 pub fn set_stops_at_first_hole(is_on: Bool) {
@@ -47,9 +36,8 @@ pub fn go_back(from: Keepsake, to: Keepsake) { change((edit shelf) => shelf.go_b
 
 fn change(make_change: pure fn(edit Shelf)) {
   @slot.change(stored => {
-    var newest = Shelf(stored)
+    var newest = stored.shelf()
     make_change(edit newest)
-    floors = newest.stored()
-    stored = Stored { ..stored, latest: floors.latest, earlier: floors.earlier }
+    stored.set_shelf(newest)
   })
 }

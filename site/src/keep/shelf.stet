@@ -1,24 +1,7 @@
-// What a browser keeps: the floor that was changed last, and those that were set aside.
-import json { Json }
+// The floor that was changed last, and those that were set aside.
 import ./keepsake { Keepsake }
 
 const most_earlier = 10
-
-// The shelf as it's stored. Each floor is a code, so damage to one doesn't spoil the others.
-// The switch is kept beside them. Older pages left the code of a floor that it had yet to stop.
-pub data Stored {
-  latest: Text? = none,
-  earlier: List<Text> = [],
-  stops_at_first_hole: Bool = false,
-  awaiting_a_hole: Text? = none,
-}
-
-Stored is Json
-
-pub fn Stored.is_damaged(self) -> Bool {
-  (@latest is some(code) and Keepsake.from_code(code) is none)
-    or @earlier.any(code => Keepsake.from_code(code) is none)
-}
 
 // The newest of the `earlier` floors comes first.
 pub type Shelf { pub readonly latest: Keepsake?, pub readonly earlier: List<Keepsake> = [] }
@@ -34,23 +17,10 @@ fn are_one_floor(a: Keepsake, b: Keepsake) -> Bool {
   a.recipe.seed == b.recipe.seed and a.recipe.choices == b.recipe.choices
 }
 
-pub fn Shelf.new(stored: Stored) -> Shelf {
-  var shelf = Shelf {
-    latest: if stored.latest is some(code) { Keepsake.from_code(code) } else { none },
-  }
-
-  for code in reverse stored.earlier {
-    if Keepsake.from_code(code) is some(floor) { shelf.set_aside(floor) }
-  }
-
+pub fn Shelf.new(take latest: Keepsake?, earlier: [Keepsake]) -> Shelf {
+  var shelf = Shelf { latest }
+  for floor in reverse earlier { shelf.set_aside(floor) }
   shelf
-}
-
-pub fn Shelf.stored(self) -> Stored {
-  Stored {
-    latest: @latest.map(floor => floor.code()),
-    earlier: @earlier.map(floor => floor.code()),
-  }
 }
 
 // Saves a change to the floor that's being played.

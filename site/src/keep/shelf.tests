@@ -1,6 +1,7 @@
 import ../rules/lattice { origin }
 import ../rules/recipe { Choice, Recipe }
 import ../rules/tile { Tile }
+import ./stored { Stored }
 
 // Each number is a different floor, and only floor 0 has no choice.
 fn floor(number: Int) -> Keepsake {
@@ -10,13 +11,19 @@ fn floor(number: Int) -> Keepsake {
 
 fn listed(shelf: Shelf) -> List<Int> { shelf.earlier.map(kept => kept.recipe.choices[0].count) }
 
+fn stored_as(shelf: Shelf) -> Stored {
+  var stored = Stored {}
+  stored.set_shelf(shelf)
+  stored
+}
+
 // Plays each of these floors, and starts over from it.
 fn after_leaving(numbers: [Int]) -> Shelf {
-  var shelf = Shelf(Stored {})
+  var shelf = Stored {}.shelf()
   for number in numbers {
     shelf.keep(floor(number))
     shelf.move_on(floor(number), floor(0))
-    shelf = Shelf(shelf.stored())
+    shelf = stored_as(shelf).shelf()
   }
 
   shelf
@@ -45,22 +52,22 @@ test "going back to a floor on a full list pushes none out" {
 }
 
 test "starting over in one tab doesn't lose the floor that another saved" {
-  var shelf = Shelf(Stored {})
+  var shelf = Stored {}.shelf()
   shelf.keep(floor(2))
   shelf.move_on(floor(1), floor(0))
   expect shelf.latest == floor(0) and listed(shelf) == [2, 1]
 }
 
 test "opening the floor that's already open sets nothing aside" {
-  var shelf = Shelf(Stored { latest: floor(1).code() })
+  var shelf = Stored { latest: floor(1).code() }.shelf()
   shelf.move_on(floor(1), floor(1))
   expect shelf.latest == floor(1) and shelf.earlier.is_empty()
 }
 
 test "damage to one stored floor is noticed, and spoils no other" {
-  var stored = after_leaving([1, 2, 3]).stored()
+  var stored = stored_as(after_leaving([1, 2, 3]))
   expect not stored.is_damaged()
   stored.earlier[1] = "torn"
-  expect stored.is_damaged() and listed(Shelf(stored)) == [3, 1]
-  expect Stored { latest: "torn" }.is_damaged() and Shelf(Stored { latest: "torn" }).latest is none
+  expect stored.is_damaged() and listed(stored.shelf()) == [3, 1]
+  expect Stored { latest: "torn" }.is_damaged() and Stored { latest: "torn" }.shelf().latest is none
 }
