@@ -92,7 +92,7 @@ view Controls() {
       disabled={not session.world.can_redo()}
       on.click={session.redo()}
     />
-    <Tool icon={icons.sprout} label="Start over" on.click={session.sow(session.world.seed)}/>
+    <Tool icon={icons.sprout} label="Start over" on.click={session.start_over(session.world.seed)}/>
     <Tool
       icon={icons.scan}
       label="See all"
@@ -113,7 +113,7 @@ view Controls() {
     </label>
     <label>
       <span>"Seed"</span>
-      <select value={session.world.seed} on.change={session.sow(value)}>
+      <select value={session.world.seed} on.change={session.start_over(value)}>
         for seed in Seed.all { <option value={seed.name}>{seed.title}</option> }
       </select>
     </label>

@@ -23,6 +23,9 @@ pub table Notice | words: Str {
   copied         | "The link is copied."
 }
 
+// A floor as a tab shows it, with its view, its trace and all that can be redone.
+data Scene { world: World, glaze: Glaze }
+
 pub var glaze: Glaze = keeping.shelf.latest?.glaze else :by_choice
 pub var world = first_world()
 pub live report = report_of(@world)
@@ -30,39 +33,41 @@ live keepsake = Keepsake { recipe: @world.recipe(), glaze: @glaze }
 
 // A notice stays until the floor is next changed.
 pub var notice: Notice? = if keeping.is_damaged { :unreadable } else { none }
-var worlds_sown = 0
 
 fn first_world() -> World {
   floor = keeping.shelf.latest else return World(:flower)
   World.open(floor.recipe, past: keeping.past_of_the_latest())
 }
 
-pub fn sow(seed: Seed) {
-  accept_any_link()
+pub fn start_over(seed: Seed) {
+  leave_any_link()
   left = @keepsake
-  _ = show(World(seed), @glaze)
-  keeping.move_on(left, @keepsake)
+  show(World(seed), @glaze)
+  save_after_leaving(left)
   @notice = none
 }
 
 pub fn open_earlier(floor: Keepsake) {
-  accept_any_link()
-  keeping.go_back(@keepsake, floor)
-  _ = show(World.open(floor.recipe), floor.glaze)
+  leave_any_link()
+  left = @keepsake
+  show(World.open(floor.recipe), floor.glaze)
+  save_after_going_back(left)
   @notice = none
 }
 
-// Returns what was showing. It's for the caller to save the new floor.
-fn show(take other: World, new_glaze: Glaze) -> (World, Glaze) {
+// It's for the caller to save the new floor.
+fn show(take other: World, new_glaze: Glaze) { _ = swap_for(other, new_glaze) }
+
+// Shows another floor, and returns the one that it replaces.
+fn swap_for(take other: World, new_glaze: Glaze) -> Scene {
   other.point(@world.pointer())
-  shown = (replace(edit @world, other), replace(edit @glaze, new_glaze))
-  @worlds_sown += 1
-  @saved = @keepsake
-  shown
+  other.set_stops_at_first_hole(keeping.stops_at_first_hole)
+  draw_frames.restart()  // Its painter still has the old floor's tiles.
+  Scene { world: replace(edit @world, other), glaze: replace(edit @glaze, new_glaze) }
 }
 
 task follow_the_switch {
-  restart on keeping.stops_at_first_hole, @worlds_sown
+  restart on keeping.stops_at_first_hole
 
   @world.set_stops_at_first_hole(keeping.stops_at_first_hole)
 }

@@ -22,9 +22,9 @@ task find_gpu {
   }
 }
 
-task play {
+task draw_frames {
   run while @has_gpu == true and @screen is some(canvas)
-  restart on @worlds_sown, @glaze
+  restart on @glaze
 
   var painter = Painter(@glaze)
   var last_frame = await Window.next_frame()

@@ -1,10 +1,6 @@
 // Copying a link, and opening one.
 part of session
 
-// Only growing a link's floor tells whether it's a real one, so the tab's own waits here meanwhile.
-// Nothing is saved until then, and the link stays in the address for a reload to find.
-var own: (World, Glaze)? = none
-
 pub var uncopied_link: Text? = none
 
 pub action copy_link() {
@@ -20,49 +16,43 @@ task follow_links {
   restart on router.fragment()
 
   if router.fragment().is_empty() { return }
-  floor = Keepsake.from_code(router.fragment()) else {
-    refuse_link()
-    return
-  }
-
-  set_own_floor_aside()
-  @own = show(World.open(floor.recipe), floor.glaze)
-  if @notice != some(:unreadable) { @notice = none }
-}
-
-task accept_a_link_that_has_opened {
-  run while @own is not none and not @world.is_opening() and not @world.is_refused
-
-  accept_any_link()
-}
-
-task drop_a_refused_floor {
-  run while @world.is_refused
-
-  if @own.take() is some((former, former_glaze)) {
-    _ = show(former, former_glaze)
-    refuse_link()
+  if Keepsake.from_code(router.fragment()) is some(floor) {
+    if try_link.running { accept_link() }  // An earlier link is being left for this one.
+    try_link(floor)
   } else {
-    _ = show(World(:flower), @glaze)
-    keeping.keep(@keepsake)
-    @notice = :unreadable
+    @notice = :bad_link
+    clear_the_address()
   }
+}
+
+// Only growing a link's floor tells whether it's a real one, so the tab's own waits here meanwhile.
+// Nothing is saved until then, and the link stays in the address for a reload to find.
+action try_link(floor: Keepsake) {
+  restart if running
+
+  own = swap_for(World.open(floor.recipe), floor.glaze)
+  if @notice != some(:unreadable) { @notice = none }
+
+  await until not @world.is_opening()
+  if @world.is_refused {
+    show(take own.world, own.glaze)
+    @notice = :bad_link
+  } else {
+    accept_link()
+  }
+
+  clear_the_address()
 }
 
 // A link that's left while it's still opening counts as opened, so that its floor isn't lost.
-fn accept_any_link() {
-  if @own is none { return }
-  set_own_floor_aside()
-  router.replace("/")
+fn leave_any_link() {
+  if not try_link.running { return }
+  try_link.stop()
+  accept_link()
+  clear_the_address()
 }
 
-fn set_own_floor_aside() {
-  (former, former_glaze) = @own.take() else return
-  keeping.move_on(Keepsake { recipe: former.recipe(), glaze: former_glaze }, @keepsake)
-  @saved = @keepsake
-}
+// Nothing is saved while a link is tried, so the floor that was saved last is the tab's own.
+fn accept_link() { save_after_leaving(@last_saved) }
 
-fn refuse_link() {
-  @notice = :bad_link
-  router.replace("/")
-}
+fn clear_the_address() { router.replace("/") }
