@@ -5,6 +5,10 @@ import ./places { Extent }
 // There's this much room around the floor for the next tiles.
 const margin = 5
 
+// The floor and that room fill this much of the part that the panel leaves clear. On a large floor
+// the margin is only a few pixels, so this keeps the rim off the panel and the window's edges.
+const fullness = 0.96
+
 // The panel is above and below in a narrow, upright window, and otherwise at the left. These sizes
 // are as in panel.css, and don't depend on what it says.
 const wide_window = 640
@@ -58,8 +62,11 @@ pub fn Camera.bring_into_view(edit self, place: Vec2) {
 pub fn Camera.follow(edit self, extent: Extent, seconds: F32) {
   if not @is_following { return }
 
+  // Below 320 by 568, the panel may leave little of the window, or less than none. The floor then
+  // gets a third of it anyway, so that the scale stays above zero.
   clear = @clear_part()
-  room = clear.size().max(@window / 3) * 0.96 / (extent.size() + margin)
+  space = clear.size().max(@window / 3)
+  room = space * fullness / (extent.size() + margin)
   share = 1 - exp(-2.5 * seconds)
   aim = @place_under(clear.middle()).mix(extent.middle(), share)
   @scale *= (min(room.x, room.y) / @scale).pow(share)
