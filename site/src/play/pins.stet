@@ -23,6 +23,19 @@ const berths: List<F32> = [20, 45, 75]
 const reaches: List<F32> = [30, 50, 75, 105, 140, 180, 225, 275]
 const headings = 24
 
+// What can be wrong with a label's place, worst first. Its cost is the length of line that's worth
+// adding to avoid it, and a place that has several faults costs their sum.
+table Fault          | cost: Int {
+  not_clear_of_panel | 1_000_000_000
+  hides_the_hole     | 10_000_000
+  hides_a_label      | 100_000
+  hides_a_dot        | 20_000
+  line_under_a_label | 2000
+  near_another_dot   | 300
+  lines_cross        | 100
+  line_over_a_dot    | 20
+}
+
 // These sizes go with the fonts in style.css.
 pub table Kind | height: F32 | letter: F32 | padding: F32 {
   choice       | 23          | 9           | 17
@@ -62,22 +75,34 @@ pub fn pins_of(world: World, fatal: Int?) -> List<Pin> {
 }
 
 pub fn spread(take pins: List<Pin>, camera: Camera, hole: Vec2? = none) -> List<Pin> {
-  if pins.size > most_spread {
-    room = camera.clear_part()
-    for edit pin in pins {
-      if room.holds(spot(pin.dot)) { pin = best_place(pin, room, moved => moved.hiding(hole)) }
-    }
+  if pins.size <= most_spread {
+    move_apart(pins, camera, hole)
+  } else {
+    move_into_sight(pins, camera, hole)
+  }
+}
 
-    return pins
+// Each label keeps clear of the panel and the hole, and takes no notice of the others.
+fn move_into_sight(take pins: List<Pin>, camera: Camera, hole: Vec2?) -> List<Pin> {
+  room = camera.clear_part()
+  for edit pin in pins {
+    if room.holds(Extent.around(pin.dot)) {
+      pin = best_place(pin, room, moved => moved.hiding(hole))
+    }
   }
 
+  pins
+}
+
+// The labels keep clear of one another too, at whichever berth leaves them least tangled.
+fn move_apart(pins: List<Pin>, camera: Camera, hole: Vec2?) -> List<Pin> {
   var best = copy pins, least = Int.max_value()
   for berth in berths {
     placed = place_all(pins, camera, hole, berth)
-    var trouble = 0
-    for k, pin in placed { trouble += pin.trouble(placed[k + 1..]) }
-    if trouble < least { (best, least) = (placed, trouble) }
-    if trouble == 0 { break }
+    var cost = 0
+    for k, pin in placed { cost += pin.tangling(placed[k + 1..]) }
+    if cost < least { (best, least) = (placed, cost) }
+    if cost == 0 { break }
   }
 
   best
@@ -89,16 +114,18 @@ fn place_all(take pins: List<Pin>, camera: Camera, hole: Vec2?, berth: F32) -> L
   for k in reverse 0..pins.size {
     if not pins[k].box.overlaps(window) { continue }
     pins[k] = best_place(pins[k], camera.clear_part(), pin => {
-      pin.hiding(hole) + pin.trouble(pins[k + 1..]) + pin.crowding(dots, berth)
+      pin.hiding(hole) + pin.tangling(pins[k + 1..]) + pin.crowding(dots, berth)
     })
   }
 
   pins
 }
 
-// A place's cost is the length of line that it's worth adding to avoid it.
+// Tries places farther and farther from the dot, until the line alone would cost more than the
+// best. Only the label's own place can be outside the `room`.
 fn best_place(pin: Pin, room: Extent, cost_of: fn(Pin) -> Int) -> Pin {
-  var best = copy pin, least: F32 = if room.holds(pin.box) { F32(cost_of(pin)) } else { 1e9 }
+  var best = copy pin
+  var least = F32(if room.holds(pin.box) { cost_of(pin) } else { Fault.not_clear_of_panel.cost })
   (half, start) = (pin.box.size() / 2, pin.dot.min(room.high).max(room.low))
   for reach in reaches {
     if least <= reach { break }
@@ -116,27 +143,28 @@ fn best_place(pin: Pin, room: Extent, cost_of: fn(Pin) -> Int) -> Pin {
 
 // The cost of hiding the hole, which is what the trace is there to show.
 fn Pin.hiding(self, hole: Vec2?) -> Int {
-  if hole is some(pixel) and @box.overlaps(spot(pixel, hole_gap)) { 10_000_000 } else { 0 }
+  is_hidden = hole is some(pixel) and @box.overlaps(Extent.around(pixel, hole_gap))
+  if is_hidden { Fault.hides_the_hole.cost } else { 0 }
 }
 
 // The cost of hiding other labels, or of tangling with their lines.
-fn Pin.trouble(self, placed: [Pin]) -> Int {
-  100_000 * placed.count(other => other.box.overlaps(@box.widened(gap)))
-    + 2000 * placed.count(other => @runs_under(other.box) or other.runs_under(@box))
-    + 100 * placed.count(other => @crosses(other.dot, other.box.middle()))
+fn Pin.tangling(self, placed: [Pin]) -> Int {
+  hidden = placed.count(other => other.box.overlaps(@box.widened(gap)))
+  run_under = placed.count(other => @runs_under(other.box) or other.runs_under(@box))
+  crossed = placed.count(other => @crosses(other.dot, other.box.middle()))
+  hidden * Fault.hides_a_label.cost
+    + run_under * Fault.line_under_a_label.cost
+    + crossed * Fault.lines_cross.cost
 }
 
 // The cost of seeming to belong to another tile, or of hiding its dot.
 fn Pin.crowding(self, dots: [Vec2], berth: F32) -> Int {
   dots.filter(dot => @is_moved or dot != @dot).sum(dot => {
-    if @box.overlaps(spot(dot, gap)) { return 20_000 }
-    if @box.overlaps(spot(dot, berth)) { return 300 }
-    if (dot - @dot).length() > gap and @runs_under(spot(dot, gap)) { 20 } else { 0 }
+    if @box.overlaps(Extent.around(dot, gap)) { return Fault.hides_a_dot.cost }
+    if @box.overlaps(Extent.around(dot, berth)) { return Fault.near_another_dot.cost }
+    is_crossed = (dot - @dot).length() > gap and @runs_under(Extent.around(dot, gap))
+    if is_crossed { Fault.line_over_a_dot.cost } else { 0 }
   })
-}
-
-fn spot(pixel: Vec2, radius: F32 = 0) -> Extent {
-  Extent { low: pixel, high: pixel }.widened(radius)
 }
 
 // A line that goes through a box crosses one of its diagonals.

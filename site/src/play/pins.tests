@@ -29,9 +29,9 @@ test "ten labels are clear of each other, the dots and the panel, however close 
 
   pins = spread(ten_pins(dots), camera)
   for k, pin in pins {
-    expect pin.dot == dots[k] and camera.clear_part().holds(spot(pin.box.middle(), 11))
+    expect pin.dot == dots[k] and camera.clear_part().holds(Extent.around(pin.box.middle(), 11))
     for other in pins[..k] { expect not pin.box.overlaps(other.box) }
-    for dot in dots { expect not pin.box.overlaps(spot(dot)) }
+    for dot in dots { expect not pin.box.overlaps(Extent.around(dot)) }
   }
 }
 
@@ -45,7 +45,7 @@ test "however many labels there are, none is under the panel or hides the hole" 
     ([hole] + offsets).map(((x, y)) => clear.middle() + vec2(F32(x), F32(y)) / 260 * clear.size())
   pins = pixels.flat_map(dot => [Pin("Seed", :seed, dot), Pin("100", :fatal, dot)])
   for pin in spread(pins, camera, hole: pixels[0]) {
-    expect clear.widened(0.01).holds(pin.box) and not pin.box.overlaps(spot(pixels[0], 8))
+    expect clear.widened(0.01).holds(pin.box) and not pin.box.overlaps(Extent.around(pixels[0], 8))
   }
 }
 
@@ -58,7 +58,7 @@ test "no line runs under another label, when ten tiles are a few pixels apart" (
   for pin in pins {
     for step in 0..=50 {
       pixel = pin.dot.mix(pin.box.middle(), F32(step) / 50)
-      expect pins.all(other => other == pin or not other.box.overlaps(spot(pixel)))
+      expect pins.all(other => other == pin or not other.box.overlaps(Extent.around(pixel)))
     }
   }
 }

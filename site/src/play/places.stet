@@ -26,6 +26,13 @@ pub fn middle_of(edge: Edge) -> Vec2 { place_of(edge.from) + steps[edge.directio
 // An upright box around some places.
 pub data Extent { low: Vec2 = Vec2.zero(), high: Vec2 = Vec2.zero() }
 
+// A square that reaches this far from its middle each way.
+pub fn Extent.around(middle: Vec2, radius: F32 = 0) -> Extent {
+  Extent { low: middle - radius, high: middle + radius }
+}
+
+expect Extent.around(vec2(10, 20), radius: 4) == Extent { low: vec2(6, 16), high: vec2(14, 24) }
+
 pub fn Extent.including(self, place: Vec2) -> Extent {
   Extent { low: @low.min(place), high: @high.max(place) }
 }

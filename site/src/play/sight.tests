@@ -35,20 +35,16 @@ fn stopped(seed: Seed, luck: u16, window: Window) -> World {
   world
 }
 
-fn square(middle: Vec2, radius: F32) -> Extent {
-  Extent { low: middle, high: middle }.widened(radius)
-}
-
 fn expect_the_hole_in_sight(world: World) {
   (camera, trace) = (world.camera, world.trace else panic("nothing is traced"))
-  (clear, hole) = (camera.clear_part(), square(camera.pixel_of(trace.place), 4))
+  (clear, hole) = (camera.clear_part(), Extent.around(camera.pixel_of(trace.place), 4))
   expect clear.holds(hole)
   for pin in spread(
     pins_of(world, report_of(world).fatal_choice),
     camera,
     hole: world.traced_hole(),
   ) {
-    expect clear.widened(0.01).holds(pin.box) and clear.holds(square(pin.dot, 4))
+    expect clear.widened(0.01).holds(pin.box) and clear.holds(Extent.around(pin.dot, 4))
     expect not pin.box.overlaps(hole)
   }
 
