@@ -9,7 +9,7 @@ import ./play/camera { Camera }
 import ./play/helpers { Counts, doomed_flower, run_for, tap_on }
 import ./play/places { center_of, step_of }
 import ./playing { lay_by_keys, open_held_flower, open_page }
-import ./reading { counts, stock }
+import ./reading { at_pause, counts, stock }
 import ./rules/growing { wrong_turn }
 
 with test_tabs
@@ -103,6 +103,17 @@ test "the panel counts the tiles, and starts over from another seed" {
   expect counts(tab) == Counts(12, 1, 0)
   tab.click("Start over")
   expect counts(tab) == Counts(5, 0, 0) and stock(tab) == (17_706, 10_946)
+}
+
+test "README.md's example runs as it's shown" {
+  set_time_limit(5m)
+  tab = open_page()
+  expect at_pause(tab) == Counts(300, 0, 0)
+  tab.type("Seed", "Sun")
+  expect at_pause(tab) == Counts(10, 0, 0)
+  for key in ["n", "l"] { tab.press(key) }
+  expect at_pause(tab) == Counts(50, 1, 0) and stock(tab) == (17_679, 10_928)
+  expect tab.is_visible("Your choice forced 39 tiles.")
 }
 
 test "a drag moves the floor without choosing, and See all brings it back" {
