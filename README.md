@@ -92,10 +92,10 @@ These are proved:
 - The glowing tiles are just those that fit on an open edge, or none once either shape has run out. No other tile is ever laid as a choice, even from a link or a saved floor.
 - They glow only when growth has paused or is held, and nothing is being taken back, redone or opened. Then they always glow by the next frame, and at once if you hold growth or lay a tile while it's held.
 - Before they glow, growth goes on looking at edges until the next one would lay a tile, and may gild one.
-- Picking a glowing tile lays it, and nothing else, as the next choice, and leaves nothing to redo.
+- Picking a glowing tile lays it, and nothing else, as the next choice, and leaves nothing to redo. No other tile can be picked.
 - Take back heads for the floor just before the latest choice. Lifting tiles returns them to the stock, and leaves the floor just as it was before the first of them was laid, down to the order of the edges that are waiting.
 - Redo heads for the floor just after the earliest choice that's been taken back. It lifts tiles or lays forced ones to get there, even while growth is held.
-- Take back and Redo each allow for earlier presses that haven't finished. They end any trace, and leave the hold as it was. But with Stop at first hole on, a first hole that follows a redone choice holds growth and starts a trace.
+- Take back and Redo each allow for earlier presses that haven't finished. They end any trace, and leave the hold as it was. But with Stop at first hole on, a first hole that follows a redone choice holds growth and starts a trace. For one that comes in the very frame that the redo ends in, that's only tested.
 - On the way, a frame either lifts some of the newest tiles, or lays only forced tiles and the choices that are coming back, each at the count that it was made at. This ends only when the floor has the right number of tiles and choices, or is refused as one that couldn't have been made.
 - No click on the picture, pick, aim or trace starts or ends taking back, redoing or opening, or holds growth or lets it go.
 
@@ -153,7 +153,7 @@ These are proved:
 
 - While a floor opens, no choice can be made, taken back or redone, and no tile is lifted. What would be saved stays as it was from frame to frame, unless the floor is refused.
 - Earlier floors has ten at most, each with a choice, and none twice. A listed floor is dropped only when ten newer ones are listed.
-- Moving on to another floor keeps both the one that's left and the one that was saved last, if they have a choice. The one that was saved last is listed first, with its hold and glaze, and the other comes next unless it's the same floor. Opening the floor that's already open doesn't set it aside.
+- Moving on to another floor keeps both the one that's left and the one that was saved last, if they have a choice. The one that was saved last is listed first, with its hold and glaze, and the other comes next unless it's the same floor.
 
 These are only tested:
 
@@ -161,7 +161,7 @@ These are only tested:
 - A reload or a later visit brings back the floor, hold and glaze that were changed last, in any tab. One tab never changes the floor in another.
 - A held floor comes back with just the tiles that it had. Any other grows on to the same pause, unless it has yet to be stopped at its first hole. Taking back and redoing count as finished. The view, traces and Redo aren't kept.
 - While a floor opens, the panel says so. It reaches its last choice within five seconds, and a reload meanwhile loses nothing.
-- The list has the floor that was set aside last at its top. Picking one opens it, with its hold and glaze, and takes it off the list.
+- The list has the floor that was set aside last at its top. Picking one opens it, with its hold and glaze, and takes it off the list. Opening the floor that's already open sets nothing aside.
 - If the browser won't save, or what it saved can't be read, the panel says so and play goes on. A floor that can't be read gives way to a new Flower.
 
 ### Links
